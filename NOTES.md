@@ -1,0 +1,41 @@
+# Notes
+
+## Open questions for the owner
+- **Does extra credit count if it's earned after seeing classmates' setups?** Passing opens them, so
+  someone can pass with many shafts and then copy a leaner setup. The brief doesn't forbid that, so
+  it counts, and the instructor is told when an attempt came after the apprentice's first pass.
+- **Which of a classmate's setups open after a pass?** For now, only their best passing one. Attempts
+  that don't match, and all feedback, stay between an apprentice and the instructors.
+- **Should strangers be able to join?** For now, anyone with an email address can join as an
+  apprentice, and everyone is in one class. share/joining.stet can make it by invitation only.
+
+## Rules that must always hold
+The weave
+- A setup passes exactly when every crossing of its cloth matches the pattern.
+- Numbering the shafts another way never changes a result.
+- The fewest shafts for a pattern is its number of distinct columns. No setup passes with fewer, and
+  there's always one that passes with that many.
+- Extra credit goes to just those setups that pass with the fewest shafts.
+- The server works out every result. Nobody can claim one.
+
+Apprentices
+- An apprentice sees the published patterns, their own attempts and the feedback on them.
+- An apprentice sees a classmate's setup only after passing that same pattern themselves.
+- Only an apprentice hands in attempts, only in their own name, and only while the pattern is open.
+
+Instructors, who include admins
+- Only an instructor adds, changes, publishes, closes or deletes a pattern, or sees a draft.
+- An instructor sees every attempt, and only an instructor writes feedback.
+- Only an admin makes someone an instructor.
+
+The record
+- An attempt is never changed or removed, so nobody loses a pass.
+- Once a pattern has an attempt, its grid stays as it is, and it can't be deleted or hidden.
+
+Visitors who aren't signed in see no patterns, attempts or people.
+
+## Other rules
+- A pattern has 2 to 16 threads and 2 to 16 rows. A loom has up to 16 shafts, so any pattern can be
+  woven.
+- Every thread needs a shaft, even one that never rises. So a blank column counts as a column.
+- A shaft counts as used if it carries a thread, whether or not it ever rises.
