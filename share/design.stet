@@ -1,0 +1,22 @@
+// The parts of a pattern that an instructor chooses. A form shows the message after each `where`.
+import ./cloth { Cloth }
+
+pub type Title = Text
+  where not it.is_blank() and it.char_count() <= 60, "Enter a name of up to 60 characters."
+
+pub type Brief = Text where it.char_count() <= 600, "Keep the note to 600 characters."
+
+// The color of the lengthwise threads. The crosswise yarn is always undyed.
+pub table Dye | label: Str {
+  indigo      | "Indigo"
+  woad        | "Woad"
+  moss        | "Moss"
+  walnut      | "Walnut"
+  madder      | "Madder"
+  logwood     | "Logwood"
+}
+
+pub data Design { title: Title, brief: Brief = "", dye: Dye = :indigo, cloth: Cloth }
+
+// Only instructors see a draft. A closed pattern can still be seen, but takes no more attempts.
+pub type Stage = draft | open | closed
