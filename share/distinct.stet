@@ -9,7 +9,10 @@ pub spec fn count_distinct<T: Exact + Equal>(items: [T]) -> Int {
 pub fn distinct<T: Equal + Copy + Owned>(items: [T]) -> List<T> {
   claim every item in items { result.has(item) }
   claim every item in result { items.has(item) }
-  claim every later in 0..result.size { every earlier in 0..later { result[earlier] != result[later] } }
+  claim every later in 0..result.size {
+    every earlier in 0..later { result[earlier] != result[later] }
+  }
+
   claim result.size == count_distinct(items)
 
   var found = List<T>()
@@ -23,7 +26,12 @@ pub fn distinct<T: Equal + Copy + Owned>(items: [T]) -> List<T> {
 // If equal labels always go with equal items, it takes at least as many labels as there are items.
 pub proof fn needs_as_many_labels<T: Exact + Equal, L: Exact + Equal>(items: [T], labels: [L]) {
   require items.size == labels.size
-  require every i in 0..items.size { every j in 0..items.size { if labels[i] == labels[j] { items[i] == items[j] } } }
+  require every i in 0..items.size {
+    every j in 0..items.size {
+      if labels[i] == labels[j] { items[i] == items[j] }
+    }
+  }
+
   claim count_distinct(items) <= count_distinct(labels)
 }
 

@@ -1,7 +1,9 @@
 // The patterns that instructors set.
-import server/backend { User }
+import calls { Edit, Seen }
+import server/backend { Staff, Tx, User }
 import ../share/design { Design, Stage }
 import ./access
+import ./samples
 import ./state { State }
 
 pub data Pattern { key id: Text, design: Design, stage: Stage }
@@ -12,4 +14,45 @@ fn shown(id: Str, saved: state.Pattern) -> Pattern {
 
 export query list(user: User, db: State) -> List<Pattern> {
   access.patterns(db, user).map(((id, saved)) => shown(id, saved))
+}
+
+export query get(user: User, db: State, id: Text) -> Pattern {
+  shown(id, access.pattern(db, user, id))
+}
+
+// Saves a draft, and returns its id.
+export mutation add(_: Staff, edit db: State, edit tx: Tx, design: Design) -> Text {
+  id = tx.new_id()
+  db.patterns.insert(id, state.Pattern { design })
+  id
+}
+
+export mutation update(staff: Staff, edit db: State, id: Text, change: Edit<Design>) -> Design {
+  saved = access.pattern_to_change(db, staff, id)
+  design = change.over(saved.design)
+  db.patterns.put(id, state.Pattern { ..saved, design })
+  design
+}
+
+export mutation set_stage(staff: Staff, edit db: State, seen: Seen<Pattern>, stage: Stage) {
+  id = seen.value.id
+  saved = access.pattern_to_change(db, staff, id)
+  seen.check_unchanged(shown(id, saved))
+  db.patterns.put(id, state.Pattern { ..saved, stage })
+}
+
+export mutation delete(staff: Staff, edit db: State, seen: Seen<Pattern>) {
+  id = seen.value.id
+  seen.check_unchanged(shown(id, access.pattern_to_change(db, staff, id)))
+  db.patterns.remove(id)
+}
+
+// Publishes each sample whose name isn't taken, so asking twice adds nothing.
+export mutation load_samples(_: Staff, edit db: State, edit tx: Tx) {
+  titles = db.patterns.all().values().map(saved => saved.design.title)
+  for design in samples.all {
+    if not titles.has(design.title) {
+      db.patterns.insert(tx.new_id(), state.Pattern { design, stage: :open })
+    }
+  }
 }

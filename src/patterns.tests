@@ -1,11 +1,102 @@
 import test_tabs
-import server/scenarios { anonymous }
-import ./account { joined }
+import server/scenarios { TestClient, anonymous }
+import ../share/cloth { Cloth }
+import ../share/design { Title }
+import ./account { joined, signed_in }
 import ./main { play }
+import ./people { invited }
+
+// Four threads and three rows. The first and last threads are alike, so it takes three shafts.
+pub fn twill(title: Title = "Twill") -> Design {
+  Design { title, cloth: Cloth.drawn(["##.#", ".##.", "#.##"]) }
+}
+
+pub fn move_to(instructor: TestClient, id: Str, stage: Stage) {
+  instructor.send(
+    Server.patterns.set_stage(Seen.of(instructor.send(Server.patterns.get(id))), stage)
+  )
+}
+
+// Returns the new pattern's id.
+pub fn published(instructor: TestClient, design: Design) -> Text {
+  id = instructor.send(Server.patterns.add(design))
+  move_to(instructor, id, :open)
+  id
+}
+
+fn titles_for(person: TestClient) -> List<Text> {
+  person.send(Server.patterns.list()).map(pattern => Text(pattern.design.title))
+}
 
 test "a new class has no patterns, and a visitor can't ask for them" with scenarios, test_tabs {
   play(() => {
     expect joined("ann").open_tab("/").is_visible("There are no patterns yet.")
     expect anonymous().send(Server.patterns.list()) fails e and e.kind is :signed_out
+  })
+}
+
+test "an apprentice sees a pattern once it's published, and still when it's closed" with scenarios {
+  play(() => {
+    ((ida, _), ann) = (invited("ida", :instructor), joined("ann"))
+    id = ida.send(Server.patterns.add(twill()))
+    expect titles_for(ida) == ["Twill"] and titles_for(ann).is_empty()
+    expect ann.send(Server.patterns.get(id)) fails e and e.kind is :not_found
+
+    move_to(ida, id, each(:open, :closed))
+    expect titles_for(ann) == ["Twill"] and ann.send(Server.patterns.get(id)).design == twill()
+  })
+}
+
+test "an apprentice can't add, change, close or delete a pattern" with scenarios {
+  play(() => {
+    (ann, id) = (joined("ann"), published(signed_in("admin"), twill()))
+    seen = Seen.of(ann.send(Server.patterns.get(id)))
+    change = Edit.of(twill(), twill("Mine"))
+    expect ann.send(Server.patterns.add(twill())) fails e and e.kind is :forbidden
+    expect ann.send(Server.patterns.load_samples()) fails e and e.kind is :forbidden
+    expect ann.send(Server.patterns.update(id, change)) fails e and e.kind is :forbidden
+    expect ann.send(Server.patterns.set_stage(seen, :closed)) fails e and e.kind is :forbidden
+    expect ann.send(Server.patterns.delete(seen)) fails e and e.kind is :forbidden
+  })
+}
+
+test "an instructor can't overwrite, publish or delete what another has since changed"
+    with scenarios {
+  play(() => {
+    ((ida, _), admin) = (invited("ida", :instructor), signed_in("admin"))
+    id = ida.send(Server.patterns.add(twill()))
+    seen = Seen.of(ida.send(Server.patterns.get(id)))
+    _ = admin.send(Server.patterns.update(id, Edit.of(twill(), twill("Serge"))))
+
+    change = Edit.of(twill(), twill("Denim"))
+    expect ida.send(Server.patterns.update(id, change)) fails e and e.code == "changed_elsewhere"
+    expect ida.send(Server.patterns.set_stage(seen, :open)) fails e
+      and e.code == "changed_elsewhere"
+    expect ida.send(Server.patterns.delete(seen)) fails e and e.code == "changed_elsewhere"
+
+    ida.send(Server.patterns.delete(Seen.of(ida.send(Server.patterns.get(id)))))
+    expect titles_for(admin).is_empty()
+  })
+}
+
+test "the samples are published in order, and only once" with scenarios {
+  play(() => {
+    admin = signed_in("admin")
+    for _ in 0..2 { admin.send(Server.patterns.load_samples()) }
+    expect titles_for(joined("ann")) == samples.all.map(design => Text(design.title))
+  })
+}
+
+test "a ragged grid that's sent straight to the server is refused" with scenarios {
+  play(() => {
+    admin = signed_in("admin")
+    adding = Server.patterns.add(twill())
+    expect admin.post_call(adding).status() == 200
+    ragged = calls.ExportCall {
+      ..adding,
+      body: adding.body.replace("[true,true,false]", "[true,true]"),
+    }
+
+    expect admin.send(ragged) fails e and e.kind is :invalid
   })
 }
