@@ -1,5 +1,5 @@
-import test_tabs
-import server/scenarios { TestClient, anonymous }
+import test_tabs { css }
+import server/scenarios { TestClient, anonymous, becomes_true }
 import ../share/cloth { Cloth }
 import ../share/design { Title }
 import ./account { joined, signed_in }
@@ -98,5 +98,34 @@ test "a ragged grid that's sent straight to the server is refused" with scenario
     }
 
     expect admin.send(ragged) fails e and e.kind is :invalid
+  })
+}
+
+// ## Through the page
+
+test "the samples appear in an apprentice's open tab" with scenarios, test_tabs {
+  play(() => {
+    ann = joined("ann").open_tab("/")
+    signed_in("admin").open_tab("/").click("Start with the classic weaves")
+    expect becomes_true(5s, () => ann.count(css(".pattern-card")) == 8)
+    expect ann.texts(css(".pattern-card h2"))[3] == "Herringbone"
+    expect ann.texts(css(".caption small"))[3] == "12 threads × 8 rows"
+  })
+}
+
+test "an instructor publishes a pattern, closes it, and deletes it" with scenarios, test_tabs {
+  play(() => {
+    (admin, ann) = (signed_in("admin"), joined("ann"))
+    tab = admin.open_tab("/patterns/{admin.send(Server.patterns.add(twill()))}")
+    expect tab.texts(css("h1 .badge")) == ["Draft"]
+    tab.click("Publish")
+    expect titles_for(ann) == ["Twill"] and tab.count(css("h1 .badge")) == 0
+    tab.click("Close to attempts")
+    expect tab.texts(css("h1 .badge")) == ["Closed"]
+
+    tab.click("More actions")
+    tab.click("Delete this pattern")
+    tab.click("Delete")
+    expect tab.address() == "/" and tab.is_visible("There are no patterns yet.")
   })
 }

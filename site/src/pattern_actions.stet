@@ -1,0 +1,50 @@
+// An instructor's buttons for one pattern.
+import calls
+import icons { Icon }
+import router
+import widgets/dialog
+import widgets/menus
+import widgets/toasts
+import ../../share/design { Stage }
+import ../../src/patterns { Pattern }
+
+pub view PatternActions(pattern: Pattern) {
+  live decision = calls.deciding_on(pattern)
+
+  action move_to(stage: Stage) {
+    skip if running
+
+    await Server.patterns.set_stage(@decision.seen, stage)
+    toasts.show(announcement(stage), kind: :success)
+  }
+
+  action delete() {
+    skip if running
+
+    question = "Delete {pattern.design.title}?"
+    if not await dialog.confirm(question, accept: "Delete", is_destructive: true) { return }
+    await Server.patterns.delete(@decision.seen)
+    router.replace("/")
+  }
+
+  <div class="row">
+    match pattern.stage {
+      :draft => <button class="primary" on.click={move_to(:open)}>"Publish"</button>
+      :open => <button on.click={move_to(:closed)}>"Close to attempts"</button>
+      :closed => <button on.click={move_to(:open)}>"Reopen"</button>
+    }
+    <menus.Menu class="icon" aria-label="More actions">
+      view label() { <Icon name={icons.ellipsis}/> }
+      if pattern.stage is not :draft {
+        <menus.MenuItem on.click={move_to(:draft)}>"Take back to a draft"</menus.MenuItem>
+      }
+      <menus.MenuItem on.click={delete()}>"Delete this pattern"</menus.MenuItem>
+    </menus.Menu>
+  </div>
+}
+
+table announcement(stage: Stage) -> Str {
+  :draft  => "Only instructors can see it now."
+  :open   => "Apprentices can work on it now."
+  :closed => "It takes no more attempts."
+}
