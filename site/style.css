@@ -6,6 +6,7 @@
 :root { --font-heading: "Iowan Old Style", "Palatino Linotype", Palatino, Georgia, "Liberation Serif", serif }
 
 .me { display: flex; align-items: center; gap: .5rem; color: inherit; text-decoration: none }
+.refusal { max-width: 34rem; margin: 4rem auto; padding-inline: 1rem; text-align: center }
 .short-form { max-width: 28rem }
 
 .sign-in { width: 100%; max-width: 24rem; margin-inline: auto }
@@ -28,3 +29,21 @@ fieldset[name=code] { display: contents }
 .dye-walnut { --dye: #74502f }
 .dye-madder { --dye: #963d38 }
 .dye-logwood { --dye: #613f79 }
+
+/* Squared paper. Whatever holds a grid sets --cell, the side of one square. */
+.squares { display: grid; grid-template-columns: repeat(var(--across), var(--cell)); grid-auto-rows: var(--cell); width: max-content; outline: 1px solid var(--input); outline-offset: 0; user-select: none; print-color-adjust: exact }
+.squares > button { display: block; width: 100%; height: 100%; min-width: 0; min-height: 0; padding: 0; border-radius: 0; cursor: pointer; touch-action: manipulation }
+.squares > button:focus-visible, .squares > button:hover { z-index: 2; outline: 2px solid var(--foreground); outline-offset: -1px }
+.square { position: relative; display: grid; place-items: center; width: 100%; height: 100%; background: var(--card); box-shadow: inset 0 0 0 .5px color-mix(in oklab, var(--input) 55%, transparent); font-size: calc(var(--cell) * .46); font-weight: 600; line-height: 1 }
+
+/* A crossing is shaded along whichever thread is on top. */
+.cloth > .square, .cloth > button > .square { background: linear-gradient(#0000000f, transparent 25% 75%, #0000001a) var(--undyed); box-shadow: inset 0 0 0 .5px #0002 }
+.squares.cloth .square.on { background: linear-gradient(90deg, #0004, #ffffff14 35% 55%, #0005) var(--dye) }
+
+/* Each shaft has a color, which is far round the wheel from its neighbors'. */
+.square { --shaft-color: oklch(52% .115 calc(var(--shaft) * 137.5 + 195)) }
+.squares:not(.cloth) .square.on { background: var(--shaft-color); color: white }
+
+.ruler { display: grid; grid-auto-flow: column; grid-auto-columns: var(--cell); place-items: center; color: var(--muted-foreground); font-size: min(.72rem, var(--cell) * .5); font-variant-numeric: tabular-nums; line-height: 1.7 }
+.ruler.vertical { grid-auto-flow: row; grid-auto-columns: 1.1rem; grid-auto-rows: var(--cell); align-content: start; justify-items: end; padding-inline-end: .3rem; line-height: 1 }
+.ruler .current { color: var(--foreground); font-weight: 800 }

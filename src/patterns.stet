@@ -20,6 +20,15 @@ export query get(user: User, db: State, id: Text) -> Pattern {
   shown(id, access.pattern(db, user, id))
 }
 
+export query to_edit(staff: Staff, db: State, id: Text) -> Pattern {
+  shown(id, access.pattern_to_change(db, staff, id))
+}
+
+// What a new pattern starts from. It's none for one that starts blank.
+export query design_to_copy(staff: Staff, db: State, id: Text?) -> Design? {
+  access.pattern_to_change(db, staff, try id).design
+}
+
 // Saves a draft, and returns its id.
 export mutation add(_: Staff, edit db: State, edit tx: Tx, design: Design) -> Text {
   id = tx.new_id()

@@ -4,6 +4,7 @@ import calls { CallError }
 import site
 import ./layout { Layout }
 import ./account_screen
+import ./designer_screens
 import ./gallery_screen
 import ./pattern_screen
 import ./people_screen
@@ -20,9 +21,9 @@ view ErrorPage(error: CallError) at else in Layout {
   if error.kind is :signed_out and not Server.session_ended {
     <SignInForm/>
   } else {
-    <main class="flow narrow">
+    <div class="stack refusal">
       <h1>{error.message}</h1>
       <a href="/">"Go to the patterns"</a>
-    </main>
+    </div>
   }
 }

@@ -3,7 +3,7 @@
 .pattern-card { position: relative; display: flex; flex-direction: column; overflow: hidden; border: 1px solid var(--border); border-radius: var(--radius); background: var(--card); transition: box-shadow .15s }
 .pattern-card:hover { box-shadow: 0 6px 20px #0002 }
 .pattern-card:has(a:focus-visible) { outline: 2px solid var(--ring); outline-offset: 2px }
-.cloth { height: 8.5rem }
+.sample { height: 8.5rem }
 
 .caption { display: grid; grid-template-columns: 1fr auto; align-items: start; gap: .125rem .5rem; padding: .75rem 1rem }
 .caption small { grid-column: 1 / -1 }

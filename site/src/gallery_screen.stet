@@ -1,4 +1,5 @@
 // The first screen, which has a card for each pattern.
+import icons { Icon }
 import ../../src/account
 import ../../src/patterns { Pattern }
 import ./badges { StageBadge, size_text }
@@ -18,6 +19,9 @@ view Gallery() at "/" in Shell {
         <p>"Pick a cloth, and work out how to set up the loom for it."</p>
       }
     </hgroup>
+    if @is_instructor {
+      <a class="button primary" href="/patterns/new"><Icon name={icons.plus}/>"New pattern"</a>
+    }
   </header>
   if @listed.is_empty() { <NoPatterns is_instructor={@is_instructor}/> }
   <ul class="gallery">
@@ -42,7 +46,7 @@ view PatternCard(pattern: Pattern) {
   live design = pattern.design
 
   <li class="pattern-card">
-    <div class="cloth"><Swatch cloth={@design.cloth} dye={@design.dye}/></div>
+    <div class="sample"><Swatch cloth={@design.cloth} dye={@design.dye}/></div>
     <div class="caption">
       <h2><a href="/patterns/{pattern.id}">{@design.title}</a></h2>
       <StageBadge stage={pattern.stage}/>

@@ -33,8 +33,10 @@ pub view PatternActions(pattern: Pattern) {
       :open => <button on.click={move_to(:closed)}>"Close to attempts"</button>
       :closed => <button on.click={move_to(:open)}>"Reopen"</button>
     }
+    <a class="button" href="/patterns/{pattern.id}/edit">"Edit"</a>
     <menus.Menu class="icon" aria-label="More actions">
       view label() { <Icon name={icons.ellipsis}/> }
+      <menus.MenuLink href="/patterns/new?copy_of={pattern.id}">"Make a copy"</menus.MenuLink>
       if pattern.stage is not :draft {
         <menus.MenuItem on.click={move_to(:draft)}>"Take back to a draft"</menus.MenuItem>
       }

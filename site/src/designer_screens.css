@@ -1,0 +1,9 @@
+form { max-width: none }
+.designer { display: grid; grid-template-columns: minmax(0, 1fr) 21rem; align-items: start; gap: 1.5rem }
+.preview { height: 11rem; overflow: hidden; border-radius: var(--radius) }
+.facts { display: grid }
+footer { display: flex; gap: .5rem }
+
+@media (max-width: 56rem) {
+  .designer { grid-template-columns: minmax(0, 1fr) }
+}

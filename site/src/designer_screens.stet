@@ -1,0 +1,126 @@
+// Where an instructor makes a pattern, or changes one.
+import drafts
+import editing { Draft }
+import router
+import ../../share/cloth { Cloth }
+import ../../share/design { Design, Dye }
+import ../../share/grading { fewest_shafts }
+import ../../src/patterns
+import ./cloth_editor { ClothEditor }
+import ./layout { Field, Shell }
+import ./sketching
+import ./swatch { Swatch }
+
+view NewPattern(copy_of: Text? = none) at "/patterns/new" in Shell {
+  live original = await Server.patterns.design_to_copy(copy_of)
+  var draft = Draft<Design>.blank().preset((edit new) => {
+    if @original is some(design) { new.set(design) } else { new.cloth.set(sketching.blank(8, 8)) }
+  })
+
+  <title>"New pattern"</title>
+  <h1>"New pattern"</h1>
+  <form
+    edits={edit @draft}
+    key={copy_of else ""}
+    on.submit={
+      id = await Server.patterns.add(form)
+      form.reset()
+      router.replace("/patterns/{id}")
+    }
+  >
+    <drafts.Autosave name="new pattern"/>
+    <DesignFields draft={edit @draft}>
+      <footer>
+        <button class="primary">"Save as a draft"</button>
+        <button
+          type="button"
+          on.click={
+            form.reset()
+            router.push("/")
+          }
+        >
+          "Cancel"
+        </button>
+      </footer>
+    </DesignFields>
+  </form>
+}
+
+view EditPattern(id: Text) at "/patterns/{id}/edit" in Shell {
+  live pattern = await Server.patterns.to_edit(id)
+  var draft = Draft.of(@pattern.design)
+
+  <title>"Edit {@pattern.design.title}"</title>
+  <h1>"Edit the pattern"</h1>
+  <form
+    edits={edit @draft}
+    key={id}
+    on.submit={
+      await Server.patterns.update(id, form)
+      router.push("/patterns/{id}")
+    }
+  >
+    <drafts.Autosave name="pattern"/>
+    <DesignFields draft={edit @draft}>
+      <footer>
+        <button class="primary">"Save"</button>
+        <button
+          type="button"
+          on.click={
+            form.reset()
+            router.push("/patterns/{id}")
+          }
+        >
+          "Cancel"
+        </button>
+      </footer>
+    </DesignFields>
+  </form>
+}
+
+// `children` are the form's buttons.
+view DesignFields(edit draft: Draft<Design>, children: view()) {
+  cloth = @draft.cloth.value() else return
+  dye = @draft.dye.value() else :indigo
+
+  <div class="designer dye-{dye.name}">
+    <div class="card stack" form-part={edit @draft.cloth}>
+      <p class="muted">
+        "Tick each square where the lengthwise thread lies on top. Drag to tick several."
+      </p>
+      <ClothEditor cloth={cloth} on.change={@draft.cloth.set(value)}/>
+    </div>
+    <div class="stack">
+      <Preview cloth={cloth} dye={dye}/>
+      <Field label="Name" value={edit @draft.title} required/>
+      <div>
+        <label>
+          "Note for the apprentices" <textarea rows="3" value={edit @draft.brief}></textarea>
+        </label>
+      </div>
+      <label>
+        "Dye"
+        <select value={edit @draft.dye}>
+          for choice in Dye.all { <option value={choice.name}>{choice.label}</option> }
+        </select>
+      </label>
+      children()
+    </div>
+  </div>
+}
+
+view Preview(cloth: Cloth, dye: Dye) {
+  live unbound = sketching.unbound_threads(cloth)
+
+  <div class="preview"><Swatch cloth={cloth} dye={dye} threads={40} rows={24}/></div>
+  <p class="facts">
+    <strong>"Fewest shafts: {fewest_shafts(cloth)}"</strong>
+    <small class="muted">
+      if @unbound == 0 {
+        "That's one for each different column."
+      } else {
+        "In real cloth, {@unbound.with_noun("thread", "threads")} would never be woven in."
+      }
+    </small>
+  </p>
+}

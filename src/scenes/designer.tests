@@ -1,0 +1,118 @@
+// An instructor makes patterns in the page.
+import test_tabs { BrowserTab, css }
+import server/scenarios { TestClient, wait }
+import ../../share/cloth { Cloth }
+import ../../share/design { Design }
+import ../account { joined, signed_in }
+import ../main { play }
+import ../patterns { published, twill }
+
+with scenarios, test_tabs
+
+fn square(thread: Int, row: Int) -> Text { "Thread {thread} on top in row {row}" }
+
+// Opens the designer on a blank grid of three threads and two rows.
+fn small_grid(instructor: TestClient) -> BrowserTab {
+  tab = instructor.open_tab("/")
+  tab.click("New pattern")
+  tab.type("Threads", "3")
+  tab.type("Rows", "2")
+  tab.type("Name", "Cord")
+  tab
+}
+
+fn designs(instructor: TestClient) -> List<Design> {
+  instructor.send(Server.patterns.list()).map(pattern => pattern.design)
+}
+
+test "the grid that's ticked is the one that's saved, and its fewest shafts are shown" {
+  play(() => {
+    admin = signed_in("admin")
+    tab = small_grid(admin)
+    expect tab.texts(css(".facts strong")) == ["Fewest shafts: 1"]
+    for name in [square(1, 1), square(3, 1), square(3, 2), square(3, 2)] { tab.click(name) }
+    expect tab.is_visible("In real cloth, 1 thread would never be woven in.")
+    tab.click(square(2, 2))
+    expect tab.texts(css(".facts strong")) == ["Fewest shafts: 2"]
+
+    tab.type("Dye", "moss")
+    tab.click("Save as a draft")
+    expect tab.texts(css("h1 .badge")) == ["Draft"]
+    expect designs(admin)
+      == [Design { title: "Cord", dye: :moss, cloth: Cloth.drawn(["#.#", ".#."]) }]
+  })
+}
+
+test "a drag ticks every square that it crosses, and one Undo takes it back" {
+  play(() => {
+    tab = small_grid(signed_in("admin"))
+    ticked = css(".squares [aria-pressed=true]")
+    tab.point_at(square(1, 2), 5.0, 5.0)
+    tab.pointer_down()
+    for thread in 2..=3 { tab.point_at(square(thread, 2), 5.0, 5.0) }
+    tab.pointer_up()
+    tab.hover(square(3, 1))
+    expect tab.count(ticked) == 3
+    tab.click("Undo")
+    expect tab.count(ticked) == 0
+    tab.click("Redo")
+    expect tab.count(ticked) == 3
+  })
+}
+
+test "the grid works from the keyboard, and with its tools" {
+  play(() => {
+    admin = signed_in("admin")
+    tab = small_grid(admin)
+    tab.focus(square(1, 1))
+    for key in ["space", "right", "down", "down", "space", "right", "space", "ctrl+z"] {
+      tab.press(key)
+    }
+
+    tab.click("Mirror")
+    tab.click("Save as a draft")
+    expect designs(admin)[0].cloth == Cloth.drawn(["#....#", ".#..#.", ".#..#.", "#....#"])
+  })
+}
+
+test "a pattern needs a name, and its ticks outlast that mistake and a reload" {
+  play(() => {
+    admin = signed_in("admin")
+    tab = small_grid(admin)
+    tab.click(square(2, 1))
+    tab.type("Name", " ")
+    tab.click("Save as a draft")
+    expect tab.is_visible("Enter a name of up to 60 characters.")
+    wait(2s)
+    tab.reload()
+    tab.type("Name", "Cord")
+    tab.click("Save as a draft")
+    expect designs(admin).map(design => design.cloth) == [Cloth.drawn([".#.", "..."])]
+  })
+}
+
+test "a pattern can be edited, and a copy leaves the original alone" {
+  play(() => {
+    admin = signed_in("admin")
+    tab = admin.open_tab("/patterns/{published(admin, twill())}")
+    tab.click("Edit")
+    tab.click(square(3, 1))
+    tab.click("Save")
+    tab.click("More actions")
+    tab.click("Make a copy")
+    tab.click("Invert")
+    tab.click("Save as a draft")
+    expect designs(admin).map(design => design.cloth)
+      == [Cloth.drawn(["####", ".##.", "#.##"]), Cloth.drawn(["....", "#..#", ".#.."])]
+  })
+}
+
+test "an apprentice isn't offered the designer, and is refused at its address" {
+  play(() => {
+    (ann, id) = (joined("ann"), published(signed_in("admin"), twill()))
+    tab = ann.open_tab("/")
+    expect not tab.is_visible("New pattern")
+    tab.visit("/patterns/{each("new", "{id}/edit")}")
+    expect tab.texts(css("h1")) == ["You don't have permission to do that."]
+  })
+}
