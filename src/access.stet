@@ -1,9 +1,10 @@
 // Who may see and do what. Queries and mutations get their rows from these functions, and don't
 // test the user themselves.
 import calls
-import server/backend { Staff, User }
+import server/backend { Staff, Tx, User }
+import server/private_rows
 import ./roles { Role }
-import ./state { Pattern, State }
+import ./state { Attempt, AttemptKey, Pattern, State }
 
 // An admin can do all that an instructor can.
 pub fn is_instructor(user: User) -> Bool { user.role >= Role.instructor.rank() }
@@ -33,3 +34,33 @@ pub fn pattern_to_change(db: State, _: Staff, id: Str) -> Pattern {
 }
 
 const no_such_pattern = "That pattern isn't here. It may have been taken down."
+
+// ## Attempts
+
+// This goes by the `tx`, as the rules do, so that they can be proved.
+pub fn check_may_hand_in(tx: Tx) {
+  if tx.role >= Role.instructor.rank() {
+    fail calls.forbidden("Instructors can try the loom, but only apprentices hand in attempts.")
+  }
+}
+
+// An attempt can be opened by its apprentice and by the instructors.
+pub fn attempt(db: State, user: User, key: AttemptKey) -> Attempt? {
+  claim if db.attempts.row(key) is some(stored) {
+    (result is not none) == (stored.owner == user.id or user.role >= Role.instructor.rank())
+  }
+
+  stored = try db.attempts.get(key)
+  stored.read(private_rows.read_as(if is_instructor(user) { stored.owner } else { user.id }))
+}
+
+// The attempts at a pattern that this user may open. Each apprentice's are together, oldest first.
+pub fn attempts_at(db: State, user: User, pattern_id: Text) -> List<(AttemptKey, Attempt)> {
+  keys = if is_instructor(user) {
+    db.attempts.all().under(pattern_id).keys()
+  } else {
+    db.attempts.all().under((pattern_id, user.id)).keys()
+  }
+
+  keys.filter_map(key => (key, try attempt(db, user, key)))
+}

@@ -2,9 +2,10 @@ import server/access_test { Customer }
 import server/scenarios { anonymous }
 import server/two_worlds
 import ./account { joined, signed_in }
+import ./attempts { handing_in, lean_setup }
 import ./main { play }
 import ./patterns { published, twill }
-import ./people { invited }
+import ./people { id_of, invited }
 
 // This fails if a user can see or change what's another's, or use what's only for staff. It finds
 // each export by itself, so whatever the class is meant to share has to be listed here.
@@ -15,6 +16,7 @@ test "each route keeps users apart" with scenarios {
     :shared("/_calls/reset/*"),
     :shared("/_calls/patterns/list"),
     :shared("/_calls/patterns/get"),
+    :shared_input("/_calls/attempts/*", "pattern_id"),
   ])
 }
 
@@ -59,7 +61,9 @@ fn set_up_users(name: Str) -> Customer {
   expect signed_out.post("/_calls/sign_out", "").status() == 204
   ((clerk, _), (leaver, leaver_id)) =
     (invited("clerk-{name}", :instructor), invited("left-{name}", :instructor))
-  _ = published(admin, twill(name))
+  _ = user.send(handing_in(published(admin, twill(name)), lean_setup()))
+  admin.send(Server.people.invite("no-show", "no-show-{name}@example.com", :apprentice))
+  admin.send(Server.people.withdraw(id_of(admin, "no-show-{name}")))
   Customer {
     people: [user],
     staff: [copy admin, copy clerk],  // They may see every user's data.

@@ -39,6 +39,12 @@ export mutation add(_: Staff, edit db: State, edit tx: Tx, design: Design) -> Te
 export mutation update(staff: Staff, edit db: State, id: Text, change: Edit<Design>) -> Design {
   saved = access.pattern_to_change(db, staff, id)
   design = change.over(saved.design)
+  if design.cloth != saved.design.cloth and db.has_attempts(id) {
+    fail calls.invalid(
+      "Someone has handed in an attempt, so the grid can't change. Make a copy instead."
+    )
+  }
+
   db.patterns.put(id, state.Pattern { ..saved, design })
   design
 }
@@ -47,13 +53,19 @@ export mutation set_stage(staff: Staff, edit db: State, seen: Seen<Pattern>, sta
   id = seen.value.id
   saved = access.pattern_to_change(db, staff, id)
   seen.check_unchanged(shown(id, saved))
+  if stage is :draft and db.has_attempts(id) { fail has_attempts() }
   db.patterns.put(id, state.Pattern { ..saved, stage })
 }
 
 export mutation delete(staff: Staff, edit db: State, seen: Seen<Pattern>) {
   id = seen.value.id
   seen.check_unchanged(shown(id, access.pattern_to_change(db, staff, id)))
+  if db.has_attempts(id) { fail has_attempts() }
   db.patterns.remove(id)
+}
+
+fn has_attempts() -> calls.CallError {
+  calls.invalid("Someone has handed in an attempt, so this pattern has to stay. You can close it.")
 }
 
 // Publishes each sample whose name isn't taken, so asking twice adds nothing.

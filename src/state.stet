@@ -1,9 +1,12 @@
 // What the server saves, and the rules that every change has to follow. Rows are held in memory,
 // and each change is synced to a log on disk before the reply is sent.
 import server/members
+import server/private_rows { Private }
 import server/saved_state
 import server/store
 import ../share/design { Design, Stage }
+import ../share/grading { Verdict, judge }
+import ../share/setup { Setup }
 import ./roles { Role }
 
 pub type UserName = Text
@@ -11,13 +14,33 @@ pub type UserName = Text
 
 pub data Pattern { design: Design, stage: Stage = :draft }
 
+pub data Attempt { setup: Setup, verdict: Verdict, handed_in: Moment }
+
+// The pattern's id, the apprentice's id, and which of their attempts at it this is, from 1.
+pub type AttemptKey = (Text, Text, Int)
+
+// This finds an apprentice's passing attempts at a pattern, by the pattern's id and then theirs.
+pub data AttemptIndexes { passes: store.Index<(Text, Text)> }
+
+pub AttemptIndexes is store.Indexes<AttemptKey, Private<Attempt>> {
+  fn add_keys(edit self, key: AttemptKey, stored: Private<Attempt>) {
+    if stored.read_for_index(@passes).verdict.grade.is_pass() { @passes.add((key.0, key.1)) }
+  }
+}
+
 pub type State {
   // By user id. Show these to others, and not email addresses.
   pub names: store.Table<Text, UserName> = store.Table(),
   pub patterns: store.Table<Text, Pattern> = store.Table(),  // by id, so the oldest is first
+
+  // Each belongs to its apprentice, and only access.stet can open one.
+  pub attempts: store.Table<AttemptKey, Private<Attempt>, store.InMemory, AttemptIndexes> =
+    store.Table(),
 }
 
 pub State is store.Tables
+
+pub fn State.has_attempts(self, pattern_id: Text) -> Bool { @attempts.count_under(pattern_id) > 0 }
 
 pub const database = saved_state.Database<State>.new()
 
@@ -37,7 +60,7 @@ pub State is saved_state.Stored {
 
   // This runs after every change. If a rule is broken, nothing is saved.
   fn rules(before: State, after: State, edit tx: saved_state.Tx) {
-    State { names, patterns } = after
+    State { names, patterns, attempts } = after
     by_instructor = tx.role >= Role.instructor.rank()
 
     only_own_name = names.all_changes(before.names, (member_id, _, _) => member_id == tx.user_id)
@@ -45,5 +68,39 @@ pub State is saved_state.Stored {
 
     patterns_by_instructor = patterns.all_changes(before.patterns, (_, _, _) => by_instructor)
     tx.guard_rule("only an instructor can change the patterns", patterns_by_instructor)
+
+    attempted_patterns_stay = patterns.all_changes(before.patterns, (id, was, now) => {
+      not after.has_attempts(id)
+        or (now is some(kept)
+          and kept.stage is not :draft
+          and was?.design.cloth == kept.design.cloth)
+    })
+
+    tx.guard_rule(
+      "a pattern that has attempts keeps its grid, and stays in view",
+      attempted_patterns_stay,
+    )
+
+    attempts_stay = attempts.all_old_rows(before.attempts, _ => false)
+    tx.guard_rule("an attempt is never changed or removed", attempts_stay)
+
+    only_own_attempts = attempts.all_changes(before.attempts, (key, _, stored) => {
+      not by_instructor and key.1 == tx.user_id and stored?.owner == tx.user_id
+    })
+
+    tx.guard_rule("only an apprentice hands in, and only in their own name", only_own_attempts)
+
+    only_while_open =
+      attempts.all_changes(before.attempts, (key, _, _) => { patterns.get(key.0)?.stage == :open })
+    tx.guard_rule("only an open pattern takes attempts", only_while_open)
+
+    judged_fairly = attempts.all_changes(before.attempts, (key, _, stored) => {
+      stored is some(row)
+        and row.read(private_rows.read_as(row.owner)) is some(attempt)
+        and patterns.get(key.0) is some(pattern)
+        and attempt.verdict == judge(attempt.setup, pattern.design.cloth)
+    })
+
+    tx.guard_rule("an attempt gets the verdict that its setup earns", judged_fairly)
   }
 }

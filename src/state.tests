@@ -1,13 +1,26 @@
 // These tests break each rule in `State.rules` on purpose. The mutations never do, so nothing else
 // would notice if a rule were weakened or removed.
 import ../share/cloth { Cloth }
+import ../share/setup { setup_of }
 
 fn plain_weave(stage: Stage) -> Pattern {
   Pattern { design: Design { title: "Plain", cloth: Cloth.drawn(["#.#.", ".#.#"]) }, stage }
 }
 
+// A passing attempt, if `lift_plan` is left as it is.
+fn claiming_extra_credit(owner: Str, lift_plan: [Str] = ["#.", ".#"]) -> Private<Attempt> {
+  verdict = Verdict { grade: :extra_credit, wrong_crossings: 0, shafts: 2 }
+  Private(owner, Attempt { setup: setup_of("1212", lift_plan), verdict, handed_in: Moment.epoch() })
+}
+
+// Ann has passed "plain", and nobody has tried "draft" or "closed".
 fn sample_state() -> State {
   var sample = State {}
+  for stage in [Stage.draft, Stage.closed] {
+    sample.patterns.insert(stage.name, plain_weave(stage))
+  }
+
+  sample.attempts.insert(("plain", "ann", 1), claiming_extra_credit("ann"))
   sample.patterns.insert("plain", plain_weave(:open))
   sample
 }
@@ -34,4 +47,47 @@ test "only an instructor can change the patterns" {
   expect broken_rule("ida", db => db.patterns.put(id, plain_weave(:closed))) is none
   expect broken_rule("ann", db => db.patterns.put(id, plain_weave(:closed))) == rule
   expect broken_rule("ann", db => db.patterns.remove("plain")) == rule
+}
+
+test "a pattern that has attempts keeps its grid, and stays in view" {
+  rule = "a pattern that has attempts keeps its grid, and stays in view"
+  var redrawn = plain_weave(:open)
+  redrawn.design.cloth = Cloth.drawn(["####", ".#.#"])
+  expect broken_rule("ida", db => db.patterns.put("closed", redrawn)) is none
+  expect broken_rule("ida", db => db.patterns.remove("closed")) is none
+  expect broken_rule("ida", db => db.patterns.put("plain", redrawn)) == rule
+  expect broken_rule("ida", db => db.patterns.put("plain", plain_weave(:draft))) == rule
+  expect broken_rule("ida", db => db.patterns.remove("plain")) == rule
+}
+
+test "an attempt is never changed or removed" {
+  (rule, user_id) = ("an attempt is never changed or removed", each("ann", "ida"))
+  replacement = claiming_extra_credit("ann", ["##", ".#"])
+  expect broken_rule(user_id, db => db.attempts.remove(("plain", "ann", 1))) == rule
+  expect broken_rule(user_id, db => db.attempts.put(("plain", "ann", 1), replacement)) == rule
+}
+
+fn broken_by_adding(user_id: Str, key: AttemptKey, attempt: Private<Attempt>) -> Text? {
+  broken_rule(user_id, db => db.attempts.insert(key, attempt))
+}
+
+test "only an apprentice hands in, and only in their own name" {
+  rule = "only an apprentice hands in, and only in their own name"
+  expect broken_by_adding("bo", ("plain", "bo", 1), claiming_extra_credit("bo")) is none
+  expect broken_by_adding("bo", ("plain", "cy", 1), claiming_extra_credit("bo")) == rule
+  expect broken_by_adding("bo", ("plain", "bo", 1), claiming_extra_credit("cy")) == rule
+  expect broken_by_adding("ida", ("plain", "ida", 1), claiming_extra_credit("ida")) == rule
+}
+
+test "only an open pattern takes attempts" {
+  expect broken_by_adding(
+    "bo",
+    (each("draft", "closed", "gone"), "bo", 1),
+    claiming_extra_credit("bo"),
+  ) == "only an open pattern takes attempts"
+}
+
+test "an attempt gets the verdict that its setup earns" {
+  expect broken_by_adding("bo", ("plain", "bo", 1), claiming_extra_credit("bo", ["##", ".#"]))
+    == "an attempt gets the verdict that its setup earns"
 }

@@ -1,0 +1,74 @@
+// Handing in a setup, and looking back at attempts.
+import calls { Seen }
+import server/backend { Tx, User }
+import server/private_rows { Private }
+import ../share/cloth { Cloth }
+import ../share/grading { Verdict, judge }
+import ../share/setup { Setup }
+import ./access
+import ./account
+import ./state { Attempt, AttemptKey, State }
+
+// An attempt as it's listed, without its setup.
+pub data Summary {
+  pattern_id: Text,
+  apprentice_id: Text,
+  number: Int,
+  apprentice: Text,
+  verdict: Verdict,
+  handed_in: Moment,
+}
+
+fn summary(db: State, key: AttemptKey, saved: Attempt) -> Summary {
+  (pattern_id, apprentice_id, number) = key
+  Summary {
+    pattern_id,
+    apprentice_id,
+    number,
+    apprentice: account.name_of(db, apprentice_id),
+    verdict: saved.verdict,
+    handed_in: saved.handed_in,
+  }
+}
+
+// An apprentice gets their own, and an instructor gets everyone's.
+export query at_pattern(user: User, db: State, pattern_id: Text) -> List<Summary> {
+  access.attempts_at(db, user, pattern_id).map(((key, saved)) => summary(db, key, saved))
+}
+
+// `seen` is the grid that the apprentice worked from, so a late edit can't cost them an attempt.
+export mutation hand_in(
+  user: User,
+  edit db: State,
+  edit tx: Tx,
+  pattern_id: Text,
+  seen: Seen<Cloth>,
+  setup: Setup,
+) -> Verdict {
+  access.check_may_hand_in(tx)
+  pattern = access.pattern(db, user, pattern_id)
+  if pattern.stage is not :open {
+    fail calls.invalid("This pattern is closed, so it takes no more attempts.")
+  }
+
+  cloth = pattern.design.cloth
+  seen.check_unchanged(
+    cloth,
+    "Your instructor has just changed this pattern. Check your setup against it.",
+  )
+  if not setup.fits(cloth) {
+    fail calls.invalid("That setup isn't the same size as the pattern.")
+  }
+
+  if setup.loose_threads() > 0 { fail calls.invalid("Put every thread on a shaft first.") }
+
+  earlier = db.attempts.count_under((pattern_id, tx.user_id))
+  if access.attempt(db, user, (pattern_id, tx.user_id, earlier))?.setup == setup {
+    fail calls.invalid("You've already handed in this setup, as attempt {earlier}.")
+  }
+
+  verdict = judge(setup, cloth)
+  attempt = Attempt { setup, verdict, handed_in: tx.now }
+  db.attempts.insert((pattern_id, tx.user_id, earlier + 1), Private(tx.user_id, attempt))
+  verdict
+}

@@ -1,0 +1,136 @@
+// These call the server directly, as anyone could.
+import calls { Edit, ExportCall }
+import tasks
+import server/scenarios { TestClient, anonymous, kill, start }
+import ../share/design { Design }
+import ../share/grading { Grade }
+import ../share/setup { setup_of }
+import ./account { joined, signed_in }
+import ./main { play }
+import ./patterns { move_to, published, twill }
+
+with scenarios
+
+// These three are for the pattern `twill`. The last has two wrong crossings, both in thread 4.
+pub fn lean_setup() -> Setup { setup_of("1231", ["##.", ".##", "#.#"]) }
+pub fn wasteful_setup() -> Setup { setup_of("1234", ["##.#", ".##.", "#.##"]) }
+pub fn wrong_setup() -> Setup { setup_of("1232", ["##.", ".##", "#.#"]) }
+
+pub fn handing_in(pattern_id: Str, setup: Setup) -> ExportCall<Verdict> {
+  Server.attempts.hand_in(pattern_id, Seen.of(twill().cloth), setup)
+}
+
+fn grades_seen_by(person: TestClient, pattern_id: Str) -> List<(Text, Int, Grade)> {
+  listed = person.send(Server.attempts.at_pattern(pattern_id))
+  listed.map(it => (it.apprentice, it.number, it.verdict.grade)).sorted_by(it => (it.0, it.1))
+}
+
+test "an instructor sees every attempt, and an apprentice only their own" {
+  play(() => {
+    (admin, ann, bo) = (signed_in("admin"), joined("ann"), joined("bo"))
+    id = published(admin, twill())
+    expect ann.send(handing_in(id, wrong_setup()))
+      == Verdict { grade: :no_match, wrong_crossings: 2, shafts: 3 }
+    _ = bo.send(handing_in(id, wasteful_setup()))
+    _ = ann.send(handing_in(id, lean_setup()))
+
+    expect grades_seen_by(ann, id) == [("ann", 1, :no_match), ("ann", 2, :extra_credit)]
+    expect grades_seen_by(bo, id) == [("bo", 1, :passed)]
+    expect grades_seen_by(admin, id) == grades_seen_by(ann, id) + grades_seen_by(bo, id)
+  })
+}
+
+fn refusal(person: TestClient, call: ExportCall<Verdict>) -> Text {
+  _ = person.send(call) catch error { return error.message }
+  "It was accepted."
+}
+
+test "a setup that's unfinished, the wrong size or a repeat is refused with a reason" {
+  play(() => {
+    (ann, id) = (joined("ann"), published(signed_in("admin"), twill()))
+    expect refusal(ann, handing_in(id, setup_of("12-1", ["##.", ".##", "#.#"])))
+      == "Put every thread on a shaft first."
+    expect refusal(ann, handing_in(id, setup_of("123", ["##.", ".##", "#.#"])))
+      == "That setup isn't the same size as the pattern."
+    _ = ann.send(handing_in(id, lean_setup()))
+    expect refusal(ann, handing_in(id, lean_setup()))
+      == "You've already handed in this setup, as attempt 1."
+    expect grades_seen_by(ann, id).size == 1
+  })
+}
+
+test "only an apprentice can hand in, and only at an open pattern" {
+  play(() => {
+    (admin, ann) = (signed_in("admin"), joined("ann"))
+    id = admin.send(Server.patterns.add(twill()))
+    call = handing_in(id, lean_setup())
+    expect ann.send(call) fails e and e.kind is :not_found
+    move_to(admin, id, :closed)
+    expect refusal(ann, call) == "This pattern is closed, so it takes no more attempts."
+    move_to(admin, id, :open)
+    expect admin.send(call) fails e and e.kind is :forbidden
+    expect anonymous().send(call) fails e and e.kind is :signed_out
+    expect ann.send(call).grade is :extra_credit
+  })
+}
+
+fn redrawn() -> Design {
+  Design { ..twill(), cloth: Cloth.drawn(["####", ".##.", "#.##"]) }
+}
+
+test "a pattern that has an attempt can be renamed, but not redrawn, hidden or deleted" {
+  play(() => {
+    admin = signed_in("admin")
+    id = published(admin, twill())
+    seen = Seen.of(admin.send(Server.patterns.get(id)))
+    _ = joined("ann").send(handing_in(id, wrong_setup()))
+
+    reason = "Someone has handed in an attempt"
+    expect admin.send(Server.patterns.update(id, Edit.of(twill(), redrawn()))) fails e
+      and e.message.starts_with(reason)
+    expect admin.send(Server.patterns.set_stage(seen, :draft)) fails e
+      and e.message.starts_with(reason)
+    expect admin.send(Server.patterns.delete(seen)) fails e and e.message.starts_with(reason)
+    expect admin.send(Server.patterns.update(id, Edit.of(twill(), twill("Serge")))).title == "Serge"
+  })
+}
+
+test "of an attempt and a new grid that race, exactly one is saved" {
+  play(() => {
+    simulate(only: [], () => {
+      (admin, ann) = (signed_in("admin"), joined("ann"))
+      id = published(admin, twill())
+      replies = tasks.map_index(2, i => {
+        if i == 0 { return ann.post_call(handing_in(id, lean_setup())) }
+        admin.post_call(Server.patterns.update(id, Edit.of(twill(), redrawn())))
+      })
+
+      expect replies.count(reply => reply.status() == 200) == 1
+      is_redrawn = admin.send(Server.patterns.get(id)).design == redrawn()
+      expect grades_seen_by(admin, id).is_empty() == is_redrawn
+    })
+  })
+}
+
+test "attempts that are sent at once from three devices each get a number" {
+  play(() => {
+    simulate(only: [], () => {
+      (ann, id) = (joined("ann"), published(signed_in("admin"), twill()))
+      setups = [lean_setup(), wasteful_setup(), wrong_setup()]
+      _ = tasks.map_index(3, i => ann.post_call(handing_in(id, setups[i])))
+      expect grades_seen_by(ann, id).map(it => it.1) == [1, 2, 3]
+    })
+  })
+}
+
+test "an attempt is saved once, through crashes, disk failures and a restart" {
+  play(() => {
+    (ann, id) = (joined("ann"), published(signed_in("admin"), twill()))
+    same_call = ann.with_header("idempotency-key", "first-attempt")
+    _ = simulate(() => same_call.post_call(handing_in(id, lean_setup())))
+    expect same_call.send(handing_in(id, lean_setup())).grade is :extra_credit
+    kill()
+    start([])
+    expect grades_seen_by(ann, id) == [("ann", 1, :extra_credit)]
+  })
+}
