@@ -67,32 +67,38 @@ pub State is saved_state.Stored {
     tx.guard_rule("only an instructor can set someone else's name", only_own_name or by_instructor)
 
     patterns_by_instructor = patterns.all_changes(before.patterns, (_, _, _) => by_instructor)
-    tx.guard_rule("only an instructor can change the patterns", patterns_by_instructor)
+    kept_patterns_by_instructor =
+      tx.keeps_rule("only an instructor can change the patterns", patterns_by_instructor)
+    proved require kept_patterns_by_instructor
 
     attempted_patterns_stay = patterns.all_changes(before.patterns, (id, was, now) => {
-      not after.has_attempts(id)
-        or (now is some(kept)
-          and kept.stage is not :draft
-          and was?.design.cloth == kept.design.cloth)
+      earlier = was else return true
+      is_hidden = earlier.stage is not :draft and now?.stage == :draft
+      not after.has_attempts(id) or (now?.design.cloth == earlier.design.cloth and not is_hidden)
     })
 
-    tx.guard_rule(
+    kept_attempted_patterns_stay = tx.keeps_rule(
       "a pattern that has attempts keeps its grid, and stays in view",
       attempted_patterns_stay,
     )
+    proved require kept_attempted_patterns_stay
 
     attempts_stay = attempts.all_old_rows(before.attempts, _ => false)
-    tx.guard_rule("an attempt is never changed or removed", attempts_stay)
+    kept_attempts_stay = tx.keeps_rule("an attempt is never changed or removed", attempts_stay)
+    proved require kept_attempts_stay
 
     only_own_attempts = attempts.all_changes(before.attempts, (key, _, stored) => {
       not by_instructor and key.1 == tx.user_id and stored?.owner == tx.user_id
     })
 
-    tx.guard_rule("only an apprentice hands in, and only in their own name", only_own_attempts)
+    kept_only_own_attempts =
+      tx.keeps_rule("only an apprentice hands in, and only in their own name", only_own_attempts)
+    proved require kept_only_own_attempts
 
     only_while_open =
       attempts.all_changes(before.attempts, (key, _, _) => { patterns.get(key.0)?.stage == :open })
-    tx.guard_rule("only an open pattern takes attempts", only_while_open)
+    kept_only_while_open = tx.keeps_rule("only an open pattern takes attempts", only_while_open)
+    proved require kept_only_while_open
 
     judged_fairly = attempts.all_changes(before.attempts, (key, _, stored) => {
       stored is some(row)
@@ -101,6 +107,8 @@ pub State is saved_state.Stored {
         and attempt.verdict == judge(attempt.setup, pattern.design.cloth)
     })
 
-    tx.guard_rule("an attempt gets the verdict that its setup earns", judged_fairly)
+    kept_judged_fairly =
+      tx.keeps_rule("an attempt gets the verdict that its setup earns", judged_fairly)
+    proved require kept_judged_fairly
   }
 }
