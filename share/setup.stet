@@ -1,4 +1,5 @@
 // A loom's setup, and the cloth that it weaves.
+import json { Json }
 import ./cloth { Cloth, Column, max_side }
 
 // With a shaft for each thread, a loom can weave any pattern.
@@ -8,6 +9,8 @@ pub const max_shafts = max_side
 // each of the loom's shafts, which is true in the rows where that shaft rises.
 pub data Setup { threading: List<Int?>, lifts: List<Column> }
   where is_on_a_loom(threading, lifts), "That setup doesn't fit on a loom."
+
+pub Setup is Json
 
 fn is_on_a_loom(threading: [Int?], lifts: [Column]) -> Bool {
   threading.size <= max_side

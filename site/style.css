@@ -18,8 +18,13 @@
 fieldset[name=code] { display: contents }
 .back { display: flex; align-items: center; gap: .375rem; width: fit-content; color: var(--muted-foreground); text-decoration: none }
 .back:hover { color: var(--foreground) }
-.back + header { margin-top: -.75rem }
+.back { margin-bottom: .75rem }
 .badge { font-family: var(--font-sans); letter-spacing: 0 }
+
+/* A grid needs all of a phone's width. */
+@media (max-width: 40rem) {
+  .full-bleed { margin-inline: -1rem; padding-inline: .5rem; border-inline: 0; border-radius: 0 }
+}
 
 /* Yarn keeps its color in the dark, so that a cloth always looks like itself. */
 :root { --undyed: #f3ead6 }
@@ -41,7 +46,7 @@ fieldset[name=code] { display: contents }
 .squares.cloth .square.on { background: linear-gradient(90deg, #0004, #ffffff14 35% 55%, #0005) var(--dye) }
 
 /* Each shaft has a color, which is far round the wheel from its neighbors'. */
-.square { --shaft-color: oklch(52% .115 calc(var(--shaft) * 137.5 + 195)) }
+.square, .cord { --shaft-color: oklch(52% .115 calc(var(--shaft) * 137.5 + 195)) }
 .squares:not(.cloth) .square.on { background: var(--shaft-color); color: white }
 
 .ruler { display: grid; grid-auto-flow: column; grid-auto-columns: var(--cell); place-items: center; color: var(--muted-foreground); font-size: min(.72rem, var(--cell) * .5); font-variant-numeric: tabular-nums; line-height: 1.7 }

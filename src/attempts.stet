@@ -36,6 +36,11 @@ export query at_pattern(user: User, db: State, pattern_id: Text) -> List<Summary
   access.attempts_at(db, user, pattern_id).map(((key, saved)) => summary(db, key, saved))
 }
 
+export query last_setup(user: User, db: State, pattern_id: Text) -> Setup? {
+  count = db.attempts.count_under((pattern_id, user.id))
+  access.attempt(db, user, (pattern_id, user.id, count))?.setup
+}
+
 // `seen` is the grid that the apprentice worked from, so a late edit can't cost them an attempt.
 export mutation hand_in(
   user: User,
@@ -63,7 +68,7 @@ export mutation hand_in(
   if setup.loose_threads() > 0 { fail calls.invalid("Put every thread on a shaft first.") }
 
   earlier = db.attempts.count_under((pattern_id, tx.user_id))
-  if access.attempt(db, user, (pattern_id, tx.user_id, earlier))?.setup == setup {
+  if last_setup(user, db, pattern_id) == setup {
     fail calls.invalid("You've already handed in this setup, as attempt {earlier}.")
   }
 

@@ -84,7 +84,7 @@ view DesignFields(edit draft: Draft<Design>, children: view()) {
   dye = @draft.dye.value() else :indigo
 
   <div class="designer dye-{dye.name}">
-    <div class="card stack" form-part={edit @draft.cloth}>
+    <div class="card stack full-bleed" form-part={edit @draft.cloth}>
       <p class="muted">
         "Tick each square where the lengthwise thread lies on top. Drag to tick several."
       </p>

@@ -1,5 +1,6 @@
 // The squared paper that patterns and setups are drawn on. Its styles are in site/style.css.
 import extra/data_table/cells { Cell }
+import ../../share/cloth { Column }
 
 // What a grid is of. A cloth has threads across and rows down, a threading has threads across and
 // shafts down, and a lift plan has shafts across and rows down.
@@ -24,6 +25,17 @@ pub view Square(sheet: Sheet, cell: Cell, is_on: Bool, ...span) {
   <span class="square" class.on={is_on} style.--shaft={@shaft} ...>
     if is_on and @shaft is some(shaft) { "{shaft + 1}" }
   </span>
+}
+
+// A grid that's only to look at.
+pub view Picture(sheet: Sheet, columns: [Column], ...div) {
+  <div class="squares {sheet.name}" role="img" style.--across={columns.size} ...>
+    for line in 0..columns[0].size {
+      for column, ticks in columns key column {
+        <Square sheet={sheet} cell={Cell { line, column }} is_on={ticks[line]}/>
+      }
+    }
+  </div>
 }
 
 // The numbers along one edge of a grid.

@@ -1,0 +1,115 @@
+// A weaver's chart. The pattern is beside the cloth that a setup weaves, with the threading under
+// that cloth and the lift plan next to it.
+import ../../share/cloth { Cloth, Column }
+import ../../share/setup { Crossing, Setup }
+import ./squares { Picture, Ruler }
+
+// The threads and the row that are picked out on both cloths.
+pub data Highlight { threads: List<Int> = [], row: Int? = none }
+
+// The threading as a grid, with a tick under each thread on the line of its shaft.
+pub fn threading_grid(setup: Setup) -> List<Column> {
+  setup.threading.map(own => List.filled_by(setup.lifts.size, shaft => own == shaft))
+}
+
+// A loose thread is drawn as a gap, which says more than a column of marks would.
+pub fn marks(setup: Setup, pattern: Cloth) -> List<Crossing> {
+  setup.differences(pattern).filter(crossing => setup.woven(crossing.thread) is not none)
+}
+
+// Pass `threading` and `lift_plan` to draw grids that can be ticked.
+pub view Chart(
+  pattern: Cloth,
+  setup: Setup,
+  cloth_label: Str = "Woven cloth",
+  highlight: Highlight = Highlight {},
+  threading: view() = view() {
+    <Picture
+      sheet={:threading}
+      columns={threading_grid(setup)}
+      aria-label={describe_threading(setup)}
+    />
+  },
+  lift_plan: view() = view() {
+    <Picture sheet={:lift_plan} columns={setup.lifts} aria-label="Lift plan"/>
+  },
+) {
+  live threads = pattern.thread_count()
+  live rows = pattern.row_count()
+  live shafts = setup.lifts.size
+
+  <div class="chart">
+    <div class="sheets" style.--threads={@threads} style.--rows={@rows} style.--shafts={@shafts}>
+      <div class="target">
+        <h3>"Pattern"</h3>
+        <Ruler class="over-cloth" count={@threads} current={highlight.threads.first()}/>
+        <Ruler class="by-cloth" count={@rows} current={highlight.row} is_vertical={true}/>
+        <div class="on-cloth">
+          <Picture sheet={:cloth} columns={pattern.columns} aria-label="Pattern"/>
+          <Bands highlight={highlight}/>
+        </div>
+      </div>
+      <div class="loom">
+        <h3>{cloth_label}</h3>
+        <Ruler class="over-cloth" count={@threads} current={highlight.threads.first()}/>
+        <Ruler class="by-cloth" count={@rows} current={highlight.row} is_vertical={true}/>
+        <div class="on-cloth">
+          <WovenCloth pattern={pattern} setup={setup} label={cloth_label}/>
+          <Bands highlight={highlight}/>
+        </div>
+        <Ruler class="by-threading" count={@shafts} is_vertical={true}/>
+        <div class="on-threading">threading()</div>
+        <h3 class="under-threading">"Threading " <small>"each thread's shaft"</small></h3>
+        <h3 class="over-lifts">"Lifts " <small>"by row"</small></h3>
+        <Ruler class="above-lifts" count={@shafts}/>
+        <div class="on-lifts">lift_plan()</div>
+        <Cords setup={setup}/>
+      </div>
+    </div>
+  </div>
+}
+
+fn describe_threading(setup: Setup) -> Text {
+  shafts = setup.threading.map(own => if own is some(shaft) { "{shaft + 1}" } else { "loose" })
+  "Threading: {shafts.join(", ")}"
+}
+
+view WovenCloth(pattern: Cloth, setup: Setup, label: Str) {
+  live columns = List.filled_by(pattern.thread_count(), thread => {
+    setup.woven(thread) else List.filled(pattern.row_count(), false)
+  })
+
+  <Picture sheet={:cloth} columns={@columns} aria-label={label}/>
+  for thread, shaft in setup.threading key thread {
+    if shaft is none {
+      <span class="band thread loose" style.--at={thread}></span>
+    }
+  }
+  for mark in marks(setup, pattern) key (mark.thread, mark.row) {
+    <span
+      class="mark"
+      role="img"
+      aria-label="Thread {mark.thread + 1} differs in row {mark.row + 1}"
+      style.--thread={mark.thread}
+      style.--row={mark.row}
+    ></span>
+  }
+}
+
+view Bands(highlight: Highlight) {
+  for thread in highlight.threads { <span class="band thread" style.--at={thread}></span> }
+  if highlight.row is some(row) { <span class="band across" style.--at={row}></span> }
+}
+
+// A cord joins each shaft's line in the threading to its column in the lift plan.
+view Cords(setup: Setup) {
+  <div class="cords">
+    for shaft in 0..setup.lifts.size {
+      <span
+        class="cord"
+        class.idle={not setup.threading.has(some(shaft))}
+        style.--shaft={shaft}
+      ></span>
+    }
+  </div>
+}

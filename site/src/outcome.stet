@@ -1,0 +1,43 @@
+// How a setup stands against its pattern, in words.
+import icons { Icon }
+import ../../share/cloth { Cloth }
+import ../../share/grading { fewest_shafts, judge }
+import ../../share/setup { Setup }
+import ./chart { marks }
+
+pub view Outcome(pattern: Cloth, setup: Setup) {
+  live verdict = judge(setup, pattern)
+  live loose = setup.loose_threads()
+  live differing = marks(setup, pattern).size.with_noun("crossing differs", "crossings differ")
+  live shafts = @verdict.shafts.with_noun("shaft", "shafts")
+
+  <div class="outcome {@verdict.grade.name}" class.unfinished={@loose > 0} role="status">
+    if @loose > 0 {
+      <Icon name={icons.circle_dashed}/>
+      <strong>"{@loose.with_noun("thread needs", "threads need")} a shaft"</strong>
+      if @loose == pattern.thread_count() {
+        <small>"Tick a square under each thread, then choose which shafts rise in each row."</small>
+      } else {
+        <small>"So far, {@differing}."</small>
+      }
+    } else {
+      match @verdict.grade {
+        :no_match => {
+          <Icon name={icons.circle_x}/>
+          <strong>{@differing}</strong>
+          <small>"Each one is marked on the cloth."</small>
+        }
+        :passed => {
+          <Icon name={icons.circle_check}/>
+          <strong>"Every crossing matches, on {@shafts}"</strong>
+          <small>"It can be done with {fewest_shafts(pattern)}, for extra credit."</small>
+        }
+        :extra_credit => {
+          <Icon name={icons.star}/>
+          <strong>"Every crossing matches, on {@shafts}"</strong>
+          <small>"That's the fewest possible, which is worth extra credit."</small>
+        }
+      }
+    }
+  </div>
+}

@@ -1,0 +1,134 @@
+// The loom, where someone works out a setup and watches the cloth that it weaves.
+import icons { Icon }
+import json { Json }
+import storage
+import extra/undo
+import widgets/shortcuts
+import ../../share/cloth { Cloth }
+import ../../share/setup { Setup, max_shafts }
+import ./chart { Chart, Highlight, threading_grid }
+import ./loom_work
+import ./outcome { Outcome }
+import ./tick_grid { Tick, TickGrid }
+import ./undo_buttons { Step, UndoButtons }
+
+data Unfinished { setup: Setup? = none }
+Unfinished is Json
+
+// Work is kept on the device until its owner signs out, so the next person there can't read it.
+// With none kept, the loom begins as `last_handed_in`. `buttons` go beside the outcome.
+pub view Workbench(pattern_id: Text, pattern: Cloth, last_handed_in: Setup?, buttons: view(Setup)) {
+  var history = undo.History<Setup>.new()
+  var keys = shortcuts.Listener()
+  var pointed = Highlight {}
+
+  live kept = storage.slot("loom {pattern_id}", Unfinished {}, on.outside_change: @history.clear())
+  live setup = first_that_fits(pattern, [@kept.value.setup, last_handed_in])
+
+  fn change_to(changed: Setup, is_new_step: Bool = true) {
+    if is_new_step and changed != @setup { @history.record(@setup) }
+    @kept.set(Unfinished { setup: changed })
+  }
+
+  fn thread(tick: Tick) {
+    change_to(
+      loom_work.threaded(@setup, tick.cell.column, tick.cell.line, tick.is_on),
+      tick.begins_stroke,
+    )
+  }
+
+  fn lift(tick: Tick) {
+    change_to(
+      loom_work.lifted(@setup, tick.cell.column, tick.cell.line, tick.is_on),
+      tick.begins_stroke,
+    )
+  }
+
+  fn go(step: Step) {
+    var changed = copy @setup
+    if step is :undo { @history.undo(edit changed) } else { @history.redo(edit changed) }
+    change_to(changed, is_new_step: false)
+  }
+
+  <div
+    class="card stack full-bleed workbench"
+    on.keydown={if @keys.press(event, undo_buttons.commands) is some(step) { go(step) }}
+  >
+    <div class="row">
+      <ShaftStepper setup={@setup} on.change={change_to(value)}/>
+      <div class="row end tools">
+        <button
+          class="ghost"
+          disabled={@setup == loom_work.bare_loom(pattern)}
+          on.click={change_to(loom_work.bare_loom(pattern))}
+        >
+          "Start over"
+        </button>
+        <UndoButtons
+          can_undo={@history.can_undo()}
+          can_redo={@history.can_redo()}
+          on.step={go(value)}
+        />
+      </div>
+    </div>
+    <Chart pattern={pattern} setup={@setup} cloth_label="Your cloth" highlight={@pointed}>
+      view threading() {
+        <TickGrid
+          sheet={:threading}
+          columns={threading_grid(@setup)}
+          aria-label="Threading"
+          on.tick={thread(value)}
+          on.point={@pointed = Highlight {
+            threads: if value is some(cell) { [cell.column] } else { [] },
+          }}
+        />
+      }
+      view lift_plan() {
+        <TickGrid
+          sheet={:lift_plan}
+          columns={@setup.lifts}
+          aria-label="Lift plan"
+          on.tick={lift(value)}
+          on.point={@pointed = Highlight { row: value?.line }}
+        />
+      }
+    </Chart>
+    <div class="row result">
+      <Outcome pattern={pattern} setup={@setup}/>
+      <div class="row end">buttons(@setup)</div>
+    </div>
+  </div>
+}
+
+// A setup stops fitting if the instructor resizes the pattern.
+fn first_that_fits(pattern: Cloth, setups: [Setup?]) -> Setup {
+  for choice in setups {
+    if choice is some(setup) and setup.fits(pattern) { return setup }
+  }
+
+  loom_work.bare_loom(pattern)
+}
+
+view ShaftStepper(setup: Setup, on.change: Setup) {
+  live count = setup.lifts.size
+
+  <div class="row stepper">
+    <button
+      class="icon"
+      aria-label="Remove a shaft"
+      disabled={@count == 1}
+      on.click={on.change(loom_work.with_one_shaft_fewer(setup))}
+    >
+      <Icon name={icons.minus}/>
+    </button>
+    <span>{@count.with_noun("shaft", "shafts")}</span>
+    <button
+      class="icon"
+      aria-label="Add a shaft"
+      disabled={@count == max_shafts}
+      on.click={on.change(loom_work.with_one_more_shaft(setup))}
+    >
+      <Icon name={icons.plus}/>
+    </button>
+  </div>
+}

@@ -1,0 +1,139 @@
+// An apprentice works at the loom. The pattern is `twill`, whose rows are ##.#, .##. and #.##.
+import calls { Edit }
+import test_tabs { BrowserTab, css, role }
+import server/scenarios { becomes_true, wait }
+import ../../share/cloth { Cloth }
+import ../../share/design { Design }
+import ../account { joined, signed_in }
+import ../attempts { handing_in, wasteful_setup }
+import ../main { play }
+import ../patterns { move_to, published, twill }
+
+with scenarios, test_tabs
+
+pub fn thread(tab: BrowserTab, shafts: [Int]) {
+  for index, shaft in shafts { tab.click("Thread {index + 1} on shaft {shaft}") }
+}
+
+pub fn raise(tab: BrowserTab, shaft: Int, rows: [Int]) {
+  for row in rows { tab.click("Raise shaft {shaft} in row {row}") }
+}
+
+// The fewest shafts, numbered in an order of the apprentice's own, with shaft 3 left empty.
+pub fn solve(tab: BrowserTab) {
+  thread(tab, [4, 1, 2, 4])
+  raise(tab, 4, [1, 3])
+  raise(tab, 1, [1, 2])
+  raise(tab, 2, [2, 3])
+}
+
+// Reads a drawn grid back as rows of # and dots.
+pub fn drawing(tab: BrowserTab, selector: Str, across: Int) -> List<Text> {
+  squares = List.filled_by(tab.count(css("{selector} > .square")), at => {
+    Text(if tab.count(css("{selector} > .square.on:nth-child({at + 1})")) == 1 { "#" } else { "." })
+  })
+
+  squares.chunks(across).list().map(row => row.join(""))
+}
+
+fn outcome(tab: BrowserTab) -> List<Text> { tab.texts(css(".outcome :is(strong, small)")) }
+
+test "the cloth is drawn as it's set up, with a mark on each crossing that differs" {
+  play(() => {
+    tab = joined("ann").open_tab("/patterns/{published(signed_in("admin"), twill())}")
+    expect drawing(tab, ".target .cloth", 4) == ["##.#", ".##.", "#.##"]
+    expect outcome(tab)[0] == "4 threads need a shaft" and tab.is_disabled("Hand in")
+
+    thread(tab, [1, 2, 3])
+    raise(tab, 1, [1, 3])
+    raise(tab, 2, [1, 2])
+    expect outcome(tab) == ["1 thread needs a shaft", "So far, 2 crossings differ."]
+    expect tab.count(css(".loose")) == 1 and tab.count(css(".mark")) == 2
+
+    raise(tab, 3, [2, 3])
+    tab.click("Thread 4 on shaft 2")
+    expect drawing(tab, ".loom .cloth", 4) == ["##.#", ".###", "#.#."]
+    expect outcome(tab)[0] == "2 crossings differ" and tab.count(css(".mark")) == 2
+    for row in [2, 3] {
+      expect tab.is_visible(role(:img, "Thread 4 differs in row {row}"))
+    }
+
+    tab.click("Thread 4 on shaft 4")
+    raise(tab, 4, [1, 3])
+    expect outcome(tab)
+      == ["Every crossing matches, on 4 shafts", "It can be done with 3, for extra credit."]
+    tab.click("Thread 4 on shaft 1")
+    expect outcome(tab)[0] == "Every crossing matches, on 3 shafts" and tab.count(css(".mark")) == 0
+  })
+}
+
+test "a mark sits on the crossing that it's about" {
+  play(() => {
+    tab = joined("ann").open_tab("/patterns/{published(signed_in("admin"), twill())}")
+    solve(tab)
+    raise(tab, 2, [2])
+    mark = tab.bounding_box(css(".mark"))
+    under_mark =
+      tab.bounding_boxes(css(".loom .cloth > .square")).map(square => square.overlaps(mark))
+    expect under_mark.count(it => it) == 1 and under_mark[4 + 2]
+  })
+}
+
+test "a setup is handed in once, whatever the network does" {
+  play(() => {
+    (ann, id) = (joined("ann"), published(signed_in("admin"), twill()))
+    tab = ann.open_tab("/patterns/{id}")
+    solve(tab)
+    tab.set_network(each(:ok, :lost_request(1), :lost_reply(1), :repeat(5s)))
+    tab.click("Hand in")
+    wait(45s)
+    expect ann.send(Server.attempts.at_pattern(id)).map(it => it.verdict.grade) == [:extra_credit]
+    expect tab.is_disabled("Handed in")
+  })
+}
+
+test "unfinished work outlasts a reload, and Undo brings back a removed shaft" {
+  play(() => {
+    tab = joined("ann").open_tab("/patterns/{published(signed_in("admin"), twill())}")
+    solve(tab)
+    tab.reload()
+    tab.click("Remove a shaft")
+    expect outcome(tab)[0] == "2 threads need a shaft"
+    tab.click("Start over")
+    for _ in 0..2 { tab.click("Undo") }
+    expect outcome(tab)[0] == "Every crossing matches, on 3 shafts"
+  })
+}
+
+test "on another device, the loom begins as it was last handed in" {
+  play(() => {
+    (ann, id) = (joined("ann"), published(signed_in("admin"), twill()))
+    _ = ann.send(handing_in(id, wasteful_setup()))
+    expect outcome(ann.open_tab("/patterns/{id}"))[0] == "Every crossing matches, on 4 shafts"
+  })
+}
+
+test "an apprentice is told if the pattern is closed or redrawn just before they hand in" {
+  play(() => {
+    (admin, ann) = (signed_in("admin"), joined("ann"))
+    id = published(admin, twill())
+    tab = ann.open_tab("/patterns/{id}")
+    solve(tab)
+    tab.set_network(:late_request(2s))
+    tab.click("Hand in")
+    if each(true, false) {
+      move_to(admin, id, :closed)
+      expect becomes_true(
+        9s,
+        () => tab.is_visible("This pattern is closed, so it takes no more attempts."),
+      )
+    } else {
+      smaller = Design { ..twill(), cloth: Cloth.drawn(["#.", ".#"]) }
+      _ = admin.send(Server.patterns.update(id, Edit.of(twill(), smaller)))
+      expect becomes_true(9s, () => tab.has_text(css("body"), "has just changed this pattern"))
+      expect becomes_true(9s, () => outcome(tab)[0] == "2 threads need a shaft")
+    }
+
+    expect ann.send(Server.attempts.at_pattern(id)).is_empty()
+  })
+}
