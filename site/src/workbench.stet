@@ -7,6 +7,7 @@ import widgets/shortcuts
 import ../../share/cloth { Cloth }
 import ../../share/setup { Setup, max_shafts }
 import ./chart { Chart, Highlight, threading_grid }
+import ./hints { hint_for }
 import ./loom_work
 import ./outcome { Outcome }
 import ./tick_grid { Tick, TickGrid }
@@ -20,14 +21,22 @@ Unfinished is Json
 pub view Workbench(pattern_id: Text, pattern: Cloth, last_handed_in: Setup?, buttons: view(Setup)) {
   var history = undo.History<Setup>.new()
   var keys = shortcuts.Listener()
+  var wants_hint = false
   var pointed = Highlight {}
 
   live kept = storage.slot("loom {pattern_id}", Unfinished {}, on.outside_change: @history.clear())
   live setup = first_that_fits(pattern, [@kept.value.setup, last_handed_in])
+  live hint = hint_for(@setup, pattern)
+  live highlight = if @wants_hint and @hint is some(hint) {
+    Highlight { threads: hint.threads(), row: hint.row() }
+  } else {
+    @pointed
+  }
 
   fn change_to(changed: Setup, is_new_step: Bool = true) {
     if is_new_step and changed != @setup { @history.record(@setup) }
     @kept.set(Unfinished { setup: changed })
+    @wants_hint = false  // Each hint has to be asked for, or they'd do all the work.
   }
 
   fn thread(tick: Tick) {
@@ -71,7 +80,7 @@ pub view Workbench(pattern_id: Text, pattern: Cloth, last_handed_in: Setup?, but
         />
       </div>
     </div>
-    <Chart pattern={pattern} setup={@setup} cloth_label="Your cloth" highlight={@pointed}>
+    <Chart pattern={pattern} setup={@setup} cloth_label="Your cloth" highlight={@highlight}>
       view threading() {
         <TickGrid
           sheet={:threading}
@@ -94,8 +103,24 @@ pub view Workbench(pattern_id: Text, pattern: Cloth, last_handed_in: Setup?, but
       }
     </Chart>
     <div class="row result">
+      if @wants_hint and @hint is some(hint) {
+        <p class="alert warning hint" role="status">
+          <Icon name={icons.lightbulb}/>{hint.advice(pattern)}
+        </p>
+      }
       <Outcome pattern={pattern} setup={@setup}/>
-      <div class="row end">buttons(@setup)</div>
+      <div class="row end">
+        <button
+          class="ghost"
+          aria-pressed={@wants_hint}
+          disabled={@hint is none}
+          on.click={@wants_hint = not @wants_hint}
+        >
+          <Icon name={icons.lightbulb}/>
+          "Hint"
+        </button>
+        buttons(@setup)
+      </div>
     </div>
   </div>
 }

@@ -137,3 +137,15 @@ test "an apprentice is told if the pattern is closed or redrawn just before they
     expect ann.send(Server.attempts.at_pattern(id)).is_empty()
   })
 }
+
+test "a hint picks out the threads that it's about, and goes at the next change" {
+  play(() => {
+    tab = joined("ann").open_tab("/patterns/{published(signed_in("admin"), twill())}")
+    thread(tab, [1, 2, 1])
+    tab.click("Hint")
+    expect tab.has_text(css(".hint"), "Threads 1 and 3 share a shaft")
+    expect tab.count(css(".target .band")) == 2
+    tab.click("Thread 3 on shaft 3")
+    expect tab.count(css(".hint")) == 0
+  })
+}
