@@ -19,6 +19,8 @@ fieldset[name=code] { display: contents }
 .back { display: flex; align-items: center; gap: .375rem; width: fit-content; color: var(--muted-foreground); text-decoration: none }
 .back:hover { color: var(--foreground) }
 .back { margin-bottom: .75rem }
+.with-badge { display: flex; flex-wrap: wrap; align-items: center; gap: .25rem .75rem; overflow-wrap: anywhere }
+.badge.gold svg { fill: currentColor }
 .badge { font-family: var(--font-sans); letter-spacing: 0 }
 
 /* A grid needs all of a phone's width. */

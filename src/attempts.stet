@@ -3,6 +3,7 @@ import calls { Seen }
 import server/backend { Tx, User }
 import server/private_rows { Private }
 import ../share/cloth { Cloth }
+import ../share/design { Design }
 import ../share/grading { Verdict, judge }
 import ../share/setup { Setup }
 import ./access
@@ -14,17 +15,27 @@ pub data Summary {
   pattern_id: Text,
   apprentice_id: Text,
   number: Int,
+  pattern: Text,
   apprentice: Text,
   verdict: Verdict,
   handed_in: Moment,
 }
 
-fn summary(db: State, key: AttemptKey, saved: Attempt) -> Summary {
+pub data Detail {
+  summary: Summary,
+  setup: Setup,
+  design: Design,
+  attempt_count: Int,  // by this apprentice, at this pattern
+  follows_a_pass: Bool,
+}
+
+fn summary(db: State, design: Design, key: AttemptKey, saved: Attempt) -> Summary {
   (pattern_id, apprentice_id, number) = key
   Summary {
     pattern_id,
     apprentice_id,
     number,
+    pattern: design.title,
     apprentice: account.name_of(db, apprentice_id),
     verdict: saved.verdict,
     handed_in: saved.handed_in,
@@ -33,7 +44,38 @@ fn summary(db: State, key: AttemptKey, saved: Attempt) -> Summary {
 
 // An apprentice gets their own, and an instructor gets everyone's.
 export query at_pattern(user: User, db: State, pattern_id: Text) -> List<Summary> {
-  access.attempts_at(db, user, pattern_id).map(((key, saved)) => summary(db, key, saved))
+  design = access.pattern(db, user, pattern_id).design
+  access.attempts_at(db, user, pattern_id).map(((key, saved)) => summary(db, design, key, saved))
+}
+
+export query all(user: User, db: State) -> List<Summary> {
+  var listed = List<Summary>()
+  for (pattern_id, _) in access.patterns(db, user) {
+    listed.append(at_pattern(user, db, pattern_id))
+  }
+
+  listed
+}
+
+export query get(
+  user: User,
+  db: State,
+  pattern_id: Text,
+  apprentice_id: Text,
+  number: Int,
+) -> Detail {
+  key = (pattern_id, apprentice_id, number)
+  saved = access.attempt(db, user, key)
+    else fail calls.not_found("That attempt isn't one that you can open.")
+  design = access.pattern(db, user, pattern_id).design
+  passes = db.attempts.all_with_key(it => it.passes, (pattern_id, apprentice_id)).keys()
+  Detail {
+    summary: summary(db, design, key, saved),
+    setup: saved.setup,
+    design,
+    attempt_count: db.attempts.count_under((pattern_id, apprentice_id)),
+    follows_a_pass: passes.any(pass => pass.2 < number),
+  }
 }
 
 export query last_setup(user: User, db: State, pattern_id: Text) -> Setup? {

@@ -24,6 +24,8 @@ export query to_edit(staff: Staff, db: State, id: Text) -> Pattern {
   shown(id, access.pattern_to_change(db, staff, id))
 }
 
+export query has_attempts(_: Staff, db: State, id: Text) -> Bool { db.has_attempts(id) }
+
 // What a new pattern starts from. It's none for one that starts blank.
 export query design_to_copy(staff: Staff, db: State, id: Text?) -> Design? {
   access.pattern_to_change(db, staff, try id).design
@@ -53,18 +55,18 @@ export mutation set_stage(staff: Staff, edit db: State, seen: Seen<Pattern>, sta
   id = seen.value.id
   saved = access.pattern_to_change(db, staff, id)
   seen.check_unchanged(shown(id, saved))
-  if stage is :draft and db.has_attempts(id) { fail has_attempts() }
+  if stage is :draft and db.has_attempts(id) { fail has_to_stay() }
   db.patterns.put(id, state.Pattern { ..saved, stage })
 }
 
 export mutation delete(staff: Staff, edit db: State, seen: Seen<Pattern>) {
   id = seen.value.id
   seen.check_unchanged(shown(id, access.pattern_to_change(db, staff, id)))
-  if db.has_attempts(id) { fail has_attempts() }
+  if db.has_attempts(id) { fail has_to_stay() }
   db.patterns.remove(id)
 }
 
-fn has_attempts() -> calls.CallError {
+fn has_to_stay() -> calls.CallError {
   calls.invalid("Someone has handed in an attempt, so this pattern has to stay. You can close it.")
 }
 

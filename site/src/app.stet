@@ -4,6 +4,7 @@ import calls { CallError }
 import site
 import ./layout { Layout }
 import ./account_screen
+import ./attempt_screens
 import ./designer_screens
 import ./gallery_screen
 import ./pattern_screen

@@ -1,13 +1,23 @@
 // The small labels that several screens show.
+import icons { Icon }
 import ../../share/cloth { Cloth }
 import ../../share/design { Stage }
+import ../../share/grading { Grade }
 
 // An open pattern needs no label.
 pub view StageBadge(stage: Stage) {
   match stage {
-    :draft => <span class="badge warning">"Draft"</span>
+    :draft => <span class="badge primary">"Draft"</span>
     :closed => <span class="badge">"Closed"</span>
     :open => {}
+  }
+}
+
+pub view GradeBadge(grade: Grade) {
+  match grade {
+    :no_match => <span class="badge danger"><Icon name={icons.x}/>{grade.label}</span>
+    :passed => <span class="badge success"><Icon name={icons.check}/>{grade.label}</span>
+    :extra_credit => <span class="badge warning gold"><Icon name={icons.star}/>{grade.label}</span>
   }
 }
 

@@ -9,6 +9,7 @@ import ../../src/patterns
 import ./cloth_editor { ClothEditor }
 import ./layout { Field, Shell }
 import ./sketching
+import ./squares { Picture }
 import ./swatch { Swatch }
 
 view NewPattern(copy_of: Text? = none) at "/patterns/new" in Shell {
@@ -48,7 +49,15 @@ view NewPattern(copy_of: Text? = none) at "/patterns/new" in Shell {
 
 view EditPattern(id: Text) at "/patterns/{id}/edit" in Shell {
   live pattern = await Server.patterns.to_edit(id)
+  live has_attempts = await Server.patterns.has_attempts(id)
   var draft = Draft.of(@pattern.design)
+
+  // If the first attempt comes in while the grid is being edited, the rest can still be saved.
+  task keep_grid {
+    run while @has_attempts
+
+    @draft.cloth.set(@pattern.design.cloth)
+  }
 
   <title>"Edit {@pattern.design.title}"</title>
   <h1>"Edit the pattern"</h1>
@@ -61,7 +70,7 @@ view EditPattern(id: Text) at "/patterns/{id}/edit" in Shell {
     }
   >
     <drafts.Autosave name="pattern"/>
-    <DesignFields draft={edit @draft}>
+    <DesignFields draft={edit @draft} is_grid_fixed={@has_attempts}>
       <footer>
         <button class="primary">"Save"</button>
         <button
@@ -79,16 +88,23 @@ view EditPattern(id: Text) at "/patterns/{id}/edit" in Shell {
 }
 
 // `children` are the form's buttons.
-view DesignFields(edit draft: Draft<Design>, children: view()) {
+view DesignFields(edit draft: Draft<Design>, is_grid_fixed: Bool = false, children: view()) {
   cloth = @draft.cloth.value() else return
   dye = @draft.dye.value() else :indigo
 
   <div class="designer dye-{dye.name}">
     <div class="card stack full-bleed" form-part={edit @draft.cloth}>
-      <p class="muted">
-        "Tick each square where the lengthwise thread lies on top. Drag to tick several."
-      </p>
-      <ClothEditor cloth={cloth} on.change={@draft.cloth.set(value)}/>
+      if is_grid_fixed {
+        <p class="alert">
+          "Attempts have been judged against this grid, so it can't change. For a new version, make a copy."
+        </p>
+        <Picture class="fixed-grid" sheet={:cloth} columns={cloth.columns} aria-label="Pattern"/>
+      } else {
+        <p class="muted">
+          "Tick each square where the lengthwise thread lies on top. Drag to tick several."
+        </p>
+        <ClothEditor cloth={cloth} on.change={@draft.cloth.set(value)}/>
+      }
     </div>
     <div class="stack">
       <Preview cloth={cloth} dye={dye}/>

@@ -28,7 +28,6 @@ pub view VisitorLayout(children: view()) in Layout { <main class="flow narrow">c
 pub view Shell(children: view()) in Layout {
   live name = await Server.account.my_name()
   live is_instructor = await Server.account.is_instructor()
-  live section = router.segments().first() else "patterns"
 
   task live { await Server.follow_changes() }
 
@@ -36,15 +35,12 @@ pub view Shell(children: view()) in Layout {
     <header>
       <a class="brand" href="/"><Icon name={icons.spool}/>"Work Out the Weave"</a>
       <nav>
-        <a href="/" aria-current={if @section == "patterns" { "page" }}>
-          <Icon name={icons.swatch_book}/>
-          "Patterns"
-        </a>
+        <NavLink href="/" section="patterns"><Icon name={icons.swatch_book}/>"Patterns"</NavLink>
+        <NavLink href="/attempts" section="attempts">
+          <Icon name={icons.clipboard_list}/>"Attempts"
+        </NavLink>
         if @is_instructor {
-          <a href="/people" aria-current={if @section == "people" { "page" }}>
-            <Icon name={icons.users}/>
-            "People"
-          </a>
+          <NavLink href="/people" section="people"><Icon name={icons.users}/>"People"</NavLink>
         }
       </nav>
       <div class="row">
@@ -60,6 +56,15 @@ pub view Shell(children: view()) in Layout {
   <dialog.ConfirmDialog/>
   <toasts.ToastList/>
   <tooltips.Tooltips/>
+}
+
+// A section is the first part of its screens' paths.
+view NavLink(section: Str, children: view(), ...a) {
+  live is_current = (router.segments().first() else "patterns") == section
+
+  <a aria-current={if @is_current { "page" }} ...>
+    children()
+  </a>
 }
 
 // An input and its label. If what's typed is refused, Stet puts the reason after the label, inside

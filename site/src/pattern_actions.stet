@@ -8,7 +8,7 @@ import widgets/toasts
 import ../../share/design { Stage }
 import ../../src/patterns { Pattern }
 
-pub view PatternActions(pattern: Pattern) {
+pub view PatternActions(pattern: Pattern, has_attempts: Bool) {
   live decision = calls.deciding_on(pattern)
 
   action move_to(stage: Stage) {
@@ -37,10 +37,12 @@ pub view PatternActions(pattern: Pattern) {
     <menus.Menu class="icon" aria-label="More actions">
       view label() { <Icon name={icons.ellipsis}/> }
       <menus.MenuLink href="/patterns/new?copy_of={pattern.id}">"Make a copy"</menus.MenuLink>
-      if pattern.stage is not :draft {
+      if pattern.stage is not :draft and not has_attempts {
         <menus.MenuItem on.click={move_to(:draft)}>"Take back to a draft"</menus.MenuItem>
       }
-      <menus.MenuItem on.click={delete()}>"Delete this pattern"</menus.MenuItem>
+      if not has_attempts {
+        <menus.MenuItem on.click={delete()}>"Delete this pattern"</menus.MenuItem>
+      }
     </menus.Menu>
   </div>
 }

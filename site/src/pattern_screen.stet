@@ -1,43 +1,92 @@
-// One pattern.
+// One pattern, with the loom and the attempts at it.
+import widgets/tabs
+import ../../share/cloth { Cloth }
+import ../../share/grading { fewest_shafts, leanest_setup }
 import ../../src/account
 import ../../src/attempts
 import ../../src/patterns { Pattern }
-import ./badges { StageBadge, size_text }
+import ./attempt_table { AttemptTable }
+import ./badges { GradeBadge, StageBadge, size_text }
+import ./chart { Chart }
 import ./hand_in { HandIn }
 import ./layout { BackLink, Shell }
 import ./pattern_actions { PatternActions }
 import ./swatch { Swatch }
 import ./workbench { Workbench }
 
-view PatternScreen(id: Text) at "/patterns/{id}" in Shell {
+table Tab  | label: Str {
+  loom     | "Loom"
+  attempts | "Attempts"
+  answer   | "Answer"
+}
+
+fn tabs_for(is_instructor: Bool) -> List<Tab> {
+  if is_instructor { [:attempts, :answer, :loom] } else { [:loom, :attempts] }
+}
+
+view PatternScreen(id: Text, edit tab: Tab? = none) at "/patterns/{id}" in Shell {
   live pattern = await Server.patterns.get(id)
   live is_instructor = await Server.account.is_instructor()
+  live listed = await Server.attempts.at_pattern(id)
   live last_handed_in = await Server.attempts.last_setup(id)
+
+  live cloth = @pattern.design.cloth
+  live offered = tabs_for(@is_instructor)
+  live usual: Tab = if @is_instructor and @listed.is_empty() { :answer } else { @offered[0] }
+  live selected = @offered.first_where(it => it == @tab) else @usual
+  live best = @listed.map(attempt => attempt.verdict.grade).max_by(grade => Int(grade))
 
   <title>{@pattern.design.title}</title>
   <BackLink href="/">"Patterns"</BackLink>
   <header>
-    <Heading pattern={@pattern}/>
-    if @is_instructor { <PatternActions pattern={@pattern}/> }
-  </header>
-  <div class="dye-{@pattern.design.dye.name}">
-    // A new grid starts the workbench over, so that Undo can't go back to another size.
-    <Workbench
-      key={@pattern.design.cloth}
-      pattern_id={id}
-      pattern={@pattern.design.cloth}
-      last_handed_in={@last_handed_in}
-    >
-      view buttons(setup) {
-        if not @is_instructor {
-          <HandIn pattern={@pattern} setup={setup} last_handed_in={@last_handed_in}/>
-        }
+    <Heading pattern={@pattern}>
+      if not @is_instructor and @best is some(grade) and grade.is_pass() {
+        <GradeBadge grade={grade}/>
       }
-    </Workbench>
-  </div>
+    </Heading>
+    if @is_instructor {
+      <PatternActions pattern={@pattern} has_attempts={not @listed.is_empty()}/>
+    }
+  </header>
+  <tabs.Tabs
+    id="pattern"
+    aria-label="This pattern"
+    items={@offered}
+    selected={@selected}
+    on.select={@tab = value}
+  >
+    view label(item) {
+      {item.label}
+      if item is :attempts and not @listed.is_empty() { " ({@listed.size})" }
+    }
+  </tabs.Tabs>
+  <tabs.Panel id="pattern" class="dye-{@pattern.design.dye.name}">
+    match @selected {
+      // A new grid starts the workbench over, so that Undo can't go back to another size.
+      :loom => <Workbench
+        key={@cloth}
+        pattern_id={id}
+        pattern={@cloth}
+        last_handed_in={@last_handed_in}
+      >
+        view buttons(setup) {
+          if not @is_instructor {
+            <HandIn pattern={@pattern} setup={setup} last_handed_in={@last_handed_in}/>
+          }
+        }
+      </Workbench>
+      :attempts => <AttemptTable
+        attempts={@listed}
+        has_apprentice={@is_instructor}
+        has_pattern={false}
+      />
+      :answer => <Answer pattern={@cloth}/>
+    }
+  </tabs.Panel>
 }
 
-view Heading(pattern: Pattern) {
+// `children` go after the title.
+view Heading(pattern: Pattern, children: view()) {
   live design = pattern.design
 
   <div class="heading">
@@ -45,10 +94,20 @@ view Heading(pattern: Pattern) {
       <Swatch cloth={@design.cloth} dye={@design.dye} threads={16} rows={16}/>
     </div>
     <hgroup>
-      <h1>{@design.title} <StageBadge stage={pattern.stage}/></h1>
+      <h1 class="with-badge">{@design.title} <StageBadge stage={pattern.stage}/> children()</h1>
       <p>
         if @design.brief.is_blank() { {size_text(@design.cloth)} } else { {@design.brief} }
       </p>
     </hgroup>
+  </div>
+}
+
+view Answer(pattern: Cloth) {
+  <div class="card stack full-bleed">
+    <p>
+      <strong>"Fewest shafts: {fewest_shafts(pattern)}."</strong>
+      " This is one way to do it. Any setup that weaves the same cloth passes."
+    </p>
+    <Chart pattern={pattern} setup={leanest_setup(pattern)}/>
   </div>
 }

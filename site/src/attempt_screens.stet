@@ -1,0 +1,76 @@
+// The list of all attempts, and one attempt with its chart.
+import icons { Icon }
+import locale
+import ../../src/account
+import ../../src/attempts { Detail }
+import ./attempt_table { AttemptTable }
+import ./badges { GradeBadge }
+import ./chart { Chart }
+import ./layout { BackLink, Shell }
+import ./outcome { Outcome }
+
+view AllAttempts() at "/attempts" in Shell {
+  live listed = await Server.attempts.all()
+  live is_instructor = await Server.account.is_instructor()
+
+  <title>"Attempts"</title>
+  <hgroup>
+    <h1>"Attempts"</h1>
+    <p>
+      if @is_instructor {
+        "Every setup that the class has handed in."
+      } else {
+        "Every setup that you've handed in."
+      }
+    </p>
+  </hgroup>
+  <AttemptTable attempts={@listed} has_apprentice={@is_instructor} has_pattern={true}/>
+}
+
+view OneAttempt(
+  pattern_id: Text,
+  apprentice_id: Text,
+  number: Int,
+) at "/patterns/{pattern_id}/attempts/{apprentice_id}/{number}" in Shell {
+  live attempt = await Server.attempts.get(pattern_id, apprentice_id, number)
+  live is_instructor = await Server.account.is_instructor()
+  live summary = @attempt.summary
+  live cloth = @attempt.design.cloth
+
+  <title>"{@summary.apprentice}, attempt {number} at {@summary.pattern}"</title>
+  <BackLink href="/patterns/{pattern_id}?tab=attempts">{@summary.pattern}</BackLink>
+  <header>
+    <hgroup>
+      <h1 class="with-badge">{@summary.apprentice} <GradeBadge grade={@summary.verdict.grade}/></h1>
+      <p>
+        "Attempt {number} of {@attempt.attempt_count}, handed in {locale.date_time(@summary.handed_in)}"
+      </p>
+    </hgroup>
+    <Neighbors attempt={@attempt}/>
+  </header>
+  <div class="card stack full-bleed dye-{@attempt.design.dye.name}">
+    <Outcome pattern={@cloth} setup={@attempt.setup}/>
+    <Chart pattern={@cloth} setup={@attempt.setup}/>
+    if @is_instructor and @attempt.follows_a_pass {
+      <p class="muted">
+        "{@summary.apprentice} had already passed, so classmates' setups were open to them."
+      </p>
+    }
+  </div>
+}
+
+// Links to the same apprentice's attempts before and after this one.
+view Neighbors(attempt: Detail) {
+  live number = attempt.summary.number
+  live base: Href =
+    "/patterns/{attempt.summary.pattern_id}/attempts/{attempt.summary.apprentice_id}"
+
+  <div class="row">
+    if @number > 1 {
+      <a class="button" href="{@base}/{@number - 1}"><Icon name={icons.chevron_left}/>"Earlier"</a>
+    }
+    if @number < attempt.attempt_count {
+      <a class="button" href="{@base}/{@number + 1}">"Later"<Icon name={icons.chevron_right}/></a>
+    }
+  </div>
+}

@@ -1,0 +1,97 @@
+// A table of attempts, newest first. Each row opens its attempt.
+import fields
+import extra/data_table { Column, FilterOption }
+import widgets/relative_time { RelativeTime }
+import ../../share/grading { Grade }
+import ../../src/attempts { Summary }
+import ./badges { GradeBadge }
+
+data Row {
+  pattern_id: Text,
+  apprentice_id: Text,
+  apprentice: Text,
+  pattern: Text,
+  number: Int,
+  grade: Grade,
+  wrong_crossings: Int,
+  shafts: Int,
+  handed_in: Moment,
+}
+
+Row is fields.Fields
+
+fn Row.new(attempt: Summary) -> Row {
+  Summary { pattern_id, apprentice_id, apprentice, pattern, number, verdict, handed_in } = attempt
+  Row {
+    pattern_id,
+    apprentice_id,
+    apprentice,
+    pattern,
+    number,
+    grade: verdict.grade,
+    wrong_crossings: verdict.wrong_crossings,
+    shafts: verdict.shafts,
+    handed_in,
+  }
+}
+
+fn Row.address(self) -> Href {
+  "/patterns/{@pattern_id}/attempts/{@apprentice_id}/{@number}"
+}
+
+fn columns_for(has_apprentice: Bool, has_pattern: Bool) -> List<Column> {
+  grades = Grade.all.map(grade => FilterOption { value: grade.name, label: grade.label })
+  var columns = List<Column>()
+  if has_apprentice {
+    columns.push(data_table.column("apprentice", "Apprentice", filter: true))
+  }
+
+  if has_pattern {
+    columns.push(data_table.column("pattern", "Pattern", filter: true))
+  }
+
+  columns + [
+    data_table.column("number", "Attempt"),
+    data_table.column("grade", "Result", options: grades, cell_class: "card-top"),
+    data_table.column("wrong_crossings", "Wrong crossings"),
+    data_table.column("shafts", "Shafts"),
+    data_table.column("handed_in", "Handed in"),
+  ]
+}
+
+pub view AttemptTable(attempts: [Summary], has_apprentice: Bool, has_pattern: Bool) {
+  live columns = columns_for(has_apprentice, has_pattern)
+  live rows = attempts.map(attempt => Row(attempt))
+  live table = data_table.table(
+    @rows,
+    row => "{row.pattern_id} {row.apprentice_id} {row.number}",
+    @columns,
+    default_sort: "-handed_in",
+  )
+
+  if attempts.is_empty() {
+    <p class="empty">"Nothing has been handed in yet."</p>
+    return
+  }
+
+  <div class="stack">
+    if has_apprentice or has_pattern { <data_table.Toolbar table={@table}/> }
+    <data_table.Table table={@table} label="Attempts">
+      view cell(row, field) {
+        if field == @columns[0].field {
+          <a class="row-link" href={row.address()}>
+            if field == "number" { "Attempt " }
+            {@table.cell_text(row, field)}
+          </a>
+        } else if field == "grade" {
+          <GradeBadge grade={row.grade}/>
+        } else if field == "handed_in" {
+          <RelativeTime at={row.handed_in} is_past={true}/>
+        } else {
+          {@table.cell_text(row, field)}
+        }
+      }
+    </data_table.Table>
+    if @table.page_count > 1 { <data_table.Footer table={@table}/> }
+  </div>
+}

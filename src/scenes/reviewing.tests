@@ -1,0 +1,108 @@
+// Instructors and apprentices look back at attempts.
+import test_tabs { BrowserTab, css }
+import server/scenarios { TestClient, becomes_true, wait }
+import ../account { joined, signed_in }
+import ../attempts { handing_in, lean_setup, wasteful_setup, wrong_setup }
+import ../main { play }
+import ../patterns { published, twill }
+import ../people { id_of }
+import ./loom { drawing }
+
+with scenarios, test_tabs
+
+// The cells of each row of the table, from left to right.
+pub fn rows(tab: BrowserTab, columns: Int) -> List<Text> {
+  cells = tab.texts(css("tbody :is(th, td):nth-child(-n + {columns})"))
+  cells.chunks(columns).list().map(row => row.join(" | "))
+}
+
+// Ann fails, passes and then earns extra credit at Twill. Between those, Bo fails at Serge.
+fn busy_morning(admin: TestClient, ann: TestClient) -> Text {
+  (id, other_id, bo) = (published(admin, twill()), published(admin, twill("Serge")), joined("bo"))
+  _ = ann.send(handing_in(id, wrong_setup()))
+  _ = bo.send(handing_in(other_id, wrong_setup()))
+  for setup in [wasteful_setup(), lean_setup()] { _ = ann.send(handing_in(id, setup)) }
+  id
+}
+
+test "an instructor sees all attempts, newest first, with extra credit shown" {
+  play(() => {
+    (admin, ann) = (signed_in("admin"), joined("ann"))
+    tab = admin.open_tab("/attempts")
+    expect tab.is_visible("Nothing has been handed in yet.")
+    id = busy_morning(admin, ann)
+    expect becomes_true(5s, () => tab.count(css("tbody tr")) == 4)
+    expect rows(tab, 6) == [
+      "ann | Twill | 3 | Extra credit | 0 | 3",
+      "ann | Twill | 2 | Passed | 0 | 4",
+      "bo | Serge | 1 | Doesn't match | 2 | 3",
+      "ann | Twill | 1 | Doesn't match | 2 | 3",
+    ]
+    tab.visit("/patterns/{id}")
+    expect rows(tab, 3) == ["ann | 3 | Extra credit", "ann | 2 | Passed", "ann | 1 | Doesn't match"]
+  })
+}
+
+test "an attempt is drawn as it was handed in, and says if it came after a pass" {
+  play(() => {
+    (admin, ann) = (signed_in("admin"), joined("ann"))
+    tab = admin.open_tab("/patterns/{busy_morning(admin, ann)}")
+    after_a_pass = "ann had already passed, so classmates' setups were open to them."
+    tab.click(css("tbody tr:first-child a"))
+    expect tab.texts(css("h1 .badge")) == ["Extra credit"] and tab.is_visible(after_a_pass)
+    expect not tab.is_visible("Later")
+    tab.click("Earlier")
+    expect tab.texts(css("h1 .badge")) == ["Passed"] and not tab.is_visible(after_a_pass)
+    expect drawing(tab, ".lift_plan", 4) == ["##.#", ".##.", "#.##"]
+    tab.click("Earlier")
+    expect tab.has_text(css("hgroup"), "Attempt 1 of 3") and tab.count(css(".mark")) == 2
+    expect drawing(tab, ".threading", 4) == ["#...", ".#.#", "..#."]
+    expect drawing(tab, ".loom .cloth", 4) == ["##.#", ".###", "#.#."]
+  })
+}
+
+test "an apprentice sees only their own attempts, and can't open another's by its address" {
+  play(() => {
+    (admin, ann) = (signed_in("admin"), joined("ann"))
+    id = busy_morning(admin, ann)
+    own = ann.open_tab("/patterns/{id}")
+    expect own.texts(css("h1 .badge")) == ["Extra credit"]
+    own.click("Attempts (3)")
+    expect rows(own, 2)
+      == ["Attempt 3 | Extra credit", "Attempt 2 | Passed", "Attempt 1 | Doesn't match"]
+
+    tab = signed_in("bo").open_tab("/attempts")
+    expect rows(tab, 3) == ["Serge | 1 | Doesn't match"]
+    tab.visit("/patterns/{id}/attempts/{id_of(admin, "ann")}/{each(1, 3, 9)}")
+    expect tab.texts(css("h1")) == ["That attempt isn't one that you can open."]
+  })
+}
+
+test "only an instructor is shown the answer" {
+  play(() => {
+    admin = signed_in("admin")
+    address = "/patterns/{published(admin, twill())}?tab=answer"
+    tab = admin.open_tab(address)
+    expect tab.is_visible("Fewest shafts: 3.")
+    expect drawing(tab, ".threading", 4) == ["#..#", ".#..", "..#."]
+    expect drawing(tab, ".lift_plan", 3) == ["##.", ".##", "#.#"]
+    expect not joined("ann").open_tab(address).is_visible("Fewest shafts: 3.")
+  })
+}
+
+test "a first attempt fixes the grid under an open editor, and a new name is still saved" {
+  play(() => {
+    admin = signed_in("admin")
+    id = published(admin, twill())
+    tab = admin.open_tab("/patterns/{id}/edit")
+    tab.click("Invert")
+    tab.type("Name", "Serge")
+    _ = joined("ann").send(handing_in(id, lean_setup()))
+    wait(5s)
+    expect tab.has_text(css(".alert"), "so it can't change") and not tab.is_visible("Invert")
+    tab.click("Save")
+    expect admin.send(Server.patterns.get(id)).design == twill("Serge")
+    tab.click("More actions")
+    expect tab.texts(css("[role=menuitem]")) == ["Make a copy"]
+  })
+}
