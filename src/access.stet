@@ -64,3 +64,31 @@ pub fn attempts_at(db: State, user: User, pattern_id: Text) -> List<(AttemptKey,
 
   keys.filter_map(key => (key, try attempt(db, user, key)))
 }
+
+// ## Classmates
+
+// Whether the attempt under this key is saved with a pass.
+spec fn is_saved_pass(db: State, key: AttemptKey) -> Bool {
+  db.attempts.row(key) is some(stored)
+    and stored.read(private_rows.read_as(stored.owner)) is some(saved)
+    and saved.verdict.grade is not :no_match
+}
+
+pub fn has_passed(db: State, user: User, pattern_id: Text) -> Bool {
+  claim result == any number: Int { is_saved_pass(db, (pattern_id, user.id, number)) }
+
+  passes = db.attempts.all_with_key(it => it.passes, (pattern_id, user.id)).keys()
+  prove if passes.first() is some(key) { is_saved_pass(db, (pattern_id, user.id, key.2)) }
+  not passes.is_empty()
+}
+
+// Anyone's passing attempt, for a user who has passed the same pattern.
+pub fn shared_pass(db: State, user: User, key: AttemptKey) -> Attempt? {
+  claim (result is not none)
+    == (is_saved_pass(db, key) and any number: Int { is_saved_pass(db, (key.0, user.id, number)) })
+
+  if not has_passed(db, user, key.0) { return none }
+  stored = try db.attempts.get(key)
+  saved = try stored.read(private_rows.read_as(stored.owner))
+  if saved.verdict.grade.is_pass() { saved } else { none }
+}

@@ -2,7 +2,7 @@ import server/access_test { Customer }
 import server/scenarios { anonymous }
 import server/two_worlds
 import ./account { joined, signed_in }
-import ./attempts { handing_in, lean_setup }
+import ./attempts { handing_in, lean_setup, wasteful_setup, wrong_setup }
 import ./main { play }
 import ./patterns { published, twill }
 import ./people { id_of, invited }
@@ -17,6 +17,7 @@ test "each route keeps users apart" with scenarios {
     :shared("/_calls/patterns/list"),
     :shared("/_calls/patterns/get"),
     :shared_input("/_calls/attempts/*", "pattern_id"),
+    :shared_input("/_calls/classmates/solutions", "pattern_id"),
   ])
 }
 
@@ -45,6 +46,24 @@ test "only instructors can tell that there's a draft" with scenarios {
       outsiders: [ann, anonymous()],
       () => admin.post_call(Server.patterns.add(twill("Exam piece"))),
     )
+  })
+}
+
+// Bo has passed another pattern with the same grid, and has failed at this one.
+test "until they pass, nothing tells an apprentice what a classmate's setup is" with scenarios {
+  set_time_limit(5m)
+  two_worlds.run(play, worlds => {
+    (admin, ann, bo) = (signed_in("admin"), joined("ann"), joined("bo"))
+    id = published(admin, twill())
+    _ = bo.send(handing_in(published(admin, twill("Serge")), lean_setup()))
+    _ = worlds.secretly_either(
+      owner: ann,
+      outsiders: [bo, anonymous()],
+      () => ann.post_call(handing_in(id, lean_setup())),
+      () => ann.post_call(handing_in(id, wasteful_setup())),
+    )
+    _ = bo.send(handing_in(id, wrong_setup()))
+    expect bo.send(Server.attempts.get(id, id_of(admin, "ann"), 1)) fails _
   })
 }
 

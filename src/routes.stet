@@ -4,6 +4,7 @@ import server/http
 import ./account
 import ./account_mail
 import ./attempts
+import ./classmates
 import ./patterns
 import ./people
 import ./reset
@@ -20,6 +21,7 @@ pub fn config() -> http.Config {
 pub fn add(edit router: backend.Router) {
   account.add_routes(edit router)
   attempts.add_routes(edit router)
+  classmates.add_routes(edit router)
   patterns.add_routes(edit router)
   people.add_routes(edit router)
   reset.add_routes(edit router)

@@ -1,19 +1,26 @@
-// The button that hands a setup in.
-import calls { Seen }
+// The button that hands a setup in, and the news of a pass.
+import calls
+import widgets/dialog
 import widgets/toasts
+import ../../share/design { Design }
+import ../../share/grading { Verdict }
 import ../../share/setup { Setup }
 import ../../src/attempts
 import ../../src/patterns { Pattern }
+import ./swatch { Swatch }
 
-pub view HandIn(pattern: Pattern, setup: Setup, last_handed_in: Setup?) {
+pub view HandIn(pattern: Pattern, setup: Setup, last_handed_in: Setup?, on.see_classmates) {
+  live decision = calls.deciding_on(pattern.design.cloth)
+  var pass: Verdict? = none
+
   action hand_in() {
     skip if running
 
-    verdict = await Server.attempts.hand_in(pattern.id, Seen.of(pattern.design.cloth), setup)
-    match verdict.grade {
-      :no_match => toasts.show("Handed in. It doesn't match yet, so keep going.")
-      :passed => toasts.show("Handed in, and passed.", kind: :success)
-      :extra_credit => toasts.show("Handed in, with extra credit.", kind: :success)
+    verdict = await Server.attempts.hand_in(pattern.id, @decision.seen, setup)
+    if verdict.grade.is_pass() {
+      @pass = verdict
+    } else {
+      toasts.show("Handed in. It doesn't match yet, so keep going.")
     }
   }
 
@@ -25,5 +32,32 @@ pub view HandIn(pattern: Pattern, setup: Setup, last_handed_in: Setup?) {
     <button class="primary" disabled={setup.loose_threads() > 0} on.click={hand_in()}>
       "Hand in"
     </button>
+  }
+
+  if @pass is some(verdict) {
+    <dialog.Dialog aria-label="Passed" on.close={@pass = none}>
+      <Congratulations design={pattern.design} verdict={verdict}/>
+      <footer>
+        <button on.click={on.see_classmates()}>"See classmates' setups"</button>
+        if verdict.grade is :extra_credit {
+          <a class="button primary" href="/" autofocus>"Choose another pattern"</a>
+        } else {
+          <button class="primary" autofocus on.click={@pass = none}>"Try for fewer shafts"</button>
+        }
+      </footer>
+    </dialog.Dialog>
+  }
+}
+
+view Congratulations(design: Design, verdict: Verdict) {
+  live shafts = verdict.shafts.with_noun("shaft", "shafts")
+
+  <div class="bolt"><Swatch cloth={design.cloth} dye={design.dye} threads={48} rows={18}/></div>
+  if verdict.grade is :extra_credit {
+    <h2>"Passed, with extra credit"</h2>
+    <p>"You wove {design.title} on {@shafts}, and it can't be done with fewer."</p>
+  } else {
+    <h2>"Passed"</h2>
+    <p>"You wove {design.title} on {@shafts}. There's extra credit for using fewer."</p>
   }
 }

@@ -1,27 +1,31 @@
 // One pattern, with the loom and the attempts at it.
+import icons { Icon }
 import widgets/tabs
 import ../../share/cloth { Cloth }
 import ../../share/grading { fewest_shafts, leanest_setup }
 import ../../src/account
 import ../../src/attempts
+import ../../src/classmates
 import ../../src/patterns { Pattern }
 import ./attempt_table { AttemptTable }
 import ./badges { GradeBadge, StageBadge, size_text }
 import ./chart { Chart }
+import ./classmates_panel { Classmates }
 import ./hand_in { HandIn }
 import ./layout { BackLink, Shell }
 import ./pattern_actions { PatternActions }
 import ./swatch { Swatch }
 import ./workbench { Workbench }
 
-table Tab  | label: Str {
-  loom     | "Loom"
-  attempts | "Attempts"
-  answer   | "Answer"
+table Tab    | label: Str {
+  loom       | "Loom"
+  attempts   | "Attempts"
+  classmates | "Classmates"
+  answer     | "Answer"
 }
 
 fn tabs_for(is_instructor: Bool) -> List<Tab> {
-  if is_instructor { [:attempts, :answer, :loom] } else { [:loom, :attempts] }
+  if is_instructor { [:attempts, :answer, :loom] } else { [:loom, :attempts, :classmates] }
 }
 
 view PatternScreen(id: Text, edit tab: Tab? = none) at "/patterns/{id}" in Shell {
@@ -29,6 +33,7 @@ view PatternScreen(id: Text, edit tab: Tab? = none) at "/patterns/{id}" in Shell
   live is_instructor = await Server.account.is_instructor()
   live listed = await Server.attempts.at_pattern(id)
   live last_handed_in = await Server.attempts.last_setup(id)
+  live solutions = await Server.classmates.solutions(id)
 
   live cloth = @pattern.design.cloth
   live offered = tabs_for(@is_instructor)
@@ -56,6 +61,7 @@ view PatternScreen(id: Text, edit tab: Tab? = none) at "/patterns/{id}" in Shell
     on.select={@tab = value}
   >
     view label(item) {
+      if item is :classmates and @solutions is none { <Icon name={icons.lock}/> }
       {item.label}
       if item is :attempts and not @listed.is_empty() { " ({@listed.size})" }
     }
@@ -71,7 +77,12 @@ view PatternScreen(id: Text, edit tab: Tab? = none) at "/patterns/{id}" in Shell
       >
         view buttons(setup) {
           if not @is_instructor {
-            <HandIn pattern={@pattern} setup={setup} last_handed_in={@last_handed_in}/>
+            <HandIn
+              pattern={@pattern}
+              setup={setup}
+              last_handed_in={@last_handed_in}
+              on.see_classmates={@tab = :classmates}
+            />
           }
         }
       </Workbench>
@@ -80,6 +91,7 @@ view PatternScreen(id: Text, edit tab: Tab? = none) at "/patterns/{id}" in Shell
         has_apprentice={@is_instructor}
         has_pattern={false}
       />
+      :classmates => <Classmates pattern={@cloth} solutions={@solutions}/>
       :answer => <Answer pattern={@cloth}/>
     }
   </tabs.Panel>

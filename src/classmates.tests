@@ -1,0 +1,80 @@
+import test_tabs { css }
+import server/scenarios { TestClient, becomes_true, wait }
+import ../share/setup { setup_of }
+import ./account { joined, signed_in }
+import ./attempts { handing_in, lean_setup, wasteful_setup, wrong_setup }
+import ./main { play }
+import ./patterns { move_to, published, twill }
+import ./people { id_of }
+import ./scenes/loom { drawing, solve }
+
+with scenarios
+
+fn seen_by(person: TestClient, pattern_id: Str) -> List<(Text, Setup)>? {
+  person.send(Server.classmates.solutions(pattern_id))?.map(it => (it.apprentice, it.setup))
+}
+
+test "only passing that same pattern opens classmates' setups" {
+  play(() => {
+    (admin, ann, bo) = (signed_in("admin"), joined("ann"), joined("bo"))
+    (id, other_id) = (published(admin, twill()), published(admin, twill("Serge")))
+    _ = ann.send(handing_in(id, lean_setup()))
+    expect seen_by(bo, id) is none
+    _ = bo.send(handing_in(id, wrong_setup()))
+    _ = bo.send(handing_in(other_id, lean_setup()))
+    move_to(admin, id, :closed)
+    expect seen_by(bo, id) is none
+
+    move_to(admin, id, :open)
+    _ = bo.send(handing_in(id, wasteful_setup()))
+    expect seen_by(bo, id) == some([("ann", lean_setup())])
+    _ = bo.send(handing_in(id, wrong_setup()))
+    expect seen_by(bo, id) == some([("ann", lean_setup())])
+  })
+}
+
+test "each classmate's best pass is shown, and never an attempt that failed" {
+  play(() => {
+    admin = signed_in("admin")
+    id = published(admin, twill())
+    (ann, bo, cy, di) = (joined("ann"), joined("bo"), joined("cy"), joined("di"))
+    _ = ann.send(handing_in(id, lean_setup()))
+    for setup in [wrong_setup(), wasteful_setup()] { _ = bo.send(handing_in(id, setup)) }
+    for setup in [wasteful_setup(), lean_setup(), wasteful_setup()] {
+      _ = cy.send(handing_in(id, setup))
+    }
+
+    _ = di.send(handing_in(id, wrong_setup()))
+
+    expect seen_by(ann, id) == some([("cy", lean_setup()), ("bo", wasteful_setup())])
+    expect ann.send(Server.attempts.get(id, id_of(admin, "di"), 1)) fails e and e.kind is :not_found
+  })
+}
+
+test "the classmates tab opens at a pass, and tells a renumbering from a new idea" with test_tabs {
+  play(() => {
+    id = published(signed_in("admin"), twill())
+    _ = joined("bo").send(handing_in(id, setup_of("2312", [".##", "#.#", "##."])))
+    tab = joined("ann").open_tab("/patterns/{id}")
+    solve(tab)
+    tab.click("Classmates")
+    expect tab.is_visible("Pass this pattern to see how your classmates set up their looms.")
+    expect not tab.received_text().contains(`"threading":`)
+
+    tab.click("Loom")
+    tab.click("Hand in")
+    tab.click("See classmates' setups")
+    expect tab.received_text().contains(`"threading":`)
+    expect drawing(tab, ".threading", 4) == ["..#.", "#..#", ".#.."]
+    expect tab.has_text(css(".comparison"), "The same threads share a shaft")
+
+    _ = joined("al").send(handing_in(id, wasteful_setup()))
+    expect becomes_true(
+      5s,
+      () => tab.texts(css(".classmate :is(strong, small)")) == ["bo", "3 shafts", "al", "4 shafts"],
+    )
+    wait(1s)
+    tab.click("al's setup")
+    expect tab.has_text(css(".comparison"), "shared out differently")
+  })
+}
