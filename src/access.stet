@@ -2,9 +2,9 @@
 // test the user themselves.
 import calls
 import server/backend { Staff, Tx, User }
-import server/private_rows
+import server/private_rows { Private }
 import ./roles { Role }
-import ./state { Attempt, AttemptKey, Pattern, State }
+import ./state { Attempt, AttemptKey, Feedback, Pattern, State }
 
 // An admin can do all that an instructor can.
 pub fn is_instructor(user: User) -> Bool { user.role >= Role.instructor.rank() }
@@ -44,14 +44,21 @@ pub fn check_may_hand_in(tx: Tx) {
   }
 }
 
-// An attempt can be opened by its apprentice and by the instructors.
-pub fn attempt(db: State, user: User, key: AttemptKey) -> Attempt? {
-  claim if db.attempts.row(key) is some(stored) {
-    (result is not none) == (stored.owner == user.id or user.role >= Role.instructor.rank())
-  }
+// An attempt, and the feedback on it, can be opened by its apprentice and by the instructors.
+pub fn opened<T>(user: User, stored: Private<T>) -> read T? {
+  from stored
 
-  stored = try db.attempts.get(key)
+  claim (result is not none) == (stored.owner == user.id or user.role >= Role.instructor.rank())
+
   stored.read(private_rows.read_as(if is_instructor(user) { stored.owner } else { user.id }))
+}
+
+pub fn attempt(db: State, user: User, key: AttemptKey) -> Attempt? {
+  opened(user, try db.attempts.get(key))
+}
+
+pub fn feedback(db: State, user: User, key: AttemptKey) -> Feedback? {
+  opened(user, try db.feedback.get(key))
 }
 
 // The attempts at a pattern that this user may open. Each apprentice's are together, oldest first.

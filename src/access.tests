@@ -1,3 +1,4 @@
+import calls { Edit }
 import server/access_test { Customer }
 import server/scenarios { anonymous }
 import server/two_worlds
@@ -6,6 +7,7 @@ import ./attempts { handing_in, lean_setup, wasteful_setup, wrong_setup }
 import ./main { play }
 import ./patterns { published, twill }
 import ./people { id_of, invited }
+import ./feedback
 
 // This fails if a user can see or change what's another's, or use what's only for staff. It finds
 // each export by itself, so whatever the class is meant to share has to be listed here.
@@ -67,6 +69,18 @@ test "until they pass, nothing tells an apprentice what a classmate's setup is" 
   })
 }
 
+test "even after passing, nothing tells an apprentice of a classmate's feedback" with scenarios {
+  set_time_limit(5m)
+  two_worlds.run(play, worlds => {
+    (admin, ann, bo) = (signed_in("admin"), joined("ann"), joined("bo"))
+    id = published(admin, twill())
+    for apprentice in [copy ann, copy bo] { _ = apprentice.send(handing_in(id, lean_setup())) }
+    writing = Server.feedback.write(id, id_of(admin, "ann"), 1, Edit.of("", "Too slow."))
+    _ = worlds.secretly(owner: ann, outsiders: [bo], () => admin.post_call(writing))
+    expect bo.send(writing) fails _
+  })
+}
+
 // List what a lower role may use after `except`, so that a route that's added later is refused too.
 const only_for_admins = """
   /_calls/people/* except /_calls/people/list /_calls/people/invite /_calls/people/withdraw
@@ -80,14 +94,18 @@ fn set_up_users(name: Str) -> Customer {
   expect signed_out.post("/_calls/sign_out", "").status() == 204
   ((clerk, _), (leaver, leaver_id)) =
     (invited("clerk-{name}", :instructor), invited("left-{name}", :instructor))
-  _ = user.send(handing_in(published(admin, twill(name)), lean_setup()))
+  pattern_id = published(admin, twill(name))
+  _ = user.send(handing_in(pattern_id, lean_setup()))
   admin.send(Server.people.invite("no-show", "no-show-{name}@example.com", :apprentice))
   admin.send(Server.people.withdraw(id_of(admin, "no-show-{name}")))
+  user_id = id_of(admin, name)
+  _ = admin.send(Server.feedback.write(pattern_id, user_id, 1, Edit.of("", "Neat, {name}.")))
   Customer {
     people: [user],
     staff: [copy admin, copy clerk],  // They may see every user's data.
     staff_only: [
       "/_calls/people/*",
+      "/_calls/feedback/*",
       "/_calls/patterns/* except /_calls/patterns/list /_calls/patterns/get",
     ],
     refused: [(signed_out, "/_calls/account/my_name"), (clerk, only_for_admins)],

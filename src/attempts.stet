@@ -19,7 +19,10 @@ pub data Summary {
   apprentice: Text,
   verdict: Verdict,
   handed_in: Moment,
+  feedback: Note?,
 }
+
+pub data Note { author: Text, text: state.FeedbackText }
 
 pub data Detail {
   summary: Summary,
@@ -29,7 +32,7 @@ pub data Detail {
   follows_a_pass: Bool,
 }
 
-fn summary(db: State, design: Design, key: AttemptKey, saved: Attempt) -> Summary {
+fn summary(db: State, user: User, design: Design, key: AttemptKey, saved: Attempt) -> Summary {
   (pattern_id, apprentice_id, number) = key
   Summary {
     pattern_id,
@@ -39,13 +42,16 @@ fn summary(db: State, design: Design, key: AttemptKey, saved: Attempt) -> Summar
     apprentice: account.name_of(db, apprentice_id),
     verdict: saved.verdict,
     handed_in: saved.handed_in,
+    feedback: access.feedback(db, user, key)
+      .map(note => Note { author: account.name_of(db, note.author_id), text: note.text }),
   }
 }
 
 // An apprentice gets their own, and an instructor gets everyone's.
 export query at_pattern(user: User, db: State, pattern_id: Text) -> List<Summary> {
   design = access.pattern(db, user, pattern_id).design
-  access.attempts_at(db, user, pattern_id).map(((key, saved)) => summary(db, design, key, saved))
+  access.attempts_at(db, user, pattern_id)
+    .map(((key, saved)) => summary(db, user, design, key, saved))
 }
 
 export query all(user: User, db: State) -> List<Summary> {
@@ -70,7 +76,7 @@ export query get(
   design = access.pattern(db, user, pattern_id).design
   passes = db.attempts.all_with_key(it => it.passes, (pattern_id, apprentice_id)).keys()
   Detail {
-    summary: summary(db, design, key, saved),
+    summary: summary(db, user, design, key, saved),
     setup: saved.setup,
     design,
     attempt_count: db.attempts.count_under((pattern_id, apprentice_id)),

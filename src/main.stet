@@ -17,8 +17,9 @@ import ./people
 import ./routes
 import ./state { database }
 
-// Only these can look inside a saved attempt. This doesn't cover a copy of what they return.
-claim never uses private_rows.read_as except [access.attempt, access.shared_pass, state.State.rules]
+// Only these can look inside a saved attempt or its feedback. This doesn't cover a copy of what
+// they return.
+claim never uses private_rows.read_as except [access.opened, access.shared_pass, state.State.rules]
 
 fn main() {
   system.private_file_modes()  // so that this machine's other users can't read what it saves

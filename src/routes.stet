@@ -5,6 +5,7 @@ import ./account
 import ./account_mail
 import ./attempts
 import ./classmates
+import ./feedback
 import ./patterns
 import ./people
 import ./reset
@@ -22,6 +23,7 @@ pub fn add(edit router: backend.Router) {
   account.add_routes(edit router)
   attempts.add_routes(edit router)
   classmates.add_routes(edit router)
+  feedback.add_routes(edit router)
   patterns.add_routes(edit router)
   people.add_routes(edit router)
   reset.add_routes(edit router)

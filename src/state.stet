@@ -19,6 +19,11 @@ pub data Attempt { setup: Setup, verdict: Verdict, handed_in: Moment }
 // The pattern's id, the apprentice's id, and which of their attempts at it this is, from 1.
 pub type AttemptKey = (Text, Text, Int)
 
+pub type FeedbackText = Text
+  where it.char_count() <= 1_000, "Keep the feedback to 1,000 characters."
+
+pub data Feedback { text: FeedbackText, author_id: Text }
+
 // This finds an apprentice's passing attempts at a pattern, by the pattern's id and then theirs.
 pub data AttemptIndexes { passes: store.Index<(Text, Text)> }
 
@@ -33,9 +38,10 @@ pub type State {
   pub names: store.Table<Text, UserName> = store.Table(),
   pub patterns: store.Table<Text, Pattern> = store.Table(),  // by id, so the oldest is first
 
-  // Each belongs to its apprentice, and only access.stet can open one.
+  // Each row of these belongs to its apprentice, and only access.stet can open one.
   pub attempts: store.Table<AttemptKey, Private<Attempt>, store.InMemory, AttemptIndexes> =
     store.Table(),
+  pub feedback: store.Table<AttemptKey, Private<Feedback>> = store.Table(),
 }
 
 pub State is store.Tables
@@ -60,7 +66,7 @@ pub State is saved_state.Stored {
 
   // This runs after every change. If a rule is broken, nothing is saved.
   fn rules(before: State, after: State, edit tx: saved_state.Tx) {
-    State { names, patterns, attempts } = after
+    State { names, patterns, attempts, feedback } = after
     by_instructor = tx.role >= Role.instructor.rank()
 
     only_own_name = names.all_changes(before.names, (member_id, _, _) => member_id == tx.user_id)
@@ -110,5 +116,15 @@ pub State is saved_state.Stored {
     kept_judged_fairly =
       tx.keeps_rule("an attempt gets the verdict that its setup earns", judged_fairly)
     proved require kept_judged_fairly
+
+    feedback_by_instructor = feedback.all_changes(before.feedback, (key, _, stored) => {
+      by_instructor and attempts.has(key) and (stored is none or stored?.owner == key.1)
+    })
+
+    kept_feedback_by_instructor = tx.keeps_rule(
+      "only an instructor writes feedback, for the attempt's apprentice",
+      feedback_by_instructor,
+    )
+    proved require kept_feedback_by_instructor
   }
 }

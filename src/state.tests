@@ -91,3 +91,15 @@ test "an attempt gets the verdict that its setup earns" {
   expect broken_by_adding("bo", ("plain", "bo", 1), claiming_extra_credit("bo", ["##", ".#"]))
     == "an attempt gets the verdict that its setup earns"
 }
+
+test "only an instructor writes feedback, for the attempt's apprentice" {
+  rule = "only an instructor writes feedback, for the attempt's apprentice"
+  note = Feedback { text: "Neat.", author_id: "ida" }
+  expect broken_rule("ida", db => db.feedback.put(("plain", "ann", 1), Private("ann", note)))
+    is none
+  expect broken_rule("ann", db => db.feedback.put(("plain", "ann", 1), Private("ann", note)))
+    == rule
+  expect broken_rule("ida", db => db.feedback.put(("plain", "ann", 1), Private("bo", note))) == rule
+  expect broken_rule("ida", db => db.feedback.put(("plain", "ann", 2), Private("ann", note)))
+    == rule
+}

@@ -6,6 +6,7 @@ import ../../src/attempts { Detail }
 import ./attempt_table { AttemptTable }
 import ./badges { GradeBadge }
 import ./chart { Chart }
+import ./feedback_note { FeedbackForm, FeedbackNote }
 import ./layout { BackLink, Shell }
 import ./outcome { Outcome }
 
@@ -48,6 +49,7 @@ view OneAttempt(
     </hgroup>
     <Neighbors attempt={@attempt}/>
   </header>
+  if not @is_instructor and @summary.feedback is some(note) { <FeedbackNote note={note}/> }
   <div class="card stack full-bleed dye-{@attempt.design.dye.name}">
     <Outcome pattern={@cloth} setup={@attempt.setup}/>
     <Chart pattern={@cloth} setup={@attempt.setup}/>
@@ -57,6 +59,7 @@ view OneAttempt(
       </p>
     }
   </div>
+  if @is_instructor { <FeedbackForm attempt={@summary}/> }
 }
 
 // Links to the same apprentice's attempts before and after this one.

@@ -16,12 +16,14 @@ data Row {
   wrong_crossings: Int,
   shafts: Int,
   handed_in: Moment,
+  feedback: Text,
 }
 
 Row is fields.Fields
 
 fn Row.new(attempt: Summary) -> Row {
-  Summary { pattern_id, apprentice_id, apprentice, pattern, number, verdict, handed_in } = attempt
+  Summary { pattern_id, apprentice_id, apprentice, pattern, number, verdict, handed_in, feedback } =
+    attempt
   Row {
     pattern_id,
     apprentice_id,
@@ -32,6 +34,7 @@ fn Row.new(attempt: Summary) -> Row {
     wrong_crossings: verdict.wrong_crossings,
     shafts: verdict.shafts,
     handed_in,
+    feedback: feedback?.text else "",
   }
 }
 
@@ -56,6 +59,7 @@ fn columns_for(has_apprentice: Bool, has_pattern: Bool) -> List<Column> {
     data_table.column("wrong_crossings", "Wrong crossings"),
     data_table.column("shafts", "Shafts"),
     data_table.column("handed_in", "Handed in"),
+    data_table.column("feedback", "Feedback", width: 240),
   ]
 }
 

@@ -11,6 +11,7 @@ import ./attempt_table { AttemptTable }
 import ./badges { GradeBadge, StageBadge, size_text }
 import ./chart { Chart }
 import ./classmates_panel { Classmates }
+import ./feedback_note { FeedbackNote }
 import ./hand_in { HandIn }
 import ./layout { BackLink, Shell }
 import ./pattern_actions { PatternActions }
@@ -53,6 +54,9 @@ view PatternScreen(id: Text, edit tab: Tab? = none) at "/patterns/{id}" in Shell
       <PatternActions pattern={@pattern} has_attempts={not @listed.is_empty()}/>
     }
   </header>
+  if not @is_instructor and @listed.last() is some(latest) and latest.feedback is some(note) {
+    <FeedbackNote note={note}>" on attempt {latest.number}"</FeedbackNote>
+  }
   <tabs.Tabs
     id="pattern"
     aria-label="This pattern"
