@@ -20,6 +20,7 @@ fieldset[name=code] { display: contents }
 .back:hover { color: var(--foreground) }
 .back { margin-bottom: .75rem }
 .with-badge { display: flex; flex-wrap: wrap; align-items: center; gap: .25rem .75rem; overflow-wrap: anywhere }
+a.badge { text-decoration: none }
 .badge.gold svg { fill: currentColor }
 .badge { font-family: var(--font-sans); letter-spacing: 0 }
 

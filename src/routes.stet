@@ -8,6 +8,7 @@ import ./classmates
 import ./feedback
 import ./patterns
 import ./people
+import ./progress
 import ./reset
 import ./state { database }
 
@@ -26,6 +27,7 @@ pub fn add(edit router: backend.Router) {
   feedback.add_routes(edit router)
   patterns.add_routes(edit router)
   people.add_routes(edit router)
+  progress.add_routes(edit router)
   reset.add_routes(edit router)
   backend.add_sign_out(edit router, database)
   router.background(() => account_mail.send_codes(database))

@@ -5,6 +5,7 @@ import site
 import ./layout { Layout }
 import ./account_screen
 import ./attempt_screens
+import ./class_screen
 import ./designer_screens
 import ./gallery_screen
 import ./pattern_screen

@@ -12,3 +12,7 @@
 
 /* The title's link covers the whole card. */
 .caption a::after { content: ""; position: absolute; inset: 0 }
+
+.standing { --gap: .375rem; min-height: 2.25rem; margin-top: auto; padding: 0 1rem .875rem; font-size: .8125rem }
+.own-progress { display: grid; gap: .375rem; font-weight: 600 }
+.own-progress progress { width: 100% }

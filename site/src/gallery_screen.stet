@@ -2,12 +2,15 @@
 import icons { Icon }
 import ../../src/account
 import ../../src/patterns { Pattern }
-import ./badges { StageBadge, size_text }
+import ../../src/progress { Standing }
+import ./badges { GradeBadge, StageBadge, size_text }
 import ./layout { Shell }
 import ./swatch { Swatch }
+import ./tally { Tally }
 
 view Gallery() at "/" in Shell {
   live listed = await Server.patterns.list()
+  live standings = await Server.progress.standings()
   live is_instructor = await Server.account.is_instructor()
 
   <header>
@@ -21,12 +24,30 @@ view Gallery() at "/" in Shell {
     </hgroup>
     if @is_instructor {
       <a class="button primary" href="/patterns/new"><Icon name={icons.plus}/>"New pattern"</a>
+    } else if not @listed.is_empty() {
+      <OwnProgress tally={Tally(@standings)} pattern_count={@listed.size}/>
     }
   </header>
   if @listed.is_empty() { <NoPatterns is_instructor={@is_instructor}/> }
   <ul class="gallery">
-    for pattern in @listed { <PatternCard pattern={pattern}/> }
+    for pattern in @listed {
+      at_pattern = @standings.filter(standing => standing.pattern_id == pattern.id)
+      <PatternCard pattern={pattern}>
+        if not @is_instructor {
+          <OwnStanding standing={at_pattern.first()}/>
+        } else if pattern.stage is not :draft {
+          <ClassStanding tally={Tally(at_pattern)}/>
+        }
+      </PatternCard>
+    }
   </ul>
+}
+
+view OwnProgress(tally: Tally, pattern_count: Int) {
+  <div class="own-progress">
+    <p>"{tally.passed} of {pattern_count} passed, {tally.extra_credit} with extra credit"</p>
+    <progress aria-label="Patterns passed" value={tally.passed} max={pattern_count}></progress>
+  </div>
 }
 
 view NoPatterns(is_instructor: Bool) {
@@ -42,7 +63,8 @@ view NoPatterns(is_instructor: Bool) {
   </div>
 }
 
-view PatternCard(pattern: Pattern) {
+// `children` say how it's going.
+view PatternCard(pattern: Pattern, children: view()) {
   live design = pattern.design
 
   <li class="pattern-card">
@@ -52,5 +74,33 @@ view PatternCard(pattern: Pattern) {
       <StageBadge stage={pattern.stage}/>
       <small class="muted">{size_text(@design.cloth)}</small>
     </div>
+    <div class="row standing">children()</div>
   </li>
+}
+
+view OwnStanding(standing: Standing?) {
+  if standing is not some(own) {
+    <span class="muted">"Not handed in"</span>
+    return
+  }
+
+  if own.verdict.grade.is_pass() {
+    <GradeBadge grade={own.verdict.grade}/>
+    <span class="muted">{own.verdict.shafts.with_noun("shaft", "shafts")}</span>
+  } else {
+    <span class="badge">"Still trying"</span>
+    <span class="muted">{own.attempt_count.with_noun("attempt", "attempts")}</span>
+  }
+  if own.has_new_feedback { <span class="badge primary">"Feedback"</span> }
+}
+
+view ClassStanding(tally: Tally) {
+  if tally.passed + tally.still_trying == 0 { <span class="muted">"No attempts yet"</span> }
+  if tally.passed > 0 { <span class="badge success">"{tally.passed} passed"</span> }
+  if tally.extra_credit > 0 {
+    <span class="badge warning">"{tally.extra_credit} with extra credit"</span>
+  }
+  if tally.still_trying > 0 {
+    <span class="badge">"{tally.still_trying} still trying"</span>
+  }
 }

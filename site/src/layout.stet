@@ -40,6 +40,9 @@ pub view Shell(children: view()) in Layout {
           <Icon name={icons.clipboard_list}/>"Attempts"
         </NavLink>
         if @is_instructor {
+          <NavLink href="/class" section="class">
+            <Icon name={icons.graduation_cap}/>"Class"
+          </NavLink>
           <NavLink href="/people" section="people"><Icon name={icons.users}/>"People"</NavLink>
         }
       </nav>

@@ -1,0 +1,101 @@
+// The instructors' table of every apprentice against every published pattern.
+import fields
+import icons { Icon }
+import extra/data_table { Column }
+import ../../src/patterns { Pattern }
+import ../../src/people { Person }
+import ../../src/progress { Standing }
+import ./layout { Shell }
+import ./tally { Tally }
+
+data Row { id: Text, name: Text, passed: Int, extra_credit: Int }
+Row is fields.Fields
+
+fn Row.new(person: Person, standings: [Standing]) -> Row {
+  Tally { passed, extra_credit, .. } = Tally(standings.filter(it => it.apprentice_id == person.id))
+  Row { id: person.id, name: person.name, passed, extra_credit }
+}
+
+fn is_in_class(person: Person) -> Bool {
+  person.role is :apprentice and not person.is_invited and not person.is_disabled
+}
+
+// A pattern's column has the pattern's id as its field.
+fn columns_for(patterns: [Pattern]) -> List<Column> {
+  var columns: List<Column> = [
+    data_table.column("name", "Apprentice"),
+    data_table.column("passed", "Passed"),
+    data_table.column("extra_credit", "Extra credit"),
+  ]
+  for pattern in patterns {
+    if pattern.stage is :draft { continue }
+    columns.push(data_table.column(pattern.id, pattern.design.title, has_data: false))
+  }
+
+  columns
+}
+
+view ClassScreen() at "/class" in Shell {
+  live everyone = await Server.people.list()
+  live listed = await Server.patterns.list()
+  live standings = await Server.progress.standings()
+
+  live by_square = Map.of(@standings, it => ((it.apprentice_id, it.pattern_id), it))
+  live rows = @everyone.filter(is_in_class).map(person => Row(person, @standings))
+  live columns = columns_for(@listed)
+  live table =
+    data_table.table(@rows, row => row.id, @columns, default_sort: "name", is_paged: false)
+
+  <title>"Class"</title>
+  <header>
+    <hgroup>
+      <h1>"Class"</h1>
+      <p>"Each apprentice's best pass, or else their latest attempt. Choose one to open it."</p>
+    </hgroup>
+    <div class="row legend">
+      <span class="badge warning gold"><Icon name={icons.star}/>"Extra credit"</span>
+      <span class="badge success"><Icon name={icons.check}/>"Passed"</span>
+      <span class="badge">"Still trying"</span>
+    </div>
+  </header>
+  <data_table.Table
+    table={@table}
+    label="Class"
+    class="pin-first"
+    style.max-height="75vh"
+    cards={false}
+    empty="No apprentices have joined yet. You can invite them from People."
+  >
+    view cell(row, field) {
+      if field is "name" | "passed" | "extra_credit" {
+        {@table.cell_text(row, field)}
+      } else if @by_square.get((row.id, field)) is some(standing) {
+        <StandingLink standing={standing}/>
+      } else {
+        <span class="muted">"–"</span>
+      }
+    }
+  </data_table.Table>
+}
+
+view StandingLink(standing: Standing) {
+  live address: Href =
+    "/patterns/{standing.pattern_id}/attempts/{standing.apprentice_id}/{standing.best_number}"
+  live shafts = standing.verdict.shafts.with_noun("shaft", "shafts")
+
+  match standing.verdict.grade {
+    :extra_credit => <a
+      class="badge warning gold"
+      href={@address}
+      aria-label="Extra credit, {@shafts}"
+    >
+      <Icon name={icons.star}/>{@shafts}
+    </a>
+    :passed => <a class="badge success" href={@address} aria-label="Passed, {@shafts}">
+      <Icon name={icons.check}/>{@shafts}
+    </a>
+    :no_match => <a class="badge" href={@address}>
+      {standing.attempt_count.with_noun("try", "tries")}
+    </a>
+  }
+}

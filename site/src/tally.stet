@@ -1,0 +1,13 @@
+// Counts of standings, for one apprentice or for one pattern.
+import ../../src/progress { Standing }
+
+// Those who have extra credit are counted as having passed too.
+pub data Tally { passed: Int, extra_credit: Int, still_trying: Int }
+
+pub fn Tally.new(standings: [Standing]) -> Tally {
+  Tally {
+    passed: standings.count(it => it.verdict.grade.is_pass()),
+    extra_credit: standings.count(it => it.verdict.grade is :extra_credit),
+    still_trying: standings.count(it => not it.verdict.grade.is_pass()),
+  }
+}

@@ -1,0 +1,79 @@
+import calls { Edit }
+import test_tabs { css }
+import server/scenarios { TestClient }
+import ../share/setup { setup_of }
+import ./account { joined, signed_in }
+import ./attempts { handing_in, lean_setup, wasteful_setup, wrong_setup }
+import ./feedback
+import ./main { play }
+import ./patterns { published, twill }
+import ./people { id_of, invited }
+import ./scenes/reviewing { rows }
+
+with scenarios, test_tabs
+
+// Ann earns extra credit at Twill and then does worse, and passes Serge. Bo passes Twill, and has
+// failed twice at Serge. Cy hasn't begun, nobody has tried Denim, and Tweed is a draft.
+fn a_week_in(admin: TestClient) {
+  ids = ["Twill", "Serge", "Denim"].map(title => published(admin, twill(title)))
+  _ = admin.send(Server.patterns.add(twill("Tweed")))
+  (ann, bo, _) = (joined("ann"), joined("bo"), joined("cy"))
+  for setup in [wasteful_setup(), lean_setup(), wasteful_setup(), wrong_setup()] {
+    _ = ann.send(handing_in(ids[0], setup))
+  }
+
+  _ = ann.send(handing_in(ids[1], wasteful_setup()))
+  _ = bo.send(handing_in(ids[0], wasteful_setup()))
+  for setup in [wrong_setup(), setup_of("1111", ["#", "#", "#"])] {
+    _ = bo.send(handing_in(ids[1], setup))
+  }
+
+  _ = admin.send(Server.feedback.write(ids[1], id_of(admin, "bo"), 2, Edit.of("", "More shafts.")))
+  _ = admin.send(Server.feedback.write(ids[0], id_of(admin, "ann"), 1, Edit.of("", "Fewer.")))
+}
+
+test "an apprentice's cards show their own best result, and any feedback that's waiting" {
+  play(() => {
+    a_week_in(signed_in("admin"))
+    (ann, bo) = (signed_in("ann").open_tab("/"), signed_in("bo").open_tab("/"))
+    expect ann.is_visible("2 of 3 passed, 1 with extra credit")
+    expect ann.texts(css(".standing > *"))
+      == ["Extra credit", "3 shafts", "Passed", "4 shafts", "Not handed in"]
+    expect bo.is_visible("1 of 3 passed, 0 with extra credit")
+    expect bo.texts(css(".standing > *"))
+      == ["Passed", "4 shafts", "Still trying", "2 attempts", "Feedback", "Not handed in"]
+  })
+}
+
+test "an instructor's cards count apprentices, and not attempts" {
+  play(() => {
+    admin = signed_in("admin")
+    a_week_in(admin)
+    expect admin.open_tab("/").texts(css(".standing > *"))
+      == ["2 passed", "1 with extra credit", "1 passed", "1 still trying", "No attempts yet"]
+  })
+}
+
+test "the class table has each current apprentice's best attempt at each published pattern" {
+  play(() => {
+    admin = signed_in("admin")
+    tab = admin.open_tab("/class")
+    expect tab.has_text(css("main"), "No apprentices have joined yet.")
+    a_week_in(admin)
+    admin.send(Server.people.set_disabled(invited("di").1, true))
+    tab.reload()
+
+    expect tab.texts(css("thead th"))
+      == ["Apprentice", "Passed", "Extra credit", "Twill", "Serge", "Denim"]
+    expect rows(tab, 6) == [
+      "ann | 2 | 1 | 3 shafts | 4 shafts | –",
+      "bo | 1 | 0 | 4 shafts | 2 tries | –",
+      "cy | 0 | 0 | – | – | –",
+    ]
+    tab.click("Extra credit, 3 shafts")
+    expect tab.has_text(css("hgroup"), "Attempt 2 of 4")
+
+    expect signed_in("ann").open_tab("/class").texts(css("h1"))
+      == ["You don't have permission to do that."]
+  })
+}
