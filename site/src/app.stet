@@ -8,10 +8,11 @@ import ./attempt_screens
 import ./class_screen
 import ./designer_screens
 import ./gallery_screen
+import ./guide_screen
 import ./pattern_screen
 import ./people_screen
 import ./reset_screens
-import ./sign_in { SignInForm }
+import ./welcome { Welcome }
 
 // The page's settings, which an ordinary app leaves as they are.
 const config = site.Config {}
@@ -21,7 +22,7 @@ const config = site.Config {}
 view ErrorPage(error: CallError) at else in Layout {
   // If a session has just ended, the layout is already offering a sign-in.
   if error.kind is :signed_out and not Server.session_ended {
-    <SignInForm/>
+    <Welcome/>
   } else {
     <div class="stack refusal">
       <h1>{error.message}</h1>

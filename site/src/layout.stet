@@ -45,6 +45,7 @@ pub view Shell(children: view()) in Layout {
           </NavLink>
           <NavLink href="/people" section="people"><Icon name={icons.users}/>"People"</NavLink>
         }
+        <NavLink href="/guide" section="guide"><Icon name={icons.book_open}/>"Guide"</NavLink>
       </nav>
       <div class="row">
         <a class="me" href="/account" aria-label="Your account">

@@ -149,3 +149,14 @@ test "a hint picks out the threads that it's about, and goes at the next change"
     expect tab.count(css(".hint")) == 0
   })
 }
+
+test "the guide's chart shows the mistake that its caption describes" {
+  play(() => {
+    tab = joined("ann").open_tab("/")
+    tab.click("Guide")
+    expect tab.count(css(".mark")) == 2
+    for row in [2, 3] {
+      expect tab.is_visible(role(:img, "Thread 6 differs in row {row}"))
+    }
+  })
+}
