@@ -67,7 +67,7 @@ test "the class table has each current apprentice's best attempt at each publish
       == ["Apprentice", "Passed", "Extra credit", "Twill", "Serge", "Denim"]
     expect rows(tab, 6) == [
       "ann | 2 | 1 | 3 shafts | 4 shafts | –",
-      "bo | 1 | 0 | 4 shafts | 2 tries | –",
+      "bo | 1 | 0 | 4 shafts | 2 attempts | –",
       "cy | 0 | 0 | – | – | –",
     ]
     tab.click("Extra credit, 3 shafts")

@@ -15,16 +15,18 @@ view AllAttempts() at "/attempts" in Shell {
   live is_instructor = await Server.account.is_instructor()
 
   <title>"Attempts"</title>
-  <hgroup>
-    <h1>"Attempts"</h1>
-    <p>
-      if @is_instructor {
-        "Every setup that the class has handed in."
-      } else {
-        "Every setup that you've handed in."
-      }
-    </p>
-  </hgroup>
+  <header>
+    <hgroup>
+      <h1>"Attempts"</h1>
+      <p>
+        if @is_instructor {
+          "Every setup that the class has handed in."
+        } else {
+          "Every setup that you've handed in."
+        }
+      </p>
+    </hgroup>
+  </header>
   <AttemptTable attempts={@listed} has_apprentice={@is_instructor} has_pattern={true}/>
 }
 

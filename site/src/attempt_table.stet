@@ -56,7 +56,7 @@ fn columns_for(has_apprentice: Bool, has_pattern: Bool) -> List<Column> {
   columns + [
     data_table.column("number", "Attempt"),
     data_table.column("grade", "Result", options: grades, cell_class: "card-top"),
-    data_table.column("wrong_crossings", "Wrong crossings"),
+    data_table.column("wrong_crossings", "Wrong crossings", cell_class: "wide-only"),
     data_table.column("shafts", "Shafts"),
     data_table.column("handed_in", "Handed in"),
     data_table.column("feedback", "Feedback", width: 240),

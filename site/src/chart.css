@@ -1,7 +1,7 @@
 .chart { container-type: inline-size; overflow-x: auto; padding: 2px }
 
 /* The squares grow to fill the window. Where they'd be too small, the pattern goes above the loom. */
-.sheets { --fit: calc((100cqw - 6rem) / (2 * var(--threads) + var(--shafts))); --fit-height: calc((100svh - 13rem) / (var(--rows) + var(--shafts))); --cell: clamp(1.125rem, round(down, min(var(--fit), var(--fit-height)), 1px), 2.25rem); --gutter: .625rem; display: flex; align-items: start; gap: 1rem 2rem; width: max-content; margin-inline: auto }
+.sheets { --fit: calc((100cqw - 6rem) / (2 * var(--threads) + var(--shafts))); --fit-height: max(1.5rem, (100svh - 27rem) / (var(--rows) + var(--shafts))); --cell: clamp(1.125rem, round(down, min(var(--fit), var(--fit-height)), 1px), 2.25rem); --gutter: .625rem; display: flex; align-items: start; gap: 1rem 2rem; width: max-content; margin-inline: auto }
 @container (max-width: 46rem) {
   .sheets { --fit: calc((100cqw - 2.25rem) / (var(--threads) + var(--shafts))); flex-direction: column }
 }
@@ -25,7 +25,7 @@ h3 small { margin-inline-start: .125rem; color: var(--muted-foreground); font-we
 .cord { --reach: calc(var(--gutter) + (var(--shaft) + .5) * var(--cell) + 1px); position: absolute; width: var(--reach); height: var(--reach); border: solid var(--shaft-color); border-width: 0 2px 2px 0; border-end-end-radius: calc(var(--cell) / 2) }
 .cord.idle { border-style: dotted; opacity: .45 }
 
-.band { position: absolute; inset: 0; outline: 2px solid #f0a500; outline-offset: -1px; background: #ffc4001f; pointer-events: none }
+.band { position: absolute; inset: 0; outline: 3px solid #f5a800; outline-offset: -1px; pointer-events: none }
 .band.thread { left: calc(var(--at) * var(--cell)); width: var(--cell) }
 .band.across { top: calc(var(--at) * var(--cell)); height: var(--cell) }
 .band.loose { outline: 0; background: linear-gradient(var(--dye) 0 0) center / 2px 100% no-repeat, var(--secondary) }

@@ -31,7 +31,11 @@ pub view Chart(
     />
   },
   lift_plan: view() = view() {
-    <Picture sheet={:lift_plan} columns={setup.lifts} aria-label="Lift plan"/>
+    <Picture
+      sheet={:lift_plan}
+      columns={setup.lifts}
+      aria-label="Lift plan. {describe_rows("Shaft", setup.lifts)}"
+    />
   },
 ) {
   live threads = pattern.thread_count()
@@ -45,7 +49,11 @@ pub view Chart(
         <Ruler class="over-cloth" count={@threads} current={highlight.threads.first()}/>
         <Ruler class="by-cloth" count={@rows} current={highlight.row} is_vertical={true}/>
         <div class="on-cloth">
-          <Picture sheet={:cloth} columns={pattern.columns} aria-label="Pattern"/>
+          <Picture
+            sheet={:cloth}
+            columns={pattern.columns}
+            aria-label="Pattern. {describe_rows("Thread", pattern.columns)}"
+          />
           <Bands highlight={highlight}/>
         </div>
       </div>
@@ -67,6 +75,18 @@ pub view Chart(
       </div>
     </div>
   </div>
+}
+
+// These two say what a grid shows, for someone who can't see it.
+fn describe_rows(noun: Str, columns: [Column]) -> Text {
+  var sentences = List<Text>()
+  for at, column in columns {
+    rows = List.filled_by(column.size, row => row).filter(row => column[row])
+    listed = if rows.is_empty() { "none" } else { rows.map(row => "{row + 1}").join(", ") }
+    sentences.push("{noun} {at + 1} is up in rows: {listed}.")
+  }
+
+  sentences.join(" ")
 }
 
 fn describe_threading(setup: Setup) -> Text {

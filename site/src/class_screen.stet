@@ -43,8 +43,7 @@ view ClassScreen() at "/class" in Shell {
   live by_square = Map.of(@standings, it => ((it.apprentice_id, it.pattern_id), it))
   live rows = @everyone.filter(is_in_class).map(person => Row(person, @standings))
   live columns = columns_for(@listed)
-  live table =
-    data_table.table(@rows, row => row.id, @columns, default_sort: "name", is_paged: false)
+  live table = data_table.table(@rows, row => row.id, @columns, default_sort: "name")
 
   <title>"Class"</title>
   <header>
@@ -52,7 +51,7 @@ view ClassScreen() at "/class" in Shell {
       <h1>"Class"</h1>
       <p>"Each apprentice's best pass, or else their latest attempt. Choose one to open it."</p>
     </hgroup>
-    <div class="row legend">
+    <div class="row">
       <span class="badge warning gold"><Icon name={icons.star}/>"Extra credit"</span>
       <span class="badge success"><Icon name={icons.check}/>"Passed"</span>
       <span class="badge">"Still trying"</span>
@@ -62,7 +61,6 @@ view ClassScreen() at "/class" in Shell {
     table={@table}
     label="Class"
     class="pin-first"
-    style.max-height="75vh"
     cards={false}
     empty="No apprentices have joined yet. You can invite them from People."
   >
@@ -76,6 +74,7 @@ view ClassScreen() at "/class" in Shell {
       }
     }
   </data_table.Table>
+  if @table.page_count > 1 { <data_table.Footer table={@table}/> }
 }
 
 view StandingLink(standing: Standing) {
@@ -95,7 +94,7 @@ view StandingLink(standing: Standing) {
       <Icon name={icons.check}/>{@shafts}
     </a>
     :no_match => <a class="badge" href={@address}>
-      {standing.attempt_count.with_noun("try", "tries")}
+      {standing.attempt_count.with_noun("attempt", "attempts")}
     </a>
   }
 }

@@ -13,6 +13,7 @@
 /* The title's link covers the whole card. */
 .caption a::after { content: ""; position: absolute; inset: 0 }
 
-.standing { --gap: .375rem; min-height: 2.25rem; margin-top: auto; padding: 0 1rem .875rem; font-size: .8125rem }
+.standing { --gap: .375rem; padding: 0 1rem .875rem; font-size: .8125rem }
 .own-progress { display: grid; gap: .375rem; font-weight: 600 }
-.own-progress progress { width: 100% }
+.own-progress p { margin: 0 }
+.own-progress progress { margin: 0; width: 100% }

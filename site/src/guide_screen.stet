@@ -14,10 +14,12 @@ const one_thread_out = Setup {
 
 view Guide() at "/guide" in Shell {
   <title>"How it works"</title>
-  <hgroup>
-    <h1>"How it works"</h1>
-    <p>"You're given the cloth, and you work backward to the loom that weaves it."</p>
-  </hgroup>
+  <header>
+    <hgroup>
+      <h1>"How it works"</h1>
+      <p>"You're given the cloth, and you work backward to the loom that weaves it."</p>
+    </hgroup>
+  </header>
   <div class="lesson">
     <ol class="stack">
       <Step title="Read the pattern">

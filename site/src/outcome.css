@@ -1,4 +1,4 @@
-.outcome { display: grid; flex: 1 1 16rem; grid-template-columns: auto 1fr; align-items: center; column-gap: .75rem }
+.outcome { display: grid; grid-template-columns: auto 1fr; align-items: center; column-gap: .75rem }
 .outcome :global(svg) { grid-row: span 2; width: 1.75rem; height: 1.75rem; color: var(--tone) }
 .outcome strong { font-size: 1rem }
 .outcome small { color: var(--muted-foreground) }

@@ -13,7 +13,7 @@ import ./chart { Chart }
 import ./classmates_panel { Classmates }
 import ./feedback_note { FeedbackNote }
 import ./hand_in { HandIn }
-import ./layout { BackLink, Shell }
+import ./layout { Shell }
 import ./pattern_actions { PatternActions }
 import ./swatch { Swatch }
 import ./workbench { Workbench }
@@ -43,7 +43,6 @@ view PatternScreen(id: Text, edit tab: Tab? = none) at "/patterns/{id}" in Shell
   live best = @listed.map(attempt => attempt.verdict.grade).max_by(grade => Int(grade))
 
   <title>{@pattern.design.title}</title>
-  <BackLink href="/">"Patterns"</BackLink>
   <header>
     <Heading pattern={@pattern}>
       if not @is_instructor and @best is some(grade) and grade.is_pass() {
@@ -70,7 +69,7 @@ view PatternScreen(id: Text, edit tab: Tab? = none) at "/patterns/{id}" in Shell
       if item is :attempts and not @listed.is_empty() { " ({@listed.size})" }
     }
   </tabs.Tabs>
-  <tabs.Panel id="pattern" class="dye-{@pattern.design.dye.name}">
+  <tabs.Panel id="pattern" class="panel dye-{@pattern.design.dye.name}">
     match @selected {
       // A new grid starts the workbench over, so that Undo can't go back to another size.
       :loom => <Workbench

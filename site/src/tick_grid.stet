@@ -51,6 +51,7 @@ pub view TickGrid(sheet: Sheet, columns: [Column], on.tick: Tick, on.point: Cell
     role="group"
     style.--across={columns.size}
     on.keydown={move_focus(event)}
+    on.focusout={on.point(none)}
     on.pointerleave={on.point(none)}
     ...
   >

@@ -2,10 +2,14 @@
 .tools { --gap: 0px }
 .stepper span { min-width: 4rem; font-weight: 600; text-align: center }
 
-.hint { flex-basis: 100% }
-.result { padding-block: .75rem; border-top: 1px solid var(--border); background: var(--card) }
+
+/* If this changed its height, the page could scroll under a pointer that's ticking squares. */
+.message { display: grid; flex: 1 1 20rem; align-items: center; min-height: 4.5rem }
+.hint { max-width: none; padding-block: .5rem }
+.result { padding-block: .375rem; border-top: 1px solid var(--border); background: var(--card) }
 
 /* The outcome stays in view while a tall chart scrolls. A phone has its nav there instead. */
 @media (min-width: 48rem) {
   .result { position: sticky; z-index: 3; bottom: 0 }
+  .message { min-height: 3.75rem }
 }

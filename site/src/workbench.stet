@@ -103,12 +103,16 @@ pub view Workbench(pattern_id: Text, pattern: Cloth, last_handed_in: Setup?, but
       }
     </Chart>
     <div class="row result">
-      if @wants_hint and @hint is some(hint) {
-        <p class="alert warning hint" role="status">
-          <Icon name={icons.lightbulb}/>{hint.advice(pattern)}
-        </p>
-      }
-      <Outcome pattern={pattern} setup={@setup}/>
+      <div class="message">
+        if @wants_hint and @hint is some(hint) {
+          <p class="alert warning hint" role="status">
+            <Icon name={icons.lightbulb}/>
+            {hint.advice(pattern)}
+          </p>
+        } else {
+          <Outcome pattern={pattern} setup={@setup}/>
+        }
+      </div>
       <div class="row end">
         <button
           class="ghost"

@@ -1,10 +1,10 @@
 // An apprentice works at the loom. The pattern is `twill`, whose rows are ##.#, .##. and #.##.
 import calls { Edit }
-import test_tabs { BrowserTab, css, role }
+import test_tabs { BrowserTab, css, open_blank_tab, role }
 import server/scenarios { becomes_true, wait }
 import ../../share/cloth { Cloth }
 import ../../share/design { Design }
-import ../account { joined, signed_in }
+import ../account { joined, sign_in_by_form, signed_in }
 import ../attempts { handing_in, wasteful_setup }
 import ../main { play }
 import ../patterns { move_to, published, twill }
@@ -42,6 +42,7 @@ test "the cloth is drawn as it's set up, with a mark on each crossing that diffe
   play(() => {
     tab = joined("ann").open_tab("/patterns/{published(signed_in("admin"), twill())}")
     expect drawing(tab, ".target .cloth", 4) == ["##.#", ".##.", "#.##"]
+    expect tab.name_of(css(".target .cloth")).contains("Thread 3 is up in rows: 2, 3.")
     expect outcome(tab)[0] == "4 threads need a shaft" and tab.is_disabled("Hand in")
 
     thread(tab, [1, 2, 3])
@@ -158,5 +159,29 @@ test "the guide's chart shows the mistake that its caption describes" {
     for row in [2, 3] {
       expect tab.is_visible(role(:img, "Thread 6 differs in row {row}"))
     }
+  })
+}
+
+test "the chart stays still as a hint comes and goes, and fits a phone" {
+  play(() => {
+    tab = joined("ann").open_tab("/patterns/{published(signed_in("admin"), twill())}")
+    tab.resize(each(390, 800, 1280), 500)
+    thread(tab, [1, 2, 1])
+    height = tab.bounding_box(css(".workbench")).height
+    tab.click("Hint")
+    expect tab.bounding_box(css(".workbench")).height == height
+    expect not tab.overflows_horizontally(css("html"))
+  })
+}
+
+test "a finger ticks a square once" {
+  play(() => {
+    address: Text = "/patterns/{published(signed_in("admin"), twill())}"
+    (_, tab) = (joined("ann"), open_blank_tab())
+    tab.add_touch_screen()
+    tab.visit(address)
+    sign_in_by_form(tab, "ann", "a-password")
+    tab.tap("Thread 2 on shaft 3")
+    expect outcome(tab)[0] == "3 threads need a shaft"
   })
 }
