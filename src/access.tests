@@ -1,4 +1,4 @@
-import calls { Edit }
+import calls { Edit, Seen }
 import server/access_test { Customer }
 import server/scenarios { anonymous }
 import server/two_worlds
@@ -23,10 +23,9 @@ test "each route keeps users apart" with scenarios {
   ])
 }
 
-// The test above lets a `:shared` route send anything. This one plays a scene twice, changing only
-// a secret, and fails if any route then sends an outsider something different. Copy it for each
-// thing that your app hides, such as a private title or a bid.
-test "only staff can tell what a member's email address is" with scenarios {
+// The test above lets a `:shared` route send anything. Each of these plays a scene twice, changing
+// only a secret, and fails if any route then sends an outsider something different.
+test "only instructors can tell what an apprentice's email address is" with scenarios {
   set_time_limit(5m)
   two_worlds.run(play, worlds => {
     (admin, (bo, _)) = (signed_in("admin"), invited("bo"))
@@ -43,15 +42,22 @@ test "only instructors can tell that there's a draft" with scenarios {
   set_time_limit(5m)
   two_worlds.run(play, worlds => {
     (admin, ann) = (signed_in("admin"), joined("ann"))
-    _ = worlds.secretly(
-      owner: admin,
-      outsiders: [ann, anonymous()],
-      () => admin.post_call(Server.patterns.add(twill("Exam piece"))),
-    )
+    adding = Server.patterns.add(twill("Exam piece"))
+    reply =
+      worlds.secretly(owner: admin, outsiders: [ann, anonymous()], () => admin.post_call(adding))
+
+    // The test can't make up a grid for these calls by itself.
+    id = adding.result_in(reply.body) else panic("the draft was added")
+    seen = Seen.of(patterns.Pattern { id, design: twill("Exam piece"), stage: :draft })
+    expect ann.send(handing_in(id, lean_setup())) fails _
+    expect ann.send(adding) fails _
+    expect ann.send(Server.patterns.update(id, Edit.of(seen.value.design, twill()))) fails _
+    expect ann.send(Server.patterns.set_stage(seen, :open)) fails _
+    expect ann.send(Server.patterns.delete(seen)) fails _
   })
 }
 
-// Bo has passed another pattern with the same grid, and has failed at this one.
+// Bo has passed another pattern with the same grid, and fails at this one.
 test "until they pass, nothing tells an apprentice what a classmate's setup is" with scenarios {
   set_time_limit(5m)
   two_worlds.run(play, worlds => {

@@ -134,3 +134,12 @@ test "an attempt is saved once, through crashes, disk failures and a restart" {
     expect grades_seen_by(ann, id) == [("ann", 1, :extra_credit)]
   })
 }
+
+test "made-up ids and numbers get a plain refusal" {
+  play(() => {
+    (ann, id) = (joined("ann"), each("", "\0", "x".repeat(100_000)))
+    expect ann.send(handing_in(id, lean_setup())) fails e and e.kind is :not_found
+    expect ann.send(Server.attempts.get(id, id, each(-1, 0))) fails e and e.kind is :not_found
+    expect ann.send(Server.attempts.last_setup(id)) is none
+  })
+}

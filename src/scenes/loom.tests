@@ -1,6 +1,6 @@
 // An apprentice works at the loom. The pattern is `twill`, whose rows are ##.#, .##. and #.##.
 import calls { Edit }
-import test_tabs { BrowserTab, css, open_blank_tab, role }
+import test_tabs { BrowserTab, css, open_blank_tab, open_tab, role }
 import server/scenarios { becomes_true, wait }
 import ../../share/cloth { Cloth }
 import ../../share/design { Design }
@@ -183,5 +183,67 @@ test "a finger ticks a square once" {
     sign_in_by_form(tab, "ann", "a-password")
     tab.tap("Thread 2 on shaft 3")
     expect outcome(tab)[0] == "3 threads need a shaft"
+  })
+}
+
+test "on a shared computer, the next apprentice doesn't find the last one's setup" {
+  play(() => {
+    address: Text = "/patterns/{published(signed_in("admin"), twill())}"
+    (_, _, tab) = (joined("ann"), joined("bo"), open_tab(address))
+    sign_in_by_form(tab, "ann", "a-password")
+    solve(tab)
+    expect tab.stored_keys(:local).any(key => key.contains("loom"))
+    tab.click("Sign out")
+    expect not tab.stored_keys(:local).any(key => key.contains("loom"))
+    sign_in_by_form(tab, "bo", "a-password")
+    tab.visit(address)
+    expect outcome(tab)[0] == "4 threads need a shaft"
+  })
+}
+
+test "a closed pattern is still there for practice, and takes attempts again once it's reopened" {
+  play(() => {
+    admin = signed_in("admin")
+    id = published(admin, twill())
+    move_to(admin, id, :closed)
+    tab = joined("ann").open_tab("/patterns/{id}")
+    solve(tab)
+    expect tab.is_visible("Closed, so this is only practice") and not tab.is_visible("Hand in")
+    move_to(admin, id, :open)
+    wait(5s)
+    tab.click("Hand in")
+    expect tab.is_visible("You wove Twill on 3 shafts, and it can't be done with fewer.")
+  })
+}
+
+test "the dialog for a plain pass leads back to the loom, and a miss is only a notice" {
+  play(() => {
+    tab = joined("ann").open_tab("/patterns/{published(signed_in("admin"), twill())}")
+    solve(tab)
+    tab.click("Thread 4 on shaft 3")
+    tab.click("Hand in")
+    expect tab.is_visible("Handed in. It doesn't match yet, so keep going.")
+    expect tab.count(css("h1 .badge")) == 0
+    wait(10s)
+    raise(tab, 3, [1, 3])
+    tab.click("Hand in")
+    expect tab.is_visible("You wove Twill on 4 shafts. There's extra credit for using fewer.")
+    tab.click("Try for fewer shafts")
+    expect tab.texts(css("h1 .badge")) == ["Passed"]
+  })
+}
+
+test "random clicking never breaks the loom or the designer" {
+  set_time_limit(2m)
+  play(() => {
+    admin = signed_in("admin")
+    id = published(admin, twill())
+    tab = if each(true, false) {
+      joined("ann").open_tab("/patterns/{id}")
+    } else {
+      admin.open_tab("/patterns/{id}/edit")
+    }
+
+    tab.run_random_steps(60)
   })
 }
