@@ -4,7 +4,7 @@ import ./cloth { Cloth }
 import ./distinct { count_distinct, distinct, needs_as_many_labels }
 import ./setup { Setup, matches_at }
 
-// These are in order, from worst to best.
+// The page relies on this order, from worst to best.
 pub table Grade | label: Str {
   no_match      | "Doesn't match"
   passed        | "Passed"
@@ -29,6 +29,7 @@ pub fn shafts_used(setup: Setup) -> Size {
 }
 
 pub fn judge(setup: Setup, pattern: Cloth) -> Verdict {
+  claim result.shafts == shafts_used(setup)
   claim (result.grade is not :no_match) == setup.passes(pattern)
   claim (result.grade is :extra_credit)
     == (setup.passes(pattern) and shafts_used(setup) == count_distinct(pattern.columns))

@@ -23,6 +23,11 @@ pub data Crossing { thread: Int, row: Int }
 
 // Whether it has the pattern's threads and rows, and no others.
 pub fn Setup.fits(self, pattern: Cloth) -> Bool {
+  claim result
+    == (@threading.size == pattern.columns.size and every lift in @lifts {
+      every column in pattern.columns { lift.size == column.size }
+    })
+
   @threading.size == pattern.thread_count() and @lifts.all(lift => lift.size == pattern.row_count())
 }
 
@@ -45,6 +50,10 @@ pub fn Setup.differences(self, pattern: Cloth) -> List<Crossing> {
     }
   }
 
+  claim every mark in result {
+    0 <= mark.thread < pattern.columns.size and 0 <= mark.row < pattern.columns[0].size
+  }
+
   var found = List<Crossing>()
   for thread, wanted in pattern.columns {
     woven = @woven(thread)
@@ -57,6 +66,11 @@ pub fn Setup.differences(self, pattern: Cloth) -> List<Crossing> {
 }
 
 pub fn Setup.passes(self, pattern: Cloth) -> Bool {
+  // Nobody passes with a loom that would weave some other cloth.
+  claim if result {
+    every thread, column in pattern.columns { @woven(thread) == column }
+  }
+
   claim result
     == (@fits(pattern) and every thread in 0..pattern.thread_count() {
       every row in 0..pattern.row_count() { matches_at(self, pattern, thread, row) }

@@ -15,14 +15,16 @@ fn may_see(user: User, saved: Pattern) -> Bool { saved.stage is not :draft or is
 
 // The patterns that this user may see, with their ids, oldest first.
 pub fn patterns(db: State, user: User) -> List<(Text, Pattern)> {
+  claim user.role >= Role.instructor.rank() or result.all(entry => entry.1.stage is not :draft)
+
   db.patterns.all().to_list().filter(((_, saved)) => may_see(user, saved))
 }
 
 // A draft gets the same answer as a pattern that doesn't exist.
 pub fn pattern(db: State, user: User, id: Str) -> Pattern {
-  claim if succeeds {
-    result.stage is not :draft or user.role >= Role.instructor.rank()
-  }
+  claim succeeds
+    == (db.patterns.row(id) is some(row)
+      and (row.stage is not :draft or user.role >= Role.instructor.rank()))
 
   if db.patterns.get(id) is some(saved) and may_see(user, saved) { return saved }
   fail calls.not_found(no_such_pattern)
