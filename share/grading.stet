@@ -2,7 +2,7 @@
 // with fewer shafts.
 import ./cloth { Cloth }
 import ./distinct { count_distinct, distinct, needs_as_many_labels }
-import ./setup { Setup, matches_at }
+import ./setup { Setup }
 
 // The page relies on this order, from worst to best.
 pub table Grade | label: Str {
@@ -88,12 +88,6 @@ spec fn is_renumbered(first: Setup, second: Setup, numbers: [Int]) -> Bool {
 pub proof fn numbering_never_matters(first: Setup, second: Setup, numbers: [Int], pattern: Cloth) {
   require first.fits(pattern) and second.fits(pattern) and is_renumbered(first, second, numbers)
   claim judge(first, pattern).grade == judge(second, pattern).grade
-
-  prove every thread in 0..pattern.thread_count() {
-    every row in 0..pattern.row_count() {
-      matches_at(first, pattern, thread, row) == matches_at(second, pattern, thread, row)
-    }
-  }
 
   prove first.passes(pattern) == second.passes(pattern)
 

@@ -37,7 +37,7 @@ pub fn Setup.loose_threads(self) -> Int { @threading.count(shaft => shaft is non
 pub fn Setup.woven(self, thread: Int) -> Column? { @lifts.get(try try @threading.get(thread)) }
 
 // The brief's rule for one crossing, which the claims below are checked against.
-pub spec fn matches_at(setup: Setup, pattern: Cloth, thread: Int, row: Int) -> Bool {
+spec fn matches_at(setup: Setup, pattern: Cloth, thread: Int, row: Int) -> Bool {
   setup.threading.get(thread) is some(some(shaft))
     and setup.lifts.get(shaft)?.get(row) == some(pattern.columns[thread][row])
 }
