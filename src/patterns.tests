@@ -129,3 +129,14 @@ test "an instructor publishes a pattern, closes it, and deletes it" with scenari
     expect tab.address() == "/" and tab.is_visible("There are no patterns yet.")
   })
 }
+
+test "a card's swatch has a stroke down each float" with scenarios, test_tabs {
+  play(() => {
+    admin = signed_in("admin")
+    _ = published(admin, Design { title: "Cord", cloth: Cloth.drawn([".#", ".#", ".."]) })
+    strokes = admin.open_tab("/").attribute(css(".swatch .along"), "d") else ""
+
+    // The first thread never rises, and the second floats over rows 1 and 2 of each repeat.
+    expect strokes.starts_with("M15 3V17M15 33V47")
+  })
+}

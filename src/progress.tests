@@ -61,6 +61,7 @@ test "the class table has each current apprentice's best attempt at each publish
     expect tab.has_text(css("main"), "No apprentices have joined yet.")
     a_week_in(admin)
     admin.send(Server.people.set_disabled(invited("di").1, true))
+    admin.send(Server.people.invite("ed", "ed@example.com", :apprentice))
     tab.reload()
 
     expect tab.texts(css("thead th"))
@@ -72,6 +73,9 @@ test "the class table has each current apprentice's best attempt at each publish
     ]
     tab.click("Extra credit, 3 shafts")
     expect tab.has_text(css("hgroup"), "Attempt 2 of 4")
+    tab.back()
+    tab.click("2 attempts")
+    expect tab.has_text(css("hgroup"), "Attempt 2 of 2")
 
     expect signed_in("ann").open_tab("/class").texts(css("h1"))
       == ["You don't have permission to do that."]

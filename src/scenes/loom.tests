@@ -1,6 +1,6 @@
 // An apprentice works at the loom. The pattern is `twill`, whose rows are ##.#, .##. and #.##.
 import calls { Edit }
-import test_tabs { BrowserTab, css, open_blank_tab, open_tab, role }
+import test_tabs { BoundingBox, BrowserTab, css, open_blank_tab, open_tab, role }
 import server/scenarios { becomes_true, wait }
 import ../../share/cloth { Cloth }
 import ../../share/design { Design }
@@ -245,5 +245,38 @@ test "random clicking never breaks the loom or the designer" {
     }
 
     tab.run_random_steps(60)
+  })
+}
+
+// The positions of the pattern's squares whose middles are under a highlight.
+fn highlighted(tab: BrowserTab) -> List<Int> {
+  bands = tab.bounding_boxes(css(".target .band"))
+  squares = tab.bounding_boxes(css(".target .square"))
+  List.filled_by(squares.size, at => at).filter(at => {
+    middle = BoundingBox { x: squares[at].x + 9.0, y: squares[at].y + 9.0, width: 1.0, height: 1.0 }
+    bands.any(band => band.overlaps(middle))
+  })
+}
+
+test "pointing at the threading picks out that thread, and at the lifts that row" {
+  play(() => {
+    tab = joined("ann").open_tab("/patterns/{published(signed_in("admin"), twill())}")
+    tab.hover("Thread 2 on shaft 4")
+    expect highlighted(tab) == [1, 5, 9]
+    tab.hover("Raise shaft 3 in row 2")
+    expect highlighted(tab) == [4, 5, 6, 7]
+  })
+}
+
+test "each tick shows its shaft's number, and each pattern has a loom of its own" {
+  play(() => {
+    admin = signed_in("admin")
+    (id, other_id) = (published(admin, twill()), published(admin, twill("Serge")))
+    tab = joined("ann").open_tab("/patterns/{id}")
+    solve(tab)
+    expect tab.texts(css(".threading .on")) == ["1", "2", "4", "4"]
+    expect tab.texts(css(".lift_plan .on")) == ["1", "4", "1", "2", "2", "4"]
+    tab.visit("/patterns/{other_id}")
+    expect outcome(tab)[0] == "4 threads need a shaft"
   })
 }
