@@ -39,3 +39,19 @@ Visitors who aren't signed in see no patterns, attempts or people.
   woven.
 - Every thread needs a shaft, even one that never rises. So a blank column counts as a column.
 - A shaft counts as used if it carries a thread, whether or not it ever rises.
+- A setup that doesn't match can be handed in, so that the instructor can help. One with a loose
+  thread can't, and nor can an exact repeat of the apprentice's last attempt. There's no other limit.
+- The loom only tells an apprentice the fewest shafts once their cloth matches. Hints cost nothing,
+  and aren't recorded.
+- An apprentice's result is their pass with the fewest shafts. A later, worse attempt doesn't lower it.
+- A new pattern is a draft. A closed one can still be practiced on, and can be reopened. Closing it
+  doesn't open classmates' setups.
+- If a pattern's grid changes while someone is working on it, their loom shows the new one, and starts
+  over if its size has changed. A setup that was sent for the old grid is refused, and isn't counted.
+- Unfinished work stays on that device until its owner signs out. Where there's none, the loom begins
+  as their last attempt.
+- Feedback on an apprentice's latest attempt shows above their loom until they hand in another.
+- All instructors share the patterns and the feedback, and any of them can change either.
+- The classic weaves are offered while there are no patterns, and are published at once.
+- The class table leaves out people who are disabled, still only invited, or no longer apprentices.
+  Their attempts stay everywhere else.
