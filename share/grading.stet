@@ -2,7 +2,7 @@
 // with fewer shafts.
 import ./cloth { Cloth }
 import ./distinct { count_distinct, distinct, needs_as_many_labels }
-import ./setup { Setup }
+import ./setup { Setup, count_wrong }
 
 // The page relies on this order, from worst to best.
 pub table Grade | label: Str {
@@ -33,6 +33,12 @@ pub fn judge(setup: Setup, pattern: Cloth) -> Verdict {
   claim (result.grade is not :no_match) == setup.passes(pattern)
   claim (result.grade is :extra_credit)
     == (setup.passes(pattern) and shafts_used(setup) == count_distinct(pattern.columns))
+  claim result.wrong_crossings == count_wrong(setup, pattern)
+
+  // Nobody is failed with nothing to mend, or passed with a crossing counted against them.
+  claim if setup.fits(pattern) {
+    (result.wrong_crossings == 0) == (result.grade is not :no_match)
+  }
 
   shafts = shafts_used(setup)
   grade: Grade = if not setup.passes(pattern) {

@@ -50,3 +50,9 @@ test "a search of every threading agrees on the fewest shafts" (ticks: u16) {
   expect fewest == 1 or not can_be_woven(pattern, fewest - 1)
   expect judge(leanest_setup(pattern), pattern).grade is :extra_credit
 }
+
+test "a crossing is counted once, whether it's wrong, loose or past the end of the lifts" {
+  expect judge(setup_of("12213", [".##", "#.#", "..#"]), sample()).wrong_crossings == 15
+  expect judge(setup_of("1221-", ["#..", ".#.", "##."]), sample()).wrong_crossings == 3
+  expect judge(setup_of("12213", ["#..", ".#."]), sample()).wrong_crossings == 5
+}

@@ -37,9 +37,16 @@ pub fn Setup.loose_threads(self) -> Int { @threading.count(shaft => shaft is non
 pub fn Setup.woven(self, thread: Int) -> Column? { @lifts.get(try try @threading.get(thread)) }
 
 // The brief's rule for one crossing, which the claims below are checked against.
-spec fn matches_at(setup: Setup, pattern: Cloth, thread: Int, row: Int) -> Bool {
+pub spec fn matches_at(setup: Setup, pattern: Cloth, thread: Int, row: Int) -> Bool {
   setup.threading.get(thread) is some(some(shaft))
     and setup.lifts.get(shaft)?.get(row) == some(pattern.columns[thread][row])
+}
+
+// How many of the pattern's crossings don't match.
+pub spec fn count_wrong(setup: Setup, pattern: Cloth) -> Int {
+  range_list(0, pattern.thread_count()).sum(thread => {
+    range_list(0, pattern.row_count()).count(row => not matches_at(setup, pattern, thread, row))
+  })
 }
 
 // The crossings to mark, thread by thread. None of a loose thread's crossings match.
@@ -54,10 +61,22 @@ pub fn Setup.differences(self, pattern: Cloth) -> List<Crossing> {
     0 <= mark.thread < pattern.columns.size and 0 <= mark.row < pattern.columns[0].size
   }
 
+  claim every later in 0..result.size {
+    every earlier in 0..later { result[earlier] != result[later] }
+  }
+
+  claim result.size == count_wrong(self, pattern)
+
   var found = List<Crossing>()
   for thread, wanted in pattern.columns {
+    invariant every mark in found { mark.thread < thread }
+
     woven = @woven(thread)
     for row, is_on_top in wanted {
+      invariant every mark in found {
+        mark.thread < thread or (mark.thread == thread and mark.row < row)
+      }
+
       if woven?.get(row) != some(is_on_top) { found.push(Crossing { thread, row }) }
     }
   }

@@ -1,7 +1,7 @@
 // A weaver's chart. The pattern is beside the cloth that a setup weaves, with the threading under
 // that cloth and the lift plan next to it.
 import ../../share/cloth { Cloth, Column }
-import ../../share/setup { Crossing, Setup }
+import ../../share/setup { Crossing, Setup, count_wrong, matches_at }
 import ./squares { Picture, Ruler }
 
 // The threads and the row that are picked out on both cloths.
@@ -14,6 +14,23 @@ pub fn threading_grid(setup: Setup) -> List<Column> {
 
 // A loose thread is drawn as a gap, which says more than a column of marks would.
 pub fn marks(setup: Setup, pattern: Cloth) -> List<Crossing> {
+  claim every mark: Crossing {
+    result.has(mark)
+      == (0 <= mark.thread < pattern.thread_count()
+        and 0 <= mark.row < pattern.row_count()
+        and setup.threading.get(mark.thread) is some(some(_))
+        and not matches_at(setup, pattern, mark.thread, mark.row))
+  }
+
+  claim every later in 0..result.size {
+    every earlier in 0..later { result[earlier] != result[later] }
+  }
+
+  // The loom's count is the one that the instructor will see.
+  claim if setup.fits(pattern) and not setup.threading.has(none) {
+    result.size == count_wrong(setup, pattern)
+  }
+
   setup.differences(pattern).filter(crossing => setup.woven(crossing.thread) is not none)
 }
 
