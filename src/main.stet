@@ -19,7 +19,12 @@ import ./state { database }
 
 // Only these can look inside a saved attempt or its feedback. This doesn't cover a copy of what
 // they return.
-claim never uses private_rows.read_as except [access.opened, access.shared_pass, state.State.rules]
+claim never uses private_rows.read_as except [
+  access.opened,
+  access.shared_pass,
+  state.State.rules,
+  state.State.has_sound_attempts,
+]
 
 fn main() {
   system.private_file_modes()  // so that this machine's other users can't read what it saves

@@ -4,6 +4,7 @@ import server/members
 import server/private_rows { Private }
 import server/saved_state
 import server/store
+import ../share/cloth { Cloth }
 import ../share/design { Design, Stage }
 import ../share/grading { Verdict, judge }
 import ../share/setup { Setup }
@@ -47,6 +48,53 @@ pub type State {
 pub State is store.Tables
 
 pub fn State.has_attempts(self, pattern_id: Text) -> Bool { @attempts.count_under(pattern_id) > 0 }
+
+// How many attempts an apprentice has made at a pattern.
+pub spec fn State.attempt_count(self, pattern_id: Text, apprentice_id: Text) -> Int {
+  @attempts.count_in(:under((pattern_id, apprentice_id)))
+}
+
+// What's always true of the saved rows, and so what a claim about a reply may rest on.
+pub spec fn State.is_valid(self) -> Bool {
+  every key: AttemptKey {
+    if @attempts.row(key) is some(stored) {
+      count = @attempt_count(key.0, key.1)
+      1 <= key.2 <= count <= Int.max_value()
+        and (key.2 == 1 or @attempts.row((key.0, key.1, key.2 - 1)) is not none)
+        and @attempts.row((key.0, key.1, count)) is not none
+        and stored.owner == key.1
+        and @patterns.row(key.0) is some(pattern)
+        and pattern.stage is not :draft
+    }
+  }
+}
+
+pub proof fn new_state_is_valid() { claim State {}.is_valid() }
+
+// This reads every attempt, so it's only for rows that no rule of this release has seen.
+fn State.has_sound_attempts(self) -> Bool {
+  claim if result { @is_valid() }
+
+  for key in @attempts.all().keys() {
+    stored = @attempts.get(key) else return false
+    attempt = stored.read(private_rows.read_as(key.1)) else return false
+    pattern = @patterns.get(key.0) else return false
+    count = @attempts.count_under((key.0, key.1))
+    is_sound = 1 <= key.2 <= count
+      and (key.2 == 1 or @attempts.has((key.0, key.1, key.2 - 1)))
+      and @attempts.has((key.0, key.1, count))
+      and pattern.stage is not :draft
+      and is_finished(attempt.setup, pattern.design.cloth)
+      and attempt.verdict == judge(attempt.setup, pattern.design.cloth)
+    if not is_sound { return false }
+  }
+
+  true
+}
+
+fn is_finished(setup: Setup, pattern: Cloth) -> Bool {
+  setup.fits(pattern) and not setup.threading.has(none)
+}
 
 pub const database = saved_state.Database<State>.new()
 
@@ -117,6 +165,25 @@ pub State is saved_state.Stored {
       tx.keeps_rule("an attempt gets the verdict that its setup earns", judged_fairly)
     proved require kept_judged_fairly
 
+    only_finished = attempts.all_changes(before.attempts, (key, _, stored) => {
+      stored is some(row)
+        and row.read(private_rows.read_as(row.owner)) is some(attempt)
+        and patterns.get(key.0) is some(pattern)
+        and is_finished(attempt.setup, pattern.design.cloth)
+    })
+
+    kept_only_finished =
+      tx.keeps_rule("an attempt is its pattern's size, and has no loose thread", only_finished)
+    proved require kept_only_finished
+
+    numbered_in_turn = attempts.all_changes(before.attempts, (key, _, _) => {
+      1 <= key.2 <= attempts.count_under((key.0, key.1))
+    })
+
+    kept_numbered_in_turn =
+      tx.keeps_rule("an apprentice's attempts are numbered from 1, with no gap", numbered_in_turn)
+    proved require kept_numbered_in_turn
+
     feedback_by_instructor = feedback.all_changes(before.feedback, (key, _, stored) => {
       by_instructor and attempts.has(key) and (stored is none or stored?.owner == key.1)
     })
@@ -126,5 +193,12 @@ pub State is saved_state.Stored {
       feedback_by_instructor,
     )
     proved require kept_feedback_by_instructor
+  }
+
+  // A start runs this with an empty `before`, and refuses unsound rows that another release saved.
+  fn invariants(before: State, after: State, edit checks: saved_state.Checks) {
+    are_sound = before.attempts.size() > 0 or after.has_sound_attempts()
+    checks.guard_rule("the saved attempts are ones that the rules allow", are_sound)
+    proved require if before.is_valid() and checks.have_passed() { after.is_valid() }
   }
 }

@@ -92,6 +92,58 @@ test "an attempt gets the verdict that its setup earns" {
     == "an attempt gets the verdict that its setup earns"
 }
 
+fn fairly_judged(owner: Str, setup: Setup) -> Private<Attempt> {
+  verdict = judge(setup, plain_weave(:open).design.cloth)
+  Private(owner, Attempt { setup, verdict, handed_in: Moment.epoch() })
+}
+
+// These have a loose thread, too few threads or too many, and too few rows or too many.
+fn unfinished_setups() -> List<Setup> {
+  [
+    setup_of("121-", ["#.", ".#"]),
+    setup_of("121", ["#.", ".#"]),
+    setup_of("12121", ["#.", ".#"]),
+    setup_of("1212", ["#."]),
+    setup_of("1212", ["#.", ".#", "#."]),
+  ]
+}
+
+test "an attempt is its pattern's size, and has no loose thread" {
+  key: AttemptKey = ("plain", "bo", 1)
+  expect broken_by_adding("bo", key, fairly_judged("bo", setup_of("1111", ["#", "#"]))) is none
+  for setup in unfinished_setups() {
+    expect broken_by_adding("bo", key, fairly_judged("bo", setup))
+      == "an attempt is its pattern's size, and has no loose thread"
+  }
+}
+
+test "an apprentice's attempts are numbered from 1, with no gap" {
+  rule = "an apprentice's attempts are numbered from 1, with no gap"
+  expect broken_by_adding("ann", ("plain", "ann", 2), claiming_extra_credit("ann")) is none
+  expect broken_by_adding("ann", ("plain", "ann", each(-1, 0, 3)), claiming_extra_credit("ann"))
+    == rule
+  expect broken_by_adding("bo", ("plain", "bo", 2), claiming_extra_credit("bo")) == rule
+}
+
+// Whether the server would start if another release had saved this row.
+fn starts_with_row(key: AttemptKey, attempt: Private<Attempt>) -> Bool {
+  var saved = sample_state()
+  saved.attempts.insert(key, attempt)
+  saved.has_sound_attempts()
+}
+
+test "a start refuses attempts that the rules wouldn't have let in" {
+  good = claiming_extra_credit("bo")
+  expect starts_with_row((each("plain", "closed"), "bo", 1), good)
+  for id in ["draft", "gone"] { expect not starts_with_row((id, "bo", 1), good) }
+  for number in [0, 2] { expect not starts_with_row(("plain", "bo", number), good) }
+  expect not starts_with_row(("plain", "cy", 1), good)
+  expect not starts_with_row(("plain", "bo", 1), claiming_extra_credit("bo", ["##", ".#"]))
+  for setup in unfinished_setups() {
+    expect not starts_with_row(("plain", "bo", 1), fairly_judged("bo", setup))
+  }
+}
+
 test "only an instructor writes feedback, for the attempt's apprentice" {
   rule = "only an instructor writes feedback, for the attempt's apprentice"
   note = Feedback { text: "Neat.", author_id: "ida" }
