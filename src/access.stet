@@ -3,6 +3,7 @@
 import calls
 import server/backend { Staff, Tx, User }
 import server/private_rows { Private }
+import ./promises { may_open, saved_attempt, teaches, is_saved_pass }
 import ./roles { Role }
 import ./state { Attempt, AttemptKey, Feedback, Pattern, State }
 
@@ -16,6 +17,8 @@ fn may_see(user: User, saved: Pattern) -> Bool { saved.stage is not :draft or is
 // The patterns that this user may see, with their ids, oldest first.
 pub fn patterns(db: State, user: User) -> List<(Text, Pattern)> {
   claim user.role >= Role.instructor.rank() or result.all(entry => entry.1.stage is not :draft)
+  claim result
+    == db.patterns.entries().filter(entry => entry.1.stage is not :draft or teaches(user))
 
   db.patterns.all().to_list().filter(((_, saved)) => may_see(user, saved))
 }
@@ -25,6 +28,7 @@ pub fn pattern(db: State, user: User, id: Str) -> Pattern {
   claim succeeds
     == (db.patterns.row(id) is some(row)
       and (row.stage is not :draft or user.role >= Role.instructor.rank()))
+  claim if succeeds { db.patterns.row(id) == result }
 
   if db.patterns.get(id) is some(saved) and may_see(user, saved) { return saved }
   fail calls.not_found(no_such_pattern)
@@ -65,23 +69,36 @@ pub fn feedback(db: State, user: User, key: AttemptKey) -> Feedback? {
 
 // The attempts at a pattern that this user may open. Each apprentice's are together, oldest first.
 pub fn attempts_at(db: State, user: User, pattern_id: Text) -> List<(AttemptKey, Attempt)> {
+  claim every (key, saved) in result {
+    key.0 == pattern_id and may_open(user, key) and saved_attempt(db, key) == saved
+  }
+
+  claim if db.is_valid() {
+    every key: AttemptKey {
+      if key.0 == pattern_id and may_open(user, key) and saved_attempt(db, key) is some(saved) {
+        result.has((key, saved))
+      }
+    }
+  }
+
+  claim every later in 0..result.size {
+    every earlier in 0..later { result[earlier].0 < result[later].0 }
+  }
+
   keys = if is_instructor(user) {
     db.attempts.all().under(pattern_id).keys()
   } else {
     db.attempts.all().under((pattern_id, user.id)).keys()
   }
 
+  prove every later in 0..keys.size {
+    every earlier in 0..later { keys[earlier] < keys[later] }
+  }
+
   keys.filter_map(key => (key, try attempt(db, user, key)))
 }
 
 // ## Classmates
-
-// Whether the attempt under this key is saved with a pass.
-spec fn is_saved_pass(db: State, key: AttemptKey) -> Bool {
-  db.attempts.row(key) is some(stored)
-    and stored.read(private_rows.read_as(stored.owner)) is some(saved)
-    and saved.verdict.grade is not :no_match
-}
 
 pub fn has_passed(db: State, user: User, pattern_id: Text) -> Bool {
   claim result == any number: Int { is_saved_pass(db, (pattern_id, user.id, number)) }

@@ -8,6 +8,7 @@ import ../share/grading { Verdict, judge }
 import ../share/setup { Setup }
 import ./access
 import ./account
+import ./promises { is_latest, is_saved_pass, may_open, saved_attempt, saved_feedback, teaches }
 import ./state { Attempt, AttemptKey, State }
 
 // An attempt as it's listed, without its setup.
@@ -32,6 +33,18 @@ pub data Detail {
   follows_a_pass: Bool,
 }
 
+pub spec fn Summary.key(self) -> AttemptKey { (@pattern_id, @apprentice_id, @number) }
+
+// Whether this tells the truth about an attempt that the user may open.
+pub spec fn Summary.is_fit_for(self, user: User, db: State) -> Bool {
+  may_open(user, @key())
+    and saved_attempt(db, @key()) is some(saved)
+    and @verdict == saved.verdict
+    and @handed_in == saved.handed_in
+    and @apprentice == (db.names.row(@apprentice_id) else "")
+    and (@feedback is none or @feedback?.text == saved_feedback(db, @key())?.text)
+}
+
 fn summary(db: State, user: User, design: Design, key: AttemptKey, saved: Attempt) -> Summary {
   (pattern_id, apprentice_id, number) = key
   Summary {
@@ -49,14 +62,61 @@ fn summary(db: State, user: User, design: Design, key: AttemptKey, saved: Attemp
 
 // An apprentice gets their own, and an instructor gets everyone's.
 export query at_pattern(user: User, db: State, pattern_id: Text) -> List<Summary> {
+  claim succeeds
+    == (db.patterns.row(pattern_id) is some(row) and (row.stage is not :draft or teaches(user)))
+  claim if succeeds {
+    every listed in result {
+      listed.pattern_id == pattern_id and listed.is_fit_for(user, db)
+    }
+  }
+
+  claim if succeeds and db.is_valid() {
+    every key: AttemptKey {
+      if key.0 == pattern_id and may_open(user, key) and saved_attempt(db, key) is not none {
+        any listed in result { listed.key() == key }
+      }
+    }
+  }
+
+  // So none is listed twice, and each apprentice's latest comes last.
+  claim if succeeds {
+    every later in 0..result.size {
+      every earlier in 0..later { result[earlier].key() < result[later].key() }
+    }
+  }
+
   design = access.pattern(db, user, pattern_id).design
   access.attempts_at(db, user, pattern_id)
     .map(((key, saved)) => summary(db, user, design, key, saved))
 }
 
 export query all(user: User, db: State) -> List<Summary> {
+  claim succeeds
+  claim if succeeds {
+    every item in result { item.is_fit_for(user, db) }
+  }
+
+  claim if succeeds and db.is_valid() {
+    every key: AttemptKey {
+      if may_open(user, key) and saved_attempt(db, key) is not none {
+        any item in result { item.key() == key }
+      }
+    }
+  }
+
   var listed = List<Summary>()
-  for (pattern_id, _) in access.patterns(db, user) {
+  patterns = access.patterns(db, user)
+  for done, (pattern_id, _) in patterns {
+    invariant if db.is_valid() {
+      every key: AttemptKey {
+        if may_open(user, key)
+            and saved_attempt(db, key) is not none
+            and patterns[..done].any(it => it.0 == key.0) {
+          any item in listed { item.key() == key }
+        }
+      }
+    }
+
     listed.append(at_pattern(user, db, pattern_id))
   }
 
@@ -70,6 +130,25 @@ export query get(
   apprentice_id: Text,
   number: Int,
 ) -> Detail {
+  spec asked = (pattern_id, apprentice_id, number)
+  claim if db.is_valid() {
+    succeeds == (may_open(user, asked) and saved_attempt(db, asked) is not none)
+  }
+
+  claim if succeeds and db.is_valid() {
+    result.summary.key() == asked
+      and result.summary.is_fit_for(user, db)
+      and saved_attempt(db, asked)?.setup == result.setup
+      and db.patterns.row(pattern_id)?.design == result.design
+      and result.attempt_count == db.attempt_count(pattern_id, apprentice_id)
+  }
+
+  claim if succeeds {
+    result.follows_a_pass == any earlier: Int {
+      earlier < number and is_saved_pass(db, (pattern_id, apprentice_id, earlier))
+    }
+  }
+
   key = (pattern_id, apprentice_id, number)
   saved = access.attempt(db, user, key)
     else fail calls.not_found("That attempt isn't one that you can open.")
@@ -85,6 +164,21 @@ export query get(
 }
 
 export query last_setup(user: User, db: State, pattern_id: Text) -> Setup? {
+  // It's only ever the user's own, and it's that of their attempt with the highest number.
+  claim if succeeds and result is some(setup) {
+    any number: Int {
+      saved_attempt(db, (pattern_id, user.id, number))?.setup == setup
+    }
+  }
+
+  claim if db.is_valid() {
+    every key: AttemptKey {
+      if key.0 == pattern_id and key.1 == user.id and is_latest(db, key) {
+        succeeds and result == saved_attempt(db, key)?.setup
+      }
+    }
+  }
+
   count = db.attempts.count_under((pattern_id, user.id))
   access.attempt(db, user, (pattern_id, user.id, count))?.setup
 }

@@ -3,6 +3,7 @@ import calls { Edit, Seen }
 import server/backend { Staff, Tx, User }
 import ../share/design { Design, Stage }
 import ./access
+import ./promises { teaches }
 import ./samples
 import ./state { State }
 
@@ -13,10 +14,22 @@ fn shown(id: Str, saved: state.Pattern) -> Pattern {
 }
 
 export query list(user: User, db: State) -> List<Pattern> {
+  claim succeeds
+    and result
+      == db.patterns.entries()
+        .filter(entry => entry.1.stage is not :draft or teaches(user))
+        .map(entry => Pattern { id: entry.0, design: entry.1.design, stage: entry.1.stage })
+
   access.patterns(db, user).map(((id, saved)) => shown(id, saved))
 }
 
 export query get(user: User, db: State, id: Text) -> Pattern {
+  spec saved = db.patterns.row(id)
+  claim succeeds == (saved is some(row) and (row.stage is not :draft or teaches(user)))
+  claim if succeeds {
+    result.id == id and saved?.design == result.design and saved?.stage == result.stage
+  }
+
   shown(id, access.pattern(db, user, id))
 }
 

@@ -1,0 +1,33 @@
+// The terms that claims about replies are written in. They come from NOTES.md, and read the saved
+// rows directly. None calls access.stet, or a mistake there would change the claims along with it.
+import server/backend { User }
+import server/private_rows
+import ./roles { Role }
+import ./state { Attempt, AttemptKey, Feedback, State }
+
+pub spec fn teaches(user: User) -> Bool { user.role >= Role.instructor.rank() }
+
+// An attempt is for its apprentice and the instructors.
+pub spec fn may_open(user: User, key: AttemptKey) -> Bool { key.1 == user.id or teaches(user) }
+
+pub spec fn saved_attempt(db: State, key: AttemptKey) -> Attempt? {
+  stored = try db.attempts.row(key)
+  stored.read(private_rows.read_as(stored.owner))
+}
+
+pub spec fn saved_feedback(db: State, key: AttemptKey) -> Feedback? {
+  stored = try db.feedback.row(key)
+  stored.read(private_rows.read_as(stored.owner))
+}
+
+// Whether the attempt under this key is saved with a pass.
+pub spec fn is_saved_pass(db: State, key: AttemptKey) -> Bool {
+  saved_attempt(db, key) is some(saved) and saved.verdict.grade is not :no_match
+}
+
+// Whether this is its apprentice's last attempt at its pattern.
+pub spec fn is_latest(db: State, key: AttemptKey) -> Bool {
+  db.attempts.row(key) is not none and every number: Int {
+    number <= key.2 or db.attempts.row((key.0, key.1, number)) is none
+  }
+}
