@@ -9,6 +9,7 @@ import ../share/setup { Setup }
 import ./access
 import ./account
 import ./promises { is_latest, is_saved_pass, may_open, saved_attempt, saved_feedback, teaches }
+import ./roles { Role }
 import ./state { Attempt, AttemptKey, State }
 
 // An attempt as it's listed, without its setup.
@@ -183,6 +184,26 @@ export query last_setup(user: User, db: State, pattern_id: Text) -> Setup? {
   access.attempt(db, user, (pattern_id, user.id, count))?.setup
 }
 
+// A finished setup for an open pattern's grid, which isn't the one that was handed in last.
+spec fn is_welcome(
+  db: State,
+  pattern_id: Text,
+  apprentice_id: Text,
+  grid: Cloth,
+  setup: Setup,
+) -> Bool {
+  db.patterns.row(pattern_id) is some(pattern)
+    and pattern.stage is :open
+    and pattern.design.cloth == grid
+    and setup.fits(grid)
+    and not setup.threading.has(none)
+    and every key: AttemptKey {
+      if key.0 == pattern_id and key.1 == apprentice_id and is_latest(db, key) {
+        saved_attempt(db, key)?.setup != setup
+      }
+    }
+}
+
 // `seen` is the grid that the apprentice worked from, so a late edit can't cost them an attempt.
 export mutation hand_in(
   user: User,
@@ -192,6 +213,20 @@ export mutation hand_in(
   seen: Seen<Cloth>,
   setup: Setup,
 ) -> Verdict {
+  claim if (old db).is_valid() and user.id == tx.user_id {
+    succeeds
+      == (tx.role < Role.instructor.rank()
+        and is_welcome(old db, pattern_id, user.id, seen.value, setup))
+  }
+
+  // What's saved is what was sent, with the verdict that the apprentice is told.
+  spec count = (old db).attempt_count(pattern_id, (old tx).user_id)
+  claim if succeeds {
+    count < Int.max_value()
+      and saved_attempt(db, (pattern_id, tx.user_id, count + 1))
+        == Attempt { setup, verdict: result, handed_in: tx.now }
+  }
+
   access.check_may_hand_in(tx)
   pattern = access.pattern(db, user, pattern_id)
   if pattern.stage is not :open {
@@ -216,6 +251,12 @@ export mutation hand_in(
 
   verdict = judge(setup, cloth)
   attempt = Attempt { setup, verdict, handed_in: tx.now }
+
+  // A claim says nothing of a panic, and `insert` would panic if this number were taken.
+  prove if db.is_valid() {
+    db.attempts.row((pattern_id, tx.user_id, earlier + 1)) is none
+  }
+
   db.attempts.insert((pattern_id, tx.user_id, earlier + 1), Private(tx.user_id, attempt))
   verdict
 }
