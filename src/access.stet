@@ -112,6 +112,7 @@ pub fn has_passed(db: State, user: User, pattern_id: Text) -> Bool {
 pub fn shared_pass(db: State, user: User, key: AttemptKey) -> Attempt? {
   claim (result is not none)
     == (is_saved_pass(db, key) and any number: Int { is_saved_pass(db, (key.0, user.id, number)) })
+  claim result is none or result == saved_attempt(db, key)
 
   if not has_passed(db, user, key.0) { return none }
   stored = try db.attempts.get(key)

@@ -11,8 +11,9 @@ import ./patterns { move_to, published, twill }
 
 with scenarios
 
-// These three are for the pattern `twill`. The last has two wrong crossings, both in thread 4.
+// These are for the pattern `twill`. The last has two wrong crossings, both in thread 4.
 pub fn lean_setup() -> Setup { setup_of("1231", ["##.", ".##", "#.#"]) }
+pub fn renumbered_setup() -> Setup { setup_of("2312", [".##", "#.#", "##."]) }
 pub fn wasteful_setup() -> Setup { setup_of("1234", ["##.#", ".##.", "#.##"]) }
 pub fn wrong_setup() -> Setup { setup_of("1232", ["##.", ".##", "#.#"]) }
 

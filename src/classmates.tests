@@ -2,7 +2,7 @@ import test_tabs { css }
 import server/scenarios { TestClient, becomes_true, wait }
 import ../share/setup { setup_of }
 import ./account { joined, signed_in }
-import ./attempts { handing_in, lean_setup, wasteful_setup, wrong_setup }
+import ./attempts { handing_in, lean_setup, renumbered_setup, wasteful_setup, wrong_setup }
 import ./main { play }
 import ./patterns { move_to, published, twill }
 import ./people { id_of }
@@ -51,10 +51,27 @@ test "each classmate's best pass is shown, and never an attempt that failed" {
   })
 }
 
+test "of two passes on as few shafts, the first is shown, and any pass of one's own can be alike" {
+  play(() => {
+    (id, ann, bo) = (published(signed_in("admin"), twill()), joined("ann"), joined("bo"))
+    for setup in [lean_setup(), renumbered_setup()] { _ = bo.send(handing_in(id, setup)) }
+
+    // Ann's miss has Bo's threading, and doesn't count.
+    for setup in [setup_of("1231", ["...", "...", "..."]), wasteful_setup()] {
+      _ = ann.send(handing_in(id, setup))
+    }
+
+    asking = Server.classmates.solutions(id)
+    expect ann.send(asking)?.map(it => (it.setup, it.is_like_mine)) == some([(lean_setup(), false)])
+    for setup in [renumbered_setup(), wasteful_setup()] { _ = ann.send(handing_in(id, setup)) }
+    expect ann.send(asking)?.map(it => (it.setup, it.is_like_mine)) == some([(lean_setup(), true)])
+  })
+}
+
 test "the classmates tab opens at a pass, and tells a renumbering from a new idea" with test_tabs {
   play(() => {
     id = published(signed_in("admin"), twill())
-    _ = joined("bo").send(handing_in(id, setup_of("2312", [".##", "#.#", "##."])))
+    _ = joined("bo").send(handing_in(id, renumbered_setup()))
     tab = joined("ann").open_tab("/patterns/{id}")
     solve(tab)
     tab.click("Classmates")

@@ -31,3 +31,19 @@ pub spec fn is_latest(db: State, key: AttemptKey) -> Bool {
     number <= key.2 or db.attempts.row((key.0, key.1, number)) is none
   }
 }
+
+// Of an apprentice's passes at a pattern, the best has the fewest shafts. The first wins a tie.
+pub spec fn is_best_pass(db: State, key: AttemptKey) -> Bool {
+  is_saved_pass(db, key) and every other: AttemptKey {
+    if other.0 == key.0 and other.1 == key.1 and is_saved_pass(db, other) {
+      is_as_good(db, key, other)
+    }
+  }
+}
+
+pub spec fn is_as_good(db: State, key: AttemptKey, other: AttemptKey) -> Bool {
+  saved_attempt(db, key) is some(own)
+    and saved_attempt(db, other) is some(rival)
+    and (own.verdict.shafts < rival.verdict.shafts
+      or (own.verdict.shafts == rival.verdict.shafts and key.2 <= other.2))
+}
