@@ -46,6 +46,13 @@ pub spec fn Summary.is_fit_for(self, user: User, db: State) -> Bool {
     and (@feedback is none or @feedback?.text == saved_feedback(db, @key())?.text)
 }
 
+// None is listed twice, and an apprentice's attempts at a pattern are together, oldest first.
+pub spec fn is_in_order(listed: [Summary]) -> Bool {
+  every later in 0..listed.size {
+    every earlier in 0..later { listed[earlier].key() < listed[later].key() }
+  }
+}
+
 fn summary(db: State, user: User, design: Design, key: AttemptKey, saved: Attempt) -> Summary {
   (pattern_id, apprentice_id, number) = key
   Summary {
@@ -79,12 +86,7 @@ export query at_pattern(user: User, db: State, pattern_id: Text) -> List<Summary
     }
   }
 
-  // So none is listed twice, and each apprentice's latest comes last.
-  claim if succeeds {
-    every later in 0..result.size {
-      every earlier in 0..later { result[earlier].key() < result[later].key() }
-    }
-  }
+  claim if succeeds { is_in_order(result) }
 
   design = access.pattern(db, user, pattern_id).design
   access.attempts_at(db, user, pattern_id)
@@ -105,9 +107,13 @@ export query all(user: User, db: State) -> List<Summary> {
     }
   }
 
+  claim if succeeds { is_in_order(result) }
+
   var listed = List<Summary>()
   patterns = access.patterns(db, user)
   for done, (pattern_id, _) in patterns {
+    invariant is_in_order(listed)
+    invariant every item in listed { done > 0 and item.pattern_id <= patterns[done - 1].0 }
     invariant if db.is_valid() {
       every key: AttemptKey {
         if may_open(user, key)
