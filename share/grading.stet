@@ -73,6 +73,17 @@ pub proof fn none_passes_with_fewer(setup: Setup, pattern: Cloth) {
   needs_as_many_labels(pattern.columns, setup.threading)
 }
 
+// So choosing a pass by its shafts never throws away extra credit.
+pub proof fn leaner_keeps_extra_credit(first: Setup, second: Setup, pattern: Cloth) {
+  spec was = judge(first, pattern)
+  spec now = judge(second, pattern)
+  claim if was.grade is :extra_credit and now.grade is not :no_match and now.shafts <= was.shafts {
+    now.grade is :extra_credit
+  }
+
+  if second.passes(pattern) { none_passes_with_fewer(second, pattern) }
+}
+
 // `second` is `first` with each shaft moved to the place that `numbers` gives it, on a loom of any
 // size.
 spec fn is_renumbered(first: Setup, second: Setup, numbers: [Int]) -> Bool {

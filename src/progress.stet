@@ -70,6 +70,26 @@ export query standings(user: User, db: State) -> List<Standing> {
   results
 }
 
+// Whatever is handed in later, nobody's result stops being a pass, or takes more shafts.
+pub proof fn a_result_never_drops(user: User, before: State, after: State) {
+  require before.is_valid() and after.is_valid()
+
+  // `State.rules` keeps this true.
+  require every key: AttemptKey {
+    saved_attempt(before, key) is none or saved_attempt(after, key) == saved_attempt(before, key)
+  }
+
+  claim if standings(user, before) returns earlier and standings(user, after) returns later {
+    every was in earlier {
+      was.verdict.grade is :no_match or any now in later {
+        now.covers(was.key())
+          and now.verdict.grade is not :no_match
+          and now.verdict.shafts <= was.verdict.shafts
+      }
+    }
+  }
+}
+
 // Its place in the class table.
 fn square_of(attempt: Summary) -> (Str, Str) { (attempt.pattern_id[..], attempt.apprentice_id[..]) }
 
