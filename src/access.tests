@@ -1,13 +1,17 @@
 import calls { Edit, Seen }
 import server/access_test { Customer }
-import server/scenarios { anonymous }
+import server/scenarios { TestClient, anonymous }
 import server/two_worlds
+import ../share/cloth { Cloth }
+import ../share/design { Design }
+import ../share/setup { Setup }
 import ./account { joined, signed_in }
-import ./attempts { handing_in, lean_setup, wasteful_setup, wrong_setup }
+import ./attempts { handing_in, lean_setup, renumbered_setup, wasteful_setup, wrong_setup }
 import ./main { play }
-import ./patterns { published, twill }
+import ./patterns { move_to, published, twill }
 import ./people { id_of, invited }
 import ./feedback
+import ./reset
 
 // This fails if a user can see or change what's another's, or use what's only for staff. It finds
 // each export by itself, so whatever the class is meant to share has to be listed here.
@@ -23,37 +27,52 @@ test "each route keeps users apart" with scenarios {
   ])
 }
 
-// The test above lets a `:shared` route send anything. Each of these plays a scene twice, changing
+// two_worlds can't make up a grid or a mailed code, so each scene has its outsiders send these. It
+// compares the replies. An outsider is `invited`, so that it has also seen a code that works.
+fn pry(
+  outsider: TestClient,
+  id: Str,
+  pattern: state.Pattern = state.Pattern { design: twill(), stage: :open },
+) {
+  seen = Seen.of(patterns.Pattern { id, design: pattern.design, stage: pattern.stage })
+  for person in [copy outsider, anonymous()] {
+    _ = person.post_call(handing_in(id, wrong_setup()))
+    expect person.send(Server.patterns.add(pattern.design)) fails _
+    expect person.send(Server.patterns.update(id, Edit.of(pattern.design, twill()))) fails _
+    expect person.send(Server.patterns.set_stage(seen, :open)) fails _
+    expect person.send(Server.patterns.delete(seen)) fails _
+    expect person.send(Server.reset.set_password(id, "a-password")) fails _
+  }
+}
+
+// The access test lets a `:shared` route send anything. Each of these plays a scene twice, changing
 // only a secret, and fails if any route then sends an outsider something different.
 test "only instructors can tell what an apprentice's email address is" with scenarios {
   set_time_limit(5m)
   two_worlds.run(play, worlds => {
     (admin, (bo, _)) = (signed_in("admin"), invited("bo"))
+    id = published(admin, twill())
     _ = worlds.secretly_either(
       owner: admin,
       outsiders: [bo, anonymous()],
       () => admin.post_call(Server.people.invite("Ann", "ann@example.com", :apprentice)),
       () => admin.post_call(Server.people.invite("Ann", "amy@example.com", :apprentice)),
     )
+    pry(bo, id)
   })
 }
 
 test "only instructors can tell that there's a draft" with scenarios {
   set_time_limit(5m)
   two_worlds.run(play, worlds => {
-    (admin, ann) = (signed_in("admin"), joined("ann"))
+    (admin, ann) = (signed_in("admin"), invited("ann").0)
     adding = Server.patterns.add(twill("Exam piece"))
     reply =
       worlds.secretly(owner: admin, outsiders: [ann, anonymous()], () => admin.post_call(adding))
 
-    // The test can't make up a grid for these calls by itself.
     id = adding.result_in(reply.body) else panic("the draft was added")
-    seen = Seen.of(patterns.Pattern { id, design: twill("Exam piece"), stage: :draft })
     expect ann.send(handing_in(id, lean_setup())) fails _
-    expect ann.send(adding) fails _
-    expect ann.send(Server.patterns.update(id, Edit.of(seen.value.design, twill()))) fails _
-    expect ann.send(Server.patterns.set_stage(seen, :open)) fails _
-    expect ann.send(Server.patterns.delete(seen)) fails _
+    pry(ann, id, state.Pattern { design: twill("Exam piece"), stage: :draft })
   })
 }
 
@@ -61,7 +80,7 @@ test "only instructors can tell that there's a draft" with scenarios {
 test "until they pass, nothing tells an apprentice what a classmate's setup is" with scenarios {
   set_time_limit(5m)
   two_worlds.run(play, worlds => {
-    (admin, ann, bo) = (signed_in("admin"), joined("ann"), joined("bo"))
+    (admin, ann, bo) = (signed_in("admin"), joined("ann"), invited("bo").0)
     id = published(admin, twill())
     _ = bo.send(handing_in(published(admin, twill("Serge")), lean_setup()))
     _ = worlds.secretly_either(
@@ -72,18 +91,67 @@ test "until they pass, nothing tells an apprentice what a classmate's setup is" 
     )
     _ = bo.send(handing_in(id, wrong_setup()))
     expect bo.send(Server.attempts.get(id, id_of(admin, "ann"), 1)) fails _
+    pry(bo, id)
   })
+}
+
+// Bo hands in `own`. Ann hands in `earlier` and `later` in both worlds, and between them `secret`
+// in just one, so that it shifts her numbers, her count and the index of passes.
+fn expect_hidden(own: Setup, earlier: [Setup], secret: Setup, later: [Setup]) {
+  two_worlds.run(play, worlds => {
+    (admin, ann, bo) = (signed_in("admin"), joined("ann"), invited("bo").0)
+    (id, ann_id) = (published(admin, twill()), id_of(admin, "ann"))
+    _ = bo.send(handing_in(id, own))
+    for setup in earlier { _ = ann.send(handing_in(id, setup)) }
+    _ = worlds.secretly(
+      owner: ann,
+      outsiders: [bo, anonymous()],
+      () => ann.post_call(handing_in(id, secret)),
+    )
+    for setup in later { _ = ann.send(handing_in(id, setup)) }
+    for number in 1..=3 {
+      expect bo.send(Server.attempts.get(id, ann_id, number)) fails _
+    }
+
+    pry(bo, id)
+  })
+}
+
+test "until they pass, nothing tells an apprentice whether a classmate has" with scenarios {
+  set_time_limit(5m)
+  expect_hidden(own: wrong_setup(), earlier: [], secret: lean_setup(), later: [])
+}
+
+test "even after passing, nothing tells an apprentice of a classmate's failed attempt"
+    with scenarios {
+  set_time_limit(5m)
+  later: List<Setup> = if each(true, false) { [lean_setup()] } else { [] }
+  expect_hidden(own: lean_setup(), earlier: [], secret: wrong_setup(), later: later)
+}
+
+test "even after passing, nothing tells an apprentice of a classmate's other passes"
+    with scenarios {
+  set_time_limit(5m)
+  if each(true, false) {
+    // The hidden pass is like Bo's own, and the best isn't.
+    expect_hidden(own: wasteful_setup(), earlier: [], secret: wasteful_setup(), later: [
+      lean_setup(),
+    ])
+  } else {
+    expect_hidden(own: lean_setup(), earlier: [lean_setup()], secret: renumbered_setup(), later: [])
+  }
 }
 
 test "even after passing, nothing tells an apprentice of a classmate's feedback" with scenarios {
   set_time_limit(5m)
   two_worlds.run(play, worlds => {
-    (admin, ann, bo) = (signed_in("admin"), joined("ann"), joined("bo"))
+    (admin, ann, bo) = (signed_in("admin"), joined("ann"), invited("bo").0)
     id = published(admin, twill())
     for apprentice in [copy ann, copy bo] { _ = apprentice.send(handing_in(id, lean_setup())) }
     writing = Server.feedback.write(id, id_of(admin, "ann"), 1, Edit.of("", "Too slow."))
     _ = worlds.secretly(owner: ann, outsiders: [bo], () => admin.post_call(writing))
     expect bo.send(writing) fails _
+    pry(bo, id)
   })
 }
 
@@ -102,9 +170,15 @@ fn set_up_users(name: Str) -> Customer {
     (invited("clerk-{name}", :instructor), invited("left-{name}", :instructor))
   pattern_id = published(admin, twill(name))
   _ = user.send(handing_in(pattern_id, lean_setup()))
+  _ = user.send(handing_in(pattern_id, renumbered_setup()))
+  user_id = id_of(admin, name)
+
+  // The test needs an example of each stage, and of grids whose first square is ticked and isn't.
+  // These work only once, so they come last, where it can have the others try them first.
+  reversed = Design { title: name, cloth: Cloth.drawn([".#", "#."]) }
+  move_to(admin, admin.send(Server.patterns.add(reversed)), :closed)
   admin.send(Server.people.invite("no-show", "no-show-{name}@example.com", :apprentice))
   admin.send(Server.people.withdraw(id_of(admin, "no-show-{name}")))
-  user_id = id_of(admin, name)
   _ = admin.send(Server.feedback.write(pattern_id, user_id, 1, Edit.of("", "Neat, {name}.")))
   Customer {
     people: [user],
