@@ -1,0 +1,180 @@
+// Plays a generated course on the server and on a plain list of attempts, and compares what each
+// person is told. The list follows NOTES.md, and calls none of the server's code.
+import calls { Edit }
+import server/scenarios { TestClient, kill, start }
+import ../../share/grading { Grade }
+import ../../share/setup { Setup, setup_of }
+import ../account { joined, signed_in }
+import ../attempts { handing_in, lean_setup, renumbered_setup, wasteful_setup }
+import ../classmates
+import ../feedback
+import ../main { play }
+import ../patterns { move_to, published, twill }
+import ../people { id_of }
+import ../progress
+
+with scenarios
+
+type Apprentice = ann | bo
+type Weave = twill | serge
+
+// The miss has the fewest shafts, so it would win if it were taken for a pass.
+table Loom   | grade: Grade  | shafts: Int {
+  miss       | :no_match     | 1
+  wasteful   | :passed       | 4
+  lean       | :extra_credit | 3
+  renumbered | :extra_credit | 3
+}
+
+fn Loom.setup(self) -> Setup {
+  match self {
+    :miss => setup_of("1111", ["#", "#", "#"])
+    :wasteful => wasteful_setup()
+    :lean => lean_setup()
+    :renumbered => renumbered_setup()
+  }
+}
+
+type Step = hand_in(Apprentice, Weave, Loom) | write_feedback(u8) | close_or_reopen_serge | crash
+type Steps = List<Step> where it.size <= 24
+
+data Entry {
+  apprentice: Apprentice,
+  weave: Weave,
+  number: Int,
+  loom: Loom,
+  has_feedback: Bool = false,
+}
+
+fn tries(entries: [Entry], apprentice: Apprentice, weave: Weave) -> List<Entry> {
+  entries.filter(it => it.apprentice == apprentice and it.weave == weave)
+}
+
+fn best_pass(own: [Entry]) -> Entry? {
+  if own.first_where(it => it.loom.grade is :extra_credit) is some(entry) { return entry }
+  own.first_where(it => it.loom.grade is :passed)
+}
+
+data Class {
+  admin: TestClient,
+  clients: List<TestClient>,
+  ids: List<Text>,
+  pattern_ids: List<Text>,
+}
+
+fn Class.expect_to_agree(self, entries: [Entry], apprentice: Apprentice, weave: Weave) {
+  (client, id, pattern_id) =
+    (@clients[Int(apprentice)], @ids[Int(apprentice)], @pattern_ids[Int(weave)])
+  own = tries(entries, apprentice, weave)
+  expect client.send(Server.attempts.at_pattern(pattern_id))
+      .map(it => (it.number, it.verdict.grade, it.feedback is not none))
+    == own.map(it => (it.number, it.loom.grade, it.has_feedback))
+  expect client.send(Server.attempts.last_setup(pattern_id)) == own.last()?.loom.setup()
+
+  var results = List<(Int, Int, Grade, Bool)>()
+  if own.last() is some(latest) {
+    best = best_pass(own) else latest
+    results.push((own.size, best.number, best.loom.grade, latest.has_feedback))
+  }
+
+  for reader in [copy client, copy @admin] {
+    standings = reader.send(Server.progress.standings())
+      .filter(it => it.apprentice_id == id and it.pattern_id == pattern_id)
+    expect standings.map(
+      it => (it.attempt_count, it.best_number, it.verdict.grade, it.has_new_feedback)
+    ) == results
+  }
+
+  // Of these looms, those with as many shafts group their threads alike.
+  var opened = List<(Setup, Bool)>()
+  if best_pass(tries(entries, if apprentice is :ann { :bo } else { :ann }, weave)) is some(theirs) {
+    opened.push((theirs.loom.setup(), own.any(it => it.loom.shafts == theirs.loom.shafts)))
+  }
+
+  shown =
+    client.send(Server.classmates.solutions(pattern_id))?.map(it => (it.setup, it.is_like_mine))
+  expect shown == best_pass(own).map(_ => copy opened)
+}
+
+fn play_course(steps: [Step]) {
+  play(() => {
+    admin = signed_in("admin")
+    class = Class {
+      admin,
+      clients: Apprentice.all.map(it => joined(it.name)),
+      ids: Apprentice.all.map(it => id_of(admin, it.name)),
+      pattern_ids: Weave.all.map(it => published(admin, twill(it.name))),
+    }
+
+    var entries = List<Entry>(), is_serge_open = true
+    for step in steps {
+      match step {
+        :hand_in(apprentice, weave, loom) => {
+          own = tries(entries, apprentice, weave)
+          is_accepted = (weave is :twill or is_serge_open) and own.last()?.loom != loom
+          (client, call) = (
+            class.clients[Int(apprentice)],
+            handing_in(class.pattern_ids[Int(weave)], loom.setup()),
+          )
+          if is_accepted {
+            expect client.send(call).grade == loom.grade
+            entries.push(Entry { apprentice, weave, number: own.size + 1, loom })
+          } else {
+            expect client.send(call) fails e and e.kind is :invalid
+          }
+        }
+        :write_feedback(choice) => if not entries.is_empty() {
+          edit entry = entries[Int(choice) % entries.size]
+          change: Edit<feedback.FeedbackText> = if entry.has_feedback {
+            Edit.of("Neat.", "")
+          } else {
+            Edit.of("", "Neat.")
+          }
+
+          (pattern_id, id) = (class.pattern_ids[Int(entry.weave)], class.ids[Int(entry.apprentice)])
+          _ = admin.send(Server.feedback.write(pattern_id, id, entry.number, change))
+          entry.has_feedback = not entry.has_feedback
+        }
+        :close_or_reopen_serge => {
+          is_serge_open = not is_serge_open
+          move_to(
+            admin,
+            class.pattern_ids[Int(Weave.serge)],
+            if is_serge_open { :open } else { :closed },
+          )
+        }
+        :crash => {
+          kill()
+          start([])
+        }
+      }
+
+      for apprentice in Apprentice.all {
+        for weave in Weave.all { class.expect_to_agree(entries, apprentice, weave) }
+      }
+    }
+  })
+}
+
+test "the server agrees with a plain list of attempts" (steps: Steps) {
+  set_time_limit(5m)
+  play_course(steps)
+}
+
+test "it agrees through a miss, a tie, a worse pass, a repeat, old feedback and a closed pattern" {
+  play_course([
+    :hand_in(:ann, :twill, :miss),
+    :write_feedback(0),
+    :hand_in(:bo, :twill, :wasteful),
+    :hand_in(:ann, :twill, :wasteful),
+    :hand_in(:ann, :twill, :lean),
+    :hand_in(:ann, :twill, :lean),
+    :hand_in(:ann, :twill, :renumbered),
+    :crash,
+    :hand_in(:ann, :twill, :wasteful),
+    :hand_in(:ann, :twill, :miss),
+    :hand_in(:bo, :serge, :lean),
+    :close_or_reopen_serge,
+    :hand_in(:ann, :serge, :lean),
+  ])
+}
