@@ -1,0 +1,44 @@
+// The instructor's screens at the end of a long course, whose attempts take many pages of a table.
+import test_tabs { css }
+import server/scenarios { becomes_true }
+import ../account { signed_in }
+import ../attempts { handing_in, lean_setup, wasteful_setup, wrong_setup }
+import ../main { play }
+import ../patterns { published, twill }
+import ../people { invited }
+import ./reviewing { rows }
+
+with scenarios, test_tabs
+
+test "an instructor can reach the first and the last of 3,000 attempts" {
+  set_time_limit(10m)
+  play(() => {
+    (admin, (ann, _), (bo, _), (cy, _)) =
+      (signed_in("admin"), invited("ann"), invited("bo"), invited("cy"))
+    (id, other_id) = (published(admin, twill()), published(admin, twill("Serge")))
+
+    // Cy's one attempt is the oldest, and Ann's extra credit is in the middle of her 2,000.
+    _ = cy.send(handing_in(other_id, lean_setup()))
+    for number in 1..=2_000 {
+      setup = if number % 2 == 0 { wrong_setup() } else { wasteful_setup() }
+      if number < 1_000 { _ = bo.send(handing_in(other_id, setup)) }
+      _ = ann.send(handing_in(id, if number == 1_234 { lean_setup() } else { setup }))
+    }
+
+    tab = admin.open_tab("/attempts")
+    expect rows(tab, 4)[0] == "ann | Twill | 2000 | Doesn't match"
+    page_size = tab.count(css("tbody tr"))
+    tab.click("Next page")
+    expect rows(tab, 3)[0] == "ann | Twill | {2_000 - page_size}"
+    tab.type(css("input[type=search]"), "cy")
+    expect becomes_true(5s, () => rows(tab, 4) == ["cy | Serge | 1 | Extra credit"])
+
+    tab.visit("/patterns/{id}")
+    expect tab.is_visible("Attempts (2000)")
+    tab.visit("/class")
+    expect rows(tab, 5)
+      == ["ann | 1 | 1 | 3 shafts | –", "bo | 1 | 0 | – | 4 shafts", "cy | 1 | 1 | – | 3 shafts"]
+    tab.click(css("tbody tr:first-child a"))
+    expect tab.has_text(css("hgroup"), "Attempt 1234 of 2000")
+  })
+}
