@@ -93,5 +93,7 @@ test "the classmates tab opens at a pass, and tells a renumbering from a new ide
     wait(1s)
     tab.click("al's setup")
     expect tab.has_text(css(".comparison"), "shared out differently")
+    expect drawing(tab, ".threading", 4) == ["#...", ".#..", "..#.", "...#"]
+    expect tab.texts(css("h2 .badge")) == ["Passed"]
   })
 }

@@ -42,6 +42,12 @@ test "an apprentice's cards show their own best result, and any feedback that's 
     expect bo.is_visible("1 of 3 passed, 0 with extra credit")
     expect bo.texts(css(".standing > *"))
       == ["Passed", "4 shafts", "Still trying", "2 attempts", "Feedback", "Not handed in"]
+    expect ann.attribute(css("progress"), "value") == "2"
+      and ann.attribute(css("progress"), "max") == "3"
+
+    // The pattern's own screen works the result out for itself, and Ann's last attempt was a miss.
+    ann.click("Twill")
+    expect ann.texts(css("h1 .badge")) == ["Extra credit"]
   })
 }
 
@@ -76,6 +82,8 @@ test "the class table has each current apprentice's best attempt at each publish
     tab.back()
     tab.click("2 attempts")
     expect tab.has_text(css("hgroup"), "Attempt 2 of 2")
+    tab.back()
+    expect tab.name_of(css("tbody tr:first-child a.success")) == "Passed, 4 shafts"
 
     expect signed_in("ann").open_tab("/class").texts(css("h1"))
       == ["You don't have permission to do that."]

@@ -248,10 +248,10 @@ test "random clicking never breaks the loom or the designer" {
   })
 }
 
-// The positions of the pattern's squares whose middles are under a highlight.
-fn highlighted(tab: BrowserTab) -> List<Int> {
-  bands = tab.bounding_boxes(css(".target .band"))
-  squares = tab.bounding_boxes(css(".target .square"))
+// The positions of the squares whose middles are under a band, on the pattern or the woven cloth.
+fn highlighted(tab: BrowserTab, side: Str = ".target") -> List<Int> {
+  bands = tab.bounding_boxes(css("{side} .band"))
+  squares = tab.bounding_boxes(css("{side} .cloth > .square"))
   List.filled_by(squares.size, at => at).filter(at => {
     middle = BoundingBox { x: squares[at].x + 9.0, y: squares[at].y + 9.0, width: 1.0, height: 1.0 }
     bands.any(band => band.overlaps(middle))
@@ -278,5 +278,34 @@ test "each tick shows its shaft's number, and each pattern has a loom of its own
     expect tab.texts(css(".lift_plan .on")) == ["1", "4", "1", "2", "2", "4"]
     tab.visit("/patterns/{other_id}")
     expect outcome(tab)[0] == "4 threads need a shaft"
+  })
+}
+
+test "a loose thread is drawn as a gap in its own column" {
+  play(() => {
+    tab = joined("ann").open_tab("/patterns/{published(signed_in("admin"), twill())}")
+    solve(tab)
+    tab.click("Thread 3 on shaft 2")
+    tab.hover("Start over")  // so that no thread is picked out
+    expect highlighted(tab, ".loom") == [2, 6, 10]
+  })
+}
+
+test "threads, rows and shafts are numbered from 1, and an empty shaft's cord is idle" {
+  play(() => {
+    tab = joined("ann").open_tab("/patterns/{published(signed_in("admin"), twill())}")
+    solve(tab)
+    tab.click("Add a shaft")
+    for side in [".target", ".loom"] {
+      expect tab.texts(css("{side} .over-cloth span")).join("") == "1234"
+      expect tab.texts(css("{side} .by-cloth span")).join("") == "123"
+    }
+
+    for ruler in [".by-threading", ".above-lifts"] {
+      expect tab.texts(css("{ruler} span")).join("") == "12345"
+    }
+
+    expect List.filled_by(5, at => tab.count(css(".cord.idle:nth-child({at + 1})")) == 1)
+      == [false, false, true, false, true]
   })
 }

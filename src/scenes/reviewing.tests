@@ -58,6 +58,9 @@ test "an attempt is drawn as it was handed in, and says if it came after a pass"
     expect tab.has_text(css("hgroup"), "Attempt 1 of 3") and tab.count(css(".mark")) == 2
     expect drawing(tab, ".threading", 4) == ["#...", ".#.#", "..#."]
     expect drawing(tab, ".loom .cloth", 4) == ["##.#", ".###", "#.#."]
+    expect tab.name_of(css(".threading")) == "Threading: 1, 2, 3, 2"
+    tab.click("Later")
+    expect tab.has_text(css("hgroup"), "Attempt 2 of 3")
   })
 }
 
