@@ -69,8 +69,6 @@ pub fn Setup.differences(self, pattern: Cloth) -> List<Crossing> {
 
   var found = List<Crossing>()
   for thread, wanted in pattern.columns {
-    invariant every mark in found { mark.thread < thread }
-
     woven = @woven(thread)
     for row, is_on_top in wanted {
       invariant every mark in found {

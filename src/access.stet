@@ -3,7 +3,7 @@
 import calls
 import server/backend { Staff, Tx, User }
 import server/private_rows { Private }
-import ./promises { may_open, saved_attempt, teaches, is_saved_pass }
+import ./promises { is_saved_pass, may_open, saved_attempt, teaches }
 import ./roles { Role }
 import ./state { Attempt, AttemptKey, Feedback, Pattern, State }
 
