@@ -30,6 +30,8 @@ Instructors, who include admins
 
 The record
 - An attempt is never changed or removed, so nobody loses a pass.
+- An apprentice's attempts at a pattern are numbered from 1, with no gap.
+- A saved attempt is its pattern's size, and has no loose thread.
 - Once a pattern has an attempt, its grid stays as it is, and it can't be deleted or hidden.
 
 Visitors who aren't signed in see no patterns, attempts or people.
@@ -43,7 +45,8 @@ Visitors who aren't signed in see no patterns, attempts or people.
   thread can't, and nor can an exact repeat of the apprentice's last attempt. There's no other limit.
 - The loom only tells an apprentice the fewest shafts once their cloth matches. Hints cost nothing,
   and aren't recorded.
-- An apprentice's result is their pass with the fewest shafts. A later, worse attempt doesn't lower it.
+- An apprentice's result is their pass with the fewest shafts, and the first of those if they tie. A
+  later, worse attempt doesn't lower it. Until they pass, it's their latest attempt.
 - A new pattern is a draft. A closed one can still be practiced on, and can be reopened. Closing it
   doesn't open classmates' setups.
 - If a pattern's grid changes while someone is working on it, their loom shows the new one, and starts

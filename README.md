@@ -14,32 +14,48 @@ Open http://127.0.0.1:8080 and sign in as that admin, who can teach, and can mak
 To work on it, use `stet run --watch`, `stet test` and `stet prove`. They need Node 22.15 or later, and some tests need Chromium.
 
 ## What's proved
-The weave, for every pattern and setup (share/):
-- A setup passes exactly when it's the pattern's size and every crossing matches. The crossings that are found to differ are just those that do.
+The weave, for every pattern and setup (share/ and site/src/chart.stet):
+- A setup passes exactly when it's the pattern's size and every crossing matches.
+- A verdict's count of wrong crossings is the number that don't match. The list of marks for the cloth has each of those once and no others, except that a loose thread gets none.
 - Numbering the shafts another way never changes the grade.
 - The fewest shafts is the number of distinct columns. No setup passes with fewer, and there's always one that passes with that many.
-- Extra credit goes to just the setups that pass with that many.
+- Extra credit goes to just the setups that pass with that many, so a leaner pass never loses it.
 
 Saved data, for every mutation (src/state.stet):
-- Every attempt is saved with the verdict that its setup earns, by an apprentice, in their own name, at an open pattern.
+- Every attempt is saved with the verdict that its setup earns, by an apprentice, in their own name, at an open pattern. It's that pattern's size, and has no loose thread.
+- An apprentice's attempts at a pattern are numbered from 1, with no gap.
 - No attempt is changed or removed, and a pattern that has one keeps its grid and stays in view.
 - Only instructors change patterns or write feedback.
 
-Who sees what (src/access.stet):
-- Apart from the rules above and an index of who has passed, only two functions can look inside a saved attempt or its feedback. One opens it for just its apprentice and the instructors. The other opens just passing attempts, for just those who have passed the same pattern.
-- The functions that fetch patterns never give an apprentice a draft.
+What the server replies, for any saved data that keeps those rules (the claims are on the exports):
+- An apprentice is sent every published pattern and no draft. An instructor is sent them all.
+- An apprentice's setup is accepted exactly when the pattern is open and still has the grid that they saw, and the setup fits it, has no loose thread and isn't a repeat of their last. It's saved as it was sent, with the verdict that they're told.
+- An instructor can list and open every attempt, and an apprentice just their own. Each is listed once, with the verdict that was saved, and opens with the setup that was saved. Its count of attempts is right, and so is whether it came after a pass. Any feedback that's sent with it is its own.
+- The setup that's sent for the loom to begin with is the apprentice's own latest.
+- Classmates' setups are sent exactly when the reader has passed that pattern. They then get the best pass of each classmate who has passed, and no failed attempt or other pass.
+- Whoever has tried a pattern has one result for it, which only they and the instructors are sent. It's their pass with the fewest shafts, or else their latest attempt. Later attempts never take a pass away or raise its shafts.
 
-A hint only says that something is wrong if the setup doesn't pass.
+A hint only says that something is wrong if the setup doesn't pass. The compiler also checks that, apart from the rules, the check at a start and an index of who has passed, only two functions in src/access.stet can look inside a saved attempt or its feedback.
+
+### Where the proofs stop
+- They trust Stet's store, and that signing in found the right person and role. They say nothing of a call that panics or times out.
+- They end at what an export returns, and at the list of marks. None covers how the page draws those.
+- They say which rows a reply shows, and not that the rest of it is independent of a secret. A refusal's wording, or a field or an export that's added later, is left to the tests below.
+
+## What's checked at run time
+- Each rule about saved data is also checked at every change. That only an instructor sets someone else's name is checked there, and isn't proved.
+- If a release with other checks has saved the attempts, the server checks them all as it starts, and won't start if one is unsound.
 
 ## What's only tested
-- That a good attempt is accepted, and saved once, through races, lost replies, crashes and restarts.
-- That each query asks those functions, and passes on no more than it should. Tests play a scene with and without a secret, which is a draft, a classmate's setup or their feedback, and compare the replies that an outsider gets.
-- Everything that the page draws, what a hint advises, the count of wrong crossings, the choice of each apprentice's best attempt, and the totals.
-- Accounts and roles.
-- Size: test/largest.py takes the built server through 3,000 attempts at the largest pattern. An instructor's page fetches the whole list of attempts, so it's made for a class and not for thousands of people.
+- That no count, order or refusal gives a secret away. Tests play a scene with and without one, and compare the replies that an outsider gets. The secrets are a draft, an email address, whether and how a classmate has passed, and, even for someone who has passed, a classmate's failed attempts, other passes and feedback. Timing isn't compared.
+- That an attempt is saved once, through races, lost replies, crashes and restarts.
+- That feedback reaches its apprentice, the count of attempts beside a result, and whether a classmate's setup is "like yours". src/scenes/course.tests compares those with a plain list, over generated courses.
+- Everything that the page draws, including its totals and the badge by a pattern's title, and what a hint advises.
+- That an instructor's valid changes are accepted, that visitors are refused, and accounts and roles.
+- Size: test/largest.py takes the built server through 3,000 attempts at the largest pattern, and src/scenes/long_course.tests opens the instructor's screens on 3,000 in a simulated browser, which doesn't time them. An instructor's page fetches the whole list of attempts, so it's made for a class and not for thousands of people.
 
 ## Reading the code
-Start with NOTES.md, which has the rules in words. share/ has the weaving, which the page and the server both run. src/state.stet has the data and its rules, src/access.stet says who may see what, and the rest of src/ is mostly queries and mutations. The page begins at site/src/app.stet. Tests are beside what they test, and those that follow a person through the page are mostly in src/scenes/.
+Start with NOTES.md, which has the rules in words. share/ has the weaving, which the page and the server both run. src/state.stet has the data and its rules, src/access.stet says who may see what, src/promises.stet has the terms that claims about replies use, and the rest of src/ is mostly queries and mutations. The page begins at site/src/app.stet. Tests are beside what they test, and those that follow a person through the page are mostly in src/scenes/.
 
 The page uses Stet's look, data table, undo, tabs, menus, dialogs, toasts, tooltips and shortcuts. It leaves out two parts that might have fitted. The data table's `grid` edits the fields of records, where these squares are painted by dragging, so only its rules for the arrow keys are used. extra/zoomable pans by dragging too, so a wide chart scrolls instead.
 
