@@ -1,0 +1,33 @@
+// No query's work may grow faster than the attempts that it reads, since an open page runs its
+// queries again at every save. These call them directly, and fail by running out of time.
+import server/backend { fake_user }
+import server/private_rows { Private }
+import ../../share/grading { judge }
+import ../attempts { lean_setup }
+import ../classmates
+import ../patterns { twill }
+import ../state { Attempt, Pattern, State }
+
+const attempt_count = 20_000
+
+// The attempts are shared out evenly, and all pass. Patterns and apprentices have ids from "0".
+fn course(patterns: Int, apprentices: Int) -> State {
+  (design, setup) = (twill(), lean_setup())
+  attempt = Attempt { setup, verdict: judge(setup, design.cloth), handed_in: Moment.epoch() }
+  var db = State {}
+  for pattern in 0..patterns {
+    db.patterns.insert("{pattern}", Pattern { design, stage: :open })
+    for apprentice in 0..apprentices {
+      for number in 1..=attempt_count / (patterns * apprentices) {
+        db.attempts.insert(("{pattern}", "{apprentice}", number), Private("{apprentice}", attempt))
+      }
+    }
+  }
+
+  db
+}
+
+test "classmates' setups come quickly to someone who has passed many times" {
+  db = course(patterns: 1, apprentices: 2)
+  expect classmates.solutions(fake_user("0"), db, "0")?.map(it => it.apprentice_id) == some(["1"])
+}
