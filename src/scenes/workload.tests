@@ -6,6 +6,7 @@ import ../../share/grading { judge }
 import ../attempts { lean_setup }
 import ../classmates
 import ../patterns { twill }
+import ../progress
 import ../state { Attempt, Pattern, State }
 
 const attempt_count = 20_000
@@ -30,4 +31,17 @@ fn course(patterns: Int, apprentices: Int) -> State {
 test "classmates' setups come quickly to someone who has passed many times" {
   db = course(patterns: 1, apprentices: 2)
   expect classmates.solutions(fake_user("0"), db, "0")?.map(it => it.apprentice_id) == some(["1"])
+}
+
+test "each query about attempts is quick, however they're shared out" {
+  (patterns, apprentices) = each((1, 1), (1, 100), (1, 20_000), (100, 1), (20_000, 1))
+  (db, user) = (course(patterns, apprentices), fake_user("0"))
+  per_pattern = attempt_count / (patterns * apprentices)
+
+  expect attempts.all(user, db).size == per_pattern * patterns
+  expect attempts.at_pattern(user, db, "0").size == per_pattern
+  expect attempts.get(user, db, "0", "0", per_pattern).attempt_count == per_pattern
+  expect attempts.last_setup(user, db, "0") == lean_setup()
+  expect progress.standings(user, db).size == patterns
+  expect classmates.solutions(user, db, "0")?.size == apprentices - 1
 }
