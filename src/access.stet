@@ -100,10 +100,11 @@ pub fn attempts_at(db: State, user: User, pattern_id: Text) -> List<(AttemptKey,
 
 // ## Classmates
 
+// This is asked for each attempt that a classmate has made, so it reads only one pass.
 pub fn has_passed(db: State, user: User, pattern_id: Text) -> Bool {
   claim result == any number: Int { is_saved_pass(db, (pattern_id, user.id, number)) }
 
-  passes = db.attempts.all_with_key(it => it.passes, (pattern_id, user.id)).keys()
+  passes = db.attempts.all_with_key(it => it.passes, (pattern_id, user.id)).limit(1).keys()
   prove if passes.first() is some(key) { is_saved_pass(db, (pattern_id, user.id, key.2)) }
   not passes.is_empty()
 }
