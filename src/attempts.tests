@@ -144,3 +144,43 @@ test "made-up ids and numbers get a plain refusal" {
     expect ann.send(Server.attempts.last_setup(id)) is none
   })
 }
+
+// These are for the largest pattern, in which each of the 256 crossings has its thread on top.
+fn with_lifts_ticked(ticks: Int) -> Setup {
+  Setup {
+    threading: List.filled_by(16, thread => some(thread)),
+    lifts: List.filled_by(16, shaft => List.filled_by(16, row => shaft * 16 + row < ticks)),
+  }
+}
+
+test "an apprentice can hand in after every tick of the largest pattern" {
+  play(() => {
+    cloth = Cloth { columns: with_lifts_ticked(256).lifts }
+    (ann, id) = (joined("ann"), published(signed_in("admin"), Design { title: "Satin", cloth }))
+    for ticks in 0..=256 {
+      verdict = ann.send(Server.attempts.hand_in(id, Seen.of(cloth), with_lifts_ticked(ticks)))
+      expect verdict.wrong_crossings == 256 - ticks
+    }
+  })
+}
+
+test "after 300 misses there's only room for a pass, and then for extra credit" {
+  play(() => {
+    (admin, ann) = (signed_in("admin"), joined("ann"))
+    (id, other_id) = (published(admin, twill()), published(admin, twill("Serge")))
+    misses = [wrong_setup(), setup_of("1111", ["#", "#", "#"])]
+    for number in 0..300 { _ = ann.send(handing_in(id, misses[number % 2])) }
+
+    full = "You've made 300 attempts at this pattern, so it only has room for a better result."
+    expect refusal(ann, handing_in(id, wrong_setup())) == full
+    expect ann.send(handing_in(id, wasteful_setup())).grade is :passed
+    expect refusal(ann, handing_in(id, setup_of("4231", ["##.#", ".##.", "#.##"]))) == full
+    expect ann.send(handing_in(id, lean_setup())).grade is :extra_credit
+    expect refusal(ann, handing_in(id, renumbered_setup())) == full
+    expect grades_seen_by(admin, id).size == 302
+
+    // The count is her own, and this pattern's.
+    expect ann.send(handing_in(other_id, wrong_setup())).grade is :no_match
+    expect joined("bo").send(handing_in(id, wrong_setup())).grade is :no_match
+  })
+}
