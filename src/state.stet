@@ -6,7 +6,7 @@ import server/saved_state
 import server/store
 import ../share/cloth { Cloth }
 import ../share/design { Design, Stage }
-import ../share/grading { Verdict, judge }
+import ../share/grading { Grade, Verdict, judge }
 import ../share/setup { Setup }
 import ./roles { Role }
 
@@ -19,6 +19,18 @@ pub data Attempt { setup: Setup, verdict: Verdict, handed_in: Moment }
 
 // The pattern's id, the apprentice's id, and which of their attempts at it this is, from 1.
 pub type AttemptKey = (Text, Text, Int)
+
+// Attempts stay for good, and an instructor's screens read them all, so an apprentice gets only so
+// many at a pattern. This is more than one for each square of the largest lift plan.
+pub const max_attempts = 300
+
+// The highest number that an attempt can have. Past the limit, a place is kept for each better
+// grade.
+pub table last_number_for(grade: Grade) -> Int {
+  :no_match     => max_attempts
+  :passed       => max_attempts + 1
+  :extra_credit => max_attempts + 2
+}
 
 pub type FeedbackText = Text
   where it.char_count() <= 1_000, "Keep the feedback to 1,000 characters."
@@ -183,6 +195,15 @@ pub State is saved_state.Stored {
     kept_numbered_in_turn =
       tx.keeps_rule("an apprentice's attempts are numbered from 1, with no gap", numbered_in_turn)
     proved require kept_numbered_in_turn
+
+    within_limit = attempts.all_changes(before.attempts, (key, _, stored) => {
+      stored is some(row)
+        and row.read(private_rows.read_as(row.owner)) is some(attempt)
+        and key.2 <= last_number_for(attempt.verdict.grade)
+    })
+
+    kept_within_limit = tx.keeps_rule("an apprentice's attempts are within the limit", within_limit)
+    proved require kept_within_limit
 
     feedback_by_instructor = feedback.all_changes(before.feedback, (key, _, stored) => {
       by_instructor and attempts.has(key) and (stored is none or stored?.owner == key.1)

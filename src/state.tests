@@ -125,6 +125,28 @@ test "an apprentice's attempts are numbered from 1, with no gap" {
   expect broken_by_adding("bo", ("plain", "bo", 2), claiming_extra_credit("bo")) == rule
 }
 
+test "an apprentice's attempts are within the limit" {
+  (setup, last_number) = each(
+    (setup_of("1111", ["#", "#"]), 300),
+    (setup_of("1232", ["#.#", ".#."]), 301),
+    (setup_of("1212", ["#.", ".#"]), 302),
+  )
+
+  count = each(last_number, last_number + 1)
+  broken = broken_rule("bo", db => {
+    for number in 1..=count {
+      db.attempts.insert(("plain", "bo", number), fairly_judged("bo", setup))
+    }
+  })
+
+  expect broken
+    == if count > last_number {
+      some("an apprentice's attempts are within the limit")
+    } else {
+      none
+    }
+}
+
 // Whether the server would start if another release had saved this row.
 fn starts_with_row(key: AttemptKey, attempt: Private<Attempt>) -> Bool {
   var saved = sample_state()
