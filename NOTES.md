@@ -31,6 +31,8 @@ Instructors, who include admins
 The record
 - An attempt is never changed or removed, so nobody loses a pass.
 - An apprentice's attempts at a pattern are numbered from 1, with no gap.
+- An apprentice has 300 attempts at a pattern. The 301st has to pass, and the 302nd has to earn
+  extra credit, so the limit keeps nobody from either.
 - A saved attempt is its pattern's size, and has no loose thread.
 - Once a pattern has an attempt, its grid stays as it is, and it can't be deleted or hidden.
 
@@ -42,7 +44,7 @@ Visitors who aren't signed in see no patterns, attempts or people.
 - Every thread needs a shaft, even one that never rises. So a blank column counts as a column.
 - A shaft counts as used if it carries a thread, whether or not it ever rises.
 - A setup that doesn't match can be handed in, so that the instructor can help. One with a loose
-  thread can't, and nor can an exact repeat of the apprentice's last attempt. There's no other limit.
+  thread can't, and nor can an exact repeat of the apprentice's last attempt.
 - The loom only tells an apprentice the fewest shafts once their cloth matches. Hints cost nothing,
   and aren't recorded.
 - An apprentice's result is their pass with the fewest shafts, and the first of those if they tie. A

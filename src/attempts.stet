@@ -4,13 +4,13 @@ import server/backend { Tx, User }
 import server/private_rows { Private }
 import ../share/cloth { Cloth }
 import ../share/design { Design }
-import ../share/grading { Verdict, judge }
+import ../share/grading { Grade, Verdict, judge }
 import ../share/setup { Setup }
 import ./access
 import ./account
 import ./promises { is_latest, is_saved_pass, may_open, saved_attempt, saved_feedback, teaches }
 import ./roles { Role }
-import ./state { Attempt, AttemptKey, State }
+import ./state { Attempt, AttemptKey, State, last_number_for, max_attempts }
 
 // An attempt as it's listed, without its setup.
 pub data Summary {
@@ -210,6 +210,22 @@ spec fn is_welcome(
     }
 }
 
+// The limit keeps nobody from a pass or from extra credit, unless they've earned as much already.
+pub proof fn the_limit_costs_no_grade(db: State, latest: AttemptKey, grade: Grade) {
+  require db.is_valid() and is_latest(db, latest)
+
+  // `State.rules` keeps this true.
+  require saved_attempt(db, latest) is some(saved)
+    and latest.2 <= last_number_for(saved.verdict.grade)
+
+  spec is_full = db.attempt_count(latest.0, latest.1) >= last_number_for(grade)
+  claim if is_full { db.attempt_count(latest.0, latest.1) >= 300 }
+  claim if is_full and grade is :passed { is_saved_pass(db, latest) }
+  claim if is_full and grade is :extra_credit {
+    saved_attempt(db, latest)?.verdict.grade == :extra_credit
+  }
+}
+
 // `seen` is the grid that the apprentice worked from, so a late edit can't cost them an attempt.
 export mutation hand_in(
   user: User,
@@ -219,14 +235,16 @@ export mutation hand_in(
   seen: Seen<Cloth>,
   setup: Setup,
 ) -> Verdict {
+  spec count = (old db).attempt_count(pattern_id, (old tx).user_id)
+  spec grade = judge(setup, seen.value).grade
   claim if (old db).is_valid() and user.id == tx.user_id {
     succeeds
       == (tx.role < Role.instructor.rank()
-        and is_welcome(old db, pattern_id, user.id, seen.value, setup))
+        and is_welcome(old db, pattern_id, user.id, seen.value, setup)
+        and count < last_number_for(grade))
   }
 
   // What's saved is what was sent, with the verdict that the apprentice is told.
-  spec count = (old db).attempt_count(pattern_id, (old tx).user_id)
   claim if succeeds {
     count < Int.max_value()
       and saved_attempt(db, (pattern_id, tx.user_id, count + 1))
@@ -256,6 +274,12 @@ export mutation hand_in(
   }
 
   verdict = judge(setup, cloth)
+  if earlier >= last_number_for(verdict.grade) {
+    fail calls.invalid(
+      "You've made {max_attempts} attempts at this pattern, so it only has room for a better result."
+    )
+  }
+
   attempt = Attempt { setup, verdict, handed_in: tx.now }
 
   // A claim says nothing of a panic, and `insert` would panic if this number were taken.

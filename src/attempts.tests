@@ -3,7 +3,6 @@ import calls { Edit, ExportCall }
 import tasks
 import server/scenarios { TestClient, anonymous, kill, start }
 import ../share/design { Design }
-import ../share/grading { Grade }
 import ../share/setup { setup_of }
 import ./account { joined, signed_in }
 import ./main { play }

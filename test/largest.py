@@ -8,9 +8,11 @@ import subprocess
 import time
 import uuid
 from contextlib import contextmanager
+from itertools import product
 
 SIDE = 16
-ATTEMPTS = 3000
+APPRENTICES = 10
+ATTEMPTS_EACH = 300
 PASSWORD = "a-password"
 
 
@@ -58,32 +60,42 @@ class Person:
         return json.loads(body or "null")
 
 
+def joined(name):
+    person, email = Person(), f"{name}@example.com"
+    details = {"name": name, "email": email, "password": PASSWORD}
+    person.call("account/join", **details)
+    code = wait_for_log(rf"{email}.*Your code to join.*\n.* (\S+)\n")[1]
+    person.call("account/join", **details, code=code)
+    return person
+
+
 # Every column is different, so this takes all sixteen shafts.
 cloth = {"columns": [[row == thread for row in range(SIDE)] for thread in range(SIDE)]}
-ida, ann = Person(), Person()
+ida = Person()
 
 with server():
     ida.call("account/sign_in", email="ida@example.com", password=PASSWORD)
-    details = {"name": "Ann", "email": "ann@example.com", "password": PASSWORD}
-    ann.call("account/join", **details)
-    ann.call("account/join", **details, code=wait_for_log(r"Your code to join.*\n.* (\S+)\n")[1])
+    apprentices = [joined(f"apprentice-{at}") for at in range(APPRENTICES)]
 
     design = {"title": "🧵" * 60, "brief": "🧵" * 600, "dye": "woad", "cloth": cloth}
     pattern_id = ida.call("patterns/add", design=design)
     ida.call("patterns/set_stage", seen=ida.call("patterns/get", id=pattern_id), stage="open")
 
     # Each attempt moves the threads along by one shaft, so every sixteenth is right.
-    for number in range(ATTEMPTS):
+    for apprentice, number in product(apprentices, range(ATTEMPTS_EACH)):
         threading = [(thread + number) % SIDE for thread in range(SIDE)]
         setup = {"threading": threading, "lifts": cloth["columns"]}
-        verdict = ann.call("attempts/hand_in", pattern_id=pattern_id, seen=cloth, setup=setup)
+        verdict = apprentice.call(
+            "attempts/hand_in", pattern_id=pattern_id, seen=cloth, setup=setup
+        )
         grade, wrong = ("extra_credit", 0) if number % SIDE == 0 else ("no_match", 2 * SIDE)
         assert verdict == {"grade": grade, "wrong_crossings": wrong, "shafts": SIDE}, verdict
 
 with server():
     started = time.monotonic()
-    assert len(ida.call("attempts/all")) == ATTEMPTS
-    [standing] = ida.call("progress/standings")
-    assert (standing["attempt_count"], standing["best_number"]) == (ATTEMPTS, 1), standing
-    assert ann.call("classmates/solutions", pattern_id=pattern_id) == []
+    assert len(ida.call("attempts/all")) == APPRENTICES * ATTEMPTS_EACH
+    results = [(it["attempt_count"], it["best_number"]) for it in ida.call("progress/standings")]
+    assert results == [(ATTEMPTS_EACH, 1)] * APPRENTICES, results
+    solutions = apprentices[0].call("classmates/solutions", pattern_id=pattern_id)
+    assert len(solutions) == APPRENTICES - 1, solutions
     print(f"After a restart, three lists took {time.monotonic() - started:.2f} s.")

@@ -16,29 +16,34 @@ test "an instructor can reach the first and the last of 3,000 attempts" {
     (admin, (ann, _), (bo, _), (cy, _)) =
       (signed_in("admin"), invited("ann"), invited("bo"), invited("cy"))
     (id, other_id) = (published(admin, twill()), published(admin, twill("Serge")))
+    others = List.filled_by(8, at => invited("other-{at}").0)
 
-    // Cy's one attempt is the oldest, and Ann's extra credit is in the middle of her 2,000.
+    // Cy's one attempt is the oldest, and Ann's extra credit is in the middle of her 300.
     _ = cy.send(handing_in(other_id, lean_setup()))
-    for number in 1..=2_000 {
+    for number in 1..=300 {
       setup = if number % 2 == 0 { wrong_setup() } else { wasteful_setup() }
-      if number < 1_000 { _ = bo.send(handing_in(other_id, setup)) }
-      _ = ann.send(handing_in(id, if number == 1_234 { lean_setup() } else { setup }))
+      if number < 300 { _ = bo.send(handing_in(other_id, setup)) }
+      for other in others { _ = other.send(handing_in(id, setup)) }
+      _ = ann.send(handing_in(id, if number == 124 { lean_setup() } else { setup }))
     }
 
     tab = admin.open_tab("/attempts")
-    expect rows(tab, 4)[0] == "ann | Twill | 2000 | Doesn't match"
+    expect rows(tab, 4)[0] == "ann | Twill | 300 | Doesn't match"
     page_size = tab.count(css("tbody tr"))
     tab.click("Next page")
-    expect rows(tab, 3)[0] == "ann | Twill | {2_000 - page_size}"
+
+    // Each round has ten attempts, but for the last, which has nine.
+    expect page_size == 25 and rows(tab, 3)[0] == "other-2 | Twill | 298"
     tab.type(css("input[type=search]"), "cy")
     expect becomes_true(5s, () => rows(tab, 4) == ["cy | Serge | 1 | Extra credit"])
 
     tab.visit("/patterns/{id}")
-    expect tab.is_visible("Attempts (2000)")
+    expect tab.is_visible("Attempts (2700)")
     tab.visit("/class")
     expect rows(tab, 5)
       == ["ann | 1 | 1 | 3 shafts | –", "bo | 1 | 0 | – | 4 shafts", "cy | 1 | 1 | – | 3 shafts"]
+        + List.filled_by(8, at => "other-{at} | 1 | 0 | 4 shafts | –")
     tab.click(css("tbody tr:first-child a"))
-    expect tab.has_text(css("hgroup"), "Attempt 1234 of 2000")
+    expect tab.has_text(css("hgroup"), "Attempt 124 of 300")
   })
 }
