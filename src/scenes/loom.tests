@@ -114,6 +114,18 @@ test "on another device, the loom begins as it was last handed in" {
   })
 }
 
+test "work that was handed in gives way to a later attempt from another device" {
+  play(() => {
+    (ann, id) = (joined("ann"), published(signed_in("admin"), twill()))
+    tab = ann.open_tab("/patterns/{id}")
+    thread(tab, [1, 1, 1, 1])
+    tab.click("Hand in")
+    _ = ann.send(handing_in(id, wasteful_setup()))
+    tab.reload()
+    expect outcome(tab)[0] == "Every crossing matches, on 4 shafts"
+  })
+}
+
 test "an apprentice is told if the pattern is closed or redrawn just before they hand in" {
   play(() => {
     (admin, ann) = (signed_in("admin"), joined("ann"))
