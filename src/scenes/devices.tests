@@ -1,0 +1,75 @@
+// One apprentice works at a pattern on two devices, in every order. Each loom has to show
+// that device's unfinished work, or else the last attempt, as NOTES.md says.
+import test_tabs { BrowserTab, open_tab }
+import server/scenarios { wait }
+import ../account { joined, sign_in_by_form, signed_in }
+import ../attempts { handing_in }
+import ../main { play }
+import ../patterns { published, twill }
+import ../../share/setup { setup_of }
+
+with scenarios, test_tabs
+
+type Device = mill | home
+type Step = move_thread(Device) | hand_in(Device) | reload(Device)
+
+// These setups differ only in the first thread's shaft, so that number stands for the setup.
+fn shows(tab: BrowserTab, shaft: Int) -> Bool {
+  tab.attribute("Thread 1 on shaft {shaft}", "aria-pressed") == "true"
+}
+
+fn play_steps(steps: [Step]) {
+  play(() => {
+    id = published(signed_in("admin"), twill())
+    _ = joined("ann").send(handing_in(id, setup_of("1111", ["....", "....", "...."])))
+    tabs = Device.all.map(device => open_tab("/patterns/{id}", browser: device.name))
+    for tab in tabs { sign_in_by_form(tab, "ann", "a-password") }
+
+    var last_attempt = 1
+    var unfinished: List<Int?> = [none, none]
+    for step in steps {
+      match step {
+        :move_thread(device) => {
+          shaft = (unfinished[Int(device)] else last_attempt) % 4 + 1
+          tabs[Int(device)].press_in("Thread 1 on shaft {shaft}", "enter")
+          unfinished[Int(device)] = shaft
+        }
+        :hand_in(device) => if unfinished[Int(device)] is some(shaft) {
+          tabs[Int(device)].press_in("Hand in", "enter")
+          last_attempt = shaft
+        }
+        :reload(device) => tabs[Int(device)].reload()
+      }
+
+      wait(10s)
+      for at, tab in tabs {
+        if unfinished[at] == last_attempt { unfinished[at] = none }
+        expect shows(tab, unfinished[at] else last_attempt)
+        expect tab.is_visible("Hand in") == (unfinished[at] is not none)
+      }
+    }
+  })
+}
+
+test "each device shows its own unfinished work, or else the last attempt" {
+  set_time_limit(2m)
+  var steps = List<Step>()
+  for _ in 0..3 {
+    device = each(Device.mill, Device.home)
+    steps.push(:move_thread(device))
+    if each(true, false) { steps.push(:hand_in(device)) }
+  }
+
+  play_steps(steps + [:reload(:mill), :reload(:home)])
+}
+
+test "unfinished work outlasts an attempt from the other device" {
+  play_steps([
+    :move_thread(:mill),
+    :move_thread(:mill),
+    :move_thread(:home),
+    :hand_in(:home),
+    :reload(:mill),
+    :hand_in(:mill),
+  ])
+}
