@@ -33,9 +33,23 @@ pub view Workbench(pattern_id: Text, pattern: Cloth, last_handed_in: Setup?, but
     @pointed
   }
 
+  // Work that has been handed in is finished. If it were kept, it would hide a later attempt from
+  // another device.
+  fn forget_if_finished() {
+    if last_handed_in is some(last) and @kept.value.setup == last { @kept.set(Unfinished {}) }
+  }
+
+  // This doesn't follow `kept`, which another tab may change while this one's attempt is out of date.
+  task follow_attempts {
+    restart on last_handed_in
+
+    forget_if_finished()
+  }
+
   fn change_to(changed: Setup, is_new_step: Bool = true) {
     if is_new_step and changed != @setup { @history.record(@setup) }
     @kept.set(Unfinished { setup: changed })
+    forget_if_finished()
     @wants_hint = false  // Each hint has to be asked for, or they'd do all the work.
   }
 

@@ -41,7 +41,7 @@ fn play_steps(steps: [Step]) {
         :reload(device) => tabs[Int(device)].reload()
       }
 
-      wait(10s)
+      wait(1s)
       for at, tab in tabs {
         if unfinished[at] == last_attempt { unfinished[at] = none }
         expect shows(tab, unfinished[at] else last_attempt)
@@ -54,8 +54,8 @@ fn play_steps(steps: [Step]) {
 test "each device shows its own unfinished work, or else the last attempt" {
   set_time_limit(2m)
   var steps = List<Step>()
-  for _ in 0..3 {
-    device = each(Device.mill, Device.home)
+  for turn in 0..3 {
+    device = if turn == 0 { Device.mill } else { each(Device.mill, Device.home) }  // They're alike.
     steps.push(:move_thread(device))
     if each(true, false) { steps.push(:hand_in(device)) }
   }
@@ -72,4 +72,19 @@ test "unfinished work outlasts an attempt from the other device" {
     :reload(:mill),
     :hand_in(:mill),
   ])
+}
+
+test "a hidden tab that's behind doesn't take an earlier setup for the last attempt" {
+  play(() => {
+    (ann, id) = (joined("ann"), published(signed_in("admin"), twill()))
+    _ = ann.send(handing_in(id, setup_of("1111", ["....", "....", "...."])))
+    behind = open_tab("/patterns/{id}")
+    sign_in_by_form(behind, "ann", "a-password")
+    behind.hide()
+
+    tab = open_tab("/patterns/{id}")
+    for target in ["Thread 1 on shaft 2", "Hand in", "Undo"] { tab.press_in(target, "enter") }
+    wait(1s)
+    expect shows(tab, 1) and tab.is_enabled("Redo")
+  })
 }
