@@ -4,8 +4,10 @@ import server/scenarios { TestClient, wait }
 import ../../share/cloth { Cloth }
 import ../../share/design { Design }
 import ../account { joined, signed_in }
+import ../attempts { handing_in, lean_setup }
 import ../main { play }
 import ../patterns { published, twill }
+import ./loom { drawing }
 
 with scenarios, test_tabs
 
@@ -104,6 +106,18 @@ test "a pattern can be edited, and a copy leaves the original alone" {
     tab.click("Save as a draft")
     expect designs(admin).map(design => design.cloth)
       == [Cloth.drawn(["####", ".##.", "#.##"]), Cloth.drawn(["....", "#..#", ".#.."])]
+  })
+}
+
+test "a grid that's being redrawn isn't lost when the first attempt comes in" {
+  play(() => {
+    admin = signed_in("admin")
+    id = published(admin, twill())
+    tab = admin.open_tab("/patterns/{id}/edit")
+    tab.click("Invert")
+    _ = joined("ann").send(handing_in(id, lean_setup()))
+    wait(5s)
+    expect drawing(tab, ".fixed-grid", 4) == ["..#.", "#..#", ".#.."]
   })
 }
 
