@@ -121,6 +121,43 @@ test "a grid that's being redrawn isn't lost when the first attempt comes in" {
   })
 }
 
+type Absence = stays | reloads | goes_elsewhere
+
+test "whenever the first attempt comes, an edit can be saved, with its grid or without" {
+  play(() => {
+    admin = signed_in("admin")
+    id = published(admin, twill())
+    tab = admin.open_tab("/patterns/{id}/edit")
+    tab.click("Invert")
+    tab.type("Name", "Serge")
+    wait(2s)
+
+    absence = each(Absence.stays, Absence.reloads, Absence.goes_elsewhere)
+    if absence is :goes_elsewhere { tab.click("Patterns") }
+    _ = joined("ann").send(handing_in(id, lean_setup()))
+    wait(5s)
+    if absence is :reloads { tab.reload() }
+    if absence is :goes_elsewhere { tab.visit("/patterns/{id}/edit") }
+    wait(2s)
+
+    expect tab.has_text(css(".designer .alert"), "while you were redrawing")
+    if each(true, false) {
+      tab.click("Save as a new draft")
+      inverted = Design { title: "Serge", cloth: Cloth.drawn(["..#.", "#..#", ".#.."]) }
+      expect designs(admin) == [twill(), inverted] and tab.texts(css("h1 .badge")) == ["Draft"]
+    } else {
+      tab.click("Put the old grid back")
+      expect drawing(tab, ".fixed-grid", 4) == ["##.#", ".##.", "#.##"]
+      tab.click("Save")
+      expect designs(admin) == [twill("Serge")]
+    }
+
+    // Nothing is left over to be saved a second time.
+    tab.visit("/patterns/{id}/edit")
+    expect tab.value("Name") == designs(admin)[0].title and tab.is_visible("Save")
+  })
+}
+
 test "an apprentice isn't offered the designer, and is refused at its address" {
   play(() => {
     (ann, id) = (joined("ann"), published(signed_in("admin"), twill()))
