@@ -53,8 +53,10 @@ Visitors who aren't signed in see no patterns, attempts or people.
   doesn't open classmates' setups.
 - If a pattern's grid changes while someone is working on it, their loom shows the new one, and starts
   over if its size has changed. A setup that was sent for the old grid is refused, and isn't counted.
-- Unfinished work stays on that device until its owner signs out. Where there's none, the loom begins
-  as their last attempt.
+- If the first attempt comes while an instructor is redrawing the grid, they can save theirs as a new
+  draft, or put the old one back and save the rest.
+- Unfinished work stays on that device until its owner hands it in or signs out. Where there's none,
+  the loom shows their last attempt.
 - Feedback on an apprentice's latest attempt shows above their loom until they hand in another.
 - All instructors share the patterns and the feedback, and any of them can change either.
 - The classic weaves are offered while there are no patterns, and are published at once.

@@ -12,6 +12,9 @@ import ./sketching
 import ./squares { Picture }
 import ./swatch { Swatch }
 
+// The first attempt fixes a pattern's grid. If it was being redrawn just then, that's overtaken.
+type Grid = editable | fixed | overtaken
+
 view NewPattern(copy_of: Text? = none) at "/patterns/new" in Shell {
   live original = await Server.patterns.design_to_copy(copy_of)
   var draft = Draft<Design>.blank().preset((edit new) => {
@@ -52,11 +55,12 @@ view EditPattern(id: Text) at "/patterns/{id}/edit" in Shell {
   live has_attempts = await Server.patterns.has_attempts(id)
   var draft = Draft.of(@pattern.design)
 
-  // If the first attempt comes in while the grid is being edited, the rest can still be saved.
-  task keep_grid {
-    run while @has_attempts
-
-    @draft.cloth.set(@pattern.design.cloth)
+  live grid: Grid = if not @has_attempts {
+    :editable
+  } else if @draft.cloth.value() == @pattern.design.cloth {
+    :fixed
+  } else {
+    :overtaken
   }
 
   <title>"Edit {@pattern.design.title}"</title>
@@ -65,14 +69,27 @@ view EditPattern(id: Text) at "/patterns/{id}/edit" in Shell {
     edits={edit @draft}
     key={id}
     on.submit={
-      await Server.patterns.update(id, form)
-      router.push("/patterns/{id}")
+      if @grid is :overtaken {
+        new_id = await Server.patterns.add(form)
+        form.reset()
+        router.push("/patterns/{new_id}")
+      } else {
+        await Server.patterns.update(id, form)
+        router.push("/patterns/{id}")
+      }
     }
   >
     <drafts.Autosave name="pattern"/>
-    <DesignFields draft={edit @draft} is_grid_fixed={@has_attempts}>
+    <DesignFields draft={edit @draft} grid={@grid}>
       <footer>
-        <button class="primary">"Save"</button>
+        if @grid is :overtaken {
+          <button class="primary">"Save as a new draft"</button>
+          <button type="button" on.click={@draft.cloth.set(@pattern.design.cloth)}>
+            "Put the old grid back"
+          </button>
+        } else {
+          <button class="primary">"Save"</button>
+        }
         <button
           type="button"
           on.click={
@@ -88,15 +105,19 @@ view EditPattern(id: Text) at "/patterns/{id}/edit" in Shell {
 }
 
 // `children` are the form's buttons.
-view DesignFields(edit draft: Draft<Design>, is_grid_fixed: Bool = false, children: view()) {
+view DesignFields(edit draft: Draft<Design>, grid: Grid = :editable, children: view()) {
   cloth = @draft.cloth.value() else return
   dye = @draft.dye.value() else :indigo
 
   <div class="designer dye-{dye.name}">
     <div class="card stack full-bleed" form-part={edit @draft.cloth}>
-      if is_grid_fixed {
-        <p class="alert">
-          "Attempts have been judged against this grid, so it can't change. For a new version, make a copy."
+      if grid is not :editable {
+        <p class="alert" role="status">
+          if grid is :fixed {
+            "Attempts have been judged against this grid, so it can't change. For a new version, make a copy."
+          } else {
+            "Someone handed in an attempt while you were redrawing the grid, so it can't change. Yours is below, and can be saved as a new pattern."
+          }
         </p>
         <Picture class="fixed-grid" sheet={:cloth} columns={cloth.columns} aria-label="Pattern"/>
       } else {

@@ -103,6 +103,7 @@ test "a first attempt fixes the grid under an open editor, and a new name is sti
     _ = joined("ann").send(handing_in(id, lean_setup()))
     wait(5s)
     expect tab.has_text(css(".alert"), "so it can't change") and not tab.is_visible("Invert")
+    tab.click("Put the old grid back")
     tab.click("Save")
     expect admin.send(Server.patterns.get(id)).design == twill("Serge")
     tab.click("More actions")
