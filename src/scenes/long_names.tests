@@ -4,8 +4,10 @@ import test_tabs { BrowserTab, css }
 import server/scenarios { TestClient }
 import ../account { joined, signed_in }
 import ../attempts { handing_in, lean_setup }
+import ../feedback
 import ../main { play }
 import ../patterns { published, twill }
+import ../people { id_of }
 
 with scenarios, test_tabs
 
@@ -25,5 +27,33 @@ test "a long name doesn't cover the results in the class table" {
     // The column of names stays in view as the rest scrolls, so it has to leave them room.
     expect tab.bounding_box(css("tbody tr > :first-child")).width
       < tab.bounding_box(css("main")).width / 2.0
+  })
+}
+
+fn expect_to_fit(tab: BrowserTab, address: Str) {
+  tab.visit(address)
+  for width in [390, 800, 1280] {
+    tab.resize(width, 800)
+    expect not tab.overflows_horizontally(css("html"))
+  }
+
+  // On a wide screen, a result is in view with no scrolling.
+  for badge in tab.bounding_boxes(css("main .badge")) { expect badge.x + badge.width <= 1280.0 }
+}
+
+test "the longest names and titles fit every screen that shows them" {
+  set_time_limit(2m)
+  play(() => {
+    (admin, ann, bo) = (signed_in("admin"), with_widest_name("ann"), joined("bo"))
+    _ = admin.send(Server.account.rename(Edit.of("Admin", "W".repeat(100))))
+    (id, ann_id) = (published(admin, twill("W".repeat(60))), id_of(admin, "ann"))
+    for apprentice in [copy ann, copy bo] { _ = apprentice.send(handing_in(id, lean_setup())) }
+    _ = admin.send(Server.feedback.write(id, ann_id, 1, Edit.of("", "W".repeat(1_000))))
+
+    shared: List<Text> = ["/", "/attempts", "/patterns/{id}", "/patterns/{id}/attempts/{ann_id}/1"]
+    (desk, loom) = (admin.open_tab("/"), ann.open_tab("/"))
+    for address in shared + ["/class", "/people"] { expect_to_fit(desk, address) }
+    for address in shared { expect_to_fit(loom, address) }
+    expect_to_fit(bo.open_tab("/"), "/patterns/{id}?tab=classmates")
   })
 }
