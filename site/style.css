@@ -6,6 +6,14 @@
 :root { --font-heading: "Iowan Old Style", "Palatino Linotype", Palatino, Georgia, "Liberation Serif", serif }
 
 .me { display: flex; align-items: center; gap: .5rem; color: inherit; text-decoration: none }
+.me > .wide-only { max-width: clamp(3rem, 100vw - 48rem, 14rem); overflow: hidden; text-overflow: ellipsis; white-space: nowrap }
+
+/* These can hold a name or a title, which may have no spaces. */
+p, label, small, .back { overflow-wrap: anywhere }
+
+/* A table's column is as wide as its longest cell, so a long name wraps. */
+.name-cell { display: block; width: max-content; max-width: min(14rem, 38vw); white-space: normal; overflow-wrap: anywhere }
+
 .refusal { max-width: 34rem; margin: 4rem auto; padding-inline: 1rem; text-align: center }
 .short-form { max-width: 28rem }
 

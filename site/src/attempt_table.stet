@@ -83,10 +83,12 @@ pub view AttemptTable(attempts: [Summary], has_apprentice: Bool, has_pattern: Bo
     <data_table.Table table={@table} label="Attempts">
       view cell(row, field) {
         if field == @columns[0].field {
-          <a class="row-link" href={row.address()}>
+          <a class="row-link name-cell" href={row.address()}>
             if field == "number" { "Attempt " }
             {@table.cell_text(row, field)}
           </a>
+        } else if field == "pattern" {
+          <span class="name-cell">{row.pattern}</span>
         } else if field == "grade" {
           <GradeBadge grade={row.grade}/>
         } else if field == "handed_in" {

@@ -65,7 +65,9 @@ view ClassScreen() at "/class" in Shell {
     empty="No apprentices have joined yet. You can invite them from People."
   >
     view cell(row, field) {
-      if field is "name" | "passed" | "extra_credit" {
+      if field == "name" {
+        <span class="name-cell">{row.name}</span>
+      } else if field is "passed" | "extra_credit" {
         {@table.cell_text(row, field)}
       } else if @by_square.get((row.id, field)) is some(standing) {
         <StandingLink standing={standing}/>
