@@ -4,7 +4,7 @@ form { max-width: none }
 .fixed-grid { --cell: 1.25rem; margin-inline: auto }
 .alert { max-width: none }
 .facts { display: grid }
-footer { display: flex; gap: .5rem }
+footer { display: flex; flex-wrap: wrap; gap: .5rem }
 
 @media (max-width: 56rem) {
   .designer { grid-template-columns: minmax(0, 1fr) }
