@@ -30,3 +30,27 @@ test "in a narrow window, the arrows don't take the focus under the nav" {
     }
   })
 }
+
+test "no bar covers the focus in any grid, going down or up, in a narrow window or a wide one" {
+  set_time_limit(2m)
+  play(() => {
+    admin = signed_in("admin")
+    (id, width) = (published(admin, largest()), each(390, 1280))
+    (loom, designer) =
+      (joined("ann").open_tab("/patterns/{id}"), admin.open_tab("/patterns/{id}/edit"))
+    for (tab, square) in [
+      (loom, "Thread 1 on shaft 1"),
+      (loom, "Raise shaft 1 in row 1"),
+      (designer, "Thread 1 on top in row 1"),
+    ] {
+      tab.resize(width, 360)
+      tab.focus(square)
+      for key in ["pagedown", "pageup"] {
+        for _ in 0..4 {
+          tab.press(key)
+          expect not is_focus_covered(tab)
+        }
+      }
+    }
+  })
+}
