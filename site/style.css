@@ -48,7 +48,9 @@ a.badge { text-decoration: none }
 
 /* Squared paper. Whatever holds a grid sets --cell, the side of one square. */
 .squares { display: grid; grid-template-columns: repeat(var(--across), var(--cell)); grid-auto-rows: var(--cell); width: max-content; outline: 1px solid var(--input); outline-offset: 0; user-select: none; print-color-adjust: exact }
-.squares > button { display: block; width: 100%; height: 100%; min-width: 0; min-height: 0; padding: 0; border-radius: 0; cursor: pointer; touch-action: manipulation }
+
+/* The scroll margin keeps a focused square clear of the bars that stay in view. */
+.squares > button { display: block; width: 100%; height: 100%; min-width: 0; min-height: 0; padding: 0; border-radius: 0; cursor: pointer; touch-action: manipulation; scroll-margin-block: 5.5rem }
 .squares > button:focus-visible, .squares > button:hover { z-index: 2; outline: 2px solid var(--foreground); outline-offset: -1px }
 .square { position: relative; display: grid; place-items: center; width: 100%; height: 100%; background: var(--card); box-shadow: inset 0 0 0 .5px color-mix(in oklab, var(--input) 55%, transparent); font-size: calc(var(--cell) * .46); font-weight: 600; line-height: 1 }
 

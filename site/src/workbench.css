@@ -11,6 +11,5 @@
 /* The outcome stays in view while a tall chart scrolls. A phone has its nav there instead. */
 @media (min-width: 48rem) {
   .result { position: sticky; z-index: 3; bottom: 0; box-shadow: 0 -10px 10px -10px #0004 }
-  .workbench :global(.squares > button) { scroll-margin-bottom: 5.5rem }
   .message { min-height: 3.75rem }
 }
