@@ -70,6 +70,7 @@ view EditPattern(id: Text) at "/patterns/{id}/edit" in Shell {
     key={id}
     on.submit={
       if @grid is :overtaken {
+        // allow(unchecked-edit): this saves a copy, and replaces nothing.
         new_id = await Server.patterns.add(form)
         form.reset()
         router.push("/patterns/{new_id}")

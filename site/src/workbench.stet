@@ -39,7 +39,8 @@ pub view Workbench(pattern_id: Text, pattern: Cloth, last_handed_in: Setup?, but
     if last_handed_in is some(last) and @kept.value.setup == last { @kept.set(Unfinished {}) }
   }
 
-  // This doesn't follow `kept`, which another tab may change while this one's attempt is out of date.
+  // This doesn't follow `kept`, which another tab may change while this one's attempt is out of
+  // date.
   task follow_attempts {
     restart on last_handed_in
 
