@@ -25,7 +25,7 @@ Saved data, for every mutation (src/state.stet):
 - Every attempt is saved with the verdict that its setup earns, by an apprentice, in their own name, at an open pattern. It's that pattern's size, and has no loose thread.
 - An apprentice's attempts at a pattern are numbered from 1, with no gap.
 - No attempt is changed or removed, and a pattern that has one keeps its grid and stays in view.
-- Only instructors change patterns or write feedback.
+- Only instructors change patterns, write feedback or set someone else's name.
 
 What the server replies, for any saved data that keeps those rules (the claims are on the exports):
 - An apprentice is sent every published pattern and no draft. An instructor is sent them all.
@@ -43,7 +43,7 @@ A hint only says that something is wrong if the setup doesn't pass. The compiler
 - They say which rows a reply shows, and not that the rest of it is independent of a secret. A refusal's wording, or a field or an export that's added later, is left to the tests below.
 
 ## What's checked at run time
-- Each rule about saved data is also checked at every change. That only an instructor sets someone else's name is checked there, and isn't proved.
+- Each rule about saved data is also checked at every change.
 - If a release with other checks has saved the attempts, the server checks them all as it starts, and won't start if one is unsound.
 
 ## What's only tested

@@ -130,7 +130,11 @@ pub State is saved_state.Stored {
     by_instructor = tx.role >= Role.instructor.rank()
 
     only_own_name = names.all_changes(before.names, (member_id, _, _) => member_id == tx.user_id)
-    tx.guard_rule("only an instructor can set someone else's name", only_own_name or by_instructor)
+    kept_only_own_name = tx.keeps_rule(
+      "only an instructor can set someone else's name",
+      only_own_name or by_instructor,
+    )
+    proved require kept_only_own_name
 
     patterns_by_instructor = patterns.all_changes(before.patterns, (_, _, _) => by_instructor)
     kept_patterns_by_instructor =
