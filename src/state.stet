@@ -32,6 +32,9 @@ pub table last_number_for(grade: Grade) -> Int {
   :extra_credit => max_attempts + 2
 }
 
+// The rule and `hand_in` share that table, so a slip in it would get past both.
+claim every grade: Grade { 300 <= last_number_for(grade) <= 302 }
+
 pub type FeedbackText = Text
   where it.char_count() <= 1_000, "Keep the feedback to 1,000 characters."
 
