@@ -1,13 +1,29 @@
 # Notes
 
 ## Open questions for the owner
-- **Does extra credit count if it's earned after seeing classmates' setups?** Passing opens them, so
-  someone can pass with many shafts and then copy a leaner setup. The brief doesn't forbid that, so
-  it counts, and the instructor is told when an attempt came after the apprentice's first pass.
+Please answer the first two before the app is put online, or its extra credit counts for anything.
+- **Should strangers be able to join?** For now, anyone with an email address can join as an
+  apprentice, and everyone is in one class. share/joining.stet can make it by invitation only, which
+  would stop both of these:
+  - An apprentice can pass under a second address, read classmates' setups there, and hand one in as
+    their own first attempt. Nothing tells the instructor.
+  - Some 80 made-up accounts can save 200,000 attempts at eight patterns. The instructors' list of
+    attempts then stops loading, and no attempt can be removed.
+- **Does extra credit count if it's copied, or reached by hints?** For now, it does. Passing opens
+  classmates' setups, so someone can pass with a shaft for each thread and then copy a leaner setup.
+  That attempt's own screen says that it came after a pass, but the class table doesn't. And following
+  the hints always ends in extra credit, which nothing records. It could count only on a first pass,
+  and the hints could stop at a pass.
 - **Which of a classmate's setups open after a pass?** For now, only their best passing one. Attempts
   that don't match, and all feedback, stay between an apprentice and the instructors.
-- **Should strangers be able to join?** For now, anyone with an email address can join as an
-  apprentice, and everyone is in one class. share/joining.stet can make it by invitation only.
+- **Should apprentices choose their own names?** For now, they can take any name at any time, even a
+  classmate's or an instructor's. The class table and the attempts show only names, so the two then
+  look alike. Those screens could show instructors the email address too.
+- **Is 300 attempts at a pattern enough?** The brief sets no limit, but without one a single account
+  can fill the instructors' screens until they fail. It's `max_attempts` in src/state.stet.
+- **Should an apprentice be told of feedback on an earlier attempt?** For now, only that on their
+  latest gets a badge and shows above the loom. The rest waits in their list of attempts, even if
+  it's new.
 
 ## Rules that must always hold
 The weave

@@ -23,13 +23,14 @@ The weave, for every pattern and setup (share/ and site/src/chart.stet):
 
 Saved data, for every mutation (src/state.stet):
 - Every attempt is saved with the verdict that its setup earns, by an apprentice, in their own name, at an open pattern. It's that pattern's size, and has no loose thread.
-- An apprentice's attempts at a pattern are numbered from 1, with no gap.
+- An apprentice's attempts at a pattern are numbered from 1, with no gap. None is added past the limit for its grade, which is from 300 to 302.
 - No attempt is changed or removed, and a pattern that has one keeps its grid and stays in view.
 - Only instructors change patterns, write feedback or set someone else's name.
 
 What the server replies, for any saved data that keeps those rules (the claims are on the exports):
 - An apprentice is sent every published pattern and no draft. An instructor is sent them all.
-- An apprentice's setup is accepted exactly when the pattern is open and still has the grid that they saw, and the setup fits it, has no loose thread and isn't a repeat of their last. It's saved as it was sent, with the verdict that they're told.
+- An apprentice's setup is accepted exactly when the pattern is open and still has the grid that they saw, and the setup fits it, has no loose thread, isn't a repeat of their last and is within that limit. It's saved as it was sent, with the verdict that they're told.
+- The limit refuses nobody's first 300 attempts. It only refuses a pass, or extra credit, to someone who has already earned as much, provided that their latest attempt was saved under the limit.
 - An instructor can list and open every attempt, and an apprentice just their own. Each is listed once, with the verdict that was saved, and opens with the setup that was saved. Its count of attempts is right, and so is whether it came after a pass. Any feedback that's sent with it is its own.
 - The setup that's sent for the loom to begin with is the apprentice's own latest.
 - Classmates' setups are sent exactly when the reader has passed that pattern. They then get the best pass of each classmate who has passed, and no failed attempt or other pass.
@@ -51,8 +52,9 @@ A hint only says that something is wrong if the setup doesn't pass. The compiler
 - That an attempt is saved once, through races, lost replies, crashes and restarts.
 - That feedback reaches its apprentice, the count of attempts beside a result, and whether a classmate's setup is "like yours". src/scenes/course.tests compares those with a plain list, over generated courses.
 - Everything that the page draws, including its totals and the badge by a pattern's title, and what a hint advises.
+- That a loom keeps unfinished work and otherwise follows the last attempt, across two devices, and that a grid which is being redrawn outlasts the pattern's first attempt.
 - That an instructor's valid changes are accepted, that visitors are refused, and accounts and roles.
-- Size: test/largest.py takes the built server through 3,000 attempts at the largest pattern, and src/scenes/long_course.tests opens the instructor's screens on 3,000 in a simulated browser, which doesn't time them. An instructor's page fetches the whole list of attempts, so it's made for a class and not for thousands of people.
+- Size: test/largest.py takes the built server through 3,000 attempts at the largest pattern, and src/scenes/long_course.tests opens the instructor's screens on 3,000 in a simulated browser, which doesn't time them. src/scenes/workload.tests gives an apprentice's queries 20,000 attempts, and runs out of time if their work grows as a square. An instructor's page fetches the whole list of attempts, so it's made for a class and not for thousands of people. Timed by hand in Chromium, that list opened in 0.3 s with 48,000 attempts. At about 200,000 it can pass a request's memory limit, and then doesn't open.
 
 ## Reading the code
 Start with NOTES.md, which has the rules in words. share/ has the weaving, which the page and the server both run. src/state.stet has the data and its rules, src/access.stet says who may see what, src/promises.stet has the terms that claims about replies use, and the rest of src/ is mostly queries and mutations. The page begins at site/src/app.stet. Tests are beside what they test, and those that follow a person through the page are mostly in src/scenes/.
