@@ -1,30 +1,5 @@
 # Notes
 
-## Open questions for the owner
-Please answer the first two before the app is put online, or its extra credit counts for anything.
-- **Should strangers be able to join?** For now, anyone with an email address can join as an
-  apprentice, and everyone is in one class. share/joining.stet can make it by invitation only, which
-  would stop both of these:
-  - An apprentice can pass under a second address, read classmates' setups there, and hand one in as
-    their own first attempt. Nothing tells the instructor.
-  - Some 80 made-up accounts can save 200,000 attempts at eight patterns. The instructors' list of
-    attempts then stops loading, and no attempt can be removed.
-- **Does extra credit count if it's copied, or reached by hints?** For now, it does. Passing opens
-  classmates' setups, so someone can pass with a shaft for each thread and then copy a leaner setup.
-  That attempt's own screen says that it came after a pass, but the class table doesn't. And following
-  the hints always ends in extra credit, which nothing records. It could count only on a first pass,
-  and the hints could stop at a pass.
-- **Which of a classmate's setups open after a pass?** For now, only their best passing one. Attempts
-  that don't match, and all feedback, stay between an apprentice and the instructors.
-- **Should apprentices choose their own names?** For now, they can take any name at any time, even a
-  classmate's or an instructor's. The class table and the attempts show only names, so the two then
-  look alike. Those screens could show instructors the email address too.
-- **Is 300 attempts at a pattern enough?** The brief sets no limit, but without one a single account
-  can fill the instructors' screens until they fail. It's `max_attempts` in src/state.stet.
-- **Should an apprentice be told of feedback on an earlier attempt?** For now, only that on their
-  latest gets a badge and shows above the loom. The rest waits in their list of attempts, even if
-  it's new.
-
 ## Rules that must always hold
 The weave
 - A setup passes exactly when every crossing of its cloth matches the pattern.
@@ -34,9 +9,15 @@ The weave
 - Extra credit goes to just those setups that pass with the fewest shafts.
 - The server works out every result. Nobody can claim one.
 
+Accounts
+- Apart from an admin named in the server's settings, nobody gets an account without an invitation
+  that still stands.
+
 Apprentices
 - An apprentice sees the published patterns, their own attempts and the feedback on them.
-- An apprentice sees a classmate's setup only after passing that same pattern themselves.
+- An apprentice sees a classmate's setup only after passing that same pattern themselves. It's that
+  classmate's best pass, and no other attempt.
+- An apprentice never learns another person's email address, or anything of a classmate's feedback.
 - Only an apprentice hands in attempts, only in their own name, and only while the pattern is open.
 
 Instructors, who include admins
@@ -55,6 +36,11 @@ The record
 Visitors who aren't signed in see no patterns, attempts or people.
 
 ## Other rules
+- The sign-in screen tells a visitor to ask an instructor for an invitation. Accounts that people
+  once made for themselves still work.
+- Apprentices choose their own names, and two may have the same one. Instructors see the email address
+  with the name in the class table, the lists of attempts and an attempt's own screen. Filtering by
+  apprentice keeps namesakes apart.
 - A pattern has 2 to 16 threads and 2 to 16 rows. A loom has up to 16 shafts, so any pattern can be
   woven.
 - Every thread needs a shaft, even one that never rises. So a blank column counts as a column.
@@ -65,6 +51,9 @@ Visitors who aren't signed in see no patterns, attempts or people.
   and aren't recorded.
 - An apprentice's result is their pass with the fewest shafts, and the first of those if they tie. A
   later, worse attempt doesn't lower it. Until they pass, it's their latest attempt.
+- Extra credit counts however it was reached. The class table marks a result "after a pass", in words,
+  exactly when the apprentice had passed that pattern before the attempt shown. Its legend says that
+  classmates' setups were open by then. The mark changes no total.
 - A new pattern is a draft. A closed one can still be practiced on, and can be reopened. Closing it
   doesn't open classmates' setups.
 - If a pattern's grid changes while someone is working on it, their loom shows the new one, and starts
@@ -73,7 +62,11 @@ Visitors who aren't signed in see no patterns, attempts or people.
   draft, or put the old one back and save the rest.
 - Unfinished work stays on that device until its owner hands it in or signs out. Where there's none,
   the loom shows their last attempt.
-- Feedback on an apprentice's latest attempt shows above their loom until they hand in another.
+- A note of feedback is new from when it's written or changed until its apprentice next hands in an
+  accepted attempt at that pattern. Saving the same words changes nothing. A note from before the
+  server kept track of that is new only while its attempt is their latest.
+- Any new note badges the pattern's card. All new notes show above the loom, each with its attempt's
+  number, lowest first.
 - All instructors share the patterns and the feedback, and any of them can change either.
 - The classic weaves are offered while there are no patterns, and are published at once.
 - The class table leaves out people who are disabled, still only invited, or no longer apprentices.
