@@ -9,7 +9,7 @@ Mill apprentices work backward from a cloth to a loom setup, and any setup that 
     stet build
     SMTP=log ADMIN_EMAIL=you@example.com ADMIN_PASSWORD=… tmp/main
 
-Open http://127.0.0.1:8080 and sign in as that admin, who can teach, and can make others instructors on the People screen. Any admin can demote or disable another. Apprentices join with a code that's mailed to them, and `SMTP=log` prints the mail in place of sending it. The server also starts with no settings, but nobody can sign in or join until it has them.
+Open http://127.0.0.1:8080 and sign in as that admin, who can teach, and can make others instructors on the People screen. Any admin can demote or disable another. Nobody can create their own account: an instructor invites each apprentice there, by a link that's mailed to them, and `SMTP=log` prints the mail in place of sending it. The server also starts with no settings, but nobody can sign in until it has them.
 
 To work on it, use `stet run --watch`, `stet test` and `stet prove`. They need Node 22.15 or later, and some tests need Chromium.
 

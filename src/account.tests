@@ -1,10 +1,12 @@
 // Scenes get their users from `joined`, `signed_in` and `join_by_form`, and from people.tests.
-import test_tabs { BrowserTab, open_tab }
+import test_tabs { BrowserTab, css, open_tab }
 import server/scenarios {
-  Checkpoint, Reply, TestClient, anonymous, as_user, becomes_true, checkpoint, last_as_reply,
+  Checkpoint, Reply, TestClient, anonymous, as_user, becomes_true, checkpoint, last_as_reply, wait,
 }
 import ./main { play }
+import ./patterns
 import ./people { invited }
+import ./reset
 
 // `Server.FILE.NAME(…)` makes the call that the page would. A client's `send` sends it and returns
 // the result, or fails as it would on the page. `post_call` returns the whole reply.
@@ -78,6 +80,29 @@ test "nobody joins without the code that was mailed to their address" with scena
     refusal = if anyone_may_join { "That code is wrong" } else { "You need an invitation" }
     expect post_join("bo", code).contains(refusal)
     expect anonymous().send(Server.account.sign_in("bo@example.com", "a-password")) fails _
+  })
+}
+
+test "a visitor can't join, and gets in by an instructor's invitation" with scenarios, test_tabs {
+  play(() => {
+    (ida, _) = invited("ida", :instructor)
+    ida.send(Server.patterns.load_samples())
+    (tab, since) = (open_tab("/"), checkpoint())
+    expect tab.texts(css("button, a")) == ["Sign in", "Forgot your password?"]
+    expect tab.is_visible("New here? Ask an instructor to invite you.")
+
+    for code in [none, some("123456")] { expect post_join("ann", code).status() == 403 }
+    anonymous().send(Server.reset.send_link("ann@example.com"))
+    wait(1m)
+    expect since.outgoing_calls("MAIL").is_empty()
+
+    ida.send(Server.people.invite("Ann", "ann@example.com", :apprentice))
+    tab.visit("/reset#{mailed_code("ann", since)}")
+    tab.type("Password", "her-own-password")
+    tab.click("Set password")
+    tab.click("Sign in with it")
+    sign_in_by_form(tab, "ann", "her-own-password")
+    expect tab.count(css(".pattern-card")) == 8
   })
 }
 

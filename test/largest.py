@@ -60,12 +60,12 @@ class Person:
         return json.loads(body or "null")
 
 
-def joined(name):
+def invited(instructor, name):
     person, email = Person(), f"{name}@example.com"
-    details = {"name": name, "email": email, "password": PASSWORD}
-    person.call("account/join", **details)
-    code = wait_for_log(rf"{email}.*Your code to join.*\n.* (\S+)\n")[1]
-    person.call("account/join", **details, code=code)
+    instructor.call("people/invite", name=name, email=email, role="apprentice")
+    code = wait_for_log(rf"{email}.*You're invited.*\n.*/reset#(\w+)")[1]
+    person.call("reset/set_password", code=code, password=PASSWORD)
+    person.call("account/sign_in", email=email, password=PASSWORD)
     return person
 
 
@@ -75,7 +75,7 @@ ida = Person()
 
 with server():
     ida.call("account/sign_in", email="ida@example.com", password=PASSWORD)
-    apprentices = [joined(f"apprentice-{at}") for at in range(APPRENTICES)]
+    apprentices = [invited(ida, f"apprentice-{at}") for at in range(APPRENTICES)]
 
     design = {"title": "🧵" * 60, "brief": "🧵" * 600, "dye": "woad", "cloth": cloth}
     pattern_id = ida.call("patterns/add", design=design)
