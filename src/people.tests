@@ -1,5 +1,5 @@
 import test_tabs { open_tab }
-import server/scenarios { TestClient, anonymous, checkpoint }
+import server/scenarios { TestClient, anonymous, checkpoint, kill, start, wait }
 import ./account { mailed_code, signed_in }
 import ./main { play }
 import ./people
@@ -8,10 +8,20 @@ import ./roles { Role }
 
 // Returns someone whom the admin has invited, and their account's id.
 pub fn invited(name: Str, role: Role = :apprentice) -> (TestClient, Text) {
-  (admin, since) = (signed_in("admin"), checkpoint())
-  admin.send(Server.people.invite(name, "{name}@example.com", role))
-  anonymous().send(Server.reset.set_password(mailed_code(name, since), "a-password"))
+  admin = signed_in("admin")
+  accept(code_from(admin, name, role))
   (signed_in(name), id_of(admin, name))
+}
+
+// Sends an invitation, and returns the code in its link.
+pub fn code_from(sender: TestClient, name: Str, role: Role) -> Text {
+  since = checkpoint()
+  sender.send(Server.people.invite(name, "{name}@example.com", role))
+  mailed_code(name, since)
+}
+
+pub fn accept(code: Str) {
+  anonymous().send(Server.reset.set_password(code, "a-password"))
 }
 
 pub fn id_of(staff: TestClient, name: Str) -> Text {
@@ -57,5 +67,41 @@ test "an admin can disable another, even the first, but not themselves" with sce
     ann.send(Server.people.set_disabled(id_of(ann, "admin"), true))
     expect first.send(Server.people.list()) fails e and e.kind is :signed_out
     expect ann.send(Server.people.set_disabled(ann_id, true)) fails e and e.kind is :forbidden
+  })
+}
+
+test "disabling or demoting an admin withdraws the invitations that they were the last to send"
+    with scenarios {
+  play(() => {
+    (admin, (ida, ida_id)) = (signed_in("admin"), invited("ida", :admin))
+    jo_code = code_from(ida, "jo", :admin)
+    accept(code_from(ida, "kit", :apprentice))
+    _ = code_from(ida, "lu", :apprentice)
+    lu_code = code_from(admin, "lu", :apprentice)
+    if each(false, true) {
+      kill()
+      start([])
+    }
+
+    if each(true, false) {
+      for is_disabled in [true, false] {
+        admin.send(Server.people.set_disabled(ida_id, is_disabled))
+      }
+    } else {
+      for role in [Role.instructor, Role.admin] { admin.send(Server.people.set_role(ida_id, role)) }
+    }
+
+    expect accept(jo_code) fails e and e.message == "This link has been used or has expired."
+    wait(11m)  // Nobody is sent a second link sooner.
+    since = checkpoint()
+    anonymous().send(Server.reset.send_link("jo@example.com"))
+    wait(1m)
+    expect since.outgoing_calls("MAIL").is_empty()
+    expect admin.send(Server.people.list()).map(it => it.name) == ["Admin", "ida", "kit", "lu"]
+
+    accept(lu_code)
+    for name in ["kit", "lu"] {
+      expect signed_in(name).send(Server.account.my_name()) == name
+    }
   })
 }
