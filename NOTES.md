@@ -12,6 +12,8 @@ The weave
 Accounts
 - Apart from an admin named in the server's settings, nobody gets an account without an invitation
   that still stands.
+- Disabling someone, or lowering their role, withdraws every unaccepted invitation that they were the
+  last to send. Undoing that doesn't revive them. README.md has the exception for older invitations.
 
 Apprentices
 - An apprentice sees the published patterns, their own attempts and the feedback on them.

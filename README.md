@@ -11,6 +11,8 @@ Mill apprentices work backward from a cloth to a loom setup, and any setup that 
 
 Open http://127.0.0.1:8080 and sign in as that admin, who can teach, and can make others instructors on the People screen. Any admin can demote or disable another. Nobody can create their own account: an instructor invites each apprentice there, by a link that's mailed to them, and `SMTP=log` prints the mail in place of sending it. The server also starts with no settings, but nobody can sign in until it has them.
 
+Disabling someone, or lowering their role, withdraws the unaccepted invitations that they were the last to send. Invitations from before the server recorded their senders stay, whatever happens to whoever sent them. So after upgrading, look for those on the People screen, and withdraw them or send them again.
+
 To work on it, use `stet run --watch`, `stet test` and `stet prove`. They need Node 22.15 or later, and some tests need Chromium.
 
 ## What's proved

@@ -52,6 +52,9 @@ pub AttemptIndexes is store.Indexes<AttemptKey, Private<Attempt>> {
 pub type State {
   // By user id. Show these to others, and not email addresses.
   pub names: store.Table<Text, UserName> = store.Table(),
+
+  // By user id, the id of whoever last invited them. Older invitations have no row.
+  pub inviters: store.Table<Text, Text> = store.Table(),
   pub patterns: store.Table<Text, Pattern> = store.Table(),  // by id, so the oldest is first
 
   // Each row of these belongs to its apprentice, and only access.stet can open one.
@@ -129,7 +132,7 @@ pub State is saved_state.Stored {
 
   // This runs after every change. If a rule is broken, nothing is saved.
   fn rules(before: State, after: State, edit tx: saved_state.Tx) {
-    State { names, patterns, attempts, feedback } = after
+    State { names, inviters, patterns, attempts, feedback } = after
     by_instructor = tx.role >= Role.instructor.rank()
 
     only_own_name = names.all_changes(before.names, (member_id, _, _) => member_id == tx.user_id)
@@ -138,6 +141,14 @@ pub State is saved_state.Stored {
       only_own_name or by_instructor,
     )
     proved require kept_only_own_name
+
+    own_invitations = inviters.all_changes(before.inviters, (_, _, inviter_id) => {
+      by_instructor and (inviter_id is none or inviter_id == tx.user_id)
+    })
+
+    kept_own_invitations =
+      tx.keeps_rule("only an instructor invites, and only in their own name", own_invitations)
+    proved require kept_own_invitations
 
     patterns_by_instructor = patterns.all_changes(before.patterns, (_, _, _) => by_instructor)
     kept_patterns_by_instructor =

@@ -41,6 +41,13 @@ test "only an instructor can set someone else's name" {
     == "only an instructor can set someone else's name"
 }
 
+test "only an instructor invites, and only in their own name" {
+  rule = "only an instructor invites, and only in their own name"
+  expect broken_rule("ida", db => db.inviters.put("jo", "ida")) is none
+  expect broken_rule("ida", db => db.inviters.put("jo", "tom")) == rule
+  expect broken_rule("ann", db => db.inviters.put("jo", "ann")) == rule
+}
+
 test "only an instructor can change the patterns" {
   rule = "only an instructor can change the patterns"
   id = each("plain", "new")
