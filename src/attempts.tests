@@ -7,6 +7,7 @@ import ../share/setup { setup_of }
 import ./account { joined, signed_in }
 import ./main { play }
 import ./patterns { move_to, published, twill }
+import ./samples
 
 with scenarios
 
@@ -18,6 +19,23 @@ pub fn wrong_setup() -> Setup { setup_of("1232", ["##.", ".##", "#.#"]) }
 
 pub fn handing_in(pattern_id: Str, setup: Setup) -> ExportCall<Verdict> {
   Server.attempts.hand_in(pattern_id, Seen.of(twill().cloth), setup)
+}
+
+// Loads the classic weaves, and returns the id of Plain weave.
+pub fn plain_weave_id(instructor: TestClient) -> Text {
+  instructor.send(Server.patterns.load_samples())
+  copy instructor.send(Server.patterns.list())[0].id
+}
+
+// Hands in a threading for Plain weave. The odd shafts rise together, and then the even ones, so it
+// passes if odd and even take turns.
+pub fn weaving_plain(pattern_id: Str, threading: Str) -> ExportCall<Verdict> {
+  cloth = samples.all[0].cloth
+  Server.attempts.hand_in(
+    pattern_id,
+    Seen.of(cloth),
+    setup_of(threading, List.filled_by(6, row => if row % 2 == 0 { "#.#.#." } else { ".#.#.#" })),
+  )
 }
 
 fn grades_seen_by(person: TestClient, pattern_id: Str) -> List<(Text, Int, Grade)> {
@@ -163,6 +181,10 @@ test "an apprentice can hand in after every tick of the largest pattern" {
   })
 }
 
+const only_a_pass = "You're at the limit on attempts at this pattern, so only a setup that passes can still be handed in."
+const only_the_fewest = "You're at the limit on attempts at this pattern, so only a setup with the fewest shafts can still be handed in. It has to pass, too."
+const nothing = "You have no attempts left at this pattern."
+
 test "after 300 misses there's only room for a pass, and then for extra credit" {
   play(() => {
     (admin, ann) = (signed_in("admin"), joined("ann"))
@@ -170,16 +192,30 @@ test "after 300 misses there's only room for a pass, and then for extra credit" 
     misses = [wrong_setup(), setup_of("1111", ["#", "#", "#"])]
     for number in 0..300 { _ = ann.send(handing_in(id, misses[number % 2])) }
 
-    full = "You've made 300 attempts at this pattern, so it only has room for a better result."
-    expect refusal(ann, handing_in(id, wrong_setup())) == full
+    expect refusal(ann, handing_in(id, wrong_setup())) == only_a_pass
     expect ann.send(handing_in(id, wasteful_setup())).grade is :passed
-    expect refusal(ann, handing_in(id, setup_of("4231", ["##.#", ".##.", "#.##"]))) == full
+    expect refusal(ann, handing_in(id, setup_of("4231", ["##.#", ".##.", "#.##"])))
+      == only_the_fewest
     expect ann.send(handing_in(id, lean_setup())).grade is :extra_credit
-    expect refusal(ann, handing_in(id, renumbered_setup())) == full
+    expect refusal(ann, handing_in(id, renumbered_setup())) == nothing
     expect grades_seen_by(admin, id).size == 302
 
     // The count is her own, and this pattern's.
     expect ann.send(handing_in(other_id, wrong_setup())).grade is :no_match
     expect joined("bo").send(handing_in(id, wrong_setup())).grade is :no_match
+  })
+}
+
+test "a leaner pass that's refused at the limit is told what would be accepted" {
+  play(() => {
+    (ann, id) = (joined("ann"), plain_weave_id(signed_in("admin")))
+    for number in 0..300 {
+      _ = ann.send(weaving_plain(id, ["111111", "222222"][number % 2]))
+    }
+
+    expect ann.send(weaving_plain(id, "123456")).grade is :passed
+    expect refusal(ann, weaving_plain(id, "123412")) == only_the_fewest
+    expect ann.send(weaving_plain(id, "121212")).grade is :extra_credit
+    expect refusal(ann, weaving_plain(id, each("343434", "121212"))) == nothing
   })
 }
