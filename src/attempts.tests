@@ -219,3 +219,35 @@ test "a leaner pass that's refused at the limit is told what would be accepted" 
     expect refusal(ann, weaving_plain(id, each("343434", "121212"))) == nothing
   })
 }
+
+test "however the last places were used, a refusal names just what's then accepted" {
+  earlier: List<Str> = each([], ["123456"], ["343434"], ["123456", "343434"], ["565656", "343434"])
+  play(() => {
+    (ann, id) = (joined("ann"), plain_weave_id(signed_in("admin")))
+    for number in 0..300 {
+      _ = ann.send(weaving_plain(id, ["111111", "222222"][number % 2]))
+    }
+
+    for threading in earlier { _ = ann.send(weaving_plain(id, threading)) }
+
+    // A refusal changes nothing, so this finds the worst setup that's accepted. The first may be a
+    // repeat.
+    var told = List<Text>(), truth = nothing
+    for (threading, promise) in [
+      ("222222", ""),
+      ("333333", ""),
+      ("123412", only_a_pass),
+      ("121212", only_the_fewest),
+    ] {
+      _ = ann.send(weaving_plain(id, threading)) catch error {
+        told.push(error.message)
+        continue
+      }
+
+      truth = promise
+      break
+    }
+
+    expect told.size >= 2 and told == List.filled(told.size, Text(truth))
+  })
+}
