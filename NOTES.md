@@ -49,6 +49,8 @@ Visitors who aren't signed in see no patterns, attempts or people.
 - A shaft counts as used if it carries a thread, whether or not it ever rises.
 - A setup that doesn't match can be handed in, so that the instructor can help. One with a loose
   thread can't, and nor can an exact repeat of the apprentice's last attempt.
+- A refusal at the limit says what would still be accepted: a pass, a pass with the fewest shafts, or
+  nothing.
 - The loom only tells an apprentice the fewest shafts once their cloth matches. Hints cost nothing,
   and aren't recorded.
 - An apprentice's result is their pass with the fewest shafts, and the first of those if they tie. A

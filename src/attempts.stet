@@ -10,7 +10,7 @@ import ./access
 import ./account
 import ./promises { is_latest, is_saved_pass, may_open, saved_attempt, saved_feedback, teaches }
 import ./roles { Role }
-import ./state { Attempt, AttemptKey, State, last_number_for, max_attempts }
+import ./state { Attempt, AttemptKey, State, last_number_for }
 
 // An attempt as it's listed, without its setup.
 pub data Summary {
@@ -226,6 +226,18 @@ pub proof fn the_limit_costs_no_grade(db: State, latest: AttemptKey, grade: Grad
   }
 }
 
+// What's still accepted from someone who has made this many attempts, and has no room for a miss.
+fn room_left(count: Int) -> Text {
+  at_limit = "You're at the limit on attempts at this pattern"
+  if count < last_number_for(:passed) {
+    "{at_limit}, so only a setup that passes can still be handed in."
+  } else if count < last_number_for(:extra_credit) {
+    "{at_limit}, so only a setup with the fewest shafts can still be handed in. It has to pass, too."
+  } else {
+    "You have no attempts left at this pattern."
+  }
+}
+
 // `seen` is the grid that the apprentice worked from, so a late edit can't cost them an attempt.
 export mutation hand_in(
   user: User,
@@ -269,15 +281,10 @@ export mutation hand_in(
   if setup.loose_threads() > 0 { fail calls.invalid("Put every thread on a shaft first.") }
 
   earlier = db.attempts.count_under((pattern_id, tx.user_id))
+  verdict = judge(setup, cloth)
+  if earlier >= last_number_for(verdict.grade) { fail calls.invalid(room_left(earlier)) }
   if last_setup(user, db, pattern_id) == setup {
     fail calls.invalid("You've already handed in this setup, as attempt {earlier}.")
-  }
-
-  verdict = judge(setup, cloth)
-  if earlier >= last_number_for(verdict.grade) {
-    fail calls.invalid(
-      "You've made {max_attempts} attempts at this pattern, so it only has room for a better result."
-    )
   }
 
   attempt = Attempt { setup, verdict, handed_in: tx.now }

@@ -22,7 +22,7 @@ pub type AttemptKey = (Text, Text, Int)
 
 // Attempts stay for good, and an instructor's screens read them all, so an apprentice gets only so
 // many at a pattern. This is more than one for each square of the largest lift plan.
-pub const max_attempts = 300
+const max_attempts = 300
 
 // The highest number that an attempt can have. Past the limit, a place is kept for each better
 // grade.
