@@ -7,7 +7,7 @@ import ../account { joined, signed_in }
 import ../attempts { handing_in, lean_setup }
 import ../main { play }
 import ../patterns { published, twill }
-import ./loom { drawing }
+import ./loom { drawing, ticks }
 
 with scenarios, test_tabs
 
@@ -59,6 +59,19 @@ test "a drag ticks every square that it crosses, and one Undo takes it back" {
     expect tab.count(ticked) == 0
     tab.click("Redo")
     expect tab.count(ticked) == 3
+  })
+}
+
+test "a flick along a row ticks every square of it, and one Undo takes them back" {
+  play(() => {
+    tab = signed_in("admin").open_tab("/patterns/new")
+    tab.point_at(square(1, 1), 5.0, 5.0)
+    tab.pointer_down()
+    tab.point_at(square(8, 1), 5.0, 5.0)
+    tab.pointer_up()
+    expect ticks(tab, ".paper", 8) == ["########"] + List<Text>.filled(7, "........")
+    tab.click("Undo")
+    expect ticks(tab, ".paper", 8) == List<Text>.filled(8, "........")
   })
 }
 

@@ -5,7 +5,7 @@ import server/scenarios { becomes_true, wait }
 import ../../share/cloth { Cloth }
 import ../../share/design { Design }
 import ../account { joined, sign_in_by_form, signed_in }
-import ../attempts { handing_in, wasteful_setup }
+import ../attempts { handing_in, plain_weave_id, wasteful_setup }
 import ../main { play }
 import ../patterns { move_to, published, twill }
 
@@ -29,8 +29,17 @@ pub fn solve(tab: BrowserTab) {
 
 // Reads a drawn grid back as rows of # and dots.
 pub fn drawing(tab: BrowserTab, selector: Str, across: Int) -> List<Text> {
-  squares = List.filled_by(tab.count(css("{selector} > .square")), at => {
-    Text(if tab.count(css("{selector} > .square.on:nth-child({at + 1})")) == 1 { "#" } else { "." })
+  read_grid(tab, "{selector} > .square", ".on", across)
+}
+
+// The same for a grid that can be ticked.
+pub fn ticks(tab: BrowserTab, selector: Str, across: Int) -> List<Text> {
+  read_grid(tab, "{selector} button", "[aria-pressed=true]", across)
+}
+
+fn read_grid(tab: BrowserTab, square: Str, if_on: Str, across: Int) -> List<Text> {
+  squares = List.filled_by(tab.count(css(square)), at => {
+    Text(if tab.count(css("{square}{if_on}:nth-child({at + 1})")) == 1 { "#" } else { "." })
   })
 
   squares.chunks(across).list().map(row => row.join(""))
@@ -183,6 +192,17 @@ test "the chart stays still as a hint comes and goes, and fits a phone" {
     tab.click("Hint")
     expect tab.bounding_box(css(".workbench")).height == height
     expect not tab.overflows_horizontally(css("html"))
+  })
+}
+
+test "a flick down a shaft's lifts raises it in every row" {
+  play(() => {
+    tab = joined("ann").open_tab("/patterns/{plain_weave_id(signed_in("admin"))}")
+    tab.point_at("Raise shaft 1 in row 1", 5.0, 5.0)
+    tab.pointer_down()
+    tab.point_at("Raise shaft 1 in row 6", 5.0, 5.0)
+    tab.pointer_up()
+    expect ticks(tab, ".lift_plan", 4) == List<Text>.filled(6, "#...")
   })
 }
 
