@@ -51,6 +51,8 @@ Visitors who aren't signed in see no patterns, attempts or people.
   thread can't, and nor can an exact repeat of the apprentice's last attempt.
 - A refusal at the limit says what would still be accepted: a pass, a pass with the fewest shafts, or
   nothing.
+- A drag with a mouse or a pen sets every square that it crosses in the grid where it began, however
+  fast it goes, and is one Undo. A finger scrolls instead.
 - The loom only tells an apprentice the fewest shafts once their cloth matches. Hints cost nothing,
   and aren't recorded.
 - An apprentice's result is their pass with the fewest shafts, and the first of those if they tie. A

@@ -18,9 +18,13 @@ pub view ClothEditor(cloth: Cloth, on.change: Cloth) {
     on.change(changed)
   }
 
-  fn tick(square: Tick) {
-    Tick { cell, is_on, begins_stroke } = square
-    changed = sketching.ticked(cloth, cell.column, cell.line, is_on)
+  fn tick(ticked: Tick) {
+    Tick { squares, is_on, begins_stroke } = ticked
+    var changed = copy cloth
+    for cell in squares {
+      changed = sketching.ticked(changed, cell.column, cell.line, is_on)
+    }
+
     if begins_stroke { change_to(changed) } else { on.change(changed) }
   }
 

@@ -13,7 +13,7 @@ pub fn bare_loom(pattern: Cloth) -> Setup {
 }
 
 // Putting a thread on a shaft takes it off any other.
-pub fn threaded(setup: Setup, thread: Int, shaft: Int, is_on: Bool) -> Setup {
+pub fn threaded(take setup: Setup, thread: Int, shaft: Int, is_on: Bool) -> Setup {
   var threading = setup.threading
   if is_on {
     threading[thread] = shaft
@@ -24,7 +24,7 @@ pub fn threaded(setup: Setup, thread: Int, shaft: Int, is_on: Bool) -> Setup {
   Setup { ..setup, threading }
 }
 
-pub fn lifted(setup: Setup, shaft: Int, row: Int, rises: Bool) -> Setup {
+pub fn lifted(take setup: Setup, shaft: Int, row: Int, rises: Bool) -> Setup {
   var lifts = setup.lifts
   lifts[shaft][row] = rises
   Setup { ..setup, lifts }

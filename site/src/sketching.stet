@@ -11,7 +11,7 @@ fn sketch(threads: Side, rows: Side, is_on_top: fn(Int, Int) -> Bool) -> Cloth {
 
 pub fn blank(threads: Side, rows: Side) -> Cloth { sketch(threads, rows, (_, _) => false) }
 
-pub fn ticked(cloth: Cloth, thread: Int, row: Int, is_on_top: Bool) -> Cloth {
+pub fn ticked(take cloth: Cloth, thread: Int, row: Int, is_on_top: Bool) -> Cloth {
   var columns = cloth.columns
   columns[thread][row] = is_on_top
   Cloth { columns }

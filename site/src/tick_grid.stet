@@ -3,15 +3,28 @@ import page
 import extra/data_table/cells { Cell }
 import ../../share/cloth { Column }
 import ./squares { Sheet, Square }
+import ./strokes { Point }
 
-// A drag sends a Tick for each square that it crosses, and only the first begins a stroke.
-pub data Tick { cell: Cell, is_on: Bool, begins_stroke: Bool }
+// A drag sends a Tick for each move, with the squares that it entered, in order. Only the first
+// begins a stroke.
+pub data Tick { squares: List<Cell>, is_on: Bool, begins_stroke: Bool }
+
+// What a drag sets the squares to, and where its pointer was last seen.
+data Stroke { is_on: Bool, tip: Point }
+
+// `pointer` is an event on that square's button, which hears the whole of a drag that began there.
+fn point_of(pointer: PointerEvent, cell: Cell) -> Point {
+  Point {
+    x: F64(cell.column) + pointer.x / pointer.width,
+    y: F64(cell.line) + pointer.y / pointer.height,
+  }
+}
 
 pub view TickGrid(sheet: Sheet, columns: [Column], on.tick: Tick, on.point: Cell?, ...div) {
   var id = page.uuid()
   var last_focused = Cell { line: 0, column: 0 }
   var is_touch = false
-  var painting: Bool? = none  // During a drag, this is what the squares are set to.
+  var stroke: Stroke? = none
 
   live corner = Cell { line: columns[0].size - 1, column: columns.size - 1 }
 
@@ -22,21 +35,26 @@ pub view TickGrid(sheet: Sheet, columns: [Column], on.tick: Tick, on.point: Cell
   }
 
   task end_drag {
-    run while @painting is not none
+    run while @stroke is not none
 
     await Window.wait_for(["pointerup", "pointercancel", "blur"])
-    @painting = none
+    @stroke = none
   }
 
   fn flip(cell: Cell) -> Bool {
     is_on = not columns[cell.column][cell.line]
-    on.tick(Tick { cell, is_on, begins_stroke: true })
+    on.tick(Tick { squares: [cell], is_on, begins_stroke: true })
     is_on
   }
 
-  fn enter(cell: Cell) {
-    on.point(cell)
-    if @painting is some(is_on) { on.tick(Tick { cell, is_on, begins_stroke: false }) }
+  fn drag_to(tip: Point) {
+    last = @stroke else return
+    @stroke = Stroke { ..last, tip }
+    on.point(tip.square(@corner))
+    squares = strokes.squares_entered(last.tip, tip, @corner)
+    if not squares.is_empty() {
+      on.tick(Tick { squares, is_on: last.is_on, begins_stroke: false })
+    }
   }
 
   fn move_focus(key: KeyEvent) {
@@ -69,13 +87,16 @@ pub view TickGrid(sheet: Sheet, columns: [Column], on.tick: Tick, on.point: Cell
             @last_focused = cell
             on.point(cell)
           }
-          on.pointerenter={enter(cell)}
+          on.pointerenter={on.point(cell)}
           // A mouse ticks as it's pressed, so that it can drag. A finger ticks when it's lifted, so
           // that it can still scroll.
           on.pointerdown={
             @is_touch = event.touch
-            if not event.touch and event.button == 0 { @painting = flip(cell) }
+            if not event.touch and event.button == 0 {
+              @stroke = Stroke { is_on: flip(cell), tip: point_of(event, cell) }
+            }
           }
+          on.pointermove={drag_to(point_of(event, cell))}
           on.click={if event.click_count == 0 or @is_touch { _ = flip(cell) }}
         >
           <Square sheet={sheet} cell={cell} is_on={ticks[line]}/>

@@ -55,17 +55,21 @@ pub view Workbench(pattern_id: Text, pattern: Cloth, last_handed_in: Setup?, but
   }
 
   fn thread(tick: Tick) {
-    change_to(
-      loom_work.threaded(@setup, tick.cell.column, tick.cell.line, tick.is_on),
-      tick.begins_stroke,
-    )
+    var changed = copy @setup
+    for cell in tick.squares {
+      changed = loom_work.threaded(changed, cell.column, cell.line, tick.is_on)
+    }
+
+    change_to(changed, tick.begins_stroke)
   }
 
   fn lift(tick: Tick) {
-    change_to(
-      loom_work.lifted(@setup, tick.cell.column, tick.cell.line, tick.is_on),
-      tick.begins_stroke,
-    )
+    var changed = copy @setup
+    for cell in tick.squares {
+      changed = loom_work.lifted(changed, cell.column, cell.line, tick.is_on)
+    }
+
+    change_to(changed, tick.begins_stroke)
   }
 
   fn go(step: Step) {
