@@ -122,6 +122,33 @@ test "a pattern can be edited, and a copy leaves the original alone" {
   })
 }
 
+fn make_a_copy(tab: BrowserTab, title: Str) {
+  for target in ["Patterns", title, "More actions", "Make a copy"] { tab.click(target) }
+}
+
+test "a copy opens with no notice, and an unsaved new pattern waits" {
+  play(() => {
+    admin = signed_in("admin")
+    admin.send(Server.patterns.load_samples())
+    satin = copy designs(admin)[4]
+    tab = admin.open_tab("/")
+    tab.click("New pattern")
+    tab.type("Name", "Half done")
+    wait(2s)
+
+    make_a_copy(tab, "Satin")
+    wait(2s)
+    expect not tab.screen().contains("put back") and not tab.screen().contains("Half done")
+    expect Cloth.drawn(ticks(tab, ".paper", 10).map(row => row[..])) == satin.cloth
+    tab.click("Save as a draft")
+    expect designs(admin)[8..] == [satin]
+
+    tab.click("Patterns")
+    tab.click("New pattern")
+    expect tab.value("Name") == "Half done"
+  })
+}
+
 test "a grid that's being redrawn isn't lost when the first attempt comes in" {
   play(() => {
     admin = signed_in("admin")
