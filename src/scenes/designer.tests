@@ -149,6 +149,55 @@ test "a copy opens with no notice, and an unsaved new pattern waits" {
   })
 }
 
+table Form   | title: Str {
+  new        | ""
+  twill_copy | "Twill"
+  serge_copy | "Serge"
+  twill_edit | "Twill"
+  serge_edit | "Serge"
+}
+
+fn open_form(tab: BrowserTab, form: Form) {
+  match form {
+    :new => for target in ["Patterns", "New pattern"] { tab.click(target) }
+    :twill_copy | :serge_copy => make_a_copy(tab, form.title)
+    :twill_edit | :serge_edit => for target in ["Patterns", form.title, "Edit"] {
+      tab.click(target)
+    }
+  }
+
+  wait(2s)
+}
+
+test "what's left unsaved in any of the designer's forms waits there, and troubles no other" {
+  set_time_limit(2m)
+  play(() => {
+    admin = signed_in("admin")
+    for title in ["Twill", "Serge"] { _ = published(admin, twill(title)) }
+    (tab, left) = (admin.open_tab("/"), each(Form.new, Form.twill_copy, Form.twill_edit))
+    others = Form.all.filter(form => form != left)
+    untroubled = others.map(form => {
+      open_form(tab, form)
+      tab.texts(css("main"))
+    })
+
+    open_form(tab, left)
+    tab.type("Name", "Half done")
+    tab.click(square(3, 1))
+    wait(2s)
+    for at, form in others {
+      open_form(tab, form)
+      expect tab.texts(css("main")) == untroubled[at] and tab.value("Name") == form.title
+      tab.type("Name", "Second thoughts")
+      tab.click("Cancel")
+    }
+
+    open_form(tab, left)
+    expect tab.value("Name") == "Half done"
+      and tab.attribute(square(3, 1), "aria-pressed") == "true"
+  })
+}
+
 test "a grid that's being redrawn isn't lost when the first attempt comes in" {
   play(() => {
     admin = signed_in("admin")
