@@ -66,6 +66,7 @@ Visitors who aren't signed in see no patterns, attempts or people.
   over if its size has changed. A setup that was sent for the old grid is refused, and isn't counted.
 - If the first attempt comes while an instructor is redrawing the grid, they can save theirs as a new
   draft, or put the old one back and save the rest.
+- An unsaved new pattern waits under New pattern, and an unsaved copy under its original's Make a copy.
 - Unfinished work stays on that device until its owner hands it in or signs out. Where there's none,
   the loom shows their last attempt.
 - A note of feedback is new from when it's written or changed until its apprentice next hands in an

@@ -15,17 +15,29 @@ import ./swatch { Swatch }
 // The first attempt fixes a pattern's grid. If it was being redrawn just then, that's overtaken.
 type Grid = editable | fixed | overtaken
 
-view NewPattern(copy_of: Text? = none) at "/patterns/new" in Shell {
-  live original = await Server.patterns.design_to_copy(copy_of)
+view NewPattern() at "/patterns/new" in Shell {
+  live original = await Server.patterns.design_to_copy(none)  // This refuses an apprentice.
+
+  <NewPatternForm original={@original}/>
+}
+
+// Unsaved work is kept by its screen's path, so each pattern's copy has a path of its own.
+view CopyPattern(id: Text) at "/patterns/{id}/copy" in Shell {
+  live original = await Server.patterns.design_to_copy(id)
+
+  <NewPatternForm original={@original}/>
+}
+
+view NewPatternForm(original: Design?) {
   var draft = Draft<Design>.blank().preset((edit new) => {
-    if @original is some(design) { new.set(design) } else { new.cloth.set(sketching.blank(8, 8)) }
+    if original is some(design) { new.set(design) } else { new.cloth.set(sketching.blank(8, 8)) }
   })
 
   <title>"New pattern"</title>
   <h1>"New pattern"</h1>
   <form
     edits={edit @draft}
-    key={copy_of else ""}
+    key={1}
     on.submit={
       id = await Server.patterns.add(form)
       form.reset()

@@ -36,7 +36,7 @@ pub view PatternActions(pattern: Pattern, has_attempts: Bool) {
     <a class="button" href="/patterns/{pattern.id}/edit">"Edit"</a>
     <menus.Menu class="icon" aria-label="More actions">
       view label() { <Icon name={icons.ellipsis}/> }
-      <menus.MenuLink href="/patterns/new?copy_of={pattern.id}">"Make a copy"</menus.MenuLink>
+      <menus.MenuLink href="/patterns/{pattern.id}/copy">"Make a copy"</menus.MenuLink>
       if pattern.stage is not :draft and not has_attempts {
         <menus.MenuItem on.click={move_to(:draft)}>"Take back to a draft"</menus.MenuItem>
       }

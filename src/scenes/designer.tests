@@ -252,7 +252,7 @@ test "an apprentice isn't offered the designer, and is refused at its address" {
     (ann, id) = (joined("ann"), published(signed_in("admin"), twill()))
     tab = ann.open_tab("/")
     expect not tab.is_visible("New pattern")
-    tab.visit("/patterns/{each("new", "{id}/edit")}")
+    tab.visit("/patterns/{each("new", "{id}/edit", "{id}/copy")}")
     expect tab.texts(css("h1")) == ["You don't have permission to do that."]
   })
 }
