@@ -1,10 +1,12 @@
 // What an apprentice is asked to press has to be in view, or else plainly a scroll away.
 import test_tabs { BrowserTab, css }
 import server/scenarios
+import ../../share/cloth { Cloth }
+import ../../share/design { Design }
 import ../account { joined, signed_in }
-import ../attempts { plain_weave_id }
+import ../attempts { plain_weave_id, weaving_plain }
 import ../main { play }
-import ../patterns
+import ../patterns { published }
 import ./loom { thread }
 
 with scenarios, test_tabs
@@ -46,5 +48,78 @@ test "on a laptop, the notice after a miss covers neither Hint nor Hand in" {
 test "on a phone, Twill blocks opens with the lifts of all four shafts" {
   play(() => {
     expect not twill_blocks(390, 800).overflows_horizontally(css(".chart"))
+  })
+}
+
+fn blank(threads: Int, rows: Int) -> Design {
+  Design {
+    title: "Blank",
+    cloth: Cloth { columns: List.filled(threads, List.filled(rows, false)) },
+  }
+}
+
+test "on a laptop, a pattern of any height opens with threading in view, under the longest note" {
+  set_time_limit(2m)
+  play(() => {
+    (admin, tab) = (signed_in("admin"), joined("ann").open_tab("/"))
+    tab.resize(1366, 768)
+    for rows in 2..=16 {
+      for (threads, brief) in [(2, ""), (16, "Mind it. ".repeat(66))] {
+        tab.visit("/patterns/{published(admin, Design { ..blank(threads, rows), brief })}")
+        expect shafts_in_view(tab, threads) >= if brief.is_empty() { 4 } else { 1 }
+      }
+    }
+  })
+}
+
+test "at any size of window, neither a miss nor a refusal covers Hint or Hand in" {
+  set_time_limit(2m)
+  play(() => {
+    (ann, id) = (joined("ann"), plain_weave_id(signed_in("admin")))
+    (misses, notice) = each((1, ".toast"), (300, "#notices > *"))
+    for number in 0..misses {
+      _ = ann.send(weaving_plain(id, ["111111", "222222"][number % 2]))
+    }
+
+    tab = ann.open_tab("/patterns/{id}")
+    for at, width in [320, 390, 600, 767, 768, 1024, 1366, 1920] {
+      for (height, shaft) in [(500, 3), (768, 4), (1100, 5)] {
+        tab.resize(width, height)
+        tab.click("Thread {at % 6 + 1} on shaft {if at < 6 { shaft } else { shaft - 1 }}")
+        tab.click("Hand in")
+        expect not are_buttons_covered(tab, notice)
+      }
+    }
+  })
+}
+
+// Either every square is within the window's width, or the page says that there's more.
+fn expect_whole_or_told(tab: BrowserTab) {
+  for width in [320, 390, 800, 1366] {
+    tab.resize(width, 800)
+    is_cut = tab.bounding_boxes(css(".squares")).any(grid => {
+      frame = tab.bounding_box(css(".chart, .paper"))
+      grid.x + grid.width > frame.x + frame.width
+    })
+
+    expect tab.is_visible("Scroll sideways to see the rest") == is_cut
+  }
+}
+
+test "a grid that's cut off at the side says so, with any number of shafts" {
+  set_time_limit(2m)
+  play(() => {
+    admin = signed_in("admin")
+    id = published(admin, blank(each(10, 16), 4))
+    tab = joined("ann").open_tab("/patterns/{id}")
+    for _ in 4..16 {
+      expect_whole_or_told(tab)
+      tab.click("Add a shaft")
+    }
+
+    expect_whole_or_told(tab)
+    for address in ["{id}/edit", "{id}?tab=answer"] {
+      expect_whole_or_told(admin.open_tab("/patterns/{address}"))
+    }
   })
 }
