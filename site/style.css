@@ -37,6 +37,10 @@ a.badge { text-decoration: none }
   .full-bleed { margin-inline: -1rem; padding-inline: .5rem; border-inline: 0; border-radius: 0 }
 }
 
+/* Hint and Hand in are at the foot of the window, so beside a loom, notices go at the top. */
+body:has(.workbench) .toasts { --toasts-inset: .5rem 1rem auto auto }
+body:has(.workbench) #notices { top: 4rem; bottom: auto }
+
 /* Yarn keeps its color in the dark, so that a cloth always looks like itself. */
 :root { --undyed: #f3ead6 }
 .dye-indigo { --dye: #2f4185 }

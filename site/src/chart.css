@@ -1,9 +1,8 @@
-.chart { container-type: inline-size; overflow-x: auto; padding: 2px }
-
-/* The squares grow to fill the window. Where they'd be too small, the pattern goes above the loom. */
-.sheets { --fit: calc((100cqw - 6rem) / (2 * var(--threads) + var(--shafts))); --fit-height: max(1.5rem, (100svh - 27rem) / (var(--rows) + var(--shafts))); --cell: clamp(1.125rem, round(down, min(var(--fit), var(--fit-height)), 1px), 2.25rem); --gutter: .625rem; display: flex; align-items: start; gap: 1rem 2rem; width: max-content; margin-inline: auto }
+/* The squares grow to fill the window. Where they'd be too small, the pattern goes above the loom.
+   They only go under 1.5rem for height to keep the threading's first four shafts in view. */
+.sheets { --fit: calc((100cqw - 6rem) / (2 * var(--threads) + var(--shafts))); --room: calc(100svh - 27rem); --fit-height: max(min(1.5rem, var(--room) / (var(--rows) + 4)), var(--room) / (var(--rows) + var(--shafts))); --cell: clamp(1rem, round(down, min(var(--fit), var(--fit-height)), 1px), 2.25rem); --gutter: .625rem; display: flex; align-items: start; gap: 1rem 2rem }
 @container (max-width: 46rem) {
-  .sheets { --fit: calc((100cqw - 2.25rem) / (var(--threads) + var(--shafts))); flex-direction: column }
+  .sheets { --fit: calc((100cqw - 2.25rem) / (var(--threads) + var(--shafts))); --fit-height: max(1.5rem, var(--room) / (var(--rows) + var(--shafts))); flex-direction: column }
 }
 
 .target, .loom { display: grid; grid-template-columns: auto auto auto }

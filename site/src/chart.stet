@@ -2,6 +2,7 @@
 // that cloth and the lift plan next to it.
 import ../../share/cloth { Cloth, Column }
 import ../../share/setup { Crossing, Setup, count_wrong, matches_at }
+import ./side_scroller { SideScroller }
 import ./squares { Picture, Ruler }
 
 // The threads and the row that are picked out on both cloths.
@@ -59,7 +60,7 @@ pub view Chart(
   live rows = pattern.row_count()
   live shafts = setup.lifts.size
 
-  <div class="chart">
+  <SideScroller class="chart">
     <div class="sheets" style.--threads={@threads} style.--rows={@rows} style.--shafts={@shafts}>
       <div class="target">
         <h3>"Pattern"</h3>
@@ -91,7 +92,7 @@ pub view Chart(
         <Cords setup={setup}/>
       </div>
     </div>
-  </div>
+  </SideScroller>
 }
 
 // These two say what a grid shows, for someone who can't see it.

@@ -2,6 +2,5 @@
 .side select { width: 4.5rem }
 .buttons { --gap: 0px }
 
-.paper { container-type: inline-size; overflow-x: auto; padding: 2px }
-.ruled { --cell: clamp(1.25rem, round(down, (100cqw - 1.5rem) / var(--threads), 1px), 2.25rem); display: grid; grid-template-columns: auto auto; width: max-content; margin-inline: auto }
+.ruled { --cell: clamp(1.25rem, round(down, (100cqw - 1.5rem) / var(--threads), 1px), 2.25rem); display: grid; grid-template-columns: auto auto }
 .top { grid-column: 2 }

@@ -3,6 +3,7 @@ import extra/data_table/cells { Cell }
 import extra/undo
 import widgets/shortcuts
 import ../../share/cloth { Cloth, max_side, min_side }
+import ./side_scroller { SideScroller }
 import ./sketching { Side, Tool }
 import ./squares { Ruler }
 import ./tick_grid { Tick, TickGrid }
@@ -69,7 +70,7 @@ pub view ClothEditor(cloth: Cloth, on.change: Cloth) {
         />
       </div>
     </div>
-    <div class="paper">
+    <SideScroller class="paper">
       <div class="ruled" style.--threads={cloth.thread_count()}>
         <Ruler class="top" count={cloth.thread_count()} current={@pointed?.column}/>
         <Ruler count={cloth.row_count()} current={@pointed?.line} is_vertical={true}/>
@@ -81,7 +82,7 @@ pub view ClothEditor(cloth: Cloth, on.change: Cloth) {
           on.point={@pointed = value}
         />
       </div>
-    </div>
+    </SideScroller>
   </div>
 }
 

@@ -97,12 +97,12 @@ test "at any size of window, neither a miss nor a refusal covers Hint or Hand in
 fn expect_whole_or_told(tab: BrowserTab) {
   for width in [320, 390, 800, 1366] {
     tab.resize(width, 800)
-    is_cut = tab.bounding_boxes(css(".squares")).any(grid => {
-      frame = tab.bounding_box(css(".chart, .paper"))
-      grid.x + grid.width > frame.x + frame.width
-    })
+    frame = tab.bounding_box(css(".chart, .paper"))
+    is_cut =
+      tab.bounding_boxes(css(".squares")).any(it => it.x + it.width > frame.x + frame.width - 2.0)
 
-    expect tab.is_visible("Scroll sideways to see the rest") == is_cut
+    cues = tab.bounding_boxes(css(".cue", text: "Scroll sideways to see the rest"))
+    expect cues.count(cue => cue.width > 250.0 and cue.height > 20.0) == if is_cut { 2 } else { 0 }
   }
 }
 
