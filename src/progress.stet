@@ -5,13 +5,15 @@ import ./attempts { Summary, is_in_order }
 import ./promises { is_best_pass, is_latest, is_saved_pass, may_open, saved_attempt }
 import ./state { AttemptKey, State }
 
-// One apprentice's attempts at one pattern, summed up. `verdict` is that of attempt `best_number`.
+// One apprentice's attempts at one pattern, summed up. `verdict` and `follows_a_pass` are those of
+// attempt `best_number`.
 pub data Standing {
   pattern_id: Text,
   apprentice_id: Text,
   attempt_count: Int,
   best_number: Int,
   verdict: Verdict,
+  follows_a_pass: Bool,
   has_new_feedback: Bool,  // There's some on their latest attempt.
 }
 
@@ -33,6 +35,14 @@ export query standings(user: User, db: State) -> List<Standing> {
   claim succeeds and every it in result { may_open(user, it.key()) }
   claim if succeeds and db.is_valid() {
     every it in result { it.is_the_result(db) }
+  }
+
+  claim if succeeds and db.is_valid() {
+    every it in result {
+      it.follows_a_pass == any key: AttemptKey {
+        it.covers(key) and key.2 < it.best_number and is_saved_pass(db, key)
+      }
+    }
   }
 
   // Whoever has tried a pattern has one result for it.
@@ -138,6 +148,10 @@ fn standing(run: [Summary]) -> Standing {
     result.sums_up(run)
   }
 
+  claim result.follows_a_pass == any item in run {
+    item.number < result.best_number and item.verdict.grade is not :no_match
+  }
+
   latest = run[run.size - 1]
 
   // Until there's a pass, the latest attempt says most about where someone is stuck.
@@ -149,6 +163,7 @@ fn standing(run: [Summary]) -> Standing {
     attempt_count: run.size,
     best_number: best.number,
     verdict: best.verdict,
+    follows_a_pass: passes.any(pass => pass.number < best.number),
     has_new_feedback: latest.feedback is not none,
   }
 }

@@ -3,7 +3,9 @@ import test_tabs { css }
 import server/scenarios { TestClient }
 import ../share/setup { setup_of }
 import ./account { joined, signed_in }
-import ./attempts { handing_in, lean_setup, wasteful_setup, wrong_setup }
+import ./attempts {
+  handing_in, lean_setup, plain_weave_id, wasteful_setup, weaving_plain, wrong_setup,
+}
 import ./feedback
 import ./main { play }
 import ./patterns { published, twill }
@@ -73,7 +75,7 @@ test "the class table has each current apprentice's best attempt at each publish
     expect tab.texts(css("thead th"))
       == ["Apprentice", "Passed", "Extra credit", "Twill", "Serge", "Denim"]
     expect rows(tab, 6) == [
-      "ann | 2 | 1 | 3 shafts | 4 shafts | –",
+      "ann | 2 | 1 | 3 shafts after a pass | 4 shafts | –",
       "bo | 1 | 0 | 4 shafts | 2 attempts | –",
       "cy | 0 | 0 | – | – | –",
     ]
@@ -87,5 +89,30 @@ test "the class table has each current apprentice's best attempt at each publish
 
     expect signed_in("ann").open_tab("/class").texts(css("h1"))
       == ["You don't have permission to do that."]
+  })
+}
+
+test "the class table marks just the results that came after a pass, and counts them all the same" {
+  play(() => {
+    admin = signed_in("admin")
+    id = plain_weave_id(admin)
+    courses: List<(Str, List<Str>)> = [
+      ("ann", ["123456", "121212"]),
+      ("bo", ["111111", "121212", "123212"]),
+      ("cy", ["123456", "123412"]),
+    ]
+    for (name, threadings) in courses {
+      apprentice = joined(name)
+      for threading in threadings { _ = apprentice.send(weaving_plain(id, threading)) }
+    }
+
+    tab = admin.open_tab("/class")
+    expect rows(tab, 4) == [
+      "ann | 1 | 1 | 2 shafts after a pass",
+      "bo | 1 | 1 | 2 shafts",
+      "cy | 1 | 0 | 4 shafts after a pass",
+    ]
+    expect tab.count("Extra credit, 2 shafts") == 2 and tab.count("Passed, 4 shafts") == 1
+    expect tab.has_text(css(".legend"), "classmates' setups were open by then")
   })
 }

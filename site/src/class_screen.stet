@@ -51,10 +51,14 @@ view ClassScreen() at "/class" in Shell {
       <h1>"Class"</h1>
       <p>"Each apprentice's best pass, or else their latest attempt. Choose one to open it."</p>
     </hgroup>
-    <div class="row">
+    <div class="row legend">
       <span class="badge warning gold"><Icon name={icons.star}/>"Extra credit"</span>
       <span class="badge success"><Icon name={icons.check}/>"Passed"</span>
       <span class="badge">"Still trying"</span>
+      <small>
+        <span class="after-a-pass">"after a pass"</span>
+        ": they had already passed that pattern, so classmates' setups were open by then."
+      </small>
     </div>
   </header>
   <data_table.Table
@@ -71,6 +75,7 @@ view ClassScreen() at "/class" in Shell {
         {@table.cell_text(row, field)}
       } else if @by_square.get((row.id, field)) is some(standing) {
         <StandingLink standing={standing}/>
+        if standing.follows_a_pass { <small class="after-a-pass">"after a pass"</small> }
       } else {
         <span class="muted">"–"</span>
       }

@@ -71,17 +71,24 @@ fn Class.expect_to_agree(self, entries: [Entry], apprentice: Apprentice, weave: 
     == own.map(it => (it.number, it.loom.grade, it.has_feedback))
   expect client.send(Server.attempts.last_setup(pattern_id)) == own.last()?.loom.setup()
 
-  var results = List<(Int, Int, Grade, Bool)>()
+  var results = List<(Int, Int, Grade, Bool, Bool)>()
   if own.last() is some(latest) {
     best = best_pass(own) else latest
-    results.push((own.size, best.number, best.loom.grade, latest.has_feedback))
+    had_passed = best_pass(own[..best.number - 1]) is not none
+    results.push((own.size, best.number, best.loom.grade, had_passed, latest.has_feedback))
   }
 
   for reader in [copy client, copy @admin] {
     standings = reader.send(Server.progress.standings())
       .filter(it => it.apprentice_id == id and it.pattern_id == pattern_id)
     expect standings.map(
-      it => (it.attempt_count, it.best_number, it.verdict.grade, it.has_new_feedback)
+      it => (
+        it.attempt_count,
+        it.best_number,
+        it.verdict.grade,
+        it.follows_a_pass,
+        it.has_new_feedback,
+      )
     ) == results
   }
 

@@ -41,7 +41,7 @@ test "an instructor can reach the first and the last of 3,000 attempts" {
     expect tab.is_visible("Attempts (2700)")
     tab.visit("/class")
     expect rows(tab, 5)
-      == ["ann | 1 | 1 | 3 shafts | –", "bo | 1 | 0 | – | 4 shafts", "cy | 1 | 1 | – | 3 shafts"]
+      == ["ann | 1 | 1 | 3 shafts after a pass | –", "bo | 1 | 0 | – | 4 shafts", "cy | 1 | 1 | – | 3 shafts"]
         + List.filled_by(8, at => "other-{at} | 1 | 0 | 4 shafts | –")
     tab.click(css("tbody tr:first-child a"))
     expect tab.has_text(css("hgroup"), "Attempt 124 of 300")

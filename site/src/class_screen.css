@@ -1,0 +1,2 @@
+.after-a-pass { font-style: italic }
+small.after-a-pass { display: block }
