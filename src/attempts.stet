@@ -8,7 +8,7 @@ import ../share/grading { Grade, Verdict, judge }
 import ../share/setup { Setup }
 import ./access
 import ./account
-import ./promises { is_latest, is_saved_pass, may_open, saved_attempt, saved_feedback, teaches }
+import ./promises { has_new_note, is_latest, is_saved_pass, may_open, saved_attempt, saved_feedback, teaches }
 import ./roles { Role }
 import ./state { Attempt, AttemptKey, State, last_number_for }
 
@@ -24,7 +24,7 @@ pub data Summary {
   feedback: Note?,
 }
 
-pub data Note { author: Text, text: state.FeedbackText }
+pub data Note { author: Text, text: state.FeedbackText, is_new: Bool }
 
 pub data Detail {
   summary: Summary,
@@ -44,6 +44,7 @@ pub spec fn Summary.is_fit_for(self, user: User, db: State) -> Bool {
     and @handed_in == saved.handed_in
     and @apprentice == (db.names.row(@apprentice_id) else "")
     and (@feedback is none or @feedback?.text == saved_feedback(db, @key())?.text)
+    and (@feedback is none or @feedback?.is_new == has_new_note(db, @key()))
 }
 
 // None is listed twice, and an apprentice's attempts at a pattern are together, oldest first.
@@ -63,8 +64,11 @@ fn summary(db: State, user: User, design: Design, key: AttemptKey, saved: Attemp
     apprentice: account.name_of(db, apprentice_id),
     verdict: saved.verdict,
     handed_in: saved.handed_in,
-    feedback: access.feedback(db, user, key)
-      .map(note => Note { author: account.name_of(db, note.author_id), text: note.text }),
+    feedback: access.feedback(db, user, key).map(note => Note {
+      author: account.name_of(db, note.author_id),
+      text: note.text,
+      is_new: (note.written_after else number) == db.attempts.count_under((pattern_id, apprentice_id)),
+    }),
   }
 }
 

@@ -27,7 +27,12 @@ export mutation write(
   }
 
   if text != saved {
-    db.feedback.put(key, Private(apprentice_id, Feedback { text, author_id: staff.id }))
+    written_after = db.attempts.count_under((pattern_id, apprentice_id))
+    db.feedback.put(key, Private(apprentice_id, Feedback {
+      text,
+      author_id: staff.id,
+      written_after,
+    }))
   }
 
   text

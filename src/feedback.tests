@@ -1,10 +1,14 @@
-import test_tabs { css }
-import server/scenarios { becomes_true }
+import test_tabs { BrowserTab, css }
+import server/backend { fake_user }
+import server/scenarios { TestClient, becomes_true, kill, start }
+import ../share/grading { judge }
 import ./account { joined, signed_in }
-import ./attempts { handing_in, lean_setup, wrong_setup }
+import ./attempts { handing_in, lean_setup, plain_weave_id, weaving_plain, wrong_setup }
 import ./main { play }
 import ./patterns { published, twill }
 import ./people { id_of, invited }
+import ./progress
+import ./state { Attempt, Pattern }
 
 with scenarios, test_tabs
 
@@ -31,6 +35,64 @@ test "feedback shows above an apprentice's loom until their next attempt, and th
     desk.click("Save feedback")
     expect becomes_true(5s, () => loom.count(css(".note")) == 0)
   })
+}
+
+// The notes above an apprentice's loom at Plain weave. Her card has a badge just if there are any.
+fn new_notes(apprentice: TestClient) -> List<Text> {
+  tab = apprentice.open_tab("/")
+  has_badge = tab.texts(css(".standing > *")).has("Feedback")
+  tab.click("Plain weave")
+  notes = tab.texts(css(".note p"))
+  tab.close()
+  expect has_badge == not notes.is_empty()
+  notes
+}
+
+test "notes on any attempts are new until the next is accepted, and again once they're changed" {
+  play(() => {
+    (admin, ann) = (signed_in("admin"), joined("ann"))
+    (id, ann_id) = (plain_weave_id(admin), id_of(admin, "ann"))
+    for threading in ["111111", "222222"] { _ = ann.send(weaving_plain(id, threading)) }
+    expect new_notes(ann).is_empty()
+
+    _ = admin.send(Server.feedback.write(id, ann_id, 2, Edit.of("", "Second.")))
+    _ = admin.send(Server.feedback.write(id, ann_id, 1, Edit.of("", "First.")))
+    both: List<Text> = ["Admin on attempt 1", "First.", "Admin on attempt 2", "Second."]
+    expect new_notes(ann) == both
+    kill()
+    start([])
+    expect new_notes(ann) == both
+    expect ann.send(weaving_plain(id, "222222")) fails _
+    expect new_notes(ann) == both
+
+    _ = ann.send(weaving_plain(id, "333333"))
+    expect new_notes(ann).is_empty()
+    expect ann.open_tab("/attempts").texts(css("tbody td:last-child")) == ["", "Second.", "First."]
+
+    _ = admin.send(Server.feedback.write(id, ann_id, 2, Edit.of("Second.", "Second.")))
+    _ = admin.send(Server.feedback.write(id, ann_id, 1, Edit.of("First.", "Look again.")))
+    expect new_notes(ann) == ["Admin on attempt 1", "Look again."]
+  })
+}
+
+test "a note from an earlier release is new only while its attempt is the latest" {
+  var db = State {}
+  db.patterns.insert("twill", Pattern { design: twill(), stage: :open })
+  (ann, setup) = (fake_user("ann"), wrong_setup())
+  attempt = Attempt { setup, verdict: judge(setup, twill().cloth), handed_in: Moment.epoch() }
+  for number in 1..=3 {
+    db.attempts.insert(("twill", "ann", number), Private("ann", attempt))
+    if number < 3 {
+      db.feedback.put(("twill", "ann", number), Private("ann", Feedback {
+        text: "Old.",
+        author_id: "ida",
+      }))
+    }
+
+    new = attempts.all(ann, db).filter(it => it.feedback?.is_new == true).map(it => it.number)
+    expect new == if number < 3 { [number] } else { [] }
+    expect progress.standings(ann, db)[0].has_new_feedback == (number < 3)
+  }
 }
 
 test "one instructor's feedback doesn't overwrite another's, and an apprentice can't write any" {

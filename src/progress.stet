@@ -14,7 +14,7 @@ pub data Standing {
   best_number: Int,
   verdict: Verdict,
   follows_a_pass: Bool,
-  has_new_feedback: Bool,  // There's some on their latest attempt.
+  has_new_feedback: Bool,  // on any of these attempts
 }
 
 spec fn Standing.key(self) -> AttemptKey { (@pattern_id, @apprentice_id, @best_number) }
@@ -164,6 +164,6 @@ fn standing(run: [Summary]) -> Standing {
     best_number: best.number,
     verdict: best.verdict,
     follows_a_pass: passes.any(pass => pass.number < best.number),
-    has_new_feedback: latest.feedback is not none,
+    has_new_feedback: run.any(it => it.feedback?.is_new == true),
   }
 }

@@ -40,7 +40,7 @@ test "an apprentice's cards show their own best result, and any feedback that's 
     (ann, bo) = (signed_in("ann").open_tab("/"), signed_in("bo").open_tab("/"))
     expect ann.is_visible("2 of 3 passed, 1 with extra credit")
     expect ann.texts(css(".standing > *"))
-      == ["Extra credit", "3 shafts", "Passed", "4 shafts", "Not handed in"]
+      == ["Extra credit", "3 shafts", "Feedback", "Passed", "4 shafts", "Not handed in"]
     expect bo.is_visible("1 of 3 passed, 0 with extra credit")
     expect bo.texts(css(".standing > *"))
       == ["Passed", "4 shafts", "Still trying", "2 attempts", "Feedback", "Not handed in"]

@@ -20,6 +20,12 @@ pub spec fn saved_feedback(db: State, key: AttemptKey) -> Feedback? {
   stored.read(private_rows.read_as(stored.owner))
 }
 
+// Whether this attempt has a note, and its apprentice has handed in nothing at the pattern since.
+pub spec fn has_new_note(db: State, key: AttemptKey) -> Bool {
+  saved_feedback(db, key) is some(note)
+    and (note.written_after else key.2) == db.attempt_count(key.0, key.1)
+}
+
 // Whether the attempt under this key is saved with a pass.
 pub spec fn is_saved_pass(db: State, key: AttemptKey) -> Bool {
   saved_attempt(db, key) is some(saved) and saved.verdict.grade is not :no_match

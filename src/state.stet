@@ -38,7 +38,9 @@ claim every grade: Grade { 300 <= last_number_for(grade) <= 302 }
 pub type FeedbackText = Text
   where it.char_count() <= 1_000, "Keep the feedback to 1,000 characters."
 
-pub data Feedback { text: FeedbackText, author_id: Text }
+// `written_after` is the number of the apprentice's latest attempt when the note was written or
+// changed. An older note has none, and counts as written just after its own attempt.
+pub data Feedback { text: FeedbackText, author_id: Text, written_after: Int? = none }
 
 // This finds an apprentice's passing attempts at a pattern, by the pattern's id and then theirs.
 pub data AttemptIndexes { passes: store.Index<(Text, Text)> }
@@ -232,6 +234,16 @@ pub State is saved_state.Stored {
       feedback_by_instructor,
     )
     proved require kept_feedback_by_instructor
+
+    written_as_new = feedback.all_changes(before.feedback, (key, _, stored) => {
+      row = stored else return true
+      row.read(private_rows.read_as(row.owner))?.written_after
+        == attempts.count_under((key.0, key.1))
+    })
+
+    kept_written_as_new =
+      tx.keeps_rule("a note is new when it's written or changed", written_as_new)
+    proved require kept_written_as_new
   }
 
   // A start runs this with an empty `before`, and refuses unsound rows that another release saved.

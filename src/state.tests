@@ -175,7 +175,7 @@ test "a start refuses attempts that the rules wouldn't have let in" {
 
 test "only an instructor writes feedback, for the attempt's apprentice" {
   rule = "only an instructor writes feedback, for the attempt's apprentice"
-  note = Feedback { text: "Neat.", author_id: "ida" }
+  note = Feedback { text: "Neat.", author_id: "ida", written_after: 1 }
   expect broken_rule("ida", db => db.feedback.put(("plain", "ann", 1), Private("ann", note)))
     is none
   expect broken_rule("ann", db => db.feedback.put(("plain", "ann", 1), Private("ann", note)))
@@ -183,4 +183,10 @@ test "only an instructor writes feedback, for the attempt's apprentice" {
   expect broken_rule("ida", db => db.feedback.put(("plain", "ann", 1), Private("bo", note))) == rule
   expect broken_rule("ida", db => db.feedback.put(("plain", "ann", 2), Private("ann", note)))
     == rule
+}
+
+test "a note is new when it's written or changed" {
+  note = Feedback { text: "Neat.", author_id: "ida", written_after: each(none, some(0), some(2)) }
+  expect broken_rule("ida", db => db.feedback.put(("plain", "ann", 1), Private("ann", note)))
+    == "a note is new when it's written or changed"
 }

@@ -40,6 +40,7 @@ view PatternScreen(id: Text, edit tab: Tab? = none) at "/patterns/{id}" in Shell
   live offered = tabs_for(@is_instructor)
   live usual: Tab = if @is_instructor and @listed.is_empty() { :answer } else { @offered[0] }
   live selected = @offered.first_where(it => it == @tab) else @usual
+  live with_new_notes = @listed.filter(it => not @is_instructor and it.feedback?.is_new == true)
   live best = @listed.map(attempt => attempt.verdict.grade).max_by(grade => Int(grade))
 
   <title>{@pattern.design.title}</title>
@@ -53,8 +54,9 @@ view PatternScreen(id: Text, edit tab: Tab? = none) at "/patterns/{id}" in Shell
       <PatternActions pattern={@pattern} has_attempts={not @listed.is_empty()}/>
     }
   </header>
-  if not @is_instructor and @listed.last() is some(latest) and latest.feedback is some(note) {
-    <FeedbackNote note={note}>" on attempt {latest.number}"</FeedbackNote>
+  for attempt in @with_new_notes key attempt.number {
+    note = attempt.feedback else continue
+    <FeedbackNote note={note}>" on attempt {attempt.number}"</FeedbackNote>
   }
   <tabs.Tabs
     id="pattern"

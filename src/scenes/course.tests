@@ -35,7 +35,18 @@ fn Loom.setup(self) -> Setup {
   }
 }
 
-type Step = hand_in(Apprentice, Weave, Loom) | write_feedback(u8) | close_or_reopen_serge | crash
+table Words | text: Str {
+  blank     | ""
+  neat      | "Neat."
+  again     | "Look again."
+}
+
+type Step =
+  | hand_in(Apprentice, Weave, Loom)
+  | write_feedback(u8, Words)
+  | close_or_reopen_serge
+  | crash
+
 type Steps = List<Step> where it.size <= 24
 
 data Entry {
@@ -43,7 +54,8 @@ data Entry {
   weave: Weave,
   number: Int,
   loom: Loom,
-  has_feedback: Bool = false,
+  note: Words = :blank,
+  is_note_new: Bool = false,
 }
 
 fn tries(entries: [Entry], apprentice: Apprentice, weave: Weave) -> List<Entry> {
@@ -66,16 +78,23 @@ fn Class.expect_to_agree(self, entries: [Entry], apprentice: Apprentice, weave: 
   (client, id, pattern_id) =
     (@clients[Int(apprentice)], @ids[Int(apprentice)], @pattern_ids[Int(weave)])
   own = tries(entries, apprentice, weave)
-  expect client.send(Server.attempts.at_pattern(pattern_id))
-      .map(it => (it.number, it.verdict.grade, it.feedback is not none))
-    == own.map(it => (it.number, it.loom.grade, it.has_feedback))
+  expect client.send(Server.attempts.at_pattern(pattern_id)).map(
+    it => (
+      it.number,
+      it.verdict.grade,
+      Text(it.feedback?.text else ""),
+      it.feedback?.is_new == true,
+    )
+  ) == own.map(it => (it.number, it.loom.grade, Text(it.note.text), it.is_note_new))
   expect client.send(Server.attempts.last_setup(pattern_id)) == own.last()?.loom.setup()
 
   var results = List<(Int, Int, Grade, Bool, Bool)>()
   if own.last() is some(latest) {
     best = best_pass(own) else latest
     had_passed = best_pass(own[..best.number - 1]) is not none
-    results.push((own.size, best.number, best.loom.grade, had_passed, latest.has_feedback))
+    results.push(
+      (own.size, best.number, best.loom.grade, had_passed, own.any(it => it.is_note_new))
+    )
   }
 
   for reader in [copy client, copy @admin] {
@@ -125,22 +144,24 @@ fn play_course(steps: [Step]) {
           )
           if is_accepted {
             expect client.send(call).grade == loom.grade
+            for edit entry in entries {
+              if entry.apprentice == apprentice and entry.weave == weave {
+                entry.is_note_new = false
+              }
+            }
+
             entries.push(Entry { apprentice, weave, number: own.size + 1, loom })
           } else {
             expect client.send(call) fails e and e.kind is :invalid
           }
         }
-        :write_feedback(choice) => if not entries.is_empty() {
+        :write_feedback(choice, words) => if not entries.is_empty() {
           edit entry = entries[Int(choice) % entries.size]
-          change: Edit<feedback.FeedbackText> = if entry.has_feedback {
-            Edit.of("Neat.", "")
-          } else {
-            Edit.of("", "Neat.")
-          }
-
+          change: Edit<feedback.FeedbackText> = Edit.of(Text(entry.note.text), Text(words.text))
           (pattern_id, id) = (class.pattern_ids[Int(entry.weave)], class.ids[Int(entry.apprentice)])
           _ = admin.send(Server.feedback.write(pattern_id, id, entry.number, change))
-          entry.has_feedback = not entry.has_feedback
+          if words != entry.note { entry.is_note_new = words is not :blank }
+          entry.note = words
         }
         :close_or_reopen_serge => {
           is_serge_open = not is_serge_open
@@ -171,12 +192,15 @@ test "the server agrees with a plain list of attempts" (steps: Steps) {
 test "it agrees through a miss, a tie, a worse pass, a repeat, old feedback and a closed pattern" {
   play_course([
     :hand_in(:ann, :twill, :miss),
-    :write_feedback(0),
+    :write_feedback(0, :neat),
     :hand_in(:bo, :twill, :wasteful),
     :hand_in(:ann, :twill, :wasteful),
     :hand_in(:ann, :twill, :lean),
     :hand_in(:ann, :twill, :lean),
     :hand_in(:ann, :twill, :renumbered),
+    :write_feedback(0, :neat),
+    :write_feedback(2, :again),
+    :hand_in(:ann, :serge, :miss),
     :crash,
     :hand_in(:ann, :twill, :wasteful),
     :hand_in(:ann, :twill, :miss),
