@@ -14,6 +14,8 @@ p, label, small, .back { overflow-wrap: anywhere }
 /* A table's column is as wide as its longest cell, so a long name wraps. */
 .name-cell { display: block; width: max-content; max-width: min(14rem, 38vw); white-space: normal; overflow-wrap: anywhere }
 
+.address { display: block; color: var(--muted-foreground); font-weight: 400 }
+
 .refusal { max-width: 34rem; margin: 4rem auto; padding-inline: 1rem; text-align: center }
 .short-form { max-width: 28rem }
 

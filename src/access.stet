@@ -5,10 +5,24 @@ import server/backend { Staff, Tx, User }
 import server/private_rows { Private }
 import ./promises { is_saved_pass, may_open, saved_attempt, teaches }
 import ./roles { Role }
-import ./state { Attempt, AttemptKey, Feedback, Pattern, State }
+import ./state { Attempt, AttemptKey, Feedback, Pattern, State, database }
 
 // An admin can do all that an instructor can.
 pub fn is_instructor(user: User) -> Bool { user.role >= Role.instructor.rank() }
+
+// ## People
+
+// Email addresses, by user id. An apprentice gets their own, and an instructor gets everyone's.
+pub fn addresses(user: User) -> Map<Text, Text> {
+  accounts = database.members()
+  if is_instructor(user) {
+    return Map.of(accounts.list().items, member => (member.id, member.name))
+  }
+
+  var own = Map<Text, Text>()
+  if accounts.get(user.id) is some(member) { own[user.id] = member.name }
+  own
+}
 
 // ## Patterns
 

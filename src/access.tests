@@ -1,17 +1,18 @@
 import calls { Edit, Seen }
 import server/access_test { Customer }
-import server/scenarios { TestClient, anonymous }
+import server/scenarios { Reply, TestClient, anonymous, checkpoint }
 import server/two_worlds
 import ../share/cloth { Cloth }
 import ../share/design { Design }
 import ../share/setup { Setup }
-import ./account { joined, signed_in }
+import ./account { joined, mailed_code, signed_in }
 import ./attempts { handing_in, lean_setup, renumbered_setup, wasteful_setup, wrong_setup }
 import ./main { play }
 import ./patterns { move_to, published, twill }
-import ./people { id_of, invited }
+import ./people { accept, id_of, invited }
 import ./feedback
 import ./reset
+import ./classmates
 
 // This fails if a user can see or change what's another's, or use what's only for staff. It finds
 // each export by itself, so whatever the class is meant to share has to be listed here.
@@ -60,6 +61,32 @@ test "only instructors can tell what an apprentice's email address is" with scen
     )
     pry(bo, id)
   })
+}
+
+// Ann is invited under one of two addresses, and passes. Signing in is left out, since the test
+// would lend Bo her password for that.
+test "even after passing, nothing tells an apprentice a classmate's address" with scenarios {
+  set_time_limit(5m)
+  two_worlds.run(play, except: ["POST /_calls/account/sign_in"], worlds => {
+    (admin, bo) = (signed_in("admin"), invited("bo").0)
+    id = published(admin, twill())
+    _ = bo.send(handing_in(id, lean_setup()))
+    _ = worlds.secretly_either(
+      owner: admin,
+      outsiders: [bo, anonymous()],
+      () => passing_as_ann(admin, id, "ann"),
+      () => passing_as_ann(admin, id, "amy"),
+    )
+    expect bo.send(Server.classmates.solutions(id))?.map(it => it.apprentice) == some(["Ann"])
+    pry(bo, id)
+  })
+}
+
+fn passing_as_ann(admin: TestClient, pattern_id: Str, mailbox: Str) -> Reply {
+  since = checkpoint()
+  admin.send(Server.people.invite("Ann", "{mailbox}@example.com", :apprentice))
+  accept(mailed_code(mailbox, since))
+  signed_in(mailbox).post_call(handing_in(pattern_id, lean_setup()))
 }
 
 test "only instructors can tell that there's a draft" with scenarios {

@@ -4,6 +4,7 @@ import server/backend { Password, Session, User }
 import ../share/joining { anyone_may_join }
 import ./access
 import ./account_mail
+import ./promises { teaches }
 import ./roles { Role }
 import ./state { database, State }
 
@@ -24,6 +25,14 @@ export mutation rename(user: User, edit db: State, change: Edit<UserName>) -> Us
 
 export query is_instructor(user: User) -> Bool { access.is_instructor(user) }
 export query is_admin(user: User) -> Bool { user.role >= Role.admin.rank() }
+
+// Two people can have the same name, so an instructor's screens put these beside the names. They're
+// sent apart from the attempts, so that no reply about a classmate has a place for one.
+export query addresses(user: User) -> Map<Text, Text> {
+  claim if succeeds and not teaches(user) { every id, _ in result { id == user.id } }
+
+  access.addresses(user)
+}
 
 // The page calls this twice: the first call mails a code, and the second brings it. Without that, a
 // stranger could take someone's address, and be given their records by staff who go by it. The

@@ -98,4 +98,6 @@ with server():
     assert results == [(ATTEMPTS_EACH, 1)] * APPRENTICES, results
     solutions = apprentices[0].call("classmates/solutions", pattern_id=pattern_id)
     assert len(solutions) == APPRENTICES - 1, solutions
-    print(f"After a restart, three lists took {time.monotonic() - started:.2f} s.")
+    assert len(ida.call("account/addresses")) == APPRENTICES + 1
+    assert list(apprentices[0].call("account/addresses").values()) == ["apprentice-0@example.com"]
+    print(f"After a restart, these lists took {time.monotonic() - started:.2f} s.")

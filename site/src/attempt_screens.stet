@@ -12,6 +12,7 @@ import ./outcome { Outcome }
 
 view AllAttempts() at "/attempts" in Shell {
   live listed = await Server.attempts.all()
+  live addresses = await Server.account.addresses()
   live is_instructor = await Server.account.is_instructor()
 
   <title>"Attempts"</title>
@@ -27,7 +28,7 @@ view AllAttempts() at "/attempts" in Shell {
       </p>
     </hgroup>
   </header>
-  <AttemptTable attempts={@listed} has_apprentice={@is_instructor} has_pattern={true}/>
+  <AttemptTable attempts={@listed} addresses={@addresses} has_apprentice={@is_instructor} has_pattern={true}/>
 }
 
 view OneAttempt(
@@ -37,6 +38,7 @@ view OneAttempt(
 ) at "/patterns/{pattern_id}/attempts/{apprentice_id}/{number}" in Shell {
   live attempt = await Server.attempts.get(pattern_id, apprentice_id, number)
   live is_instructor = await Server.account.is_instructor()
+  live addresses = await Server.account.addresses()
   live summary = @attempt.summary
   live cloth = @attempt.design.cloth
 
@@ -45,6 +47,7 @@ view OneAttempt(
   <header>
     <hgroup>
       <h1 class="with-badge">{@summary.apprentice} <GradeBadge grade={@summary.verdict.grade}/></h1>
+      if @is_instructor and @addresses.get(apprentice_id) is some(email) { <p>{email}</p> }
       <p>
         "Attempt {number} of {@attempt.attempt_count}, handed in {locale.date_time(@summary.handed_in)}"
       </p>

@@ -4,12 +4,14 @@ import extra/data_table { Column, FilterOption }
 import widgets/relative_time { RelativeTime }
 import ../../share/grading { Grade }
 import ../../src/attempts { Summary }
-import ./badges { GradeBadge }
+import ./badges { GradeBadge, NameAndAddress }
 
 data Row {
   pattern_id: Text,
   apprentice_id: Text,
-  apprentice: Text,
+  name: Text,
+  email: Text,
+  apprentice: Text,  // The filter goes by this, so it has both.
   pattern: Text,
   number: Int,
   grade: Grade,
@@ -21,13 +23,15 @@ data Row {
 
 Row is fields.Fields
 
-fn Row.new(attempt: Summary) -> Row {
+fn Row.new(attempt: Summary, email: Str) -> Row {
   Summary { pattern_id, apprentice_id, apprentice, pattern, number, verdict, handed_in, feedback } =
     attempt
   Row {
     pattern_id,
     apprentice_id,
-    apprentice,
+    name: apprentice,
+    email,
+    apprentice: "{apprentice} ({email})",
     pattern,
     number,
     grade: verdict.grade,
@@ -63,9 +67,9 @@ fn columns_for(has_apprentice: Bool, has_pattern: Bool) -> List<Column> {
   ]
 }
 
-pub view AttemptTable(attempts: [Summary], has_apprentice: Bool, has_pattern: Bool) {
+pub view AttemptTable(attempts: [Summary], addresses: Map<Text, Text>, has_apprentice: Bool, has_pattern: Bool) {
   live columns = columns_for(has_apprentice, has_pattern)
-  live rows = attempts.map(attempt => Row(attempt))
+  live rows = attempts.map(attempt => Row(attempt, addresses.get(attempt.apprentice_id) else ""))
   live table = data_table.table(
     @rows,
     row => "{row.pattern_id} {row.apprentice_id} {row.number}",
@@ -84,8 +88,11 @@ pub view AttemptTable(attempts: [Summary], has_apprentice: Bool, has_pattern: Bo
       view cell(row, field) {
         if field == @columns[0].field {
           <a class="row-link name-cell" href={row.address()}>
-            if field == "number" { "Attempt " }
-            {@table.cell_text(row, field)}
+            match field {
+              "apprentice" => <NameAndAddress name={row.name} email={row.email}/>
+              "number" => "Attempt {row.number}"
+              else => "{@table.cell_text(row, field)}"
+            }
           </a>
         } else if field == "pattern" {
           <span class="name-cell">{row.pattern}</span>

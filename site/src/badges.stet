@@ -21,6 +21,9 @@ pub view GradeBadge(grade: Grade) {
   }
 }
 
+// An apprentice in an instructor's table. The address tells namesakes apart.
+pub view NameAndAddress(name: Str, email: Str) { {name} <small class="address">{email}</small> }
+
 pub fn size_text(cloth: Cloth) -> Text {
   "{cloth.thread_count()} threads × {cloth.row_count()} rows"
 }

@@ -5,15 +5,16 @@ import extra/data_table { Column }
 import ../../src/patterns { Pattern }
 import ../../src/people { Person }
 import ../../src/progress { Standing }
+import ./badges { NameAndAddress }
 import ./layout { Shell }
 import ./tally { Tally }
 
-data Row { id: Text, name: Text, passed: Int, extra_credit: Int }
+data Row { id: Text, name: Text, email: Text, passed: Int, extra_credit: Int }
 Row is fields.Fields
 
 fn Row.new(person: Person, standings: [Standing]) -> Row {
   Tally { passed, extra_credit, .. } = Tally(standings.filter(it => it.apprentice_id == person.id))
-  Row { id: person.id, name: person.name, passed, extra_credit }
+  Row { id: person.id, name: person.name, email: person.email, passed, extra_credit }
 }
 
 fn is_in_class(person: Person) -> Bool {
@@ -70,7 +71,7 @@ view ClassScreen() at "/class" in Shell {
   >
     view cell(row, field) {
       if field == "name" {
-        <span class="name-cell">{row.name}</span>
+        <span class="name-cell"><NameAndAddress name={row.name} email={row.email}/></span>
       } else if field is "passed" | "extra_credit" {
         {@table.cell_text(row, field)}
       } else if @by_square.get((row.id, field)) is some(standing) {

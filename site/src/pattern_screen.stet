@@ -33,6 +33,7 @@ view PatternScreen(id: Text, edit tab: Tab? = none) at "/patterns/{id}" in Shell
   live pattern = await Server.patterns.get(id)
   live is_instructor = await Server.account.is_instructor()
   live listed = await Server.attempts.at_pattern(id)
+  live addresses = await Server.account.addresses()
   live last_handed_in = await Server.attempts.last_setup(id)
   live solutions = await Server.classmates.solutions(id)
 
@@ -93,6 +94,7 @@ view PatternScreen(id: Text, edit tab: Tab? = none) at "/patterns/{id}" in Shell
       </Workbench>
       :attempts => <AttemptTable
         attempts={@listed}
+        addresses={@addresses}
         has_apprentice={@is_instructor}
         has_pattern={false}
       />

@@ -28,21 +28,24 @@ test "an instructor can reach the first and the last of 3,000 attempts" {
     }
 
     tab = admin.open_tab("/attempts")
-    expect rows(tab, 4)[0] == "ann | Twill | 300 | Doesn't match"
+    expect rows(tab, 4)[0] == "ann ann@example.com | Twill | 300 | Doesn't match"
     page_size = tab.count(css("tbody tr"))
     tab.click("Next page")
 
     // Each round has ten attempts, but for the last, which has nine.
-    expect page_size == 25 and rows(tab, 3)[0] == "other-2 | Twill | 298"
+    expect page_size == 25 and rows(tab, 3)[0] == "other-2 other-2@example.com | Twill | 298"
     tab.type(css("input[type=search]"), "cy")
-    expect becomes_true(5s, () => rows(tab, 4) == ["cy | Serge | 1 | Extra credit"])
+    expect becomes_true(5s, () => rows(tab, 4) == ["cy cy@example.com | Serge | 1 | Extra credit"])
 
     tab.visit("/patterns/{id}")
     expect tab.is_visible("Attempts (2700)")
     tab.visit("/class")
     expect rows(tab, 5)
-      == ["ann | 1 | 1 | 3 shafts after a pass | –", "bo | 1 | 0 | – | 4 shafts", "cy | 1 | 1 | – | 3 shafts"]
-        + List.filled_by(8, at => "other-{at} | 1 | 0 | 4 shafts | –")
+      == [
+        "ann ann@example.com | 1 | 1 | 3 shafts after a pass | –",
+        "bo bo@example.com | 1 | 0 | – | 4 shafts",
+        "cy cy@example.com | 1 | 1 | – | 3 shafts",
+      ] + List.filled_by(8, at => "other-{at} other-{at}@example.com | 1 | 0 | 4 shafts | –")
     tab.click(css("tbody tr:first-child a"))
     expect tab.has_text(css("hgroup"), "Attempt 124 of 300")
   })

@@ -11,16 +11,18 @@ import ../people { id_of }
 
 with scenarios, test_tabs
 
-fn with_widest_name(name: Str) -> TestClient {
-  person = joined(name)
-  _ = person.send(Server.account.rename(Edit.of(name, "W".repeat(100))))
+const long_mailbox = "w".repeat(64)
+
+fn with_widest_name() -> TestClient {
+  person = joined(long_mailbox)
+  _ = person.send(Server.account.rename(Edit.of(long_mailbox, "W".repeat(100))))
   person
 }
 
 test "a long name doesn't cover the results in the class table" {
   play(() => {
     admin = signed_in("admin")
-    _ = with_widest_name("ann").send(handing_in(published(admin, twill()), lean_setup()))
+    _ = with_widest_name().send(handing_in(published(admin, twill()), lean_setup()))
     tab = admin.open_tab("/class")
     tab.resize(each(390, 1280), 800)
 
@@ -45,9 +47,9 @@ fn expect_to_fit(tab: BrowserTab, address: Str) {
 test "the longest names and titles fit every screen that shows them" {
   set_time_limit(2m)
   play(() => {
-    (admin, ann, bo) = (signed_in("admin"), with_widest_name("ann"), joined("bo"))
+    (admin, ann, bo) = (signed_in("admin"), with_widest_name(), joined("bo"))
     _ = admin.send(Server.account.rename(Edit.of("Admin", "W".repeat(100))))
-    (id, ann_id) = (published(admin, twill("W".repeat(60))), id_of(admin, "ann"))
+    (id, ann_id) = (published(admin, twill("W".repeat(60))), id_of(admin, long_mailbox))
     for apprentice in [copy ann, copy bo] { _ = apprentice.send(handing_in(id, lean_setup())) }
     _ = admin.send(Server.feedback.write(id, ann_id, 1, Edit.of("", "W".repeat(1_000))))
 

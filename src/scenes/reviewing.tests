@@ -1,8 +1,11 @@
 // Instructors and apprentices look back at attempts.
+import calls { Edit }
 import test_tabs { BrowserTab, css }
 import server/scenarios { TestClient, becomes_true, wait }
 import ../account { joined, signed_in }
-import ../attempts { handing_in, lean_setup, wasteful_setup, wrong_setup }
+import ../attempts {
+  handing_in, lean_setup, plain_weave_id, wasteful_setup, weaving_plain, wrong_setup,
+}
 import ../main { play }
 import ../patterns { published, twill }
 import ../people { id_of }
@@ -33,13 +36,17 @@ test "an instructor sees all attempts, newest first, with extra credit shown" {
     id = busy_morning(admin, ann)
     expect becomes_true(5s, () => tab.count(css("tbody tr")) == 4)
     expect rows(tab, 6) == [
-      "ann | Twill | 3 | Extra credit | 0 | 3",
-      "ann | Twill | 2 | Passed | 0 | 4",
-      "bo | Serge | 1 | Doesn't match | 2 | 3",
-      "ann | Twill | 1 | Doesn't match | 2 | 3",
+      "ann ann@example.com | Twill | 3 | Extra credit | 0 | 3",
+      "ann ann@example.com | Twill | 2 | Passed | 0 | 4",
+      "bo bo@example.com | Serge | 1 | Doesn't match | 2 | 3",
+      "ann ann@example.com | Twill | 1 | Doesn't match | 2 | 3",
     ]
     tab.visit("/patterns/{id}")
-    expect rows(tab, 3) == ["ann | 3 | Extra credit", "ann | 2 | Passed", "ann | 1 | Doesn't match"]
+    expect rows(tab, 3) == [
+      "ann ann@example.com | 3 | Extra credit",
+      "ann ann@example.com | 2 | Passed",
+      "ann ann@example.com | 1 | Doesn't match",
+    ]
   })
 }
 
@@ -78,6 +85,34 @@ test "an apprentice sees only their own attempts, and can't open another's by it
     expect rows(tab, 3) == ["Serge | 1 | Doesn't match"]
     tab.visit("/patterns/{id}/attempts/{id_of(admin, "ann")}/{each(1, 3, 9)}")
     expect tab.texts(css("h1")) == ["That attempt isn't one that you can open."]
+  })
+}
+
+test "an instructor can tell namesakes apart, and one isn't sent the other's address" {
+  play(() => {
+    (admin, ann, bo) = (signed_in("admin"), joined("ann"), joined("bo"))
+    id = plain_weave_id(admin)
+    for (apprentice, name) in [(copy ann, "ann"), (copy bo, "bo")] {
+      _ = apprentice.send(weaving_plain(id, "121212"))
+      _ = apprentice.send(Server.account.rename(Edit.of(name, "Ann")))
+    }
+
+    desk = admin.open_tab("/class")
+    expect rows(desk, 1) == ["Ann ann@example.com", "Ann bo@example.com"]
+    desk.visit(each("/attempts", "/patterns/{id}"))
+    expect rows(desk, 1) == ["Ann bo@example.com", "Ann ann@example.com"]
+    desk.click(css("button:not(th *)", text: "Apprentice"))
+    desk.click(css("label", showing: "Ann (bo@example.com)"))
+    expect rows(desk, 1) == ["Ann bo@example.com"]
+    desk.press("escape")
+    desk.click(css("tbody a"))
+    expect desk.texts(css("hgroup p"))[0] == "bo@example.com"
+
+    tab = ann.open_tab("/patterns/{id}?tab=classmates")
+    expect tab.is_visible("Ann's setup")
+    for address in ["/", "/attempts", "/class", "/people"] { tab.visit(address) }
+    for name in ["ann", "bo"] { tab.visit("/patterns/{id}/attempts/{id_of(admin, name)}/1") }
+    expect not tab.received_text().contains("bo@")
   })
 }
 
