@@ -29,7 +29,9 @@ export query is_admin(user: User) -> Bool { user.role >= Role.admin.rank() }
 // Two people can have the same name, so an instructor's screens put these beside the names. They're
 // sent apart from the attempts, so that no reply about a classmate has a place for one.
 export query addresses(user: User) -> Map<Text, Text> {
-  claim if succeeds and not teaches(user) { every id, _ in result { id == user.id } }
+  claim if succeeds and not teaches(user) {
+    every id, _ in result { id == user.id }
+  }
 
   access.addresses(user)
 }

@@ -8,7 +8,9 @@ import ../share/grading { Grade, Verdict, judge }
 import ../share/setup { Setup }
 import ./access
 import ./account
-import ./promises { has_new_note, is_latest, is_saved_pass, may_open, saved_attempt, saved_feedback, teaches }
+import ./promises {
+  has_new_note, is_latest, is_saved_pass, may_open, saved_attempt, saved_feedback, teaches,
+}
 import ./roles { Role }
 import ./state { Attempt, AttemptKey, State, last_number_for }
 
@@ -67,7 +69,8 @@ fn summary(db: State, user: User, design: Design, key: AttemptKey, saved: Attemp
     feedback: access.feedback(db, user, key).map(note => Note {
       author: account.name_of(db, note.author_id),
       text: note.text,
-      is_new: (note.written_after else number) == db.attempts.count_under((pattern_id, apprentice_id)),
+      is_new: (note.written_after else number)
+        == db.attempts.count_under((pattern_id, apprentice_id)),
     }),
   }
 }

@@ -3,6 +3,7 @@ import calls { Edit }
 import server/backend { Staff, User }
 import server/private_rows { Private }
 import ./access
+import ./promises { has_new_note, saved_feedback, teaches }
 import ./state { Feedback, State }
 
 pub type FeedbackText = state.FeedbackText
@@ -16,6 +17,15 @@ export mutation write(
   number: Int,
   change: Edit<FeedbackText>,
 ) -> FeedbackText {
+  spec asked = (pattern_id, apprentice_id, number)
+  claim if succeeds and teaches(User.of_staff(staff)) and not result.is_blank() {
+    if saved_feedback(old db, asked)?.text == result {
+      saved_feedback(db, asked) == saved_feedback(old db, asked)
+    } else {
+      saved_feedback(db, asked)?.text == result and has_new_note(db, asked)
+    }
+  }
+
   key = (pattern_id, apprentice_id, number)
   if not db.attempts.has(key) { fail calls.not_found("There's no such attempt.") }
 

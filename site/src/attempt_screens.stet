@@ -28,7 +28,12 @@ view AllAttempts() at "/attempts" in Shell {
       </p>
     </hgroup>
   </header>
-  <AttemptTable attempts={@listed} addresses={@addresses} has_apprentice={@is_instructor} has_pattern={true}/>
+  <AttemptTable
+    attempts={@listed}
+    addresses={@addresses}
+    has_apprentice={@is_instructor}
+    has_pattern={true}
+  />
 }
 
 view OneAttempt(

@@ -67,7 +67,12 @@ fn columns_for(has_apprentice: Bool, has_pattern: Bool) -> List<Column> {
   ]
 }
 
-pub view AttemptTable(attempts: [Summary], addresses: Map<Text, Text>, has_apprentice: Bool, has_pattern: Bool) {
+pub view AttemptTable(
+  attempts: [Summary],
+  addresses: Map<Text, Text>,
+  has_apprentice: Bool,
+  has_pattern: Bool,
+) {
   live columns = columns_for(has_apprentice, has_pattern)
   live rows = attempts.map(attempt => Row(attempt, addresses.get(attempt.apprentice_id) else ""))
   live table = data_table.table(

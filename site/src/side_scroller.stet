@@ -1,5 +1,6 @@
 // A frame for a grid that may be wider than the window. A phone draws no scrollbar, so the frame
-// says when there's more. It does so at both ends, since the grid may be taller than the window too.
+// says when there's more. It does so at both ends, since the grid may be taller than the window
+// too.
 import icons { Icon }
 
 pub view SideScroller(children: view(), ...div) {
