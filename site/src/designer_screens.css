@@ -1,7 +1,7 @@
 form { max-width: none }
 .designer { display: grid; grid-template-columns: minmax(0, 1fr) 21rem; align-items: start; gap: 1.5rem }
 .preview { height: 11rem; overflow: hidden; border-radius: var(--radius) }
-.fixed-grid { --cell: 1.25rem; margin-inline: auto }
+.fixed-grid { --cell: 1.25rem }
 .alert { max-width: none }
 .facts { display: grid }
 footer { display: flex; flex-wrap: wrap; gap: .5rem }

@@ -8,6 +8,7 @@ import ../../share/grading { fewest_shafts }
 import ../../src/patterns
 import ./cloth_editor { ClothEditor }
 import ./layout { Field, Shell }
+import ./side_scroller { SideScroller }
 import ./sketching
 import ./squares { Picture }
 import ./swatch { Swatch }
@@ -132,7 +133,9 @@ view DesignFields(edit draft: Draft<Design>, grid: Grid = :editable, children: v
             "Someone handed in an attempt while you were redrawing the grid, so it can't change. Yours is below, and can be saved as a new pattern."
           }
         </p>
-        <Picture class="fixed-grid" sheet={:cloth} columns={cloth.columns} aria-label="Pattern"/>
+        <SideScroller class="paper">
+          <Picture class="fixed-grid" sheet={:cloth} columns={cloth.columns} aria-label="Pattern"/>
+        </SideScroller>
       } else {
         <p class="muted">
           "Tick each square where the lengthwise thread lies on top. Drag to tick several."

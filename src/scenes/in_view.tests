@@ -107,10 +107,11 @@ fn expect_whole_or_told(tab: BrowserTab) {
 }
 
 test "a grid that's cut off at the side says so, with any number of shafts" {
-  set_time_limit(2m)
+  set_time_limit(3m)
   play(() => {
     admin = signed_in("admin")
-    id = published(admin, blank(each(10, 16), 4))
+    threads = each(10, 16)
+    id = published(admin, blank(threads, 4))
     tab = joined("ann").open_tab("/patterns/{id}")
     for _ in 4..16 {
       expect_whole_or_told(tab)
@@ -121,5 +122,12 @@ test "a grid that's cut off at the side says so, with any number of shafts" {
     for address in ["{id}/edit", "{id}?tab=answer"] {
       expect_whole_or_told(admin.open_tab("/patterns/{address}"))
     }
+
+    // After an attempt, the designer only has a picture of the grid.
+    thread(tab, List.filled(threads, 1))
+    tab.click("Hand in")
+    designer = admin.open_tab("/patterns/{id}/edit")
+    expect designer.count(css(".fixed-grid")) == 1
+    expect_whole_or_told(designer)
   })
 }
