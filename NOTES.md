@@ -1,5 +1,10 @@
 # Notes
 
+## Open questions for the owner
+- **Should raising an invitee's role count as sending their invitation?** For now, it doesn't. If one
+  admin invites an apprentice, and another makes them an admin before they've accepted, disabling the
+  second leaves that invitation standing, as an admin's. The People screen shows it.
+
 ## Rules that must always hold
 The weave
 - A setup passes exactly when every crossing of its cloth matches the pattern.

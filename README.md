@@ -28,15 +28,19 @@ Saved data, for every mutation (src/state.stet):
 - An apprentice's attempts at a pattern are numbered from 1, with no gap. None is added past the limit for its grade, which is from 300 to 302.
 - No attempt is changed or removed, and a pattern that has one keeps its grid and stays in view.
 - Only instructors change patterns, write feedback or set someone else's name.
+- A note is saved as new whenever it's written or changed.
+- An invitation's sender is only ever recorded by an instructor, in their own name.
 
 What the server replies, for any saved data that keeps those rules (the claims are on the exports):
+- Asking to join is always refused, before any code is mailed or used.
+- The list of email addresses has only the reader's own, unless they're an instructor.
 - An apprentice is sent every published pattern and no draft. An instructor is sent them all.
 - An apprentice's setup is accepted exactly when the pattern is open and still has the grid that they saw, and the setup fits it, has no loose thread, isn't a repeat of their last and is within that limit. It's saved as it was sent, with the verdict that they're told.
 - The limit refuses nobody's first 300 attempts. It only refuses a pass, or extra credit, to someone who has already earned as much, provided that their latest attempt was saved under the limit.
-- An instructor can list and open every attempt, and an apprentice just their own. Each is listed once, with the verdict that was saved, and opens with the setup that was saved. Its count of attempts is right, and so is whether it came after a pass. Any feedback that's sent with it is its own.
+- An instructor can list and open every attempt, and an apprentice just their own. Each is listed once, with the verdict that was saved, and opens with the setup that was saved. Its count of attempts is right, and so is whether it came after a pass. Any feedback that's sent with it is its own, and is called new exactly when the attempt that it was written after is still the latest. Saving a note's words again leaves it as it was.
 - The setup that's sent for the loom to begin with is the apprentice's own latest.
 - Classmates' setups are sent exactly when the reader has passed that pattern. They then get the best pass of each classmate who has passed, and no failed attempt or other pass.
-- Whoever has tried a pattern has one result for it, which only they and the instructors are sent. It's their pass with the fewest shafts, or else their latest attempt. Later attempts never take a pass away or raise its shafts.
+- Whoever has tried a pattern has one result for it, which only they and the instructors are sent. It's their pass with the fewest shafts, or else their latest attempt, and it's said to come after a pass exactly when an earlier attempt of theirs passed. Later attempts never take a pass away or raise its shafts.
 
 A hint only says that something is wrong if the setup doesn't pass. The compiler also checks that, apart from the rules, the check at a start and an index of who has passed, only two functions in src/access.stet can look inside a saved attempt or its feedback.
 
@@ -52,8 +56,11 @@ A hint only says that something is wrong if the setup doesn't pass. The compiler
 ## What's only tested
 - That no count, order or refusal gives a secret away. Tests play a scene with and without one, and compare the replies that an outsider gets. The secrets are a draft, an email address, whether and how a classmate has passed, and, even for someone who has passed, a classmate's failed attempts, other passes and feedback. Timing isn't compared.
 - That an attempt is saved once, through races, lost replies, crashes and restarts.
-- That feedback reaches its apprentice, the count of attempts beside a result, and whether a classmate's setup is "like yours". src/scenes/course.tests compares those with a plain list, over generated courses.
+- That a link only works while its invitation stands, and that disabling or demoting someone withdraws theirs. src/scenes/invitations.tests compares that with a plain model, through restarts, and races it.
+- That a refusal at the limit names what would still be accepted.
+- That feedback reaches its apprentice, whether a result has a new note, the count of attempts beside a result, and whether a classmate's setup is "like yours". src/scenes/course.tests compares those with a plain list, over generated courses.
 - Everything that the page draws, including its totals and the badge by a pattern's title, and what a hint advises.
+- That a drag sets just the squares that it crosses, that the designer's forms keep their unsaved work apart, and that the loom's controls are in view. Layout is only tested in Chromium.
 - That a loom keeps unfinished work and otherwise follows the last attempt, across two devices, and that a grid which is being redrawn outlasts the pattern's first attempt.
 - That an instructor's valid changes are accepted, that visitors are refused, and accounts and roles.
 - Size: test/largest.py takes the built server through 3,000 attempts at the largest pattern, and src/scenes/long_course.tests opens the instructor's screens on 3,000 in a simulated browser, which doesn't time them. src/scenes/workload.tests gives an apprentice's queries 20,000 attempts, and runs out of time if their work grows as a square. An instructor's page fetches the whole list of attempts, so it's made for a class and not for thousands of people. Timed by hand in Chromium, that list opened in 0.3 s with 48,000 attempts. At about 200,000 it can pass a request's memory limit, and then doesn't open.
@@ -61,7 +68,7 @@ A hint only says that something is wrong if the setup doesn't pass. The compiler
 ## Reading the code
 Start with NOTES.md, which has the rules in words. share/ has the weaving, which the page and the server both run. src/state.stet has the data and its rules, src/access.stet says who may see what, src/promises.stet has the terms that claims about replies use, and the rest of src/ is mostly queries and mutations. The page begins at site/src/app.stet. Tests are beside what they test, and those that follow a person through the page are mostly in src/scenes/.
 
-The page uses Stet's look, data table, undo, tabs, menus, dialogs, toasts, tooltips and shortcuts. It leaves out two parts that might have fitted. The data table's `grid` edits the fields of records, where these squares are painted by dragging, so only its rules for the arrow keys are used. extra/zoomable pans by dragging too, so a wide chart scrolls instead.
+The page uses Stet's look, data table, undo, tabs, menus, dialogs, toasts, tooltips and shortcuts. It leaves out two parts that might have fitted. The data table's `grid` edits the fields of records, where these squares are painted by dragging, so only its rules for the arrow keys are used. extra/zoomable pans by dragging too, so a wide chart scrolls instead, and says so.
 
 ## Putting it online
 Stet's pages are experimental, and `stet doc KNOWN.pages` lists their known bugs.
