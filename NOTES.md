@@ -61,7 +61,7 @@ Visitors who aren't signed in see no patterns, attempts or people.
 - In a window of 1366 by 768, a loom opens with its threading in view, and its squares shrink to 16
   pixels if that's what it takes. In a shorter one, or under several notes, it may be a scroll away.
 - A chart or a grid that's wider than the window says that it scrolls sideways.
-- Beside a loom, notices are at the top of the window, so that none covers Hint or Hand in.
+- On a pattern's screen, notices are at the top of the window, so that none covers Hint or Hand in.
 - The loom only tells an apprentice the fewest shafts once their cloth matches. Hints cost nothing,
   and aren't recorded.
 - An apprentice's result is their pass with the fewest shafts, and the first of those if they tie. A

@@ -39,9 +39,9 @@ a.badge { text-decoration: none }
   .full-bleed { margin-inline: -1rem; padding-inline: .5rem; border-inline: 0; border-radius: 0 }
 }
 
-/* Hint and Hand in are at the foot of the window, so beside a loom, notices go at the top. */
-body:has(.workbench) .toasts { --toasts-inset: .5rem 1rem auto auto }
-body:has(.workbench) #notices { top: 4rem; bottom: auto }
+/* Hint and Hand in are at the foot of the window, so on a loom's screen, notices go at the top. */
+.has-loom .toasts { --toasts-inset: .5rem 1rem auto auto }
+.has-loom ~ #notices { top: 4rem; bottom: auto }
 
 /* Yarn keeps its color in the dark, so that a cloth always looks like itself. */
 :root { --undyed: #f3ead6 }
