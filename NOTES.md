@@ -1,9 +1,11 @@
 # Notes
 
 ## Open questions for the owner
-- **Should raising an invitee's role count as sending their invitation?** For now, it doesn't. If one
-  admin invites an apprentice, and another makes them an admin before they've accepted, disabling the
-  second leaves that invitation standing, as an admin's. The People screen shows it.
+- **Should a grid that apprentices have already seen be refused as a test piece?** For now, it isn't.
+  A copy of a practice pattern or of a released test piece can be one, and so can a pattern that was
+  taken back to a draft. Its grid is hidden from then on, but someone may remember it.
+- **May a released test piece that nobody started be deleted or redrawn?** For now it may, like any
+  closed pattern with no attempts. It still can't be reopened or taken back to a draft.
 
 ## Rules that must always hold
 The weave
@@ -19,26 +21,40 @@ Accounts
   that still stands.
 - Disabling someone, or lowering their role, withdraws every unaccepted invitation that they were the
   last to send. Undoing that doesn't revive them. README.md has the exception for older invitations.
+- Whoever raises an invitee's role becomes their invitation's last sender. The link stays the same.
 
 Apprentices
-- An apprentice sees the published patterns, their own attempts and the feedback on them.
+- An apprentice sees the published patterns, their own attempts and the feedback on them. Test pieces
+  have further rules, below.
 - An apprentice sees a classmate's setup only after passing that same pattern themselves. It's that
   classmate's best pass, and no other attempt.
 - An apprentice never learns another person's email address, or anything of a classmate's feedback.
 - Only an apprentice hands in attempts, only in their own name, and only while the pattern is open.
 
 Instructors, who include admins
-- Only an instructor adds, changes, publishes, closes or deletes a pattern, or sees a draft.
+- Only an instructor adds, changes, publishes, closes, releases or deletes a pattern, or sees a draft.
 - An instructor sees every attempt, and only an instructor writes feedback.
 - Only an admin makes someone an instructor.
 
 The record
 - An attempt is never changed or removed, so nobody loses a pass.
 - An apprentice's attempts at a pattern are numbered from 1, with no gap.
-- An apprentice has 300 attempts at a pattern. The 301st has to pass, and the 302nd has to earn
-  extra credit, so the limit keeps nobody from either.
+- An apprentice has 300 attempts at an ordinary pattern. The 301st has to pass, and the 302nd has to
+  earn extra credit, so the limit keeps nobody from either.
 - A saved attempt is its pattern's size, and has no loose thread.
 - Once a pattern has an attempt, its grid stays as it is, and it can't be deleted or hidden.
+
+Test pieces
+- Before a test piece is released, an apprentice learns nothing of its grid until they start, and
+  nothing of a classmate's sitting or setup, even if they've passed.
+- Every attempt at a test piece was made within its apprentice's one sitting, and within its terms.
+  No place is kept for a pass, and no refusal costs an attempt.
+- Only an apprentice starts a sitting, in their own name, while the test piece is open. The server
+  times it, and nothing resets, pauses or removes it.
+- The terms give from the grid's fewest shafts to 16, 1 to 5 attempts, and 5 to 180 minutes. They're
+  only set, changed or taken away while the pattern is a draft.
+- Once anyone has started, the grid and the terms stay as they are, and it can't be deleted or hidden.
+- Only a closed test piece can be released, and it's never reopened or hidden afterward.
 
 Visitors who aren't signed in see no patterns, attempts or people.
 
@@ -54,6 +70,7 @@ Visitors who aren't signed in see no patterns, attempts or people.
 - A shaft counts as used if it carries a thread, whether or not it ever rises.
 - A setup that doesn't match can be handed in, so that the instructor can help. One with a loose
   thread can't, and nor can an exact repeat of the apprentice's last attempt.
+- The notice that a setup doesn't match yet goes at the next hand-in.
 - A refusal at the limit says what would still be accepted: a pass, a pass with the fewest shafts, or
   nothing.
 - A drag with a mouse or a pen sets every square that it crosses in the grid where it began, however
@@ -62,19 +79,19 @@ Visitors who aren't signed in see no patterns, attempts or people.
   pixels if that's what it takes. In a shorter one, or under several notes, it may be a scroll away.
 - A chart or a grid that's wider than the window says that it scrolls sideways.
 - On a pattern's screen, notices are at the top of the window, so that none covers Hint or Hand in.
-- The loom only tells an apprentice the fewest shafts once their cloth matches. Hints cost nothing,
+- A practice loom only tells an apprentice the fewest shafts once their cloth matches. Hints cost nothing,
   and aren't recorded.
 - An apprentice's result is their pass with the fewest shafts, and the first of those if they tie. A
   later, worse attempt doesn't lower it. Until they pass, it's their latest attempt.
 - Extra credit counts however it was reached. The class table marks a result "after a pass", in words,
-  exactly when the apprentice had passed that pattern before the attempt shown. Its legend says that
-  classmates' setups were open by then. The mark changes no total.
+  exactly when the pattern is ordinary and the apprentice had passed it before the attempt shown. Its
+  legend says that classmates' setups were open by then. The mark changes no total.
 - A new pattern is a draft. A closed one can still be practiced on, and can be reopened. Closing it
   doesn't open classmates' setups.
 - If a pattern's grid changes while someone is working on it, their loom shows the new one, and starts
   over if its size has changed. A setup that was sent for the old grid is refused, and isn't counted.
-- If the first attempt comes while an instructor is redrawing the grid, they can save theirs as a new
-  draft, or put the old one back and save the rest.
+- If the first attempt or sitting comes while an instructor is redrawing the grid, they can save theirs
+  as a new draft, or put the old one back and save the rest.
 - An unsaved new pattern waits under New pattern, and an unsaved copy under its original's Make a copy.
 - Unfinished work stays on that device until its owner hands it in or signs out. Where there's none,
   the loom shows their last attempt.
@@ -87,3 +104,25 @@ Visitors who aren't signed in see no patterns, attempts or people.
 - The classic weaves are offered while there are no patterns, and are published at once.
 - The class table leaves out people who are disabled, still only invited, or no longer apprentices.
   Their attempts stay everywhere else.
+
+Test pieces
+- A save that leaves the loom too few shafts is refused, and says how many the grid needs. A copy is a
+  draft with the same terms, which nobody has started.
+- To change the terms of a published test piece that nobody has started, take it back to a draft. A
+  start that was confirmed for the old terms is refused.
+- Until they start, an apprentice sees the name, the note and the terms. Starting asks first, and
+  starting again changes nothing.
+- A sitting ends when its attempts are used, or at the moment that its minutes are up, and the loom
+  says so. Nothing is handed in automatically. Closing stops starts and hand-ins, while clocks run on.
+- Until the release, an apprentice's loom has the time and attempts left in view, and no more shafts
+  than the terms give. It has no hint, marks, count of differences or word on whether the cloth
+  matches, even once the sitting has ended. An instructor's loom has all the usual help.
+- A handed-in attempt shows its grade and marks at once, but not the fewest shafts until the release.
+- The terms limit the shafts that a setup uses, so an empty shaft isn't counted.
+- Releasing asks first. Everyone can then see the grid and practice, and those who passed see
+  classmates' setups.
+- Cards and the class table say which patterns are test pieces, and cards say which are released. With
+  no attempt, the table says "Not started", "Started" or, for someone who started, "Nothing handed in"
+  once their minutes are up or it's released. Totals include test pieces, and a column counts those
+  passed.
+- An attempt's own screen tells instructors how far into the sitting it came, in whole seconds.
