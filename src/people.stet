@@ -89,8 +89,13 @@ fn withdraw_all_from(staff: Staff, edit db: State, edit tx: Tx, sender_id: Str) 
 export mutation set_role(staff: Staff, edit db: State, edit tx: Tx, id: Text, role: Role) {
   roles.check_at_least(staff.role, :admin)
   is_lowered = tx.members.get(id) is some(member) and role.rank() < member.role
+  is_raised_invitee =
+    tx.members.get(id) is some(member) and member.invited and role.rank() > member.role
   members.set_role(edit tx, id, role.rank(), members.as_staff(staff), database)
   if is_lowered { withdraw_all_from(staff, edit db, edit tx, id) }
+
+  // Their link now gives more than its sender chose to, so it rests on whoever raised it.
+  if is_raised_invitee { db.inviters.put(id, tx.user_id) }
 }
 
 // For someone who has left. They're signed out and can't sign in, and their rows stay.

@@ -55,7 +55,8 @@ pub type State {
   // By user id. Show these to others, and not email addresses.
   pub names: store.Table<Text, UserName> = store.Table(),
 
-  // By user id, the id of whoever last invited them. Older invitations have no row.
+  // By user id, the id of whoever last invited them, or raised their role before they accepted.
+  // Older invitations have no row.
   pub inviters: store.Table<Text, Text> = store.Table(),
   pub patterns: store.Table<Text, Pattern> = store.Table(),  // by id, so the oldest is first
 

@@ -4,7 +4,7 @@ import tasks
 import server/scenarios { anonymous, checkpoint, kill, start, wait }
 import ../account { mailed_code, signed_in }
 import ../main { play }
-import ../people { accept, code_from, invited }
+import ../people { accept, code_from, id_of, invited }
 import ../reset
 import ../roles { Role }
 
@@ -17,6 +17,7 @@ type Guest = jo | lu
 type Step =
   | invite(Sender, Guest, Role)
   | follow_link(Guest)
+  | set_guest_role(Sender, Guest, Role)
   | set_role(Sender, Role)
   | set_disabled(Sender, Bool)
   | crash
@@ -59,6 +60,16 @@ fn play_steps(steps: [Step]) {
         :follow_link(guest) => if places[Int(guest)] is :invited(_, role, code) {
           accept(code)
           places[Int(guest)] = :inside(role)
+        }
+        :set_guest_role(sender, guest, role) => if places[Int(guest)] is :invited(by, was, code) {
+          setting = Server.people.set_role(id_of(admin, guest.name), role)
+          if senders[Int(sender)].role is :admin and not senders[Int(sender)].is_disabled {
+            clients[Int(sender)].send(setting)
+            places[Int(guest)] =
+              :invited(if Int(role) > Int(was) { sender } else { by }, role, code)
+          } else {
+            expect clients[Int(sender)].send(setting) fails _
+          }
         }
         :set_role(sender, role) => if role != senders[Int(sender)].role {
           edit account = senders[Int(sender)]
@@ -135,6 +146,34 @@ test "it goes by the last sender, through every change to either of two" {
     :set_disabled(sender, false),
     :set_role(sender, :admin),
   ])
+}
+
+test "raising an invitee's role makes someone the sender, and keeping or lowering it doesn't" {
+  set_time_limit(2m)
+  play_steps([
+    :invite(:tom, :jo, :instructor),
+    :set_guest_role(:ida, :jo, each(Role.apprentice, Role.instructor, Role.admin)),
+    :crash,
+    :set_disabled(each(Sender.ida, Sender.tom), true),
+  ])
+}
+
+test "the link of someone whom Max invited and Ida made an admin rests on Ida alone" {
+  play(() => {
+    (admin, (max, max_id), (ida, ida_id)) =
+      (signed_in("admin"), invited("max", :admin), invited("ida", :admin))
+    code = code_from(max, "jo", :apprentice)
+    ida.send(Server.people.set_role(id_of(ida, "jo"), :admin))
+    if each(true, false) {
+      admin.send(Server.people.set_disabled(ida_id, true))
+      expect accept(code) fails e and e.message == "This link has been used or has expired."
+      expect admin.send(Server.people.list()).map(it => it.name) == ["Admin", "max", "ida"]
+    } else {
+      admin.send(Server.people.set_disabled(max_id, true))
+      accept(code)
+      expect signed_in("jo").send(Server.account.is_admin())
+    }
+  })
 }
 
 test "an invitation that races with its sender's removal doesn't outlast it" {
