@@ -9,6 +9,14 @@ import ../../src/attempts
 import ../../src/patterns { Pattern }
 import ./swatch { Swatch }
 
+// Only a toast with a button can be taken away early, which is done by stopping this.
+action tell_of_miss() {
+  restart if running
+
+  notice = "Handed in. It doesn't match yet, so keep going."
+  _ = await toasts.show_with_button(notice, "OK", duration: 5s)
+}
+
 pub view HandIn(pattern: Pattern, setup: Setup, last_handed_in: Setup?, on.see_classmates) {
   live decision = calls.deciding_on(pattern.design.cloth)
   var pass: Verdict? = none
@@ -16,11 +24,12 @@ pub view HandIn(pattern: Pattern, setup: Setup, last_handed_in: Setup?, on.see_c
   action hand_in() {
     skip if running
 
+    tell_of_miss.stop()
     verdict = await Server.attempts.hand_in(pattern.id, @decision.seen, setup)
     if verdict.grade.is_pass() {
       @pass = verdict
     } else {
-      toasts.show("Handed in. It doesn't match yet, so keep going.")
+      tell_of_miss()
     }
   }
 

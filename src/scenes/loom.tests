@@ -265,6 +265,36 @@ test "the dialog for a plain pass leads back to the loom, and a miss is only a n
   })
 }
 
+test "the next hand-in clears the notice of a miss, even after a look at another tab" {
+  play(() => {
+    signed_in("admin").send(Server.patterns.load_samples())
+    tab = joined("ann").open_tab("/")
+    tab.click("Satin")
+    tab.click("Add a shaft")
+    for shaft, dips in [1, 4, 2, 5, 3] {
+      raise(tab, shaft + 1, List.filled_by(10, at => at + 1).filter(row => row % 5 != dips % 5))
+    }
+
+    thread(tab, [1, 2, 3, 4, 5, 1, 2, 3, 4])
+    for last_shaft in [3, 4] {
+      tab.click("Thread 10 on shaft {last_shaft}")
+      tab.click("Hand in")
+      expect tab.count(css(".toast", showing: "doesn't match")) == 1
+      wait(1s)
+    }
+
+    if each(true, false) {
+      for name in ["Attempts (2)", "Loom"] { tab.click(name) }
+    }
+
+    tab.click("Thread 10 on shaft 5")
+    expect tab.count(css(".toast")) == 1
+    tab.click("Hand in")
+    expect tab.is_visible("Passed, with extra credit")
+    expect not tab.screen().contains("doesn't match")
+  })
+}
+
 test "random clicking never breaks the loom or the designer" {
   set_time_limit(2m)
   play(() => {
