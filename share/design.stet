@@ -1,5 +1,7 @@
 // The parts of a pattern that an instructor chooses. A form shows the message after each `where`.
 import ./cloth { Cloth }
+import ./grading { fewest_shafts }
+import ./terms { Terms }
 
 pub type Title = Text
   where not it.is_blank() and it.char_count() <= 60, "Enter a name of up to 60 characters."
@@ -16,7 +18,19 @@ pub table Dye | label: Str {
   logwood     | "Logwood"
 }
 
-pub data Design { title: Title, brief: Brief = "", dye: Dye = :indigo, cloth: Cloth }
+// A pattern with terms is a test piece.
+pub data Design {
+  title: Title,
+  brief: Brief = "",
+  dye: Dye = :indigo,
+  cloth: Cloth,
+  terms: Terms? = none,
+}
+
+pub fn Design.has_enough_shafts(self) -> Bool {
+  terms = @terms else return true
+  terms.shafts >= fewest_shafts(@cloth)
+}
 
 // Only instructors see a draft. A closed pattern can still be seen, but takes no more attempts.
 pub type Stage = draft | open | closed

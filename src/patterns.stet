@@ -2,6 +2,7 @@
 import calls { Edit, Seen }
 import server/backend { Staff, Tx, User }
 import ../share/design { Design, Stage }
+import ../share/grading { fewest_shafts }
 import ./access
 import ./promises { teaches }
 import ./samples
@@ -44,8 +45,17 @@ export query design_to_copy(staff: Staff, db: State, id: Text?) -> Design? {
   access.pattern_to_change(db, staff, try id).design
 }
 
+fn check_shafts(design: Design) {
+  if not design.has_enough_shafts() {
+    fail calls.invalid(
+      "This grid needs {fewest_shafts(design.cloth)} shafts, so the loom has to have at least that many."
+    )
+  }
+}
+
 // Saves a draft, and returns its id.
 export mutation add(_: Staff, edit db: State, edit tx: Tx, design: Design) -> Text {
+  check_shafts(design)
   id = tx.new_id()
   db.patterns.insert(id, state.Pattern { design })
   id
@@ -60,6 +70,11 @@ export mutation update(staff: Staff, edit db: State, id: Text, change: Edit<Desi
     )
   }
 
+  if design.terms != saved.design.terms and saved.stage is not :draft {
+    fail calls.invalid("Only a draft's terms can be set or changed.")
+  }
+
+  check_shafts(design)
   db.patterns.put(id, state.Pattern { ..saved, design })
   design
 }

@@ -170,6 +170,19 @@ pub State is saved_state.Stored {
     )
     proved require kept_attempted_patterns_stay
 
+    terms_set_in_draft = patterns.all_changes(before.patterns, (_, was, now) => {
+      (some(earlier), some(later)) = (was, now) else return true
+      earlier.stage is :draft or later.design.terms == earlier.design.terms
+    })
+
+    kept_terms_set_in_draft = tx.keeps_rule("only a draft's terms can change", terms_set_in_draft)
+    proved require kept_terms_set_in_draft
+
+    enough_shafts =
+      patterns.all_new_values(before.patterns, it => it.design, it => it.has_enough_shafts())
+    kept_enough_shafts = tx.keeps_rule("a test piece's loom has enough shafts", enough_shafts)
+    proved require kept_enough_shafts
+
     attempts_stay = attempts.all_old_rows(before.attempts, _ => false)
     kept_attempts_stay = tx.keeps_rule("an attempt is never changed or removed", attempts_stay)
     proved require kept_attempts_stay

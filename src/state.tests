@@ -2,9 +2,16 @@
 // would notice if a rule were weakened or removed.
 import ../share/cloth { Cloth }
 import ../share/setup { setup_of }
+import ../share/terms { Shafts, Terms }
 
 fn plain_weave(stage: Stage) -> Pattern {
   Pattern { design: Design { title: "Plain", cloth: Cloth.drawn(["#.#.", ".#.#"]) }, stage }
+}
+
+fn test_piece(stage: Stage, shafts: Shafts = 2) -> Pattern {
+  var pattern = plain_weave(stage)
+  pattern.design.terms = Terms { shafts, attempts: 2, minutes: 5 }
+  pattern
 }
 
 // A passing attempt, if `lift_plan` is left as it is.
@@ -65,6 +72,19 @@ test "a pattern that has attempts keeps its grid, and stays in view" {
   expect broken_rule("ida", db => db.patterns.put("plain", redrawn)) == rule
   expect broken_rule("ida", db => db.patterns.put("plain", plain_weave(:draft))) == rule
   expect broken_rule("ida", db => db.patterns.remove("plain")) == rule
+}
+
+test "only a draft's terms can change" {
+  expect broken_rule("ida", db => db.patterns.put("draft", test_piece(:draft))) is none
+  expect broken_rule("ida", db => db.patterns.put("closed", test_piece(:closed)))
+    == "only a draft's terms can change"
+}
+
+test "a test piece's loom has enough shafts" {
+  expect broken_rule(
+    "ida",
+    db => db.patterns.put(each("draft", "new"), test_piece(:draft, shafts: 1)),
+  ) == "a test piece's loom has enough shafts"
 }
 
 test "an attempt is never changed or removed" {

@@ -3,6 +3,7 @@ import icons { Icon }
 import ../../share/cloth { Cloth }
 import ../../share/design { Stage }
 import ../../share/grading { Grade }
+import ../../share/terms { Terms }
 
 // An open pattern needs no label.
 pub view StageBadge(stage: Stage) {
@@ -12,6 +13,8 @@ pub view StageBadge(stage: Stage) {
     :open => {}
   }
 }
+
+pub view TestPieceBadge() { <span class="badge hue-4"><Icon name={icons.timer}/>"Test piece"</span> }
 
 pub view GradeBadge(grade: Grade) {
   match grade {
@@ -26,4 +29,9 @@ pub view NameAndAddress(name: Str, email: Str) { {name} <small class="address">{
 
 pub fn size_text(cloth: Cloth) -> Text {
   "{cloth.thread_count()} threads × {cloth.row_count()} rows"
+}
+
+pub fn terms_text(terms: Terms) -> Text {
+  Terms { shafts, attempts, minutes } = terms
+  "{shafts.with_noun("shaft", "shafts")}, {attempts.with_noun("attempt", "attempts")}, {minutes} minutes"
 }

@@ -4,6 +4,7 @@ form { max-width: none }
 .fixed-grid { --cell: 1.25rem }
 .alert { max-width: none }
 .facts { display: grid }
+.terms { display: grid; grid-template-columns: repeat(3, minmax(0, 1fr)); gap: .75rem }
 footer { display: flex; flex-wrap: wrap; gap: .5rem }
 
 @media (max-width: 56rem) {

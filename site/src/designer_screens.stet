@@ -5,6 +5,7 @@ import router
 import ../../share/cloth { Cloth }
 import ../../share/design { Design, Dye }
 import ../../share/grading { fewest_shafts }
+import ../../share/terms { Terms }
 import ../../src/patterns
 import ./cloth_editor { ClothEditor }
 import ./layout { Field, Shell }
@@ -76,6 +77,12 @@ view EditPattern(id: Text) at "/patterns/{id}/edit" in Shell {
     :overtaken
   }
 
+  // Terms that were being changed as the pattern was published stay open, so they can be put back.
+  live are_terms_fixed = @pattern.stage is not :draft
+    and @grid is not :overtaken
+    and @draft.terms.is_on() == (@pattern.design.terms is not none)
+    and (@draft.terms.value() else none) == @pattern.design.terms
+
   <title>"Edit {@pattern.design.title}"</title>
   <h1>"Edit the pattern"</h1>
   <form
@@ -94,7 +101,7 @@ view EditPattern(id: Text) at "/patterns/{id}/edit" in Shell {
     }
   >
     <drafts.Autosave name="pattern"/>
-    <DesignFields draft={edit @draft} grid={@grid}>
+    <DesignFields draft={edit @draft} grid={@grid} are_terms_fixed={@are_terms_fixed}>
       <footer>
         if @grid is :overtaken {
           <button class="primary">"Save as a new draft"</button>
@@ -119,7 +126,7 @@ view EditPattern(id: Text) at "/patterns/{id}/edit" in Shell {
 }
 
 // `children` are the form's buttons.
-view DesignFields(edit draft: Draft<Design>, grid: Grid = :editable, children: view()) {
+view DesignFields(edit draft: Draft<Design>, grid: Grid = :editable, are_terms_fixed: Bool = false, children: view()) {
   cloth = @draft.cloth.value() else return
   dye = @draft.dye.value() else :indigo
 
@@ -157,9 +164,22 @@ view DesignFields(edit draft: Draft<Design>, grid: Grid = :editable, children: v
           for choice in Dye.all { <option value={choice.name}>{choice.label}</option> }
         </select>
       </label>
+      <TermsFields terms={edit @draft.terms} is_fixed={are_terms_fixed}/>
       children()
     </div>
   </div>
+}
+
+view TermsFields(edit terms: Draft<Terms?>, is_fixed: Bool) {
+  <label><input type="checkbox" checked={edit @terms} disabled={is_fixed}/> "Test piece"</label>
+  if @terms.is_on() {
+    <div class="terms">
+      <Field label="Shafts" inputmode="numeric" value={edit @terms.shafts} disabled={is_fixed} required/>
+      <Field label="Attempts" inputmode="numeric" value={edit @terms.attempts} disabled={is_fixed} required/>
+      <Field label="Minutes" inputmode="numeric" value={edit @terms.minutes} disabled={is_fixed} required/>
+    </div>
+  }
+  if is_fixed { <small class="muted">"Only a draft's terms can be set or changed."</small> }
 }
 
 view Preview(cloth: Cloth, dye: Dye) {

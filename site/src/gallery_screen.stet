@@ -3,7 +3,7 @@ import icons { Icon }
 import ../../src/account
 import ../../src/patterns { Pattern }
 import ../../src/progress { Standing }
-import ./badges { GradeBadge, StageBadge, size_text }
+import ./badges { GradeBadge, StageBadge, TestPieceBadge, size_text, terms_text }
 import ./layout { Shell }
 import ./swatch { Swatch }
 import ./tally { Tally }
@@ -73,6 +73,9 @@ view PatternCard(pattern: Pattern, children: view()) {
       <h2><a href="/patterns/{pattern.id}">{@design.title}</a></h2>
       <StageBadge stage={pattern.stage}/>
       <small class="muted">{size_text(@design.cloth)}</small>
+      if @design.terms is some(terms) {
+        <small class="row terms"><TestPieceBadge/><span>{terms_text(terms)}</span></small>
+      }
     </div>
     <div class="row standing">children()</div>
   </li>

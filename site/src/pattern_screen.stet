@@ -8,7 +8,7 @@ import ../../src/attempts
 import ../../src/classmates
 import ../../src/patterns { Pattern }
 import ./attempt_table { AttemptTable }
-import ./badges { GradeBadge, StageBadge, size_text }
+import ./badges { GradeBadge, StageBadge, TestPieceBadge, size_text, terms_text }
 import ./chart { Chart }
 import ./classmates_panel { Classmates }
 import ./feedback_note { FeedbackNote }
@@ -113,10 +113,16 @@ view Heading(pattern: Pattern, children: view()) {
       <Swatch cloth={@design.cloth} dye={@design.dye} threads={16} rows={16}/>
     </div>
     <hgroup>
-      <h1 class="with-badge">{@design.title} <StageBadge stage={pattern.stage}/> children()</h1>
+      <h1 class="with-badge">
+        {@design.title}
+        if @design.terms is not none { <TestPieceBadge/> }
+        <StageBadge stage={pattern.stage}/>
+        children()
+      </h1>
       <p>
         if @design.brief.is_blank() { {size_text(@design.cloth)} } else { {@design.brief} }
       </p>
+      if @design.terms is some(terms) { <p class="terms">{terms_text(terms)}</p> }
     </hgroup>
   </div>
 }
