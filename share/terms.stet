@@ -6,3 +6,6 @@ pub type Attempts = Int where 1 <= it <= 5, "Give from 1 to 5 attempts."
 pub type Minutes = Int where 5 <= it <= 180, "Give from 5 to 180 minutes."
 
 pub data Terms { shafts: Shafts, attempts: Attempts, minutes: Minutes }
+
+// The first moment that's too late for a sitting.
+pub fn Terms.deadline(self, started: Moment) -> Moment { started + 1m * @minutes }

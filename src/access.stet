@@ -5,7 +5,7 @@ import server/backend { Staff, Tx, User }
 import server/private_rows { Private }
 import ./promises { is_saved_pass, may_open, saved_attempt, teaches }
 import ./roles { Role }
-import ./state { Attempt, AttemptKey, Feedback, Pattern, State, database }
+import ./state { Attempt, AttemptKey, Feedback, Pattern, Sitting, State, database }
 
 // An admin can do all that an instructor can.
 pub fn is_instructor(user: User) -> Bool { user.role >= Role.instructor.rank() }
@@ -48,12 +48,32 @@ pub fn pattern(db: State, user: User, id: Str) -> Pattern {
   fail calls.not_found(no_such_pattern)
 }
 
+// Ask this before sending a pattern's grid, or anything that depends on it.
+pub fn may_see_grid(db: State, user: User, id: Text, saved: Pattern) -> Bool {
+  saved.design.terms is none or is_instructor(user) or db.sittings.has((id, user.id))
+}
+
 // Any instructor may change any pattern, since they teach one class.
 pub fn pattern_to_change(db: State, _: Staff, id: Str) -> Pattern {
   db.patterns.get(id) else fail calls.not_found(no_such_pattern)
 }
 
 const no_such_pattern = "That pattern isn't here. It may have been taken down."
+
+// ## Sittings
+
+pub fn check_may_sit(tx: Tx) {
+  if tx.role >= Role.instructor.rank() {
+    fail calls.forbidden("Instructors can try the loom, but only apprentices sit a test piece.")
+  }
+}
+
+// The sittings of a test piece that this user may know of.
+pub fn sittings_at(db: State, user: User, pattern_id: Text) -> List<((Text, Text), Sitting)> {
+  if is_instructor(user) { return db.sittings.all().under(pattern_id).to_list() }
+  own = db.sittings.get((pattern_id, user.id)) else return []
+  [((pattern_id, user.id), own)]
+}
 
 // ## Attempts
 

@@ -5,11 +5,14 @@ import server/two_worlds
 import ../share/cloth { Cloth }
 import ../share/design { Design }
 import ../share/setup { Setup }
+import ../share/terms { Terms }
 import ./account { joined, mailed_code, signed_in }
 import ./attempts { handing_in, lean_setup, renumbered_setup, wasteful_setup, wrong_setup }
 import ./main { play }
-import ./patterns { move_to, published, twill }
+import ./patterns { move_to, published, twill, with_its_grid }
 import ./people { accept, id_of, invited }
+import ./scenes/setting_terms { trial }
+import ./sittings { starting }
 import ./feedback
 import ./reset
 import ./classmates
@@ -24,6 +27,7 @@ test "each route keeps users apart" with scenarios {
     :shared("/_calls/patterns/list"),
     :shared("/_calls/patterns/get"),
     :shared_input("/_calls/attempts/*", "pattern_id"),
+    :shared_input("/_calls/sittings/*", "pattern_id"),
     :shared_input("/_calls/classmates/solutions", "pattern_id"),
   ])
 }
@@ -35,9 +39,12 @@ fn pry(
   id: Str,
   pattern: state.Pattern = state.Pattern { design: twill(), stage: :open },
 ) {
-  seen = Seen.of(patterns.Pattern { id, design: pattern.design, stage: pattern.stage })
+  seen =
+    Seen.of(patterns.Pattern { id, design: with_its_grid(pattern.design), stage: pattern.stage })
+  other_terms = Terms { shafts: 1, attempts: 1, minutes: 5 }
   for person in [copy outsider, anonymous()] {
     _ = person.post_call(handing_in(id, wrong_setup()))
+    expect person.send(Server.sittings.start(id, Seen.of(other_terms))) fails _
     expect person.send(Server.patterns.add(pattern.design)) fails _
     expect person.send(Server.patterns.update(id, Edit.of(pattern.design, twill()))) fails _
     expect person.send(Server.patterns.set_stage(seen, :open)) fails _
@@ -182,6 +189,41 @@ test "even after passing, nothing tells an apprentice of a classmate's feedback"
   })
 }
 
+// Ann has started another test piece, and Bo has started this one. Starting is left out, since
+// that's how she may learn the grid.
+test "until they start, nothing tells an apprentice what a test piece's grid is" with scenarios {
+  set_time_limit(5m)
+  two_worlds.run(play, except: ["POST /_calls/sittings/start"], worlds => {
+    (admin, ann, bo) = (signed_in("admin"), invited("ann").0, joined("bo"))
+    ann.send(starting(published(admin, trial())))
+    adding = Server.patterns.add(trial())
+    reply = worlds.secretly_either(
+      owner: admin,
+      outsiders: [ann, anonymous()],
+      () => admin.post_call(adding),
+      () => admin.post_call(Server.patterns.add(Design { ..trial(), cloth: twill().cloth })),
+    )
+
+    id = adding.result_in(reply.body) else panic("the draft was added")
+    move_to(admin, id, :open)
+    bo.send(starting(id))
+    pry(ann, id, state.Pattern { design: trial(), stage: :open })
+  })
+}
+
+test "nothing tells an apprentice that a classmate has started a test piece" with scenarios {
+  set_time_limit(5m)
+  has_started = each(true, false)
+  two_worlds.run(play, worlds => {
+    (admin, ann, bo) = (signed_in("admin"), joined("ann"), invited("bo").0)
+    id = published(admin, trial())
+    if has_started { bo.send(starting(id)) }
+    _ = worlds.secretly(owner: ann, outsiders: [bo, anonymous()], () => ann.post_call(starting(id)))
+    _ = bo.send(handing_in(published(admin, twill()), lean_setup()))
+    pry(bo, id, state.Pattern { design: trial(), stage: :open })
+  })
+}
+
 // List what a lower role may use after `except`, so that a route that's added later is refused too.
 const only_for_admins = """
   /_calls/people/* except /_calls/people/list /_calls/people/invite /_calls/people/withdraw
@@ -198,6 +240,7 @@ fn set_up_users(name: Str) -> Customer {
   pattern_id = published(admin, twill(name))
   _ = user.send(handing_in(pattern_id, lean_setup()))
   _ = user.send(handing_in(pattern_id, renumbered_setup()))
+  user.send(starting(published(admin, trial())))
   user_id = id_of(admin, name)
 
   // The test needs an example of each stage, and of grids whose first square is ticked and isn't.

@@ -276,6 +276,11 @@ export mutation hand_in(
     fail calls.invalid("This pattern is closed, so it takes no more attempts.")
   }
 
+  // The refusals below would tell someone who hasn't started about the grid.
+  if not access.may_see_grid(db, user, pattern_id, pattern) {
+    fail calls.invalid("Start this test piece before you hand anything in.")
+  }
+
   cloth = pattern.design.cloth
   seen.check_unchanged(
     cloth,

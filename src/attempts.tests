@@ -124,7 +124,7 @@ test "of an attempt and a new grid that race, exactly one is saved" {
       })
 
       expect replies.count(reply => reply.status() == 200) == 1
-      is_redrawn = admin.send(Server.patterns.get(id)).design == redrawn()
+      is_redrawn = admin.send(Server.patterns.to_edit(id)).design == redrawn()
       expect grades_seen_by(admin, id).is_empty() == is_redrawn
     })
   })

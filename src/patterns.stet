@@ -1,44 +1,66 @@
 // The patterns that instructors set.
 import calls { Edit, Seen }
 import server/backend { Staff, Tx, User }
-import ../share/design { Design, Stage }
+import ../share/cloth { Cloth }
+import ../share/design { Brief, Design, Dye, Stage, Title }
 import ../share/grading { fewest_shafts }
+import ../share/terms { Terms }
 import ./access
-import ./promises { teaches }
+import ./promises { may_know_grid, teaches }
 import ./samples
 import ./state { State }
 
-pub data Pattern { key id: Text, design: Design, stage: Stage }
+pub data Pattern { key id: Text, design: ShownDesign, stage: Stage }
 
-fn shown(id: Str, saved: state.Pattern) -> Pattern {
-  Pattern { id, design: saved.design, stage: saved.stage }
+// `cloth` is none for an apprentice who may not see a test piece's grid yet.
+pub data ShownDesign { title: Title, brief: Brief, dye: Dye, cloth: Cloth?, terms: Terms? }
+
+// Whether this is the saved pattern, with its grid if and only if the user may know it.
+spec fn Pattern.shows(self, user: User, db: State, id: Text, saved: state.Pattern) -> Bool {
+  Design { title, brief, dye, cloth, terms } = saved.design
+  grid = if may_know_grid(db, user, id, saved) { some(cloth) } else { none }
+  @id == id
+    and @stage == saved.stage
+    and @design == ShownDesign { title, brief, dye, cloth: grid, terms }
+}
+
+fn shown(db: State, user: User, id: Text, saved: state.Pattern) -> Pattern {
+  Design { title, brief, dye, cloth, terms } = saved.design
+  grid = if access.may_see_grid(db, user, id, saved) { some(cloth) } else { none }
+  Pattern { id, design: ShownDesign { title, brief, dye, cloth: grid, terms }, stage: saved.stage }
 }
 
 export query list(user: User, db: State) -> List<Pattern> {
+  spec wanted = db.patterns.entries().filter(entry => entry.1.stage is not :draft or teaches(user))
   claim succeeds
-    and result
-      == db.patterns.entries()
-        .filter(entry => entry.1.stage is not :draft or teaches(user))
-        .map(entry => Pattern { id: entry.0, design: entry.1.design, stage: entry.1.stage })
+    and result.size == wanted.size
+    and every at, listed in result { listed.shows(user, db, wanted[at].0, wanted[at].1) }
 
-  access.patterns(db, user).map(((id, saved)) => shown(id, saved))
+  access.patterns(db, user).map(((id, saved)) => shown(db, user, id, saved))
 }
 
 export query get(user: User, db: State, id: Text) -> Pattern {
   spec saved = db.patterns.row(id)
   claim succeeds == (saved is some(row) and (row.stage is not :draft or teaches(user)))
-  claim if succeeds {
-    result.id == id and saved?.design == result.design and saved?.stage == result.stage
-  }
+  claim if succeeds { saved is some(row) and result.shows(user, db, id, row) }
 
-  shown(id, access.pattern(db, user, id))
+  shown(db, user, id, access.pattern(db, user, id))
 }
 
-export query to_edit(staff: Staff, db: State, id: Text) -> Pattern {
-  shown(id, access.pattern_to_change(db, staff, id))
+// `is_begun` says that someone has handed in an attempt or started a sitting.
+pub data Editable { design: Design, stage: Stage, is_begun: Bool }
+
+export query to_edit(staff: Staff, db: State, id: Text) -> Editable {
+  saved = access.pattern_to_change(db, staff, id)
+  Editable { design: saved.design, stage: saved.stage, is_begun: how_begun(db, id) is not none }
 }
 
-export query has_attempts(_: Staff, db: State, id: Text) -> Bool { db.has_attempts(id) }
+// Why a pattern has to keep its grid and stay in view, or none if it doesn't.
+fn how_begun(db: State, id: Text) -> Text? {
+  if db.has_sittings(id) { return "Someone has started this test piece" }
+  if db.has_attempts(id) { return "Someone has handed in an attempt" }
+  none
+}
 
 // What a new pattern starts from. It's none for one that starts blank.
 export query design_to_copy(staff: Staff, db: State, id: Text?) -> Design? {
@@ -64,10 +86,12 @@ export mutation add(_: Staff, edit db: State, edit tx: Tx, design: Design) -> Te
 export mutation update(staff: Staff, edit db: State, id: Text, change: Edit<Design>) -> Design {
   saved = access.pattern_to_change(db, staff, id)
   design = change.over(saved.design)
-  if design.cloth != saved.design.cloth and db.has_attempts(id) {
-    fail calls.invalid(
-      "Someone has handed in an attempt, so the grid can't change. Make a copy instead."
-    )
+  if design.cloth != saved.design.cloth and how_begun(db, id) is some(reason) {
+    fail calls.invalid("{reason}, so the grid can't change. Make a copy instead.")
+  }
+
+  if design.terms != saved.design.terms and how_begun(db, id) is some(reason) {
+    fail calls.invalid("{reason}, so the terms can't change. Make a copy instead.")
   }
 
   if design.terms != saved.design.terms and saved.stage is not :draft {
@@ -82,20 +106,21 @@ export mutation update(staff: Staff, edit db: State, id: Text, change: Edit<Desi
 export mutation set_stage(staff: Staff, edit db: State, seen: Seen<Pattern>, stage: Stage) {
   id = seen.value.id
   saved = access.pattern_to_change(db, staff, id)
-  seen.check_unchanged(shown(id, saved))
-  if stage is :draft and db.has_attempts(id) { fail has_to_stay() }
+  seen.check_unchanged(shown(db, User.of_staff(staff), id, saved))
+  if stage is :draft and how_begun(db, id) is some(reason) { fail has_to_stay(reason) }
   db.patterns.put(id, state.Pattern { ..saved, stage })
 }
 
 export mutation delete(staff: Staff, edit db: State, seen: Seen<Pattern>) {
   id = seen.value.id
-  seen.check_unchanged(shown(id, access.pattern_to_change(db, staff, id)))
-  if db.has_attempts(id) { fail has_to_stay() }
+  saved = access.pattern_to_change(db, staff, id)
+  seen.check_unchanged(shown(db, User.of_staff(staff), id, saved))
+  if how_begun(db, id) is some(reason) { fail has_to_stay(reason) }
   db.patterns.remove(id)
 }
 
-fn has_to_stay() -> calls.CallError {
-  calls.invalid("Someone has handed in an attempt, so this pattern has to stay. You can close it.")
+fn has_to_stay(reason: Str) -> calls.CallError {
+  calls.invalid("{reason}, so this pattern has to stay. You can close it.")
 }
 
 // Publishes each sample whose name isn't taken, so asking twice adds nothing.

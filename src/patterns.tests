@@ -11,6 +11,11 @@ pub fn twill(title: Title = "Twill") -> Design {
   Design { title, cloth: Cloth.drawn(["##.#", ".##.", "#.##"]) }
 }
 
+pub fn with_its_grid(design: Design) -> ShownDesign {
+  Design { title, brief, dye, cloth, terms } = design
+  ShownDesign { title, brief, dye, cloth, terms }
+}
+
 pub fn move_to(instructor: TestClient, id: Str, stage: Stage) {
   instructor.send(
     Server.patterns.set_stage(Seen.of(instructor.send(Server.patterns.get(id))), stage)
@@ -43,7 +48,8 @@ test "an apprentice sees a pattern once it's published, and still when it's clos
     expect ann.send(Server.patterns.get(id)) fails e and e.kind is :not_found
 
     move_to(ida, id, each(:open, :closed))
-    expect titles_for(ann) == ["Twill"] and ann.send(Server.patterns.get(id)).design == twill()
+    expect titles_for(ann) == ["Twill"]
+      and ann.send(Server.patterns.get(id)).design == with_its_grid(twill())
   })
 }
 

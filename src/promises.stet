@@ -3,9 +3,14 @@
 import server/backend { User }
 import server/private_rows
 import ./roles { Role }
-import ./state { Attempt, AttemptKey, Feedback, State }
+import ./state { Attempt, AttemptKey, Feedback, Pattern, State }
 
 pub spec fn teaches(user: User) -> Bool { user.role >= Role.instructor.rank() }
+
+// A test piece's grid is for the instructors, and for those who have started it.
+pub spec fn may_know_grid(db: State, user: User, id: Text, pattern: Pattern) -> Bool {
+  pattern.design.terms is none or teaches(user) or db.sittings.row((id, user.id)) is not none
+}
 
 // An attempt is for its apprentice and the instructors.
 pub spec fn may_open(user: User, key: AttemptKey) -> Bool { key.1 == user.id or teaches(user) }

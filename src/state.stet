@@ -15,6 +15,9 @@ pub type UserName = Text
 
 pub data Pattern { design: Design, stage: Stage = :draft }
 
+// An apprentice's one sitting of a test piece.
+pub data Sitting { started: Moment }
+
 pub data Attempt { setup: Setup, verdict: Verdict, handed_in: Moment }
 
 // The pattern's id, the apprentice's id, and which of their attempts at it this is, from 1.
@@ -60,6 +63,9 @@ pub type State {
   pub inviters: store.Table<Text, Text> = store.Table(),
   pub patterns: store.Table<Text, Pattern> = store.Table(),  // by id, so the oldest is first
 
+  // By the pattern's id and the apprentice's.
+  pub sittings: store.Table<(Text, Text), Sitting> = store.Table(),
+
   // Each row of these belongs to its apprentice, and only access.stet can open one.
   pub attempts: store.Table<AttemptKey, Private<Attempt>, store.InMemory, AttemptIndexes> =
     store.Table(),
@@ -69,6 +75,8 @@ pub type State {
 pub State is store.Tables
 
 pub fn State.has_attempts(self, pattern_id: Text) -> Bool { @attempts.count_under(pattern_id) > 0 }
+
+pub fn State.has_sittings(self, pattern_id: Text) -> Bool { @sittings.count_under(pattern_id) > 0 }
 
 // How many attempts an apprentice has made at a pattern.
 pub spec fn State.attempt_count(self, pattern_id: Text, apprentice_id: Text) -> Int {
@@ -135,7 +143,7 @@ pub State is saved_state.Stored {
 
   // This runs after every change. If a rule is broken, nothing is saved.
   fn rules(before: State, after: State, edit tx: saved_state.Tx) {
-    State { names, inviters, patterns, attempts, feedback } = after
+    State { names, inviters, patterns, sittings, attempts, feedback } = after
     by_instructor = tx.role >= Role.instructor.rank()
 
     only_own_name = names.all_changes(before.names, (member_id, _, _) => member_id == tx.user_id)
@@ -182,6 +190,40 @@ pub State is saved_state.Stored {
       patterns.all_new_values(before.patterns, it => it.design, it => it.has_enough_shafts())
     kept_enough_shafts = tx.keeps_rule("a test piece's loom has enough shafts", enough_shafts)
     proved require kept_enough_shafts
+
+    started_patterns_stay = patterns.all_changes(before.patterns, (id, was, now) => {
+      earlier = was else return true
+      not after.has_sittings(id)
+        or (now is some(later)
+          and later.design.cloth == earlier.design.cloth
+          and later.design.terms == earlier.design.terms
+          and (later.stage is not :draft or earlier.stage is :draft))
+    })
+
+    kept_started_patterns_stay = tx.keeps_rule(
+      "a test piece that's been started keeps its grid and terms, and stays in view",
+      started_patterns_stay,
+    )
+    proved require kept_started_patterns_stay
+
+    sittings_stay = sittings.all_old_rows(before.sittings, _ => false)
+    kept_sittings_stay = tx.keeps_rule("a sitting is never changed or removed", sittings_stay)
+    proved require kept_sittings_stay
+
+    started_fairly = sittings.all_changes(before.sittings, (key, _, sitting) => {
+      not by_instructor
+        and key.1 == tx.user_id
+        and sitting?.started == tx.now
+        and patterns.get(key.0) is some(pattern)
+        and pattern.stage is :open
+        and pattern.design.terms is not none
+    })
+
+    kept_started_fairly = tx.keeps_rule(
+      "an apprentice starts their own sitting, now, at an open test piece",
+      started_fairly,
+    )
+    proved require kept_started_fairly
 
     attempts_stay = attempts.all_old_rows(before.attempts, _ => false)
     kept_attempts_stay = tx.keeps_rule("an attempt is never changed or removed", attempts_stay)

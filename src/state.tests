@@ -20,7 +20,7 @@ fn claiming_extra_credit(owner: Str, lift_plan: [Str] = ["#.", ".#"]) -> Private
   Private(owner, Attempt { setup: setup_of("1212", lift_plan), verdict, handed_in: Moment.epoch() })
 }
 
-// Ann has passed "plain", and nobody has tried "draft" or "closed".
+// Ann has passed "plain", and started "piece". Nobody has tried the others.
 fn sample_state() -> State {
   var sample = State {}
   for stage in [Stage.draft, Stage.closed] {
@@ -29,6 +29,9 @@ fn sample_state() -> State {
 
   sample.attempts.insert(("plain", "ann", 1), claiming_extra_credit("ann"))
   sample.patterns.insert("plain", plain_weave(:open))
+  sample.patterns.insert("piece", test_piece(:open))
+  sample.patterns.insert("closed piece", test_piece(:closed))
+  sample.sittings.insert(("piece", "ann"), Sitting { started: Moment.epoch() })
   sample
 }
 
@@ -85,6 +88,41 @@ test "a test piece's loom has enough shafts" {
     "ida",
     db => db.patterns.put(each("draft", "new"), test_piece(:draft, shafts: 1)),
   ) == "a test piece's loom has enough shafts"
+}
+
+test "a test piece that's been started keeps its grid and terms, and stays in view" {
+  rule = "a test piece that's been started keeps its grid and terms, and stays in view"
+  var redrawn = test_piece(:closed)
+  redrawn.design.cloth = Cloth.drawn(["####", ".#.#"])
+  for changed in [redrawn, test_piece(:draft)] {
+    expect broken_rule("ida", db => db.patterns.put("closed piece", changed)) is none
+    expect broken_rule("ida", db => db.patterns.put("piece", changed)) == rule
+  }
+
+  expect broken_rule("ida", db => db.patterns.put("piece", test_piece(:closed))) is none
+  expect broken_rule("ida", db => db.patterns.remove("piece")) == rule
+  expect broken_rule("ida", db => db.patterns.put("piece", test_piece(:open, shafts: 3)))
+    == "only a draft's terms can change"
+}
+
+test "a sitting is never changed or removed" {
+  (rule, user_id) = ("a sitting is never changed or removed", each("ann", "ida"))
+  later = Sitting { started: Moment.epoch() + 1m }
+  expect broken_rule(user_id, db => db.sittings.remove(("piece", "ann"))) == rule
+  expect broken_rule(user_id, db => db.sittings.put(("piece", "ann"), later)) == rule
+}
+
+fn broken_by_starting(user_id: Str, key: (Text, Text), after: Duration = 0s) -> Text? {
+  broken_rule(user_id, db => db.sittings.insert(key, Sitting { started: Moment.epoch() + after }))
+}
+
+test "an apprentice starts their own sitting, now, at an open test piece" {
+  rule = "an apprentice starts their own sitting, now, at an open test piece"
+  expect broken_by_starting("bo", ("piece", "bo")) is none
+  expect broken_by_starting("bo", ("piece", "cy")) == rule
+  expect broken_by_starting("ida", ("piece", "ida")) == rule
+  expect broken_by_starting("bo", ("piece", "bo"), after: 1s) == rule
+  expect broken_by_starting("bo", (each("plain", "closed piece", "gone"), "bo")) == rule
 }
 
 test "an attempt is never changed or removed" {

@@ -14,7 +14,8 @@ import ./sketching
 import ./squares { Picture }
 import ./swatch { Swatch }
 
-// The first attempt fixes a pattern's grid. If it was being redrawn just then, that's overtaken.
+// The first attempt or sitting fixes a pattern's grid. If it was being redrawn just then, that's
+// overtaken.
 type Grid = editable | fixed | overtaken
 
 view NewPattern() at "/patterns/new" in Shell {
@@ -66,10 +67,9 @@ view NewPatternForm(original: Design?) {
 
 view EditPattern(id: Text) at "/patterns/{id}/edit" in Shell {
   live pattern = await Server.patterns.to_edit(id)
-  live has_attempts = await Server.patterns.has_attempts(id)
   var draft = Draft.of(@pattern.design)
 
-  live grid: Grid = if not @has_attempts {
+  live grid: Grid = if not @pattern.is_begun {
     :editable
   } else if @draft.cloth.value() == @pattern.design.cloth {
     :fixed
@@ -101,7 +101,7 @@ view EditPattern(id: Text) at "/patterns/{id}/edit" in Shell {
     }
   >
     <drafts.Autosave name="pattern"/>
-    <DesignFields draft={edit @draft} grid={@grid} are_terms_fixed={@are_terms_fixed}>
+    <DesignFields draft={edit @draft} grid={@grid} is_test_piece={@pattern.design.terms is not none} are_terms_fixed={@are_terms_fixed}>
       <footer>
         if @grid is :overtaken {
           <button class="primary">"Save as a new draft"</button>
@@ -126,7 +126,7 @@ view EditPattern(id: Text) at "/patterns/{id}/edit" in Shell {
 }
 
 // `children` are the form's buttons.
-view DesignFields(edit draft: Draft<Design>, grid: Grid = :editable, are_terms_fixed: Bool = false, children: view()) {
+view DesignFields(edit draft: Draft<Design>, grid: Grid = :editable, is_test_piece: Bool = false, are_terms_fixed: Bool = false, children: view()) {
   cloth = @draft.cloth.value() else return
   dye = @draft.dye.value() else :indigo
 
@@ -134,10 +134,13 @@ view DesignFields(edit draft: Draft<Design>, grid: Grid = :editable, are_terms_f
     <div class="card stack full-bleed" form-part={edit @draft.cloth}>
       if grid is not :editable {
         <p class="alert" role="status">
-          if grid is :fixed {
+          if grid is :fixed and is_test_piece {
+            "Someone has started this test piece, so its grid and terms can't change. For a new version, make a copy."
+          } else if grid is :fixed {
             "Attempts have been judged against this grid, so it can't change. For a new version, make a copy."
           } else {
-            "Someone handed in an attempt while you were redrawing the grid, so it can't change. Yours is below, and can be saved as a new pattern."
+            if is_test_piece { "Someone started a sitting" } else { "Someone handed in an attempt" }
+            " while you were redrawing the grid, so it can't change. Yours is below, and can be saved as a new pattern."
           }
         </p>
         <SideScroller class="paper">

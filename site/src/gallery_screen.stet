@@ -5,7 +5,7 @@ import ../../src/patterns { Pattern }
 import ../../src/progress { Standing }
 import ./badges { GradeBadge, StageBadge, TestPieceBadge, size_text, terms_text }
 import ./layout { Shell }
-import ./swatch { Swatch }
+import ./swatch { Covered, Swatch }
 import ./tally { Tally }
 
 view Gallery() at "/" in Shell {
@@ -68,11 +68,13 @@ view PatternCard(pattern: Pattern, children: view()) {
   live design = pattern.design
 
   <li class="pattern-card">
-    <div class="sample"><Swatch cloth={@design.cloth} dye={@design.dye}/></div>
+    <div class="sample">
+      if @design.cloth is some(cloth) { <Swatch cloth={cloth} dye={@design.dye}/> } else { <Covered/> }
+    </div>
     <div class="caption">
       <h2><a href="/patterns/{pattern.id}">{@design.title}</a></h2>
       <StageBadge stage={pattern.stage}/>
-      <small class="muted">{size_text(@design.cloth)}</small>
+      if @design.cloth is some(cloth) { <small class="muted">{size_text(cloth)}</small> }
       if @design.terms is some(terms) {
         <small class="row terms"><TestPieceBadge/><span>{terms_text(terms)}</span></small>
       }

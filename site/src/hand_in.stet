@@ -2,11 +2,11 @@
 import calls
 import widgets/dialog
 import widgets/toasts
-import ../../share/design { Design }
+import ../../share/cloth { Cloth }
 import ../../share/grading { Verdict }
 import ../../share/setup { Setup }
 import ../../src/attempts
-import ../../src/patterns { Pattern }
+import ../../src/patterns { Pattern, ShownDesign }
 import ./swatch { Swatch }
 
 // Only a toast with a button can be taken away early, which is done by stopping this.
@@ -17,8 +17,8 @@ action tell_of_miss() {
   _ = await toasts.show_with_button(notice, "OK", duration: 5s)
 }
 
-pub view HandIn(pattern: Pattern, setup: Setup, last_handed_in: Setup?, on.see_classmates) {
-  live decision = calls.deciding_on(pattern.design.cloth)
+pub view HandIn(pattern: Pattern, cloth: Cloth, setup: Setup, last_handed_in: Setup?, on.see_classmates) {
+  live decision = calls.deciding_on(cloth)
   var pass: Verdict? = none
 
   action hand_in() {
@@ -45,7 +45,7 @@ pub view HandIn(pattern: Pattern, setup: Setup, last_handed_in: Setup?, on.see_c
 
   if @pass is some(verdict) {
     <dialog.Dialog aria-label="Passed" on.close={@pass = none}>
-      <Congratulations design={pattern.design} verdict={verdict}/>
+      <Congratulations design={pattern.design} cloth={cloth} verdict={verdict}/>
       <footer>
         <button on.click={on.see_classmates()}>"See classmates' setups"</button>
         if verdict.grade is :extra_credit {
@@ -58,10 +58,10 @@ pub view HandIn(pattern: Pattern, setup: Setup, last_handed_in: Setup?, on.see_c
   }
 }
 
-view Congratulations(design: Design, verdict: Verdict) {
+view Congratulations(design: ShownDesign, cloth: Cloth, verdict: Verdict) {
   live shafts = verdict.shafts.with_noun("shaft", "shafts")
 
-  <div class="bolt"><Swatch cloth={design.cloth} dye={design.dye} threads={48} rows={18}/></div>
+  <div class="bolt"><Swatch cloth={cloth} dye={design.dye} threads={48} rows={18}/></div>
   if verdict.grade is :extra_credit {
     <h2>"Passed, with extra credit"</h2>
     <p>"You wove {design.title} on {@shafts}, and it can't be done with fewer."</p>

@@ -8,7 +8,8 @@ import widgets/toasts
 import ../../share/design { Stage }
 import ../../src/patterns { Pattern }
 
-pub view PatternActions(pattern: Pattern, has_attempts: Bool) {
+// `is_begun` says that someone has handed in an attempt or started a sitting.
+pub view PatternActions(pattern: Pattern, is_begun: Bool) {
   live decision = calls.deciding_on(pattern)
 
   action move_to(stage: Stage) {
@@ -37,10 +38,10 @@ pub view PatternActions(pattern: Pattern, has_attempts: Bool) {
     <menus.Menu class="icon" aria-label="More actions">
       view label() { <Icon name={icons.ellipsis}/> }
       <menus.MenuLink href="/patterns/{pattern.id}/copy">"Make a copy"</menus.MenuLink>
-      if pattern.stage is not :draft and not has_attempts {
+      if pattern.stage is not :draft and not is_begun {
         <menus.MenuItem on.click={move_to(:draft)}>"Take back to a draft"</menus.MenuItem>
       }
-      if not has_attempts {
+      if not is_begun {
         <menus.MenuItem on.click={delete()}>"Delete this pattern"</menus.MenuItem>
       }
     </menus.Menu>

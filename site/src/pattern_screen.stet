@@ -7,6 +7,7 @@ import ../../src/account
 import ../../src/attempts
 import ../../src/classmates
 import ../../src/patterns { Pattern }
+import ../../src/sittings
 import ./attempt_table { AttemptTable }
 import ./badges { GradeBadge, StageBadge, TestPieceBadge, size_text, terms_text }
 import ./chart { Chart }
@@ -15,7 +16,8 @@ import ./feedback_note { FeedbackNote }
 import ./hand_in { HandIn }
 import ./layout { Shell }
 import ./pattern_actions { PatternActions }
-import ./swatch { Swatch }
+import ./start_panel { StartPanel }
+import ./swatch { Covered, Swatch }
 import ./workbench { Workbench }
 
 table Tab    | label: Str {
@@ -36,8 +38,8 @@ view PatternScreen(id: Text, edit tab: Tab? = none) at "/patterns/{id}" in Shell
   live addresses = await Server.account.addresses()
   live last_handed_in = await Server.attempts.last_setup(id)
   live solutions = await Server.classmates.solutions(id)
+  live known_sittings = await Server.sittings.at_pattern(id)
 
-  live cloth = @pattern.design.cloth
   live offered = tabs_for(@is_instructor)
   live usual: Tab = if @is_instructor and @listed.is_empty() { :answer } else { @offered[0] }
   live selected = @offered.first_where(it => it == @tab) else @usual
@@ -52,9 +54,14 @@ view PatternScreen(id: Text, edit tab: Tab? = none) at "/patterns/{id}" in Shell
       }
     </Heading>
     if @is_instructor {
-      <PatternActions pattern={@pattern} has_attempts={not @listed.is_empty()}/>
+      <PatternActions pattern={@pattern} is_begun={not @listed.is_empty() or not @known_sittings.is_empty()}/>
     }
   </header>
+  if @pattern.design.cloth is not some(cloth) {
+    if @pattern.design.terms is some(terms) { <StartPanel pattern={@pattern} terms={terms}/> }
+    return
+  }
+
   for attempt in @with_new_notes key attempt.number {
     note = attempt.feedback else continue
     <FeedbackNote note={note}>" on attempt {attempt.number}"</FeedbackNote>
@@ -76,15 +83,16 @@ view PatternScreen(id: Text, edit tab: Tab? = none) at "/patterns/{id}" in Shell
     match @selected {
       // A new grid starts the workbench over, so that Undo can't go back to another size.
       :loom => <Workbench
-        key={@cloth}
+        key={cloth}
         pattern_id={id}
-        pattern={@cloth}
+        pattern={cloth}
         last_handed_in={@last_handed_in}
       >
         view buttons(setup) {
           if not @is_instructor {
             <HandIn
               pattern={@pattern}
+              cloth={cloth}
               setup={setup}
               last_handed_in={@last_handed_in}
               on.see_classmates={@tab = :classmates}
@@ -98,8 +106,8 @@ view PatternScreen(id: Text, edit tab: Tab? = none) at "/patterns/{id}" in Shell
         has_apprentice={@is_instructor}
         has_pattern={false}
       />
-      :classmates => <Classmates pattern={@cloth} solutions={@solutions}/>
-      :answer => <Answer pattern={@cloth}/>
+      :classmates => <Classmates pattern={cloth} solutions={@solutions}/>
+      :answer => <Answer pattern={cloth}/>
     }
   </tabs.Panel>
 }
@@ -110,7 +118,11 @@ view Heading(pattern: Pattern, children: view()) {
 
   <div class="heading">
     <div class="thumbnail">
-      <Swatch cloth={@design.cloth} dye={@design.dye} threads={16} rows={16}/>
+      if @design.cloth is some(cloth) {
+        <Swatch cloth={cloth} dye={@design.dye} threads={16} rows={16}/>
+      } else {
+        <Covered/>
+      }
     </div>
     <hgroup>
       <h1 class="with-badge">
@@ -119,9 +131,11 @@ view Heading(pattern: Pattern, children: view()) {
         <StageBadge stage={pattern.stage}/>
         children()
       </h1>
-      <p>
-        if @design.brief.is_blank() { {size_text(@design.cloth)} } else { {@design.brief} }
-      </p>
+      if not @design.brief.is_blank() {
+        <p>{@design.brief}</p>
+      } else if @design.cloth is some(cloth) {
+        <p>{size_text(cloth)}</p>
+      }
       if @design.terms is some(terms) { <p class="terms">{terms_text(terms)}</p> }
     </hgroup>
   </div>

@@ -1,4 +1,5 @@
 // A pattern as it would come off the loom, repeated to fill a box.
+import icons { Icon }
 import ../../share/cloth { Cloth }
 import ../../share/design { Dye }
 import ./floats { floats_in }
@@ -21,3 +22,6 @@ pub view Swatch(cloth: Cloth, dye: Dye, threads: Int = 32, rows: Int = 20) {
     <path class="sheen" d={@along}/>
   </svg>
 }
+
+// This takes the place of a swatch whose grid is hidden.
+pub view Covered() { <div class="covered"><Icon name={icons.eye_off}/></div> }

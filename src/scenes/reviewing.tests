@@ -140,7 +140,7 @@ test "a first attempt fixes the grid under an open editor, and a new name is sti
     expect tab.has_text(css(".alert"), "so it can't change") and not tab.is_visible("Invert")
     tab.click("Put the old grid back")
     tab.click("Save")
-    expect admin.send(Server.patterns.get(id)).design == twill("Serge")
+    expect admin.send(Server.patterns.to_edit(id)).design == twill("Serge")
     tab.click("More actions")
     expect tab.texts(css("[role=menuitem]")) == ["Make a copy"]
   })
