@@ -12,6 +12,7 @@ import ./main { play }
 import ./patterns { move_to, published, twill, with_its_grid }
 import ./people { accept, id_of, invited }
 import ./scenes/setting_terms { trial }
+import ./scenes/sitting { lean, trying }
 import ./sittings { starting }
 import ./feedback
 import ./reset
@@ -195,7 +196,9 @@ test "until they start, nothing tells an apprentice what a test piece's grid is"
   set_time_limit(5m)
   two_worlds.run(play, except: ["POST /_calls/sittings/start"], worlds => {
     (admin, ann, bo) = (signed_in("admin"), invited("ann").0, joined("bo"))
-    ann.send(starting(published(admin, trial())))
+    other_id = published(admin, trial())
+    ann.send(starting(other_id))
+    _ = ann.send(trying(other_id, lean()))
     adding = Server.patterns.add(trial())
     reply = worlds.secretly_either(
       owner: admin,
@@ -207,6 +210,12 @@ test "until they start, nothing tells an apprentice what a test piece's grid is"
     id = adding.result_in(reply.body) else panic("the draft was added")
     move_to(admin, id, :open)
     bo.send(starting(id))
+    _ = bo.post_call(trying(id, lean()))
+    expect ann.send(trying(id, lean())) fails _
+    for name in ["ann", "bo"] {
+      expect ann.send(Server.attempts.get(id, id_of(admin, name), 1)) fails _
+    }
+
     pry(ann, id, state.Pattern { design: trial(), stage: :open })
   })
 }

@@ -4,12 +4,14 @@ import server/backend { Tx, User }
 import server/private_rows { Private }
 import ../share/cloth { Cloth }
 import ../share/design { Design }
-import ../share/grading { Grade, Verdict, judge }
+import ../share/grading { Grade, Verdict, judge, shafts_used }
 import ../share/setup { Setup }
+import ../share/terms { Terms }
 import ./access
 import ./account
 import ./promises {
-  has_new_note, is_latest, is_saved_pass, may_open, saved_attempt, saved_feedback, teaches,
+  has_new_note, is_latest, is_saved_pass, may_know_grid, may_open, saved_attempt, saved_feedback,
+  teaches,
 }
 import ./roles { Role }
 import ./state { Attempt, AttemptKey, State, last_number_for }
@@ -154,6 +156,8 @@ export query get(
       and result.summary.is_fit_for(user, db)
       and saved_attempt(db, asked)?.setup == result.setup
       and db.patterns.row(pattern_id)?.design == result.design
+      and db.patterns.row(pattern_id) is some(row)
+      and may_know_grid(db, user, pattern_id, row)
       and result.attempt_count == db.attempt_count(pattern_id, apprentice_id)
   }
 
@@ -217,6 +221,23 @@ spec fn is_welcome(
     }
 }
 
+// Whether there's a place for one more attempt with this setup.
+spec fn has_room(
+  db: State,
+  pattern_id: Text,
+  apprentice_id: Text,
+  setup: Setup,
+  now: Moment,
+) -> Bool {
+  count = db.attempt_count(pattern_id, apprentice_id)
+  design = db.patterns.row(pattern_id)?.design else return false
+  terms = design.terms else return count < last_number_for(judge(setup, design.cloth).grade)
+  db.sittings.row((pattern_id, apprentice_id)) is some(sitting)
+    and 0s <= now - sitting.started < 1m * terms.minutes
+    and count < terms.attempts
+    and shafts_used(setup) <= terms.shafts
+}
+
 // The limit keeps nobody from a pass or from extra credit, unless they've earned as much already.
 pub proof fn the_limit_costs_no_grade(db: State, latest: AttemptKey, grade: Grade) {
   require db.is_valid() and is_latest(db, latest)
@@ -245,6 +266,29 @@ fn room_left(count: Int) -> Text {
   }
 }
 
+// `count` is how many attempts the apprentice has made.
+fn check_terms(terms: Terms, sitting: state.Sitting?, count: Int, setup: Setup, now: Moment) {
+  started =
+    sitting?.started else fail calls.invalid("Start this test piece before you hand anything in.")
+  if now >= terms.deadline(started) {
+    fail calls.invalid("Your time is up, so your sitting has ended.")
+  }
+
+  if count >= terms.attempts {
+    fail calls.invalid("You have no attempts left, so your sitting has ended.")
+  }
+
+  if now < started {
+    fail calls.invalid("The server's clock has gone back to before you started. Try again later.")
+  }
+
+  if shafts_used(setup) > terms.shafts {
+    fail calls.invalid(
+      "That setup uses {shafts_used(setup)} shafts, and this test piece's loom has {terms.shafts}."
+    )
+  }
+}
+
 // `seen` is the grid that the apprentice worked from, so a late edit can't cost them an attempt.
 export mutation hand_in(
   user: User,
@@ -255,12 +299,11 @@ export mutation hand_in(
   setup: Setup,
 ) -> Verdict {
   spec count = (old db).attempt_count(pattern_id, (old tx).user_id)
-  spec grade = judge(setup, seen.value).grade
   claim if (old db).is_valid() and user.id == tx.user_id {
     succeeds
       == (tx.role < Role.instructor.rank()
         and is_welcome(old db, pattern_id, user.id, seen.value, setup)
-        and count < last_number_for(grade))
+        and has_room(old db, pattern_id, user.id, setup, tx.now))
   }
 
   // What's saved is what was sent, with the verdict that the apprentice is told.
@@ -276,9 +319,11 @@ export mutation hand_in(
     fail calls.invalid("This pattern is closed, so it takes no more attempts.")
   }
 
-  // The refusals below would tell someone who hasn't started about the grid.
-  if not access.may_see_grid(db, user, pattern_id, pattern) {
-    fail calls.invalid("Start this test piece before you hand anything in.")
+  // This comes first, since the refusals below would tell someone who hasn't started about the
+  // grid.
+  earlier = db.attempts.count_under((pattern_id, tx.user_id))
+  if pattern.design.terms is some(terms) {
+    check_terms(terms, db.sittings.get((pattern_id, tx.user_id)), earlier, setup, tx.now)
   }
 
   cloth = pattern.design.cloth
@@ -292,7 +337,6 @@ export mutation hand_in(
 
   if setup.loose_threads() > 0 { fail calls.invalid("Put every thread on a shaft first.") }
 
-  earlier = db.attempts.count_under((pattern_id, tx.user_id))
   verdict = judge(setup, cloth)
   if earlier >= last_number_for(verdict.grade) { fail calls.invalid(room_left(earlier)) }
   if last_setup(user, db, pattern_id) == setup {

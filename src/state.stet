@@ -6,8 +6,9 @@ import server/saved_state
 import server/store
 import ../share/cloth { Cloth }
 import ../share/design { Design, Stage }
-import ../share/grading { Grade, Verdict, judge }
+import ../share/grading { Grade, Verdict, judge, shafts_used }
 import ../share/setup { Setup }
+import ../share/terms { Terms }
 import ./roles { Role }
 
 pub type UserName = Text
@@ -24,7 +25,7 @@ pub data Attempt { setup: Setup, verdict: Verdict, handed_in: Moment }
 pub type AttemptKey = (Text, Text, Int)
 
 // Attempts stay for good, and an instructor's screens read them all, so an apprentice gets only so
-// many at a pattern. This is more than one for each square of the largest lift plan.
+// many at an ordinary pattern. This is more than one for each square of the largest lift plan.
 const max_attempts = 300
 
 // The highest number that an attempt can have. Past the limit, a place is kept for each better
@@ -94,6 +95,7 @@ pub spec fn State.is_valid(self) -> Bool {
         and stored.owner == key.1
         and @patterns.row(key.0) is some(pattern)
         and pattern.stage is not :draft
+        and (pattern.design.terms is none or @sittings.row((key.0, key.1)) is not none)
     }
   }
 }
@@ -115,10 +117,21 @@ fn State.has_sound_attempts(self) -> Bool {
       and pattern.stage is not :draft
       and is_finished(attempt.setup, pattern.design.cloth)
       and attempt.verdict == judge(attempt.setup, pattern.design.cloth)
+      and @keeps_to(pattern.design.terms, key, attempt)
     if not is_sound { return false }
   }
 
   true
+}
+
+// Whether an attempt was made in its apprentice's sitting, and within the terms, if there are any.
+// This doesn't use `Terms.deadline`, so that a slip there would break the rule.
+fn State.keeps_to(self, terms: Terms?, key: AttemptKey, attempt: Attempt) -> Bool {
+  given = terms else return true
+  @sittings.get((key.0, key.1)) is some(sitting)
+    and 0s <= attempt.handed_in - sitting.started < 1m * given.minutes
+    and key.2 <= given.attempts
+    and shafts_used(attempt.setup) <= given.shafts
 }
 
 fn is_finished(setup: Setup, pattern: Cloth) -> Bool {
@@ -280,6 +293,19 @@ pub State is saved_state.Stored {
 
     kept_within_limit = tx.keeps_rule("an apprentice's attempts are within the limit", within_limit)
     proved require kept_within_limit
+
+    within_terms = attempts.all_changes(before.attempts, (key, _, stored) => {
+      stored is some(row)
+        and row.read(private_rows.read_as(row.owner)) is some(attempt)
+        and attempt.handed_in == tx.now
+        and after.keeps_to(patterns.get(key.0)?.design.terms, key, attempt)
+    })
+
+    kept_within_terms = tx.keeps_rule(
+      "an attempt is dated now, and at a test piece it's within its sitting and terms",
+      within_terms,
+    )
+    proved require kept_within_terms
 
     feedback_by_instructor = feedback.all_changes(before.feedback, (key, _, stored) => {
       by_instructor and attempts.has(key) and (stored is none or stored?.owner == key.1)

@@ -36,10 +36,10 @@ fn sample_state() -> State {
 }
 
 // Returns the rule that `user_id` would break by this edit. Only Ida is an instructor.
-fn broken_rule(user_id: Str, make_edit: fn(edit State)) -> Text? {
+fn broken_rule(user_id: Str, at: Duration = 0s, make_edit: fn(edit State)) -> Text? {
   role = if user_id == "ida" { Role.instructor } else { Role.apprentice }
   before = sample_state()
-  var after = copy before, tx = saved_state.fake_tx(user_id, Moment.epoch(), role.rank())
+  var after = copy before, tx = saved_state.fake_tx(user_id, Moment.epoch() + at, role.rank())
   make_edit(edit after)
   saved_state.run_rules(before, after, edit tx)
   tx.broken_rule.map(rule => "{rule.text()}")
@@ -157,9 +157,9 @@ test "an attempt gets the verdict that its setup earns" {
     == "an attempt gets the verdict that its setup earns"
 }
 
-fn fairly_judged(owner: Str, setup: Setup) -> Private<Attempt> {
+fn fairly_judged(owner: Str, setup: Setup, at: Duration = 0s) -> Private<Attempt> {
   verdict = judge(setup, plain_weave(:open).design.cloth)
-  Private(owner, Attempt { setup, verdict, handed_in: Moment.epoch() })
+  Private(owner, Attempt { setup, verdict, handed_in: Moment.epoch() + at })
 }
 
 // These have a loose thread, too few threads or too many, and too few rows or too many.
@@ -212,6 +212,33 @@ test "an apprentice's attempts are within the limit" {
     }
 }
 
+test "an attempt is dated now, and at a test piece it's within its sitting and terms" {
+  rule = "an attempt is dated now, and at a test piece it's within its sitting and terms"
+  (lean, wasteful) = (setup_of("1212", ["#.", ".#"]), setup_of("1232", ["#.#", ".#."]))
+  keys = List<AttemptKey>.filled_by(3, at => ("piece", "ann", at + 1))
+  expect broken_by_adding("bo", ("piece", "bo", 1), fairly_judged("bo", lean)) == rule
+  expect broken_by_adding("ann", keys[0], fairly_judged("ann", wasteful)) == rule
+  expect broken_rule("ann", db => {
+    for key in keys { db.attempts.insert(key, fairly_judged("ann", lean)) }
+  }) == rule
+
+  // The time that's saved, the real time, and whether that's allowed.
+  for (dated, now, is_allowed) in [
+    (0s, 0s, true),
+    (5m - 1ms, 5m - 1ms, true),
+    (5m, 5m, false),
+    (-1ms, -1ms, false),
+    (1m, 6m, false),
+  ] {
+    attempt = fairly_judged("ann", lean, at: dated)
+    broken = broken_rule("ann", at: now, db => {
+      for key in keys[..2] { db.attempts.insert(key, attempt) }
+    })
+
+    expect broken == if is_allowed { none } else { some(rule) }
+  }
+}
+
 // Whether the server would start if another release had saved this row.
 fn starts_with_row(key: AttemptKey, attempt: Private<Attempt>) -> Bool {
   var saved = sample_state()
@@ -222,7 +249,10 @@ fn starts_with_row(key: AttemptKey, attempt: Private<Attempt>) -> Bool {
 test "a start refuses attempts that the rules wouldn't have let in" {
   good = claiming_extra_credit("bo")
   expect starts_with_row((each("plain", "closed"), "bo", 1), good)
-  for id in ["draft", "gone"] { expect not starts_with_row((id, "bo", 1), good) }
+  expect starts_with_row(("piece", "ann", 1), claiming_extra_credit("ann"))
+  late = fairly_judged("ann", setup_of("1212", ["#.", ".#"]), at: 5m)
+  expect not starts_with_row(("piece", "ann", 1), late)
+  for id in ["draft", "gone", "piece"] { expect not starts_with_row((id, "bo", 1), good) }
   for number in [0, 2] { expect not starts_with_row(("plain", "bo", number), good) }
   expect not starts_with_row(("plain", "cy", 1), good)
   expect not starts_with_row(("plain", "bo", 1), claiming_extra_credit("bo", ["##", ".#"]))
