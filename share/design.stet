@@ -33,4 +33,10 @@ pub fn Design.has_enough_shafts(self) -> Bool {
 }
 
 // Only instructors see a draft. A closed pattern can still be seen, but takes no more attempts.
-pub type Stage = draft | open | closed
+// A released test piece is closed for good.
+pub type Stage = draft | open | closed | released
+
+// Whether this is a test piece that's still being kept from the class.
+pub fn is_under_test(terms: Terms?, stage: Stage) -> Bool {
+  terms is not none and stage is not :released
+}

@@ -3,7 +3,8 @@
 import calls
 import server/backend { Staff, Tx, User }
 import server/private_rows { Private }
-import ./promises { is_saved_pass, may_open, saved_attempt, teaches }
+import ../share/design { is_under_test }
+import ./promises { awaits_release, is_saved_pass, may_open, saved_attempt, teaches }
 import ./roles { Role }
 import ./state { Attempt, AttemptKey, Feedback, Pattern, Sitting, State, database }
 
@@ -50,7 +51,9 @@ pub fn pattern(db: State, user: User, id: Str) -> Pattern {
 
 // Ask this before sending a pattern's grid, or anything that depends on it.
 pub fn may_see_grid(db: State, user: User, id: Text, saved: Pattern) -> Bool {
-  saved.design.terms is none or is_instructor(user) or db.sittings.has((id, user.id))
+  not is_under_test(saved.design.terms, saved.stage)
+    or is_instructor(user)
+    or db.sittings.has((id, user.id))
 }
 
 // Any instructor may change any pattern, since they teach one class.
@@ -135,7 +138,7 @@ pub fn attempts_at(db: State, user: User, pattern_id: Text) -> List<(AttemptKey,
 // ## Classmates
 
 // This is asked for each attempt that a classmate has made, so it reads only one pass.
-pub fn has_passed(db: State, user: User, pattern_id: Text) -> Bool {
+fn has_passed(db: State, user: User, pattern_id: Text) -> Bool {
   claim result == any number: Int { is_saved_pass(db, (pattern_id, user.id, number)) }
 
   passes = db.attempts.all_with_key(it => it.passes, (pattern_id, user.id)).limit(1).keys()
@@ -143,13 +146,25 @@ pub fn has_passed(db: State, user: User, pattern_id: Text) -> Bool {
   not passes.is_empty()
 }
 
-// Anyone's passing attempt, for a user who has passed the same pattern.
+pub fn may_see_classmates(db: State, user: User, pattern_id: Text) -> Bool {
+  claim result
+    == (not awaits_release(db, pattern_id)
+      and any number: Int { is_saved_pass(db, (pattern_id, user.id, number)) })
+
+  is_shut =
+    db.patterns.get(pattern_id) is some(saved) and is_under_test(saved.design.terms, saved.stage)
+  not is_shut and has_passed(db, user, pattern_id)
+}
+
+// Anyone's passing attempt, for a user who has passed the same pattern, unless it awaits release.
 pub fn shared_pass(db: State, user: User, key: AttemptKey) -> Attempt? {
   claim (result is not none)
-    == (is_saved_pass(db, key) and any number: Int { is_saved_pass(db, (key.0, user.id, number)) })
+    == (is_saved_pass(db, key)
+      and not awaits_release(db, key.0)
+      and any number: Int { is_saved_pass(db, (key.0, user.id, number)) })
   claim result is none or result == saved_attempt(db, key)
 
-  if not has_passed(db, user, key.0) { return none }
+  if not may_see_classmates(db, user, key.0) { return none }
   stored = try db.attempts.get(key)
   saved = try stored.read(private_rows.read_as(stored.owner))
   if saved.verdict.grade.is_pass() { saved } else { none }

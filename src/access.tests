@@ -3,7 +3,7 @@ import server/access_test { Customer }
 import server/scenarios { Reply, TestClient, anonymous, checkpoint }
 import server/two_worlds
 import ../share/cloth { Cloth }
-import ../share/design { Design }
+import ../share/design { Design, Stage }
 import ../share/setup { Setup }
 import ../share/terms { Terms }
 import ./account { joined, mailed_code, signed_in }
@@ -12,7 +12,7 @@ import ./main { play }
 import ./patterns { move_to, published, twill, with_its_grid }
 import ./people { accept, id_of, invited }
 import ./scenes/setting_terms { trial }
-import ./scenes/sitting { lean, trying }
+import ./scenes/sitting { lean, miss, trying }
 import ./sittings { starting }
 import ./feedback
 import ./reset
@@ -233,6 +233,27 @@ test "nothing tells an apprentice that a classmate has started a test piece" wit
   })
 }
 
+test "until its release, passing a test piece tells an apprentice nothing of a classmate's attempts"
+    with scenarios {
+  set_time_limit(5m)
+  stage = each(Stage.open, Stage.closed)
+  two_worlds.run(play, worlds => {
+    (admin, ann, bo) = (signed_in("admin"), joined("ann"), invited("bo").0)
+    id = published(admin, trial())
+    for apprentice in [copy ann, copy bo] { apprentice.send(starting(id)) }
+    _ = bo.send(trying(id, lean()))
+    _ = worlds.secretly(
+      owner: ann,
+      outsiders: [bo, anonymous()],
+      () => ann.post_call(trying(id, lean())),
+    )
+    _ = bo.send(trying(id, miss()))
+    move_to(admin, id, stage)
+    expect bo.send(Server.attempts.get(id, id_of(admin, "ann"), 1)) fails _
+    pry(bo, id, state.Pattern { design: trial(), stage })
+  })
+}
+
 // List what a lower role may use after `except`, so that a route that's added later is refused too.
 const only_for_admins = """
   /_calls/people/* except /_calls/people/list /_calls/people/invite /_calls/people/withdraw
@@ -250,6 +271,8 @@ fn set_up_users(name: Str) -> Customer {
   _ = user.send(handing_in(pattern_id, lean_setup()))
   _ = user.send(handing_in(pattern_id, renumbered_setup()))
   user.send(starting(published(admin, trial())))
+  piece_id = admin.send(Server.patterns.add(Design { ..trial(), title: name }))
+  move_to(admin, piece_id, :closed)
   user_id = id_of(admin, name)
 
   // The test needs an example of each stage, and of grids whose first square is ticked and isn't.
@@ -259,6 +282,7 @@ fn set_up_users(name: Str) -> Customer {
   admin.send(Server.people.invite("no-show", "no-show-{name}@example.com", :apprentice))
   admin.send(Server.people.withdraw(id_of(admin, "no-show-{name}")))
   _ = admin.send(Server.feedback.write(pattern_id, user_id, 1, Edit.of("", "Neat, {name}.")))
+  move_to(admin, piece_id, :released)
   Customer {
     people: [user],
     staff: [copy admin, copy clerk],  // They may see every user's data.

@@ -156,8 +156,7 @@ export query get(
       and result.summary.is_fit_for(user, db)
       and saved_attempt(db, asked)?.setup == result.setup
       and db.patterns.row(pattern_id)?.design == result.design
-      and db.patterns.row(pattern_id) is some(row)
-      and may_know_grid(db, user, pattern_id, row)
+      and may_know_grid(db, user, pattern_id)
       and result.attempt_count == db.attempt_count(pattern_id, apprentice_id)
   }
 

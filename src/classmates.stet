@@ -4,7 +4,7 @@ import ../share/grading { Verdict }
 import ../share/setup { Setup }
 import ./access
 import ./account
-import ./promises { is_as_good, is_best_pass, is_saved_pass, saved_attempt }
+import ./promises { awaits_release, is_as_good, is_best_pass, is_saved_pass, saved_attempt }
 import ./state { Attempt, AttemptKey, State }
 
 // `is_like_mine` says that it's one of the reader's own passes, apart from the shafts' numbers.
@@ -25,10 +25,12 @@ spec fn Solution.shows(self, db: State, key: AttemptKey) -> Bool {
 }
 
 // Each classmate's best passing setup, with the fewest shafts first. It's none until the user has
-// passed this pattern.
+// passed this pattern, and for a test piece, until it's released too.
 export query solutions(user: User, db: State, pattern_id: Text) -> List<Solution>? {
   claim succeeds
-    and (result is not none) == any number: Int { is_saved_pass(db, (pattern_id, user.id, number)) }
+    and (result is not none)
+      == (not awaits_release(db, pattern_id)
+        and any number: Int { is_saved_pass(db, (pattern_id, user.id, number)) })
 
   // Nobody is sent a classmate's failed attempt, or any pass but their best.
   claim if succeeds and result is some(listed) {
@@ -55,7 +57,7 @@ export query solutions(user: User, db: State, pattern_id: Text) -> List<Solution
     every at in 1..listed.size { listed[at - 1].verdict.shafts <= listed[at].verdict.shafts }
   }
 
-  if not access.has_passed(db, user, pattern_id) { return none }
+  if not access.may_see_classmates(db, user, pattern_id) { return none }
 
   var own_groupings = List<List<Int?>>(), best = Map<Text, Attempt>()
   keys = db.attempts.all().under(pattern_id).keys()

@@ -18,7 +18,7 @@ pub data ShownDesign { title: Title, brief: Brief, dye: Dye, cloth: Cloth?, term
 // Whether this is the saved pattern, with its grid if and only if the user may know it.
 spec fn Pattern.shows(self, user: User, db: State, id: Text, saved: state.Pattern) -> Bool {
   Design { title, brief, dye, cloth, terms } = saved.design
-  grid = if may_know_grid(db, user, id, saved) { some(cloth) } else { none }
+  grid = if may_know_grid(db, user, id) { some(cloth) } else { none }
   @id == id
     and @stage == saved.stage
     and @design == ShownDesign { title, brief, dye, cloth: grid, terms }
@@ -107,6 +107,15 @@ export mutation set_stage(staff: Staff, edit db: State, seen: Seen<Pattern>, sta
   id = seen.value.id
   saved = access.pattern_to_change(db, staff, id)
   seen.check_unchanged(shown(db, User.of_staff(staff), id, saved))
+  if stage == saved.stage { return }
+  if saved.stage is :released {
+    fail calls.invalid("This test piece has been released, so it can't be reopened or hidden.")
+  }
+
+  if stage is :released and (saved.stage is not :closed or saved.design.terms is none) {
+    fail calls.invalid("Only a test piece that's closed can be released.")
+  }
+
   if stage is :draft and how_begun(db, id) is some(reason) { fail has_to_stay(reason) }
   db.patterns.put(id, state.Pattern { ..saved, stage })
 }

@@ -3,13 +3,17 @@
 import server/backend { User }
 import server/private_rows
 import ./roles { Role }
-import ./state { Attempt, AttemptKey, Feedback, Pattern, State }
+import ./state { Attempt, AttemptKey, Feedback, State }
 
 pub spec fn teaches(user: User) -> Bool { user.role >= Role.instructor.rank() }
 
-// A test piece's grid is for the instructors, and for those who have started it.
-pub spec fn may_know_grid(db: State, user: User, id: Text, pattern: Pattern) -> Bool {
-  pattern.design.terms is none or teaches(user) or db.sittings.row((id, user.id)) is not none
+pub spec fn awaits_release(db: State, id: Text) -> Bool {
+  db.patterns.row(id) is some(row) and row.design.terms is not none and row.stage is not :released
+}
+
+// Until it's released, a test piece's grid is for the instructors and for those who have started.
+pub spec fn may_know_grid(db: State, user: User, id: Text) -> Bool {
+  not awaits_release(db, id) or teaches(user) or db.sittings.row((id, user.id)) is not none
 }
 
 // An attempt is for its apprentice and the instructors.

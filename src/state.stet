@@ -219,6 +219,16 @@ pub State is saved_state.Stored {
     )
     proved require kept_started_patterns_stay
 
+    released_for_good = patterns.all_changes(before.patterns, (_, was, now) => {
+      later = now else return true
+      if was?.stage == :released { return later.stage is :released }
+      later.stage is not :released or (was?.stage == :closed and later.design.terms is not none)
+    })
+
+    kept_released_for_good =
+      tx.keeps_rule("only a closed test piece is released, and that's for good", released_for_good)
+    proved require kept_released_for_good
+
     sittings_stay = sittings.all_old_rows(before.sittings, _ => false)
     kept_sittings_stay = tx.keeps_rule("a sitting is never changed or removed", sittings_stay)
     proved require kept_sittings_stay

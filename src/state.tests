@@ -31,6 +31,7 @@ fn sample_state() -> State {
   sample.patterns.insert("plain", plain_weave(:open))
   sample.patterns.insert("piece", test_piece(:open))
   sample.patterns.insert("closed piece", test_piece(:closed))
+  sample.patterns.insert("released piece", test_piece(:released))
   sample.sittings.insert(("piece", "ann"), Sitting { started: Moment.epoch() })
   sample
 }
@@ -105,6 +106,19 @@ test "a test piece that's been started keeps its grid and terms, and stays in vi
     == "only a draft's terms can change"
 }
 
+test "only a closed test piece is released, and that's for good" {
+  rule = "only a closed test piece is released, and that's for good"
+  expect broken_rule("ida", db => db.patterns.put("closed piece", test_piece(:released))) is none
+  expect broken_rule("ida", db => db.patterns.put("closed", plain_weave(:released))) == rule
+  for id in ["piece", "draft", "new"] {
+    expect broken_rule("ida", db => db.patterns.put(id, test_piece(:released))) == rule
+  }
+
+  for stage in [Stage.draft, Stage.open, Stage.closed] {
+    expect broken_rule("ida", db => db.patterns.put("released piece", test_piece(stage))) == rule
+  }
+}
+
 test "a sitting is never changed or removed" {
   (rule, user_id) = ("a sitting is never changed or removed", each("ann", "ida"))
   later = Sitting { started: Moment.epoch() + 1m }
@@ -122,7 +136,8 @@ test "an apprentice starts their own sitting, now, at an open test piece" {
   expect broken_by_starting("bo", ("piece", "cy")) == rule
   expect broken_by_starting("ida", ("piece", "ida")) == rule
   expect broken_by_starting("bo", ("piece", "bo"), after: 1s) == rule
-  expect broken_by_starting("bo", (each("plain", "closed piece", "gone"), "bo")) == rule
+  expect broken_by_starting("bo", (each("plain", "closed piece", "released piece", "gone"), "bo"))
+    == rule
 }
 
 test "an attempt is never changed or removed" {

@@ -10,6 +10,7 @@ pub view StageBadge(stage: Stage) {
   match stage {
     :draft => <span class="badge primary">"Draft"</span>
     :closed => <span class="badge">"Closed"</span>
+    :released => <span class="badge">"Released"</span>
     :open => {}
   }
 }

@@ -6,14 +6,18 @@ import ../../src/classmates { Solution }
 import ./badges { GradeBadge }
 import ./chart { Chart }
 
-// `solutions` is none until this apprentice has passed.
-pub view Classmates(pattern: Cloth, solutions: List<Solution>?) {
+// `solutions` is none until this apprentice has passed, and while the pattern `awaits_release`.
+pub view Classmates(pattern: Cloth, solutions: List<Solution>?, awaits_release: Bool) {
   var chosen_id = ""
 
   if solutions is not some(listed) {
     <div class="empty">
       <Icon name={icons.lock}/>
-      <p>"Pass this pattern to see how your classmates set up their looms."</p>
+      if awaits_release {
+        <p>"Classmates' setups open when this test piece is released, to those who passed it."</p>
+      } else {
+        <p>"Pass this pattern to see how your classmates set up their looms."</p>
+      }
     </div>
     return
   }

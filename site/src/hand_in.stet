@@ -33,7 +33,7 @@ pub view HandIn(pattern: Pattern, cloth: Cloth, setup: Setup, last_handed_in: Se
     }
   }
 
-  if pattern.stage is :closed {
+  if pattern.stage is not :open {
     <span class="muted">"Closed, so this is only practice"</span>
   } else if last_handed_in == setup {
     <button disabled>"Handed in"</button>

@@ -2,6 +2,7 @@
 import icons { Icon }
 import widgets/tabs
 import ../../share/cloth { Cloth }
+import ../../share/design { is_under_test }
 import ../../share/grading { fewest_shafts, leanest_setup }
 import ../../src/account
 import ../../src/attempts
@@ -40,6 +41,7 @@ view PatternScreen(id: Text, edit tab: Tab? = none) at "/patterns/{id}" in Shell
   live solutions = await Server.classmates.solutions(id)
   live known_sittings = await Server.sittings.at_pattern(id)
 
+  live awaits_release = is_under_test(@pattern.design.terms, @pattern.stage)
   live offered = tabs_for(@is_instructor)
   live usual: Tab = if @is_instructor and @listed.is_empty() { :answer } else { @offered[0] }
   live selected = @offered.first_where(it => it == @tab) else @usual
@@ -106,7 +108,7 @@ view PatternScreen(id: Text, edit tab: Tab? = none) at "/patterns/{id}" in Shell
         has_apprentice={@is_instructor}
         has_pattern={false}
       />
-      :classmates => <Classmates pattern={cloth} solutions={@solutions}/>
+      :classmates => <Classmates pattern={cloth} solutions={@solutions} awaits_release={@awaits_release}/>
       :answer => <Answer pattern={cloth}/>
     }
   </tabs.Panel>

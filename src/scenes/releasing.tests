@@ -1,0 +1,105 @@
+// An instructor releases Trial.
+import test_tabs { css, role }
+import server/scenarios { TestClient, kill, start, wait }
+import ../../share/design { Stage }
+import ../../share/setup { Setup }
+import ../account { joined, signed_in }
+import ../classmates
+import ../main { play }
+import ../patterns { move_to, published, twill }
+import ../sittings { starting }
+import ./loom { drawing, thread }
+import ./setting_terms { trial }
+import ./sitting { lean, miss, six, trying }
+
+with scenarios, test_tabs
+
+pub fn sat(name: Str, pattern_id: Str, setups: [Setup]) -> TestClient {
+  apprentice = joined(name)
+  apprentice.send(starting(pattern_id))
+  for setup in setups { _ = apprentice.send(trying(pattern_id, setup)) }
+  apprentice
+}
+
+fn setups_seen_by(person: TestClient, pattern_id: Str) -> List<Setup>? {
+  person.send(Server.classmates.solutions(pattern_id))?.map(it => it.setup)
+}
+
+test "classmates' setups stay shut until the release, and then open to those who passed" {
+  play(() => {
+    admin = signed_in("admin")
+    id = published(admin, trial())
+    (ann, bo, cy, di) =
+      (sat("ann", id, [lean()]), sat("bo", id, [six()]), sat("cy", id, [miss()]), joined("di"))
+    (desk, tab) = (admin.open_tab("/patterns/{id}"), ann.open_tab("/patterns/{id}?tab=classmates"))
+    shut = "Classmates' setups open when this test piece is released, to those who passed it."
+    expect setups_seen_by(ann, id) is none and tab.is_visible(shut)
+    expect not desk.is_visible("Release")
+
+    desk.click("Close to attempts")
+    wait(1s)
+    desk.click("Release")
+    desk.click("Cancel")
+    wait(5s)
+    expect setups_seen_by(ann, id) is none and tab.is_visible(shut)
+    expect di.send(Server.patterns.get(id)).design.cloth is none
+    expect di.open_tab("/patterns/{id}").is_visible("Closed, so it can't be started")
+
+    desk.click("Release")
+    desk.click("Release for good")
+    wait(5s)
+    expect desk.texts(css("h1 .badge")) == ["Test piece", "Released"]
+    expect not desk.is_visible("Reopen") and tab.is_visible("bo's setup")
+    expect [ann, bo, cy, di].map(it => setups_seen_by(it, id))
+      == [some([six()]), some([lean()]), none, none]
+  })
+}
+
+test "after the release, someone who never started can practice, but can't start or hand in" {
+  play(() => {
+    (admin, di) = (signed_in("admin"), joined("di"))
+    id = published(admin, trial())
+    for stage in [Stage.closed, Stage.released] { move_to(admin, id, stage) }
+    expect di.send(starting(id)) fails e and e.kind is :invalid
+    expect di.send(trying(id, lean())) fails e and e.kind is :invalid
+
+    tab = di.open_tab("/")
+    expect tab.texts(css(".caption .badge")) == ["Released", "Test piece"]
+    tab.click("Trial")
+    expect drawing(tab, ".target .cloth", 8) == ["##..##..", ".##..##.", "..##..##", "#..##..#"]
+    thread(tab, [1, 1])
+    expect tab.count(css(".mark")) == 4
+    tab.click("Hint")
+    expect tab.has_text(css(".hint"), "Threads 1 and 2 share a shaft")
+    for _ in 4..16 { tab.click("Add a shaft") }
+    expect tab.is_visible("Closed, so this is only practice")
+    expect not tab.is_visible(role(:button, "Start")) and not tab.is_visible("Hand in")
+  })
+}
+
+test "only a closed test piece can be released, and then it stays so, even after a restart" {
+  play(() => {
+    admin = signed_in("admin")
+    (id, ordinary_id) = (published(admin, trial()), published(admin, twill()))
+    for (refused_id, stage) in [(id, Stage.draft), (id, Stage.open), (ordinary_id, Stage.closed)] {
+      move_to(admin, refused_id, stage)
+      expect move_to(admin, refused_id, :released) fails e
+        and e.message == "Only a test piece that's closed can be released."
+    }
+
+    for stage in [Stage.closed, Stage.released] { move_to(admin, id, stage) }
+    if each(true, false) {
+      kill()
+      start([])
+    }
+
+    for stage in [Stage.draft, Stage.open, Stage.closed] {
+      expect move_to(admin, id, stage) fails e
+        and e.message == "This test piece has been released, so it can't be reopened or hidden."
+    }
+
+    tab = admin.open_tab("/patterns/{id}")
+    tab.click("More actions")
+    expect tab.texts(css("[role=menuitem]")) == ["Make a copy", "Delete this pattern"]
+  })
+}
