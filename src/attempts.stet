@@ -3,7 +3,7 @@ import calls { Seen }
 import server/backend { Tx, User }
 import server/private_rows { Private }
 import ../share/cloth { Cloth }
-import ../share/design { Design }
+import ../share/design { Design, Stage }
 import ../share/grading { Grade, Verdict, judge, shafts_used }
 import ../share/setup { Setup }
 import ../share/terms { Terms }
@@ -14,7 +14,7 @@ import ./promises {
   teaches,
 }
 import ./roles { Role }
-import ./state { Attempt, AttemptKey, State, last_number_for }
+import ./state { Attempt, AttemptKey, Pattern, State, last_number_for }
 
 // An attempt as it's listed, without its setup.
 pub data Summary {
@@ -34,6 +34,7 @@ pub data Detail {
   summary: Summary,
   setup: Setup,
   design: Design,
+  stage: Stage,
   attempt_count: Int,  // by this apprentice, at this pattern
   follows_a_pass: Bool,
 }
@@ -155,7 +156,7 @@ export query get(
     result.summary.key() == asked
       and result.summary.is_fit_for(user, db)
       and saved_attempt(db, asked)?.setup == result.setup
-      and db.patterns.row(pattern_id)?.design == result.design
+      and db.patterns.row(pattern_id) == Pattern { design: result.design, stage: result.stage }
       and may_know_grid(db, user, pattern_id)
       and result.attempt_count == db.attempt_count(pattern_id, apprentice_id)
   }
@@ -169,12 +170,13 @@ export query get(
   key = (pattern_id, apprentice_id, number)
   saved = access.attempt(db, user, key)
     else fail calls.not_found("That attempt isn't one that you can open.")
-  design = access.pattern(db, user, pattern_id).design
+  Pattern { design, stage } = access.pattern(db, user, pattern_id)
   passes = db.attempts.all_with_key(it => it.passes, (pattern_id, apprentice_id)).keys()
   Detail {
     summary: summary(db, user, design, key, saved),
     setup: saved.setup,
     design,
+    stage,
     attempt_count: db.attempts.count_under((pattern_id, apprentice_id)),
     follows_a_pass: passes.any(pass => pass.2 < number),
   }

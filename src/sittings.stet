@@ -38,6 +38,9 @@ export query at_pattern(user: User, db: State, now: Now, pattern_id: Text) -> Li
   })
 }
 
+// A page counts down from this, since a device's own clock may be wrong.
+export query server_time(_: User, now: Now) -> Moment { now }
+
 // `seen` is the terms that the apprentice agreed to. Starting again changes nothing.
 export mutation start(
   user: User,

@@ -14,18 +14,18 @@ pub fn starting(pattern_id: Str) -> ExportCall<()> {
   Server.sittings.start(pattern_id, Seen.of(usual_terms))
 }
 
-pub fn server_time() -> Moment {
+pub fn scene_time() -> Moment {
   Moment.checked_from_ms(checkpoint().at) else panic("it's a date")
 }
 
-pub fn wait_until(moment: Moment) { wait(moment - server_time()) }
+pub fn wait_until(moment: Moment) { wait(moment - scene_time()) }
 
 // Starts a sitting of 30 minutes, and returns when it began.
 pub fn begin(apprentice: TestClient, pattern_id: Str) -> Moment {
-  asked = server_time()
+  asked = scene_time()
   apprentice.send(starting(pattern_id))
   started = deadlines(apprentice, pattern_id)[0] - 30m
-  expect asked <= started <= server_time()
+  expect asked <= started <= scene_time()
   started
 }
 
@@ -139,7 +139,7 @@ test "an apprentice sees the name, note and terms, and the grid once they've con
     expect tab.count(css(".swatch")) == 0 and not tab.screen().contains("threads")
 
     tab.click("Trial")
-    expect tab.texts(css("hgroup p")) == ["Take your time.", "6 shafts, 3 attempts, 30 minutes"]
+    expect tab.texts(css("hgroup p")) == ["6 shafts, 3 attempts, 30 minutes", "Take your time."]
     tab.click("Start")
     tab.click("Cancel")
     expect deadlines(admin, id).is_empty() and tab.count(css(".swatch, .squares")) == 0

@@ -1,6 +1,7 @@
 // The list of all attempts, and one attempt with its chart.
 import icons { Icon }
 import locale
+import ../../share/design { is_under_test }
 import ../../src/account
 import ../../src/attempts { Detail }
 import ./attempt_table { AttemptTable }
@@ -46,6 +47,7 @@ view OneAttempt(
   live addresses = await Server.account.addresses()
   live summary = @attempt.summary
   live cloth = @attempt.design.cloth
+  live awaits_release = is_under_test(@attempt.design.terms, @attempt.stage)
 
   <title>"{@summary.apprentice}, attempt {number} at {@summary.pattern}"</title>
   <BackLink href="/patterns/{pattern_id}?tab=attempts">{@summary.pattern}</BackLink>
@@ -61,7 +63,11 @@ view OneAttempt(
   </header>
   if not @is_instructor and @summary.feedback is some(note) { <FeedbackNote note={note}/> }
   <div class="card stack full-bleed dye-{@attempt.design.dye.name}">
-    <Outcome pattern={@cloth} setup={@attempt.setup}/>
+    <Outcome
+      pattern={@cloth}
+      setup={@attempt.setup}
+      tells_fewest={@is_instructor or not @awaits_release}
+    />
     <Chart pattern={@cloth} setup={@attempt.setup}/>
     if @is_instructor and @attempt.follows_a_pass {
       <p class="muted">

@@ -15,7 +15,9 @@ pub view StageBadge(stage: Stage) {
   }
 }
 
-pub view TestPieceBadge() { <span class="badge hue-4"><Icon name={icons.timer}/>"Test piece"</span> }
+pub view TestPieceBadge() {
+  <span class="badge hue-4"><Icon name={icons.timer}/>"Test piece"</span>
+}
 
 pub view GradeBadge(grade: Grade) {
   match grade {

@@ -7,7 +7,7 @@
 
 .target, .loom { display: grid; grid-template-columns: auto auto auto }
 h3 { grid-area: 1 / 2; width: 0; margin: 0; font-size: .875rem; white-space: nowrap }
-h3 small { margin-inline-start: .125rem; color: var(--muted-foreground); font-weight: 400 }
+h3 small { display: inline; margin-inline-start: .125rem; color: var(--muted-foreground); font-weight: 400 }
 .over-cloth { grid-area: 2 / 2 }
 .by-cloth { grid-area: 3 / 1 }
 .on-cloth { grid-area: 3 / 2; position: relative }

@@ -41,6 +41,7 @@ pub view Chart(
   setup: Setup,
   cloth_label: Str = "Woven cloth",
   highlight: Highlight = Highlight {},
+  has_marks: Bool = true,
   threading: view() = view() {
     <Picture
       sheet={:threading}
@@ -80,7 +81,7 @@ pub view Chart(
         <Ruler class="over-cloth" count={@threads} current={highlight.threads.first()}/>
         <Ruler class="by-cloth" count={@rows} current={highlight.row} is_vertical={true}/>
         <div class="on-cloth">
-          <WovenCloth pattern={pattern} setup={setup} label={cloth_label}/>
+          <WovenCloth pattern={pattern} setup={setup} label={cloth_label} has_marks={has_marks}/>
           <Bands highlight={highlight}/>
         </div>
         <Ruler class="by-threading" count={@shafts} is_vertical={true}/>
@@ -112,7 +113,7 @@ fn describe_threading(setup: Setup) -> Text {
   "Threading: {shafts.join(", ")}"
 }
 
-view WovenCloth(pattern: Cloth, setup: Setup, label: Str) {
+view WovenCloth(pattern: Cloth, setup: Setup, label: Str, has_marks: Bool) {
   live columns = List.filled_by(pattern.thread_count(), thread => {
     setup.woven(thread) else List.filled(pattern.row_count(), false)
   })
@@ -123,6 +124,7 @@ view WovenCloth(pattern: Cloth, setup: Setup, label: Str) {
       <span class="band thread loose" style.--at={thread}></span>
     }
   }
+  if not has_marks { return }
   for mark in marks(setup, pattern) key (mark.thread, mark.row) {
     <span
       class="mark"

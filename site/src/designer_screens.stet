@@ -101,7 +101,12 @@ view EditPattern(id: Text) at "/patterns/{id}/edit" in Shell {
     }
   >
     <drafts.Autosave name="pattern"/>
-    <DesignFields draft={edit @draft} grid={@grid} is_test_piece={@pattern.design.terms is not none} are_terms_fixed={@are_terms_fixed}>
+    <DesignFields
+      draft={edit @draft}
+      grid={@grid}
+      is_test_piece={@pattern.design.terms is not none}
+      are_terms_fixed={@are_terms_fixed}
+    >
       <footer>
         if @grid is :overtaken {
           <button class="primary">"Save as a new draft"</button>
@@ -126,7 +131,13 @@ view EditPattern(id: Text) at "/patterns/{id}/edit" in Shell {
 }
 
 // `children` are the form's buttons.
-view DesignFields(edit draft: Draft<Design>, grid: Grid = :editable, is_test_piece: Bool = false, are_terms_fixed: Bool = false, children: view()) {
+view DesignFields(
+  edit draft: Draft<Design>,
+  grid: Grid = :editable,
+  is_test_piece: Bool = false,
+  are_terms_fixed: Bool = false,
+  children: view(),
+) {
   cloth = @draft.cloth.value() else return
   dye = @draft.dye.value() else :indigo
 
@@ -177,12 +188,32 @@ view TermsFields(edit terms: Draft<Terms?>, is_fixed: Bool) {
   <label><input type="checkbox" checked={edit @terms} disabled={is_fixed}/> "Test piece"</label>
   if @terms.is_on() {
     <div class="terms">
-      <Field label="Shafts" inputmode="numeric" value={edit @terms.shafts} disabled={is_fixed} required/>
-      <Field label="Attempts" inputmode="numeric" value={edit @terms.attempts} disabled={is_fixed} required/>
-      <Field label="Minutes" inputmode="numeric" value={edit @terms.minutes} disabled={is_fixed} required/>
+      <Field
+        label="Shafts"
+        inputmode="numeric"
+        value={edit @terms.shafts}
+        disabled={is_fixed}
+        required
+      />
+      <Field
+        label="Attempts"
+        inputmode="numeric"
+        value={edit @terms.attempts}
+        disabled={is_fixed}
+        required
+      />
+      <Field
+        label="Minutes"
+        inputmode="numeric"
+        value={edit @terms.minutes}
+        disabled={is_fixed}
+        required
+      />
     </div>
   }
-  if is_fixed { <small class="muted">"Only a draft's terms can be set or changed."</small> }
+  if is_fixed {
+    <small class="muted">"Only a draft's terms can be set or changed."</small>
+  }
 }
 
 view Preview(cloth: Cloth, dye: Dye) {

@@ -69,7 +69,11 @@ view PatternCard(pattern: Pattern, children: view()) {
 
   <li class="pattern-card">
     <div class="sample">
-      if @design.cloth is some(cloth) { <Swatch cloth={cloth} dye={@design.dye}/> } else { <Covered/> }
+      if @design.cloth is some(cloth) {
+        <Swatch cloth={cloth} dye={@design.dye}/>
+      } else {
+        <Covered/>
+      }
     </div>
     <div class="caption">
       <h2><a href="/patterns/{pattern.id}">{@design.title}</a></h2>

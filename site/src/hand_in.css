@@ -7,3 +7,5 @@
 @keyframes weave { from { clip-path: inset(0 0 100%) } to { clip-path: inset(0) } }
 
 footer { margin-bottom: 0 }
+.graded { width: 64rem }
+.graded h2 { outline: 0 }

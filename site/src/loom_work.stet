@@ -5,10 +5,10 @@ import ../../share/setup { Setup, max_shafts }
 // A table loom has four shafts. The number says nothing about how many the pattern needs.
 const usual_shafts = 4
 
-pub fn bare_loom(pattern: Cloth) -> Setup {
+pub fn bare_loom(pattern: Cloth, most_shafts: Int = max_shafts) -> Setup {
   Setup {
     threading: List.filled(pattern.thread_count(), none),
-    lifts: List.filled(usual_shafts, List.filled(pattern.row_count(), false)),
+    lifts: List.filled(min(usual_shafts, most_shafts), List.filled(pattern.row_count(), false)),
   }
 }
 

@@ -5,7 +5,7 @@ import ../../share/grading { fewest_shafts, judge }
 import ../../share/setup { Setup }
 import ./chart { marks }
 
-pub view Outcome(pattern: Cloth, setup: Setup) {
+pub view Outcome(pattern: Cloth, setup: Setup, tells_fewest: Bool = true) {
   live verdict = judge(setup, pattern)
   live loose = setup.loose_threads()
   live differing = marks(setup, pattern).size.with_noun("crossing differs", "crossings differ")
@@ -30,12 +30,20 @@ pub view Outcome(pattern: Cloth, setup: Setup) {
         :passed => {
           <Icon name={icons.circle_check}/>
           <strong>"Every crossing matches, on {@shafts}"</strong>
-          <small>"It can be done with {fewest_shafts(pattern)}, for extra credit."</small>
+          if tells_fewest {
+            <small>"It can be done with {fewest_shafts(pattern)}, for extra credit."</small>
+          } else {
+            <small>"That's a pass."</small>
+          }
         }
         :extra_credit => {
           <Icon name={icons.star}/>
           <strong>"Every crossing matches, on {@shafts}"</strong>
-          <small>"That's the fewest possible, which is worth extra credit."</small>
+          if tells_fewest {
+            <small>"That's the fewest possible, which is worth extra credit."</small>
+          } else {
+            <small>"That's a pass, with extra credit."</small>
+          }
         }
       }
     }

@@ -24,7 +24,12 @@ pub view PatternActions(pattern: Pattern, is_begun: Bool) {
 
     question = "Release {pattern.design.title}?"
     detail = "Everyone will see its grid, and those who passed will see each other's setups. It can never be reopened or hidden."
-    if await dialog.confirm(question, detail: detail, accept: "Release for good", is_destructive: true) {
+    if await dialog.confirm(
+      question,
+      detail: detail,
+      accept: "Release for good",
+      is_destructive: true,
+    ) {
       await Server.patterns.set_stage(@decision.seen, :released)
       toasts.show(announcement(:released), kind: :success)
     }
@@ -64,8 +69,8 @@ pub view PatternActions(pattern: Pattern, is_begun: Bool) {
 }
 
 table announcement(stage: Stage) -> Str {
-  :draft  => "Only instructors can see it now."
-  :open   => "Apprentices can work on it now."
-  :closed => "It takes no more attempts."
+  :draft    => "Only instructors can see it now."
+  :open     => "Apprentices can work on it now."
+  :closed   => "It takes no more attempts."
   :released => "Everyone can see it and practice on it now."
 }

@@ -17,6 +17,7 @@ import ./feedback_note { FeedbackNote }
 import ./hand_in { HandIn }
 import ./layout { Shell }
 import ./pattern_actions { PatternActions }
+import ./sitting_loom { SittingLoom }
 import ./start_panel { StartPanel }
 import ./swatch { Covered, Swatch }
 import ./workbench { Workbench }
@@ -56,7 +57,10 @@ view PatternScreen(id: Text, edit tab: Tab? = none) at "/patterns/{id}" in Shell
       }
     </Heading>
     if @is_instructor {
-      <PatternActions pattern={@pattern} is_begun={not @listed.is_empty() or not @known_sittings.is_empty()}/>
+      <PatternActions
+        pattern={@pattern}
+        is_begun={not @listed.is_empty() or not @known_sittings.is_empty()}
+      />
     }
   </header>
   if @pattern.design.cloth is not some(cloth) {
@@ -83,6 +87,19 @@ view PatternScreen(id: Text, edit tab: Tab? = none) at "/patterns/{id}" in Shell
   </tabs.Tabs>
   <tabs.Panel id="pattern" class="panel dye-{@pattern.design.dye.name}">
     match @selected {
+      :loom if @awaits_release and not @is_instructor => if (
+        @pattern.design.terms,
+        @known_sittings.first(),
+      ) is (some(terms), some(sitting)) {
+        <SittingLoom
+          pattern={@pattern}
+          cloth={cloth}
+          terms={terms}
+          sitting={sitting}
+          attempt_count={@listed.size}
+          last_handed_in={@last_handed_in}
+        />
+      }
       // A new grid starts the workbench over, so that Undo can't go back to another size.
       :loom => <Workbench
         key={cloth}
@@ -108,7 +125,11 @@ view PatternScreen(id: Text, edit tab: Tab? = none) at "/patterns/{id}" in Shell
         has_apprentice={@is_instructor}
         has_pattern={false}
       />
-      :classmates => <Classmates pattern={cloth} solutions={@solutions} awaits_release={@awaits_release}/>
+      :classmates => <Classmates
+        pattern={cloth}
+        solutions={@solutions}
+        awaits_release={@awaits_release}
+      />
       :answer => <Answer pattern={cloth}/>
     }
   </tabs.Panel>
@@ -126,19 +147,19 @@ view Heading(pattern: Pattern, children: view()) {
         <Covered/>
       }
     </div>
-    <hgroup>
+    <hgroup class.with-terms={@design.terms is not none}>
       <h1 class="with-badge">
         {@design.title}
         if @design.terms is not none { <TestPieceBadge/> }
         <StageBadge stage={pattern.stage}/>
         children()
       </h1>
+      if @design.terms is some(terms) { <p class="terms">{terms_text(terms)}</p> }
       if not @design.brief.is_blank() {
         <p>{@design.brief}</p>
       } else if @design.cloth is some(cloth) {
         <p>{size_text(cloth)}</p>
       }
-      if @design.terms is some(terms) { <p class="terms">{terms_text(terms)}</p> }
     </hgroup>
   </div>
 }

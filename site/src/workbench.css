@@ -13,3 +13,14 @@
   .result { position: sticky; z-index: 3; bottom: 0; box-shadow: 0 -10px 10px -10px #0004 }
   .message { min-height: 3.75rem }
 }
+
+/* In a sitting, the time and attempts left stay in view on a phone too, upright or on its side. */
+.sitting .message { flex-basis: 8rem; min-height: 3rem }
+.sitting :global(.squares > button) { scroll-margin-bottom: 8rem }
+@media (max-width: 48rem), (max-height: 32rem) {
+  .sitting { padding-bottom: 4rem }
+  .sitting .result { position: fixed; z-index: 3; inset: auto 0 0; padding-inline: 1rem }
+}
+@media (max-width: 48rem) {
+  .sitting .result { bottom: calc(3.5rem + env(safe-area-inset-bottom)) }
+}

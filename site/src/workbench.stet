@@ -6,6 +6,7 @@ import extra/undo
 import widgets/shortcuts
 import ../../share/cloth { Cloth }
 import ../../share/setup { Setup, max_shafts }
+import ../../share/terms { Terms }
 import ./chart { Chart, Highlight, threading_grid }
 import ./hints { hint_for }
 import ./loom_work
@@ -18,15 +19,27 @@ Unfinished is Json
 
 // Work is kept on the device until its owner signs out, so the next person there can't read it.
 // With none kept, the loom begins as `last_handed_in`. `buttons` go beside the outcome.
-pub view Workbench(pattern_id: Text, pattern: Cloth, last_handed_in: Setup?, buttons: view(Setup)) {
+// Under `terms` the loom gives no help, and `status` takes the outcome's place.
+pub view Workbench(
+  pattern_id: Text,
+  pattern: Cloth,
+  last_handed_in: Setup?,
+  terms: Terms? = none,
+  status: view() = view() {},
+  buttons: view(Setup),
+) {
   var history = undo.History<Setup>.new()
   var keys = shortcuts.Listener()
   var wants_hint = false
   var pointed = Highlight {}
 
   live kept = storage.slot("loom {pattern_id}", Unfinished {}, on.outside_change: @history.clear())
-  live setup = first_that_fits(pattern, [@kept.value.setup, last_handed_in])
-  live hint = hint_for(@setup, pattern)
+  live most_shafts: Int = terms?.shafts else max_shafts
+  live bare = loom_work.bare_loom(pattern, most_shafts: @most_shafts)
+  live setup =
+    first_that_fits(pattern, @most_shafts, [@kept.value.setup, last_handed_in]) else @bare
+  live has_help = terms is none
+  live hint = if @has_help { hint_for(@setup, pattern) } else { none }
   live highlight = if @wants_hint and @hint is some(hint) {
     Highlight { threads: hint.threads(), row: hint.row() }
   } else {
@@ -80,16 +93,13 @@ pub view Workbench(pattern_id: Text, pattern: Cloth, last_handed_in: Setup?, but
 
   <div
     class="card stack full-bleed workbench"
+    class.sitting={not @has_help}
     on.keydown={if @keys.press(event, undo_buttons.commands) is some(step) { go(step) }}
   >
     <div class="row">
-      <ShaftStepper setup={@setup} on.change={change_to(value)}/>
+      <ShaftStepper setup={@setup} most={@most_shafts} on.change={change_to(value)}/>
       <div class="row end tools">
-        <button
-          class="ghost"
-          disabled={@setup == loom_work.bare_loom(pattern)}
-          on.click={change_to(loom_work.bare_loom(pattern))}
-        >
+        <button class="ghost" disabled={@setup == @bare} on.click={change_to(@bare)}>
           "Start over"
         </button>
         <UndoButtons
@@ -99,7 +109,13 @@ pub view Workbench(pattern_id: Text, pattern: Cloth, last_handed_in: Setup?, but
         />
       </div>
     </div>
-    <Chart pattern={pattern} setup={@setup} cloth_label="Your cloth" highlight={@highlight}>
+    <Chart
+      pattern={pattern}
+      setup={@setup}
+      cloth_label="Your cloth"
+      highlight={@highlight}
+      has_marks={@has_help}
+    >
       view threading() {
         <TickGrid
           sheet={:threading}
@@ -128,36 +144,42 @@ pub view Workbench(pattern_id: Text, pattern: Cloth, last_handed_in: Setup?, but
             <Icon name={icons.lightbulb}/>
             {hint.advice(pattern)}
           </p>
-        } else {
+        } else if @has_help {
           <Outcome pattern={pattern} setup={@setup}/>
+        } else {
+          status()
         }
       </div>
       <div class="row end">
-        <button
-          class="ghost"
-          aria-pressed={@wants_hint}
-          disabled={@hint is none}
-          on.click={@wants_hint = not @wants_hint}
-        >
-          <Icon name={icons.lightbulb}/>
-          "Hint"
-        </button>
+        if @has_help {
+          <button
+            class="ghost"
+            aria-pressed={@wants_hint}
+            disabled={@hint is none}
+            on.click={@wants_hint = not @wants_hint}
+          >
+            <Icon name={icons.lightbulb}/>
+            "Hint"
+          </button>
+        }
         buttons(@setup)
       </div>
     </div>
   </div>
 }
 
-// A setup stops fitting if the instructor resizes the pattern.
-fn first_that_fits(pattern: Cloth, setups: [Setup?]) -> Setup {
+// A setup stops fitting if the instructor resizes the pattern, or gives its loom fewer shafts.
+fn first_that_fits(pattern: Cloth, most_shafts: Int, setups: [Setup?]) -> Setup? {
   for choice in setups {
-    if choice is some(setup) and setup.fits(pattern) { return setup }
+    if choice is some(setup) and setup.fits(pattern) and setup.lifts.size <= most_shafts {
+      return setup
+    }
   }
 
-  loom_work.bare_loom(pattern)
+  none
 }
 
-view ShaftStepper(setup: Setup, on.change: Setup) {
+view ShaftStepper(setup: Setup, most: Int, on.change: Setup) {
   live count = setup.lifts.size
 
   <div class="row stepper">
@@ -173,7 +195,7 @@ view ShaftStepper(setup: Setup, on.change: Setup) {
     <button
       class="icon"
       aria-label="Add a shaft"
-      disabled={@count == max_shafts}
+      disabled={@count == most}
       on.click={on.change(loom_work.with_one_more_shaft(setup))}
     >
       <Icon name={icons.plus}/>

@@ -24,7 +24,8 @@ fn small_grid(instructor: TestClient) -> BrowserTab {
 }
 
 fn designs(instructor: TestClient) -> List<Design> {
-  instructor.send(Server.patterns.list()).map(pattern => instructor.send(Server.patterns.to_edit(pattern.id)).design)
+  instructor.send(Server.patterns.list())
+    .map(pattern => instructor.send(Server.patterns.to_edit(pattern.id)).design)
 }
 
 test "the grid that's ticked is the one that's saved, and its fewest shafts are shown" {

@@ -7,7 +7,9 @@ import ../account { joined, signed_in }
 import ../attempts { plain_weave_id, weaving_plain }
 import ../main { play }
 import ../patterns { published }
+import ../sittings { starting }
 import ./loom { thread }
+import ./setting_terms { usual_terms }
 
 with scenarios, test_tabs
 
@@ -69,6 +71,18 @@ test "on a laptop, a pattern of any height opens with threading in view, under t
         expect shafts_in_view(tab, threads) >= if brief.is_empty() { 4 } else { 1 }
       }
     }
+  })
+}
+
+test "on a laptop, the tallest test piece opens with threading in view too" {
+  play(() => {
+    ann = joined("ann")
+    brief = each("", "Mind it. ".repeat(66))
+    id = published(signed_in("admin"), Design { ..blank(16, 16), brief, terms: usual_terms })
+    ann.send(starting(id))
+    tab = ann.open_tab("/patterns/{id}")
+    tab.resize(1366, 768)
+    expect shafts_in_view(tab, 16) >= if brief.is_empty() { 4 } else { 1 }
   })
 }
 
