@@ -28,7 +28,7 @@ test "each route keeps users apart" with scenarios {
     :shared("/_calls/patterns/list"),
     :shared("/_calls/patterns/get"),
     :shared_input("/_calls/attempts/*", "pattern_id"),
-    :shared_input("/_calls/sittings/*", "pattern_id"),
+    :shared_input("/_calls/sittings/* except /_calls/sittings/all", "pattern_id"),
     :shared_input("/_calls/classmates/solutions", "pattern_id"),
   ])
 }
@@ -289,6 +289,7 @@ fn set_up_users(name: Str) -> Customer {
     staff_only: [
       "/_calls/people/*",
       "/_calls/feedback/*",
+      "/_calls/sittings/all",
       "/_calls/patterns/* except /_calls/patterns/list /_calls/patterns/get",
     ],
     refused: [(signed_out, "/_calls/account/my_name"), (clerk, only_for_admins)],

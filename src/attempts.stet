@@ -37,6 +37,7 @@ pub data Detail {
   stage: Stage,
   attempt_count: Int,  // by this apprentice, at this pattern
   follows_a_pass: Bool,
+  sitting_started: Moment?,  // none at an ordinary pattern
 }
 
 pub spec fn Summary.key(self) -> AttemptKey { (@pattern_id, @apprentice_id, @number) }
@@ -162,9 +163,14 @@ export query get(
   }
 
   claim if succeeds {
-    result.follows_a_pass == any earlier: Int {
-      earlier < number and is_saved_pass(db, (pattern_id, apprentice_id, earlier))
-    }
+    result.follows_a_pass
+      == (result.design.terms is none and any earlier: Int {
+        earlier < number and is_saved_pass(db, (pattern_id, apprentice_id, earlier))
+      })
+  }
+
+  claim if succeeds {
+    result.sitting_started == db.sittings.row((pattern_id, apprentice_id))?.started
   }
 
   key = (pattern_id, apprentice_id, number)
@@ -178,7 +184,8 @@ export query get(
     design,
     stage,
     attempt_count: db.attempts.count_under((pattern_id, apprentice_id)),
-    follows_a_pass: passes.any(pass => pass.2 < number),
+    follows_a_pass: design.terms is none and passes.any(pass => pass.2 < number),
+    sitting_started: db.sittings.get((pattern_id, apprentice_id))?.started,
   }
 }
 

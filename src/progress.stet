@@ -6,7 +6,7 @@ import ./promises { is_best_pass, is_latest, is_saved_pass, may_open, saved_atte
 import ./state { AttemptKey, State }
 
 // One apprentice's attempts at one pattern, summed up. `verdict` and `follows_a_pass` are those of
-// attempt `best_number`.
+// attempt `best_number`. A test piece's never follows a pass, since passing one opens nothing.
 pub data Standing {
   pattern_id: Text,
   apprentice_id: Text,
@@ -14,6 +14,7 @@ pub data Standing {
   best_number: Int,
   verdict: Verdict,
   follows_a_pass: Bool,
+  is_test_piece: Bool,
   has_new_feedback: Bool,  // on any of these attempts
 }
 
@@ -39,9 +40,11 @@ export query standings(user: User, db: State) -> List<Standing> {
 
   claim if succeeds and db.is_valid() {
     every it in result {
-      it.follows_a_pass == any key: AttemptKey {
-        it.covers(key) and key.2 < it.best_number and is_saved_pass(db, key)
-      }
+      it.is_test_piece == (db.patterns.row(it.pattern_id)?.design.terms is not none)
+        and it.follows_a_pass
+          == (not it.is_test_piece and any key: AttemptKey {
+            it.covers(key) and key.2 < it.best_number and is_saved_pass(db, key)
+          })
     }
   }
 
@@ -64,7 +67,7 @@ export query standings(user: User, db: State) -> List<Standing> {
     }
   }
 
-  results = runs.map(standing)
+  results = runs.map(run => standing(run, has_terms(db, run[0].pattern_id)))
   prove every at, it in results { it.sums_up(runs[at]) }
   prove every at, it in results { it.covers(runs[at][0].key()) and may_open(user, it.key()) }
   prove if db.is_valid() {
@@ -142,15 +145,20 @@ spec fn Standing.sums_up(self, run: [Summary]) -> Bool {
   }
 }
 
+fn has_terms(db: State, pattern_id: Text) -> Bool {
+  db.patterns.get(pattern_id)?.design.terms is not none
+}
+
 // `run` has at least one attempt, and the oldest is first.
-fn standing(run: [Summary]) -> Standing {
+fn standing(run: [Summary], is_test_piece: Bool) -> Standing {
   claim if is_in_order(run) and run.all(it => square_of(it) == square_of(run[0])) {
     result.sums_up(run)
   }
 
-  claim result.follows_a_pass == any item in run {
-    item.number < result.best_number and item.verdict.grade is not :no_match
-  }
+  claim result.follows_a_pass
+    == (not is_test_piece and any item in run {
+      item.number < result.best_number and item.verdict.grade is not :no_match
+    })
 
   latest = run[run.size - 1]
 
@@ -163,7 +171,8 @@ fn standing(run: [Summary]) -> Standing {
     attempt_count: run.size,
     best_number: best.number,
     verdict: best.verdict,
-    follows_a_pass: passes.any(pass => pass.number < best.number),
+    follows_a_pass: not is_test_piece and passes.any(pass => pass.number < best.number),
+    is_test_piece,
     has_new_feedback: run.any(it => it.feedback?.is_new == true),
   }
 }

@@ -73,11 +73,11 @@ test "the class table has each current apprentice's best attempt at each publish
     tab.reload()
 
     expect tab.texts(css("thead th"))
-      == ["Apprentice", "Passed", "Extra credit", "Twill", "Serge", "Denim"]
-    expect rows(tab, 6) == [
-      "ann ann@example.com | 2 | 1 | 3 shafts after a pass | 4 shafts | –",
-      "bo bo@example.com | 1 | 0 | 4 shafts | 2 attempts | –",
-      "cy cy@example.com | 0 | 0 | – | – | –",
+      == ["Apprentice", "Passed", "Extra credit", "Test pieces passed", "Twill", "Serge", "Denim"]
+    expect rows(tab, 7) == [
+      "ann ann@example.com | 2 | 1 | 0 | 3 shafts after a pass | 4 shafts | –",
+      "bo bo@example.com | 1 | 0 | 0 | 4 shafts | 2 attempts | –",
+      "cy cy@example.com | 0 | 0 | 0 | – | – | –",
     ]
     tab.click("Extra credit, 3 shafts")
     expect tab.has_text(css("hgroup"), "Attempt 2 of 4")
@@ -107,10 +107,10 @@ test "the class table marks just the results that came after a pass, and counts 
     }
 
     tab = admin.open_tab("/class")
-    expect rows(tab, 4) == [
-      "ann ann@example.com | 1 | 1 | 2 shafts after a pass",
-      "bo bo@example.com | 1 | 1 | 2 shafts",
-      "cy cy@example.com | 1 | 0 | 4 shafts after a pass",
+    expect rows(tab, 5) == [
+      "ann ann@example.com | 1 | 1 | 0 | 2 shafts after a pass",
+      "bo bo@example.com | 1 | 1 | 0 | 2 shafts",
+      "cy cy@example.com | 1 | 0 | 0 | 4 shafts after a pass",
     ]
     expect tab.count("Extra credit, 2 shafts") == 2 and tab.count("Passed, 4 shafts") == 1
     expect tab.has_text(css(".legend"), "classmates' setups were open by then")

@@ -1,6 +1,6 @@
 // Starting a test piece, and how long each sitting has.
 import calls { Seen }
-import server/backend { Now, Tx, User }
+import server/backend { Now, Staff, Tx, User }
 import ../share/terms { Terms }
 import ./access
 import ./promises { teaches }
@@ -36,6 +36,17 @@ export query at_pattern(user: User, db: State, now: Now, pattern_id: Text) -> Li
     deadline = terms.deadline(saved.started)
     Sitting { pattern_id, apprentice_id: key.1, deadline, is_time_up: now >= deadline }
   })
+}
+
+// Every sitting of every test piece, for the class table.
+export query all(staff: Staff, db: State, now: Now) -> List<Sitting> {
+  user = User.of_staff(staff)
+  var listed = List<Sitting>()
+  for pattern_id in db.patterns.all().keys() {
+    listed.append(at_pattern(user, db, now, pattern_id))
+  }
+
+  listed
 }
 
 // A page counts down from this, since a device's own clock may be wrong.

@@ -58,6 +58,9 @@ view OneAttempt(
       <p>
         "Attempt {number} of {@attempt.attempt_count}, handed in {locale.date_time(@summary.handed_in)}"
       </p>
+      if @is_instructor and @attempt.sitting_started is some(started) {
+        <p>"{minutes_and_seconds(@summary.handed_in - started)} into the sitting"</p>
+      }
     </hgroup>
     <Neighbors attempt={@attempt}/>
   </header>
@@ -76,6 +79,11 @@ view OneAttempt(
     }
   </div>
   if @is_instructor { <FeedbackForm attempt={@summary}/> }
+}
+
+fn minutes_and_seconds(time: Duration) -> Text {
+  (minutes, seconds) = (time.seconds() / 60, time.seconds() % 60)
+  "{minutes.with_noun("minute", "minutes")} {seconds.with_noun("second", "seconds")}"
 }
 
 // Links to the same apprentice's attempts before and after this one.

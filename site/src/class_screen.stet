@@ -5,16 +5,33 @@ import extra/data_table { Column }
 import ../../src/patterns { Pattern }
 import ../../src/people { Person }
 import ../../src/progress { Standing }
+import ../../src/sittings { Sitting }
 import ./badges { NameAndAddress }
 import ./layout { Shell }
 import ./tally { Tally }
 
-data Row { id: Text, name: Text, email: Text, passed: Int, extra_credit: Int }
+data Row {
+  id: Text,
+  name: Text,
+  email: Text,
+  passed: Int,
+  extra_credit: Int,
+  test_pieces_passed: Int,
+}
+
 Row is fields.Fields
 
 fn Row.new(person: Person, standings: [Standing]) -> Row {
-  Tally { passed, extra_credit, .. } = Tally(standings.filter(it => it.apprentice_id == person.id))
-  Row { id: person.id, name: person.name, email: person.email, passed, extra_credit }
+  Tally { passed, extra_credit, test_pieces_passed, .. } =
+    Tally(standings.filter(it => it.apprentice_id == person.id))
+  Row {
+    id: person.id,
+    name: person.name,
+    email: person.email,
+    passed,
+    extra_credit,
+    test_pieces_passed,
+  }
 }
 
 fn is_in_class(person: Person) -> Bool {
@@ -27,21 +44,32 @@ fn columns_for(patterns: [Pattern]) -> List<Column> {
     data_table.column("name", "Apprentice"),
     data_table.column("passed", "Passed"),
     data_table.column("extra_credit", "Extra credit"),
+    data_table.column("test_pieces_passed", "Test pieces passed"),
   ]
   for pattern in patterns {
     if pattern.stage is :draft { continue }
-    columns.push(data_table.column(pattern.id, pattern.design.title, has_data: false))
+    kind = if pattern.design.terms is none { "" } else { " (test piece)" }
+    columns.push(data_table.column(pattern.id, "{pattern.design.title}{kind}", has_data: false))
   }
 
   columns
+}
+
+// For an apprentice who has no attempt at this test piece.
+fn sitting_text(test_piece: Pattern, sitting: Sitting?) -> Text {
+  begun = sitting else return "Not started"
+  if begun.is_time_up or test_piece.stage is :released { "Nothing handed in" } else { "Started" }
 }
 
 view ClassScreen() at "/class" in Shell {
   live everyone = await Server.people.list()
   live listed = await Server.patterns.list()
   live standings = await Server.progress.standings()
+  live all_sittings = await Server.sittings.all()
 
   live by_square = Map.of(@standings, it => ((it.apprentice_id, it.pattern_id), it))
+  live sittings_by_square = Map.of(@all_sittings, it => ((it.apprentice_id, it.pattern_id), it))
+  live test_pieces = Map.of(@listed.filter(it => it.design.terms is not none), it => (it.id, it))
   live rows = @everyone.filter(is_in_class).map(person => Row(person, @standings))
   live columns = columns_for(@listed)
   live table = data_table.table(@rows, row => row.id, @columns, default_sort: "name")
@@ -72,11 +100,15 @@ view ClassScreen() at "/class" in Shell {
     view cell(row, field) {
       if field == "name" {
         <span class="name-cell"><NameAndAddress name={row.name} email={row.email}/></span>
-      } else if field is "passed" | "extra_credit" {
+      } else if field is "passed" | "extra_credit" | "test_pieces_passed" {
         {@table.cell_text(row, field)}
       } else if @by_square.get((row.id, field)) is some(standing) {
         <StandingLink standing={standing}/>
         if standing.follows_a_pass { <small class="after-a-pass">"after a pass"</small> }
+      } else if @test_pieces.get(field) is some(test_piece) {
+        <span class="muted">
+          {sitting_text(test_piece, @sittings_by_square.get((row.id, field)))}
+        </span>
       } else {
         <span class="muted">"–"</span>
       }

@@ -40,12 +40,12 @@ test "an instructor can reach the first and the last of 3,000 attempts" {
     tab.visit("/patterns/{id}")
     expect tab.is_visible("Attempts (2700)")
     tab.visit("/class")
-    expect rows(tab, 5)
+    expect rows(tab, 6)
       == [
-        "ann ann@example.com | 1 | 1 | 3 shafts after a pass | –",
-        "bo bo@example.com | 1 | 0 | – | 4 shafts",
-        "cy cy@example.com | 1 | 1 | – | 3 shafts",
-      ] + List.filled_by(8, at => "other-{at} other-{at}@example.com | 1 | 0 | 4 shafts | –")
+        "ann ann@example.com | 1 | 1 | 0 | 3 shafts after a pass | –",
+        "bo bo@example.com | 1 | 0 | 0 | – | 4 shafts",
+        "cy cy@example.com | 1 | 1 | 0 | – | 3 shafts",
+      ] + List.filled_by(8, at => "other-{at} other-{at}@example.com | 1 | 0 | 0 | 4 shafts | –")
     tab.click(css("tbody tr:first-child a"))
     expect tab.has_text(css("hgroup"), "Attempt 124 of 300")
   })

@@ -7,7 +7,9 @@ import ../attempts { lean_setup }
 import ../classmates
 import ../patterns { twill }
 import ../progress
-import ../state { Attempt, Pattern, State }
+import ../sittings
+import ../state { Attempt, Pattern, Sitting, State }
+import ./setting_terms { trial }
 
 const attempt_count = 20_000
 
@@ -44,4 +46,18 @@ test "each query about attempts is quick, however they're shared out" {
   expect attempts.last_setup(user, db, "0") == lean_setup()
   expect progress.standings(user, db).size == patterns
   expect classmates.solutions(user, db, "0")?.size == apprentices - 1
+}
+
+test "an apprentice's queries about test pieces are quick, however many have been started" {
+  (pieces, apprentices) = each((1, 20_000), (20_000, 1))
+  var db = State {}
+  for piece in 0..pieces {
+    db.patterns.insert("{piece}", Pattern { design: trial(), stage: :open })
+    for apprentice in 0..apprentices {
+      db.sittings.insert(("{piece}", "{apprentice}"), Sitting { started: Moment.epoch() })
+    }
+  }
+
+  expect patterns.list(fake_user("0"), db).count(it => it.design.cloth is not none) == pieces
+  expect sittings.at_pattern(fake_user("0"), db, Moment.epoch(), "0").size == 1
 }
