@@ -271,18 +271,16 @@ fn set_up_users(name: Str) -> Customer {
   _ = user.send(handing_in(pattern_id, lean_setup()))
   _ = user.send(handing_in(pattern_id, renumbered_setup()))
   user.send(starting(published(admin, trial())))
-  piece_id = admin.send(Server.patterns.add(Design { ..trial(), title: name }))
-  move_to(admin, piece_id, :closed)
   user_id = id_of(admin, name)
 
   // The test needs an example of each stage, and of grids whose first square is ticked and isn't.
-  // These work only once, so they come last, where it can have the others try them first.
+  // These work only once, so they come last, where it can have the others try them first. It
+  // can't do that for a release, which needs a closing first, so scenes/releasing.tests does.
   reversed = Design { title: name, cloth: Cloth.drawn([".#", "#."]) }
   move_to(admin, admin.send(Server.patterns.add(reversed)), :closed)
   admin.send(Server.people.invite("no-show", "no-show-{name}@example.com", :apprentice))
   admin.send(Server.people.withdraw(id_of(admin, "no-show-{name}")))
   _ = admin.send(Server.feedback.write(pattern_id, user_id, 1, Edit.of("", "Neat, {name}.")))
-  move_to(admin, piece_id, :released)
   Customer {
     people: [user],
     staff: [copy admin, copy clerk],  // They may see every user's data.

@@ -1,6 +1,7 @@
 // An instructor releases Trial.
+import calls { Seen }
 import test_tabs { css, role }
-import server/scenarios { TestClient, kill, start, wait }
+import server/scenarios { TestClient, anonymous, kill, start, wait }
 import ../../share/design { Stage }
 import ../../share/setup { Setup }
 import ../account { joined, signed_in }
@@ -74,6 +75,19 @@ test "after the release, someone who never started can practice, but can't start
     for _ in 4..16 { tab.click("Add a shaft") }
     expect tab.is_visible("Closed, so this is only practice")
     expect not tab.is_visible(role(:button, "Start")) and not tab.is_visible("Hand in")
+  })
+}
+
+test "neither an apprentice nor a visitor can release a test piece" {
+  play(() => {
+    admin = signed_in("admin")
+    id = published(admin, trial())
+    ann = sat("ann", id, [lean()])
+    move_to(admin, id, :closed)
+    releasing = Server.patterns.set_stage(Seen.of(admin.send(Server.patterns.get(id))), :released)
+    expect ann.send(releasing) fails e and e.kind is :forbidden
+    expect anonymous().send(releasing) fails e and e.kind is :signed_out
+    admin.send(releasing)
   })
 }
 
