@@ -48,6 +48,21 @@ view Guide() at "/guide" in Shell {
   <p class="muted">
     "At the loom you can drag to tick several squares, or move with the arrow keys and tick with Space."
   </p>
+  <section>
+    <h2>"Test pieces"</h2>
+    <p>
+      "A test piece shows whether you're ready for a real loom. Its terms give you so many shafts, attempts and minutes, and you only see its pattern once you press Start."
+    </p>
+    <p>
+      "You have one sitting, which ends when your minutes are up or your attempts are used. The clock keeps running if you leave, change device or your instructor closes the test piece. Nothing is handed in for you, and a setup that's refused costs no attempt."
+    </p>
+    <p>
+      "The loom draws your cloth, but gives no hints or marks, and doesn't say whether it matches. Each attempt shows its grade and marks as soon as you hand it in, and the fewest shafts still earns extra credit."
+    </p>
+    <p>
+      "When your instructor releases a test piece, everyone can practice on it with the usual help. Only then do those who passed see their classmates' setups."
+    </p>
+  </section>
 }
 
 view Step(title: Str, children: view()) { <li><h2>{title}</h2><p>children()</p></li> }

@@ -176,6 +176,7 @@ test "the guide's chart shows the mistake that its caption describes" {
   play(() => {
     tab = joined("ann").open_tab("/")
     tab.click("Guide")
+    expect tab.has_text(css("section"), "You have one sitting")
     expect tab.count(css(".mark")) == 2
     for row in [2, 3] {
       expect tab.is_visible(role(:img, "Thread 6 differs in row {row}"))
