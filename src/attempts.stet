@@ -178,6 +178,7 @@ export query get(
     else fail calls.not_found("That attempt isn't one that you can open.")
   Pattern { design, stage } = access.pattern(db, user, pattern_id)
   passes = db.attempts.all_with_key(it => it.passes, (pattern_id, apprentice_id)).keys()
+  prove every pass in passes { is_saved_pass(db, (pattern_id, apprentice_id, pass.2)) }
   Detail {
     summary: summary(db, user, design, key, saved),
     setup: saved.setup,

@@ -31,6 +31,14 @@ export query at_pattern(user: User, db: State, now: Now, pattern_id: Text) -> Li
     }
   }
 
+  claim if succeeds and db.patterns.row(pattern_id)?.design.terms is not none {
+    every id: Text {
+      if db.sittings.row((pattern_id, id)) is not none and (id == user.id or teaches(user)) {
+        any listed in result { listed.apprentice_id == id }
+      }
+    }
+  }
+
   terms = access.pattern(db, user, pattern_id).design.terms else return []
   access.sittings_at(db, user, pattern_id).map(((key, saved)) => {
     deadline = terms.deadline(saved.started)
@@ -40,6 +48,10 @@ export query at_pattern(user: User, db: State, now: Now, pattern_id: Text) -> Li
 
 // Every sitting of every test piece, for the class table.
 export query all(staff: Staff, db: State, now: Now) -> List<Sitting> {
+  claim if succeeds {
+    every item in result { item.is_fit_for(User.of_staff(staff), db, now) }
+  }
+
   user = User.of_staff(staff)
   var listed = List<Sitting>()
   for pattern_id in db.patterns.all().keys() {
