@@ -1,73 +1,13 @@
 #!/usr/bin/env python3
 """Runs the largest pattern, and a long course's worth of attempts, through the built server."""
-import http.client
-import json
-import os
-import re
-import subprocess
 import time
-import uuid
-from contextlib import contextmanager
 from itertools import product
+
+from harness import PASSWORD, Person, invited, server
 
 SIDE = 16
 APPRENTICES = 10
 ATTEMPTS_EACH = 300
-PASSWORD = "a-password"
-
-
-def wait_for_log(pattern):
-    for _ in range(600):
-        with open("server.log") as log:
-            if found := re.search(pattern, log.read(), re.MULTILINE):
-                return found
-        time.sleep(0.05)
-    raise TimeoutError(f"the server never logged {pattern}")
-
-
-@contextmanager
-def server():
-    settings = {"ADMIN_EMAIL": "ida@example.com", "ADMIN_PASSWORD": PASSWORD, "SMTP": "log"}
-    with open("server.log", "w") as log:
-        process = subprocess.Popen(
-            [os.environ["PROGRAM"]], env=os.environ | settings, stdout=log, stderr=log
-        )
-    try:
-        wait_for_log("^ready")
-        yield
-    finally:
-        process.terminate()
-        process.wait()
-
-
-class Person:
-    cookie = ""
-
-    def call(self, path, **arguments):
-        connection = http.client.HTTPConnection("127.0.0.1", int(os.environ["PORT"]), timeout=30)
-        headers = {
-            "content-type": "application/json",
-            "idempotency-key": str(uuid.uuid4()),
-            "cookie": self.cookie,
-        }
-        connection.request("POST", f"/_calls/{path}", json.dumps(arguments), headers)
-        reply = connection.getresponse()
-        body = reply.read()
-        connection.close()
-        assert reply.status < 300, (path, reply.status, body)
-        if cookies := reply.headers.get_all("set-cookie"):
-            self.cookie = "; ".join(cookie.split(";")[0] for cookie in cookies)
-        return json.loads(body or "null")
-
-
-def invited(instructor, name):
-    person, email = Person(), f"{name}@example.com"
-    instructor.call("people/invite", name=name, email=email, role="apprentice")
-    code = wait_for_log(rf"{email}.*You're invited.*\n.*/reset#(\w+)")[1]
-    person.call("reset/set_password", code=code, password=PASSWORD)
-    person.call("account/sign_in", email=email, password=PASSWORD)
-    return person
-
 
 # Every column is different, so this takes all sixteen shafts.
 cloth = {"columns": [[row == thread for row in range(SIDE)] for thread in range(SIDE)]}
@@ -101,3 +41,22 @@ with server():
     assert len(ida.call("account/addresses")) == APPRENTICES + 1
     assert list(apprentices[0].call("account/addresses").values()) == ["apprentice-0@example.com"]
     print(f"After a restart, these lists took {time.monotonic() - started:.2f} s.")
+
+    # The same pattern is then a test piece, on the widest terms. Each fifth attempt is right.
+    terms = {"shafts": SIDE, "attempts": 5, "minutes": 180}
+    piece_id = ida.call("patterns/add", design=design | {"terms": terms})
+    ida.call("patterns/set_stage", seen=ida.call("patterns/get", id=piece_id), stage="open")
+    for apprentice in apprentices:
+        apprentice.call("sittings/start", pattern_id=piece_id, seen=terms)
+        for shift in [4, 3, 2, 1, 0]:
+            threading = [(thread + shift) % SIDE for thread in range(SIDE)]
+            setup = {"threading": threading, "lifts": cloth["columns"]}
+            apprentice.call("attempts/hand_in", pattern_id=piece_id, seen=cloth, setup=setup)
+    sittings = ida.call("sittings/all")
+
+with server():
+    assert len(sittings) == APPRENTICES and ida.call("sittings/all") == sittings, sittings
+    for stage in ["closed", "released"]:
+        assert apprentices[0].call("classmates/solutions", pattern_id=piece_id) is None
+        ida.call("patterns/set_stage", seen=ida.call("patterns/get", id=piece_id), stage=stage)
+    assert len(apprentices[0].call("classmates/solutions", pattern_id=piece_id)) == APPRENTICES - 1

@@ -1,0 +1,64 @@
+"""Starts the built server, and calls it as the page would."""
+import http.client
+import json
+import os
+import re
+import subprocess
+import time
+import uuid
+from contextlib import contextmanager
+
+PASSWORD = "a-password"
+
+
+def wait_for_log(pattern):
+    for _ in range(600):
+        with open("server.log") as log:
+            if found := re.search(pattern, log.read(), re.MULTILINE):
+                return found
+        time.sleep(0.05)
+    raise TimeoutError(f"the server never logged {pattern}")
+
+
+@contextmanager
+def server():
+    settings = {"ADMIN_EMAIL": "ida@example.com", "ADMIN_PASSWORD": PASSWORD, "SMTP": "log"}
+    with open("server.log", "w") as log:
+        process = subprocess.Popen(
+            [os.environ["PROGRAM"]], env=os.environ | settings, stdout=log, stderr=log
+        )
+    try:
+        wait_for_log("^ready")
+        yield
+    finally:
+        process.terminate()
+        process.wait()
+
+
+class Person:
+    cookie = ""
+
+    def call(self, path, **arguments):
+        connection = http.client.HTTPConnection("127.0.0.1", int(os.environ["PORT"]), timeout=30)
+        headers = {
+            "content-type": "application/json",
+            "idempotency-key": str(uuid.uuid4()),
+            "cookie": self.cookie,
+        }
+        connection.request("POST", f"/_calls/{path}", json.dumps(arguments), headers)
+        reply = connection.getresponse()
+        body = reply.read()
+        connection.close()
+        assert reply.status < 300, (path, reply.status, body)
+        if cookies := reply.headers.get_all("set-cookie"):
+            self.cookie = "; ".join(cookie.split(";")[0] for cookie in cookies)
+        return json.loads(body or "null")
+
+
+def invited(instructor, name):
+    person, email = Person(), f"{name}@example.com"
+    instructor.call("people/invite", name=name, email=email, role="apprentice")
+    code = wait_for_log(rf"{email}.*You're invited.*\n.*/reset#(\w+)")[1]
+    person.call("reset/set_password", code=code, password=PASSWORD)
+    person.call("account/sign_in", email=email, password=PASSWORD)
+    return person
