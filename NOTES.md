@@ -118,6 +118,7 @@ Test pieces
   than the terms give. It has no hint, marks, count of differences or word on whether the cloth
   matches, even once the sitting has ended. An instructor's loom has all the usual help.
 - A handed-in attempt shows its grade and marks at once, but not the fewest shafts until the release.
+- If the server's clock is set back to before a sitting began, its hand-ins are refused until then.
 - The terms limit the shafts that a setup uses, so an empty shaft isn't counted.
 - Releasing asks first. Everyone can then see the grid and practice, and those who passed see
   classmates' setups.
