@@ -1,11 +1,9 @@
 # Notes
 
 ## Open questions for the owner
-- **Should a grid that apprentices have already seen be refused as a test piece?** For now, it isn't.
-  A copy of a practice pattern or of a released test piece can be one, and so can a pattern that was
-  taken back to a draft. Its grid is hidden from then on, but someone may remember it.
-- **May a released test piece that nobody started be deleted or redrawn?** For now it may, like any
-  closed pattern with no attempts. It still can't be reopened or taken back to a draft.
+- **May apprentices see how many have passed a test piece before it's released?** For now they can't,
+  since they're to learn nothing of a classmate's sitting until then. A count would tell them that
+  someone has sat it and passed, and in a small class, who. Instructors see the line all along.
 
 ## Rules that must always hold
 The weave
@@ -28,6 +26,8 @@ Apprentices
   have further rules, below.
 - An apprentice sees a classmate's setup only after passing that same pattern themselves. It's that
   classmate's best pass, and no other attempt.
+- An apprentice may see how many of the class have passed a pattern, even before passing it. That
+  count names nobody, and says nothing of misses or extra credit.
 - An apprentice never learns another person's email address, or anything of a classmate's feedback.
 - Only an apprentice hands in attempts, only in their own name, and only while the pattern is open.
 
@@ -41,6 +41,7 @@ The record
 - An apprentice's attempts at a pattern are numbered from 1, with no gap.
 - An apprentice has 300 attempts at an ordinary pattern. The 301st has to pass, and the 302nd has to
   earn extra credit, so the limit keeps nobody from either.
+- Every count of people on a card agrees with the class table.
 - A saved attempt is its pattern's size, and has no loose thread.
 - Once a pattern has an attempt, its grid stays as it is, and it can't be deleted or hidden.
 
@@ -77,7 +78,8 @@ Visitors who aren't signed in see no patterns, attempts or people.
   fast it goes, and is one Undo. A finger scrolls instead.
 - In a window of 1366 by 768, a loom opens with its threading in view, and its squares shrink to 16
   pixels if that's what it takes. In a shorter one, or under several notes, it may be a scroll away.
-- A chart or a grid that's wider than the window says that it scrolls sideways.
+- A chart or a grid that's wider than the window says that it scrolls sideways. So does the class
+  table, above it.
 - On a pattern's screen, notices are at the top of the window, so that none covers Hint or Hand in.
 - A practice loom only tells an apprentice the fewest shafts once their cloth matches. Hints cost nothing,
   and aren't recorded.
@@ -103,9 +105,21 @@ Visitors who aren't signed in see no patterns, attempts or people.
 - All instructors share the patterns and the feedback, and any of them can change either.
 - The classic weaves are offered while there are no patterns, and are published at once.
 - The class table leaves out people who are disabled, still only invited, or no longer apprentices.
-  Their attempts stay everywhere else.
+  So do the cards' counts. Their attempts stay everywhere else.
+- A card has a line such as "3 of 12 have passed" or "1 of 12 has passed". Both numbers count the people
+  in the class table once each, the reader included, and extra credit is a pass. A draft has no line,
+  and nor has any card while the class is empty.
+- An instructor's card also counts those with extra credit and those still trying, if there are any.
+- The cards are "Oldest first" unless someone chooses "Most passed first". Then ties go oldest first,
+  and cards with no line come last, oldest first. The choice is each person's own, and stays on that
+  device until they sign out.
+- The lines and the order follow new passes and changes to the class, without a reload.
 
 Test pieces
+- A grid that apprentices have already seen may be made a test piece.
+- A released test piece that nobody started may be deleted or redrawn.
+- Until the release, an apprentice's card for a test piece doesn't say how many have passed, even if
+  they have. So with "Most passed first", it comes last.
 - A save that leaves the loom too few shafts is refused, and says how many the grid needs. A copy is a
   draft with the same terms, which nobody has started.
 - To change the terms of a published test piece that nobody has started, take it back to a draft. A
