@@ -2,9 +2,10 @@
 // test the user themselves.
 import calls
 import server/backend { Staff, Tx, User }
+import server/members { Member }
 import server/private_rows { Private }
 import ../share/design { is_under_test }
-import ./promises { awaits_release, is_saved_pass, may_open, saved_attempt, teaches }
+import ./promises { awaits_release, has_a_pass, is_saved_pass, may_open, saved_attempt, teaches }
 import ./roles { Role }
 import ./state { Attempt, AttemptKey, Feedback, Pattern, Sitting, State, database }
 
@@ -23,6 +24,16 @@ pub fn addresses(user: User) -> Map<Text, Text> {
   var own = Map<Text, Text>()
   if accounts.get(user.id) is some(member) { own[user.id] = member.name }
   own
+}
+
+// Whether they have a row in the class table, and so count on the cards.
+pub fn is_in_class(member: Member) -> Bool {
+  member.role < Role.instructor.rank() and not member.invited and not member.disabled
+}
+
+// An apprentice may only be told how many of these there are.
+pub fn class_ids() -> List<Text> {
+  database.members().list().items.filter(is_in_class).map(member => member.id)
 }
 
 // ## Patterns
@@ -138,12 +149,21 @@ pub fn attempts_at(db: State, user: User, pattern_id: Text) -> List<(AttemptKey,
 // ## Classmates
 
 // This is asked for each attempt that a classmate has made, so it reads only one pass.
-fn has_passed(db: State, user: User, pattern_id: Text) -> Bool {
-  claim result == any number: Int { is_saved_pass(db, (pattern_id, user.id, number)) }
+fn has_passed(db: State, apprentice_id: Text, pattern_id: Text) -> Bool {
+  claim result == has_a_pass(db, pattern_id, apprentice_id)
 
-  passes = db.attempts.all_with_key(it => it.passes, (pattern_id, user.id)).limit(1).keys()
-  prove if passes.first() is some(key) { is_saved_pass(db, (pattern_id, user.id, key.2)) }
+  passes = db.attempts.all_with_key(it => it.passes, (pattern_id, apprentice_id)).limit(1).keys()
+  prove if passes.first() is some(key) { is_saved_pass(db, (pattern_id, apprentice_id, key.2)) }
   not passes.is_empty()
+}
+
+// How many of these people have passed a published pattern. At a test piece that awaits release,
+// that would tell an apprentice of their classmates' sittings, so they get none.
+pub fn count_passed(db: State, user: User, pattern_id: Text, ids: [Text]) -> Int? {
+  saved = try db.patterns.get(pattern_id)
+  if saved.stage is :draft { return none }
+  if is_under_test(saved.design.terms, saved.stage) and not is_instructor(user) { return none }
+  ids.count(id => has_passed(db, id, pattern_id))
 }
 
 pub fn may_see_classmates(db: State, user: User, pattern_id: Text) -> Bool {
@@ -153,7 +173,7 @@ pub fn may_see_classmates(db: State, user: User, pattern_id: Text) -> Bool {
 
   is_shut =
     db.patterns.get(pattern_id) is some(saved) and is_under_test(saved.design.terms, saved.stage)
-  not is_shut and has_passed(db, user, pattern_id)
+  not is_shut and has_passed(db, user.id, pattern_id)
 }
 
 // Anyone's passing attempt, for a user who has passed the same pattern, unless it awaits release.

@@ -27,6 +27,7 @@ test "each route keeps users apart" with scenarios {
     :shared("/_calls/reset/*"),
     :shared("/_calls/patterns/list"),
     :shared("/_calls/patterns/get"),
+    :shared_reply("/_calls/pass_counts/list"),
     :shared_input("/_calls/attempts/*", "pattern_id"),
     :shared_input("/_calls/sittings/* except /_calls/sittings/all", "pattern_id"),
     :shared_input("/_calls/classmates/solutions", "pattern_id"),
@@ -152,9 +153,35 @@ fn expect_hidden(own: Setup, earlier: [Setup], secret: Setup, later: [Setup]) {
   })
 }
 
-test "until they pass, nothing tells an apprentice whether a classmate has" with scenarios {
+// Ann passes and Cy misses, or else the other way round.
+test "until they pass, nothing tells an apprentice which classmate has" with scenarios {
   set_time_limit(5m)
-  expect_hidden(own: wrong_setup(), earlier: [], secret: lean_setup(), later: [])
+  two_worlds.run(play, worlds => {
+    (admin, ann, cy, bo) = (signed_in("admin"), joined("ann"), joined("cy"), invited("bo").0)
+    id = published(admin, twill())
+    _ = bo.send(handing_in(id, wrong_setup()))
+    _ = worlds.secretly_either(
+      owner: ann,
+      outsiders: [bo, anonymous()],
+      () => missing_and_passing(cy, ann, id),
+      () => missing_and_passing(ann, cy, id),
+    )
+    for name in ["ann", "cy"] {
+      expect bo.send(Server.attempts.get(id, id_of(admin, name), 1)) fails _
+    }
+
+    pry(bo, id)
+  })
+}
+
+fn missing_and_passing(misser: TestClient, passer: TestClient, pattern_id: Str) -> Reply {
+  _ = misser.send(handing_in(pattern_id, wrong_setup()))
+  passer.post_call(handing_in(pattern_id, lean_setup()))
+}
+
+test "until they pass, nothing tells an apprentice that a classmate has missed" with scenarios {
+  set_time_limit(5m)
+  expect_hidden(own: wrong_setup(), earlier: [], secret: wrong_setup(), later: [])
 }
 
 test "even after passing, nothing tells an apprentice of a classmate's failed attempt"

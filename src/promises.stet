@@ -16,6 +16,13 @@ pub spec fn may_know_grid(db: State, user: User, id: Text) -> Bool {
   not awaits_release(db, id) or teaches(user) or db.sittings.row((id, user.id)) is not none
 }
 
+// A draft has no count of passes, and until it's released, a test piece's is for the instructors.
+pub spec fn may_know_count(db: State, user: User, id: Text) -> Bool {
+  db.patterns.row(id) is some(row)
+    and row.stage is not :draft
+    and (teaches(user) or not awaits_release(db, id))
+}
+
 // An attempt is for its apprentice and the instructors.
 pub spec fn may_open(user: User, key: AttemptKey) -> Bool { key.1 == user.id or teaches(user) }
 
@@ -38,6 +45,10 @@ pub spec fn has_new_note(db: State, key: AttemptKey) -> Bool {
 // Whether the attempt under this key is saved with a pass.
 pub spec fn is_saved_pass(db: State, key: AttemptKey) -> Bool {
   saved_attempt(db, key) is some(saved) and saved.verdict.grade is not :no_match
+}
+
+pub spec fn has_a_pass(db: State, pattern_id: Text, apprentice_id: Text) -> Bool {
+  any number: Int { is_saved_pass(db, (pattern_id, apprentice_id, number)) }
 }
 
 // Whether this is its apprentice's last attempt at its pattern.

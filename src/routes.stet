@@ -6,6 +6,7 @@ import ./account_mail
 import ./attempts
 import ./classmates
 import ./feedback
+import ./pass_counts
 import ./patterns
 import ./people
 import ./progress
@@ -26,6 +27,7 @@ pub fn add(edit router: backend.Router) {
   attempts.add_routes(edit router)
   classmates.add_routes(edit router)
   feedback.add_routes(edit router)
+  pass_counts.add_routes(edit router)
   patterns.add_routes(edit router)
   people.add_routes(edit router)
   progress.add_routes(edit router)

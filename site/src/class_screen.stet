@@ -34,10 +34,6 @@ fn Row.new(person: Person, standings: [Standing]) -> Row {
   }
 }
 
-fn is_in_class(person: Person) -> Bool {
-  person.role is :apprentice and not person.is_invited and not person.is_disabled
-}
-
 // A pattern's column has the pattern's id as its field.
 fn columns_for(patterns: [Pattern]) -> List<Column> {
   var columns: List<Column> = [
@@ -70,7 +66,7 @@ view ClassScreen() at "/class" in Shell {
   live by_square = Map.of(@standings, it => ((it.apprentice_id, it.pattern_id), it))
   live sittings_by_square = Map.of(@all_sittings, it => ((it.apprentice_id, it.pattern_id), it))
   live test_pieces = Map.of(@listed.filter(it => it.design.terms is not none), it => (it.id, it))
-  live rows = @everyone.filter(is_in_class).map(person => Row(person, @standings))
+  live rows = @everyone.filter(it => it.is_in_class).map(person => Row(person, @standings))
   live columns = columns_for(@listed)
   live table = data_table.table(@rows, row => row.id, @columns, default_sort: "name")
 

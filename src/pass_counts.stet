@@ -1,0 +1,41 @@
+// How many of the class have passed each pattern.
+import server/backend { User }
+import server/http
+import ./access
+import ./promises { has_a_pass, may_know_count }
+import ./state { State, database }
+
+// Apprentices are sent this, so it names nobody, and has nothing about misses or extra credit.
+pub data PassCount { pattern_id: Text, passed: Int, class_size: Int }
+
+// There's one for each card that has a line. A query that takes `db` can't read the accounts.
+export query list(request: http.Request, user: User) -> List<PassCount> {
+  class_ids = access.class_ids()
+  database.read(request, db => among(db, user, class_ids))
+}
+
+fn among(db: State, user: User, class_ids: [Text]) -> List<PassCount> {
+  claim every count in result {
+    may_know_count(db, user, count.pattern_id)
+      and count.passed == class_ids.count(id => has_a_pass(db, count.pattern_id, id))
+      and count.class_size == class_ids.size
+  }
+
+  // Nobody reads "0 of 0" or "5 of 4".
+  claim every count in result {
+    count.class_size > 0 and 0 <= count.passed <= count.class_size
+  }
+
+  claim every id: Text {
+    if not class_ids.is_empty() and may_know_count(db, user, id) {
+      any count in result { count.pattern_id == id }
+    }
+  }
+
+  if class_ids.is_empty() { return [] }
+  db.patterns.all().keys().filter_map(pattern_id => PassCount {
+    pattern_id,
+    passed: try access.count_passed(db, user, pattern_id, class_ids),
+    class_size: class_ids.size,
+  })
+}

@@ -1,0 +1,50 @@
+import server/scenarios { TestClient, anonymous }
+import ../share/design { Stage }
+import ./account { joined, signed_in }
+import ./attempts { handing_in, lean_setup, wasteful_setup, wrong_setup }
+import ./main { play }
+import ./patterns { move_to, published, twill }
+import ./scenes/releasing { sat }
+import ./scenes/setting_terms { trial }
+import ./scenes/sitting { lean, miss }
+
+with scenarios
+
+fn counts_for(person: TestClient) -> List<(Text, Int, Int)> {
+  person.send(Server.pass_counts.list()).map(it => (it.pattern_id, it.passed, it.class_size))
+}
+
+test "each person counts once, a draft has no count, and a visitor is refused" {
+  play(() => {
+    admin = signed_in("admin")
+    (id, other_id) = (published(admin, twill()), published(admin, twill("Serge")))
+    _ = admin.send(Server.patterns.add(twill("Tweed")))
+    expect counts_for(admin).is_empty()
+
+    (ann, bo, cy) = (joined("ann"), joined("bo"), joined("cy"))
+    for setup in [wasteful_setup(), lean_setup(), wrong_setup()] {
+      _ = ann.send(handing_in(id, setup))
+    }
+
+    _ = bo.send(handing_in(id, lean_setup()))
+    _ = cy.send(handing_in(id, wrong_setup()))
+    for reader in [admin, ann, cy] { expect counts_for(reader) == [(id, 2, 3), (other_id, 0, 3)] }
+
+    expect anonymous().send(Server.pass_counts.list()) fails e and e.kind is :signed_out
+  })
+}
+
+test "until a test piece's release, only instructors are sent its count" {
+  play(() => {
+    admin = signed_in("admin")
+    id = published(admin, trial())
+    apprentices = [sat("ann", id, [lean()]), sat("bo", id, [miss()]), joined("cy")]
+    for next in [Stage.closed, Stage.released] {
+      expect counts_for(admin) == [(id, 1, 3)]
+      for apprentice in apprentices { expect counts_for(apprentice).is_empty() }
+      move_to(admin, id, next)
+    }
+
+    for apprentice in apprentices { expect counts_for(apprentice) == [(id, 1, 3)] }
+  })
+}
