@@ -5,7 +5,7 @@ import server/backend { Staff, Tx, User }
 import server/members { Member }
 import server/private_rows { Private }
 import ../share/design { is_under_test }
-import ./promises { awaits_release, has_a_pass, is_saved_pass, may_open, saved_attempt, teaches }
+import ./promises { awaits_release, has_a_pass, has_extra_credit, is_saved_pass, may_open, saved_attempt, teaches }
 import ./roles { Role }
 import ./state { Attempt, AttemptKey, Feedback, Pattern, Sitting, State, database }
 
@@ -164,6 +164,22 @@ pub fn count_passed(db: State, user: User, pattern_id: Text, ids: [Text]) -> Int
   if saved.stage is :draft { return none }
   if is_under_test(saved.design.terms, saved.stage) and not is_instructor(user) { return none }
   ids.count(id => has_passed(db, id, pattern_id))
+}
+
+// For an instructor, how many of these people have extra credit, and how many are still trying.
+pub fn break_down(db: State, user: User, pattern_id: Text, ids: [Text]) -> (Int, Int)? {
+  if not is_instructor(user) { return none }
+  (
+    ids.count(id => has_earned_extra_credit(db, user, id, pattern_id)),
+    ids.count(id => db.attempts.has((pattern_id, id, 1)) and not has_passed(db, id, pattern_id)),
+  )
+}
+
+fn has_earned_extra_credit(db: State, user: User, apprentice_id: Text, pattern_id: Text) -> Bool {
+  claim if teaches(user) { result == has_extra_credit(db, pattern_id, apprentice_id) }
+
+  passes = db.attempts.all_with_key(it => it.passes, (pattern_id, apprentice_id)).keys()
+  passes.any(key => attempt(db, user, key)?.verdict.grade == :extra_credit)
 }
 
 pub fn may_see_classmates(db: State, user: User, pattern_id: Text) -> Bool {

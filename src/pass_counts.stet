@@ -2,11 +2,14 @@
 import server/backend { User }
 import server/http
 import ./access
-import ./promises { has_a_pass, may_know_count }
+import ./promises { has_a_pass, has_extra_credit, has_tried, may_know_count, teaches }
 import ./state { State, database }
 
-// Apprentices are sent this, so it names nobody, and has nothing about misses or extra credit.
-pub data PassCount { pattern_id: Text, passed: Int, class_size: Int }
+// Apprentices are sent this, so it names nobody, and only an instructor's has a `breakdown`.
+pub data PassCount { pattern_id: Text, passed: Int, class_size: Int, breakdown: Breakdown? }
+
+// This comes with the count, so that all of a card's numbers are from the same moment.
+pub data Breakdown { extra_credit: Int, still_trying: Int }
 
 // There's one for each card that has a line. A query that takes `db` can't read the accounts.
 export query list(request: http.Request, user: User) -> List<PassCount> {
@@ -19,6 +22,16 @@ fn among(db: State, user: User, class_ids: [Text]) -> List<PassCount> {
     may_know_count(db, user, count.pattern_id)
       and count.passed == class_ids.count(id => has_a_pass(db, count.pattern_id, id))
       and count.class_size == class_ids.size
+  }
+
+  claim every count in result { (count.breakdown is not none) == teaches(user) }
+  claim every count in result {
+    if db.is_valid() and count.breakdown is some(breakdown) {
+      at = count.pattern_id
+      breakdown.extra_credit == class_ids.count(id => has_extra_credit(db, at, id))
+        and breakdown.still_trying
+          == class_ids.count(id => has_tried(db, at, id) and not has_a_pass(db, at, id))
+    }
   }
 
   // Nobody reads "0 of 0" or "5 of 4".
@@ -37,5 +50,7 @@ fn among(db: State, user: User, class_ids: [Text]) -> List<PassCount> {
     pattern_id,
     passed: try access.count_passed(db, user, pattern_id, class_ids),
     class_size: class_ids.size,
+    breakdown: access.break_down(db, user, pattern_id, class_ids)
+      .map(((extra_credit, still_trying)) => Breakdown { extra_credit, still_trying }),
   })
 }

@@ -57,8 +57,13 @@ test "an instructor's cards count apprentices, and not attempts" {
   play(() => {
     admin = signed_in("admin")
     a_week_in(admin)
-    expect admin.open_tab("/").texts(css(".standing > *"))
-      == ["2 passed", "1 with extra credit", "1 passed", "1 still trying", "No attempts yet"]
+    expect admin.open_tab("/").texts(css(".pass-count, .standing > *")) == [
+      "2 of 3 have passed",
+      "1 with extra credit",
+      "1 of 3 has passed",
+      "1 still trying",
+      "0 of 3 have passed",
+    ]
   })
 }
 

@@ -47,6 +47,16 @@ pub spec fn is_saved_pass(db: State, key: AttemptKey) -> Bool {
   saved_attempt(db, key) is some(saved) and saved.verdict.grade is not :no_match
 }
 
+pub spec fn has_tried(db: State, pattern_id: Text, apprentice_id: Text) -> Bool {
+  any number: Int { db.attempts.row((pattern_id, apprentice_id, number)) is not none }
+}
+
+pub spec fn has_extra_credit(db: State, pattern_id: Text, apprentice_id: Text) -> Bool {
+  any number: Int {
+    saved_attempt(db, (pattern_id, apprentice_id, number))?.verdict.grade == :extra_credit
+  }
+}
+
 pub spec fn has_a_pass(db: State, pattern_id: Text, apprentice_id: Text) -> Bool {
   any number: Int { is_saved_pass(db, (pattern_id, apprentice_id, number)) }
 }

@@ -8,6 +8,7 @@
 .caption { display: grid; grid-template-columns: 1fr auto; align-items: start; gap: .125rem .5rem; padding: .75rem 1rem }
 .caption small { grid-column: 1 / -1 }
 .terms { --gap: .25rem .5rem; margin-top: .25rem }
+.pass-count { grid-column: 1 / -1; margin: .25rem 0 0; font-size: .8125rem }
 .caption h2 { margin: 0; font-size: 1.15rem; overflow-wrap: anywhere }
 .caption a { color: inherit; text-decoration: none; outline: 0 }
 

@@ -1,6 +1,7 @@
 // The first screen, which has a card for each pattern.
 import icons { Icon }
 import ../../src/account
+import ../../src/pass_counts { Breakdown, PassCount }
 import ../../src/patterns { Pattern }
 import ../../src/progress { Standing }
 import ./badges { GradeBadge, StageBadge, TestPieceBadge, size_text, terms_text }
@@ -12,6 +13,9 @@ view Gallery() at "/" in Shell {
   live listed = await Server.patterns.list()
   live standings = await Server.progress.standings()
   live is_instructor = await Server.account.is_instructor()
+  live counts = await Server.pass_counts.list()
+
+  live by_pattern = Map.of(@counts, it => (it.pattern_id, it))
 
   <header>
     <hgroup>
@@ -31,12 +35,12 @@ view Gallery() at "/" in Shell {
   if @listed.is_empty() { <NoPatterns is_instructor={@is_instructor}/> }
   <ul class="gallery">
     for pattern in @listed {
-      at_pattern = @standings.filter(standing => standing.pattern_id == pattern.id)
-      <PatternCard pattern={pattern}>
+      count = @by_pattern.get(pattern.id)
+      <PatternCard pattern={pattern} count={count}>
         if not @is_instructor {
-          <OwnStanding standing={at_pattern.first()}/>
-        } else if pattern.stage is not :draft {
-          <ClassStanding tally={Tally(at_pattern)}/>
+          <OwnStanding standing={@standings.first_where(it => it.pattern_id == pattern.id)}/>
+        } else if count?.breakdown is some(breakdown) {
+          <ClassStanding breakdown={breakdown}/>
         }
       </PatternCard>
     }
@@ -64,7 +68,7 @@ view NoPatterns(is_instructor: Bool) {
 }
 
 // `children` say how it's going.
-view PatternCard(pattern: Pattern, children: view()) {
+view PatternCard(pattern: Pattern, count: PassCount?, children: view()) {
   live design = pattern.design
 
   <li class="pattern-card">
@@ -82,9 +86,14 @@ view PatternCard(pattern: Pattern, children: view()) {
       if @design.terms is some(terms) {
         <small class="row terms"><TestPieceBadge/><span>{terms_text(terms)}</span></small>
       }
+      if count is some(known) { <p class="pass-count">{count_text(known)}</p> }
     </div>
     <div class="row standing">children()</div>
   </li>
+}
+
+fn count_text(count: PassCount) -> Text {
+  "{count.passed} of {count.class_size} {if count.passed == 1 { "has" } else { "have" }} passed"
 }
 
 view OwnStanding(standing: Standing?) {
@@ -103,13 +112,11 @@ view OwnStanding(standing: Standing?) {
   if own.has_new_feedback { <span class="badge primary">"Feedback"</span> }
 }
 
-view ClassStanding(tally: Tally) {
-  if tally.passed + tally.still_trying == 0 { <span class="muted">"No attempts yet"</span> }
-  if tally.passed > 0 { <span class="badge success">"{tally.passed} passed"</span> }
-  if tally.extra_credit > 0 {
-    <span class="badge warning">"{tally.extra_credit} with extra credit"</span>
+view ClassStanding(breakdown: Breakdown) {
+  if breakdown.extra_credit > 0 {
+    <span class="badge warning">"{breakdown.extra_credit} with extra credit"</span>
   }
-  if tally.still_trying > 0 {
-    <span class="badge">"{tally.still_trying} still trying"</span>
+  if breakdown.still_trying > 0 {
+    <span class="badge">"{breakdown.still_trying} still trying"</span>
   }
 }

@@ -1,0 +1,134 @@
+// The cards say how many of the class have passed. Ann, Bo, Cy and Di work on the classic weaves.
+import calls { Seen }
+import test_tabs { BrowserTab, css }
+import server/scenarios { TestClient, becomes_true, kill, start }
+import ../../share/design { Stage }
+import ../../share/grading { Grade, leanest_setup }
+import ../../share/setup { Setup }
+import ../account { joined, signed_in }
+import ../attempts
+import ../main { play }
+import ../pass_counts
+import ../patterns { move_to, published, twill }
+import ../people { accept, code_from, id_of }
+import ./releasing { sat }
+import ./setting_terms { trial }
+import ./sitting { lean, miss }
+
+with scenarios, test_tabs
+
+// Returns the instructor and Di.
+fn new_class() -> (TestClient, TestClient) {
+  admin = signed_in("admin")
+  admin.send(Server.patterns.load_samples())
+  for name in ["ann", "bo", "cy"] { _ = joined(name) }
+  (admin, joined("di"))
+}
+
+fn pattern_id(person: TestClient, title: Str) -> Text {
+  listed = person.send(Server.patterns.list())
+  copy (listed.first_where(it => it.design.title == title) else panic("not listed")).id
+}
+
+// A plain pass has one shaft to spare, which at Satin makes six.
+fn earn(name: Str, title: Str, grade: Grade) {
+  apprentice = signed_in(name)
+  id = pattern_id(apprentice, title)
+  cloth = apprentice.send(Server.patterns.get(id)).design.cloth else panic("it's hidden")
+  var setup = leanest_setup(cloth)
+  if grade is :passed {
+    setup.lifts.push(copy cloth.columns[0])
+    setup.threading[0] = setup.lifts.size - 1
+  } else if grade is :no_match {
+    setup.threading.fill(some(0))
+  }
+
+  expect apprentice.send(Server.attempts.hand_in(id, Seen.of(cloth), setup)).grade == grade
+}
+
+fn try_satin(passer: Str = "bo", misser: Str = "cy") {
+  earn("ann", "Satin", :passed)
+  earn("ann", "Satin", :extra_credit)
+  earn(passer, "Satin", :passed)
+  earn(misser, "Satin", :no_match)
+}
+
+fn titles(tab: BrowserTab) -> List<Text> { tab.texts(css(".pattern-card h2")) }
+
+// A card's line, and then what's under it.
+fn card(tab: BrowserTab, title: Str) -> List<Text> {
+  at = titles(tab).find(title) else return ["There's no card."]
+  tab.texts(css(".pattern-card:nth-child({at + 1}) :is(.pass-count, .standing > *)"))
+}
+
+fn comes_to_say(tab: BrowserTab, title: Str, texts: List<Text>) -> Bool {
+  becomes_true(5s, () => card(tab, title) == texts)
+}
+
+test "someone who has tried nothing sees how many have passed, whoever they are" {
+  play(() => {
+    (admin, di) = new_class()
+    (passer, misser) = each(("bo", "cy"), ("cy", "bo"))
+    try_satin(passer, misser)
+    tab = di.open_tab("/")
+    expect card(tab, "Satin") == ["2 of 4 have passed", "Not handed in"]
+    expect tab.count(css(".pass-count", text: "0 of 4 have passed")) == 7
+    expect di.send(Server.pass_counts.list()).all(it => it.breakdown is none)
+
+    desk = admin.open_tab("/")
+    expect card(desk, "Satin") == ["2 of 4 have passed", "1 with extra credit", "1 still trying"]
+    expect card(desk, "Waffle") == ["0 of 4 have passed"]
+  })
+}
+
+test "open cards follow passes and changes to the class, and are the same after a restart" {
+  play(() => {
+    (admin, di) = new_class()
+    (tab, desk) = (di.open_tab("/"), admin.open_tab("/"))
+    try_satin()
+    earn("cy", "Waffle", :passed)
+    earn("bo", "Even twill", :passed)
+    for title in ["Even twill", "Waffle"] {
+      expect comes_to_say(tab, title, ["1 of 4 has passed", "Not handed in"])
+    }
+
+    // Ann's pass comes last, so once it shows, so does all that came before it.
+    move_to(admin, pattern_id(admin, "Satin"), :closed)
+    code = code_from(admin, "ed", :apprentice)
+    earn("ann", "Waffle", :passed)
+    expect comes_to_say(tab, "Waffle", ["2 of 4 have passed", "Not handed in"])
+    expect card(tab, "Satin")[0] == "2 of 4 have passed"
+    accept(code)
+    expect comes_to_say(tab, "Satin", ["2 of 5 have passed", "Not handed in"])
+
+    admin.send(Server.people.set_disabled(id_of(admin, "ann"), true))
+    expect comes_to_say(tab, "Satin", ["1 of 4 has passed", "Not handed in"])
+    expect comes_to_say(desk, "Satin", ["1 of 4 has passed", "1 still trying"])
+
+    admin.send(Server.people.set_disabled(id_of(admin, "ann"), false))
+    admin.send(Server.people.set_role(id_of(admin, "bo"), :instructor))
+    expect comes_to_say(tab, "Even twill", ["0 of 4 have passed", "Not handed in"])
+    expect card(tab, "Satin")[0] == "1 of 4 has passed"
+
+    before = tab.texts(css(".pattern-card"))
+    kill()
+    start([])
+    tab.reload()
+    expect tab.texts(css(".pattern-card")) == before
+  })
+}
+
+test "a test piece's card only has a line for apprentices once it's released" {
+  play(() => {
+    admin = signed_in("admin")
+    id = published(admin, trial())
+    (tab, _) = (sat("ann", id, [lean()]).open_tab("/"), sat("bo", id, [miss()]))
+    _ = sat("cy", id, [])
+    expect card(admin.open_tab("/"), "Trial")
+      == ["1 of 3 has passed", "1 with extra credit", "1 still trying"]
+    expect card(tab, "Trial") == ["Extra credit", "4 shafts"]
+
+    for stage in [Stage.closed, Stage.released] { move_to(admin, id, stage) }
+    expect comes_to_say(tab, "Trial", ["1 of 3 has passed", "Extra credit", "4 shafts"])
+  })
+}
