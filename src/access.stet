@@ -5,7 +5,9 @@ import server/backend { Staff, Tx, User }
 import server/members { Member }
 import server/private_rows { Private }
 import ../share/design { is_under_test }
-import ./promises { awaits_release, has_a_pass, has_extra_credit, is_saved_pass, may_open, saved_attempt, teaches }
+import ./promises {
+  awaits_release, has_a_pass, has_extra_credit, is_saved_pass, may_open, saved_attempt, teaches,
+}
 import ./roles { Role }
 import ./state { Attempt, AttemptKey, Feedback, Pattern, Sitting, State, database }
 

@@ -48,7 +48,9 @@ pub spec fn is_saved_pass(db: State, key: AttemptKey) -> Bool {
 }
 
 pub spec fn has_tried(db: State, pattern_id: Text, apprentice_id: Text) -> Bool {
-  any number: Int { db.attempts.row((pattern_id, apprentice_id, number)) is not none }
+  any number: Int {
+    db.attempts.row((pattern_id, apprentice_id, number)) is not none
+  }
 }
 
 pub spec fn has_extra_credit(db: State, pattern_id: Text, apprentice_id: Text) -> Bool {

@@ -1,5 +1,7 @@
 // The first screen, which has a card for each pattern.
 import icons { Icon }
+import json { Json }
+import storage
 import ../../src/account
 import ../../src/pass_counts { Breakdown, PassCount }
 import ../../src/patterns { Pattern }
@@ -9,6 +11,22 @@ import ./layout { Shell }
 import ./swatch { Covered, Swatch }
 import ./tally { Tally }
 
+table Order   | label: Str {
+  oldest      | "Oldest first"
+  most_passed | "Most passed first"
+}
+
+Order is Json
+
+// `patterns` are oldest first, and ties stay that way.
+fn Order.arrange(self, patterns: List<Pattern>, counts: Map<Text, PassCount>) -> List<Pattern> {
+  match self {
+    :oldest => patterns
+    :most_passed =>
+      patterns.sorted_by(it => (not counts.has(it.id), -(counts.get(it.id)?.passed else 0)))
+  }
+}
+
 view Gallery() at "/" in Shell {
   live listed = await Server.patterns.list()
   live standings = await Server.progress.standings()
@@ -16,6 +34,7 @@ view Gallery() at "/" in Shell {
   live counts = await Server.pass_counts.list()
 
   live by_pattern = Map.of(@counts, it => (it.pattern_id, it))
+  live order = storage.slot("card order", Order.oldest)
 
   <header>
     <hgroup>
@@ -32,9 +51,19 @@ view Gallery() at "/" in Shell {
       <OwnProgress tally={Tally(@standings)} pattern_count={@listed.size}/>
     }
   </header>
-  if @listed.is_empty() { <NoPatterns is_instructor={@is_instructor}/> }
+  if @listed.is_empty() {
+    <NoPatterns is_instructor={@is_instructor}/>
+  } else {
+    <div class="segmented" role="group" aria-label="Order of the patterns">
+      for choice in Order.all {
+        <button aria-pressed={choice == @order.value} on.click={@order.set(choice)}>
+          {choice.label}
+        </button>
+      }
+    </div>
+  }
   <ul class="gallery">
-    for pattern in @listed {
+    for pattern in @order.value.arrange(@listed, @by_pattern) {
       count = @by_pattern.get(pattern.id)
       <PatternCard pattern={pattern} count={count}>
         if not @is_instructor {

@@ -5,7 +5,7 @@ import server/scenarios { TestClient, becomes_true, kill, start }
 import ../../share/design { Stage }
 import ../../share/grading { Grade, leanest_setup }
 import ../../share/setup { Setup }
-import ../account { joined, signed_in }
+import ../account { joined, sign_in_by_form, signed_in }
 import ../attempts
 import ../main { play }
 import ../pass_counts
@@ -53,6 +53,8 @@ fn try_satin(passer: Str = "bo", misser: Str = "cy") {
   earn(misser, "Satin", :no_match)
 }
 
+const chosen = css("[aria-pressed=true]")
+
 fn titles(tab: BrowserTab) -> List<Text> { tab.texts(css(".pattern-card h2")) }
 
 // A card's line, and then what's under it.
@@ -81,16 +83,52 @@ test "someone who has tried nothing sees how many have passed, whoever they are"
   })
 }
 
+fn try_three_weaves() {
+  try_satin()
+  earn("cy", "Waffle", :passed)
+  earn("bo", "Even twill", :passed)
+}
+
+fn most_passed_first(person: TestClient) -> BrowserTab {
+  tab = person.open_tab("/")
+  tab.click("Most passed first")
+  tab
+}
+
+const classics: List<Text> = [
+  "Plain weave", "Basket weave", "Even twill", "Herringbone", "Satin", "Goose eye", "Waffle",
+  "Twill blocks",
+]
+
+test "the most passed come first for whoever chooses that, through a reload and a visit to a loom" {
+  play(() => {
+    (_, di) = new_class()
+    try_three_weaves()
+    tab = most_passed_first(di)
+    for title in ["Even twill", "Waffle"] { expect card(tab, title)[0] == "1 of 4 has passed" }
+    expected: List<Text> = [
+      "Satin", "Even twill", "Waffle", "Plain weave", "Basket weave", "Herringbone", "Goose eye",
+      "Twill blocks",
+    ]
+    expect titles(tab) == expected
+    tab.reload()
+    expect titles(tab) == expected
+    tab.click("Satin")
+    tab.click("Patterns")
+    expect titles(tab) == expected and tab.texts(chosen) == ["Most passed first"]
+
+    // Bo is next at the same device.
+    tab.click("Sign out")
+    sign_in_by_form(tab, "bo", "a-password")
+    expect titles(tab) == classics and tab.texts(chosen) == ["Oldest first"]
+  })
+}
+
 test "open cards follow passes and changes to the class, and are the same after a restart" {
   play(() => {
     (admin, di) = new_class()
-    (tab, desk) = (di.open_tab("/"), admin.open_tab("/"))
-    try_satin()
-    earn("cy", "Waffle", :passed)
-    earn("bo", "Even twill", :passed)
-    for title in ["Even twill", "Waffle"] {
-      expect comes_to_say(tab, title, ["1 of 4 has passed", "Not handed in"])
-    }
+    try_three_weaves()
+    (tab, desk) = (most_passed_first(di), admin.open_tab("/"))
 
     // Ann's pass comes last, so once it shows, so does all that came before it.
     move_to(admin, pattern_id(admin, "Satin"), :closed)
@@ -98,17 +136,20 @@ test "open cards follow passes and changes to the class, and are the same after 
     earn("ann", "Waffle", :passed)
     expect comes_to_say(tab, "Waffle", ["2 of 4 have passed", "Not handed in"])
     expect card(tab, "Satin")[0] == "2 of 4 have passed"
+    expect titles(tab)[..3] == ["Satin", "Waffle", "Even twill"]
     accept(code)
     expect comes_to_say(tab, "Satin", ["2 of 5 have passed", "Not handed in"])
 
     admin.send(Server.people.set_disabled(id_of(admin, "ann"), true))
     expect comes_to_say(tab, "Satin", ["1 of 4 has passed", "Not handed in"])
     expect comes_to_say(desk, "Satin", ["1 of 4 has passed", "1 still trying"])
+    expect titles(tab)[..3] == ["Even twill", "Satin", "Waffle"]
 
     admin.send(Server.people.set_disabled(id_of(admin, "ann"), false))
     admin.send(Server.people.set_role(id_of(admin, "bo"), :instructor))
     expect comes_to_say(tab, "Even twill", ["0 of 4 have passed", "Not handed in"])
     expect card(tab, "Satin")[0] == "1 of 4 has passed"
+    expect titles(tab)[..3] == ["Waffle", "Satin", "Plain weave"]
 
     before = tab.texts(css(".pattern-card"))
     kill()
@@ -118,17 +159,51 @@ test "open cards follow passes and changes to the class, and are the same after 
   })
 }
 
-test "a test piece's card only has a line for apprentices once it's released" {
+test "a draft has no line, and so comes after a newer pattern that nobody has passed" {
+  play(() => {
+    (admin, di) = new_class()
+    try_three_weaves()
+    _ = admin.send(Server.patterns.add(twill("Serge")))
+    _ = published(admin, twill("Denim"))
+    desk = most_passed_first(admin)
+    expect titles(desk)[8..] == ["Denim", "Serge"]
+    expect card(desk, "Denim") == ["0 of 4 have passed"] and card(desk, "Serge").is_empty()
+    desk.click("Oldest first")
+    expect titles(desk) == classics + ["Serge", "Denim"]
+    expect titles(di.open_tab("/")) == classics + ["Denim"]
+  })
+}
+
+test "while the class is empty, no card has a line, and both orders are the same" {
   play(() => {
     admin = signed_in("admin")
-    id = published(admin, trial())
-    (tab, _) = (sat("ann", id, [lean()]).open_tab("/"), sat("bo", id, [miss()]))
+    admin.send(Server.patterns.load_samples())
+    if each(false, true) {
+      _ = joined("ann")
+      earn("ann", "Satin", :extra_credit)
+      admin.send(Server.people.set_disabled(id_of(admin, "ann"), true))
+    }
+
+    desk = admin.open_tab("/")
+    for choice in ["Most passed first", "Oldest first"] {
+      desk.click(choice)
+      expect titles(desk) == classics and desk.count(css(".pass-count, .standing > *")) == 0
+    }
+  })
+}
+
+test "for apprentices, a test piece has no line and comes last, until it's released" {
+  play(() => {
+    admin = signed_in("admin")
+    (id, _) = (published(admin, trial()), published(admin, twill()))
+    (tab, _) = (most_passed_first(sat("ann", id, [lean()])), sat("bo", id, [miss()]))
     _ = sat("cy", id, [])
     expect card(admin.open_tab("/"), "Trial")
       == ["1 of 3 has passed", "1 with extra credit", "1 still trying"]
-    expect card(tab, "Trial") == ["Extra credit", "4 shafts"]
+    expect card(tab, "Trial") == ["Extra credit", "4 shafts"] and titles(tab) == ["Twill", "Trial"]
 
     for stage in [Stage.closed, Stage.released] { move_to(admin, id, stage) }
     expect comes_to_say(tab, "Trial", ["1 of 3 has passed", "Extra credit", "4 shafts"])
+    expect titles(tab) == ["Trial", "Twill"]
   })
 }
