@@ -8,6 +8,7 @@ import ../../src/progress { Standing }
 import ../../src/sittings { Sitting }
 import ./badges { NameAndAddress }
 import ./layout { Shell }
+import ./side_scroller { SideScroller }
 import ./tally { Tally }
 
 data Row {
@@ -86,30 +87,32 @@ view ClassScreen() at "/class" in Shell {
       </small>
     </div>
   </header>
-  <data_table.Table
-    table={@table}
-    label="Class"
-    class="pin-first"
-    cards={false}
-    empty="No apprentices have joined yet. You can invite them from People."
-  >
-    view cell(row, field) {
-      if field == "name" {
-        <span class="name-cell"><NameAndAddress name={row.name} email={row.email}/></span>
-      } else if field is "passed" | "extra_credit" | "test_pieces_passed" {
-        {@table.cell_text(row, field)}
-      } else if @by_square.get((row.id, field)) is some(standing) {
-        <StandingLink standing={standing}/>
-        if standing.follows_a_pass { <small class="after-a-pass">"after a pass"</small> }
-      } else if @test_pieces.get(field) is some(test_piece) {
-        <span class="muted">
-          {sitting_text(test_piece, @sittings_by_square.get((row.id, field)))}
-        </span>
-      } else {
-        <span class="muted">"–"</span>
+  <SideScroller class="class-table">
+    <data_table.Table
+      table={@table}
+      label="Class"
+      class="pin-first"
+      cards={false}
+      empty="No apprentices have joined yet. You can invite them from People."
+    >
+      view cell(row, field) {
+        if field == "name" {
+          <span class="name-cell"><NameAndAddress name={row.name} email={row.email}/></span>
+        } else if field is "passed" | "extra_credit" | "test_pieces_passed" {
+          {@table.cell_text(row, field)}
+        } else if @by_square.get((row.id, field)) is some(standing) {
+          <StandingLink standing={standing}/>
+          if standing.follows_a_pass { <small class="after-a-pass">"after a pass"</small> }
+        } else if @test_pieces.get(field) is some(test_piece) {
+          <span class="muted">
+            {sitting_text(test_piece, @sittings_by_square.get((row.id, field)))}
+          </span>
+        } else {
+          <span class="muted">"–"</span>
+        }
       }
-    }
-  </data_table.Table>
+    </data_table.Table>
+  </SideScroller>
   if @table.page_count > 1 { <data_table.Footer table={@table}/> }
 }
 

@@ -1,4 +1,4 @@
-// What an apprentice is asked to press has to be in view, or else plainly a scroll away.
+// What someone is asked to press or read has to be in view, or else plainly a scroll away.
 import test_tabs { BrowserTab, css }
 import server/scenarios
 import ../../share/cloth { Cloth }
@@ -7,6 +7,7 @@ import ../account { joined, signed_in }
 import ../attempts { plain_weave_id, weaving_plain }
 import ../main { play }
 import ../patterns { published }
+import ../samples
 import ../sittings { starting }
 import ./loom { thread }
 import ./setting_terms { usual_terms }
@@ -143,5 +144,54 @@ test "a grid that's cut off at the side says so, with any number of shafts" {
     designer = admin.open_tab("/patterns/{id}/edit")
     expect designer.count(css(".fixed-grid")) == 1
     expect_whole_or_told(designer)
+  })
+}
+
+fn class_table(patterns: [Design]) -> BrowserTab {
+  admin = signed_in("admin")
+  for design in patterns { _ = published(admin, design) }
+  for name in ["ann", "bo", "cy", "di"] { _ = joined(name) }
+  admin.open_tab("/class")
+}
+
+fn says_that_it_scrolls(tab: BrowserTab) -> Bool {
+  top = tab.bounding_box(css("table")).y
+  tab.bounding_boxes(css(".cue", text: "Scroll sideways to see the rest"))
+    .any(cue => cue.width > 250.0 and cue.height > 20.0 and cue.y < top)
+}
+
+test "the class table says above it that it scrolls sideways, just when it's too wide" {
+  (patterns, width, is_too_wide) =
+    each((8, 390, true), (8, 1366, true), (1, 390, true), (1, 1366, false), (6, 1366, false))
+  play(() => {
+    tab = class_table(samples.all[..patterns])
+    tab.resize(width, 800)
+    expect says_that_it_scrolls(tab) == is_too_wide
+    expect tab.overflows_horizontally(css(".class-table")) == is_too_wide
+    expect not tab.overflows_horizontally(css("html"))
+  })
+}
+
+test "the class table scrolls to its last column, and the names stay in view" {
+  play(() => {
+    tab = class_table(samples.all)
+    tab.resize(390, 800)
+    name = css("tbody tr:first-child > :first-child")
+    tab.scroll_by(name, 2000.0, 0.0)
+    last = tab.bounding_box(css("thead th:last-child"))
+    expect last.x + last.width <= 390.0 and tab.bounding_box(name).x >= 0.0
+  })
+}
+
+test "on a phone, an empty class table's words are in view" {
+  play(() => {
+    admin = signed_in("admin")
+    admin.send(Server.patterns.load_samples())
+    tab = admin.open_tab("/class")
+    tab.resize(390, 800)
+    words = tab.bounding_box(
+      css("table ~ *", text: "No apprentices have joined yet. You can invite them from People.")
+    )
+    expect words.x >= 0.0 and words.x + words.width <= 390.0
   })
 }
