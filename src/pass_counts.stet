@@ -17,7 +17,7 @@ export query list(request: http.Request, user: User) -> List<PassCount> {
   database.read(request, db => among(db, user, class_ids))
 }
 
-fn among(db: State, user: User, class_ids: [Text]) -> List<PassCount> {
+pub fn among(db: State, user: User, class_ids: [Text]) -> List<PassCount> {
   claim every count in result {
     may_know_count(db, user, count.pattern_id)
       and count.passed == class_ids.count(id => has_a_pass(db, count.pattern_id, id))

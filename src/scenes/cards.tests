@@ -124,6 +124,20 @@ test "the most passed come first for whoever chooses that, through a reload and 
   })
 }
 
+// Counts the rows of the class table, and the badges in each pattern's column.
+fn expect_to_agree_with_the_table(admin: TestClient) {
+  (desk, table) = (admin.open_tab("/"), admin.open_tab("/class"))
+  for at, title in classics {
+    cells: Text = "tbody tr > :nth-child({at + 5})"
+    extra_credit = table.count(css("{cells} .gold"))
+    passed = extra_credit + table.count(css("{cells} .success"))
+    still_trying = table.count(css("{cells} .badge")) - passed
+    numbers = card(desk, title).flat_map(text => text.words().list().filter_map(it => it.to_int()))
+    expect numbers
+      == [passed, table.count(css(cells))] + [extra_credit, still_trying].filter(it => it > 0)
+  }
+}
+
 test "open cards follow passes and changes to the class, and are the same after a restart" {
   play(() => {
     (admin, di) = new_class()
@@ -137,6 +151,7 @@ test "open cards follow passes and changes to the class, and are the same after 
     expect comes_to_say(tab, "Waffle", ["2 of 4 have passed", "Not handed in"])
     expect card(tab, "Satin")[0] == "2 of 4 have passed"
     expect titles(tab)[..3] == ["Satin", "Waffle", "Even twill"]
+    expect_to_agree_with_the_table(admin)
     accept(code)
     expect comes_to_say(tab, "Satin", ["2 of 5 have passed", "Not handed in"])
 
@@ -144,12 +159,14 @@ test "open cards follow passes and changes to the class, and are the same after 
     expect comes_to_say(tab, "Satin", ["1 of 4 has passed", "Not handed in"])
     expect comes_to_say(desk, "Satin", ["1 of 4 has passed", "1 still trying"])
     expect titles(tab)[..3] == ["Even twill", "Satin", "Waffle"]
+    expect_to_agree_with_the_table(admin)
 
     admin.send(Server.people.set_disabled(id_of(admin, "ann"), false))
     admin.send(Server.people.set_role(id_of(admin, "bo"), :instructor))
     expect comes_to_say(tab, "Even twill", ["0 of 4 have passed", "Not handed in"])
     expect card(tab, "Satin")[0] == "1 of 4 has passed"
     expect titles(tab)[..3] == ["Waffle", "Satin", "Plain weave"]
+    expect_to_agree_with_the_table(admin)
 
     before = tab.texts(css(".pattern-card"))
     kill()

@@ -9,6 +9,7 @@ import ../attempts { handing_in, lean_setup, renumbered_setup, wasteful_setup }
 import ../classmates
 import ../feedback
 import ../main { play }
+import ../pass_counts { Breakdown, PassCount }
 import ../patterns { move_to, published, twill }
 import ../people { id_of }
 import ../progress
@@ -41,10 +42,13 @@ table Words | text: Str {
   again     | "Look again."
 }
 
+type Leave = disabled | promoted
+
 type Step =
   | hand_in(Apprentice, Weave, Loom)
   | write_feedback(u8, Words)
   | close_or_reopen_serge
+  | leave_and_return(Apprentice, Leave)
   | crash
 
 type Steps = List<Step> where it.size <= 24
@@ -122,10 +126,40 @@ fn Class.expect_to_agree(self, entries: [Entry], apprentice: Apprentice, weave: 
   expect shown == best_pass(own).map(_ => copy opened)
 }
 
+// `present` are the people in the class table.
+fn Class.expect_counts(self, entries: [Entry], present: [Apprentice]) {
+  counts = Weave.all.map(weave => {
+    courses = present.map(it => tries(entries, it, weave))
+    PassCount {
+      pattern_id: @pattern_ids[Int(weave)],
+      passed: courses.count(own => best_pass(own) is not none),
+      class_size: present.size,
+      breakdown: Breakdown {
+        extra_credit: courses.count(own => best_pass(own)?.loom.grade == :extra_credit),
+        still_trying: courses.count(own => not own.is_empty() and best_pass(own) is none),
+      },
+    }
+  })
+
+  expect @admin.send(Server.pass_counts.list()) == counts
+  for apprentice in present {
+    expect @clients[Int(apprentice)].send(Server.pass_counts.list())
+      == counts.map(it => PassCount { ..it, breakdown: none })
+  }
+}
+
+fn Leave.set(self, admin: TestClient, id: Str, is_away: Bool) {
+  match self {
+    :disabled => admin.send(Server.people.set_disabled(id, is_away))
+    :promoted =>
+      admin.send(Server.people.set_role(id, if is_away { :instructor } else { :apprentice }))
+  }
+}
+
 fn play_course(steps: [Step]) {
   play(() => {
     admin = signed_in("admin")
-    class = Class {
+    var class = Class {
       admin,
       clients: Apprentice.all.map(it => joined(it.name)),
       ids: Apprentice.all.map(it => id_of(admin, it.name)),
@@ -171,12 +205,19 @@ fn play_course(steps: [Step]) {
             if is_serge_open { :open } else { :closed },
           )
         }
+        :leave_and_return(apprentice, leave) => {
+          leave.set(admin, class.ids[Int(apprentice)], is_away: true)
+          class.expect_counts(entries, Apprentice.all.filter(it => it != apprentice))
+          leave.set(admin, class.ids[Int(apprentice)], is_away: false)
+          class.clients[Int(apprentice)] = signed_in(apprentice.name)
+        }
         :crash => {
           kill()
           start([])
         }
       }
 
+      class.expect_counts(entries, Apprentice.all)
       for apprentice in Apprentice.all {
         for weave in Weave.all { class.expect_to_agree(entries, apprentice, weave) }
       }
@@ -205,6 +246,8 @@ test "it agrees through a miss, a tie, a worse pass, a repeat, old feedback and 
     :hand_in(:ann, :twill, :wasteful),
     :hand_in(:ann, :twill, :miss),
     :hand_in(:bo, :serge, :lean),
+    :leave_and_return(:ann, :disabled),
+    :leave_and_return(:bo, :promoted),
     :close_or_reopen_serge,
     :hand_in(:ann, :serge, :lean),
   ])

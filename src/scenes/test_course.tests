@@ -8,6 +8,7 @@ import ../account { joined, signed_in }
 import ../attempts
 import ../classmates
 import ../main { play }
+import ../pass_counts
 import ../patterns { move_to, published }
 import ../sittings { starting }
 import ./setting_terms { trial }
@@ -98,8 +99,12 @@ fn play_steps(steps: [Step]) {
       }
 
       if stage is :draft { continue }
+      passed = seats.count(seat => seat.has_passed())
+      expect admin.send(Server.pass_counts.list()).map(it => it.passed) == [passed]
       for at, seat in seats {
         client = clients[at]
+        expect client.send(Server.pass_counts.list()).map(it => it.passed)
+          == if stage is :released { [passed] } else { [] }
         expect (client.send(Server.patterns.get(id)).design.cloth is not none)
           == (stage is :released or seat.minutes_left is not none)
         expect client.send(Server.sittings.at_pattern(id)).map(it => it.is_time_up)

@@ -5,6 +5,7 @@ import server/private_rows { Private }
 import ../../share/grading { judge }
 import ../attempts { lean_setup }
 import ../classmates
+import ../pass_counts
 import ../patterns { twill }
 import ../progress
 import ../sittings
@@ -46,6 +47,9 @@ test "each query about attempts is quick, however they're shared out" {
   expect attempts.last_setup(user, db, "0") == lean_setup()
   expect progress.standings(user, db).size == patterns
   expect classmates.solutions(user, db, "0")?.size == apprentices - 1
+
+  class_ids = List.filled_by(apprentices, at => "{at}")
+  expect pass_counts.among(db, user, class_ids).sum(it => it.passed) == patterns * apprentices
 }
 
 test "an apprentice's queries about test pieces are quick, however many have been started" {
