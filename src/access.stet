@@ -6,7 +6,8 @@ import server/members { Member }
 import server/private_rows { Private }
 import ../share/design { is_under_test }
 import ./promises {
-  awaits_release, has_a_pass, has_extra_credit, is_saved_pass, may_open, saved_attempt, teaches,
+  awaits_release, has_a_pass, has_extra_credit, is_saved_pass, is_still_trying, may_know_count,
+  may_open, saved_attempt, teaches,
 }
 import ./roles { Role }
 import ./state { Attempt, AttemptKey, Feedback, Pattern, Sitting, State, database }
@@ -162,6 +163,9 @@ fn has_passed(db: State, apprentice_id: Text, pattern_id: Text) -> Bool {
 // How many of these people have passed a published pattern. At a test piece that awaits release,
 // that would tell an apprentice of their classmates' sittings, so they get none.
 pub fn count_passed(db: State, user: User, pattern_id: Text, ids: [Text]) -> Int? {
+  claim (result is not none) == may_know_count(db, user, pattern_id)
+  claim result is none or result == ids.count(id => has_a_pass(db, pattern_id, id))
+
   saved = try db.patterns.get(pattern_id)
   if saved.stage is :draft { return none }
   if is_under_test(saved.design.terms, saved.stage) and not is_instructor(user) { return none }
@@ -170,17 +174,40 @@ pub fn count_passed(db: State, user: User, pattern_id: Text, ids: [Text]) -> Int
 
 // For an instructor, how many of these people have extra credit, and how many are still trying.
 pub fn break_down(db: State, user: User, pattern_id: Text, ids: [Text]) -> (Int, Int)? {
+  claim (result is not none) == teaches(user)
+  claim if result is some((extra_credit, still_trying)) {
+    extra_credit == ids.count(id => has_extra_credit(db, pattern_id, id))
+      and still_trying == ids.count(id => is_still_trying(db, pattern_id, id))
+  }
+
   if not is_instructor(user) { return none }
   (
     ids.count(id => has_earned_extra_credit(db, user, id, pattern_id)),
-    ids.count(id => db.attempts.has((pattern_id, id, 1)) and not has_passed(db, id, pattern_id)),
+    ids.count(id => has_only_missed(db, id, pattern_id)),
   )
+}
+
+fn has_only_missed(db: State, apprentice_id: Text, pattern_id: Text) -> Bool {
+  claim result == is_still_trying(db, pattern_id, apprentice_id)
+
+  tries = db.attempts.all().under((pattern_id, apprentice_id)).limit(1).keys()
+  prove if tries.first() is some(key) {
+    db.attempts.row((pattern_id, apprentice_id, key.2)) is not none
+  }
+
+  not tries.is_empty() and not has_passed(db, apprentice_id, pattern_id)
 }
 
 fn has_earned_extra_credit(db: State, user: User, apprentice_id: Text, pattern_id: Text) -> Bool {
   claim if teaches(user) { result == has_extra_credit(db, pattern_id, apprentice_id) }
 
   passes = db.attempts.all_with_key(it => it.passes, (pattern_id, apprentice_id)).keys()
+  prove every number: Int {
+    if is_saved_pass(db, (pattern_id, apprentice_id, number)) {
+      passes.has((pattern_id, apprentice_id, number))
+    }
+  }
+
   passes.any(key => attempt(db, user, key)?.verdict.grade == :extra_credit)
 }
 

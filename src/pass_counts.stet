@@ -2,7 +2,7 @@
 import server/backend { User }
 import server/http
 import ./access
-import ./promises { has_a_pass, has_extra_credit, has_tried, may_know_count, teaches }
+import ./promises { has_a_pass, has_extra_credit, is_still_trying, may_know_count, teaches }
 import ./state { State, database }
 
 // Apprentices are sent this, so it names nobody, and only an instructor's has a `breakdown`.
@@ -26,11 +26,10 @@ pub fn among(db: State, user: User, class_ids: [Text]) -> List<PassCount> {
 
   claim every count in result { (count.breakdown is not none) == teaches(user) }
   claim every count in result {
-    if db.is_valid() and count.breakdown is some(breakdown) {
+    if count.breakdown is some(breakdown) {
       at = count.pattern_id
       breakdown.extra_credit == class_ids.count(id => has_extra_credit(db, at, id))
-        and breakdown.still_trying
-          == class_ids.count(id => has_tried(db, at, id) and not has_a_pass(db, at, id))
+        and breakdown.still_trying == class_ids.count(id => is_still_trying(db, at, id))
     }
   }
 

@@ -47,8 +47,8 @@ pub spec fn is_saved_pass(db: State, key: AttemptKey) -> Bool {
   saved_attempt(db, key) is some(saved) and saved.verdict.grade is not :no_match
 }
 
-pub spec fn has_tried(db: State, pattern_id: Text, apprentice_id: Text) -> Bool {
-  any number: Int {
+pub spec fn is_still_trying(db: State, pattern_id: Text, apprentice_id: Text) -> Bool {
+  not has_a_pass(db, pattern_id, apprentice_id) and any number: Int {
     db.attempts.row((pattern_id, apprentice_id, number)) is not none
   }
 }
