@@ -36,6 +36,12 @@ with server():
         (1, 1, "no_match", 18, 1, False),
     ], results
 
+    counts = [
+        (it["passed"], it["class_size"], *it["breakdown"].values())
+        for it in ida.call("pass_counts/list")
+    ]
+    assert counts == [(2, 3, 1, 1)] + [(0, 3, 0, 0)] * 6, counts
+
     ann, bo, cy = (
         signed_in(name).call("classmates/solutions", pattern_id=patterns[0]["id"])
         for name in ["ann", "bo", "cy"]
