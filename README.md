@@ -3,8 +3,8 @@
 Mill apprentices work backward from a cloth to a loom setup, and any setup that weaves the right cloth passes.
 
 - **An instructor** ticks a pattern on a small grid and publishes it, or starts with eight classic weaves. They see every attempt, have a table of the whole class, and can write feedback.
-- **An apprentice** puts each thread on a shaft and chooses which shafts rise in each row. The cloth is drawn as they go, with a mark on every crossing that differs, and they can ask for a hint. Using the fewest shafts earns extra credit, and passing opens their classmates' setups.
-- **A test piece** is a pattern that an instructor gives terms while it's a draft: so many shafts, attempts and minutes. An apprentice only sees its grid once they start their one timed sitting, and the loom gives no help. Classmates' setups stay shut until an instructor closes and releases it.
+- **An apprentice** puts each thread on a shaft and chooses which shafts rise in each row. The cloth is drawn as they go, with a mark on every crossing that differs, and they can ask for a hint. Using the fewest shafts earns extra credit, and passing opens their classmates' setups. Each pattern's card says how many of the class have passed it, and anyone can put the most passed first.
+- **A test piece** is a pattern that an instructor gives terms while it's a draft: so many shafts, attempts and minutes. An apprentice only sees its grid once they start their one timed sitting, and the loom gives no help. Classmates' setups, and how many have passed, are kept from apprentices until an instructor closes and releases it.
 
 ## Starting it
     stet build
@@ -48,6 +48,11 @@ What the server replies, for any saved data that keeps those rules (the claims a
 - Classmates' setups are sent exactly when the reader has passed that pattern and, if it's a test piece, it's released. They then get the best pass of each classmate who has passed, and no failed attempt or other pass.
 - Whoever has tried a pattern has one result for it, which only they and the instructors are sent. It's their pass with the fewest shafts, or else their latest attempt, and it's said to come after a pass exactly when the pattern is ordinary and an earlier attempt of theirs passed. Later attempts never take a pass away or raise its shafts.
 
+The cards' counts, for any list of who is in the class (`among`, in src/pass_counts.stet). Finding those people, and handing that list and the reader to it, are only tested.
+- Unless the class is empty, there's a count for every published pattern and no draft, except that only instructors get one for a test piece that awaits release.
+- It says how many people are in the class, and how many of them have a saved pass, each counted once.
+- Only an instructor is also told how many of them have extra credit, and how many have tried without passing. Those numbers are right too.
+
 A hint only says that something is wrong if the setup doesn't pass. The compiler also checks that, apart from the rules, the check at a start and an index of who has passed, only two functions in src/access.stet can look inside a saved attempt or its feedback.
 
 ### Where the proofs stop
@@ -60,18 +65,19 @@ A hint only says that something is wrong if the setup doesn't pass. The compiler
 - If a release with other checks has saved the attempts, the server checks them all as it starts, and won't start if one is unsound.
 
 ## What's only tested
-- That no count, order or refusal gives a secret away. Tests play a scene with and without one, and compare the replies that an outsider gets. The secrets are a draft, an email address, a test piece's grid before the start, a classmate's sitting and attempts before the release, whether and how a classmate has passed, and, even for someone who has passed, a classmate's failed attempts, other passes and feedback. Timing isn't compared. Someone who writes their own page can follow the server's clock and tell when something was saved, though not what or by whom.
+- That no count, order or refusal gives a secret away. Tests play a scene with and without one, and compare the replies that an outsider gets. The secrets are a draft, an email address, a test piece's grid before the start, a classmate's sitting and attempts before the release, which classmates have passed and how, that one has missed, and, even for someone who has passed, a classmate's failed attempts, other passes and feedback. Timing isn't compared. The count of passes is no secret, so an apprentice who sees it change, or who is in a very small class, may work out who has passed. Someone who writes their own page can follow the server's clock and tell when something was saved, though not what or by whom.
 - That an attempt or a sitting is saved once, through races, lost replies, crashes and restarts.
 - That a sitting's loom gives no help, keeps to its shafts and counts down by the server's clock. Once someone has started, their browser has the grid, so only the page holds the help back. src/scenes/test_course.tests compares the server with a plain model of a test piece, over generated steps.
 - That the server starts on data from before test pieces, with the same results (test/old_data.py).
 - That a link only works while its invitation stands, that disabling or demoting someone withdraws theirs, and that raising an invitee's role makes it the raiser's. src/scenes/invitations.tests compares that with a plain model, through restarts, and races it.
+- That the cards count the same people as the class table, and agree with it as people pass, join, leave or change role. An open screen asks for the counts every 2 seconds, so they can be that far behind. The order of the cards, and that the choice is kept, are only tested too.
 - That a refusal at the limit names what would still be accepted.
 - That feedback reaches its apprentice, whether a result has a new note, the count of attempts beside a result, and whether a classmate's setup is "like yours". src/scenes/course.tests compares those with a plain list, over generated courses.
 - Everything that the page draws, including its totals and the badge by a pattern's title, and what a hint advises.
-- That a drag sets just the squares that it crosses, that the designer's forms keep their unsaved work apart, and that the loom's controls are in view. Layout is only tested in Chromium.
+- That a drag sets just the squares that it crosses, that the designer's forms keep their unsaved work apart, that the loom's controls are in view, and that a wide class table says that it scrolls. Layout is only tested in Chromium.
 - That a loom keeps unfinished work and otherwise follows the last attempt, across two devices, and that a grid which is being redrawn outlasts the pattern's first attempt.
 - That an instructor's valid changes are accepted, that visitors are refused, and accounts and roles.
-- Size: test/largest.py takes the built server through 3,000 attempts at the largest pattern and a test piece on the widest terms, and src/scenes/long_course.tests opens the instructor's screens on 3,000 in a simulated browser, which doesn't time them. src/scenes/workload.tests gives an apprentice's queries 20,000 attempts, and runs out of time if their work grows as a square. An instructor's page fetches the whole list of attempts, so it's made for a class and not for thousands of people. Timed by hand in Chromium, that list opened in 0.3 s with 48,000 attempts. At about 200,000 it can pass a request's memory limit, and then doesn't open.
+- Size: test/largest.py takes the built server through 3,000 attempts at the largest pattern and a test piece on the widest terms, and src/scenes/long_course.tests opens the instructor's screens on 3,000 in a simulated browser, which doesn't time them. src/scenes/workload.tests gives an apprentice's queries 20,000 attempts, and runs out of time if their work grows as a square. The counts take a lookup for each square of the class table. Timed by hand with 15 apprentices, 200 patterns and 24,000 attempts, they took 4 ms for an apprentice and 13 ms for an instructor. An instructor's page fetches the whole list of attempts, so it's made for a class and not for thousands of people. Timed by hand in Chromium, that list opened in 0.3 s with 48,000 attempts. At about 200,000 it can pass a request's memory limit, and then doesn't open.
 
 ## Reading the code
 Start with NOTES.md, which has the rules in words. share/ has the weaving, which the page and the server both run. src/state.stet has the data and its rules, src/access.stet says who may see what, src/promises.stet has the terms that claims about replies use, and the rest of src/ is mostly queries and mutations. The page begins at site/src/app.stet. Tests are beside what they test, and those that follow a person through the page are mostly in src/scenes/.
