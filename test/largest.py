@@ -43,7 +43,7 @@ with server():
     count = {"pattern_id": pattern_id, "passed": APPRENTICES, "class_size": APPRENTICES}
     breakdown = {"extra_credit": APPRENTICES, "still_trying": 0}
     assert ida.call("pass_counts/list") == [count | {"breakdown": breakdown}]
-    assert apprentices[0].call("pass_counts/list") == [count | {"breakdown": None}]
+    assert apprentices[0].call("pass_counts/list") == [count]
     print(f"After a restart, these lists took {time.monotonic() - started:.2f} s.")
 
     # The same pattern is then a test piece, on the widest terms. Each fifth attempt is right.
