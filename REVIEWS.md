@@ -1,0 +1,43 @@
+# Reviews
+
+## 2027-01-09, at 73e4ead
+I found three bugs, all to do with an instructor's unsaved work in the designer. I found none in the grading, the counts, the saved data or who may see what.
+
+### What I tried
+I used the built server and Chromium, and a few scenes in `stet eval`.
+- 938 accepted attempts, sent eight at a time by 29 apprentices, at 14 patterns from 2 by 2 to 16 by 16. Each verdict agreed with a model of my own, and so did the counts after a disabling, a promotion and a killed server. The loom's marks agreed with it on random setups.
+- The cards' lines and order, live and after a reload, and the class table's scroll notice at widths from 320 to 1,900.
+- A visitor and an apprentice at the instructors' calls, a role that changes under an open screen, and a second person at the same device.
+- A sitting whose server is killed as Hand in is pressed, and a test piece that's taken down while Start is asking.
+- Two instructors in one editor, and unsaved work through a reload, Back, publishing, a start and a deletion.
+- Names with markup, separators, right-to-left text and namesakes, in the filters.
+- A data file cut short, on which the server refuses to start, and 240,000 attempts, with which the cards, the class table and the list of attempts all still opened.
+
+I didn't try a pen, another browser, or invitations from before senders were recorded.
+
+### Bugs, worst first
+**1. A redrawn grid is lost if someone starts the test piece, and the instructor has also changed a term.**
+- Input: publish a test piece with the rows `##.#`, `.##.` and `#.##`, and a loom of 4 shafts. Press Edit and Repeat, and press threads 3 and 4 in row 1, so that the grid needs 5 shafts. An apprentice now starts. Press "Save as a new draft", which is refused with "This grid needs 5 shafts". Type 5 under Shafts. Then reload, or go to Class and press Back.
+- Right answer: the redrawn grid is still there, and can be saved as a new draft. NOTES.md promises that when the first sitting comes during a redrawing, and it does come back if Shafts is left alone.
+- What happened: the editor has the old grid, locked, and no "Save as a new draft". A notice says "These couldn't be put back", and under it "Yours is below, and can be saved as a new pattern", but the new grid is nowhere. Make a copy has the old one too.
+- It also happens with no apprentice. Edit a draft, change a square, tick Test piece and type a number of shafts. Leave by Patterns without saving, publish the draft, and press Edit. The changed square has gone along with the terms. Here, taking it back to a draft brings both back, but nothing says so.
+
+**2. Deleting a pattern loses an unsaved copy of it, with no warning.**
+- Input: at a pattern that has no attempts, choose Make a copy, redraw the grid and type a name. Leave by Patterns without saving, and delete the original. Or stay in the form while another instructor deletes it.
+- Right answer: the copy can still be saved, or the instructor is at least warned or shown its grid. It's a new pattern, which needs nothing more from its original, and NOTES.md says that an unsaved copy waits.
+- What happened: the question was only "Delete Twill?". Afterward, neither the cards nor New pattern mention the copy. Its old address, or the form if it was open, says "That pattern isn't here" and quotes the name and the note, but not the grid. An unsaved redrawing under Edit goes the same way when another instructor deletes the pattern.
+
+**3. The notice about unsaved work quotes the editor's own labels in place of the grid.**
+- Input: either of the above. Or change a square in an unsaved copy, have someone rename the original, and reload.
+- Right answer: it shows what the instructor entered, or says briefly that there's a changed grid.
+- What happened: under "You typed this earlier" or "These couldn't be put back" come some 50 lines that nobody typed: "Tick each square…", "Threads", each number from 2 to 16, "Rows", those numbers again, "Repeat", "Mirror", "Invert", "Clear", "Scroll sideways to see the rest" and the rulers' numbers. In a window of 1366 by 768 they push the form, and the notice's own buttons, out of view.
+
+### For the owner to decide
+I saw each of these. They may be what you want.
+- **An unsaved test piece stays on a shared computer.** Ida began one under New pattern and signed out, and an apprentice signed in. The page showed the apprentice nothing, but its name and grid were still in the browser's storage, which anyone there can read with the developer tools.
+- **A script can sit a test piece.** As README.md says, once someone has started, their browser has the grid, and only the page holds back the help. A program that works out the setup from a grid gets extra credit like anyone else.
+- **Releasing doesn't warn that someone is still sitting.** Ann had 29 minutes left. Neither Close nor the question at Release mentioned her, and she's now at "Nothing handed in" for good.
+- **In a very small class, the count says who passed.** With two apprentices, "1 of 2 has passed" tells the one who hasn't that the other has. README.md names this.
+- **Apprentices get no count on a test piece until it's released,** though the ticket leaves out only drafts. That's the open question in NOTES.md.
+- **Start over can't be undone after a look at another tab.** It doesn't ask first, and Undo is disabled after a visit to Attempts, so a setup that wasn't handed in is gone.
+- **Two patterns can have the same name,** and a copy begins with its original's. The class table then has two columns with one heading, and the filter by pattern treats them as one.
