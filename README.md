@@ -17,48 +17,65 @@ Disabling someone, or lowering their role, withdraws the unaccepted invitations 
 To work on it, use `stet run --watch`, `stet test` and `stet prove`. They need Node 22.15 or later, and some tests need Chromium.
 
 ## What's proved
-The weave, for every pattern and setup (share/ and site/src/chart.stet):
+Here, "instructor" includes admins.
+
+The weave, for every pattern and setup (share/, and chart.stet and hints.stet in site/src/):
 - A setup passes exactly when it's the pattern's size and every crossing matches.
-- A verdict's count of wrong crossings is the number that don't match. The list of marks for the cloth has each of those once and no others, except that a loose thread gets none.
+- The count of wrong crossings is right. Each of them is listed once to be marked, and no others are. A loose thread gets no marks.
 - Numbering the shafts another way never changes the grade.
 - The fewest shafts is the number of distinct columns. No setup passes with fewer, and there's always one that passes with that many.
-- Extra credit goes to just the setups that pass with that many, so a leaner pass never loses it.
+- Extra credit goes to just the setups that pass with that many.
+- A hint only says that something is wrong if the setup doesn't pass.
 
-Saved data, for every mutation (src/state.stet):
-- Every attempt is saved with the verdict that its setup earns, by an apprentice, in their own name, at an open pattern. It's that pattern's size, and has no loose thread.
-- An apprentice's attempts at a pattern are numbered from 1, with no gap. None is added past the limit for its grade, which is from 300 to 302.
-- No attempt is changed or removed, and a pattern that has one keeps its grid and stays in view.
-- A test piece's loom has enough shafts for its grid, and only a draft's terms change. Once it has a sitting, it keeps its grid and terms and stays in view. Only a closed one is released, and its stage never changes again.
-- A sitting is started by its own apprentice, at an open test piece, and is dated by the server. It's never changed or removed.
-- Every attempt is dated by the server. One at a test piece comes within the minutes of its apprentice's sitting, and is within the terms' attempts and shafts.
+What's saved, after any change that anyone makes (src/state.stet):
+- Only an apprentice hands in an attempt, in their own name, at an open pattern. The server dates it.
+- A saved attempt has the grade that its setup earns. It's its pattern's size, and has no loose thread.
+- An apprentice's attempts at a pattern are numbered from 1, with no gap. None is added past the limit, which is from 300 to 302, depending on its grade.
+- No attempt is changed or removed. A pattern that has one keeps its grid, and can't be deleted or hidden.
+- A test piece's loom has enough shafts for its grid, and only a draft's terms can change.
+- Only an apprentice starts a sitting, in their own name, at an open test piece. The server dates it, and it's never changed or removed.
+- Once someone has started a test piece, it keeps its grid and terms, and can't be deleted or hidden.
+- An attempt at a test piece comes during its apprentice's sitting, and within the terms' attempts and shafts.
+- Only a closed test piece is released, and it's never reopened or made a draft afterward.
 - Only instructors change patterns, write feedback or set someone else's name.
-- A note is saved as new whenever it's written or changed.
-- An invitation's sender is only ever recorded by an instructor, in their own name.
+- A note of feedback is saved as new whenever it's written or changed. Saving the same words again leaves it as it was.
+- Only an instructor is recorded as an invitation's sender, and only in their own name.
 
-What the server replies, for any saved data that keeps those rules (the claims are on the exports):
-- Asking to join is always refused, before any code is mailed or used.
-- The list of email addresses has only the reader's own, unless they're an instructor.
-- An apprentice is sent every published pattern and no draft. An instructor is sent them all. A test piece's grid comes with it exactly when the reader has started it, it's released or they're an instructor, and an attempt only brings its grid to those same people.
-- An apprentice can start exactly when the test piece is open and has the terms that they saw. Starting again keeps the first time.
-- An apprentice is sent their own sitting of a test piece and no other, and an instructor everyone's, with the right deadline and whether it has come. That the class table's list of all sittings leaves none out is only tested.
-- An apprentice's setup is accepted exactly when the pattern is open and still has the grid that they saw, and the setup fits it, has no loose thread, isn't a repeat of their last and is within that limit, or at a test piece, within their sitting and its terms. It's saved as it was sent, with the verdict that they're told.
-- At an ordinary pattern, the limit refuses nobody's first 300 attempts. It only refuses a pass, or extra credit, to someone who has already earned as much, provided that their latest attempt was saved under the limit.
-- An instructor can list and open every attempt, and an apprentice just their own. Each is listed once, with the verdict that was saved, and opens with the setup that was saved. Its count of attempts is right, and so are when its sitting began and whether it came after a pass, which is never said at a test piece. Any feedback that's sent with it is its own, and is called new exactly when the attempt that it was written after is still the latest. Saving a note's words again leaves it as it was.
-- The setup that's sent for the loom to begin with is the apprentice's own latest.
-- Classmates' setups are sent exactly when the reader has passed that pattern and, if it's a test piece, it's released. They then get the best pass of each classmate who has passed, and no failed attempt or other pass.
-- Whoever has tried a pattern has one result for it, which only they and the instructors are sent. It's their pass with the fewest shafts, or else their latest attempt, and it's said to come after a pass exactly when the pattern is ordinary and an earlier attempt of theirs passed. Later attempts never take a pass away or raise its shafts.
+What the server accepts, given saved data that keeps those rules (src/):
+- Asking to join without an invitation is always refused, before any code is mailed or used.
+- An apprentice can start a test piece exactly when it's open and has the terms that they saw. Starting again doesn't restart the clock.
+- An apprentice's setup is accepted exactly when all of these hold. It's then saved as it was sent, with the grade that they're told.
+  - The pattern is open, and still has the grid that they saw.
+  - The setup is the right size, has no loose thread, and isn't a repeat of their last.
+  - It's within the limit on attempts or, at a test piece, within their sitting and its terms.
+- At an ordinary pattern, the limit refuses nobody's first 300 attempts. It only refuses a pass, or extra credit, to someone who has already earned as much. That assumes that their latest attempt was itself within the limit.
 
-The cards' counts, for any list of who is in the class (`among`, in src/pass_counts.stet). Finding those people, and handing that list and the reader to it, are only tested.
-- Unless the class is empty, there's a count for every published pattern and no draft, except that only instructors get one for a test piece that awaits release.
-- It says how many people are in the class, and how many of them have a saved pass, each counted once.
-- Only an instructor is also told how many of them have extra credit, and how many have tried without passing. Those numbers are right too.
+What the server sends to an apprentice's screens, and to an instructor on the same ones, given the same data (src/):
+- An apprentice gets every published pattern and no draft. An instructor gets them all.
+- A test piece comes with its grid exactly when the reader has started it, it's released or they're an instructor. Opening an attempt shows the grid to nobody else.
+- An apprentice gets their own sitting of a test piece and no other, and an instructor gets everyone's. Each has the right deadline, and says whether that has come.
+- An apprentice can list and open just their own attempts, and an instructor everyone's. Each is listed once, with the grade that was saved, and opens with the setup that was saved.
+- An opened attempt says how many its apprentice has made at that pattern, when any sitting began, and whether it came after a pass.
+- Any feedback that comes with an attempt was written on that attempt. It's called new exactly when the apprentice has handed in nothing at that pattern since.
+- The setup that the loom is sent to begin with is the apprentice's own latest.
+- Classmates' setups are sent exactly when the reader has passed that pattern and, if it's a test piece, it's released. They get the best pass of everyone else who has passed, even someone who has left the class, and no other attempt.
+- Whoever has tried a pattern has one result for it, which only they and the instructors get. It's their pass with the fewest shafts, or else their latest attempt. Later attempts never take a pass away or raise its shafts.
+- An attempt or a result is said to come "after a pass" exactly when the pattern is ordinary and that apprentice had already passed it.
+- The list of email addresses that an apprentice gets has no entry for anyone else.
 
-A hint only says that something is wrong if the setup doesn't pass. The compiler also checks that, apart from the rules, the check at a start and an index of who has passed, only two functions in src/access.stet can look inside a saved attempt or its feedback.
+The counts on the cards, given a list of the class (`among`, in src/pass_counts.stet). The counting is proved, but it's only tested that the list has the right people, once each, and that the counts are made for the person who asked.
+- Every published pattern has a count, unless the class is empty, and no draft has one. Until a test piece is released, only instructors get its count.
+- A count says how many people are on the list, and how many of them have passed. Someone who has passed twice counts once.
+- Only an instructor's count also says how many have extra credit, and how many have tried without passing. Those numbers are right too.
+
+The compiler also checks which code can look inside a saved attempt or its feedback. That's two functions in src/access.stet, the checks on saved data, and an index of who has passed.
 
 ### Where the proofs stop
 - They trust Stet's store, the server's clock, and that signing in found the right person and role. They say nothing of a call that panics or times out.
-- They end at what an export returns, and at the list of marks. None covers how the page draws those.
-- They say which rows a reply shows, and not that the rest of it is independent of a secret. A refusal's wording, or a field or an export that's added later, is left to the tests below.
+- They don't cover the People screen or the designer, which are sent everyone's email addresses, drafts and test pieces' grids. That apprentices are refused those is only tested.
+- They don't promise that an attempt comes with its feedback, or that the class table gets every sitting. Those are only tested too.
+- They end at what the server sends, and at the list of marks and the kind of hint. None covers how the page draws those, or work that hasn't been saved.
+- They say which records a reply shows, and not that nothing else in it gives a secret away. A refusal's wording, or a field or a call that's added later, is left to the tests below.
 
 ## What's checked at run time
 - Each rule about saved data is also checked at every change.
