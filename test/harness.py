@@ -62,3 +62,13 @@ def invited(instructor, name):
     person.call("reset/set_password", code=code, password=PASSWORD)
     person.call("account/sign_in", email=email, password=PASSWORD)
     return person
+
+
+def published(instructor, title, rows, **more):
+    """Rows are such as "#.#.", where # is a thread that lies on top. Returns the pattern's id."""
+    cloth = {"columns": [[it == "#" for it in column] for column in zip(*rows)]}
+    design = {"title": title, "brief": "", "dye": "indigo", "cloth": cloth} | more
+    pattern_id = instructor.call("patterns/add", design=design)
+    seen = instructor.call("patterns/get", id=pattern_id)
+    instructor.call("patterns/set_stage", seen=seen, stage="open")
+    return pattern_id
