@@ -80,6 +80,7 @@ Visitors who aren't signed in see no patterns, attempts or people.
   pixels if that's what it takes. In a shorter one, or under several notes, it may be a scroll away.
 - A chart or a grid that's wider than the window says that it scrolls sideways. So does the class
   table, above it.
+- In a high-contrast theme, light or dark, every grid keeps its own colors and all its marks.
 - On a pattern's screen, notices are at the top of the window, so that none covers Hint or Hand in.
 - A practice loom only tells an apprentice the fewest shafts once their cloth matches. Hints cost nothing,
   and aren't recorded.

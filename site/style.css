@@ -68,6 +68,13 @@ a.badge { text-decoration: none }
 .square, .cord { --shaft-color: oklch(52% .115 calc(var(--shaft) * 137.5 + 195)) }
 .squares:not(.cloth) .square.on { background: var(--shaft-color); color: white }
 
+/* A high-contrast theme would take away the backgrounds, which are all that a grid shows. It also
+   gives each button a border, so the focus needs more than a thin line. */
+@media (forced-colors: active) {
+  .squares, .on-cloth { forced-color-adjust: none }
+  .squares > button:focus-visible, .squares > button:hover { outline: 3px solid Highlight; box-shadow: 0 0 0 4px Canvas }
+}
+
 .ruler { display: grid; grid-auto-flow: column; grid-auto-columns: var(--cell); place-items: center; color: var(--muted-foreground); font-size: min(.72rem, var(--cell) * .5); font-variant-numeric: tabular-nums; line-height: 1.7 }
 .ruler.vertical { grid-auto-flow: row; grid-auto-columns: 1.1rem; grid-auto-rows: var(--cell); align-content: start; justify-items: end; padding-inline-end: .3rem; line-height: 1 }
 .ruler .current { color: var(--foreground); font-weight: 800 }
