@@ -1,14 +1,18 @@
-// Ann presses Hand in while her connection is down.
+// Ann presses Hand in while the server is out of reach.
+import calls { Seen }
+import test_server
 import test_tabs { BrowserTab, css }
-import server/scenarios { TestClient, becomes_true, wait }
+import server/scenarios { TestClient, becomes_true, kill, start, wait }
 import ../../share/cloth { Cloth }
 import ../../share/design { Design }
 import ../../share/grading { Grade }
+import ../../share/setup { setup_of }
 import ../../share/terms { Terms }
 import ../account { joined, signed_in }
 import ../attempts
 import ../main { play }
 import ../patterns { move_to, published }
+import ../sittings { starting }
 import ./loom { raise, thread, ticks }
 
 with scenarios, test_tabs
@@ -70,4 +74,80 @@ test "a hand-in that's refused after an outage is explained, and can be made aga
     move_to(admin, id, :open)
     expect becomes_true(5s, () => tab.is_visible("Hand in")) and tab.is_enabled("Hand in")
   })
+}
+
+type Trouble = offline | server_down | lost_replies
+type Step = move_thread | undo | look_at_attempts | wait_a_minute
+
+// These setups differ only in the first thread's shaft, so that number stands for the setup.
+fn on_the_loom(tab: BrowserTab) -> Int {
+  1 + (ticks(tab, ".threading", 4).find_where(line => line[0] == '#') else panic("it's threaded"))
+}
+
+fn handed_in(ann: TestClient, id: Str) -> List<Int> {
+  ann.send(Server.attempts.at_pattern(id)).map(it => {
+    setup = ann.send(Server.attempts.get(id, it.apprentice_id, it.number)).setup
+    1 + (setup.threading[0] else panic("it's threaded"))
+  })
+}
+
+// Ann has one attempt, and changes her loom. From then on she presses Hand in whenever she can.
+fn play_trouble(trouble: Trouble, terms: Terms?, steps: [Step]) {
+  play(() => {
+    (ann, id) = (joined("ann"), published(signed_in("admin"), plain(terms)))
+    if terms is some(given) { ann.send(Server.sittings.start(id, Seen.of(given))) }
+    first = setup_of("1111", ["....", "...."])
+    _ = ann.send(Server.attempts.hand_in(id, Seen.of(plain().cloth), first))
+    tab = ann.open_tab("/patterns/{id}")
+    tab.press_in("Thread 1 on shaft 2", "enter")
+
+    match trouble {
+      :offline => tab.set_network(:offline)
+      :server_down => kill()
+      :lost_replies => tab.set_network(:lost_reply(test_server.every_time), only: "/_calls/")
+    }
+
+    tab.press_in("Hand in", "enter")
+    var pressed: List<Int> = [1, 2]
+    for step in steps {
+      match step {
+        :move_thread => tab.press_in("Thread 1 on shaft {on_the_loom(tab) % 4 + 1}", "enter")
+        :undo => if tab.is_enabled("Undo") { tab.press_in("Undo", "enter") }
+        :look_at_attempts => for name in ["Attempts (1)", "Loom"] { tab.press_in(name, "enter") }
+        :wait_a_minute => wait(1m)
+      }
+
+      if tab.count(css(".result .primary:enabled")) == 1 {
+        tab.press_in("Hand in", "enter")
+        pressed.push(on_the_loom(tab))
+      }
+    }
+
+    left_on_the_loom = on_the_loom(tab)
+    is_waiting = tab.texts(css(".result button:disabled")) == ["Handing in…"]
+    if trouble is :server_down { start([]) } else { tab.set_network(:ok) }
+    wait(30s)
+    expect handed_in(ann, id) == pressed and is_waiting
+    expect on_the_loom(tab) == left_on_the_loom
+    expect tab.is_visible("Hand in") == (left_on_the_loom != pressed.last())
+    expect tab.is_visible("Back to the loom") == (terms is not none)
+    expect tab.count(css("#notices button")) == 0
+  })
+}
+
+type Steps = List<Step> where it.size <= 5
+
+test "each press is handed in once, and the loom stays as it was left" (
+  trouble: Trouble,
+  is_test_piece: Bool,
+  steps: Steps,
+) {
+  set_time_limit(5m)
+  play_trouble(trouble, if is_test_piece { short_terms } else { none }, steps)
+}
+
+test "that holds through a long wait, and if the loom is put back to the last attempt" {
+  set_time_limit(2m)
+  trouble = each(Trouble.offline, Trouble.server_down, Trouble.lost_replies)
+  play_trouble(trouble, short_terms, [:undo, :wait_a_minute, :look_at_attempts, :wait_a_minute])
 }
