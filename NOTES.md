@@ -30,6 +30,8 @@ Apprentices
   count names nobody, and says nothing of misses or extra credit.
 - An apprentice never learns another person's email address, or anything of a classmate's feedback.
 - Only an apprentice hands in attempts, only in their own name, and only while the pattern is open.
+- Whenever Hand in can be pressed, pressing it hands in the setup on the loom, once, or the apprentice
+  is told why not.
 
 Instructors, who include admins
 - Only an instructor adds, changes, publishes, closes, releases or deletes a pattern, or sees a draft.
@@ -71,6 +73,10 @@ Visitors who aren't signed in see no patterns, attempts or people.
 - A shaft counts as used if it carries a thread, whether or not it ever rises.
 - A setup that doesn't match can be handed in, so that the instructor can help. One with a loose
   thread can't, and nor can an exact repeat of the apprentice's last attempt.
+- From a press of Hand in until the server accepts or refuses it, the button is disabled and says
+  "Handing in…". An open page keeps trying through an outage of any length, and a sitting's clock goes
+  by when the setup arrives. The loom can be changed meanwhile. Those changes stay, and take another
+  press.
 - The notice that a setup doesn't match yet goes at the next hand-in.
 - A refusal at the limit says what would still be accepted: a pass, a pass with the fewest shafts, or
   nothing.

@@ -1,5 +1,5 @@
 // The button that hands a setup in, and the news of how it did.
-import calls
+import calls { Seen }
 import widgets/dialog
 import widgets/toasts
 import ../../share/cloth { Cloth }
@@ -21,7 +21,37 @@ action tell_of_miss() {
   _ = await toasts.show_with_button(notice, "OK", duration: 5s)
 }
 
-data Graded { setup: Setup, verdict: Verdict }
+data Graded { pattern_id: Text, setup: Setup, verdict: Verdict }
+
+// A hand-in and its news belong to the page, since the loom goes at a look at another tab.
+var news: Graded? = none
+
+action hand_in(pattern_id: Text, seen: Seen<Cloth>, setup: Setup, is_sitting: Bool) {
+  queue if running for pattern_id  // so that the page drops no press, however quick
+
+  tell_of_miss.stop()
+  verdict = await send_until_answered(pattern_id, seen, setup)
+  if is_sitting or verdict.grade.is_pass() {
+    @news = Graded { pattern_id, setup, verdict }
+  } else {
+    tell_of_miss()
+  }
+}
+
+pub fn is_handing_in(pattern_id: Text) -> Bool { hand_in.running_for(pattern_id) }
+
+// The page gives a call up after 30 seconds of an outage. One that it gave up as `unreachable` can
+// never be saved, so sending it again can't make two attempts.
+fn send_until_answered(pattern_id: Text, seen: Seen<Cloth>, setup: Setup) -> Verdict {
+  loop {
+    return await Server.attempts.hand_in(pattern_id, seen, setup) catch error {
+      was_given_up = error.status is none or error.code == "write_canceled"
+      if error.kind is not :unreachable or not was_given_up { fail error }
+      await sleep(1s)
+      continue
+    }
+  }
+}
 
 // `has_ended` is about a test piece's sitting.
 pub view HandIn(
@@ -34,25 +64,14 @@ pub view HandIn(
 ) {
   live decision = calls.deciding_on(cloth)
   live is_sitting = is_under_test(pattern.design.terms, pattern.stage)
-  var pass: Verdict? = none
-  var graded: Graded? = none
+  live graded = if @news?.pattern_id == pattern.id { @news } else { none }
 
-  action hand_in() {
-    skip if running
+  // News that came while there was no loom is stale by now.
+  task forget_old_news { @news = none }
 
-    tell_of_miss.stop()
-    sent = copy setup
-    verdict = await Server.attempts.hand_in(pattern.id, @decision.seen, sent)
-    if @is_sitting {
-      @graded = Graded { setup: sent, verdict }
-    } else if verdict.grade.is_pass() {
-      @pass = verdict
-    } else {
-      tell_of_miss()
-    }
-  }
-
-  if has_ended {
+  if is_handing_in(pattern.id) {
+    <button disabled>"Handing in…"</button>
+  } else if has_ended {
     <button disabled>"Hand in"</button>
   } else if @is_sitting and pattern.stage is not :open {
     <span class="muted">"Closed to attempts"</span>
@@ -61,34 +80,38 @@ pub view HandIn(
   } else if last_handed_in == setup {
     <button disabled>"Handed in"</button>
   } else {
-    <button class="primary" disabled={setup.loose_threads() > 0} on.click={hand_in()}>
+    <button
+      class="primary"
+      disabled={setup.loose_threads() > 0}
+      on.click={hand_in(pattern.id, @decision.seen, setup, @is_sitting)}
+    >
       "Hand in"
     </button>
   }
 
-  // The loom has no marks during a sitting, so this has them.
-  if @graded is some(attempt) {
-    <dialog.Dialog class="graded" aria-label="Your attempt" on.close={@graded = none}>
+  attempt = @graded else return
+
+  if @is_sitting {
+    // The loom has no marks during a sitting, so this has them.
+    <dialog.Dialog class="graded" aria-label="Your attempt" on.close={@news = none}>
       <h2 class="with-badge" tabindex="-1" autofocus>
         "Your attempt" <GradeBadge grade={attempt.verdict.grade}/>
       </h2>
       <Outcome pattern={cloth} setup={attempt.setup} tells_fewest={false}/>
       <Chart pattern={cloth} setup={attempt.setup}/>
       <footer>
-        <button class="primary" on.click={@graded = none}>"Back to the loom"</button>
+        <button class="primary" on.click={@news = none}>"Back to the loom"</button>
       </footer>
     </dialog.Dialog>
-  }
-
-  if @pass is some(verdict) {
-    <dialog.Dialog aria-label="Passed" on.close={@pass = none}>
-      <Congratulations design={pattern.design} cloth={cloth} verdict={verdict}/>
+  } else if attempt.verdict.grade.is_pass() {
+    <dialog.Dialog aria-label="Passed" on.close={@news = none}>
+      <Congratulations design={pattern.design} cloth={cloth} verdict={attempt.verdict}/>
       <footer>
         <button on.click={on.see_classmates()}>"See classmates' setups"</button>
-        if verdict.grade is :extra_credit {
+        if attempt.verdict.grade is :extra_credit {
           <a class="button primary" href="/" autofocus>"Choose another pattern"</a>
         } else {
-          <button class="primary" autofocus on.click={@pass = none}>"Try for fewer shafts"</button>
+          <button class="primary" autofocus on.click={@news = none}>"Try for fewer shafts"</button>
         }
       </footer>
     </dialog.Dialog>

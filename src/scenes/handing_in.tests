@@ -2,7 +2,7 @@
 import calls { Seen }
 import test_server
 import test_tabs { BrowserTab, css }
-import server/scenarios { TestClient, becomes_true, kill, start, wait }
+import server/scenarios { TestClient, becomes_true, kill, set_disk_fault, start, wait }
 import ../../share/cloth { Cloth }
 import ../../share/design { Design }
 import ../../share/grading { Grade }
@@ -76,6 +76,38 @@ test "a hand-in that's refused after an outage is explained, and can be made aga
   })
 }
 
+test "a server that answers but can't save isn't asked for ever" {
+  play(() => {
+    tab = joined("ann").open_tab("/patterns/{published(signed_in("admin"), plain())}")
+    set_up_the_miss(tab)
+    set_disk_fault(:full)
+    tab.click("Hand in")
+    wait(1m)
+    expect tab.screen().contains("no room to save") and tab.is_enabled("Hand in")
+  })
+}
+
+test "a press counts, however soon it follows the last" {
+  play(() => {
+    (ann, id) = (joined("ann"), published(signed_in("admin"), plain()))
+    tab = ann.open_tab("/patterns/{id}")
+    set_up_the_miss(tab)
+    for label in ["Hand in", "Raise shaft 2 in row 2", "Hand in"] { tab.press_in(label, "enter") }
+    expect results(ann, id) == [(:no_match, 2), (:extra_credit, 0)]
+  })
+}
+
+test "the news of a pass isn't told again on coming back to the loom" {
+  play(() => {
+    tab = joined("ann").open_tab("/patterns/{published(signed_in("admin"), plain())}")
+    set_up_the_miss(tab)
+    raise(tab, 2, [2])
+    for label in ["Hand in", "See classmates' setups"] { tab.click(label) }
+    tab.press_in("Loom", "enter")
+    expect tab.count(css("dialog")) == 0 and tab.is_focused("Loom") and tab.is_disabled("Handed in")
+  })
+}
+
 type Trouble = offline | server_down | lost_replies
 type Step = move_thread | undo | look_at_attempts | wait_a_minute
 
@@ -131,7 +163,7 @@ fn play_trouble(trouble: Trouble, terms: Terms?, steps: [Step]) {
     expect on_the_loom(tab) == left_on_the_loom
     expect tab.is_visible("Hand in") == (left_on_the_loom != pressed.last())
     expect tab.is_visible("Back to the loom") == (terms is not none)
-    expect tab.count(css("#notices button")) == 0
+    expect tab.texts(css("#notices")).all(it => it.contains("was saved after all"))
   })
 }
 
