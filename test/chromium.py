@@ -103,6 +103,8 @@ class Tab:
         self.send("Page.bringToFront")
         x, y = self.wait_for(
             """label => {
+                // A screen that the server drew can show before its script has taken over.
+                if (document.getElementById('first-draw')) return
                 for (const it of document.querySelectorAll('a, button:enabled, label')) {
                     if ((it.ariaLabel ?? it.innerText).trim() != label) continue
                     it.scrollIntoView({ block: 'center' })
@@ -152,3 +154,25 @@ class Tab:
         listed = [{"name": name, "value": value} for name, value in features.items()]
         self.send("Emulation.setEmulatedMedia", features=listed)
         self.run("() => document.getAnimations().forEach(it => it.finish())")
+
+    def stored(self):
+        """Every key and value that this tab can find in the browser's storage, as one text."""
+        return self.run(
+            """async () => {
+                const answer = it => new Promise(done => it.onsuccess = () => done(it.result))
+                const found = [{ ...localStorage }, { ...sessionStorage }, history.state]
+                for (const { name } of await indexedDB.databases()) {
+                    const database = await answer(indexedDB.open(name))
+                    for (const table of database.objectStoreNames) {
+                        const rows = () => database.transaction(table).objectStore(table)
+                        found.push(await answer(rows().getAllKeys()))
+                        for (const row of await answer(rows().getAll())) {
+                            found.push(row instanceof Blob ? await row.text() : row)
+                        }
+                    }
+                    database.close()
+                }
+                found.push(document.cookie, await caches.keys())
+                return JSON.stringify(found, (_, it) => it instanceof Map ? [...it] : it)
+            }"""
+        )
