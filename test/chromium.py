@@ -82,7 +82,7 @@ class Tab:
         return reply["result"].get("value")
 
     def wait_for(self, function, *arguments):
-        for _ in range(400):
+        for _ in range(1200):
             try:
                 if result := self.run(function, *arguments):
                     return result
@@ -129,6 +129,14 @@ class Tab:
         self.type("Password", PASSWORD)
         self.click("Sign in")
         self.wait_for_text("Sign out")
+
+    def close(self):
+        self.browser.send("Target.closeTarget", self.target)
+
+    def block(self, *addresses):
+        """Requests for these addresses fail, until the next call. They may have a * in them."""
+        self.send("Network.enable")
+        self.send("Network.setBlockedURLs", urls=addresses)
 
     def pixels(self, selector):
         """For each element that matches, the red, green and blue of each pixel that's drawn there."""

@@ -55,12 +55,17 @@ class Person:
         return json.loads(body or "null")
 
 
-def invited(instructor, name):
-    person, email = Person(), f"{name}@example.com"
+def invitation(instructor, name):
+    """Invites an apprentice, and returns the code in their link."""
+    email = f"{name}@example.com"
     instructor.call("people/invite", name=name, email=email, role="apprentice")
-    code = wait_for_log(rf"{email}.*You're invited.*\n.*/reset#(\w+)")[1]
-    person.call("reset/set_password", code=code, password=PASSWORD)
-    person.call("account/sign_in", email=email, password=PASSWORD)
+    return wait_for_log(rf"{email}.*You're invited.*\n.*/reset#(\w+)")[1]
+
+
+def invited(instructor, name):
+    person = Person()
+    person.call("reset/set_password", code=invitation(instructor, name), password=PASSWORD)
+    person.call("account/sign_in", email=f"{name}@example.com", password=PASSWORD)
     return person
 
 

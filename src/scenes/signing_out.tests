@@ -1,5 +1,6 @@
 // An instructor signs out with patterns that aren't saved. test/shared_computer.py reads what a
 // real browser then holds.
+import test_server
 import test_tabs { BrowserTab, css, open_tab, role }
 import server/scenarios { wait }
 import ../account { sign_in_by_form }
@@ -59,5 +60,26 @@ test "Sign out doesn't ask about a pattern that was saved, canceled or put back 
     tab.click(ending)
     tab.click("Sign out")
     expect tab.is_visible("Welcome")
+  })
+}
+
+test "a save that fails before the sign-out, or during it, leaves nothing behind" {
+  play(() => {
+    (id, tab) = (published(invited("ida", :instructor).0, twill()), open_tab("/"))
+    sign_in_by_form(tab, "ida", "a-password")
+    (form, save) = each(("new", "Save as a draft"), ("{id}/edit", "Save"))
+    tab.visit("/patterns/{form}")
+    tab.type("Name", "Secret final")
+    expect not tab.stored_keys(:unsent).is_empty()
+    tab.set_network(each(:offline, :lost_request(test_server.every_time)))
+    tab.click(save)
+    wait(each(10s, 1m))
+    for label in ["Sign out", "Erase and sign out"] { tab.click(label) }
+    wait(1m)
+
+    tab.set_network(:ok)
+    tab.visit("/")
+    sign_in_by_form(tab, "ida", "a-password")
+    expect tab.stored_keys(:unsent).is_empty()
   })
 }
