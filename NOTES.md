@@ -37,6 +37,7 @@ Instructors, who include admins
 - Only an instructor adds, changes, publishes, closes, releases or deletes a pattern, or sees a draft.
 - An instructor sees every attempt, and only an instructor writes feedback.
 - Only an admin makes someone an instructor.
+- Once an instructor has signed out, nothing of their unsaved patterns is left on that device.
 
 The record
 - An attempt is never changed or removed, so nobody loses a pass.
@@ -102,6 +103,8 @@ Visitors who aren't signed in see no patterns, attempts or people.
 - If the first attempt or sitting comes while an instructor is redrawing the grid, they can save theirs
   as a new draft, or put the old one back and save the rest.
 - An unsaved new pattern waits under New pattern, and an unsaved copy under its original's Make a copy.
+- Sign out asks first if the device has any unsaved new patterns, copies or edits of theirs, in any
+  tab, and they can stay. "Sign in with it", after someone else's link, erases them without asking.
 - Unfinished work stays on that device until its owner hands it in or signs out. Where there's none,
   the loom shows their last attempt.
 - A note of feedback is new from when it's written or changed until its apprentice next hands in an

@@ -12,7 +12,11 @@ import ./guide_screen
 import ./pattern_screen
 import ./people_screen
 import ./reset_screens
+import ./sign_out
 import ./welcome { Welcome }
+
+// Any other way to sign out would leave an instructor's unsaved patterns on the device.
+claim never uses Server.sign_out except [sign_out.erase_and_leave]
 
 // The page's settings, which an ordinary app leaves as they are.
 const config = site.Config {}

@@ -8,6 +8,7 @@ import widgets/toasts
 import widgets/tooltips
 import ../../src/account
 import ./sign_in { SignInAgain }
+import ./sign_out
 
 // Goes around every screen, including the sign-in form.
 pub view Layout(children: view()) {
@@ -54,7 +55,7 @@ pub view Shell(children: view()) in Layout {
           <Avatar name={@name}/>
           <span class="wide-only">{@name}</span>
         </a>
-        <button class="ghost small" on.click={Server.sign_out("/")}>"Sign out"</button>
+        <button class="ghost small" on.click={sign_out.ask_first()}>"Sign out"</button>
       </div>
     </header>
     <main class="flow"><drafts.UnsavedDrafts/>children()</main>

@@ -2,6 +2,7 @@
 import router
 import ../../src/reset
 import ./layout { Field, VisitorLayout }
+import ./sign_out
 
 view ForgotPassword() at "/forgot-password" in VisitorLayout {
   var is_sent = false
@@ -36,7 +37,9 @@ view ChoosePassword() at "/reset" in VisitorLayout {
   if @is_set and router.fragment().is_empty() {
     <p role="status">"Your password has been set."</p>
     // Someone else may be signed in on this browser.
-    <button class="primary" autofocus on.click={Server.sign_out("/")}>"Sign in with it"</button>
+    <button class="primary" autofocus on.click={sign_out.erase_and_leave()}>
+      "Sign in with it"
+    </button>
   } else {
     <form
       class="card"
