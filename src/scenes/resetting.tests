@@ -1,0 +1,99 @@
+// Someone resets their password in the browser that has their unfinished work.
+import calls { Seen }
+import test_tabs { BrowserTab, css, open_tab }
+import server/scenarios { anonymous, checkpoint, wait }
+import ../account { joined, mailed_code, sign_in_by_form, signed_in }
+import ../main { play }
+import ../patterns { published, twill }
+import ../people { invited }
+import ../reset
+import ../sittings
+import ./handing_in { plain, short_terms }
+import ./loom { ticks }
+
+with scenarios, test_tabs
+
+// Ann has a setup at Twill, another in a sitting of Plain, and an order for the cards.
+fn ann_at_work() -> (BrowserTab, List<Text>) {
+  admin = signed_in("admin")
+  ids: List<Text> = [published(admin, twill()), published(admin, plain(short_terms))]
+  joined("ann").send(Server.sittings.start(ids[1], Seen.of(short_terms)))
+  tab = open_tab("/")
+  sign_in_by_form(tab, "ann", "a-password")
+  tab.click("Most passed first")
+  for at, id in ids {
+    tab.visit("/patterns/{id}")
+    tab.press_in("Thread {at + 1} on shaft 1", "enter")
+  }
+
+  (tab, ids)
+}
+
+// The first shaft's threading at each pattern, and then the order.
+fn work_shown(tab: BrowserTab, ids: [Text]) -> List<Text> {
+  threadings = ids.map(id => {
+    tab.visit("/patterns/{id}")
+    copy ticks(tab, ".threading", 4)[0]
+  })
+
+  tab.visit("/")
+  threadings + tab.texts(css(".segmented [aria-pressed=true]"))
+}
+
+const anns_work: List<Text> = ["#...", ".#..", "Most passed first"]
+
+// Changing a password on another device ends the session in this browser.
+fn end_session(name: Str) {
+  signed_in(name).send(Server.account.change_password("a-password", "a-forgotten-one"))
+}
+
+// Returns the link that's mailed.
+fn ask_for_link(tab: BrowserTab, name: Str) -> Text {
+  since = checkpoint()
+  tab.type("Email", "{name}@example.com")
+  tab.click("Send a link")
+  "/reset#{mailed_code(name, since)}"
+}
+
+fn set_password_and_sign_in(tab: BrowserTab, name: Str) {
+  tab.type("Password", "another-password")
+  tab.click("Set password")
+  tab.click("Sign in with it")
+  sign_in_by_form(tab, name, "another-password")
+}
+
+test "a reset keeps Ann's setups and her order, whether or not her session had ended" {
+  play(() => {
+    (tab, ids) = ann_at_work()
+    if each(true, false) {
+      end_session("ann")
+      tab.reload()
+      tab.click("Forgot your password?")
+    } else {
+      tab.visit("/forgot-password")
+    }
+
+    tab.visit(ask_for_link(tab, "ann"))
+    set_password_and_sign_in(tab, "ann")
+    expect work_shown(tab, ids) == anns_work
+  })
+}
+
+test "Ann's link signs Bo out, and she sees none of his work" {
+  play(() => {
+    (id, _, _) = (published(signed_in("admin"), twill()), joined("ann"), joined("bo"))
+    tab = open_tab("/")
+    sign_in_by_form(tab, "bo", "a-password")
+    tab.click("Most passed first")
+    tab.click("Twill")
+    tab.press_in("Thread 1 on shaft 1", "enter")
+
+    tab.visit("/forgot-password")
+    tab.visit(ask_for_link(tab, "ann"))
+    tab.type("Password", "another-password")
+    for label in ["Set password", "Sign in with it"] { tab.click(label) }
+    tab.reload()
+    sign_in_by_form(tab, "ann", "another-password")
+    expect work_shown(tab, [id]) == ["....", "Oldest first"]
+  })
+}
