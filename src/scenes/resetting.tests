@@ -1,7 +1,7 @@
 // Someone resets their password in the browser that has their unfinished work.
 import calls { Seen }
-import test_tabs { BrowserTab, css, open_tab }
-import server/scenarios { anonymous, checkpoint, wait }
+import test_tabs { BrowserTab, TabStorageArea, css, open_tab }
+import server/scenarios { anonymous, becomes_true, checkpoint }
 import ../account { joined, mailed_code, sign_in_by_form, signed_in }
 import ../main { play }
 import ../patterns { published, twill }
@@ -95,5 +95,55 @@ test "Ann's link signs Bo out, and she sees none of his work" {
     tab.reload()
     sign_in_by_form(tab, "ann", "another-password")
     expect work_shown(tab, [id]) == ["....", "Oldest first"]
+  })
+}
+
+type Session = goes_on | ends_under_the_page | ends_while_closed
+
+// All that the device keeps for whoever is signed in.
+fn kept(tab: BrowserTab) -> List<(Text, Text?)> {
+  [TabStorageArea.local, TabStorageArea.unsent].flat_map(area => {
+    tab.stored_keys(area).map(key => (copy key, tab.stored(area, key)))
+  })
+}
+
+test "a reset leaves all that the device keeps for its owner, whatever became of their session" {
+  set_time_limit(2m)
+  play(() => {
+    ((ida, _), first_tab) = (invited("ida", :instructor), open_tab("/"))
+    id = published(ida, twill())
+    sign_in_by_form(first_tab, "ida", "a-password")
+    first_tab.click("Most passed first")
+    for (screen, square) in [
+      ("?tab=loom", "Thread 1 on shaft 1"),
+      ("/edit", "Thread 3 on top in row 1"),
+    ] {
+      first_tab.visit("/patterns/{id}{screen}")
+      first_tab.press_in(square, "enter")
+    }
+
+    first_tab.click("Patterns")
+    before = kept(first_tab)
+    expect before.size == 3
+
+    since = checkpoint()
+    session = each(Session.goes_on, Session.ends_under_the_page, Session.ends_while_closed)
+    if session is :ends_while_closed { first_tab.close() }
+    if session is :ends_under_the_page | :ends_while_closed { end_session("ida") }
+    anonymous().send(Server.reset.send_link("ida@example.com"))
+    tab = open_tab("/reset#{mailed_code("ida", since)}")
+    tab.type("Password", "another-password")
+    tab.click("Set password")
+    if session is :goes_on and each(true, false) {
+      // Her first tab finds that the session has ended, and she signs in there first.
+      expect becomes_true(1m, () => first_tab.is_visible("Your session has ended."))
+      sign_in_by_form(first_tab, "ida", "another-password")
+    }
+
+    tab.click("Sign in with it")
+    if tab.is_visible("Welcome") { sign_in_by_form(tab, "ida", "another-password") }
+    expect kept(tab) == before
+    tab.visit("/patterns/{id}/edit")
+    expect ticks(tab, ".paper", 4)[0] == "####"
   })
 }
