@@ -60,6 +60,9 @@ Test pieces
 - Once anyone has started, the grid and the terms stay as they are, and it can't be deleted or hidden.
 - Only a closed test piece can be released, and it's never reopened or hidden afterward.
 
+Neither resetting a password, nor a pattern's being published or started, loses the setup or the grid
+that someone was working on.
+
 Visitors who aren't signed in see no patterns, attempts or people.
 
 ## Other rules
@@ -105,8 +108,10 @@ Visitors who aren't signed in see no patterns, attempts or people.
 - An unsaved new pattern waits under New pattern, and an unsaved copy under its original's Make a copy.
 - Sign out asks first if the device has any unsaved new patterns, copies or edits of theirs, in any
   tab, and they can stay. "Sign in with it", after someone else's link, erases them without asking.
-- Unfinished work stays on that device until its owner hands it in or signs out. Where there's none,
-  the loom shows their last attempt.
+- Unfinished work stays on that device until its owner hands it in or signs out, even if their session
+  ends. Someone else's sign-in there may erase an apprentice's, though. Where there's none, the loom
+  shows their last attempt.
+- After a password is set by a link, "Sign in with it" signs out anyone else who is signed in there.
 - A note of feedback is new from when it's written or changed until its apprentice next hands in an
   accepted attempt at that pattern. Saving the same words changes nothing. A note from before the
   server kept track of that is new only while its attempt is their latest.
@@ -122,7 +127,7 @@ Visitors who aren't signed in see no patterns, attempts or people.
 - An instructor's card also counts those with extra credit and those still trying, if there are any.
 - The cards are "Oldest first" unless someone chooses "Most passed first". Then ties go oldest first,
   and cards with no line come last, oldest first. The choice is each person's own, and stays on that
-  device until they sign out.
+  device as unfinished work does, until they sign out.
 - The lines and the order follow new passes and changes to the class, without a reload.
 
 Test pieces

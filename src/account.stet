@@ -23,6 +23,7 @@ export mutation rename(user: User, edit db: State, change: Edit<UserName>) -> Us
   name
 }
 
+export query is_signed_in(user: User?) -> Bool by anyone { user is not none }
 export query is_instructor(user: User) -> Bool { access.is_instructor(user) }
 export query is_admin(user: User) -> Bool { user.role >= Role.admin.rank() }
 

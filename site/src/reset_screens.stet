@@ -1,5 +1,6 @@
 // A form that asks for a link by email, and the form that a reset link or an invitation opens.
 import router
+import ../../src/account
 import ../../src/reset
 import ./layout { Field, VisitorLayout }
 import ./sign_out
@@ -36,10 +37,7 @@ view ChoosePassword() at "/reset" in VisitorLayout {
   <h1>"Choose a password"</h1>
   if @is_set and router.fragment().is_empty() {
     <p role="status">"Your password has been set."</p>
-    // Someone else may be signed in on this browser.
-    <button class="primary" autofocus on.click={sign_out.erase_and_leave()}>
-      "Sign in with it"
-    </button>
+    <SignInWithIt/>
   } else {
     <form
       class="card"
@@ -54,4 +52,28 @@ view ChoosePassword() at "/reset" in VisitorLayout {
       <a href="/forgot-password">"Get a new link"</a>
     </form>
   }
+}
+
+// A sign-out erases the work that's kept on the device, so only someone else is given one. Setting
+// the password ended all of its owner's sessions, so that's anyone who is still signed in.
+view SignInWithIt() {
+  var is_someone_else_here: Bool? = none
+
+  // This can't wait for the press, since the owner may have signed in at another tab by then.
+  task ask {
+    @is_someone_else_here = await Server.account.is_signed_in() catch _ { none }
+  }
+
+  action go() {
+    skip if running
+
+    if @is_someone_else_here else await Server.account.is_signed_in() {
+      sign_out.erase_and_leave()
+    } else {
+      router.replace("/")
+      Nav.reload()
+    }
+  }
+
+  <button class="primary" autofocus on.click={go()}>"Sign in with it"</button>
 }

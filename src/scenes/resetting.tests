@@ -1,7 +1,8 @@
 // Someone resets their password in the browser that has their unfinished work.
 import calls { Seen }
+import test_server
 import test_tabs { BrowserTab, TabStorageArea, css, open_tab }
-import server/scenarios { anonymous, becomes_true, checkpoint }
+import server/scenarios { anonymous, becomes_true, checkpoint, wait }
 import ../account { joined, mailed_code, sign_in_by_form, signed_in }
 import ../main { play }
 import ../patterns { published, twill }
@@ -91,7 +92,14 @@ test "Ann's link signs Bo out, and she sees none of his work" {
     tab.visit("/forgot-password")
     tab.visit(ask_for_link(tab, "ann"))
     tab.type("Password", "another-password")
-    for label in ["Set password", "Sign in with it"] { tab.click(label) }
+    if each(false, true) {
+      tab.set_network(:lost_request(test_server.every_time), only: "is_signed_in")
+    }
+
+    tab.click("Set password")
+    wait(1m)
+    tab.set_network(:ok)
+    tab.click("Sign in with it")
     tab.reload()
     sign_in_by_form(tab, "ann", "another-password")
     expect work_shown(tab, [id]) == ["....", "Oldest first"]
