@@ -11,7 +11,7 @@ import ./loom { drawing, ticks }
 
 with scenarios, test_tabs
 
-fn square(thread: Int, row: Int) -> Text { "Thread {thread} on top in row {row}" }
+pub fn square(thread: Int, row: Int) -> Text { "Thread {thread} on top in row {row}" }
 
 // Opens the designer on a blank grid of three threads and two rows.
 fn small_grid(instructor: TestClient) -> BrowserTab {
@@ -23,7 +23,7 @@ fn small_grid(instructor: TestClient) -> BrowserTab {
   tab
 }
 
-fn designs(instructor: TestClient) -> List<Design> {
+pub fn designs(instructor: TestClient) -> List<Design> {
   instructor.send(Server.patterns.list())
     .map(pattern => instructor.send(Server.patterns.to_edit(pattern.id)).design)
 }
