@@ -104,7 +104,10 @@ Visitors who aren't signed in see no patterns, attempts or people.
 - If a pattern's grid changes while someone is working on it, their loom shows the new one, and starts
   over if its size has changed. A setup that was sent for the old grid is refused, and isn't counted.
 - If the first attempt or sitting comes while an instructor is redrawing the grid, they can save theirs
-  as a new draft, or put the old one back and save the rest.
+  as a new draft, with any terms, or put the old one back and save the rest.
+- If a draft is published while an instructor has unsaved changes to its terms, the editor says that
+  only a draft's terms can change, and offers to save the rest without them. If their grid needs more
+  shafts than the published terms give, it offers to save both as a new draft instead.
 - An unsaved new pattern waits under New pattern, and an unsaved copy under its original's Make a copy.
 - Sign out asks first if the device has any unsaved new patterns, copies or edits of theirs, in any
   tab, and they can stay. "Sign in with it", after someone else's link, erases them without asking.

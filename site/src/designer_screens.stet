@@ -14,9 +14,9 @@ import ./sketching
 import ./squares { Picture }
 import ./swatch { Swatch }
 
-// The first attempt or sitting fixes a pattern's grid. If it was being redrawn just then, that's
-// overtaken.
-type Grid = editable | fixed | overtaken
+// Publishing fixes a pattern's terms, and the first attempt or sitting fixes its grid. A part that
+// was being changed just then is overtaken.
+type Part = editable | fixed | overtaken
 
 view NewPattern() at "/patterns/new" in Shell {
   live original = await Server.patterns.design_to_copy(none)  // This refuses an apprentice.
@@ -69,7 +69,7 @@ view EditPattern(id: Text) at "/patterns/{id}/edit" in Shell {
   live pattern = await Server.patterns.to_edit(id)
   var draft = Draft.of(@pattern.design)
 
-  live grid: Grid = if not @pattern.is_begun {
+  live grid: Part = if not @pattern.is_begun {
     :editable
   } else if @draft.cloth.value() == @pattern.design.cloth {
     :fixed
@@ -77,11 +77,19 @@ view EditPattern(id: Text) at "/patterns/{id}/edit" in Shell {
     :overtaken
   }
 
-  // Terms that were being changed as the pattern was published stay open, so they can be put back.
-  live are_terms_fixed = @pattern.stage is not :draft
-    and @grid is not :overtaken
-    and @draft.terms.is_on() == (@pattern.design.terms is not none)
-    and (@draft.terms.value() else none) == @pattern.design.terms
+  // An overtaken grid goes in a new draft, which can have any terms.
+  live terms: Part = if @pattern.stage is :draft or @grid is :overtaken {
+    :editable
+  } else if @draft.terms.is_on() == (@pattern.design.terms is not none)
+      and (@draft.terms.value() else none) == @pattern.design.terms {
+    :fixed
+  } else {
+    :overtaken
+  }
+
+  live needs_new_terms = @terms is :overtaken
+    and @draft.cloth.value() is some(cloth)
+    and not Design { ..@pattern.design, cloth }.has_enough_shafts()
 
   <title>"Edit {@pattern.design.title}"</title>
   <h1>"Edit the pattern"</h1>
@@ -89,7 +97,7 @@ view EditPattern(id: Text) at "/patterns/{id}/edit" in Shell {
     edits={edit @draft}
     key={id}
     on.submit={
-      if @grid is :overtaken {
+      if @grid is :overtaken or @needs_new_terms {
         // allow(unchecked-edit): this saves a copy, and replaces nothing.
         new_id = await Server.patterns.add(form)
         form.reset()
@@ -101,17 +109,41 @@ view EditPattern(id: Text) at "/patterns/{id}/edit" in Shell {
     }
   >
     <drafts.Autosave name="pattern"/>
+    if @terms is :overtaken {
+      <p class="alert" role="status">
+        "Only a draft's terms can change, and this pattern has been published. "
+        if @needs_new_terms {
+          "Your grid needs more shafts than its terms give, but it can be saved with yours as a new draft."
+        } else {
+          "Your grid and the rest can be saved without the new terms."
+        }
+      </p>
+    }
     <DesignFields
       draft={edit @draft}
       grid={@grid}
       is_test_piece={@pattern.design.terms is not none}
-      are_terms_fixed={@are_terms_fixed}
+      are_terms_fixed={@terms is :fixed}
     >
       <footer>
         if @grid is :overtaken {
           <button class="primary">"Save as a new draft"</button>
           <button type="button" on.click={@draft.cloth.set(@pattern.design.cloth)}>
             "Put the old grid back"
+          </button>
+        } else if @needs_new_terms {
+          <button class="primary">"Save as a new draft"</button>
+        } else if @terms is :overtaken {
+          // A submit button would be stopped by a term that was left blank.
+          <button
+            type="button"
+            class="primary"
+            on.click={
+              @draft.terms.set(@pattern.design.terms)
+              form.submit()
+            }
+          >
+            "Save without the new terms"
           </button>
         } else {
           <button class="primary">"Save"</button>
@@ -133,7 +165,7 @@ view EditPattern(id: Text) at "/patterns/{id}/edit" in Shell {
 // `children` are the form's buttons.
 view DesignFields(
   edit draft: Draft<Design>,
-  grid: Grid = :editable,
+  grid: Part = :editable,
   is_test_piece: Bool = false,
   are_terms_fixed: Bool = false,
   children: view(),
@@ -178,42 +210,39 @@ view DesignFields(
           for choice in Dye.all { <option value={choice.name}>{choice.label}</option> }
         </select>
       </label>
-      <TermsFields terms={edit @draft.terms} is_fixed={are_terms_fixed}/>
+      if are_terms_fixed {
+        <FixedTerms terms={@draft.terms.value() else none}/>
+      } else {
+        <TermsFields terms={edit @draft.terms}/>
+      }
       children()
     </div>
   </div>
 }
 
-view TermsFields(edit terms: Draft<Terms?>, is_fixed: Bool) {
-  <label><input type="checkbox" checked={edit @terms} disabled={is_fixed}/> "Test piece"</label>
+view TermsFields(edit terms: Draft<Terms?>) {
+  <label><input type="checkbox" checked={edit @terms}/> "Test piece"</label>
   if @terms.is_on() {
     <div class="terms">
-      <Field
-        label="Shafts"
-        inputmode="numeric"
-        value={edit @terms.shafts}
-        disabled={is_fixed}
-        required
-      />
-      <Field
-        label="Attempts"
-        inputmode="numeric"
-        value={edit @terms.attempts}
-        disabled={is_fixed}
-        required
-      />
-      <Field
-        label="Minutes"
-        inputmode="numeric"
-        value={edit @terms.minutes}
-        disabled={is_fixed}
-        required
-      />
+      <Field label="Shafts" inputmode="numeric" value={edit @terms.shafts} required/>
+      <Field label="Attempts" inputmode="numeric" value={edit @terms.attempts} required/>
+      <Field label="Minutes" inputmode="numeric" value={edit @terms.minutes} required/>
     </div>
   }
-  if is_fixed {
-    <small class="muted">"Only a draft's terms can be set or changed."</small>
+}
+
+// These fields aren't tied to the draft. If unsaved work has changed a part that's tied to a
+// disabled field, Autosave puts none of that work back, not even the grid.
+view FixedTerms(terms: Terms?) {
+  <label><input type="checkbox" checked={terms is not none} disabled/> "Test piece"</label>
+  if terms is some(given) {
+    <div class="terms">
+      <Field label="Shafts" value={given.shafts} disabled/>
+      <Field label="Attempts" value={given.attempts} disabled/>
+      <Field label="Minutes" value={given.minutes} disabled/>
+    </div>
   }
+  <small class="muted">"Only a draft's terms can be set or changed."</small>
 }
 
 view Preview(cloth: Cloth, dye: Dye) {

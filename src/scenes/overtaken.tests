@@ -150,3 +150,21 @@ test "whatever was done to the terms and becomes of the pattern, the grid comes 
 test "a grid that needs the raised shafts of a published test piece is saved as a new draft" {
   play_fate(3, :raised, :published, :reloads)
 }
+
+test "saving without the new terms still takes a name, and then leaves nothing unsaved" {
+  play(() => {
+    ida = signed_in("admin")
+    id = ida.send(Server.patterns.add(twill()))
+    tab = ida.open_tab("/patterns/{id}/edit")
+    tab.click("Test piece")
+    tab.type("Name", "")
+    move_to(ida, id, :open)
+    wait(5s)
+    tab.click("Save without the new terms")
+    expect designs(ida) == [twill()] and tab.count(css(".field-error")) == 1
+
+    tab.type("Name", "Serge")
+    tab.click("Save")
+    expect designs(ida) == [twill("Serge")] and tab.stored_keys(:unsent).is_empty()
+  })
+}
