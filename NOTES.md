@@ -1,9 +1,7 @@
 # Notes
 
 ## Open questions for the owner
-- **May apprentices see how many have passed a test piece before it's released?** For now they can't,
-  since they're to learn nothing of a classmate's sitting until then. A count would tell them that
-  someone has sat it and passed, and in a small class, who. Instructors see the line all along.
+There are none.
 
 ## Rules that must always hold
 The weave
@@ -135,6 +133,8 @@ Visitors who aren't signed in see no patterns, attempts or people.
 
 Test pieces
 - A grid that apprentices have already seen may be made a test piece.
+- A setup that was kept from before a pattern became a test piece isn't shown in the sitting if its
+  loom has more shafts than the terms give.
 - A released test piece that nobody started may be deleted or redrawn.
 - Until the release, an apprentice's card for a test piece doesn't say how many have passed, even if
   they have. So with "Most passed first", it comes last.

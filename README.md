@@ -14,6 +14,8 @@ Open http://127.0.0.1:8080 and sign in as that admin, who can teach, and can mak
 
 Disabling someone, or lowering their role, withdraws the unaccepted invitations that they were the last to send. Raising an invitee's role counts as sending theirs. Invitations from before the server recorded their senders stay, whatever happens to whoever sent them. So after upgrading, look for those on the People screen, and withdraw them or send them again.
 
+**On a shared computer, instructors have to press Sign out.** That removes their unsaved new patterns, copies and edits from the browser. If a session only runs out, or the browser is just closed, those stay in its storage, where the next person could read them, until that instructor next signs in and out there. So do any that were left before Sign out removed them.
+
 To work on it, use `stet run --watch`, `stet test` and `stet prove`. They need Node 22.15 or later, and some tests need Chromium.
 
 ## What's proved
@@ -68,7 +70,7 @@ The counts on the cards, given a list of the class (`among`, in src/pass_counts.
 - A count says how many people are on the list, and how many of them have passed. Someone who has passed twice counts once.
 - Only an instructor's count also says how many have extra credit, and how many have tried without passing. Those numbers are right too.
 
-The compiler also checks which code can look inside a saved attempt or its feedback. That's two functions in src/access.stet, the checks on saved data, and an index of who has passed.
+The compiler also checks which code can look inside a saved attempt or its feedback. That's two functions in src/access.stet, the checks on saved data, and an index of who has passed. And it checks that the page only signs out through one function, in site/src/sign_out.stet. That this erases unsaved patterns is only tested.
 
 ### Where the proofs stop
 - They trust Stet's store, the server's clock, and that signing in found the right person and role. They say nothing of a call that panics or times out.
@@ -92,7 +94,10 @@ The compiler also checks which code can look inside a saved attempt or its feedb
 - That feedback reaches its apprentice, whether a result has a new note, the count of attempts beside a result, and whether a classmate's setup is "like yours". src/scenes/course.tests compares those with a plain list, over generated courses.
 - Everything that the page draws, including its totals and the badge by a pattern's title, and what a hint advises.
 - That a drag sets just the squares that it crosses, that the designer's forms keep their unsaved work apart, that the loom's controls are in view, and that a wide class table says that it scrolls. Layout is only tested in Chromium.
-- That a loom keeps unfinished work and otherwise follows the last attempt, across two devices, and that a grid which is being redrawn outlasts the pattern's first attempt.
+- That a loom keeps unfinished work and otherwise follows the last attempt, across two devices, and that a grid which is being redrawn outlasts the pattern's publishing, first sitting or first attempt, whatever was done to its terms.
+- That each press of Hand in is handed in once or explained, and that the loom keeps what's changed while one waits. src/scenes/handing_in.tests tries that over generated outages and steps. A hand-in that hasn't reached the server is lost if its tab is closed or reloaded, which a desktop browser asks about first.
+- That resetting a password keeps all the work that's on the device, and that signing out leaves nothing of an unsaved pattern. test/shared_computer.py searches Chromium's storage for that, as the developer tools would show it. It doesn't look at the browser's files on the disk.
+- That the grids and their marks show in a high-contrast theme. test/high_contrast.py reads the pixels that Chromium draws with forced colors emulated, light and dark.
 - That an instructor's valid changes are accepted, that visitors are refused, and accounts and roles.
 - Size: test/largest.py takes the built server through 3,000 attempts at the largest pattern and a test piece on the widest terms, and src/scenes/long_course.tests opens the instructor's screens on 3,000 in a simulated browser, which doesn't time them. src/scenes/workload.tests gives an apprentice's queries 20,000 attempts, and runs out of time if their work grows as a square. The counts take a lookup for each square of the class table. Timed by hand with 15 apprentices, 200 patterns and 24,000 attempts, they took 4 ms for an apprentice and 13 ms for an instructor. An instructor's page fetches the whole list of attempts, so it's made for a class and not for thousands of people. Timed by hand in Chromium, that list opened in 0.3 s with 48,000 attempts. At about 200,000 it can pass a request's memory limit, and then doesn't open.
 
