@@ -1,7 +1,9 @@
 # Notes
 
 ## Open questions for the owner
-There are none.
+- **Should a practice setup carry into a sitting whose terms give fewer shafts than its loom had?**
+  That takes an ordinary pattern that's taken back to a draft and made a test piece. For now the sitting
+  begins with a bare loom, since it can't have more shafts than the terms give. A setup that fits stays.
 
 ## Rules that must always hold
 The weave
@@ -133,8 +135,6 @@ Visitors who aren't signed in see no patterns, attempts or people.
 
 Test pieces
 - A grid that apprentices have already seen may be made a test piece.
-- A setup that was kept from before a pattern became a test piece isn't shown in the sitting if its
-  loom has more shafts than the terms give.
 - A released test piece that nobody started may be deleted or redrawn.
 - Until the release, an apprentice's card for a test piece doesn't say how many have passed, even if
   they have. So with "Most passed first", it comes last.
