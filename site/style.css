@@ -25,7 +25,6 @@ p, label, small, .back { overflow-wrap: anywhere }
 .sign-in-again[open] { display: grid; gap: 1rem }
 .sign-in-again > .row { order: -1 }
 .sign-in-again::backdrop { background: var(--background) }
-fieldset[name=code] { display: contents }
 .back { display: flex; align-items: center; gap: .375rem; width: fit-content; color: var(--muted-foreground); text-decoration: none }
 .back:hover { color: var(--foreground) }
 .back { margin-bottom: .75rem }

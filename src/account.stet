@@ -1,9 +1,7 @@
-// Joining, signing in, and a user's own account.
+// Signing in, and a user's own account.
 import calls { Edit }
 import server/backend { Password, Session, User }
-import ../share/joining { anyone_may_join }
 import ./access
-import ./account_mail
 import ./promises { teaches }
 import ./roles { Role }
 import ./state { database, State }
@@ -37,12 +35,11 @@ export query addresses(user: User) -> Map<Text, Text> {
   access.addresses(user)
 }
 
-// The page calls this twice: the first call mails a code, and the second brings it. Without that, a
-// stranger could take someone's address, and be given their records by staff who go by it. The
-// function that's passed last runs in the transaction that adds the user. It can refuse them or
-// save rows.
+// Everyone has to be invited, since a second address would let an apprentice read classmates'
+// setups without passing. The page never calls this. It only tells anyone who does why not.
+// allow(unread): these are what such a caller sends.
 export mutation join(
-  edit session: Session,
+  edit _: Session,
   name: UserName,
   email: Text,
   password: Password,
@@ -50,14 +47,9 @@ export mutation join(
 ) by anyone {
   safe to repeat
 
-  // A second address would let an apprentice read classmates' setups without passing.
   claim fails and backend.sign_up_with_code never called
 
-  if not anyone_may_join { fail calls.forbidden("You need an invitation to join.") }
-  account_mail.check_can_send()
-  backend.sign_up_with_code(edit session, email, password, code, database, (draft, user) => {
-    draft.state.names.insert(user.id, name)
-  })
+  fail calls.forbidden("You need an invitation to join.")
 }
 
 export mutation sign_in(edit session: Session, email: Text, password: Password) by anyone {
