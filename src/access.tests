@@ -6,17 +6,17 @@ import ../share/cloth { Cloth }
 import ../share/design { Design, Stage }
 import ../share/setup { Setup }
 import ../share/terms { Terms }
-import ./account { joined, mailed_code, signed_in }
 import ./attempts { handing_in, lean_setup, renumbered_setup, wasteful_setup, wrong_setup }
+import ./classmates
+import ./feedback
+import ./helpers/accounts { accept, id_of, invited, mailed_code, signed_in }
 import ./main { play }
 import ./patterns { move_to, published, twill, with_its_grid }
-import ./people { accept, id_of, invited }
+import ./people
+import ./reset
 import ./scenes/setting_terms { trial }
 import ./scenes/sitting { lean, miss, trying }
 import ./sittings { starting }
-import ./feedback
-import ./reset
-import ./classmates
 
 // This fails if a user can see or change what's another's, or use what's only for staff. It finds
 // each export by itself, so whatever the class is meant to share has to be listed here.
@@ -35,7 +35,7 @@ test "each route keeps users apart" with scenarios {
 }
 
 // two_worlds can't make up a grid or a mailed code, so each scene has its outsiders send these. It
-// compares the replies. An outsider is `invited`, so that it has also seen a code that works.
+// compares the replies. An outsider has been invited, so it has also seen a code that works.
 fn pry(
   outsider: TestClient,
   id: Str,
@@ -60,7 +60,7 @@ fn pry(
 test "only instructors can tell what an apprentice's email address is" with scenarios {
   set_time_limit(5m)
   two_worlds.run(play, worlds => {
-    (admin, (bo, _)) = (signed_in("admin"), invited("bo"))
+    (admin, bo) = (signed_in("admin"), invited("bo"))
     id = published(admin, twill())
     _ = worlds.secretly_either(
       owner: admin,
@@ -77,7 +77,7 @@ test "only instructors can tell what an apprentice's email address is" with scen
 test "even after passing, nothing tells an apprentice a classmate's address" with scenarios {
   set_time_limit(5m)
   two_worlds.run(play, except: ["POST /_calls/account/sign_in"], worlds => {
-    (admin, bo) = (signed_in("admin"), invited("bo").0)
+    (admin, bo) = (signed_in("admin"), invited("bo"))
     id = published(admin, twill())
     _ = bo.send(handing_in(id, lean_setup()))
     _ = worlds.secretly_either(
@@ -101,7 +101,7 @@ fn passing_as_ann(admin: TestClient, pattern_id: Str, mailbox: Str) -> Reply {
 test "only instructors can tell that there's a draft" with scenarios {
   set_time_limit(5m)
   two_worlds.run(play, worlds => {
-    (admin, ann) = (signed_in("admin"), invited("ann").0)
+    (admin, ann) = (signed_in("admin"), invited("ann"))
     adding = Server.patterns.add(twill("Exam piece"))
     reply =
       worlds.secretly(owner: admin, outsiders: [ann, anonymous()], () => admin.post_call(adding))
@@ -116,7 +116,7 @@ test "only instructors can tell that there's a draft" with scenarios {
 test "until they pass, nothing tells an apprentice what a classmate's setup is" with scenarios {
   set_time_limit(5m)
   two_worlds.run(play, worlds => {
-    (admin, ann, bo) = (signed_in("admin"), joined("ann"), invited("bo").0)
+    (admin, ann, bo) = (signed_in("admin"), invited("ann"), invited("bo"))
     id = published(admin, twill())
     _ = bo.send(handing_in(published(admin, twill("Serge")), lean_setup()))
     _ = worlds.secretly_either(
@@ -135,7 +135,7 @@ test "until they pass, nothing tells an apprentice what a classmate's setup is" 
 // in just one, so that it shifts her numbers, her count and the index of passes.
 fn expect_hidden(own: Setup, earlier: [Setup], secret: Setup, later: [Setup]) {
   two_worlds.run(play, worlds => {
-    (admin, ann, bo) = (signed_in("admin"), joined("ann"), invited("bo").0)
+    (admin, ann, bo) = (signed_in("admin"), invited("ann"), invited("bo"))
     (id, ann_id) = (published(admin, twill()), id_of(admin, "ann"))
     _ = bo.send(handing_in(id, own))
     for setup in earlier { _ = ann.send(handing_in(id, setup)) }
@@ -157,7 +157,7 @@ fn expect_hidden(own: Setup, earlier: [Setup], secret: Setup, later: [Setup]) {
 test "until they pass, nothing tells an apprentice which classmate has" with scenarios {
   set_time_limit(5m)
   two_worlds.run(play, worlds => {
-    (admin, ann, cy, bo) = (signed_in("admin"), joined("ann"), joined("cy"), invited("bo").0)
+    (admin, ann, cy, bo) = (signed_in("admin"), invited("ann"), invited("cy"), invited("bo"))
     id = published(admin, twill())
     _ = bo.send(handing_in(id, wrong_setup()))
     _ = worlds.secretly_either(
@@ -207,7 +207,7 @@ test "even after passing, nothing tells an apprentice of a classmate's other pas
 test "even after passing, nothing tells an apprentice of a classmate's feedback" with scenarios {
   set_time_limit(5m)
   two_worlds.run(play, worlds => {
-    (admin, ann, bo) = (signed_in("admin"), joined("ann"), invited("bo").0)
+    (admin, ann, bo) = (signed_in("admin"), invited("ann"), invited("bo"))
     id = published(admin, twill())
     for apprentice in [copy ann, copy bo] { _ = apprentice.send(handing_in(id, lean_setup())) }
     writing = Server.feedback.write(id, id_of(admin, "ann"), 1, Edit.of("", "Too slow."))
@@ -222,7 +222,7 @@ test "even after passing, nothing tells an apprentice of a classmate's feedback"
 test "until they start, nothing tells an apprentice what a test piece's grid is" with scenarios {
   set_time_limit(5m)
   two_worlds.run(play, except: ["POST /_calls/sittings/start"], worlds => {
-    (admin, ann, bo) = (signed_in("admin"), invited("ann").0, joined("bo"))
+    (admin, ann, bo) = (signed_in("admin"), invited("ann"), invited("bo"))
     other_id = published(admin, trial())
     ann.send(starting(other_id))
     _ = ann.send(trying(other_id, lean()))
@@ -251,7 +251,7 @@ test "nothing tells an apprentice that a classmate has started a test piece" wit
   set_time_limit(5m)
   has_started = each(true, false)
   two_worlds.run(play, worlds => {
-    (admin, ann, bo) = (signed_in("admin"), joined("ann"), invited("bo").0)
+    (admin, ann, bo) = (signed_in("admin"), invited("ann"), invited("bo"))
     id = published(admin, trial())
     if has_started { bo.send(starting(id)) }
     _ = worlds.secretly(owner: ann, outsiders: [bo, anonymous()], () => ann.post_call(starting(id)))
@@ -265,7 +265,7 @@ test "until its release, passing a test piece tells an apprentice nothing of a c
   set_time_limit(5m)
   stage = each(Stage.open, Stage.closed)
   two_worlds.run(play, worlds => {
-    (admin, ann, bo) = (signed_in("admin"), joined("ann"), invited("bo").0)
+    (admin, ann, bo) = (signed_in("admin"), invited("ann"), invited("bo"))
     id = published(admin, trial())
     for apprentice in [copy ann, copy bo] { apprentice.send(starting(id)) }
     _ = bo.send(trying(id, lean()))
@@ -290,15 +290,14 @@ const only_for_admins = """
 // This is called for each of two users, on one server. If the test can't make an export work, it
 // prints a line to add here, and a release waits for that.
 fn set_up_users(name: Str) -> Customer {
-  (user, signed_out, admin) = (joined(name), joined("old-{name}"), signed_in("admin"))
+  (user, signed_out, admin) = (invited(name), invited("old-{name}"), signed_in("admin"))
   expect signed_out.post("/_calls/sign_out", "").status() == 204
-  ((clerk, _), (leaver, leaver_id)) =
-    (invited("clerk-{name}", :instructor), invited("left-{name}", :instructor))
+  (clerk, leaver) = (invited("clerk-{name}", :instructor), invited("left-{name}", :instructor))
   pattern_id = published(admin, twill(name))
   _ = user.send(handing_in(pattern_id, lean_setup()))
   _ = user.send(handing_in(pattern_id, renumbered_setup()))
   user.send(starting(published(admin, trial())))
-  user_id = id_of(admin, name)
+  (user_id, leaver_id) = (id_of(admin, name), id_of(admin, "left-{name}"))
 
   // The test needs an example of each stage, and of grids whose first square is ticked and isn't.
   // These work only once, so they come last, where it can have the others try them first. It

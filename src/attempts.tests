@@ -4,7 +4,7 @@ import tasks
 import server/scenarios { TestClient, anonymous, kill, start }
 import ../share/design { Design }
 import ../share/setup { setup_of }
-import ./account { joined, signed_in }
+import ./helpers/accounts { invited, signed_in }
 import ./main { play }
 import ./patterns { move_to, published, twill }
 import ./samples
@@ -45,7 +45,7 @@ fn grades_seen_by(person: TestClient, pattern_id: Str) -> List<(Text, Int, Grade
 
 test "an instructor sees every attempt, and an apprentice only their own" {
   play(() => {
-    (admin, ann, bo) = (signed_in("admin"), joined("ann"), joined("bo"))
+    (admin, ann, bo) = (signed_in("admin"), invited("ann"), invited("bo"))
     id = published(admin, twill())
     expect ann.send(handing_in(id, wrong_setup()))
       == Verdict { grade: :no_match, wrong_crossings: 2, shafts: 3 }
@@ -65,7 +65,7 @@ fn refusal(person: TestClient, call: ExportCall<Verdict>) -> Text {
 
 test "a setup that's unfinished, the wrong size or a repeat is refused with a reason" {
   play(() => {
-    (ann, id) = (joined("ann"), published(signed_in("admin"), twill()))
+    (ann, id) = (invited("ann"), published(signed_in("admin"), twill()))
     expect refusal(ann, handing_in(id, setup_of("12-1", ["##.", ".##", "#.#"])))
       == "Put every thread on a shaft first."
     expect refusal(ann, handing_in(id, setup_of("123", ["##.", ".##", "#.#"])))
@@ -79,7 +79,7 @@ test "a setup that's unfinished, the wrong size or a repeat is refused with a re
 
 test "only an apprentice can hand in, and only at an open pattern" {
   play(() => {
-    (admin, ann) = (signed_in("admin"), joined("ann"))
+    (admin, ann) = (signed_in("admin"), invited("ann"))
     id = admin.send(Server.patterns.add(twill()))
     call = handing_in(id, lean_setup())
     expect ann.send(call) fails e and e.kind is :not_found
@@ -101,7 +101,7 @@ test "a pattern that has an attempt can be renamed, but not redrawn, hidden or d
     admin = signed_in("admin")
     id = published(admin, twill())
     seen = Seen.of(admin.send(Server.patterns.get(id)))
-    _ = joined("ann").send(handing_in(id, wrong_setup()))
+    _ = invited("ann").send(handing_in(id, wrong_setup()))
 
     reason = "Someone has handed in an attempt"
     expect admin.send(Server.patterns.update(id, Edit.of(twill(), redrawn()))) fails e
@@ -116,7 +116,7 @@ test "a pattern that has an attempt can be renamed, but not redrawn, hidden or d
 test "of an attempt and a new grid that race, exactly one is saved" {
   play(() => {
     simulate(only: [], () => {
-      (admin, ann) = (signed_in("admin"), joined("ann"))
+      (admin, ann) = (signed_in("admin"), invited("ann"))
       id = published(admin, twill())
       replies = tasks.map_index(2, i => {
         if i == 0 { return ann.post_call(handing_in(id, lean_setup())) }
@@ -133,7 +133,7 @@ test "of an attempt and a new grid that race, exactly one is saved" {
 test "attempts that are sent at once from three devices each get a number" {
   play(() => {
     simulate(only: [], () => {
-      (ann, id) = (joined("ann"), published(signed_in("admin"), twill()))
+      (ann, id) = (invited("ann"), published(signed_in("admin"), twill()))
       setups = [lean_setup(), wasteful_setup(), wrong_setup()]
       _ = tasks.map_index(3, i => ann.post_call(handing_in(id, setups[i])))
       expect grades_seen_by(ann, id).map(it => it.1) == [1, 2, 3]
@@ -143,7 +143,7 @@ test "attempts that are sent at once from three devices each get a number" {
 
 test "an attempt is saved once, through crashes, disk failures and a restart" {
   play(() => {
-    (ann, id) = (joined("ann"), published(signed_in("admin"), twill()))
+    (ann, id) = (invited("ann"), published(signed_in("admin"), twill()))
     same_call = ann.with_header("idempotency-key", "first-attempt")
     _ = simulate(() => same_call.post_call(handing_in(id, lean_setup())))
     expect same_call.send(handing_in(id, lean_setup())).grade is :extra_credit
@@ -155,7 +155,7 @@ test "an attempt is saved once, through crashes, disk failures and a restart" {
 
 test "made-up ids and numbers get a plain refusal" {
   play(() => {
-    (ann, id) = (joined("ann"), each("", "\0", "x".repeat(100_000)))
+    (ann, id) = (invited("ann"), each("", "\0", "x".repeat(100_000)))
     expect ann.send(handing_in(id, lean_setup())) fails e and e.kind is :not_found
     expect ann.send(Server.attempts.get(id, id, each(-1, 0))) fails e and e.kind is :not_found
     expect ann.send(Server.attempts.last_setup(id)) is none
@@ -173,7 +173,7 @@ fn with_lifts_ticked(ticks: Int) -> Setup {
 test "an apprentice can hand in after every tick of the largest pattern" {
   play(() => {
     cloth = Cloth { columns: with_lifts_ticked(256).lifts }
-    (ann, id) = (joined("ann"), published(signed_in("admin"), Design { title: "Satin", cloth }))
+    (ann, id) = (invited("ann"), published(signed_in("admin"), Design { title: "Satin", cloth }))
     for ticks in 0..=256 {
       verdict = ann.send(Server.attempts.hand_in(id, Seen.of(cloth), with_lifts_ticked(ticks)))
       expect verdict.wrong_crossings == 256 - ticks
@@ -187,7 +187,7 @@ const nothing = "You have no attempts left at this pattern."
 
 test "after 300 misses there's only room for a pass, and then for extra credit" {
   play(() => {
-    (admin, ann) = (signed_in("admin"), joined("ann"))
+    (admin, ann) = (signed_in("admin"), invited("ann"))
     (id, other_id) = (published(admin, twill()), published(admin, twill("Serge")))
     misses = [wrong_setup(), setup_of("1111", ["#", "#", "#"])]
     for number in 0..300 { _ = ann.send(handing_in(id, misses[number % 2])) }
@@ -202,13 +202,13 @@ test "after 300 misses there's only room for a pass, and then for extra credit" 
 
     // The count is her own, and this pattern's.
     expect ann.send(handing_in(other_id, wrong_setup())).grade is :no_match
-    expect joined("bo").send(handing_in(id, wrong_setup())).grade is :no_match
+    expect invited("bo").send(handing_in(id, wrong_setup())).grade is :no_match
   })
 }
 
 test "a leaner pass that's refused at the limit is told what would be accepted" {
   play(() => {
-    (ann, id) = (joined("ann"), plain_weave_id(signed_in("admin")))
+    (ann, id) = (invited("ann"), plain_weave_id(signed_in("admin")))
     for number in 0..300 {
       _ = ann.send(weaving_plain(id, ["111111", "222222"][number % 2]))
     }
@@ -223,7 +223,7 @@ test "a leaner pass that's refused at the limit is told what would be accepted" 
 test "however the last places were used, a refusal names just what's then accepted" {
   earlier: List<Str> = each([], ["123456"], ["343434"], ["123456", "343434"], ["565656", "343434"])
   play(() => {
-    (ann, id) = (joined("ann"), plain_weave_id(signed_in("admin")))
+    (ann, id) = (invited("ann"), plain_weave_id(signed_in("admin")))
     for number in 0..300 {
       _ = ann.send(weaving_plain(id, ["111111", "222222"][number % 2]))
     }

@@ -1,11 +1,10 @@
 import test_tabs { css }
 import server/scenarios { TestClient, becomes_true, wait }
 import ../share/setup { setup_of }
-import ./account { joined, signed_in }
 import ./attempts { handing_in, lean_setup, renumbered_setup, wasteful_setup, wrong_setup }
+import ./helpers/accounts { id_of, invited, signed_in }
 import ./main { play }
 import ./patterns { move_to, published, twill }
-import ./people { id_of }
 import ./scenes/loom { drawing, solve }
 
 with scenarios
@@ -16,7 +15,7 @@ fn seen_by(person: TestClient, pattern_id: Str) -> List<(Text, Setup)>? {
 
 test "only passing that same pattern opens classmates' setups" {
   play(() => {
-    (admin, ann, bo) = (signed_in("admin"), joined("ann"), joined("bo"))
+    (admin, ann, bo) = (signed_in("admin"), invited("ann"), invited("bo"))
     (id, other_id) = (published(admin, twill()), published(admin, twill("Serge")))
     _ = ann.send(handing_in(id, lean_setup()))
     expect seen_by(bo, id) is none
@@ -37,7 +36,7 @@ test "each classmate's best pass is shown, and never an attempt that failed" {
   play(() => {
     admin = signed_in("admin")
     id = published(admin, twill())
-    (ann, bo, cy, di) = (joined("ann"), joined("bo"), joined("cy"), joined("di"))
+    (ann, bo, cy, di) = (invited("ann"), invited("bo"), invited("cy"), invited("di"))
     _ = ann.send(handing_in(id, lean_setup()))
     for setup in [wrong_setup(), wasteful_setup()] { _ = bo.send(handing_in(id, setup)) }
     for setup in [wasteful_setup(), lean_setup(), wasteful_setup()] {
@@ -53,7 +52,7 @@ test "each classmate's best pass is shown, and never an attempt that failed" {
 
 test "of two passes on as few shafts, the first is shown, and any pass of one's own can be alike" {
   play(() => {
-    (id, ann, bo) = (published(signed_in("admin"), twill()), joined("ann"), joined("bo"))
+    (id, ann, bo) = (published(signed_in("admin"), twill()), invited("ann"), invited("bo"))
     for setup in [lean_setup(), renumbered_setup()] { _ = bo.send(handing_in(id, setup)) }
 
     // Ann's miss has Bo's threading, and doesn't count.
@@ -71,8 +70,8 @@ test "of two passes on as few shafts, the first is shown, and any pass of one's 
 test "the classmates tab opens at a pass, and tells a renumbering from a new idea" with test_tabs {
   play(() => {
     id = published(signed_in("admin"), twill())
-    _ = joined("bo").send(handing_in(id, renumbered_setup()))
-    tab = joined("ann").open_tab("/patterns/{id}")
+    _ = invited("bo").send(handing_in(id, renumbered_setup()))
+    tab = invited("ann").open_tab("/patterns/{id}")
     solve(tab)
     tab.click("Classmates")
     expect tab.is_visible("Pass this pattern to see how your classmates set up their looms.")
@@ -85,7 +84,7 @@ test "the classmates tab opens at a pass, and tells a renumbering from a new ide
     expect drawing(tab, ".threading", 4) == ["..#.", "#..#", ".#.."]
     expect tab.has_text(css(".comparison"), "The same threads share a shaft")
 
-    _ = joined("al").send(handing_in(id, wasteful_setup()))
+    _ = invited("al").send(handing_in(id, wasteful_setup()))
     expect becomes_true(
       5s,
       () => tab.texts(css(".classmate :is(strong, small)")) == ["bo", "3 shafts", "al", "4 shafts"],

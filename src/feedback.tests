@@ -2,11 +2,10 @@ import test_tabs { BrowserTab, css }
 import server/backend { fake_user }
 import server/scenarios { TestClient, becomes_true, kill, start }
 import ../share/grading { judge }
-import ./account { joined, signed_in }
 import ./attempts { handing_in, lean_setup, plain_weave_id, weaving_plain, wrong_setup }
+import ./helpers/accounts { id_of, invited, signed_in }
 import ./main { play }
 import ./patterns { published, twill }
-import ./people { id_of, invited }
 import ./progress
 import ./state { Attempt, Pattern }
 
@@ -14,7 +13,7 @@ with scenarios, test_tabs
 
 test "feedback shows above an apprentice's loom until their next attempt, and then stays with it" {
   play(() => {
-    ((ida, _), ann) = (invited("ida", :instructor), joined("ann"))
+    (ida, ann) = (invited("ida", :instructor), invited("ann"))
     id = published(ida, twill())
     _ = ann.send(handing_in(id, wrong_setup()))
     address = "/patterns/{id}/attempts/{id_of(ida, "ann")}/1"
@@ -50,7 +49,7 @@ fn new_notes(apprentice: TestClient) -> List<Text> {
 
 test "notes on any attempts are new until the next is accepted, and again once they're changed" {
   play(() => {
-    (admin, ann) = (signed_in("admin"), joined("ann"))
+    (admin, ann) = (signed_in("admin"), invited("ann"))
     (id, ann_id) = (plain_weave_id(admin), id_of(admin, "ann"))
     for threading in ["111111", "222222"] { _ = ann.send(weaving_plain(id, threading)) }
     expect new_notes(ann).is_empty()
@@ -97,7 +96,7 @@ test "a note from an earlier release is new only while its attempt is the latest
 
 test "one instructor's feedback doesn't overwrite another's, and an apprentice can't write any" {
   play(() => {
-    (admin, (ida, _), ann) = (signed_in("admin"), invited("ida", :instructor), joined("ann"))
+    (admin, ida, ann) = (signed_in("admin"), invited("ida", :instructor), invited("ann"))
     (id, ann_id) = (published(ida, twill()), id_of(ida, "ann"))
     writing = Server.feedback.write(id, ann_id, 1, Edit.of("", "Good start."))
     expect ida.send(writing) fails e and e.message == "There's no such attempt."

@@ -1,7 +1,7 @@
 import server/scenarios { TestClient, anonymous }
 import ../share/design { Stage }
-import ./account { joined, signed_in }
 import ./attempts { handing_in, lean_setup, wasteful_setup, wrong_setup }
+import ./helpers/accounts { invited, signed_in }
 import ./main { play }
 import ./patterns { move_to, published, twill }
 import ./scenes/releasing { sat }
@@ -21,7 +21,7 @@ test "each person counts once, a draft has no count, and a visitor is refused" {
     _ = admin.send(Server.patterns.add(twill("Tweed")))
     expect counts_for(admin).is_empty()
 
-    (ann, bo, cy) = (joined("ann"), joined("bo"), joined("cy"))
+    (ann, bo, cy) = (invited("ann"), invited("bo"), invited("cy"))
     for setup in [wasteful_setup(), lean_setup(), wrong_setup()] {
       _ = ann.send(handing_in(id, setup))
     }
@@ -38,7 +38,7 @@ test "until a test piece's release, only instructors are sent its count" {
   play(() => {
     admin = signed_in("admin")
     id = published(admin, trial())
-    apprentices = [sat("ann", id, [lean()]), sat("bo", id, [miss()]), joined("cy")]
+    apprentices = [sat("ann", id, [lean()]), sat("bo", id, [miss()]), invited("cy")]
     for next in [Stage.closed, Stage.released] {
       expect counts_for(admin) == [(id, 1, 3)]
       for apprentice in apprentices { expect counts_for(apprentice).is_empty() }

@@ -2,9 +2,8 @@ import test_tabs { css }
 import server/scenarios { TestClient, anonymous, becomes_true }
 import ../share/cloth { Cloth }
 import ../share/design { Title }
-import ./account { joined, signed_in }
+import ./helpers/accounts { invited, signed_in }
 import ./main { play }
-import ./people { invited }
 
 // Four threads and three rows. The first and last threads are alike, so it takes three shafts.
 pub fn twill(title: Title = "Twill") -> Design {
@@ -35,14 +34,14 @@ fn titles_for(person: TestClient) -> List<Text> {
 
 test "a new class has no patterns, and a visitor can't ask for them" with scenarios, test_tabs {
   play(() => {
-    expect joined("ann").open_tab("/").is_visible("There are no patterns yet.")
+    expect invited("ann").open_tab("/").is_visible("There are no patterns yet.")
     expect anonymous().send(Server.patterns.list()) fails e and e.kind is :signed_out
   })
 }
 
 test "an apprentice sees a pattern once it's published, and still when it's closed" with scenarios {
   play(() => {
-    ((ida, _), ann) = (invited("ida", :instructor), joined("ann"))
+    (ida, ann) = (invited("ida", :instructor), invited("ann"))
     id = ida.send(Server.patterns.add(twill()))
     expect titles_for(ida) == ["Twill"] and titles_for(ann).is_empty()
     expect ann.send(Server.patterns.get(id)) fails e and e.kind is :not_found
@@ -55,7 +54,7 @@ test "an apprentice sees a pattern once it's published, and still when it's clos
 
 test "an apprentice can't add, change, close or delete a pattern" with scenarios {
   play(() => {
-    (ann, id) = (joined("ann"), published(signed_in("admin"), twill()))
+    (ann, id) = (invited("ann"), published(signed_in("admin"), twill()))
     seen = Seen.of(ann.send(Server.patterns.get(id)))
     change = Edit.of(twill(), twill("Mine"))
     expect ann.send(Server.patterns.add(twill())) fails e and e.kind is :forbidden
@@ -69,7 +68,7 @@ test "an apprentice can't add, change, close or delete a pattern" with scenarios
 test "an instructor can't overwrite, publish or delete what another has since changed"
     with scenarios {
   play(() => {
-    ((ida, _), admin) = (invited("ida", :instructor), signed_in("admin"))
+    (ida, admin) = (invited("ida", :instructor), signed_in("admin"))
     id = ida.send(Server.patterns.add(twill()))
     seen = Seen.of(ida.send(Server.patterns.get(id)))
     _ = admin.send(Server.patterns.update(id, Edit.of(twill(), twill("Serge"))))
@@ -89,7 +88,7 @@ test "the samples are published in order, and only once" with scenarios {
   play(() => {
     admin = signed_in("admin")
     for _ in 0..2 { admin.send(Server.patterns.load_samples()) }
-    expect titles_for(joined("ann")) == samples.all.map(design => Text(design.title))
+    expect titles_for(invited("ann")) == samples.all.map(design => Text(design.title))
   })
 }
 
@@ -111,7 +110,7 @@ test "a ragged grid that's sent straight to the server is refused" with scenario
 
 test "the samples appear in an apprentice's open tab" with scenarios, test_tabs {
   play(() => {
-    ann = joined("ann").open_tab("/")
+    ann = invited("ann").open_tab("/")
     signed_in("admin").open_tab("/").click("Start with the classic weaves")
     expect becomes_true(5s, () => ann.count(css(".pattern-card")) == 8)
     expect ann.texts(css(".pattern-card h2"))[3] == "Herringbone"
@@ -121,7 +120,7 @@ test "the samples appear in an apprentice's open tab" with scenarios, test_tabs 
 
 test "an instructor publishes a pattern, closes it, and deletes it" with scenarios, test_tabs {
   play(() => {
-    (admin, ann) = (signed_in("admin"), joined("ann"))
+    (admin, ann) = (signed_in("admin"), invited("ann"))
     tab = admin.open_tab("/patterns/{admin.send(Server.patterns.add(twill()))}")
     expect tab.texts(css("h1 .badge")) == ["Draft"]
     tab.click("Publish")

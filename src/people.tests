@@ -1,33 +1,11 @@
 import test_tabs { open_tab }
 import server/scenarios { TestClient, anonymous, checkpoint, kill, start, wait }
-import ./account { mailed_code, signed_in }
+import ./account
+import ./helpers/accounts { accept, code_from, id_of, invited, mailed_code, signed_in }
 import ./main { play }
 import ./people
 import ./reset
 import ./roles { Role }
-
-// Returns someone whom the admin has invited, and their account's id.
-pub fn invited(name: Str, role: Role = :apprentice) -> (TestClient, Text) {
-  admin = signed_in("admin")
-  accept(code_from(admin, name, role))
-  (signed_in(name), id_of(admin, name))
-}
-
-// Sends an invitation, and returns the code in its link.
-pub fn code_from(sender: TestClient, name: Str, role: Role) -> Text {
-  since = checkpoint()
-  sender.send(Server.people.invite(name, "{name}@example.com", role))
-  mailed_code(name, since)
-}
-
-pub fn accept(code: Str) {
-  anonymous().send(Server.reset.set_password(code, "a-password"))
-}
-
-pub fn id_of(staff: TestClient, name: Str) -> Text {
-  everyone = staff.send(Server.people.list())
-  copy (everyone.first_where(it => it.email == "{name}@example.com") else panic("not listed")).id
-}
 
 test "an admin invites an instructor, demotes them, and disables them" with scenarios, test_tabs {
   play(() => {
@@ -52,7 +30,7 @@ test "an admin invites an instructor, demotes them, and disables them" with scen
 
 test "instructors can't give a role, or change their equals or an admin" with scenarios {
   play(() => {
-    ((ann, _), _) = (invited("ann", :instructor), invited("bo", :instructor))
+    (ann, _) = (invited("ann", :instructor), invited("bo", :instructor))
     inviting = Server.people.invite("cy", "cy@example.com", :instructor)
     expect ann.send(inviting) fails e and e.kind is :forbidden
     for person in ann.send(Server.people.list()) {
@@ -63,7 +41,8 @@ test "instructors can't give a role, or change their equals or an admin" with sc
 
 test "an admin can disable another, even the first, but not themselves" with scenarios {
   play(() => {
-    ((ann, ann_id), first) = (invited("ann", :admin), signed_in("admin"))
+    (ann, first) = (invited("ann", :admin), signed_in("admin"))
+    ann_id = id_of(first, "ann")
     ann.send(Server.people.set_disabled(id_of(ann, "admin"), true))
     expect first.send(Server.people.list()) fails e and e.kind is :signed_out
     expect ann.send(Server.people.set_disabled(ann_id, true)) fails e and e.kind is :forbidden
@@ -73,7 +52,8 @@ test "an admin can disable another, even the first, but not themselves" with sce
 test "disabling or demoting an admin withdraws the invitations that they were the last to send"
     with scenarios {
   play(() => {
-    (admin, (ida, ida_id)) = (signed_in("admin"), invited("ida", :admin))
+    (admin, ida) = (signed_in("admin"), invited("ida", :admin))
+    ida_id = id_of(admin, "ida")
     jo_code = code_from(ida, "jo", :admin)
     accept(code_from(ida, "kit", :apprentice))
     _ = code_from(ida, "lu", :apprentice)

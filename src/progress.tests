@@ -2,14 +2,14 @@ import calls { Edit }
 import test_tabs { css }
 import server/scenarios { TestClient }
 import ../share/setup { setup_of }
-import ./account { joined, signed_in }
 import ./attempts {
   handing_in, lean_setup, plain_weave_id, wasteful_setup, weaving_plain, wrong_setup,
 }
 import ./feedback
+import ./helpers/accounts { id_of, invited, signed_in }
 import ./main { play }
 import ./patterns { published, twill }
-import ./people { id_of, invited }
+import ./people
 import ./scenes/reviewing { rows }
 
 with scenarios, test_tabs
@@ -19,7 +19,7 @@ with scenarios, test_tabs
 fn a_week_in(admin: TestClient) {
   ids = ["Twill", "Serge", "Denim"].map(title => published(admin, twill(title)))
   _ = admin.send(Server.patterns.add(twill("Tweed")))
-  (ann, bo, _) = (joined("ann"), joined("bo"), joined("cy"))
+  (ann, bo, _) = (invited("ann"), invited("bo"), invited("cy"))
   for setup in [wasteful_setup(), lean_setup(), wasteful_setup(), wrong_setup()] {
     _ = ann.send(handing_in(ids[0], setup))
   }
@@ -73,7 +73,8 @@ test "the class table has each current apprentice's best attempt at each publish
     tab = admin.open_tab("/class")
     expect tab.has_text(css("main"), "No apprentices have joined yet.")
     a_week_in(admin)
-    admin.send(Server.people.set_disabled(invited("di").1, true))
+    _ = invited("di")
+    admin.send(Server.people.set_disabled(id_of(admin, "di"), true))
     admin.send(Server.people.invite("ed", "ed@example.com", :apprentice))
     tab.reload()
 
@@ -107,7 +108,7 @@ test "the class table marks just the results that came after a pass, and counts 
       ("cy", ["123456", "123412"]),
     ]
     for (name, threadings) in courses {
-      apprentice = joined(name)
+      apprentice = invited(name)
       for threading in threadings { _ = apprentice.send(weaving_plain(id, threading)) }
     }
 

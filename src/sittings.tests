@@ -3,7 +3,7 @@ import tasks
 import test_tabs { css }
 import server/scenarios { TestClient, checkpoint, kill, wait }
 import ../share/design { Design }
-import ./account { joined, signed_in }
+import ./helpers/accounts { invited, signed_in }
 import ./main { play }
 import ./patterns { move_to, published, twill, with_its_grid }
 import ./scenes/setting_terms { trial, usual_terms }
@@ -35,7 +35,7 @@ fn deadlines(person: TestClient, pattern_id: Str) -> List<Moment> {
 
 test "only an apprentice can start, and only at an open test piece whose terms they saw" {
   play(() => {
-    (admin, ann) = (signed_in("admin"), joined("ann"))
+    (admin, ann) = (signed_in("admin"), invited("ann"))
     id = admin.send(Server.patterns.add(trial()))
     expect ann.send(starting(id)) fails e and e.kind is :not_found
     move_to(admin, id, :closed)
@@ -59,7 +59,7 @@ test "only an apprentice can start, and only at an open test piece whose terms t
 
 test "a sitting is saved once, through crashes and starts from three devices at once" {
   play(() => {
-    (admin, ann) = (signed_in("admin"), joined("ann"))
+    (admin, ann) = (signed_in("admin"), invited("ann"))
     id = published(admin, trial())
     _ = simulate(() => tasks.map_index(3, _ => ann.post_call(starting(id))))
     ann.send(starting(id))
@@ -77,7 +77,7 @@ test "a test piece that's been started can be renamed or copied, and nothing mor
     admin = signed_in("admin")
     id = published(admin, trial())
     seen = Seen.of(admin.send(Server.patterns.get(id)))
-    joined("ann").send(starting(id))
+    invited("ann").send(starting(id))
 
     reason = "Someone has started this test piece"
     longer = trial(Terms { ..usual_terms, minutes: 60 })
@@ -117,7 +117,7 @@ test "a grid that's being redrawn as someone starts can be saved as a new draft,
     id = published(admin, trial())
     tab = admin.open_tab("/patterns/{id}/edit")
     tab.click("Invert")
-    joined("ann").send(starting(id))
+    invited("ann").send(starting(id))
     wait(5s)
     expect tab.has_text(css(".alert"), "Someone started a sitting while you were redrawing")
     tab.type("Shafts", "8")
@@ -131,7 +131,7 @@ test "a grid that's being redrawn as someone starts can be saved as a new draft,
 test "of a start and a change that race, exactly one is saved" {
   play(() => {
     simulate(only: [], () => {
-      (admin, ann) = (signed_in("admin"), joined("ann"))
+      (admin, ann) = (signed_in("admin"), invited("ann"))
       id = published(admin, trial())
       seen = Seen.of(admin.send(Server.patterns.get(id)))
       replies = tasks.map_index(2, i => {
@@ -151,7 +151,7 @@ test "an apprentice sees the name, note and terms, and the grid once they've con
   play(() => {
     admin = signed_in("admin")
     id = published(admin, Design { ..trial(), brief: "Take your time." })
-    tab = joined("ann").open_tab("/")
+    tab = invited("ann").open_tab("/")
     expect tab.texts(css(".caption :is(h2, span)"))
       == ["Trial", "Test piece", "6 shafts, 3 attempts, 30 minutes"]
     expect tab.count(css(".swatch")) == 0 and not tab.screen().contains("threads")

@@ -5,12 +5,12 @@ import server/scenarios { TestClient, becomes_true, kill, start }
 import ../../share/design { Stage }
 import ../../share/grading { Grade, leanest_setup }
 import ../../share/setup { Setup }
-import ../account { joined, sign_in_by_form, signed_in }
 import ../attempts
+import ../helpers/accounts { accept, code_from, id_of, invited, sign_in_by_form, signed_in }
 import ../main { play }
 import ../pass_counts
 import ../patterns { move_to, published, twill }
-import ../people { accept, code_from, id_of }
+import ../people
 import ./releasing { sat }
 import ./setting_terms { trial }
 import ./sitting { lean, miss }
@@ -21,8 +21,8 @@ with scenarios, test_tabs
 fn new_class() -> (TestClient, TestClient) {
   admin = signed_in("admin")
   admin.send(Server.patterns.load_samples())
-  for name in ["ann", "bo", "cy"] { _ = joined(name) }
-  (admin, joined("di"))
+  for name in ["ann", "bo", "cy"] { _ = invited(name) }
+  (admin, invited("di"))
 }
 
 fn pattern_id(person: TestClient, title: Str) -> Text {
@@ -196,7 +196,7 @@ test "while the class is empty, no card has a line, and both orders are the same
     admin = signed_in("admin")
     admin.send(Server.patterns.load_samples())
     if each(false, true) {
-      _ = joined("ann")
+      _ = invited("ann")
       earn("ann", "Satin", :extra_credit)
       admin.send(Server.people.set_disabled(id_of(admin, "ann"), true))
     }

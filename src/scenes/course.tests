@@ -4,14 +4,14 @@ import calls { Edit }
 import server/scenarios { TestClient, kill, start }
 import ../../share/grading { Grade }
 import ../../share/setup { Setup, setup_of }
-import ../account { joined, signed_in }
 import ../attempts { handing_in, lean_setup, renumbered_setup, wasteful_setup }
 import ../classmates
 import ../feedback
+import ../helpers/accounts { id_of, invited, signed_in }
 import ../main { play }
 import ../pass_counts { Breakdown, PassCount }
 import ../patterns { move_to, published, twill }
-import ../people { id_of }
+import ../people
 import ../progress
 
 with scenarios
@@ -161,7 +161,7 @@ fn play_course(steps: [Step]) {
     admin = signed_in("admin")
     var class = Class {
       admin,
-      clients: Apprentice.all.map(it => joined(it.name)),
+      clients: Apprentice.all.map(it => invited(it.name)),
       ids: Apprentice.all.map(it => id_of(admin, it.name)),
       pattern_ids: Weave.all.map(it => published(admin, twill(it.name))),
     }

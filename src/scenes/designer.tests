@@ -3,8 +3,8 @@ import test_tabs { BrowserTab, css }
 import server/scenarios { TestClient, wait }
 import ../../share/cloth { Cloth }
 import ../../share/design { Design }
-import ../account { joined, signed_in }
 import ../attempts { handing_in, lean_setup }
+import ../helpers/accounts { invited, signed_in }
 import ../main { play }
 import ../patterns { published, twill }
 import ./loom { drawing, ticks }
@@ -205,7 +205,7 @@ test "a grid that's being redrawn isn't lost when the first attempt comes in" {
     id = published(admin, twill())
     tab = admin.open_tab("/patterns/{id}/edit")
     tab.click("Invert")
-    _ = joined("ann").send(handing_in(id, lean_setup()))
+    _ = invited("ann").send(handing_in(id, lean_setup()))
     wait(5s)
     expect drawing(tab, ".fixed-grid", 4) == ["..#.", "#..#", ".#.."]
   })
@@ -224,7 +224,7 @@ test "whenever the first attempt comes, an edit can be saved, with its grid or w
 
     absence = each(Absence.stays, Absence.reloads, Absence.goes_elsewhere)
     if absence is :goes_elsewhere { tab.click("Patterns") }
-    _ = joined("ann").send(handing_in(id, lean_setup()))
+    _ = invited("ann").send(handing_in(id, lean_setup()))
     wait(5s)
     if absence is :reloads { tab.reload() }
     if absence is :goes_elsewhere { tab.visit("/patterns/{id}/edit") }
@@ -250,7 +250,7 @@ test "whenever the first attempt comes, an edit can be saved, with its grid or w
 
 test "an apprentice isn't offered the designer, and is refused at its address" {
   play(() => {
-    (ann, id) = (joined("ann"), published(signed_in("admin"), twill()))
+    (ann, id) = (invited("ann"), published(signed_in("admin"), twill()))
     tab = ann.open_tab("/")
     expect not tab.is_visible("New pattern")
     tab.visit("/patterns/{each("new", "{id}/edit", "{id}/copy")}")

@@ -2,11 +2,11 @@
 // that device's unfinished work, or else the last attempt, as NOTES.md says.
 import test_tabs { BrowserTab, open_tab }
 import server/scenarios { wait }
-import ../account { joined, sign_in_by_form, signed_in }
+import ../../share/setup { setup_of }
 import ../attempts { handing_in }
+import ../helpers/accounts { invited, sign_in_by_form, signed_in }
 import ../main { play }
 import ../patterns { published, twill }
-import ../../share/setup { setup_of }
 
 with scenarios, test_tabs
 
@@ -21,7 +21,7 @@ fn shows(tab: BrowserTab, shaft: Int) -> Bool {
 fn play_steps(steps: [Step]) {
   play(() => {
     id = published(signed_in("admin"), twill())
-    _ = joined("ann").send(handing_in(id, setup_of("1111", ["....", "....", "...."])))
+    _ = invited("ann").send(handing_in(id, setup_of("1111", ["....", "....", "...."])))
     tabs = Device.all.map(device => open_tab("/patterns/{id}", browser: device.name))
     for tab in tabs { sign_in_by_form(tab, "ann", "a-password") }
 
@@ -76,7 +76,7 @@ test "unfinished work outlasts an attempt from the other device" {
 
 test "a hidden tab that's behind doesn't take an earlier setup for the last attempt" {
   play(() => {
-    (ann, id) = (joined("ann"), published(signed_in("admin"), twill()))
+    (ann, id) = (invited("ann"), published(signed_in("admin"), twill()))
     _ = ann.send(handing_in(id, setup_of("1111", ["....", "....", "...."])))
     behind = open_tab("/patterns/{id}")
     sign_in_by_form(behind, "ann", "a-password")

@@ -1,8 +1,8 @@
 // A drag sets every square that it crosses and no other, however far the pointer goes in one move.
 import test_tabs { BrowserTab, css }
 import server/scenarios
-import ../account { joined, signed_in }
 import ../attempts { plain_weave_id }
+import ../helpers/accounts { invited, signed_in }
 import ../main { play }
 import ./loom { ticks }
 
@@ -86,7 +86,7 @@ test "in the designer, a drag ticks or unticks just what it crosses, as one Undo
 test "at the loom, a drag ticks just what it crosses, as one Undo" {
   set_time_limit(2m)
   play(() => {
-    tab = joined("ann").open_tab("/patterns/{plain_weave_id(signed_in("admin"))}")
+    tab = invited("ann").open_tab("/patterns/{plain_weave_id(signed_in("admin"))}")
     (grid, across) = each((".lift_plan", 4), (".threading", 6))
     expect_drags_to_set(tab, grid, across)
   })

@@ -8,11 +8,11 @@ import ../../share/design { Design }
 import ../../share/grading { Grade }
 import ../../share/setup { setup_of }
 import ../../share/terms { Terms }
-import ../account { joined, signed_in }
 import ../attempts
+import ../helpers/accounts { invited, signed_in }
 import ../main { play }
 import ../patterns { move_to, published }
-import ../sittings { starting }
+import ../sittings
 import ./loom { raise, thread, ticks }
 
 with scenarios, test_tabs
@@ -35,7 +35,7 @@ fn results(person: TestClient, pattern_id: Str) -> List<(Grade, Int)> {
 
 test "Hand in waits for the server, and a lift that's mended meanwhile takes another press" {
   play(() => {
-    (ann, id) = (joined("ann"), published(signed_in("admin"), plain(short_terms)))
+    (ann, id) = (invited("ann"), published(signed_in("admin"), plain(short_terms)))
     tab = ann.open_tab("/patterns/{id}")
     for label in ["Start", "Start now"] { tab.click(label) }
     set_up_the_miss(tab)
@@ -57,7 +57,7 @@ test "Hand in waits for the server, and a lift that's mended meanwhile takes ano
 
 test "a hand-in that's refused after an outage is explained, and can be made again" {
   play(() => {
-    (admin, ann) = (signed_in("admin"), joined("ann"))
+    (admin, ann) = (signed_in("admin"), invited("ann"))
     id = published(admin, plain())
     tab = ann.open_tab("/patterns/{id}")
     set_up_the_miss(tab)
@@ -78,7 +78,7 @@ test "a hand-in that's refused after an outage is explained, and can be made aga
 
 test "a server that answers but can't save isn't asked for ever" {
   play(() => {
-    tab = joined("ann").open_tab("/patterns/{published(signed_in("admin"), plain())}")
+    tab = invited("ann").open_tab("/patterns/{published(signed_in("admin"), plain())}")
     set_up_the_miss(tab)
     set_disk_fault(:full)
     tab.click("Hand in")
@@ -89,7 +89,7 @@ test "a server that answers but can't save isn't asked for ever" {
 
 test "a press counts, however soon it follows the last" {
   play(() => {
-    (ann, id) = (joined("ann"), published(signed_in("admin"), plain()))
+    (ann, id) = (invited("ann"), published(signed_in("admin"), plain()))
     tab = ann.open_tab("/patterns/{id}")
     set_up_the_miss(tab)
     for label in ["Hand in", "Raise shaft 2 in row 2", "Hand in"] { tab.press_in(label, "enter") }
@@ -99,7 +99,7 @@ test "a press counts, however soon it follows the last" {
 
 test "the news of a pass isn't told again on coming back to the loom" {
   play(() => {
-    tab = joined("ann").open_tab("/patterns/{published(signed_in("admin"), plain())}")
+    tab = invited("ann").open_tab("/patterns/{published(signed_in("admin"), plain())}")
     set_up_the_miss(tab)
     raise(tab, 2, [2])
     for label in ["Hand in", "See classmates' setups"] { tab.click(label) }
@@ -126,7 +126,7 @@ fn handed_in(ann: TestClient, id: Str) -> List<Int> {
 // Ann has one attempt, and changes her loom. From then on she presses Hand in whenever she can.
 fn play_trouble(trouble: Trouble, terms: Terms?, steps: [Step]) {
   play(() => {
-    (ann, id) = (joined("ann"), published(signed_in("admin"), plain(terms)))
+    (ann, id) = (invited("ann"), published(signed_in("admin"), plain(terms)))
     if terms is some(given) { ann.send(Server.sittings.start(id, Seen.of(given))) }
     first = setup_of("1111", ["....", "...."])
     _ = ann.send(Server.attempts.hand_in(id, Seen.of(plain().cloth), first))

@@ -3,8 +3,8 @@ import test_tabs { BrowserTab, css }
 import server/scenarios
 import ../../share/cloth { Cloth }
 import ../../share/design { Design }
-import ../account { joined, signed_in }
 import ../attempts { plain_weave_id, weaving_plain }
+import ../helpers/accounts { invited, signed_in }
 import ../main { play }
 import ../patterns { published }
 import ../samples
@@ -16,7 +16,7 @@ with scenarios, test_tabs
 
 fn twill_blocks(width: Int, height: Int) -> BrowserTab {
   signed_in("admin").send(Server.patterns.load_samples())
-  tab = joined("ann").open_tab("/")
+  tab = invited("ann").open_tab("/")
   tab.resize(width, height)
   tab.click("Twill blocks")
   tab
@@ -40,7 +40,7 @@ fn are_buttons_covered(tab: BrowserTab, notice: Str) -> Bool {
 
 test "on a laptop, the notice after a miss covers neither Hint nor Hand in" {
   play(() => {
-    tab = joined("ann").open_tab("/patterns/{plain_weave_id(signed_in("admin"))}")
+    tab = invited("ann").open_tab("/patterns/{plain_weave_id(signed_in("admin"))}")
     tab.resize(1366, 768)
     thread(tab, [1, 1, 1, 1, 1, 1])
     tab.click("Hand in")
@@ -64,7 +64,7 @@ fn blank(threads: Int, rows: Int) -> Design {
 test "on a laptop, a pattern of any height opens with threading in view, under the longest note" {
   set_time_limit(2m)
   play(() => {
-    (admin, tab) = (signed_in("admin"), joined("ann").open_tab("/"))
+    (admin, tab) = (signed_in("admin"), invited("ann").open_tab("/"))
     tab.resize(1366, 768)
     for rows in 2..=16 {
       for (threads, brief) in [(2, ""), (16, "Mind it. ".repeat(66))] {
@@ -77,7 +77,7 @@ test "on a laptop, a pattern of any height opens with threading in view, under t
 
 test "on a laptop, the tallest test piece opens with threading in view too" {
   play(() => {
-    ann = joined("ann")
+    ann = invited("ann")
     brief = each("", "Mind it. ".repeat(66))
     id = published(signed_in("admin"), Design { ..blank(16, 16), brief, terms: usual_terms })
     ann.send(starting(id))
@@ -90,7 +90,7 @@ test "on a laptop, the tallest test piece opens with threading in view too" {
 test "at any size of window, neither a miss nor a refusal covers Hint or Hand in" {
   set_time_limit(2m)
   play(() => {
-    (ann, id) = (joined("ann"), plain_weave_id(signed_in("admin")))
+    (ann, id) = (invited("ann"), plain_weave_id(signed_in("admin")))
     (misses, notice) = each((1, ".toast"), (300, "#notices > *"))
     for number in 0..misses {
       _ = ann.send(weaving_plain(id, ["111111", "222222"][number % 2]))
@@ -127,7 +127,7 @@ test "a grid that's cut off at the side says so, with any number of shafts" {
     admin = signed_in("admin")
     threads = each(10, 16)
     id = published(admin, blank(threads, 4))
-    tab = joined("ann").open_tab("/patterns/{id}")
+    tab = invited("ann").open_tab("/patterns/{id}")
     for _ in 4..16 {
       expect_whole_or_told(tab)
       tab.click("Add a shaft")
@@ -150,7 +150,7 @@ test "a grid that's cut off at the side says so, with any number of shafts" {
 fn class_table(patterns: [Design]) -> BrowserTab {
   admin = signed_in("admin")
   for design in patterns { _ = published(admin, design) }
-  for name in ["ann", "bo", "cy", "di"] { _ = joined(name) }
+  for name in ["ann", "bo", "cy", "di"] { _ = invited(name) }
   admin.open_tab("/class")
 }
 

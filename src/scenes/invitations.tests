@@ -2,9 +2,10 @@
 // server and on a plain model, which follows NOTES.md.
 import tasks
 import server/scenarios { anonymous, checkpoint, kill, start, wait }
-import ../account { mailed_code, signed_in }
+import ../account
+import ../helpers/accounts { accept, code_from, id_of, invited, signed_in }
 import ../main { play }
-import ../people { accept, code_from, id_of, invited }
+import ../people
 import ../reset
 import ../roles { Role }
 
@@ -39,8 +40,8 @@ fn may_invite(sender: Account, place: Place, role: Role) -> Bool {
 fn play_steps(steps: [Step]) {
   play(() => {
     admin = signed_in("admin")
-    var senders = Sender.all.map(it => Account { id: invited(it.name, :admin).1 })
-    var clients = Sender.all.map(it => signed_in(it.name))
+    var clients = Sender.all.map(it => invited(it.name, :admin))
+    var senders = Sender.all.map(it => Account { id: id_of(admin, it.name) })
     var places = Guest.all.map(_ => Place.outside), codes = List<Text>()
 
     for step in steps {
@@ -160,16 +161,15 @@ test "raising an invitee's role makes someone the sender, and keeping or lowerin
 
 test "the link of someone whom Max invited and Ida made an admin rests on Ida alone" {
   play(() => {
-    (admin, (max, max_id), (ida, ida_id)) =
-      (signed_in("admin"), invited("max", :admin), invited("ida", :admin))
+    (admin, max, ida) = (signed_in("admin"), invited("max", :admin), invited("ida", :admin))
     code = code_from(max, "jo", :apprentice)
     ida.send(Server.people.set_role(id_of(ida, "jo"), :admin))
     if each(true, false) {
-      admin.send(Server.people.set_disabled(ida_id, true))
+      admin.send(Server.people.set_disabled(id_of(admin, "ida"), true))
       expect accept(code) fails e and e.message == "This link has been used or has expired."
       expect admin.send(Server.people.list()).map(it => it.name) == ["Admin", "max", "ida"]
     } else {
-      admin.send(Server.people.set_disabled(max_id, true))
+      admin.send(Server.people.set_disabled(id_of(admin, "max"), true))
       accept(code)
       expect signed_in("jo").send(Server.account.is_admin())
     }
@@ -180,7 +180,8 @@ test "an invitation that races with its sender's removal doesn't outlast it" {
   play(() => {
     is_demoted = each(true, false)
     simulate(only: [], () => {
-      (admin, (ida, ida_id)) = (signed_in("admin"), invited("ida", :admin))
+      (admin, ida) = (signed_in("admin"), invited("ida", :admin))
+      ida_id = id_of(admin, "ida")
       replies = tasks.map_index(2, i => {
         if i == 0 {
           return ida.post_call(Server.people.invite("jo", "jo@example.com", :admin))
@@ -202,7 +203,8 @@ test "an invitation that races with its sender's removal doesn't outlast it" {
 test "a link that's followed as its sender is disabled gives a whole account or none" {
   play(() => {
     simulate(only: [], () => {
-      (admin, (ida, ida_id)) = (signed_in("admin"), invited("ida", :admin))
+      (admin, ida) = (signed_in("admin"), invited("ida", :admin))
+      ida_id = id_of(admin, "ida")
       code = code_from(ida, "jo", :admin)
       replies = tasks.map_index(2, i => {
         if i == 0 {

@@ -3,7 +3,7 @@ import test_tabs { BrowserTab, css }
 import server/scenarios
 import ../../share/cloth { Cloth }
 import ../../share/design { Design }
-import ../account { joined, signed_in }
+import ../helpers/accounts { invited, signed_in }
 import ../main { play }
 import ../patterns { published }
 
@@ -21,7 +21,7 @@ fn is_focus_covered(tab: BrowserTab) -> Bool {
 
 test "in a narrow window, the arrows don't take the focus under the nav" {
   play(() => {
-    tab = joined("ann").open_tab("/patterns/{published(signed_in("admin"), largest())}")
+    tab = invited("ann").open_tab("/patterns/{published(signed_in("admin"), largest())}")
     tab.resize(390, 640)
     tab.focus("Raise shaft 1 in row 1")
     for _ in 0..6 {
@@ -37,7 +37,7 @@ test "no bar covers the focus in any grid, going down or up, in a narrow window 
     admin = signed_in("admin")
     (id, width) = (published(admin, largest()), each(390, 1280))
     (loom, designer) =
-      (joined("ann").open_tab("/patterns/{id}"), admin.open_tab("/patterns/{id}/edit"))
+      (invited("ann").open_tab("/patterns/{id}"), admin.open_tab("/patterns/{id}/edit"))
     for (tab, square) in [
       (loom, "Thread 1 on shaft 1"),
       (loom, "Raise shaft 1 in row 1"),

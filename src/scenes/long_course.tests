@@ -1,11 +1,10 @@
 // The instructor's screens at the end of a long course, whose attempts take many pages of a table.
 import test_tabs { css }
 import server/scenarios { becomes_true }
-import ../account { signed_in }
 import ../attempts { handing_in, lean_setup, wasteful_setup, wrong_setup }
+import ../helpers/accounts { invited, signed_in }
 import ../main { play }
 import ../patterns { published, twill }
-import ../people { invited }
 import ./reviewing { rows }
 
 with scenarios, test_tabs
@@ -13,10 +12,9 @@ with scenarios, test_tabs
 test "an instructor can reach the first and the last of 3,000 attempts" {
   set_time_limit(10m)
   play(() => {
-    (admin, (ann, _), (bo, _), (cy, _)) =
-      (signed_in("admin"), invited("ann"), invited("bo"), invited("cy"))
+    (admin, ann, bo, cy) = (signed_in("admin"), invited("ann"), invited("bo"), invited("cy"))
     (id, other_id) = (published(admin, twill()), published(admin, twill("Serge")))
-    others = List.filled_by(8, at => invited("other-{at}").0)
+    others = List.filled_by(8, at => invited("other-{at}"))
 
     // Cy's one attempt is the oldest, and Ann's extra credit is in the middle of her 300.
     _ = cy.send(handing_in(other_id, lean_setup()))

@@ -2,19 +2,19 @@
 import calls { Edit }
 import test_tabs { BrowserTab, css }
 import server/scenarios { TestClient }
-import ../account { joined, signed_in }
+import ../account
 import ../attempts { handing_in, lean_setup }
 import ../feedback
+import ../helpers/accounts { id_of, invited, signed_in }
 import ../main { play }
 import ../patterns { published, twill }
-import ../people { id_of }
 
 with scenarios, test_tabs
 
 const long_mailbox = "w".repeat(64)
 
 fn with_widest_name() -> TestClient {
-  person = joined(long_mailbox)
+  person = invited(long_mailbox)
   _ = person.send(Server.account.rename(Edit.of(long_mailbox, "W".repeat(100))))
   person
 }
@@ -47,7 +47,7 @@ fn expect_to_fit(tab: BrowserTab, address: Str) {
 test "the longest names and titles fit every screen that shows them" {
   set_time_limit(2m)
   play(() => {
-    (admin, ann, bo) = (signed_in("admin"), with_widest_name(), joined("bo"))
+    (admin, ann, bo) = (signed_in("admin"), with_widest_name(), invited("bo"))
     _ = admin.send(Server.account.rename(Edit.of("Admin", "W".repeat(100))))
     (id, ann_id) = (published(admin, twill("W".repeat(60))), id_of(admin, long_mailbox))
     for apprentice in [copy ann, copy bo] { _ = apprentice.send(handing_in(id, lean_setup())) }

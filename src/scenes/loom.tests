@@ -4,8 +4,8 @@ import test_tabs { BoundingBox, BrowserTab, css, open_blank_tab, open_tab, role 
 import server/scenarios { becomes_true, wait }
 import ../../share/cloth { Cloth }
 import ../../share/design { Design }
-import ../account { joined, sign_in_by_form, signed_in }
 import ../attempts { handing_in, plain_weave_id, wasteful_setup }
+import ../helpers/accounts { invited, sign_in_by_form, signed_in }
 import ../main { play }
 import ../patterns { move_to, published, twill }
 
@@ -49,7 +49,7 @@ fn outcome(tab: BrowserTab) -> List<Text> { tab.texts(css(".outcome :is(strong, 
 
 test "the cloth is drawn as it's set up, with a mark on each crossing that differs" {
   play(() => {
-    tab = joined("ann").open_tab("/patterns/{published(signed_in("admin"), twill())}")
+    tab = invited("ann").open_tab("/patterns/{published(signed_in("admin"), twill())}")
     expect drawing(tab, ".target .cloth", 4) == ["##.#", ".##.", "#.##"]
     expect tab.name_of(css(".target .cloth")).contains("Thread 3 is up in rows: 2, 3.")
     expect outcome(tab)[0] == "4 threads need a shaft" and tab.is_disabled("Hand in")
@@ -79,7 +79,7 @@ test "the cloth is drawn as it's set up, with a mark on each crossing that diffe
 
 test "a mark sits on the crossing that it's about" {
   play(() => {
-    tab = joined("ann").open_tab("/patterns/{published(signed_in("admin"), twill())}")
+    tab = invited("ann").open_tab("/patterns/{published(signed_in("admin"), twill())}")
     solve(tab)
     raise(tab, 2, [2])
     mark = tab.bounding_box(css(".mark"))
@@ -91,7 +91,7 @@ test "a mark sits on the crossing that it's about" {
 
 test "a setup is handed in once, whatever the network does" {
   play(() => {
-    (ann, id) = (joined("ann"), published(signed_in("admin"), twill()))
+    (ann, id) = (invited("ann"), published(signed_in("admin"), twill()))
     tab = ann.open_tab("/patterns/{id}")
     solve(tab)
     tab.set_network(each(:ok, :lost_request(1), :lost_reply(1), :repeat(5s)))
@@ -104,7 +104,7 @@ test "a setup is handed in once, whatever the network does" {
 
 test "unfinished work outlasts a reload, and Undo brings back a removed shaft" {
   play(() => {
-    tab = joined("ann").open_tab("/patterns/{published(signed_in("admin"), twill())}")
+    tab = invited("ann").open_tab("/patterns/{published(signed_in("admin"), twill())}")
     solve(tab)
     tab.reload()
     tab.click("Remove a shaft")
@@ -117,7 +117,7 @@ test "unfinished work outlasts a reload, and Undo brings back a removed shaft" {
 
 test "on another device, the loom begins as it was last handed in" {
   play(() => {
-    (ann, id) = (joined("ann"), published(signed_in("admin"), twill()))
+    (ann, id) = (invited("ann"), published(signed_in("admin"), twill()))
     _ = ann.send(handing_in(id, wasteful_setup()))
     expect outcome(ann.open_tab("/patterns/{id}"))[0] == "Every crossing matches, on 4 shafts"
   })
@@ -125,7 +125,7 @@ test "on another device, the loom begins as it was last handed in" {
 
 test "work that was handed in gives way to a later attempt from another device" {
   play(() => {
-    (ann, id) = (joined("ann"), published(signed_in("admin"), twill()))
+    (ann, id) = (invited("ann"), published(signed_in("admin"), twill()))
     tab = ann.open_tab("/patterns/{id}")
     thread(tab, [1, 1, 1, 1])
     tab.click("Hand in")
@@ -137,7 +137,7 @@ test "work that was handed in gives way to a later attempt from another device" 
 
 test "an apprentice is told if the pattern is closed or redrawn just before they hand in" {
   play(() => {
-    (admin, ann) = (signed_in("admin"), joined("ann"))
+    (admin, ann) = (signed_in("admin"), invited("ann"))
     id = published(admin, twill())
     tab = ann.open_tab("/patterns/{id}")
     solve(tab)
@@ -162,7 +162,7 @@ test "an apprentice is told if the pattern is closed or redrawn just before they
 
 test "a hint picks out the threads that it's about, and goes at the next change" {
   play(() => {
-    tab = joined("ann").open_tab("/patterns/{published(signed_in("admin"), twill())}")
+    tab = invited("ann").open_tab("/patterns/{published(signed_in("admin"), twill())}")
     thread(tab, [1, 2, 1])
     tab.click("Hint")
     expect tab.has_text(css(".hint"), "Threads 1 and 3 share a shaft")
@@ -174,7 +174,7 @@ test "a hint picks out the threads that it's about, and goes at the next change"
 
 test "the guide's chart shows the mistake that its caption describes" {
   play(() => {
-    tab = joined("ann").open_tab("/")
+    tab = invited("ann").open_tab("/")
     tab.click("Guide")
     expect tab.has_text(css("section"), "You have one sitting")
     expect tab.count(css(".mark")) == 2
@@ -186,7 +186,7 @@ test "the guide's chart shows the mistake that its caption describes" {
 
 test "the chart stays still as a hint comes and goes, and fits a phone" {
   play(() => {
-    tab = joined("ann").open_tab("/patterns/{published(signed_in("admin"), twill())}")
+    tab = invited("ann").open_tab("/patterns/{published(signed_in("admin"), twill())}")
     tab.resize(each(390, 800, 1280), 500)
     thread(tab, [1, 2, 1])
     height = tab.bounding_box(css(".workbench")).height
@@ -198,7 +198,7 @@ test "the chart stays still as a hint comes and goes, and fits a phone" {
 
 test "a flick down a shaft's lifts raises it in every row" {
   play(() => {
-    tab = joined("ann").open_tab("/patterns/{plain_weave_id(signed_in("admin"))}")
+    tab = invited("ann").open_tab("/patterns/{plain_weave_id(signed_in("admin"))}")
     tab.point_at("Raise shaft 1 in row 1", 5.0, 5.0)
     tab.pointer_down()
     tab.point_at("Raise shaft 1 in row 6", 5.0, 5.0)
@@ -210,7 +210,7 @@ test "a flick down a shaft's lifts raises it in every row" {
 test "a finger ticks a square once" {
   play(() => {
     address: Text = "/patterns/{published(signed_in("admin"), twill())}"
-    (_, tab) = (joined("ann"), open_blank_tab())
+    (_, tab) = (invited("ann"), open_blank_tab())
     tab.add_touch_screen()
     tab.visit(address)
     sign_in_by_form(tab, "ann", "a-password")
@@ -222,7 +222,7 @@ test "a finger ticks a square once" {
 test "on a shared computer, the next apprentice doesn't find the last one's setup" {
   play(() => {
     address: Text = "/patterns/{published(signed_in("admin"), twill())}"
-    (_, _, tab) = (joined("ann"), joined("bo"), open_tab(address))
+    (_, _, tab) = (invited("ann"), invited("bo"), open_tab(address))
     sign_in_by_form(tab, "ann", "a-password")
     solve(tab)
     expect tab.stored_keys(:local).any(key => key.contains("loom"))
@@ -239,7 +239,7 @@ test "a closed pattern is still there for practice, and takes attempts again onc
     admin = signed_in("admin")
     id = published(admin, twill())
     move_to(admin, id, :closed)
-    tab = joined("ann").open_tab("/patterns/{id}")
+    tab = invited("ann").open_tab("/patterns/{id}")
     solve(tab)
     expect tab.is_visible("Closed, so this is only practice") and not tab.is_visible("Hand in")
     move_to(admin, id, :open)
@@ -251,7 +251,7 @@ test "a closed pattern is still there for practice, and takes attempts again onc
 
 test "the dialog for a plain pass leads back to the loom, and a miss is only a notice" {
   play(() => {
-    tab = joined("ann").open_tab("/patterns/{published(signed_in("admin"), twill())}")
+    tab = invited("ann").open_tab("/patterns/{published(signed_in("admin"), twill())}")
     solve(tab)
     tab.click("Thread 4 on shaft 3")
     tab.click("Hand in")
@@ -269,7 +269,7 @@ test "the dialog for a plain pass leads back to the loom, and a miss is only a n
 test "the next hand-in clears the notice of a miss, even after a look at another tab" {
   play(() => {
     signed_in("admin").send(Server.patterns.load_samples())
-    tab = joined("ann").open_tab("/")
+    tab = invited("ann").open_tab("/")
     tab.click("Satin")
     tab.click("Add a shaft")
     for shaft, dips in [1, 4, 2, 5, 3] {
@@ -302,7 +302,7 @@ test "random clicking never breaks the loom or the designer" {
     admin = signed_in("admin")
     id = published(admin, twill())
     tab = if each(true, false) {
-      joined("ann").open_tab("/patterns/{id}")
+      invited("ann").open_tab("/patterns/{id}")
     } else {
       admin.open_tab("/patterns/{id}/edit")
     }
@@ -323,7 +323,7 @@ fn highlighted(tab: BrowserTab, side: Str = ".target") -> List<Int> {
 
 test "pointing at the threading picks out that thread, and at the lifts that row" {
   play(() => {
-    tab = joined("ann").open_tab("/patterns/{published(signed_in("admin"), twill())}")
+    tab = invited("ann").open_tab("/patterns/{published(signed_in("admin"), twill())}")
     tab.hover("Thread 2 on shaft 4")
     expect highlighted(tab) == [1, 5, 9]
     tab.hover("Raise shaft 3 in row 2")
@@ -335,7 +335,7 @@ test "each tick shows its shaft's number, and each pattern has a loom of its own
   play(() => {
     admin = signed_in("admin")
     (id, other_id) = (published(admin, twill()), published(admin, twill("Serge")))
-    tab = joined("ann").open_tab("/patterns/{id}")
+    tab = invited("ann").open_tab("/patterns/{id}")
     solve(tab)
     expect tab.texts(css(".threading .on")) == ["1", "2", "4", "4"]
     expect tab.texts(css(".lift_plan .on")) == ["1", "4", "1", "2", "2", "4"]
@@ -346,7 +346,7 @@ test "each tick shows its shaft's number, and each pattern has a loom of its own
 
 test "a loose thread is drawn as a gap in its own column" {
   play(() => {
-    tab = joined("ann").open_tab("/patterns/{published(signed_in("admin"), twill())}")
+    tab = invited("ann").open_tab("/patterns/{published(signed_in("admin"), twill())}")
     solve(tab)
     tab.click("Thread 3 on shaft 2")
     tab.hover("Start over")  // so that no thread is picked out
@@ -356,7 +356,7 @@ test "a loose thread is drawn as a gap in its own column" {
 
 test "threads, rows and shafts are numbered from 1, and an empty shaft's cord is idle" {
   play(() => {
-    tab = joined("ann").open_tab("/patterns/{published(signed_in("admin"), twill())}")
+    tab = invited("ann").open_tab("/patterns/{published(signed_in("admin"), twill())}")
     solve(tab)
     tab.click("Add a shaft")
     for side in [".target", ".loom"] {

@@ -5,8 +5,8 @@ import server/scenarios { TestClient, wait }
 import ../../share/cloth { Cloth }
 import ../../share/design { Design }
 import ../../share/terms { Shafts, Terms }
-import ../account { joined, signed_in }
 import ../attempts { lean_setup }
+import ../helpers/accounts { invited, signed_in }
 import ../main { play }
 import ../patterns { move_to, published, twill }
 import ../sittings
@@ -19,7 +19,7 @@ with scenarios, test_tabs
 test "a redrawn grid and its raised shafts come back, to be saved as a new draft" {
   play(() => {
     (ida, ann, original) =
-      (signed_in("admin"), joined("ann"), Design { ..twill(), terms: short_terms })
+      (signed_in("admin"), invited("ann"), Design { ..twill(), terms: short_terms })
     id = published(ida, original)
     tab = ida.open_tab("/patterns/{id}")
     for label in ["Edit", "Repeat", square(3, 1), square(4, 1)] { tab.click(label) }
@@ -93,7 +93,7 @@ fn edit_terms(tab: BrowserTab, was: Terms?, change: TermsEdit) -> Terms? {
 
 fn play_fate(shafts: Shafts?, change: TermsEdit, fate: Fate, absence: Absence) {
   play(() => {
-    (ida, ann) = (signed_in("admin"), joined("ann"))
+    (ida, ann) = (signed_in("admin"), invited("ann"))
     was = Design { ..twill(), terms: shafts.map(count => Terms { ..short_terms, shafts: count }) }
     id = ida.send(Server.patterns.add(was))
     tab = ida.open_tab("/patterns/{id}/edit")

@@ -4,8 +4,8 @@ import test_tabs { css, role }
 import server/scenarios { TestClient, anonymous, kill, start, wait }
 import ../../share/design { Stage }
 import ../../share/setup { Setup }
-import ../account { joined, signed_in }
 import ../classmates
+import ../helpers/accounts { invited, signed_in }
 import ../main { play }
 import ../patterns { move_to, published, twill }
 import ../sittings { starting }
@@ -16,7 +16,7 @@ import ./sitting { lean, miss, six, trying }
 with scenarios, test_tabs
 
 pub fn sat(name: Str, pattern_id: Str, setups: [Setup]) -> TestClient {
-  apprentice = joined(name)
+  apprentice = invited(name)
   apprentice.send(starting(pattern_id))
   for setup in setups { _ = apprentice.send(trying(pattern_id, setup)) }
   apprentice
@@ -31,7 +31,7 @@ test "classmates' setups stay shut until the release, and then open to those who
     admin = signed_in("admin")
     id = published(admin, trial())
     (ann, bo, cy, di) =
-      (sat("ann", id, [lean()]), sat("bo", id, [six()]), sat("cy", id, [miss()]), joined("di"))
+      (sat("ann", id, [lean()]), sat("bo", id, [six()]), sat("cy", id, [miss()]), invited("di"))
     (desk, tab) = (admin.open_tab("/patterns/{id}"), ann.open_tab("/patterns/{id}?tab=classmates"))
     shut = "Classmates' setups open when this test piece is released, to those who passed it."
     expect setups_seen_by(ann, id) is none and tab.is_visible(shut)
@@ -58,7 +58,7 @@ test "classmates' setups stay shut until the release, and then open to those who
 
 test "after the release, someone who never started can practice, but can't start or hand in" {
   play(() => {
-    (admin, di) = (signed_in("admin"), joined("di"))
+    (admin, di) = (signed_in("admin"), invited("di"))
     id = published(admin, trial())
     for stage in [Stage.closed, Stage.released] { move_to(admin, id, stage) }
     expect di.send(starting(id)) fails e and e.kind is :invalid

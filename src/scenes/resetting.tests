@@ -3,10 +3,10 @@ import calls { Seen }
 import test_server
 import test_tabs { BrowserTab, TabStorageArea, css, open_tab }
 import server/scenarios { anonymous, becomes_true, checkpoint, wait }
-import ../account { joined, mailed_code, sign_in_by_form, signed_in }
+import ../account
+import ../helpers/accounts { invited, mailed_code, sign_in_by_form, signed_in }
 import ../main { play }
 import ../patterns { published, twill }
-import ../people { invited }
 import ../reset
 import ../sittings
 import ./handing_in { plain, short_terms }
@@ -18,7 +18,7 @@ with scenarios, test_tabs
 fn ann_at_work() -> (BrowserTab, List<Text>) {
   admin = signed_in("admin")
   ids: List<Text> = [published(admin, twill()), published(admin, plain(short_terms))]
-  joined("ann").send(Server.sittings.start(ids[1], Seen.of(short_terms)))
+  invited("ann").send(Server.sittings.start(ids[1], Seen.of(short_terms)))
   tab = open_tab("/")
   sign_in_by_form(tab, "ann", "a-password")
   tab.click("Most passed first")
@@ -82,7 +82,7 @@ test "a reset keeps Ann's setups and her order, whether or not her session had e
 
 test "Ann's link signs Bo out, and she sees none of his work" {
   play(() => {
-    (id, _, _) = (published(signed_in("admin"), twill()), joined("ann"), joined("bo"))
+    (id, _, _) = (published(signed_in("admin"), twill()), invited("ann"), invited("bo"))
     tab = open_tab("/")
     sign_in_by_form(tab, "bo", "a-password")
     tab.click("Most passed first")
@@ -118,7 +118,7 @@ fn kept(tab: BrowserTab) -> List<(Text, Text?)> {
 test "a reset leaves all that the device keeps for its owner, whatever became of their session" {
   set_time_limit(2m)
   play(() => {
-    ((ida, _), first_tab) = (invited("ida", :instructor), open_tab("/"))
+    (ida, first_tab) = (invited("ida", :instructor), open_tab("/"))
     id = published(ida, twill())
     sign_in_by_form(first_tab, "ida", "a-password")
     first_tab.click("Most passed first")

@@ -2,13 +2,13 @@
 import calls { Edit }
 import test_tabs { BrowserTab, css }
 import server/scenarios { TestClient, becomes_true, wait }
-import ../account { joined, signed_in }
+import ../account
 import ../attempts {
   handing_in, lean_setup, plain_weave_id, wasteful_setup, weaving_plain, wrong_setup,
 }
+import ../helpers/accounts { id_of, invited, signed_in }
 import ../main { play }
 import ../patterns { published, twill }
-import ../people { id_of }
 import ./loom { drawing }
 
 with scenarios, test_tabs
@@ -21,7 +21,7 @@ pub fn rows(tab: BrowserTab, columns: Int) -> List<Text> {
 
 // Ann fails, passes and then earns extra credit at Twill. Between those, Bo fails at Serge.
 fn busy_morning(admin: TestClient, ann: TestClient) -> Text {
-  (id, other_id, bo) = (published(admin, twill()), published(admin, twill("Serge")), joined("bo"))
+  (id, other_id, bo) = (published(admin, twill()), published(admin, twill("Serge")), invited("bo"))
   _ = ann.send(handing_in(id, wrong_setup()))
   _ = bo.send(handing_in(other_id, wrong_setup()))
   for setup in [wasteful_setup(), lean_setup()] { _ = ann.send(handing_in(id, setup)) }
@@ -30,7 +30,7 @@ fn busy_morning(admin: TestClient, ann: TestClient) -> Text {
 
 test "an instructor sees all attempts, newest first, with extra credit shown" {
   play(() => {
-    (admin, ann) = (signed_in("admin"), joined("ann"))
+    (admin, ann) = (signed_in("admin"), invited("ann"))
     tab = admin.open_tab("/attempts")
     expect tab.is_visible("Nothing has been handed in yet.")
     id = busy_morning(admin, ann)
@@ -52,7 +52,7 @@ test "an instructor sees all attempts, newest first, with extra credit shown" {
 
 test "an attempt is drawn as it was handed in, and says if it came after a pass" {
   play(() => {
-    (admin, ann) = (signed_in("admin"), joined("ann"))
+    (admin, ann) = (signed_in("admin"), invited("ann"))
     tab = admin.open_tab("/patterns/{busy_morning(admin, ann)}")
     after_a_pass = "ann had already passed, so classmates' setups were open to them."
     tab.click(css("tbody tr:first-child a"))
@@ -73,7 +73,7 @@ test "an attempt is drawn as it was handed in, and says if it came after a pass"
 
 test "an apprentice sees only their own attempts, and can't open another's by its address" {
   play(() => {
-    (admin, ann) = (signed_in("admin"), joined("ann"))
+    (admin, ann) = (signed_in("admin"), invited("ann"))
     id = busy_morning(admin, ann)
     own = ann.open_tab("/patterns/{id}")
     expect own.texts(css("h1 .badge")) == ["Extra credit"]
@@ -90,7 +90,7 @@ test "an apprentice sees only their own attempts, and can't open another's by it
 
 test "an instructor can tell namesakes apart, and one isn't sent the other's address" {
   play(() => {
-    (admin, ann, bo) = (signed_in("admin"), joined("ann"), joined("bo"))
+    (admin, ann, bo) = (signed_in("admin"), invited("ann"), invited("bo"))
     id = plain_weave_id(admin)
     for (apprentice, name) in [(copy ann, "ann"), (copy bo, "bo")] {
       _ = apprentice.send(weaving_plain(id, "121212"))
@@ -124,7 +124,7 @@ test "only an instructor is shown the answer" {
     expect tab.is_visible("Fewest shafts: 3.")
     expect drawing(tab, ".threading", 4) == ["#..#", ".#..", "..#."]
     expect drawing(tab, ".lift_plan", 3) == ["##.", ".##", "#.#"]
-    expect not joined("ann").open_tab(address).is_visible("Fewest shafts: 3.")
+    expect not invited("ann").open_tab(address).is_visible("Fewest shafts: 3.")
   })
 }
 
@@ -135,7 +135,7 @@ test "a first attempt fixes the grid under an open editor, and a new name is sti
     tab = admin.open_tab("/patterns/{id}/edit")
     tab.click("Invert")
     tab.type("Name", "Serge")
-    _ = joined("ann").send(handing_in(id, lean_setup()))
+    _ = invited("ann").send(handing_in(id, lean_setup()))
     wait(5s)
     expect tab.has_text(css(".alert"), "so it can't change") and not tab.is_visible("Invert")
     tab.click("Put the old grid back")

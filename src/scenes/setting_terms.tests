@@ -5,7 +5,7 @@ import server/scenarios { wait }
 import ../../share/cloth { Cloth }
 import ../../share/design { Design }
 import ../../share/terms { Terms }
-import ../account { joined, signed_in }
+import ../helpers/accounts { invited, signed_in }
 import ../main { play }
 import ../patterns { move_to, published }
 
@@ -88,7 +88,7 @@ test "bad terms that are sent straight to the server are refused, and so are an 
 
     widest = trial(Terms { shafts: 16, attempts: 5, minutes: 180 })
     change = Server.patterns.update(admin.send(adding), Edit.of(trial(), widest))
-    expect joined("ann").send(change) fails e and e.kind is :forbidden
+    expect invited("ann").send(change) fails e and e.kind is :forbidden
     expect admin.send(change) == widest
   })
 }

@@ -3,10 +3,9 @@
 import test_server
 import test_tabs { BrowserTab, css, open_tab, role }
 import server/scenarios { wait }
-import ../account { sign_in_by_form }
+import ../helpers/accounts { invited, sign_in_by_form }
 import ../main { play }
 import ../patterns { published, twill }
-import ../people { invited }
 
 with scenarios, test_tabs
 
@@ -22,7 +21,7 @@ fn contents(tab: BrowserTab, forms: [Text]) -> List<(Text, Bool)> {
 
 test "Sign out asks before it erases unsaved patterns, and only then" {
   play(() => {
-    (id, tab) = (published(invited("ida", :instructor).0, twill()), open_tab("/"))
+    (id, tab) = (published(invited("ida", :instructor), twill()), open_tab("/"))
     forms: List<Text> = ["/patterns/new", "/patterns/{id}/copy", "/patterns/{id}/edit"]
     sign_in_by_form(tab, "ida", "a-password")
     for at, path in forms {
@@ -49,7 +48,7 @@ test "Sign out asks before it erases unsaved patterns, and only then" {
 
 test "Sign out doesn't ask about a pattern that was saved, canceled or put back as it was" {
   play(() => {
-    (id, tab) = (published(invited("ida", :instructor).0, twill()), open_tab("/"))
+    (id, tab) = (published(invited("ida", :instructor), twill()), open_tab("/"))
     sign_in_by_form(tab, "ida", "a-password")
     (form, save) =
       each(("new", "Save as a draft"), ("{id}/copy", "Save as a draft"), ("{id}/edit", "Save"))
@@ -65,7 +64,7 @@ test "Sign out doesn't ask about a pattern that was saved, canceled or put back 
 
 test "a save that fails before the sign-out, or during it, leaves nothing behind" {
   play(() => {
-    (id, tab) = (published(invited("ida", :instructor).0, twill()), open_tab("/"))
+    (id, tab) = (published(invited("ida", :instructor), twill()), open_tab("/"))
     sign_in_by_form(tab, "ida", "a-password")
     (form, save) = each(("new", "Save as a draft"), ("{id}/edit", "Save"))
     tab.visit("/patterns/{form}")

@@ -4,8 +4,8 @@ import tasks
 import server/scenarios { TestClient, kill, move_clock, start }
 import ../../share/grading { Grade, Verdict }
 import ../../share/setup { Setup, setup_of }
-import ../account { joined, signed_in }
 import ../attempts
+import ../helpers/accounts { invited, signed_in }
 import ../main { play }
 import ../patterns { move_to, published }
 import ../sittings { begin, starting, wait_until }
@@ -45,7 +45,7 @@ const none_left = "You have no attempts left, so your sitting has ended."
 
 test "a sitting lasts for its minutes, through a restart and a start from another device" {
   play(() => {
-    (ann, id) = (joined("ann"), published(signed_in("admin"), trial()))
+    (ann, id) = (invited("ann"), published(signed_in("admin"), trial()))
     expect answer(ann, id, lean()) == "Start this test piece before you hand anything in."
     started = begin(ann, id)
     kill()
@@ -65,7 +65,7 @@ test "a sitting lasts for its minutes, through a restart and a start from anothe
 
 test "too many shafts or a repeat is refused, and costs no attempt" {
   play(() => {
-    (ann, id) = (joined("ann"), published(signed_in("admin"), trial()))
+    (ann, id) = (invited("ann"), published(signed_in("admin"), trial()))
     ann.send(starting(id))
     expect [seven(), miss(), miss(), six(), lean(), six()].map(setup => answer(ann, id, setup)) == [
       "That setup uses 7 shafts, and this test piece's loom has 6.",
@@ -81,7 +81,7 @@ test "too many shafts or a repeat is refused, and costs no attempt" {
 
 test "an empty shaft isn't counted against the terms, whatever the others' numbers" {
   play(() => {
-    (ann, id) = (joined("ann"), published(signed_in("admin"), trial()))
+    (ann, id) = (invited("ann"), published(signed_in("admin"), trial()))
     ann.send(starting(id))
     far_end = setup_of("56785678", ["....##..", ".....##.", "......##", "....#..#"])
     expect answer(ann, id, far_end) == "Extra credit"
@@ -91,7 +91,7 @@ test "an empty shaft isn't counted against the terms, whatever the others' numbe
 test "of two passes that race for the last attempt, exactly one is accepted" {
   play(() => {
     simulate(only: [], () => {
-      (bo, id) = (joined("bo"), published(signed_in("admin"), trial()))
+      (bo, id) = (invited("bo"), published(signed_in("admin"), trial()))
       bo.send(starting(id))
       for setup in [miss(), other_miss()] { _ = bo.send(trying(id, setup)) }
       (devices, setups) = ([copy bo, signed_in("bo")], [six(), lean()])
@@ -104,7 +104,7 @@ test "of two passes that race for the last attempt, exactly one is accepted" {
 
 test "after three misses, no place is kept for a pass" {
   play(() => {
-    (cy, id) = (joined("cy"), published(signed_in("admin"), trial()))
+    (cy, id) = (invited("cy"), published(signed_in("admin"), trial()))
     cy.send(starting(id))
     for setup in [miss(), other_miss(), miss()] { _ = cy.send(trying(id, setup)) }
     expect answer(cy, id, each(six(), lean())) == none_left
@@ -113,7 +113,7 @@ test "after three misses, no place is kept for a pass" {
 
 test "closing stops starts and hand-ins, while the clocks run on" {
   play(() => {
-    (admin, ann, bo) = (signed_in("admin"), joined("ann"), joined("bo"))
+    (admin, ann, bo) = (signed_in("admin"), invited("ann"), invited("bo"))
     id = published(admin, trial())
     started = begin(ann, id)
     wait_until(started + 5m)
@@ -136,7 +136,7 @@ test "closing stops starts and hand-ins, while the clocks run on" {
 
 test "if the server's clock is set back, no attempt is dated before its sitting" {
   play(() => {
-    (ann, id) = (joined("ann"), published(signed_in("admin"), trial()))
+    (ann, id) = (invited("ann"), published(signed_in("admin"), trial()))
     started = begin(ann, id)
     move_clock(-5m)
     expect answer(ann, id, lean()).starts_with("The server's clock has gone back")

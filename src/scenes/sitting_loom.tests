@@ -5,15 +5,15 @@ import server/scenarios { becomes_true, kill, move_clock, start, wait }
 import ../../share/cloth { Cloth }
 import ../../share/design { Design, Stage }
 import ../../share/terms { Terms }
-import ../account { joined, signed_in }
 import ../attempts
+import ../helpers/accounts { invited, signed_in }
 import ../main { play }
 import ../patterns { move_to, published }
-import ../sittings { begin, starting, wait_until }
+import ../sittings { begin, wait_until }
 import ./loom { drawing, raise, thread }
 import ./releasing { sat }
 import ./setting_terms { trial, usual_terms }
-import ./sitting { miss, six, trying }
+import ./sitting { six }
 
 with scenarios, test_tabs
 
@@ -96,7 +96,7 @@ test "until the release, an attempt's own screen tells only instructors the fewe
 test "the loom counts down by the server's clock, on any device, and hands nothing in" {
   set_time_limit(2m)
   play(() => {
-    (admin, ann) = (signed_in("admin"), joined("ann"))
+    (admin, ann) = (signed_in("admin"), invited("ann"))
     id = published(admin, trial())
     started = begin(ann, id)
     kill()
@@ -130,7 +130,7 @@ test "the loom counts down by the server's clock, on any device, and hands nothi
 
 test "a loom of two shafts begins with two, whatever was kept from before it was a test piece" {
   play(() => {
-    (admin, ann) = (signed_in("admin"), joined("ann"))
+    (admin, ann) = (signed_in("admin"), invited("ann"))
     ordinary = Design { title: "Plain", cloth: Cloth.drawn(["#.", ".#"]) }
     id = published(admin, ordinary)
     tab = ann.open_tab("/patterns/{id}")

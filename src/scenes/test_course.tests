@@ -4,9 +4,9 @@ import server/scenarios { kill, move_clock, start }
 import ../../share/design { Stage }
 import ../../share/grading { Grade }
 import ../../share/setup { Setup }
-import ../account { joined, signed_in }
 import ../attempts
 import ../classmates
+import ../helpers/accounts { invited, signed_in }
 import ../main { play }
 import ../pass_counts
 import ../patterns { move_to, published }
@@ -57,7 +57,7 @@ table may_move(from: Stage, to: Stage, is_started: Bool) -> Bool {
 
 fn play_steps(steps: [Step]) {
   play(() => {
-    (admin, clients) = (signed_in("admin"), Apprentice.all.map(it => joined(it.name)))
+    (admin, clients) = (signed_in("admin"), Apprentice.all.map(it => invited(it.name)))
     id = published(admin, trial())
     var stage = Stage.open, seats = Apprentice.all.map(_ => Seat {})
     for step in steps {

@@ -2,11 +2,10 @@
 import test_tabs { css }
 import server/scenarios { becomes_true, move_clock }
 import ../../share/design { Stage }
-import ../account { joined, signed_in }
 import ../attempts { handing_in, wasteful_setup }
+import ../helpers/accounts { id_of, invited, signed_in }
 import ../main { play }
 import ../patterns { move_to, published, twill }
-import ../people { id_of }
 import ../sittings { begin, wait_until }
 import ./releasing { sat }
 import ./reviewing { rows }
@@ -45,7 +44,7 @@ test "the class table counts test pieces in its totals and apart, and never says
 test "with no attempt, an open class table follows each sitting until its time is up or it's released" {
   set_time_limit(2m)
   play(() => {
-    (admin, ann, bo, _) = (signed_in("admin"), joined("ann"), joined("bo"), joined("cy"))
+    (admin, ann, bo, _) = (signed_in("admin"), invited("ann"), invited("bo"), invited("cy"))
     id = published(admin, trial())
     started = begin(ann, id)
     tab = admin.open_tab("/class")
@@ -75,7 +74,7 @@ test "with no attempt, an open class table follows each sitting until its time i
 
 test "an attempt's own screen tells an instructor how far into the sitting it came" {
   play(() => {
-    (admin, ann) = (signed_in("admin"), joined("ann"))
+    (admin, ann) = (signed_in("admin"), invited("ann"))
     id = published(admin, trial())
     _ = sat("bo", id, [])
     move_clock(7m)
