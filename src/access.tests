@@ -6,16 +6,19 @@ import ../share/cloth { Cloth }
 import ../share/design { Design, Stage }
 import ../share/setup { Setup }
 import ../share/terms { Terms }
-import ./attempts { handing_in, lean_setup, renumbered_setup, wasteful_setup, wrong_setup }
+import ./attempts { handing_in }
 import ./classmates
 import ./feedback
 import ./helpers/accounts { accept, id_of, invited, mailed_code, signed_in }
+import ./helpers/weaves {
+  trial, trial_lean, trial_miss, twill, twill_lean, twill_miss, twill_renumbered, twill_wasteful,
+  with_its_grid,
+}
 import ./main { play }
-import ./patterns { move_to, published, twill, with_its_grid }
+import ./patterns { move_to, published }
 import ./people
 import ./reset
-import ./scenes/setting_terms { trial }
-import ./scenes/sitting { lean, miss, trying }
+import ./scenes/sitting { trying }
 import ./sittings { starting }
 
 // This fails if a user can see or change what's another's, or use what's only for staff. It finds
@@ -45,7 +48,7 @@ fn pry(
     Seen.of(patterns.Pattern { id, design: with_its_grid(pattern.design), stage: pattern.stage })
   other_terms = Terms { shafts: 1, attempts: 1, minutes: 5 }
   for person in [copy outsider, anonymous()] {
-    _ = person.post_call(handing_in(id, wrong_setup()))
+    _ = person.post_call(handing_in(id, twill_miss()))
     expect person.send(Server.sittings.start(id, Seen.of(other_terms))) fails _
     expect person.send(Server.patterns.add(pattern.design)) fails _
     expect person.send(Server.patterns.update(id, Edit.of(pattern.design, twill()))) fails _
@@ -79,7 +82,7 @@ test "even after passing, nothing tells an apprentice a classmate's address" wit
   two_worlds.run(play, except: ["POST /_calls/account/sign_in"], worlds => {
     (admin, bo) = (signed_in("admin"), invited("bo"))
     id = published(admin, twill())
-    _ = bo.send(handing_in(id, lean_setup()))
+    _ = bo.send(handing_in(id, twill_lean()))
     _ = worlds.secretly_either(
       owner: admin,
       outsiders: [bo, anonymous()],
@@ -95,7 +98,7 @@ fn passing_as_ann(admin: TestClient, pattern_id: Str, mailbox: Str) -> Reply {
   since = checkpoint()
   admin.send(Server.people.invite("Ann", "{mailbox}@example.com", :apprentice))
   accept(mailed_code(mailbox, since))
-  signed_in(mailbox).post_call(handing_in(pattern_id, lean_setup()))
+  signed_in(mailbox).post_call(handing_in(pattern_id, twill_lean()))
 }
 
 test "only instructors can tell that there's a draft" with scenarios {
@@ -107,7 +110,7 @@ test "only instructors can tell that there's a draft" with scenarios {
       worlds.secretly(owner: admin, outsiders: [ann, anonymous()], () => admin.post_call(adding))
 
     id = adding.result_in(reply.body) else panic("the draft was added")
-    expect ann.send(handing_in(id, lean_setup())) fails _
+    expect ann.send(handing_in(id, twill_lean())) fails _
     pry(ann, id, state.Pattern { design: twill("Exam piece"), stage: :draft })
   })
 }
@@ -118,14 +121,14 @@ test "until they pass, nothing tells an apprentice what a classmate's setup is" 
   two_worlds.run(play, worlds => {
     (admin, ann, bo) = (signed_in("admin"), invited("ann"), invited("bo"))
     id = published(admin, twill())
-    _ = bo.send(handing_in(published(admin, twill("Serge")), lean_setup()))
+    _ = bo.send(handing_in(published(admin, twill("Serge")), twill_lean()))
     _ = worlds.secretly_either(
       owner: ann,
       outsiders: [bo, anonymous()],
-      () => ann.post_call(handing_in(id, lean_setup())),
-      () => ann.post_call(handing_in(id, wasteful_setup())),
+      () => ann.post_call(handing_in(id, twill_lean())),
+      () => ann.post_call(handing_in(id, twill_wasteful())),
     )
-    _ = bo.send(handing_in(id, wrong_setup()))
+    _ = bo.send(handing_in(id, twill_miss()))
     expect bo.send(Server.attempts.get(id, id_of(admin, "ann"), 1)) fails _
     pry(bo, id)
   })
@@ -159,7 +162,7 @@ test "until they pass, nothing tells an apprentice which classmate has" with sce
   two_worlds.run(play, worlds => {
     (admin, ann, cy, bo) = (signed_in("admin"), invited("ann"), invited("cy"), invited("bo"))
     id = published(admin, twill())
-    _ = bo.send(handing_in(id, wrong_setup()))
+    _ = bo.send(handing_in(id, twill_miss()))
     _ = worlds.secretly_either(
       owner: ann,
       outsiders: [bo, anonymous()],
@@ -175,20 +178,20 @@ test "until they pass, nothing tells an apprentice which classmate has" with sce
 }
 
 fn missing_and_passing(misser: TestClient, passer: TestClient, pattern_id: Str) -> Reply {
-  _ = misser.send(handing_in(pattern_id, wrong_setup()))
-  passer.post_call(handing_in(pattern_id, lean_setup()))
+  _ = misser.send(handing_in(pattern_id, twill_miss()))
+  passer.post_call(handing_in(pattern_id, twill_lean()))
 }
 
 test "until they pass, nothing tells an apprentice that a classmate has missed" with scenarios {
   set_time_limit(5m)
-  expect_hidden(own: wrong_setup(), earlier: [], secret: wrong_setup(), later: [])
+  expect_hidden(own: twill_miss(), earlier: [], secret: twill_miss(), later: [])
 }
 
 test "even after passing, nothing tells an apprentice of a classmate's failed attempt"
     with scenarios {
   set_time_limit(5m)
-  later: List<Setup> = if each(true, false) { [lean_setup()] } else { [] }
-  expect_hidden(own: lean_setup(), earlier: [], secret: wrong_setup(), later: later)
+  later: List<Setup> = if each(true, false) { [twill_lean()] } else { [] }
+  expect_hidden(own: twill_lean(), earlier: [], secret: twill_miss(), later: later)
 }
 
 test "even after passing, nothing tells an apprentice of a classmate's other passes"
@@ -196,11 +199,11 @@ test "even after passing, nothing tells an apprentice of a classmate's other pas
   set_time_limit(5m)
   if each(true, false) {
     // The hidden pass is like Bo's own, and the best isn't.
-    expect_hidden(own: wasteful_setup(), earlier: [], secret: wasteful_setup(), later: [
-      lean_setup(),
+    expect_hidden(own: twill_wasteful(), earlier: [], secret: twill_wasteful(), later: [
+      twill_lean(),
     ])
   } else {
-    expect_hidden(own: lean_setup(), earlier: [lean_setup()], secret: renumbered_setup(), later: [])
+    expect_hidden(own: twill_lean(), earlier: [twill_lean()], secret: twill_renumbered(), later: [])
   }
 }
 
@@ -209,7 +212,7 @@ test "even after passing, nothing tells an apprentice of a classmate's feedback"
   two_worlds.run(play, worlds => {
     (admin, ann, bo) = (signed_in("admin"), invited("ann"), invited("bo"))
     id = published(admin, twill())
-    for apprentice in [copy ann, copy bo] { _ = apprentice.send(handing_in(id, lean_setup())) }
+    for apprentice in [copy ann, copy bo] { _ = apprentice.send(handing_in(id, twill_lean())) }
     writing = Server.feedback.write(id, id_of(admin, "ann"), 1, Edit.of("", "Too slow."))
     _ = worlds.secretly(owner: ann, outsiders: [bo], () => admin.post_call(writing))
     expect bo.send(writing) fails _
@@ -225,7 +228,7 @@ test "until they start, nothing tells an apprentice what a test piece's grid is"
     (admin, ann, bo) = (signed_in("admin"), invited("ann"), invited("bo"))
     other_id = published(admin, trial())
     ann.send(starting(other_id))
-    _ = ann.send(trying(other_id, lean()))
+    _ = ann.send(trying(other_id, trial_lean()))
     adding = Server.patterns.add(trial())
     reply = worlds.secretly_either(
       owner: admin,
@@ -237,8 +240,8 @@ test "until they start, nothing tells an apprentice what a test piece's grid is"
     id = adding.result_in(reply.body) else panic("the draft was added")
     move_to(admin, id, :open)
     bo.send(starting(id))
-    _ = bo.post_call(trying(id, lean()))
-    expect ann.send(trying(id, lean())) fails _
+    _ = bo.post_call(trying(id, trial_lean()))
+    expect ann.send(trying(id, trial_lean())) fails _
     for name in ["ann", "bo"] {
       expect ann.send(Server.attempts.get(id, id_of(admin, name), 1)) fails _
     }
@@ -255,7 +258,7 @@ test "nothing tells an apprentice that a classmate has started a test piece" wit
     id = published(admin, trial())
     if has_started { bo.send(starting(id)) }
     _ = worlds.secretly(owner: ann, outsiders: [bo, anonymous()], () => ann.post_call(starting(id)))
-    _ = bo.send(handing_in(published(admin, twill()), lean_setup()))
+    _ = bo.send(handing_in(published(admin, twill()), twill_lean()))
     pry(bo, id, state.Pattern { design: trial(), stage: :open })
   })
 }
@@ -268,13 +271,13 @@ test "until its release, passing a test piece tells an apprentice nothing of a c
     (admin, ann, bo) = (signed_in("admin"), invited("ann"), invited("bo"))
     id = published(admin, trial())
     for apprentice in [copy ann, copy bo] { apprentice.send(starting(id)) }
-    _ = bo.send(trying(id, lean()))
+    _ = bo.send(trying(id, trial_lean()))
     _ = worlds.secretly(
       owner: ann,
       outsiders: [bo, anonymous()],
-      () => ann.post_call(trying(id, lean())),
+      () => ann.post_call(trying(id, trial_lean())),
     )
-    _ = bo.send(trying(id, miss()))
+    _ = bo.send(trying(id, trial_miss()))
     move_to(admin, id, stage)
     expect bo.send(Server.attempts.get(id, id_of(admin, "ann"), 1)) fails _
     pry(bo, id, state.Pattern { design: trial(), stage })
@@ -294,8 +297,8 @@ fn set_up_users(name: Str) -> Customer {
   expect signed_out.post("/_calls/sign_out", "").status() == 204
   (clerk, leaver) = (invited("clerk-{name}", :instructor), invited("left-{name}", :instructor))
   pattern_id = published(admin, twill(name))
-  _ = user.send(handing_in(pattern_id, lean_setup()))
-  _ = user.send(handing_in(pattern_id, renumbered_setup()))
+  _ = user.send(handing_in(pattern_id, twill_lean()))
+  _ = user.send(handing_in(pattern_id, twill_renumbered()))
   user.send(starting(published(admin, trial())))
   (user_id, leaver_id) = (id_of(admin, name), id_of(admin, "left-{name}"))
 

@@ -5,17 +5,14 @@ import server/scenarios { TestClient, anonymous, kill, start }
 import ../share/design { Design }
 import ../share/setup { setup_of }
 import ./helpers/accounts { invited, signed_in }
+import ./helpers/weaves {
+  plain_weave, plain_weave_threaded, twill, twill_lean, twill_miss, twill_other_miss,
+  twill_renumbered, twill_wasteful,
+}
 import ./main { play }
-import ./patterns { move_to, published, twill }
-import ./samples
+import ./patterns { move_to, published }
 
 with scenarios
-
-// These are for the pattern `twill`. The last has two wrong crossings, both in thread 4.
-pub fn lean_setup() -> Setup { setup_of("1231", ["##.", ".##", "#.#"]) }
-pub fn renumbered_setup() -> Setup { setup_of("2312", [".##", "#.#", "##."]) }
-pub fn wasteful_setup() -> Setup { setup_of("1234", ["##.#", ".##.", "#.##"]) }
-pub fn wrong_setup() -> Setup { setup_of("1232", ["##.", ".##", "#.#"]) }
 
 pub fn handing_in(pattern_id: Str, setup: Setup) -> ExportCall<Verdict> {
   Server.attempts.hand_in(pattern_id, Seen.of(twill().cloth), setup)
@@ -27,15 +24,8 @@ pub fn plain_weave_id(instructor: TestClient) -> Text {
   copy instructor.send(Server.patterns.list())[0].id
 }
 
-// Hands in a threading for Plain weave. The odd shafts rise together, and then the even ones, so it
-// passes if odd and even take turns.
 pub fn weaving_plain(pattern_id: Str, threading: Str) -> ExportCall<Verdict> {
-  cloth = samples.all[0].cloth
-  Server.attempts.hand_in(
-    pattern_id,
-    Seen.of(cloth),
-    setup_of(threading, List.filled_by(6, row => if row % 2 == 0 { "#.#.#." } else { ".#.#.#" })),
-  )
+  Server.attempts.hand_in(pattern_id, Seen.of(plain_weave().cloth), plain_weave_threaded(threading))
 }
 
 fn grades_seen_by(person: TestClient, pattern_id: Str) -> List<(Text, Int, Grade)> {
@@ -47,10 +37,10 @@ test "an instructor sees every attempt, and an apprentice only their own" {
   play(() => {
     (admin, ann, bo) = (signed_in("admin"), invited("ann"), invited("bo"))
     id = published(admin, twill())
-    expect ann.send(handing_in(id, wrong_setup()))
+    expect ann.send(handing_in(id, twill_miss()))
       == Verdict { grade: :no_match, wrong_crossings: 2, shafts: 3 }
-    _ = bo.send(handing_in(id, wasteful_setup()))
-    _ = ann.send(handing_in(id, lean_setup()))
+    _ = bo.send(handing_in(id, twill_wasteful()))
+    _ = ann.send(handing_in(id, twill_lean()))
 
     expect grades_seen_by(ann, id) == [("ann", 1, :no_match), ("ann", 2, :extra_credit)]
     expect grades_seen_by(bo, id) == [("bo", 1, :passed)]
@@ -70,8 +60,8 @@ test "a setup that's unfinished, the wrong size or a repeat is refused with a re
       == "Put every thread on a shaft first."
     expect refusal(ann, handing_in(id, setup_of("123", ["##.", ".##", "#.#"])))
       == "That setup isn't the same size as the pattern."
-    _ = ann.send(handing_in(id, lean_setup()))
-    expect refusal(ann, handing_in(id, lean_setup()))
+    _ = ann.send(handing_in(id, twill_lean()))
+    expect refusal(ann, handing_in(id, twill_lean()))
       == "You've already handed in this setup, as attempt 1."
     expect grades_seen_by(ann, id).size == 1
   })
@@ -81,7 +71,7 @@ test "only an apprentice can hand in, and only at an open pattern" {
   play(() => {
     (admin, ann) = (signed_in("admin"), invited("ann"))
     id = admin.send(Server.patterns.add(twill()))
-    call = handing_in(id, lean_setup())
+    call = handing_in(id, twill_lean())
     expect ann.send(call) fails e and e.kind is :not_found
     move_to(admin, id, :closed)
     expect refusal(ann, call) == "This pattern is closed, so it takes no more attempts."
@@ -101,7 +91,7 @@ test "a pattern that has an attempt can be renamed, but not redrawn, hidden or d
     admin = signed_in("admin")
     id = published(admin, twill())
     seen = Seen.of(admin.send(Server.patterns.get(id)))
-    _ = invited("ann").send(handing_in(id, wrong_setup()))
+    _ = invited("ann").send(handing_in(id, twill_miss()))
 
     reason = "Someone has handed in an attempt"
     expect admin.send(Server.patterns.update(id, Edit.of(twill(), redrawn()))) fails e
@@ -119,7 +109,7 @@ test "of an attempt and a new grid that race, exactly one is saved" {
       (admin, ann) = (signed_in("admin"), invited("ann"))
       id = published(admin, twill())
       replies = tasks.map_index(2, i => {
-        if i == 0 { return ann.post_call(handing_in(id, lean_setup())) }
+        if i == 0 { return ann.post_call(handing_in(id, twill_lean())) }
         admin.post_call(Server.patterns.update(id, Edit.of(twill(), redrawn())))
       })
 
@@ -134,7 +124,7 @@ test "attempts that are sent at once from three devices each get a number" {
   play(() => {
     simulate(only: [], () => {
       (ann, id) = (invited("ann"), published(signed_in("admin"), twill()))
-      setups = [lean_setup(), wasteful_setup(), wrong_setup()]
+      setups = [twill_lean(), twill_wasteful(), twill_miss()]
       _ = tasks.map_index(3, i => ann.post_call(handing_in(id, setups[i])))
       expect grades_seen_by(ann, id).map(it => it.1) == [1, 2, 3]
     })
@@ -145,8 +135,8 @@ test "an attempt is saved once, through crashes, disk failures and a restart" {
   play(() => {
     (ann, id) = (invited("ann"), published(signed_in("admin"), twill()))
     same_call = ann.with_header("idempotency-key", "first-attempt")
-    _ = simulate(() => same_call.post_call(handing_in(id, lean_setup())))
-    expect same_call.send(handing_in(id, lean_setup())).grade is :extra_credit
+    _ = simulate(() => same_call.post_call(handing_in(id, twill_lean())))
+    expect same_call.send(handing_in(id, twill_lean())).grade is :extra_credit
     kill()
     start([])
     expect grades_seen_by(ann, id) == [("ann", 1, :extra_credit)]
@@ -156,7 +146,7 @@ test "an attempt is saved once, through crashes, disk failures and a restart" {
 test "made-up ids and numbers get a plain refusal" {
   play(() => {
     (ann, id) = (invited("ann"), each("", "\0", "x".repeat(100_000)))
-    expect ann.send(handing_in(id, lean_setup())) fails e and e.kind is :not_found
+    expect ann.send(handing_in(id, twill_lean())) fails e and e.kind is :not_found
     expect ann.send(Server.attempts.get(id, id, each(-1, 0))) fails e and e.kind is :not_found
     expect ann.send(Server.attempts.last_setup(id)) is none
   })
@@ -189,20 +179,20 @@ test "after 300 misses there's only room for a pass, and then for extra credit" 
   play(() => {
     (admin, ann) = (signed_in("admin"), invited("ann"))
     (id, other_id) = (published(admin, twill()), published(admin, twill("Serge")))
-    misses = [wrong_setup(), setup_of("1111", ["#", "#", "#"])]
+    misses = [twill_miss(), twill_other_miss()]
     for number in 0..300 { _ = ann.send(handing_in(id, misses[number % 2])) }
 
-    expect refusal(ann, handing_in(id, wrong_setup())) == only_a_pass
-    expect ann.send(handing_in(id, wasteful_setup())).grade is :passed
+    expect refusal(ann, handing_in(id, twill_miss())) == only_a_pass
+    expect ann.send(handing_in(id, twill_wasteful())).grade is :passed
     expect refusal(ann, handing_in(id, setup_of("4231", ["##.#", ".##.", "#.##"])))
       == only_the_fewest
-    expect ann.send(handing_in(id, lean_setup())).grade is :extra_credit
-    expect refusal(ann, handing_in(id, renumbered_setup())) == nothing
+    expect ann.send(handing_in(id, twill_lean())).grade is :extra_credit
+    expect refusal(ann, handing_in(id, twill_renumbered())) == nothing
     expect grades_seen_by(admin, id).size == 302
 
     // The count is her own, and this pattern's.
-    expect ann.send(handing_in(other_id, wrong_setup())).grade is :no_match
-    expect invited("bo").send(handing_in(id, wrong_setup())).grade is :no_match
+    expect ann.send(handing_in(other_id, twill_miss())).grade is :no_match
+    expect invited("bo").send(handing_in(id, twill_miss())).grade is :no_match
   })
 }
 

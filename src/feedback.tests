@@ -2,10 +2,11 @@ import test_tabs { BrowserTab, css }
 import server/backend { fake_user }
 import server/scenarios { TestClient, becomes_true, kill, start }
 import ../share/grading { judge }
-import ./attempts { handing_in, lean_setup, plain_weave_id, weaving_plain, wrong_setup }
+import ./attempts { handing_in, plain_weave_id, weaving_plain }
 import ./helpers/accounts { id_of, invited, signed_in }
+import ./helpers/weaves { twill, twill_lean, twill_miss }
 import ./main { play }
-import ./patterns { published, twill }
+import ./patterns { published }
 import ./progress
 import ./state { Attempt, Pattern }
 
@@ -15,7 +16,7 @@ test "feedback shows above an apprentice's loom until their next attempt, and th
   play(() => {
     (ida, ann) = (invited("ida", :instructor), invited("ann"))
     id = published(ida, twill())
-    _ = ann.send(handing_in(id, wrong_setup()))
+    _ = ann.send(handing_in(id, twill_miss()))
     address = "/patterns/{id}/attempts/{id_of(ida, "ann")}/1"
     (desk, loom) = (ida.open_tab(address), ann.open_tab("/patterns/{id}"))
     desk.type("Feedback for ann", "Look at thread 4.")
@@ -25,7 +26,7 @@ test "feedback shows above an apprentice's loom until their next attempt, and th
       () => loom.texts(css(".note p")) == ["ida on attempt 1", "Look at thread 4."],
     )
 
-    _ = ann.send(handing_in(id, lean_setup()))
+    _ = ann.send(handing_in(id, twill_lean()))
     expect becomes_true(5s, () => loom.count(css(".note")) == 0)
     loom.visit(address)
     expect loom.is_visible("Look at thread 4.") and not loom.is_visible("Save feedback")
@@ -77,7 +78,7 @@ test "notes on any attempts are new until the next is accepted, and again once t
 test "a note from an earlier release is new only while its attempt is the latest" {
   var db = State {}
   db.patterns.insert("twill", Pattern { design: twill(), stage: :open })
-  (ann, setup) = (fake_user("ann"), wrong_setup())
+  (ann, setup) = (fake_user("ann"), twill_miss())
   attempt = Attempt { setup, verdict: judge(setup, twill().cloth), handed_in: Moment.epoch() }
   for number in 1..=3 {
     db.attempts.insert(("twill", "ann", number), Private("ann", attempt))
@@ -101,7 +102,7 @@ test "one instructor's feedback doesn't overwrite another's, and an apprentice c
     writing = Server.feedback.write(id, ann_id, 1, Edit.of("", "Good start."))
     expect ida.send(writing) fails e and e.message == "There's no such attempt."
 
-    _ = ann.send(handing_in(id, wrong_setup()))
+    _ = ann.send(handing_in(id, twill_miss()))
     expect ann.send(writing) fails e and e.kind is :forbidden
     _ = admin.send(Server.feedback.write(id, ann_id, 1, Edit.of("", "See me.")))
     expect ida.send(writing) fails e and e.code == "changed_elsewhere"

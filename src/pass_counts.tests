@@ -1,12 +1,13 @@
 import server/scenarios { TestClient, anonymous }
 import ../share/design { Stage }
-import ./attempts { handing_in, lean_setup, wasteful_setup, wrong_setup }
+import ./attempts { handing_in }
 import ./helpers/accounts { invited, signed_in }
+import ./helpers/weaves {
+  trial, trial_lean, trial_miss, twill, twill_lean, twill_miss, twill_wasteful,
+}
 import ./main { play }
-import ./patterns { move_to, published, twill }
+import ./patterns { move_to, published }
 import ./scenes/releasing { sat }
-import ./scenes/setting_terms { trial }
-import ./scenes/sitting { lean, miss }
 
 with scenarios
 
@@ -22,12 +23,12 @@ test "each person counts once, a draft has no count, and a visitor is refused" {
     expect counts_for(admin).is_empty()
 
     (ann, bo, cy) = (invited("ann"), invited("bo"), invited("cy"))
-    for setup in [wasteful_setup(), lean_setup(), wrong_setup()] {
+    for setup in [twill_wasteful(), twill_lean(), twill_miss()] {
       _ = ann.send(handing_in(id, setup))
     }
 
-    _ = bo.send(handing_in(id, lean_setup()))
-    _ = cy.send(handing_in(id, wrong_setup()))
+    _ = bo.send(handing_in(id, twill_lean()))
+    _ = cy.send(handing_in(id, twill_miss()))
     for reader in [admin, ann, cy] { expect counts_for(reader) == [(id, 2, 3), (other_id, 0, 3)] }
 
     expect anonymous().send(Server.pass_counts.list()) fails e and e.kind is :signed_out
@@ -38,7 +39,7 @@ test "until a test piece's release, only instructors are sent its count" {
   play(() => {
     admin = signed_in("admin")
     id = published(admin, trial())
-    apprentices = [sat("ann", id, [lean()]), sat("bo", id, [miss()]), invited("cy")]
+    apprentices = [sat("ann", id, [trial_lean()]), sat("bo", id, [trial_miss()]), invited("cy")]
     for next in [Stage.closed, Stage.released] {
       expect counts_for(admin) == [(id, 1, 3)]
       for apprentice in apprentices { expect counts_for(apprentice).is_empty() }

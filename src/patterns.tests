@@ -3,17 +3,8 @@ import server/scenarios { TestClient, anonymous, becomes_true }
 import ../share/cloth { Cloth }
 import ../share/design { Title }
 import ./helpers/accounts { invited, signed_in }
+import ./helpers/weaves { twill, with_its_grid }
 import ./main { play }
-
-// Four threads and three rows. The first and last threads are alike, so it takes three shafts.
-pub fn twill(title: Title = "Twill") -> Design {
-  Design { title, cloth: Cloth.drawn(["##.#", ".##.", "#.##"]) }
-}
-
-pub fn with_its_grid(design: Design) -> ShownDesign {
-  Design { title, brief, dye, cloth, terms } = design
-  ShownDesign { title, brief, dye, cloth, terms }
-}
 
 pub fn move_to(instructor: TestClient, id: Str, stage: Stage) {
   instructor.send(

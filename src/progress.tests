@@ -1,14 +1,12 @@
 import calls { Edit }
 import test_tabs { css }
 import server/scenarios { TestClient }
-import ../share/setup { setup_of }
-import ./attempts {
-  handing_in, lean_setup, plain_weave_id, wasteful_setup, weaving_plain, wrong_setup,
-}
+import ./attempts { handing_in, plain_weave_id, weaving_plain }
 import ./feedback
 import ./helpers/accounts { id_of, invited, signed_in }
+import ./helpers/weaves { twill, twill_lean, twill_miss, twill_other_miss, twill_wasteful }
 import ./main { play }
-import ./patterns { published, twill }
+import ./patterns { published }
 import ./people
 import ./scenes/reviewing { rows }
 
@@ -20,15 +18,13 @@ fn a_week_in(admin: TestClient) {
   ids = ["Twill", "Serge", "Denim"].map(title => published(admin, twill(title)))
   _ = admin.send(Server.patterns.add(twill("Tweed")))
   (ann, bo, _) = (invited("ann"), invited("bo"), invited("cy"))
-  for setup in [wasteful_setup(), lean_setup(), wasteful_setup(), wrong_setup()] {
+  for setup in [twill_wasteful(), twill_lean(), twill_wasteful(), twill_miss()] {
     _ = ann.send(handing_in(ids[0], setup))
   }
 
-  _ = ann.send(handing_in(ids[1], wasteful_setup()))
-  _ = bo.send(handing_in(ids[0], wasteful_setup()))
-  for setup in [wrong_setup(), setup_of("1111", ["#", "#", "#"])] {
-    _ = bo.send(handing_in(ids[1], setup))
-  }
+  _ = ann.send(handing_in(ids[1], twill_wasteful()))
+  _ = bo.send(handing_in(ids[0], twill_wasteful()))
+  for setup in [twill_miss(), twill_other_miss()] { _ = bo.send(handing_in(ids[1], setup)) }
 
   _ = admin.send(Server.feedback.write(ids[1], id_of(admin, "bo"), 2, Edit.of("", "More shafts.")))
   _ = admin.send(Server.feedback.write(ids[0], id_of(admin, "ann"), 1, Edit.of("", "Fewer.")))

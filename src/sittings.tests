@@ -4,14 +4,14 @@ import test_tabs { css }
 import server/scenarios { TestClient, checkpoint, kill, wait }
 import ../share/design { Design }
 import ./helpers/accounts { invited, signed_in }
+import ./helpers/weaves { trial, trial_terms, twill, with_its_grid }
 import ./main { play }
-import ./patterns { move_to, published, twill, with_its_grid }
-import ./scenes/setting_terms { trial, usual_terms }
+import ./patterns { move_to, published }
 
 with scenarios
 
 pub fn starting(pattern_id: Str) -> ExportCall<()> {
-  Server.sittings.start(pattern_id, Seen.of(usual_terms))
+  Server.sittings.start(pattern_id, Seen.of(trial_terms))
 }
 
 pub fn scene_time() -> Moment {
@@ -45,7 +45,7 @@ test "only an apprentice can start, and only at an open test piece whose terms t
     expect admin.send(starting(id)) fails e and e.kind is :forbidden
     expect ann.send(starting(published(admin, twill()))) fails e and e.kind is :not_found
     expect ann.send(Server.sittings.start(id, Seen.of(Terms {
-      ..usual_terms,
+      ..trial_terms,
       minutes: 60,
     }))) fails e and e.code == "changed_elsewhere"
 
@@ -80,7 +80,7 @@ test "a test piece that's been started can be renamed or copied, and nothing mor
     invited("ann").send(starting(id))
 
     reason = "Someone has started this test piece"
-    longer = trial(Terms { ..usual_terms, minutes: 60 })
+    longer = trial(Terms { ..trial_terms, minutes: 60 })
     for changed in [Design { ..trial(), cloth: twill().cloth }, longer, trial(none)] {
       expect admin.send(Server.patterns.update(id, Edit.of(trial(), changed))) fails e
         and e.message.starts_with(reason)
@@ -101,7 +101,7 @@ test "a test piece that's been started can be renamed or copied, and nothing mor
     tab.click("Make a copy")
     tab.click("Save as a draft")
     second = admin.send(Server.patterns.list())[1]
-    expect second.stage is :draft and second.design.terms == usual_terms
+    expect second.stage is :draft and second.design.terms == trial_terms
     expect deadlines(admin, second.id).is_empty()
     tab.click("Edit")
     tab.type("Minutes", "60")

@@ -7,13 +7,12 @@ import ../../share/grading { Grade, leanest_setup }
 import ../../share/setup { Setup }
 import ../attempts
 import ../helpers/accounts { accept, code_from, id_of, invited, sign_in_by_form, signed_in }
+import ../helpers/weaves { trial, trial_lean, trial_miss, twill }
 import ../main { play }
 import ../pass_counts
-import ../patterns { move_to, published, twill }
+import ../patterns { move_to, published }
 import ../people
 import ./releasing { sat }
-import ./setting_terms { trial }
-import ./sitting { lean, miss }
 
 with scenarios, test_tabs
 
@@ -213,7 +212,7 @@ test "for apprentices, a test piece has no line and comes last, until it's relea
   play(() => {
     admin = signed_in("admin")
     (id, _) = (published(admin, trial()), published(admin, twill()))
-    (tab, _) = (most_passed_first(sat("ann", id, [lean()])), sat("bo", id, [miss()]))
+    (tab, _) = (most_passed_first(sat("ann", id, [trial_lean()])), sat("bo", id, [trial_miss()]))
     _ = sat("cy", id, [])
     expect card(admin.open_tab("/"), "Trial")
       == ["1 of 3 has passed", "1 with extra credit", "1 still trying"]

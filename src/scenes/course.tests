@@ -4,13 +4,14 @@ import calls { Edit }
 import server/scenarios { TestClient, kill, start }
 import ../../share/grading { Grade }
 import ../../share/setup { Setup, setup_of }
-import ../attempts { handing_in, lean_setup, renumbered_setup, wasteful_setup }
+import ../attempts { handing_in }
 import ../classmates
 import ../feedback
 import ../helpers/accounts { id_of, invited, signed_in }
+import ../helpers/weaves { twill, twill_lean, twill_other_miss, twill_renumbered, twill_wasteful }
 import ../main { play }
 import ../pass_counts { Breakdown, PassCount }
-import ../patterns { move_to, published, twill }
+import ../patterns { move_to, published }
 import ../people
 import ../progress
 
@@ -29,10 +30,10 @@ table Loom   | grade: Grade  | shafts: Int {
 
 fn Loom.setup(self) -> Setup {
   match self {
-    :miss => setup_of("1111", ["#", "#", "#"])
-    :wasteful => wasteful_setup()
-    :lean => lean_setup()
-    :renumbered => renumbered_setup()
+    :miss => twill_other_miss()
+    :wasteful => twill_wasteful()
+    :lean => twill_lean()
+    :renumbered => twill_renumbered()
   }
 }
 

@@ -3,10 +3,11 @@ import test_tabs { BrowserTab, css }
 import server/scenarios { TestClient, wait }
 import ../../share/cloth { Cloth }
 import ../../share/design { Design }
-import ../attempts { handing_in, lean_setup }
+import ../attempts { handing_in }
 import ../helpers/accounts { invited, signed_in }
+import ../helpers/weaves { twill, twill_lean }
 import ../main { play }
-import ../patterns { published, twill }
+import ../patterns { published }
 import ./loom { drawing, ticks }
 
 with scenarios, test_tabs
@@ -205,7 +206,7 @@ test "a grid that's being redrawn isn't lost when the first attempt comes in" {
     id = published(admin, twill())
     tab = admin.open_tab("/patterns/{id}/edit")
     tab.click("Invert")
-    _ = invited("ann").send(handing_in(id, lean_setup()))
+    _ = invited("ann").send(handing_in(id, twill_lean()))
     wait(5s)
     expect drawing(tab, ".fixed-grid", 4) == ["..#.", "#..#", ".#.."]
   })
@@ -224,7 +225,7 @@ test "whenever the first attempt comes, an edit can be saved, with its grid or w
 
     absence = each(Absence.stays, Absence.reloads, Absence.goes_elsewhere)
     if absence is :goes_elsewhere { tab.click("Patterns") }
-    _ = invited("ann").send(handing_in(id, lean_setup()))
+    _ = invited("ann").send(handing_in(id, twill_lean()))
     wait(5s)
     if absence is :reloads { tab.reload() }
     if absence is :goes_elsewhere { tab.visit("/patterns/{id}/edit") }

@@ -5,8 +5,9 @@ import server/scenarios { wait }
 import ../../share/setup { setup_of }
 import ../attempts { handing_in }
 import ../helpers/accounts { invited, sign_in_by_form, signed_in }
+import ../helpers/weaves { twill }
 import ../main { play }
-import ../patterns { published, twill }
+import ../patterns { published }
 
 with scenarios, test_tabs
 

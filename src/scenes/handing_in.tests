@@ -10,18 +10,13 @@ import ../../share/setup { setup_of }
 import ../../share/terms { Terms }
 import ../attempts
 import ../helpers/accounts { invited, signed_in }
+import ../helpers/weaves { four_shaft_terms, plain }
 import ../main { play }
 import ../patterns { move_to, published }
 import ../sittings
 import ./loom { raise, thread, ticks }
 
 with scenarios, test_tabs
-
-pub const short_terms = Terms { shafts: 4, attempts: 3, minutes: 30 }
-
-pub fn plain(terms: Terms? = none) -> Design {
-  Design { title: "Plain", cloth: Cloth.drawn(["#.#.", ".#.#"]), terms }
-}
 
 pub fn set_up_the_miss(tab: BrowserTab) {
   thread(tab, [1, 2, 1, 2])
@@ -35,7 +30,7 @@ fn results(person: TestClient, pattern_id: Str) -> List<(Grade, Int)> {
 
 test "Hand in waits for the server, and a lift that's mended meanwhile takes another press" {
   play(() => {
-    (ann, id) = (invited("ann"), published(signed_in("admin"), plain(short_terms)))
+    (ann, id) = (invited("ann"), published(signed_in("admin"), plain(four_shaft_terms)))
     tab = ann.open_tab("/patterns/{id}")
     for label in ["Start", "Start now"] { tab.click(label) }
     set_up_the_miss(tab)
@@ -175,11 +170,13 @@ test "each press is handed in once, and the loom stays as it was left" (
   steps: Steps,
 ) {
   set_time_limit(5m)
-  play_trouble(trouble, if is_test_piece { short_terms } else { none }, steps)
+  play_trouble(trouble, if is_test_piece { four_shaft_terms } else { none }, steps)
 }
 
 test "that holds through a long wait, and if the loom is put back to the last attempt" {
   set_time_limit(2m)
   trouble = each(Trouble.offline, Trouble.server_down, Trouble.lost_replies)
-  play_trouble(trouble, short_terms, [:undo, :wait_a_minute, :look_at_attempts, :wait_a_minute])
+  play_trouble(trouble, four_shaft_terms, [
+    :undo, :wait_a_minute, :look_at_attempts, :wait_a_minute,
+  ])
 }

@@ -5,12 +5,12 @@ import ../../share/cloth { Cloth }
 import ../../share/design { Design }
 import ../attempts { plain_weave_id, weaving_plain }
 import ../helpers/accounts { invited, signed_in }
+import ../helpers/weaves { trial_terms }
 import ../main { play }
 import ../patterns { published }
 import ../samples
 import ../sittings { starting }
 import ./loom { thread }
-import ./setting_terms { usual_terms }
 
 with scenarios, test_tabs
 
@@ -79,7 +79,7 @@ test "on a laptop, the tallest test piece opens with threading in view too" {
   play(() => {
     ann = invited("ann")
     brief = each("", "Mind it. ".repeat(66))
-    id = published(signed_in("admin"), Design { ..blank(16, 16), brief, terms: usual_terms })
+    id = published(signed_in("admin"), Design { ..blank(16, 16), brief, terms: trial_terms })
     ann.send(starting(id))
     tab = ann.open_tab("/patterns/{id}")
     tab.resize(1366, 768)

@@ -5,13 +5,13 @@ import server/scenarios { TestClient, wait }
 import ../../share/cloth { Cloth }
 import ../../share/design { Design }
 import ../../share/terms { Shafts, Terms }
-import ../attempts { lean_setup }
+import ../attempts
 import ../helpers/accounts { invited, signed_in }
+import ../helpers/weaves { four_shaft_terms, twill, twill_lean }
 import ../main { play }
-import ../patterns { move_to, published, twill }
+import ../patterns { move_to, published }
 import ../sittings
 import ./designer { designs, square }
-import ./handing_in { short_terms }
 import ./loom { drawing, ticks }
 
 with scenarios, test_tabs
@@ -19,11 +19,11 @@ with scenarios, test_tabs
 test "a redrawn grid and its raised shafts come back, to be saved as a new draft" {
   play(() => {
     (ida, ann, original) =
-      (signed_in("admin"), invited("ann"), Design { ..twill(), terms: short_terms })
+      (signed_in("admin"), invited("ann"), Design { ..twill(), terms: four_shaft_terms })
     id = published(ida, original)
     tab = ida.open_tab("/patterns/{id}")
     for label in ["Edit", "Repeat", square(3, 1), square(4, 1)] { tab.click(label) }
-    ann.send(Server.sittings.start(id, Seen.of(short_terms)))
+    ann.send(Server.sittings.start(id, Seen.of(four_shaft_terms)))
     sitting = ann.send(Server.sittings.at_pattern(id))
     wait(5s)
     tab.type("Shafts", "5")
@@ -37,7 +37,7 @@ test "a redrawn grid and its raised shafts come back, to be saved as a new draft
     tab.click("Save as a new draft")
     cloth = Cloth.drawn(["###.##.#", ".##..##.", "#.###.##", "##.###.#", ".##..##.", "#.###.##"])
     expect designs(ida)
-      == [original, Design { ..original, cloth, terms: Terms { ..short_terms, shafts: 5 } }]
+      == [original, Design { ..original, cloth, terms: Terms { ..four_shaft_terms, shafts: 5 } }]
     expect ida.send(Server.patterns.list()).map(it => it.stage) == [:open, :draft]
     expect ann.send(Server.sittings.at_pattern(id)) == sitting
   })
@@ -94,7 +94,11 @@ fn edit_terms(tab: BrowserTab, was: Terms?, change: TermsEdit) -> Terms? {
 fn play_fate(shafts: Shafts?, change: TermsEdit, fate: Fate, absence: Absence) {
   play(() => {
     (ida, ann) = (signed_in("admin"), invited("ann"))
-    was = Design { ..twill(), terms: shafts.map(count => Terms { ..short_terms, shafts: count }) }
+    was = Design {
+      ..twill(),
+      terms: shafts.map(count => Terms { ..four_shaft_terms, shafts: count }),
+    }
+
     id = ida.send(Server.patterns.add(was))
     tab = ida.open_tab("/patterns/{id}/edit")
     tab.press_in(square(1, 2), "enter")
@@ -106,7 +110,7 @@ fn play_fate(shafts: Shafts?, change: TermsEdit, fate: Fate, absence: Absence) {
     if fate is :closed { move_to(ida, id, :closed) }
     if fate is :begun {
       if was.terms is some(given) { ann.send(Server.sittings.start(id, Seen.of(given))) }
-      _ = ann.send(Server.attempts.hand_in(id, Seen.of(was.cloth), lean_setup()))
+      _ = ann.send(Server.attempts.hand_in(id, Seen.of(was.cloth), twill_lean()))
     }
 
     wait(5s)

@@ -6,12 +6,12 @@ import ../../share/design { Stage }
 import ../../share/setup { Setup }
 import ../classmates
 import ../helpers/accounts { invited, signed_in }
+import ../helpers/weaves { trial, trial_lean, trial_miss, trial_on_six, twill }
 import ../main { play }
-import ../patterns { move_to, published, twill }
+import ../patterns { move_to, published }
 import ../sittings { starting }
 import ./loom { drawing, thread }
-import ./setting_terms { trial }
-import ./sitting { lean, miss, six, trying }
+import ./sitting { trying }
 
 with scenarios, test_tabs
 
@@ -30,8 +30,12 @@ test "classmates' setups stay shut until the release, and then open to those who
   play(() => {
     admin = signed_in("admin")
     id = published(admin, trial())
-    (ann, bo, cy, di) =
-      (sat("ann", id, [lean()]), sat("bo", id, [six()]), sat("cy", id, [miss()]), invited("di"))
+    (ann, bo, cy, di) = (
+      sat("ann", id, [trial_lean()]),
+      sat("bo", id, [trial_on_six()]),
+      sat("cy", id, [trial_miss()]),
+      invited("di"),
+    )
     (desk, tab) = (admin.open_tab("/patterns/{id}"), ann.open_tab("/patterns/{id}?tab=classmates"))
     shut = "Classmates' setups open when this test piece is released, to those who passed it."
     expect setups_seen_by(ann, id) is none and tab.is_visible(shut)
@@ -52,7 +56,7 @@ test "classmates' setups stay shut until the release, and then open to those who
     expect desk.texts(css("h1 .badge")) == ["Test piece", "Released"]
     expect not desk.is_visible("Reopen") and tab.is_visible("bo's setup")
     expect [ann, bo, cy, di].map(it => setups_seen_by(it, id))
-      == [some([six()]), some([lean()]), none, none]
+      == [some([trial_on_six()]), some([trial_lean()]), none, none]
   })
 }
 
@@ -62,7 +66,7 @@ test "after the release, someone who never started can practice, but can't start
     id = published(admin, trial())
     for stage in [Stage.closed, Stage.released] { move_to(admin, id, stage) }
     expect di.send(starting(id)) fails e and e.kind is :invalid
-    expect di.send(trying(id, lean())) fails e and e.kind is :invalid
+    expect di.send(trying(id, trial_lean())) fails e and e.kind is :invalid
 
     tab = di.open_tab("/")
     expect tab.texts(css(".caption .badge")) == ["Released", "Test piece"]
@@ -82,7 +86,7 @@ test "neither an apprentice nor a visitor can release a test piece" {
   play(() => {
     admin = signed_in("admin")
     id = published(admin, trial())
-    ann = sat("ann", id, [lean()])
+    ann = sat("ann", id, [trial_lean()])
     move_to(admin, id, :closed)
     releasing = Server.patterns.set_stage(Seen.of(admin.send(Server.patterns.get(id))), :released)
     expect ann.send(releasing) fails e and e.kind is :forbidden

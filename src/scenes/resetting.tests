@@ -5,11 +5,11 @@ import test_tabs { BrowserTab, TabStorageArea, css, open_tab }
 import server/scenarios { anonymous, becomes_true, checkpoint, wait }
 import ../account
 import ../helpers/accounts { invited, mailed_code, sign_in_by_form, signed_in }
+import ../helpers/weaves { four_shaft_terms, plain, twill }
 import ../main { play }
-import ../patterns { published, twill }
+import ../patterns { published }
 import ../reset
 import ../sittings
-import ./handing_in { plain, short_terms }
 import ./loom { ticks }
 
 with scenarios, test_tabs
@@ -17,8 +17,8 @@ with scenarios, test_tabs
 // Ann has a setup at Twill, another in a sitting of Plain, and an order for the cards.
 fn ann_at_work() -> (BrowserTab, List<Text>) {
   admin = signed_in("admin")
-  ids: List<Text> = [published(admin, twill()), published(admin, plain(short_terms))]
-  invited("ann").send(Server.sittings.start(ids[1], Seen.of(short_terms)))
+  ids: List<Text> = [published(admin, twill()), published(admin, plain(four_shaft_terms))]
+  invited("ann").send(Server.sittings.start(ids[1], Seen.of(four_shaft_terms)))
   tab = open_tab("/")
   sign_in_by_form(tab, "ann", "a-password")
   tab.click("Most passed first")

@@ -3,12 +3,11 @@ import calls { Edit }
 import test_tabs { BrowserTab, css }
 import server/scenarios { TestClient, becomes_true, wait }
 import ../account
-import ../attempts {
-  handing_in, lean_setup, plain_weave_id, wasteful_setup, weaving_plain, wrong_setup,
-}
+import ../attempts { handing_in, plain_weave_id, weaving_plain }
 import ../helpers/accounts { id_of, invited, signed_in }
+import ../helpers/weaves { twill, twill_lean, twill_miss, twill_wasteful }
 import ../main { play }
-import ../patterns { published, twill }
+import ../patterns { published }
 import ./loom { drawing }
 
 with scenarios, test_tabs
@@ -22,9 +21,9 @@ pub fn rows(tab: BrowserTab, columns: Int) -> List<Text> {
 // Ann fails, passes and then earns extra credit at Twill. Between those, Bo fails at Serge.
 fn busy_morning(admin: TestClient, ann: TestClient) -> Text {
   (id, other_id, bo) = (published(admin, twill()), published(admin, twill("Serge")), invited("bo"))
-  _ = ann.send(handing_in(id, wrong_setup()))
-  _ = bo.send(handing_in(other_id, wrong_setup()))
-  for setup in [wasteful_setup(), lean_setup()] { _ = ann.send(handing_in(id, setup)) }
+  _ = ann.send(handing_in(id, twill_miss()))
+  _ = bo.send(handing_in(other_id, twill_miss()))
+  for setup in [twill_wasteful(), twill_lean()] { _ = ann.send(handing_in(id, setup)) }
   id
 }
 
@@ -135,7 +134,7 @@ test "a first attempt fixes the grid under an open editor, and a new name is sti
     tab = admin.open_tab("/patterns/{id}/edit")
     tab.click("Invert")
     tab.type("Name", "Serge")
-    _ = invited("ann").send(handing_in(id, lean_setup()))
+    _ = invited("ann").send(handing_in(id, twill_lean()))
     wait(5s)
     expect tab.has_text(css(".alert"), "so it can't change") and not tab.is_visible("Invert")
     tab.click("Put the old grid back")

@@ -6,21 +6,11 @@ import ../../share/cloth { Cloth }
 import ../../share/design { Design }
 import ../../share/terms { Terms }
 import ../helpers/accounts { invited, signed_in }
+import ../helpers/weaves { trial, trial_terms }
 import ../main { play }
 import ../patterns { move_to, published }
 
 with scenarios, test_tabs
-
-pub const usual_terms = Terms { shafts: 6, attempts: 3, minutes: 30 }
-
-// It needs four shafts.
-pub fn trial(terms: Terms? = usual_terms) -> Design {
-  Design {
-    title: "Trial",
-    cloth: Cloth.drawn(["##..##..", ".##..##.", "..##..##", "#..##..#"]),
-    terms,
-  }
-}
 
 fn save_terms(tab: BrowserTab, shafts: Int, attempts: Int, minutes: Int) {
   tab.type("Shafts", "{shafts}")
@@ -97,7 +87,7 @@ test "a published pattern's terms stay as they are until it's a draft again" {
   (was, now) = each(
     (trial(none), trial()),
     (trial(), trial(none)),
-    (trial(), trial(Terms { ..usual_terms, minutes: 45 })),
+    (trial(), trial(Terms { ..trial_terms, minutes: 45 })),
   )
   play(() => {
     admin = signed_in("admin")

@@ -6,25 +6,14 @@ import ../../share/grading { Grade, Verdict }
 import ../../share/setup { Setup, setup_of }
 import ../attempts
 import ../helpers/accounts { invited, signed_in }
+import ../helpers/weaves {
+  trial, trial_lean, trial_miss, trial_on_seven, trial_on_six, trial_other_miss,
+}
 import ../main { play }
 import ../patterns { move_to, published }
 import ../sittings { begin, starting, wait_until }
-import ./setting_terms { trial }
 
 with scenarios
-
-pub fn lean() -> Setup { setup_of("12341234", ["##..", ".##.", "..##", "#..#"]) }
-
-pub fn six() -> Setup {
-  setup_of("12345634", ["##..##", ".##..#", "..##..", "#..##."])
-}
-
-pub fn seven() -> Setup {
-  setup_of("12345674", ["##..##.", ".##..##", "..##..#", "#..##.."])
-}
-
-pub fn miss() -> Setup { setup_of("12341234", [".#..", ".##.", "..##", "#..#"]) }
-pub fn other_miss() -> Setup { setup_of("11111111", ["#", "#", "#", "#"]) }
 
 pub fn trying(pattern_id: Str, setup: Setup) -> ExportCall<Verdict> {
   Server.attempts.hand_in(pattern_id, Seen.of(trial().cloth), setup)
@@ -46,7 +35,7 @@ const none_left = "You have no attempts left, so your sitting has ended."
 test "a sitting lasts for its minutes, through a restart and a start from another device" {
   play(() => {
     (ann, id) = (invited("ann"), published(signed_in("admin"), trial()))
-    expect answer(ann, id, lean()) == "Start this test piece before you hand anything in."
+    expect answer(ann, id, trial_lean()) == "Start this test piece before you hand anything in."
     started = begin(ann, id)
     kill()
     start([])
@@ -56,9 +45,9 @@ test "a sitting lasts for its minutes, through a restart and a start from anothe
     expect phone.send(Server.sittings.at_pattern(id)).map(it => it.deadline) == [started + 30m]
 
     wait_until(started + 29m + 59s)
-    expect answer(phone, id, miss()) == "Doesn't match"
+    expect answer(phone, id, trial_miss()) == "Doesn't match"
     wait_until(started + 30m)
-    expect answer(ann, id, lean()) == time_is_up
+    expect answer(ann, id, trial_lean()) == time_is_up
     expect grades(ann, id) == [:no_match]
   })
 }
@@ -67,14 +56,17 @@ test "too many shafts or a repeat is refused, and costs no attempt" {
   play(() => {
     (ann, id) = (invited("ann"), published(signed_in("admin"), trial()))
     ann.send(starting(id))
-    expect [seven(), miss(), miss(), six(), lean(), six()].map(setup => answer(ann, id, setup)) == [
-      "That setup uses 7 shafts, and this test piece's loom has 6.",
-      "Doesn't match",
-      "You've already handed in this setup, as attempt 1.",
-      "Passed",
-      "Extra credit",
-      none_left,
-    ]
+    expect [
+      trial_on_seven(), trial_miss(), trial_miss(), trial_on_six(), trial_lean(), trial_on_six(),
+    ].map(setup => answer(ann, id, setup))
+      == [
+        "That setup uses 7 shafts, and this test piece's loom has 6.",
+        "Doesn't match",
+        "You've already handed in this setup, as attempt 1.",
+        "Passed",
+        "Extra credit",
+        none_left,
+      ]
     expect grades(ann, id) == [:no_match, :passed, :extra_credit]
   })
 }
@@ -93,8 +85,8 @@ test "of two passes that race for the last attempt, exactly one is accepted" {
     simulate(only: [], () => {
       (bo, id) = (invited("bo"), published(signed_in("admin"), trial()))
       bo.send(starting(id))
-      for setup in [miss(), other_miss()] { _ = bo.send(trying(id, setup)) }
-      (devices, setups) = ([copy bo, signed_in("bo")], [six(), lean()])
+      for setup in [trial_miss(), trial_other_miss()] { _ = bo.send(trying(id, setup)) }
+      (devices, setups) = ([copy bo, signed_in("bo")], [trial_on_six(), trial_lean()])
       answers = tasks.map_index(2, i => answer(devices[i], id, setups[i]))
       expect answers == ["Passed", none_left] or answers == [none_left, "Extra credit"]
       expect grades(bo, id).size == 3
@@ -106,8 +98,8 @@ test "after three misses, no place is kept for a pass" {
   play(() => {
     (cy, id) = (invited("cy"), published(signed_in("admin"), trial()))
     cy.send(starting(id))
-    for setup in [miss(), other_miss(), miss()] { _ = cy.send(trying(id, setup)) }
-    expect answer(cy, id, each(six(), lean())) == none_left
+    for setup in [trial_miss(), trial_other_miss(), trial_miss()] { _ = cy.send(trying(id, setup)) }
+    expect answer(cy, id, each(trial_on_six(), trial_lean())) == none_left
   })
 }
 
@@ -118,19 +110,19 @@ test "closing stops starts and hand-ins, while the clocks run on" {
     started = begin(ann, id)
     wait_until(started + 5m)
     move_to(admin, id, :closed)
-    expect answer(ann, id, lean()) == "This pattern is closed, so it takes no more attempts."
+    expect answer(ann, id, trial_lean()) == "This pattern is closed, so it takes no more attempts."
     expect bo.send(starting(id)) fails e and e.kind is :invalid
 
     wait_until(started + 20m)
     move_to(admin, id, :open)
     bo_started = begin(bo, id)
-    expect answer(ann, id, miss()) == "Doesn't match"
+    expect answer(ann, id, trial_miss()) == "Doesn't match"
     wait_until(started + 30m)
-    expect answer(ann, id, lean()) == time_is_up
+    expect answer(ann, id, trial_lean()) == time_is_up
     wait_until(bo_started + 29m + 59s)
-    expect answer(bo, id, six()) == "Passed"
+    expect answer(bo, id, trial_on_six()) == "Passed"
     wait_until(bo_started + 30m)
-    expect answer(bo, id, lean()) == time_is_up
+    expect answer(bo, id, trial_lean()) == time_is_up
   })
 }
 
@@ -139,8 +131,8 @@ test "if the server's clock is set back, no attempt is dated before its sitting"
     (ann, id) = (invited("ann"), published(signed_in("admin"), trial()))
     started = begin(ann, id)
     move_clock(-5m)
-    expect answer(ann, id, lean()).starts_with("The server's clock has gone back")
+    expect answer(ann, id, trial_lean()).starts_with("The server's clock has gone back")
     wait_until(started + 1s)
-    expect answer(ann, id, lean()) == "Extra credit"
+    expect answer(ann, id, trial_lean()) == "Extra credit"
   })
 }

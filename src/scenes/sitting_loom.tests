@@ -7,13 +7,12 @@ import ../../share/design { Design, Stage }
 import ../../share/terms { Terms }
 import ../attempts
 import ../helpers/accounts { invited, signed_in }
+import ../helpers/weaves { trial, trial_on_six, trial_terms }
 import ../main { play }
 import ../patterns { move_to, published }
 import ../sittings { begin, wait_until }
 import ./loom { drawing, raise, thread }
 import ./releasing { sat }
-import ./setting_terms { trial, usual_terms }
-import ./sitting { six }
 
 with scenarios, test_tabs
 
@@ -83,8 +82,10 @@ test "until the release, an attempt's own screen tells only instructors the fewe
   play(() => {
     admin = signed_in("admin")
     id = published(admin, trial())
-    (tab, desk) =
-      (sat("ann", id, [six()]).open_tab("/patterns/{id}?tab=attempts"), admin.open_tab("/attempts"))
+    (tab, desk) = (
+      sat("ann", id, [trial_on_six()]).open_tab("/patterns/{id}?tab=attempts"),
+      admin.open_tab("/attempts"),
+    )
     for reader in [tab, desk] { reader.click(css("tbody a")) }
     fewest = "It can be done with 4, for extra credit."
     expect tab.texts(css(".outcome small")) == ["That's a pass."] and desk.is_visible(fewest)
@@ -135,7 +136,7 @@ test "a loom of two shafts begins with two, whatever was kept from before it was
     id = published(admin, ordinary)
     tab = ann.open_tab("/patterns/{id}")
     thread(tab, [3, 4])
-    terms = Terms { ..usual_terms, shafts: 2 }
+    terms = Terms { ..trial_terms, shafts: 2 }
     move_to(admin, id, :draft)
     _ = admin.send(Server.patterns.update(id, Edit.of(ordinary, Design { ..ordinary, terms })))
     move_to(admin, id, :open)

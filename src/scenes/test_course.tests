@@ -7,12 +7,12 @@ import ../../share/setup { Setup }
 import ../attempts
 import ../classmates
 import ../helpers/accounts { invited, signed_in }
+import ../helpers/weaves { trial, trial_lean, trial_miss, trial_on_seven, trial_on_six }
 import ../main { play }
 import ../pass_counts
 import ../patterns { move_to, published }
 import ../sittings { starting }
-import ./setting_terms { trial }
-import ./sitting { lean, miss, seven, six, trying }
+import ./sitting { trying }
 
 with scenarios
 
@@ -26,10 +26,10 @@ table Loom | grade: Grade {
 }
 
 table Loom.setup(self) -> Setup {
-  :miss  => miss()
-  :lean  => lean()
-  :six   => six()
-  :seven => seven()
+  :miss  => trial_miss()
+  :lean  => trial_lean()
+  :six   => trial_on_six()
+  :seven => trial_on_seven()
 }
 
 type Step =

@@ -2,15 +2,15 @@
 import test_tabs { css }
 import server/scenarios { becomes_true, move_clock }
 import ../../share/design { Stage }
-import ../attempts { handing_in, wasteful_setup }
+import ../attempts { handing_in }
 import ../helpers/accounts { id_of, invited, signed_in }
+import ../helpers/weaves { trial, trial_lean, trial_miss, trial_on_six, twill, twill_wasteful }
 import ../main { play }
-import ../patterns { move_to, published, twill }
+import ../patterns { move_to, published }
 import ../sittings { begin, wait_until }
 import ./releasing { sat }
 import ./reviewing { rows }
-import ./setting_terms { trial }
-import ./sitting { lean, miss, six, trying }
+import ./sitting { trying }
 
 with scenarios, test_tabs
 
@@ -18,9 +18,9 @@ test "the class table counts test pieces in its totals and apart, and never says
   play(() => {
     admin = signed_in("admin")
     (id, ordinary_id) = (published(admin, trial()), published(admin, twill()))
-    ann = sat("ann", id, [miss(), six(), lean()])
-    _ = sat("bo", id, [miss()]).send(handing_in(ordinary_id, wasteful_setup()))
-    _ = sat("cy", id, [six()])
+    ann = sat("ann", id, [trial_miss(), trial_on_six(), trial_lean()])
+    _ = sat("bo", id, [trial_miss()]).send(handing_in(ordinary_id, twill_wasteful()))
+    _ = sat("cy", id, [trial_on_six()])
     if each(true, false) {
       for stage in [Stage.closed, Stage.released] { move_to(admin, id, stage) }
     }
@@ -79,7 +79,7 @@ test "an attempt's own screen tells an instructor how far into the sitting it ca
     _ = sat("bo", id, [])
     move_clock(7m)
     started = begin(ann, id)
-    for (time, setup) in [(61s, six()), (29m + 59s + 900ms, miss())] {
+    for (time, setup) in [(61s, trial_on_six()), (29m + 59s + 900ms, trial_miss())] {
       wait_until(started + time)
       _ = ann.send(trying(id, setup))
     }

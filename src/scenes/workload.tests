@@ -3,20 +3,20 @@
 import server/backend { fake_user }
 import server/private_rows { Private }
 import ../../share/grading { judge }
-import ../attempts { lean_setup }
+import ../attempts
 import ../classmates
+import ../helpers/weaves { trial, twill, twill_lean }
 import ../pass_counts
-import ../patterns { twill }
+import ../patterns
 import ../progress
 import ../sittings
 import ../state { Attempt, Pattern, Sitting, State }
-import ./setting_terms { trial }
 
 const attempt_count = 20_000
 
 // The attempts are shared out evenly, and all pass. Patterns and apprentices have ids from "0".
 fn course(patterns: Int, apprentices: Int) -> State {
-  (design, setup) = (twill(), lean_setup())
+  (design, setup) = (twill(), twill_lean())
   attempt = Attempt { setup, verdict: judge(setup, design.cloth), handed_in: Moment.epoch() }
   var db = State {}
   for pattern in 0..patterns {
@@ -44,7 +44,7 @@ test "each query about attempts is quick, however they're shared out" {
   expect attempts.all(user, db).size == per_pattern * patterns
   expect attempts.at_pattern(user, db, "0").size == per_pattern
   expect attempts.get(user, db, "0", "0", per_pattern).attempt_count == per_pattern
-  expect attempts.last_setup(user, db, "0") == lean_setup()
+  expect attempts.last_setup(user, db, "0") == twill_lean()
   expect progress.standings(user, db).size == patterns
   expect classmates.solutions(user, db, "0")?.size == apprentices - 1
 
