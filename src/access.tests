@@ -6,20 +6,19 @@ import ../share/cloth { Cloth }
 import ../share/design { Design, Stage }
 import ../share/setup { Setup }
 import ../share/terms { Terms }
-import ./attempts { handing_in }
+import ./attempts
 import ./classmates
 import ./feedback
 import ./helpers/accounts { accept, id_of, invited, mailed_code, signed_in }
+import ./helpers/steps { handing_in, move_to, published, starting }
 import ./helpers/weaves {
-  trial, trial_lean, trial_miss, twill, twill_lean, twill_miss, twill_renumbered, twill_wasteful,
-  with_its_grid,
+  trial, trial_lean, trial_miss, trial_terms, twill, twill_lean, twill_miss, twill_renumbered,
+  twill_wasteful, with_its_grid,
 }
 import ./main { play }
-import ./patterns { move_to, published }
+import ./patterns
 import ./people
 import ./reset
-import ./scenes/sitting { trying }
-import ./sittings { starting }
 
 // This fails if a user can see or change what's another's, or use what's only for staff. It finds
 // each export by itself, so whatever the class is meant to share has to be listed here.
@@ -48,8 +47,8 @@ fn pry(
     Seen.of(patterns.Pattern { id, design: with_its_grid(pattern.design), stage: pattern.stage })
   other_terms = Terms { shafts: 1, attempts: 1, minutes: 5 }
   for person in [copy outsider, anonymous()] {
-    _ = person.post_call(handing_in(id, twill_miss()))
-    expect person.send(Server.sittings.start(id, Seen.of(other_terms))) fails _
+    _ = person.post_call(handing_in(id, twill(), twill_miss()))
+    expect person.send(starting(id, other_terms)) fails _
     expect person.send(Server.patterns.add(pattern.design)) fails _
     expect person.send(Server.patterns.update(id, Edit.of(pattern.design, twill()))) fails _
     expect person.send(Server.patterns.set_stage(seen, :open)) fails _
@@ -82,7 +81,7 @@ test "even after passing, nothing tells an apprentice a classmate's address" wit
   two_worlds.run(play, except: ["POST /_calls/account/sign_in"], worlds => {
     (admin, bo) = (signed_in("admin"), invited("bo"))
     id = published(admin, twill())
-    _ = bo.send(handing_in(id, twill_lean()))
+    _ = bo.send(handing_in(id, twill(), twill_lean()))
     _ = worlds.secretly_either(
       owner: admin,
       outsiders: [bo, anonymous()],
@@ -98,7 +97,7 @@ fn passing_as_ann(admin: TestClient, pattern_id: Str, mailbox: Str) -> Reply {
   since = checkpoint()
   admin.send(Server.people.invite("Ann", "{mailbox}@example.com", :apprentice))
   accept(mailed_code(mailbox, since))
-  signed_in(mailbox).post_call(handing_in(pattern_id, twill_lean()))
+  signed_in(mailbox).post_call(handing_in(pattern_id, twill(), twill_lean()))
 }
 
 test "only instructors can tell that there's a draft" with scenarios {
@@ -110,7 +109,7 @@ test "only instructors can tell that there's a draft" with scenarios {
       worlds.secretly(owner: admin, outsiders: [ann, anonymous()], () => admin.post_call(adding))
 
     id = adding.result_in(reply.body) else panic("the draft was added")
-    expect ann.send(handing_in(id, twill_lean())) fails _
+    expect ann.send(handing_in(id, twill(), twill_lean())) fails _
     pry(ann, id, state.Pattern { design: twill("Exam piece"), stage: :draft })
   })
 }
@@ -121,14 +120,14 @@ test "until they pass, nothing tells an apprentice what a classmate's setup is" 
   two_worlds.run(play, worlds => {
     (admin, ann, bo) = (signed_in("admin"), invited("ann"), invited("bo"))
     id = published(admin, twill())
-    _ = bo.send(handing_in(published(admin, twill("Serge")), twill_lean()))
+    _ = bo.send(handing_in(published(admin, twill("Serge")), twill(), twill_lean()))
     _ = worlds.secretly_either(
       owner: ann,
       outsiders: [bo, anonymous()],
-      () => ann.post_call(handing_in(id, twill_lean())),
-      () => ann.post_call(handing_in(id, twill_wasteful())),
+      () => ann.post_call(handing_in(id, twill(), twill_lean())),
+      () => ann.post_call(handing_in(id, twill(), twill_wasteful())),
     )
-    _ = bo.send(handing_in(id, twill_miss()))
+    _ = bo.send(handing_in(id, twill(), twill_miss()))
     expect bo.send(Server.attempts.get(id, id_of(admin, "ann"), 1)) fails _
     pry(bo, id)
   })
@@ -140,14 +139,14 @@ fn expect_hidden(own: Setup, earlier: [Setup], secret: Setup, later: [Setup]) {
   two_worlds.run(play, worlds => {
     (admin, ann, bo) = (signed_in("admin"), invited("ann"), invited("bo"))
     (id, ann_id) = (published(admin, twill()), id_of(admin, "ann"))
-    _ = bo.send(handing_in(id, own))
-    for setup in earlier { _ = ann.send(handing_in(id, setup)) }
+    _ = bo.send(handing_in(id, twill(), own))
+    for setup in earlier { _ = ann.send(handing_in(id, twill(), setup)) }
     _ = worlds.secretly(
       owner: ann,
       outsiders: [bo, anonymous()],
-      () => ann.post_call(handing_in(id, secret)),
+      () => ann.post_call(handing_in(id, twill(), secret)),
     )
-    for setup in later { _ = ann.send(handing_in(id, setup)) }
+    for setup in later { _ = ann.send(handing_in(id, twill(), setup)) }
     for number in 1..=3 {
       expect bo.send(Server.attempts.get(id, ann_id, number)) fails _
     }
@@ -162,7 +161,7 @@ test "until they pass, nothing tells an apprentice which classmate has" with sce
   two_worlds.run(play, worlds => {
     (admin, ann, cy, bo) = (signed_in("admin"), invited("ann"), invited("cy"), invited("bo"))
     id = published(admin, twill())
-    _ = bo.send(handing_in(id, twill_miss()))
+    _ = bo.send(handing_in(id, twill(), twill_miss()))
     _ = worlds.secretly_either(
       owner: ann,
       outsiders: [bo, anonymous()],
@@ -178,8 +177,8 @@ test "until they pass, nothing tells an apprentice which classmate has" with sce
 }
 
 fn missing_and_passing(misser: TestClient, passer: TestClient, pattern_id: Str) -> Reply {
-  _ = misser.send(handing_in(pattern_id, twill_miss()))
-  passer.post_call(handing_in(pattern_id, twill_lean()))
+  _ = misser.send(handing_in(pattern_id, twill(), twill_miss()))
+  passer.post_call(handing_in(pattern_id, twill(), twill_lean()))
 }
 
 test "until they pass, nothing tells an apprentice that a classmate has missed" with scenarios {
@@ -212,7 +211,10 @@ test "even after passing, nothing tells an apprentice of a classmate's feedback"
   two_worlds.run(play, worlds => {
     (admin, ann, bo) = (signed_in("admin"), invited("ann"), invited("bo"))
     id = published(admin, twill())
-    for apprentice in [copy ann, copy bo] { _ = apprentice.send(handing_in(id, twill_lean())) }
+    for apprentice in [copy ann, copy bo] {
+      _ = apprentice.send(handing_in(id, twill(), twill_lean()))
+    }
+
     writing = Server.feedback.write(id, id_of(admin, "ann"), 1, Edit.of("", "Too slow."))
     _ = worlds.secretly(owner: ann, outsiders: [bo], () => admin.post_call(writing))
     expect bo.send(writing) fails _
@@ -227,8 +229,8 @@ test "until they start, nothing tells an apprentice what a test piece's grid is"
   two_worlds.run(play, except: ["POST /_calls/sittings/start"], worlds => {
     (admin, ann, bo) = (signed_in("admin"), invited("ann"), invited("bo"))
     other_id = published(admin, trial())
-    ann.send(starting(other_id))
-    _ = ann.send(trying(other_id, trial_lean()))
+    ann.send(starting(other_id, trial_terms))
+    _ = ann.send(handing_in(other_id, trial(), trial_lean()))
     adding = Server.patterns.add(trial())
     reply = worlds.secretly_either(
       owner: admin,
@@ -239,9 +241,9 @@ test "until they start, nothing tells an apprentice what a test piece's grid is"
 
     id = adding.result_in(reply.body) else panic("the draft was added")
     move_to(admin, id, :open)
-    bo.send(starting(id))
-    _ = bo.post_call(trying(id, trial_lean()))
-    expect ann.send(trying(id, trial_lean())) fails _
+    bo.send(starting(id, trial_terms))
+    _ = bo.post_call(handing_in(id, trial(), trial_lean()))
+    expect ann.send(handing_in(id, trial(), trial_lean())) fails _
     for name in ["ann", "bo"] {
       expect ann.send(Server.attempts.get(id, id_of(admin, name), 1)) fails _
     }
@@ -256,9 +258,13 @@ test "nothing tells an apprentice that a classmate has started a test piece" wit
   two_worlds.run(play, worlds => {
     (admin, ann, bo) = (signed_in("admin"), invited("ann"), invited("bo"))
     id = published(admin, trial())
-    if has_started { bo.send(starting(id)) }
-    _ = worlds.secretly(owner: ann, outsiders: [bo, anonymous()], () => ann.post_call(starting(id)))
-    _ = bo.send(handing_in(published(admin, twill()), twill_lean()))
+    if has_started { bo.send(starting(id, trial_terms)) }
+    _ = worlds.secretly(
+      owner: ann,
+      outsiders: [bo, anonymous()],
+      () => ann.post_call(starting(id, trial_terms)),
+    )
+    _ = bo.send(handing_in(published(admin, twill()), twill(), twill_lean()))
     pry(bo, id, state.Pattern { design: trial(), stage: :open })
   })
 }
@@ -270,14 +276,14 @@ test "until its release, passing a test piece tells an apprentice nothing of a c
   two_worlds.run(play, worlds => {
     (admin, ann, bo) = (signed_in("admin"), invited("ann"), invited("bo"))
     id = published(admin, trial())
-    for apprentice in [copy ann, copy bo] { apprentice.send(starting(id)) }
-    _ = bo.send(trying(id, trial_lean()))
+    for apprentice in [copy ann, copy bo] { apprentice.send(starting(id, trial_terms)) }
+    _ = bo.send(handing_in(id, trial(), trial_lean()))
     _ = worlds.secretly(
       owner: ann,
       outsiders: [bo, anonymous()],
-      () => ann.post_call(trying(id, trial_lean())),
+      () => ann.post_call(handing_in(id, trial(), trial_lean())),
     )
-    _ = bo.send(trying(id, trial_miss()))
+    _ = bo.send(handing_in(id, trial(), trial_miss()))
     move_to(admin, id, stage)
     expect bo.send(Server.attempts.get(id, id_of(admin, "ann"), 1)) fails _
     pry(bo, id, state.Pattern { design: trial(), stage })
@@ -297,9 +303,9 @@ fn set_up_users(name: Str) -> Customer {
   expect signed_out.post("/_calls/sign_out", "").status() == 204
   (clerk, leaver) = (invited("clerk-{name}", :instructor), invited("left-{name}", :instructor))
   pattern_id = published(admin, twill(name))
-  _ = user.send(handing_in(pattern_id, twill_lean()))
-  _ = user.send(handing_in(pattern_id, twill_renumbered()))
-  user.send(starting(published(admin, trial())))
+  _ = user.send(handing_in(pattern_id, twill(), twill_lean()))
+  _ = user.send(handing_in(pattern_id, twill(), twill_renumbered()))
+  user.send(starting(published(admin, trial()), trial_terms))
   (user_id, leaver_id) = (id_of(admin, name), id_of(admin, "left-{name}"))
 
   // The test needs an example of each stage, and of grids whose first square is ticked and isn't.

@@ -2,11 +2,11 @@ import test_tabs { BrowserTab, css }
 import server/backend { fake_user }
 import server/scenarios { TestClient, becomes_true, kill, start }
 import ../share/grading { judge }
-import ./attempts { handing_in, plain_weave_id, weaving_plain }
+import ./attempts
 import ./helpers/accounts { id_of, invited, signed_in }
-import ./helpers/weaves { twill, twill_lean, twill_miss }
+import ./helpers/steps { handing_in, plain_weave_id, published }
+import ./helpers/weaves { plain_weave, plain_weave_on, twill, twill_lean, twill_miss }
 import ./main { play }
-import ./patterns { published }
 import ./progress
 import ./state { Attempt, Pattern }
 
@@ -16,7 +16,7 @@ test "feedback shows above an apprentice's loom until their next attempt, and th
   play(() => {
     (ida, ann) = (invited("ida", :instructor), invited("ann"))
     id = published(ida, twill())
-    _ = ann.send(handing_in(id, twill_miss()))
+    _ = ann.send(handing_in(id, twill(), twill_miss()))
     address = "/patterns/{id}/attempts/{id_of(ida, "ann")}/1"
     (desk, loom) = (ida.open_tab(address), ann.open_tab("/patterns/{id}"))
     desk.type("Feedback for ann", "Look at thread 4.")
@@ -26,7 +26,7 @@ test "feedback shows above an apprentice's loom until their next attempt, and th
       () => loom.texts(css(".note p")) == ["ida on attempt 1", "Look at thread 4."],
     )
 
-    _ = ann.send(handing_in(id, twill_lean()))
+    _ = ann.send(handing_in(id, twill(), twill_lean()))
     expect becomes_true(5s, () => loom.count(css(".note")) == 0)
     loom.visit(address)
     expect loom.is_visible("Look at thread 4.") and not loom.is_visible("Save feedback")
@@ -52,7 +52,10 @@ test "notes on any attempts are new until the next is accepted, and again once t
   play(() => {
     (admin, ann) = (signed_in("admin"), invited("ann"))
     (id, ann_id) = (plain_weave_id(admin), id_of(admin, "ann"))
-    for threading in ["111111", "222222"] { _ = ann.send(weaving_plain(id, threading)) }
+    for threading in ["111111", "222222"] {
+      _ = ann.send(handing_in(id, plain_weave(), plain_weave_on(threading)))
+    }
+
     expect new_notes(ann).is_empty()
 
     _ = admin.send(Server.feedback.write(id, ann_id, 2, Edit.of("", "Second.")))
@@ -62,10 +65,10 @@ test "notes on any attempts are new until the next is accepted, and again once t
     kill()
     start([])
     expect new_notes(ann) == both
-    expect ann.send(weaving_plain(id, "222222")) fails _
+    expect ann.send(handing_in(id, plain_weave(), plain_weave_on("222222"))) fails _
     expect new_notes(ann) == both
 
-    _ = ann.send(weaving_plain(id, "333333"))
+    _ = ann.send(handing_in(id, plain_weave(), plain_weave_on("333333")))
     expect new_notes(ann).is_empty()
     expect ann.open_tab("/attempts").texts(css("tbody td:last-child")) == ["", "Second.", "First."]
 
@@ -102,7 +105,7 @@ test "one instructor's feedback doesn't overwrite another's, and an apprentice c
     writing = Server.feedback.write(id, ann_id, 1, Edit.of("", "Good start."))
     expect ida.send(writing) fails e and e.message == "There's no such attempt."
 
-    _ = ann.send(handing_in(id, twill_miss()))
+    _ = ann.send(handing_in(id, twill(), twill_miss()))
     expect ann.send(writing) fails e and e.kind is :forbidden
     _ = admin.send(Server.feedback.write(id, ann_id, 1, Edit.of("", "See me.")))
     expect ida.send(writing) fails e and e.code == "changed_elsewhere"

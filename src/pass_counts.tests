@@ -1,13 +1,12 @@
 import server/scenarios { TestClient, anonymous }
 import ../share/design { Stage }
-import ./attempts { handing_in }
 import ./helpers/accounts { invited, signed_in }
+import ./helpers/steps { handing_in, move_to, published, sat_trial }
 import ./helpers/weaves {
   trial, trial_lean, trial_miss, twill, twill_lean, twill_miss, twill_wasteful,
 }
 import ./main { play }
-import ./patterns { move_to, published }
-import ./scenes/releasing { sat }
+import ./patterns
 
 with scenarios
 
@@ -24,11 +23,11 @@ test "each person counts once, a draft has no count, and a visitor is refused" {
 
     (ann, bo, cy) = (invited("ann"), invited("bo"), invited("cy"))
     for setup in [twill_wasteful(), twill_lean(), twill_miss()] {
-      _ = ann.send(handing_in(id, setup))
+      _ = ann.send(handing_in(id, twill(), setup))
     }
 
-    _ = bo.send(handing_in(id, twill_lean()))
-    _ = cy.send(handing_in(id, twill_miss()))
+    _ = bo.send(handing_in(id, twill(), twill_lean()))
+    _ = cy.send(handing_in(id, twill(), twill_miss()))
     for reader in [admin, ann, cy] { expect counts_for(reader) == [(id, 2, 3), (other_id, 0, 3)] }
 
     expect anonymous().send(Server.pass_counts.list()) fails e and e.kind is :signed_out
@@ -39,7 +38,11 @@ test "until a test piece's release, only instructors are sent its count" {
   play(() => {
     admin = signed_in("admin")
     id = published(admin, trial())
-    apprentices = [sat("ann", id, [trial_lean()]), sat("bo", id, [trial_miss()]), invited("cy")]
+    apprentices = [
+      sat_trial("ann", id, [trial_lean()]),
+      sat_trial("bo", id, [trial_miss()]),
+      invited("cy"),
+    ]
     for next in [Stage.closed, Stage.released] {
       expect counts_for(admin) == [(id, 1, 3)]
       for apprentice in apprentices { expect counts_for(apprentice).is_empty() }

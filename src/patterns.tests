@@ -3,21 +3,9 @@ import server/scenarios { TestClient, anonymous, becomes_true }
 import ../share/cloth { Cloth }
 import ../share/design { Title }
 import ./helpers/accounts { invited, signed_in }
+import ./helpers/steps { move_to, published }
 import ./helpers/weaves { twill, with_its_grid }
 import ./main { play }
-
-pub fn move_to(instructor: TestClient, id: Str, stage: Stage) {
-  instructor.send(
-    Server.patterns.set_stage(Seen.of(instructor.send(Server.patterns.get(id))), stage)
-  )
-}
-
-// Returns the new pattern's id.
-pub fn published(instructor: TestClient, design: Design) -> Text {
-  id = instructor.send(Server.patterns.add(design))
-  move_to(instructor, id, :open)
-  id
-}
 
 fn titles_for(person: TestClient) -> List<Text> {
   person.send(Server.patterns.list()).map(pattern => Text(pattern.design.title))

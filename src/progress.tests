@@ -1,12 +1,14 @@
 import calls { Edit }
 import test_tabs { css }
 import server/scenarios { TestClient }
-import ./attempts { handing_in, plain_weave_id, weaving_plain }
 import ./feedback
 import ./helpers/accounts { id_of, invited, signed_in }
-import ./helpers/weaves { twill, twill_lean, twill_miss, twill_other_miss, twill_wasteful }
+import ./helpers/steps { handing_in, plain_weave_id, published }
+import ./helpers/weaves {
+  plain_weave, plain_weave_on, twill, twill_lean, twill_miss, twill_other_miss, twill_wasteful,
+}
 import ./main { play }
-import ./patterns { published }
+import ./patterns
 import ./people
 import ./scenes/reviewing { rows }
 
@@ -19,12 +21,14 @@ fn a_week_in(admin: TestClient) {
   _ = admin.send(Server.patterns.add(twill("Tweed")))
   (ann, bo, _) = (invited("ann"), invited("bo"), invited("cy"))
   for setup in [twill_wasteful(), twill_lean(), twill_wasteful(), twill_miss()] {
-    _ = ann.send(handing_in(ids[0], setup))
+    _ = ann.send(handing_in(ids[0], twill(), setup))
   }
 
-  _ = ann.send(handing_in(ids[1], twill_wasteful()))
-  _ = bo.send(handing_in(ids[0], twill_wasteful()))
-  for setup in [twill_miss(), twill_other_miss()] { _ = bo.send(handing_in(ids[1], setup)) }
+  _ = ann.send(handing_in(ids[1], twill(), twill_wasteful()))
+  _ = bo.send(handing_in(ids[0], twill(), twill_wasteful()))
+  for setup in [twill_miss(), twill_other_miss()] {
+    _ = bo.send(handing_in(ids[1], twill(), setup))
+  }
 
   _ = admin.send(Server.feedback.write(ids[1], id_of(admin, "bo"), 2, Edit.of("", "More shafts.")))
   _ = admin.send(Server.feedback.write(ids[0], id_of(admin, "ann"), 1, Edit.of("", "Fewer.")))
@@ -105,7 +109,9 @@ test "the class table marks just the results that came after a pass, and counts 
     ]
     for (name, threadings) in courses {
       apprentice = invited(name)
-      for threading in threadings { _ = apprentice.send(weaving_plain(id, threading)) }
+      for threading in threadings {
+        _ = apprentice.send(handing_in(id, plain_weave(), plain_weave_on(threading)))
+      }
     }
 
     tab = admin.open_tab("/class")

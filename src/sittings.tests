@@ -4,55 +4,32 @@ import test_tabs { css }
 import server/scenarios { TestClient, checkpoint, kill, wait }
 import ../share/design { Design }
 import ./helpers/accounts { invited, signed_in }
+import ./helpers/steps { deadlines, move_to, published, starting }
 import ./helpers/weaves { trial, trial_terms, twill, with_its_grid }
 import ./main { play }
-import ./patterns { move_to, published }
+import ./patterns
 
 with scenarios
-
-pub fn starting(pattern_id: Str) -> ExportCall<()> {
-  Server.sittings.start(pattern_id, Seen.of(trial_terms))
-}
-
-pub fn scene_time() -> Moment {
-  Moment.checked_from_ms(checkpoint().at) else panic("it's a date")
-}
-
-pub fn wait_until(moment: Moment) { wait(moment - scene_time()) }
-
-// Starts a sitting of 30 minutes, and returns when it began.
-pub fn begin(apprentice: TestClient, pattern_id: Str) -> Moment {
-  asked = scene_time()
-  apprentice.send(starting(pattern_id))
-  started = deadlines(apprentice, pattern_id)[0] - 30m
-  expect asked <= started <= scene_time()
-  started
-}
-
-fn deadlines(person: TestClient, pattern_id: Str) -> List<Moment> {
-  person.send(Server.sittings.at_pattern(pattern_id)).map(it => it.deadline)
-}
 
 test "only an apprentice can start, and only at an open test piece whose terms they saw" {
   play(() => {
     (admin, ann) = (signed_in("admin"), invited("ann"))
     id = admin.send(Server.patterns.add(trial()))
-    expect ann.send(starting(id)) fails e and e.kind is :not_found
+    expect ann.send(starting(id, trial_terms)) fails e and e.kind is :not_found
     move_to(admin, id, :closed)
-    expect ann.send(starting(id)) fails e
+    expect ann.send(starting(id, trial_terms)) fails e
       and e.message == "This test piece is closed, so it can't be started."
     move_to(admin, id, :open)
-    expect admin.send(starting(id)) fails e and e.kind is :forbidden
-    expect ann.send(starting(published(admin, twill()))) fails e and e.kind is :not_found
-    expect ann.send(Server.sittings.start(id, Seen.of(Terms {
-      ..trial_terms,
-      minutes: 60,
-    }))) fails e and e.code == "changed_elsewhere"
+    expect admin.send(starting(id, trial_terms)) fails e and e.kind is :forbidden
+    expect ann.send(starting(published(admin, twill()), trial_terms)) fails e
+      and e.kind is :not_found
+    longer = Terms { ..trial_terms, minutes: 60 }
+    expect ann.send(starting(id, longer)) fails e and e.code == "changed_elsewhere"
 
     expect deadlines(admin, id).is_empty()
       and ann.send(Server.patterns.get(id)).design.cloth is none
 
-    ann.send(starting(id))
+    ann.send(starting(id, trial_terms))
     expect ann.send(Server.patterns.get(id)).design == with_its_grid(trial())
   })
 }
@@ -61,13 +38,13 @@ test "a sitting is saved once, through crashes and starts from three devices at 
   play(() => {
     (admin, ann) = (signed_in("admin"), invited("ann"))
     id = published(admin, trial())
-    _ = simulate(() => tasks.map_index(3, _ => ann.post_call(starting(id))))
-    ann.send(starting(id))
+    _ = simulate(() => tasks.map_index(3, _ => ann.post_call(starting(id, trial_terms))))
+    ann.send(starting(id, trial_terms))
     first = deadlines(admin, id)
     kill()
     scenarios.start([])
     wait(each(1m, 1h))
-    signed_in("ann").send(starting(id))
+    signed_in("ann").send(starting(id, trial_terms))
     expect first.size == 1 and deadlines(admin, id) == first
   })
 }
@@ -77,7 +54,7 @@ test "a test piece that's been started can be renamed or copied, and nothing mor
     admin = signed_in("admin")
     id = published(admin, trial())
     seen = Seen.of(admin.send(Server.patterns.get(id)))
-    invited("ann").send(starting(id))
+    invited("ann").send(starting(id, trial_terms))
 
     reason = "Someone has started this test piece"
     longer = trial(Terms { ..trial_terms, minutes: 60 })
@@ -117,7 +94,7 @@ test "a grid that's being redrawn as someone starts can be saved as a new draft,
     id = published(admin, trial())
     tab = admin.open_tab("/patterns/{id}/edit")
     tab.click("Invert")
-    invited("ann").send(starting(id))
+    invited("ann").send(starting(id, trial_terms))
     wait(5s)
     expect tab.has_text(css(".alert"), "Someone started a sitting while you were redrawing")
     tab.type("Shafts", "8")
@@ -135,7 +112,7 @@ test "of a start and a change that race, exactly one is saved" {
       id = published(admin, trial())
       seen = Seen.of(admin.send(Server.patterns.get(id)))
       replies = tasks.map_index(2, i => {
-        if i == 0 { return ann.post_call(starting(id)) }
+        if i == 0 { return ann.post_call(starting(id, trial_terms)) }
         admin.post_call(Server.patterns.set_stage(seen, :draft))
       })
 

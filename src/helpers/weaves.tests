@@ -18,7 +18,7 @@ pub fn plain(terms: Terms? = none) -> Design {
 pub fn plain_weave() -> Design { copy samples.all[0] }
 
 // The odd shafts rise together, and then the even ones, so it passes if odd and even take turns.
-pub fn plain_weave_threaded(threading: Str) -> Setup {
+pub fn plain_weave_on(threading: Str) -> Setup {
   setup_of(threading, List.filled_by(6, row => if row % 2 == 0 { "#.#.#." } else { ".#.#.#" }))
 }
 

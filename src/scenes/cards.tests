@@ -2,17 +2,16 @@
 import calls { Seen }
 import test_tabs { BrowserTab, css }
 import server/scenarios { TestClient, becomes_true, kill, start }
-import ../../share/design { Stage }
+import ../../share/design { Design, Stage }
 import ../../share/grading { Grade, leanest_setup }
 import ../../share/setup { Setup }
-import ../attempts
 import ../helpers/accounts { accept, code_from, id_of, invited, sign_in_by_form, signed_in }
+import ../helpers/steps { handing_in, move_to, published, sat_trial }
 import ../helpers/weaves { trial, trial_lean, trial_miss, twill }
 import ../main { play }
 import ../pass_counts
-import ../patterns { move_to, published }
+import ../patterns
 import ../people
-import ./releasing { sat }
 
 with scenarios, test_tabs
 
@@ -42,7 +41,7 @@ fn earn(name: Str, title: Str, grade: Grade) {
     setup.threading.fill(some(0))
   }
 
-  expect apprentice.send(Server.attempts.hand_in(id, Seen.of(cloth), setup)).grade == grade
+  expect apprentice.send(handing_in(id, Design { title, cloth }, setup)).grade == grade
 }
 
 fn try_satin(passer: Str = "bo", misser: Str = "cy") {
@@ -212,8 +211,9 @@ test "for apprentices, a test piece has no line and comes last, until it's relea
   play(() => {
     admin = signed_in("admin")
     (id, _) = (published(admin, trial()), published(admin, twill()))
-    (tab, _) = (most_passed_first(sat("ann", id, [trial_lean()])), sat("bo", id, [trial_miss()]))
-    _ = sat("cy", id, [])
+    (tab, _) =
+      (most_passed_first(sat_trial("ann", id, [trial_lean()])), sat_trial("bo", id, [trial_miss()]))
+    _ = sat_trial("cy", id, [])
     expect card(admin.open_tab("/"), "Trial")
       == ["1 of 3 has passed", "1 with extra credit", "1 still trying"]
     expect card(tab, "Trial") == ["Extra credit", "4 shafts"] and titles(tab) == ["Twill", "Trial"]

@@ -4,14 +4,14 @@ import calls { Edit }
 import server/scenarios { TestClient, kill, start }
 import ../../share/grading { Grade }
 import ../../share/setup { Setup, setup_of }
-import ../attempts { handing_in }
+import ../attempts
 import ../classmates
 import ../feedback
 import ../helpers/accounts { id_of, invited, signed_in }
+import ../helpers/steps { handing_in, move_to, published }
 import ../helpers/weaves { twill, twill_lean, twill_other_miss, twill_renumbered, twill_wasteful }
 import ../main { play }
 import ../pass_counts { Breakdown, PassCount }
-import ../patterns { move_to, published }
 import ../people
 import ../progress
 
@@ -175,7 +175,7 @@ fn play_course(steps: [Step]) {
           is_accepted = (weave is :twill or is_serge_open) and own.last()?.loom != loom
           (client, call) = (
             class.clients[Int(apprentice)],
-            handing_in(class.pattern_ids[Int(weave)], loom.setup()),
+            handing_in(class.pattern_ids[Int(weave)], twill(), loom.setup()),
           )
           if is_accepted {
             expect client.send(call).grade == loom.grade

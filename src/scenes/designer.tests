@@ -3,11 +3,11 @@ import test_tabs { BrowserTab, css }
 import server/scenarios { TestClient, wait }
 import ../../share/cloth { Cloth }
 import ../../share/design { Design }
-import ../attempts { handing_in }
 import ../helpers/accounts { invited, signed_in }
+import ../helpers/steps { designs, handing_in, published }
 import ../helpers/weaves { twill, twill_lean }
 import ../main { play }
-import ../patterns { published }
+import ../patterns
 import ./loom { drawing, ticks }
 
 with scenarios, test_tabs
@@ -22,11 +22,6 @@ fn small_grid(instructor: TestClient) -> BrowserTab {
   tab.type("Rows", "2")
   tab.type("Name", "Cord")
   tab
-}
-
-pub fn designs(instructor: TestClient) -> List<Design> {
-  instructor.send(Server.patterns.list())
-    .map(pattern => instructor.send(Server.patterns.to_edit(pattern.id)).design)
 }
 
 test "the grid that's ticked is the one that's saved, and its fewest shafts are shown" {
@@ -206,7 +201,7 @@ test "a grid that's being redrawn isn't lost when the first attempt comes in" {
     id = published(admin, twill())
     tab = admin.open_tab("/patterns/{id}/edit")
     tab.click("Invert")
-    _ = invited("ann").send(handing_in(id, twill_lean()))
+    _ = invited("ann").send(handing_in(id, twill(), twill_lean()))
     wait(5s)
     expect drawing(tab, ".fixed-grid", 4) == ["..#.", "#..#", ".#.."]
   })
@@ -225,7 +220,7 @@ test "whenever the first attempt comes, an edit can be saved, with its grid or w
 
     absence = each(Absence.stays, Absence.reloads, Absence.goes_elsewhere)
     if absence is :goes_elsewhere { tab.click("Patterns") }
-    _ = invited("ann").send(handing_in(id, twill_lean()))
+    _ = invited("ann").send(handing_in(id, twill(), twill_lean()))
     wait(5s)
     if absence is :reloads { tab.reload() }
     if absence is :goes_elsewhere { tab.visit("/patterns/{id}/edit") }

@@ -3,11 +3,10 @@
 import test_tabs { BrowserTab, open_tab }
 import server/scenarios { wait }
 import ../../share/setup { setup_of }
-import ../attempts { handing_in }
 import ../helpers/accounts { invited, sign_in_by_form, signed_in }
+import ../helpers/steps { handing_in, published }
 import ../helpers/weaves { twill }
 import ../main { play }
-import ../patterns { published }
 
 with scenarios, test_tabs
 
@@ -22,7 +21,7 @@ fn shows(tab: BrowserTab, shaft: Int) -> Bool {
 fn play_steps(steps: [Step]) {
   play(() => {
     id = published(signed_in("admin"), twill())
-    _ = invited("ann").send(handing_in(id, setup_of("1111", ["....", "....", "...."])))
+    _ = invited("ann").send(handing_in(id, twill(), setup_of("1111", ["....", "....", "...."])))
     tabs = Device.all.map(device => open_tab("/patterns/{id}", browser: device.name))
     for tab in tabs { sign_in_by_form(tab, "ann", "a-password") }
 
@@ -78,7 +77,7 @@ test "unfinished work outlasts an attempt from the other device" {
 test "a hidden tab that's behind doesn't take an earlier setup for the last attempt" {
   play(() => {
     (ann, id) = (invited("ann"), published(signed_in("admin"), twill()))
-    _ = ann.send(handing_in(id, setup_of("1111", ["....", "....", "...."])))
+    _ = ann.send(handing_in(id, twill(), setup_of("1111", ["....", "....", "...."])))
     behind = open_tab("/patterns/{id}")
     sign_in_by_form(behind, "ann", "a-password")
     behind.hide()

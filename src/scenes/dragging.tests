@@ -1,8 +1,8 @@
 // A drag sets every square that it crosses and no other, however far the pointer goes in one move.
 import test_tabs { BrowserTab, css }
 import server/scenarios
-import ../attempts { plain_weave_id }
 import ../helpers/accounts { invited, signed_in }
+import ../helpers/steps { plain_weave_id }
 import ../main { play }
 import ./loom { ticks }
 

@@ -10,10 +10,9 @@ import ../../share/setup { setup_of }
 import ../../share/terms { Terms }
 import ../attempts
 import ../helpers/accounts { invited, signed_in }
+import ../helpers/steps { handing_in, move_to, published, starting }
 import ../helpers/weaves { four_shaft_terms, plain }
 import ../main { play }
-import ../patterns { move_to, published }
-import ../sittings
 import ./loom { raise, thread, ticks }
 
 with scenarios, test_tabs
@@ -122,9 +121,9 @@ fn handed_in(ann: TestClient, id: Str) -> List<Int> {
 fn play_trouble(trouble: Trouble, terms: Terms?, steps: [Step]) {
   play(() => {
     (ann, id) = (invited("ann"), published(signed_in("admin"), plain(terms)))
-    if terms is some(given) { ann.send(Server.sittings.start(id, Seen.of(given))) }
+    if terms is some(given) { ann.send(starting(id, given)) }
     first = setup_of("1111", ["....", "...."])
-    _ = ann.send(Server.attempts.hand_in(id, Seen.of(plain().cloth), first))
+    _ = ann.send(handing_in(id, plain(), first))
     tab = ann.open_tab("/patterns/{id}")
     tab.press_in("Thread 1 on shaft 2", "enter")
 

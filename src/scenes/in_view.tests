@@ -3,13 +3,12 @@ import test_tabs { BrowserTab, css }
 import server/scenarios
 import ../../share/cloth { Cloth }
 import ../../share/design { Design }
-import ../attempts { plain_weave_id, weaving_plain }
 import ../helpers/accounts { invited, signed_in }
+import ../helpers/steps { miss_plain_weave, plain_weave_id, published, starting }
 import ../helpers/weaves { trial_terms }
 import ../main { play }
-import ../patterns { published }
+import ../patterns
 import ../samples
-import ../sittings { starting }
 import ./loom { thread }
 
 with scenarios, test_tabs
@@ -80,7 +79,7 @@ test "on a laptop, the tallest test piece opens with threading in view too" {
     ann = invited("ann")
     brief = each("", "Mind it. ".repeat(66))
     id = published(signed_in("admin"), Design { ..blank(16, 16), brief, terms: trial_terms })
-    ann.send(starting(id))
+    ann.send(starting(id, trial_terms))
     tab = ann.open_tab("/patterns/{id}")
     tab.resize(1366, 768)
     expect shafts_in_view(tab, 16) >= if brief.is_empty() { 4 } else { 1 }
@@ -92,10 +91,7 @@ test "at any size of window, neither a miss nor a refusal covers Hint or Hand in
   play(() => {
     (ann, id) = (invited("ann"), plain_weave_id(signed_in("admin")))
     (misses, notice) = each((1, ".toast"), (300, "#notices > *"))
-    for number in 0..misses {
-      _ = ann.send(weaving_plain(id, ["111111", "222222"][number % 2]))
-    }
-
+    miss_plain_weave(ann, id, times: misses)
     tab = ann.open_tab("/patterns/{id}")
     for at, width in [320, 390, 600, 767, 768, 1024, 1366, 1920] {
       for (height, shaft) in [(500, 3), (768, 4), (1100, 5)] {

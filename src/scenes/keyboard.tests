@@ -4,8 +4,8 @@ import server/scenarios
 import ../../share/cloth { Cloth }
 import ../../share/design { Design }
 import ../helpers/accounts { invited, signed_in }
+import ../helpers/steps { published }
 import ../main { play }
-import ../patterns { published }
 
 with scenarios, test_tabs
 

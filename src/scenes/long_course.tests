@@ -1,11 +1,10 @@
 // The instructor's screens at the end of a long course, whose attempts take many pages of a table.
 import test_tabs { css }
 import server/scenarios { becomes_true }
-import ../attempts { handing_in }
 import ../helpers/accounts { invited, signed_in }
+import ../helpers/steps { handing_in, published }
 import ../helpers/weaves { twill, twill_lean, twill_miss, twill_wasteful }
 import ../main { play }
-import ../patterns { published }
 import ./reviewing { rows }
 
 with scenarios, test_tabs
@@ -18,12 +17,12 @@ test "an instructor can reach the first and the last of 3,000 attempts" {
     others = List.filled_by(8, at => invited("other-{at}"))
 
     // Cy's one attempt is the oldest, and Ann's extra credit is in the middle of her 300.
-    _ = cy.send(handing_in(other_id, twill_lean()))
+    _ = cy.send(handing_in(other_id, twill(), twill_lean()))
     for number in 1..=300 {
       setup = if number % 2 == 0 { twill_miss() } else { twill_wasteful() }
-      if number < 300 { _ = bo.send(handing_in(other_id, setup)) }
-      for other in others { _ = other.send(handing_in(id, setup)) }
-      _ = ann.send(handing_in(id, if number == 124 { twill_lean() } else { setup }))
+      if number < 300 { _ = bo.send(handing_in(other_id, twill(), setup)) }
+      for other in others { _ = other.send(handing_in(id, twill(), setup)) }
+      _ = ann.send(handing_in(id, twill(), if number == 124 { twill_lean() } else { setup }))
     }
 
     tab = admin.open_tab("/attempts")

@@ -3,12 +3,11 @@ import calls { Edit }
 import test_tabs { BrowserTab, css }
 import server/scenarios { TestClient }
 import ../account
-import ../attempts { handing_in }
 import ../feedback
 import ../helpers/accounts { id_of, invited, signed_in }
+import ../helpers/steps { handing_in, published }
 import ../helpers/weaves { twill, twill_lean }
 import ../main { play }
-import ../patterns { published }
 
 with scenarios, test_tabs
 
@@ -23,7 +22,7 @@ fn with_widest_name() -> TestClient {
 test "a long name doesn't cover the results in the class table" {
   play(() => {
     admin = signed_in("admin")
-    _ = with_widest_name().send(handing_in(published(admin, twill()), twill_lean()))
+    _ = with_widest_name().send(handing_in(published(admin, twill()), twill(), twill_lean()))
     tab = admin.open_tab("/class")
     tab.resize(each(390, 1280), 800)
 
@@ -51,7 +50,10 @@ test "the longest names and titles fit every screen that shows them" {
     (admin, ann, bo) = (signed_in("admin"), with_widest_name(), invited("bo"))
     _ = admin.send(Server.account.rename(Edit.of("Admin", "W".repeat(100))))
     (id, ann_id) = (published(admin, twill("W".repeat(60))), id_of(admin, long_mailbox))
-    for apprentice in [copy ann, copy bo] { _ = apprentice.send(handing_in(id, twill_lean())) }
+    for apprentice in [copy ann, copy bo] {
+      _ = apprentice.send(handing_in(id, twill(), twill_lean()))
+    }
+
     _ = admin.send(Server.feedback.write(id, ann_id, 1, Edit.of("", "W".repeat(1_000))))
 
     shared: List<Text> = ["/", "/attempts", "/patterns/{id}", "/patterns/{id}/attempts/{ann_id}/1"]

@@ -4,11 +4,12 @@ import test_tabs { BoundingBox, BrowserTab, css, open_blank_tab, open_tab, role 
 import server/scenarios { becomes_true, wait }
 import ../../share/cloth { Cloth }
 import ../../share/design { Design }
-import ../attempts { handing_in, plain_weave_id }
+import ../attempts
 import ../helpers/accounts { invited, sign_in_by_form, signed_in }
+import ../helpers/steps { handing_in, move_to, plain_weave_id, published }
 import ../helpers/weaves { twill, twill_wasteful }
 import ../main { play }
-import ../patterns { move_to, published }
+import ../patterns
 
 with scenarios, test_tabs
 
@@ -119,7 +120,7 @@ test "unfinished work outlasts a reload, and Undo brings back a removed shaft" {
 test "on another device, the loom begins as it was last handed in" {
   play(() => {
     (ann, id) = (invited("ann"), published(signed_in("admin"), twill()))
-    _ = ann.send(handing_in(id, twill_wasteful()))
+    _ = ann.send(handing_in(id, twill(), twill_wasteful()))
     expect outcome(ann.open_tab("/patterns/{id}"))[0] == "Every crossing matches, on 4 shafts"
   })
 }
@@ -130,7 +131,7 @@ test "work that was handed in gives way to a later attempt from another device" 
     tab = ann.open_tab("/patterns/{id}")
     thread(tab, [1, 1, 1, 1])
     tab.click("Hand in")
-    _ = ann.send(handing_in(id, twill_wasteful()))
+    _ = ann.send(handing_in(id, twill(), twill_wasteful()))
     tab.reload()
     expect outcome(tab)[0] == "Every crossing matches, on 4 shafts"
   })

@@ -5,13 +5,13 @@ import server/scenarios { TestClient, wait }
 import ../../share/cloth { Cloth }
 import ../../share/design { Design }
 import ../../share/terms { Shafts, Terms }
-import ../attempts
 import ../helpers/accounts { invited, signed_in }
+import ../helpers/steps { designs, handing_in, move_to, published, starting }
 import ../helpers/weaves { four_shaft_terms, twill, twill_lean }
 import ../main { play }
-import ../patterns { move_to, published }
+import ../patterns
 import ../sittings
-import ./designer { designs, square }
+import ./designer { square }
 import ./loom { drawing, ticks }
 
 with scenarios, test_tabs
@@ -23,7 +23,7 @@ test "a redrawn grid and its raised shafts come back, to be saved as a new draft
     id = published(ida, original)
     tab = ida.open_tab("/patterns/{id}")
     for label in ["Edit", "Repeat", square(3, 1), square(4, 1)] { tab.click(label) }
-    ann.send(Server.sittings.start(id, Seen.of(four_shaft_terms)))
+    ann.send(starting(id, four_shaft_terms))
     sitting = ann.send(Server.sittings.at_pattern(id))
     wait(5s)
     tab.type("Shafts", "5")
@@ -109,8 +109,8 @@ fn play_fate(shafts: Shafts?, change: TermsEdit, fate: Fate, absence: Absence) {
     move_to(ida, id, :open)
     if fate is :closed { move_to(ida, id, :closed) }
     if fate is :begun {
-      if was.terms is some(given) { ann.send(Server.sittings.start(id, Seen.of(given))) }
-      _ = ann.send(Server.attempts.hand_in(id, Seen.of(was.cloth), twill_lean()))
+      if was.terms is some(given) { ann.send(starting(id, given)) }
+      _ = ann.send(handing_in(id, was, twill_lean()))
     }
 
     wait(5s)

@@ -6,21 +6,13 @@ import ../../share/design { Stage }
 import ../../share/setup { Setup }
 import ../classmates
 import ../helpers/accounts { invited, signed_in }
-import ../helpers/weaves { trial, trial_lean, trial_miss, trial_on_six, twill }
+import ../helpers/steps { handing_in, move_to, published, sat_trial, starting }
+import ../helpers/weaves { trial, trial_lean, trial_miss, trial_on_six, trial_terms, twill }
 import ../main { play }
-import ../patterns { move_to, published }
-import ../sittings { starting }
+import ../patterns
 import ./loom { drawing, thread }
-import ./sitting { trying }
 
 with scenarios, test_tabs
-
-pub fn sat(name: Str, pattern_id: Str, setups: [Setup]) -> TestClient {
-  apprentice = invited(name)
-  apprentice.send(starting(pattern_id))
-  for setup in setups { _ = apprentice.send(trying(pattern_id, setup)) }
-  apprentice
-}
 
 fn setups_seen_by(person: TestClient, pattern_id: Str) -> List<Setup>? {
   person.send(Server.classmates.solutions(pattern_id))?.map(it => it.setup)
@@ -31,9 +23,9 @@ test "classmates' setups stay shut until the release, and then open to those who
     admin = signed_in("admin")
     id = published(admin, trial())
     (ann, bo, cy, di) = (
-      sat("ann", id, [trial_lean()]),
-      sat("bo", id, [trial_on_six()]),
-      sat("cy", id, [trial_miss()]),
+      sat_trial("ann", id, [trial_lean()]),
+      sat_trial("bo", id, [trial_on_six()]),
+      sat_trial("cy", id, [trial_miss()]),
       invited("di"),
     )
     (desk, tab) = (admin.open_tab("/patterns/{id}"), ann.open_tab("/patterns/{id}?tab=classmates"))
@@ -65,8 +57,8 @@ test "after the release, someone who never started can practice, but can't start
     (admin, di) = (signed_in("admin"), invited("di"))
     id = published(admin, trial())
     for stage in [Stage.closed, Stage.released] { move_to(admin, id, stage) }
-    expect di.send(starting(id)) fails e and e.kind is :invalid
-    expect di.send(trying(id, trial_lean())) fails e and e.kind is :invalid
+    expect di.send(starting(id, trial_terms)) fails e and e.kind is :invalid
+    expect di.send(handing_in(id, trial(), trial_lean())) fails e and e.kind is :invalid
 
     tab = di.open_tab("/")
     expect tab.texts(css(".caption .badge")) == ["Released", "Test piece"]
@@ -86,7 +78,7 @@ test "neither an apprentice nor a visitor can release a test piece" {
   play(() => {
     admin = signed_in("admin")
     id = published(admin, trial())
-    ann = sat("ann", id, [trial_lean()])
+    ann = sat_trial("ann", id, [trial_lean()])
     move_to(admin, id, :closed)
     releasing = Server.patterns.set_stage(Seen.of(admin.send(Server.patterns.get(id))), :released)
     expect ann.send(releasing) fails e and e.kind is :forbidden

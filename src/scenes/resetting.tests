@@ -5,11 +5,10 @@ import test_tabs { BrowserTab, TabStorageArea, css, open_tab }
 import server/scenarios { anonymous, becomes_true, checkpoint, wait }
 import ../account
 import ../helpers/accounts { invited, mailed_code, sign_in_by_form, signed_in }
+import ../helpers/steps { published, starting }
 import ../helpers/weaves { four_shaft_terms, plain, twill }
 import ../main { play }
-import ../patterns { published }
 import ../reset
-import ../sittings
 import ./loom { ticks }
 
 with scenarios, test_tabs
@@ -18,7 +17,7 @@ with scenarios, test_tabs
 fn ann_at_work() -> (BrowserTab, List<Text>) {
   admin = signed_in("admin")
   ids: List<Text> = [published(admin, twill()), published(admin, plain(four_shaft_terms))]
-  invited("ann").send(Server.sittings.start(ids[1], Seen.of(four_shaft_terms)))
+  invited("ann").send(starting(ids[1], four_shaft_terms))
   tab = open_tab("/")
   sign_in_by_form(tab, "ann", "a-password")
   tab.click("Most passed first")

@@ -3,11 +3,13 @@ import calls { Edit }
 import test_tabs { BrowserTab, css }
 import server/scenarios { TestClient, becomes_true, wait }
 import ../account
-import ../attempts { handing_in, plain_weave_id, weaving_plain }
 import ../helpers/accounts { id_of, invited, signed_in }
-import ../helpers/weaves { twill, twill_lean, twill_miss, twill_wasteful }
+import ../helpers/steps { handing_in, plain_weave_id, published }
+import ../helpers/weaves {
+  plain_weave, plain_weave_on, twill, twill_lean, twill_miss, twill_wasteful,
+}
 import ../main { play }
-import ../patterns { published }
+import ../patterns
 import ./loom { drawing }
 
 with scenarios, test_tabs
@@ -21,9 +23,9 @@ pub fn rows(tab: BrowserTab, columns: Int) -> List<Text> {
 // Ann fails, passes and then earns extra credit at Twill. Between those, Bo fails at Serge.
 fn busy_morning(admin: TestClient, ann: TestClient) -> Text {
   (id, other_id, bo) = (published(admin, twill()), published(admin, twill("Serge")), invited("bo"))
-  _ = ann.send(handing_in(id, twill_miss()))
-  _ = bo.send(handing_in(other_id, twill_miss()))
-  for setup in [twill_wasteful(), twill_lean()] { _ = ann.send(handing_in(id, setup)) }
+  _ = ann.send(handing_in(id, twill(), twill_miss()))
+  _ = bo.send(handing_in(other_id, twill(), twill_miss()))
+  for setup in [twill_wasteful(), twill_lean()] { _ = ann.send(handing_in(id, twill(), setup)) }
   id
 }
 
@@ -92,7 +94,7 @@ test "an instructor can tell namesakes apart, and one isn't sent the other's add
     (admin, ann, bo) = (signed_in("admin"), invited("ann"), invited("bo"))
     id = plain_weave_id(admin)
     for (apprentice, name) in [(copy ann, "ann"), (copy bo, "bo")] {
-      _ = apprentice.send(weaving_plain(id, "121212"))
+      _ = apprentice.send(handing_in(id, plain_weave(), plain_weave_on("121212")))
       _ = apprentice.send(Server.account.rename(Edit.of(name, "Ann")))
     }
 
@@ -134,7 +136,7 @@ test "a first attempt fixes the grid under an open editor, and a new name is sti
     tab = admin.open_tab("/patterns/{id}/edit")
     tab.click("Invert")
     tab.type("Name", "Serge")
-    _ = invited("ann").send(handing_in(id, twill_lean()))
+    _ = invited("ann").send(handing_in(id, twill(), twill_lean()))
     wait(5s)
     expect tab.has_text(css(".alert"), "so it can't change") and not tab.is_visible("Invert")
     tab.click("Put the old grid back")

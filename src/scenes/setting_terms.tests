@@ -6,9 +6,10 @@ import ../../share/cloth { Cloth }
 import ../../share/design { Design }
 import ../../share/terms { Terms }
 import ../helpers/accounts { invited, signed_in }
+import ../helpers/steps { move_to, published }
 import ../helpers/weaves { trial, trial_terms }
 import ../main { play }
-import ../patterns { move_to, published }
+import ../patterns
 
 with scenarios, test_tabs
 

@@ -4,9 +4,9 @@ import test_server
 import test_tabs { BrowserTab, css, open_tab, role }
 import server/scenarios { wait }
 import ../helpers/accounts { invited, sign_in_by_form }
+import ../helpers/steps { published }
 import ../helpers/weaves { twill }
 import ../main { play }
-import ../patterns { published }
 
 with scenarios, test_tabs
 

@@ -6,22 +6,21 @@ import ../../share/grading { Grade, Verdict }
 import ../../share/setup { Setup, setup_of }
 import ../attempts
 import ../helpers/accounts { invited, signed_in }
+import ../helpers/steps { begin_trial, handing_in, move_to, published, starting, wait_until }
 import ../helpers/weaves {
-  trial, trial_lean, trial_miss, trial_on_seven, trial_on_six, trial_other_miss,
+  trial, trial_lean, trial_miss, trial_on_seven, trial_on_six, trial_other_miss, trial_terms,
 }
 import ../main { play }
-import ../patterns { move_to, published }
-import ../sittings { begin, starting, wait_until }
+import ../sittings
 
 with scenarios
 
-pub fn trying(pattern_id: Str, setup: Setup) -> ExportCall<Verdict> {
-  Server.attempts.hand_in(pattern_id, Seen.of(trial().cloth), setup)
-}
-
 // The grade, or the reason for the refusal.
 fn answer(apprentice: TestClient, pattern_id: Str, setup: Setup) -> Text {
-  verdict = apprentice.send(trying(pattern_id, setup)) catch error { return error.message }
+  verdict = apprentice.send(handing_in(pattern_id, trial(), setup)) catch error {
+    return error.message
+  }
+
   verdict.grade.label
 }
 
@@ -36,12 +35,12 @@ test "a sitting lasts for its minutes, through a restart and a start from anothe
   play(() => {
     (ann, id) = (invited("ann"), published(signed_in("admin"), trial()))
     expect answer(ann, id, trial_lean()) == "Start this test piece before you hand anything in."
-    started = begin(ann, id)
+    started = begin_trial(ann, id)
     kill()
     start([])
     wait_until(started + 10m)
     phone = signed_in("ann")
-    phone.send(starting(id))
+    phone.send(starting(id, trial_terms))
     expect phone.send(Server.sittings.at_pattern(id)).map(it => it.deadline) == [started + 30m]
 
     wait_until(started + 29m + 59s)
@@ -55,7 +54,7 @@ test "a sitting lasts for its minutes, through a restart and a start from anothe
 test "too many shafts or a repeat is refused, and costs no attempt" {
   play(() => {
     (ann, id) = (invited("ann"), published(signed_in("admin"), trial()))
-    ann.send(starting(id))
+    ann.send(starting(id, trial_terms))
     expect [
       trial_on_seven(), trial_miss(), trial_miss(), trial_on_six(), trial_lean(), trial_on_six(),
     ].map(setup => answer(ann, id, setup))
@@ -74,7 +73,7 @@ test "too many shafts or a repeat is refused, and costs no attempt" {
 test "an empty shaft isn't counted against the terms, whatever the others' numbers" {
   play(() => {
     (ann, id) = (invited("ann"), published(signed_in("admin"), trial()))
-    ann.send(starting(id))
+    ann.send(starting(id, trial_terms))
     far_end = setup_of("56785678", ["....##..", ".....##.", "......##", "....#..#"])
     expect answer(ann, id, far_end) == "Extra credit"
   })
@@ -84,8 +83,11 @@ test "of two passes that race for the last attempt, exactly one is accepted" {
   play(() => {
     simulate(only: [], () => {
       (bo, id) = (invited("bo"), published(signed_in("admin"), trial()))
-      bo.send(starting(id))
-      for setup in [trial_miss(), trial_other_miss()] { _ = bo.send(trying(id, setup)) }
+      bo.send(starting(id, trial_terms))
+      for setup in [trial_miss(), trial_other_miss()] {
+        _ = bo.send(handing_in(id, trial(), setup))
+      }
+
       (devices, setups) = ([copy bo, signed_in("bo")], [trial_on_six(), trial_lean()])
       answers = tasks.map_index(2, i => answer(devices[i], id, setups[i]))
       expect answers == ["Passed", none_left] or answers == [none_left, "Extra credit"]
@@ -97,8 +99,11 @@ test "of two passes that race for the last attempt, exactly one is accepted" {
 test "after three misses, no place is kept for a pass" {
   play(() => {
     (cy, id) = (invited("cy"), published(signed_in("admin"), trial()))
-    cy.send(starting(id))
-    for setup in [trial_miss(), trial_other_miss(), trial_miss()] { _ = cy.send(trying(id, setup)) }
+    cy.send(starting(id, trial_terms))
+    for setup in [trial_miss(), trial_other_miss(), trial_miss()] {
+      _ = cy.send(handing_in(id, trial(), setup))
+    }
+
     expect answer(cy, id, each(trial_on_six(), trial_lean())) == none_left
   })
 }
@@ -107,15 +112,15 @@ test "closing stops starts and hand-ins, while the clocks run on" {
   play(() => {
     (admin, ann, bo) = (signed_in("admin"), invited("ann"), invited("bo"))
     id = published(admin, trial())
-    started = begin(ann, id)
+    started = begin_trial(ann, id)
     wait_until(started + 5m)
     move_to(admin, id, :closed)
     expect answer(ann, id, trial_lean()) == "This pattern is closed, so it takes no more attempts."
-    expect bo.send(starting(id)) fails e and e.kind is :invalid
+    expect bo.send(starting(id, trial_terms)) fails e and e.kind is :invalid
 
     wait_until(started + 20m)
     move_to(admin, id, :open)
-    bo_started = begin(bo, id)
+    bo_started = begin_trial(bo, id)
     expect answer(ann, id, trial_miss()) == "Doesn't match"
     wait_until(started + 30m)
     expect answer(ann, id, trial_lean()) == time_is_up
@@ -129,7 +134,7 @@ test "closing stops starts and hand-ins, while the clocks run on" {
 test "if the server's clock is set back, no attempt is dated before its sitting" {
   play(() => {
     (ann, id) = (invited("ann"), published(signed_in("admin"), trial()))
-    started = begin(ann, id)
+    started = begin_trial(ann, id)
     move_clock(-5m)
     expect answer(ann, id, trial_lean()).starts_with("The server's clock has gone back")
     wait_until(started + 1s)

@@ -7,12 +7,11 @@ import ../../share/design { Design, Stage }
 import ../../share/terms { Terms }
 import ../attempts
 import ../helpers/accounts { invited, signed_in }
+import ../helpers/steps { begin_trial, move_to, published, sat_trial, starting, wait_until }
 import ../helpers/weaves { trial, trial_on_six, trial_terms }
 import ../main { play }
-import ../patterns { move_to, published }
-import ../sittings { begin, wait_until }
+import ../patterns
 import ./loom { drawing, raise, thread }
-import ./releasing { sat }
 
 with scenarios, test_tabs
 
@@ -30,7 +29,7 @@ test "the loom gives no help in a sitting, and each attempt shows its grade and 
   set_time_limit(2m)
   play(() => {
     id = published(signed_in("admin"), trial())
-    tab = sat("ann", id, []).open_tab("/patterns/{id}")
+    tab = sat_trial("ann", id, []).open_tab("/patterns/{id}")
     for _ in 4..6 { tab.click("Add a shaft") }
     expect tab.is_disabled("Add a shaft") and tab.is_disabled("Hand in")
     expect words(tab) == ["3 attempts left", "8 threads need a shaft", "Hand in"]
@@ -83,7 +82,7 @@ test "until the release, an attempt's own screen tells only instructors the fewe
     admin = signed_in("admin")
     id = published(admin, trial())
     (tab, desk) = (
-      sat("ann", id, [trial_on_six()]).open_tab("/patterns/{id}?tab=attempts"),
+      sat_trial("ann", id, [trial_on_six()]).open_tab("/patterns/{id}?tab=attempts"),
       admin.open_tab("/attempts"),
     )
     for reader in [tab, desk] { reader.click(css("tbody a")) }
@@ -99,7 +98,7 @@ test "the loom counts down by the server's clock, on any device, and hands nothi
   play(() => {
     (admin, ann) = (signed_in("admin"), invited("ann"))
     id = published(admin, trial())
-    started = begin(ann, id)
+    started = begin_trial(ann, id)
     kill()
     start([])
     wait_until(started + 10m)
@@ -140,7 +139,7 @@ test "a loom of two shafts begins with two, whatever was kept from before it was
     move_to(admin, id, :draft)
     _ = admin.send(Server.patterns.update(id, Edit.of(ordinary, Design { ..ordinary, terms })))
     move_to(admin, id, :open)
-    ann.send(Server.sittings.start(id, Seen.of(terms)))
+    ann.send(starting(id, terms))
     tab.reload()
     expect tab.texts(css(".stepper span")) == ["2 shafts"] and tab.is_disabled("Add a shaft")
   })
@@ -151,7 +150,7 @@ test "the time and attempts left are in view and uncovered, at any size of windo
   play(() => {
     cloth = Cloth { columns: List.filled(16, List.filled(16, false)) }
     id = published(signed_in("admin"), Design { ..trial(), cloth, brief: "Mind it. ".repeat(66) })
-    tab = sat("ann", id, []).open_tab("/patterns/{id}")
+    tab = sat_trial("ann", id, []).open_tab("/patterns/{id}")
     for (width, height) in [
       (320, 568), (390, 800), (768, 500), (769, 500), (844, 390), (1366, 768),
     ] {

@@ -7,12 +7,14 @@ import ../../share/setup { Setup }
 import ../attempts
 import ../classmates
 import ../helpers/accounts { invited, signed_in }
-import ../helpers/weaves { trial, trial_lean, trial_miss, trial_on_seven, trial_on_six }
+import ../helpers/steps { handing_in, move_to, published, starting }
+import ../helpers/weaves {
+  trial, trial_lean, trial_miss, trial_on_seven, trial_on_six, trial_terms,
+}
 import ../main { play }
 import ../pass_counts
-import ../patterns { move_to, published }
-import ../sittings { starting }
-import ./sitting { trying }
+import ../patterns
+import ../sittings
 
 with scenarios
 
@@ -63,7 +65,7 @@ fn play_steps(steps: [Step]) {
     for step in steps {
       match step {
         :start(who) => {
-          reply = clients[Int(who)].post_call(starting(id))
+          reply = clients[Int(who)].post_call(starting(id, trial_terms))
           expect (reply.status() == 200) == (stage is :open)
           edit seat = seats[Int(who)]
           if stage is :open and seat.minutes_left is none { seat.minutes_left = 30 }
@@ -75,10 +77,10 @@ fn play_steps(steps: [Step]) {
               and seat.looms.size < 3
               and loom is not :seven
               and seat.looms.last() != loom {
-            expect clients[Int(who)].send(trying(id, loom.setup())).grade == loom.grade
+            expect clients[Int(who)].send(handing_in(id, trial(), loom.setup())).grade == loom.grade
             seat.looms.push(loom)
           } else {
-            expect clients[Int(who)].send(trying(id, loom.setup())) fails e
+            expect clients[Int(who)].send(handing_in(id, trial(), loom.setup())) fails e
               and e.kind == if stage is :draft { :not_found } else { :invalid }
           }
         }

@@ -2,15 +2,12 @@
 import test_tabs { css }
 import server/scenarios { becomes_true, move_clock }
 import ../../share/design { Stage }
-import ../attempts { handing_in }
 import ../helpers/accounts { id_of, invited, signed_in }
+import ../helpers/steps { begin_trial, handing_in, move_to, published, sat_trial, wait_until }
 import ../helpers/weaves { trial, trial_lean, trial_miss, trial_on_six, twill, twill_wasteful }
 import ../main { play }
-import ../patterns { move_to, published }
-import ../sittings { begin, wait_until }
-import ./releasing { sat }
+import ../sittings
 import ./reviewing { rows }
-import ./sitting { trying }
 
 with scenarios, test_tabs
 
@@ -18,9 +15,9 @@ test "the class table counts test pieces in its totals and apart, and never says
   play(() => {
     admin = signed_in("admin")
     (id, ordinary_id) = (published(admin, trial()), published(admin, twill()))
-    ann = sat("ann", id, [trial_miss(), trial_on_six(), trial_lean()])
-    _ = sat("bo", id, [trial_miss()]).send(handing_in(ordinary_id, twill_wasteful()))
-    _ = sat("cy", id, [trial_on_six()])
+    ann = sat_trial("ann", id, [trial_miss(), trial_on_six(), trial_lean()])
+    _ = sat_trial("bo", id, [trial_miss()]).send(handing_in(ordinary_id, twill(), twill_wasteful()))
+    _ = sat_trial("cy", id, [trial_on_six()])
     if each(true, false) {
       for stage in [Stage.closed, Stage.released] { move_to(admin, id, stage) }
     }
@@ -46,13 +43,13 @@ test "with no attempt, an open class table follows each sitting until its time i
   play(() => {
     (admin, ann, bo, _) = (signed_in("admin"), invited("ann"), invited("bo"), invited("cy"))
     id = published(admin, trial())
-    started = begin(ann, id)
+    started = begin_trial(ann, id)
     tab = admin.open_tab("/class")
     cells = css("tbody td:last-child")
     expect tab.texts(cells) == ["Started", "Not started", "Not started"]
 
     move_clock(20m)
-    _ = begin(bo, id)
+    _ = begin_trial(bo, id)
     move_to(admin, id, :closed)
     move_clock(9m)
     wait_until(started + 29m + 59s)
@@ -76,12 +73,12 @@ test "an attempt's own screen tells an instructor how far into the sitting it ca
   play(() => {
     (admin, ann) = (signed_in("admin"), invited("ann"))
     id = published(admin, trial())
-    _ = sat("bo", id, [])
+    _ = sat_trial("bo", id, [])
     move_clock(7m)
-    started = begin(ann, id)
+    started = begin_trial(ann, id)
     for (time, setup) in [(61s, trial_on_six()), (29m + 59s + 900ms, trial_miss())] {
       wait_until(started + time)
-      _ = ann.send(trying(id, setup))
+      _ = ann.send(handing_in(id, trial(), setup))
     }
 
     tab = admin.open_tab("/patterns/{id}/attempts/{id_of(admin, "ann")}/2")
