@@ -3,10 +3,10 @@ import server/scenarios { TestClient, becomes_true, wait }
 import ../share/setup { setup_of }
 import ./attempts
 import ./helpers/accounts { id_of, invited, signed_in }
+import ./helpers/screens { drawing, set_up_twill_pass }
 import ./helpers/steps { handing_in, move_to, published }
 import ./helpers/weaves { twill, twill_lean, twill_miss, twill_renumbered, twill_wasteful }
 import ./main { play }
-import ./scenes/loom { drawing, solve }
 
 with scenarios
 
@@ -76,7 +76,7 @@ test "the classmates tab opens at a pass, and tells a renumbering from a new ide
     id = published(signed_in("admin"), twill())
     _ = invited("bo").send(handing_in(id, twill(), twill_renumbered()))
     tab = invited("ann").open_tab("/patterns/{id}")
-    solve(tab)
+    set_up_twill_pass(tab)
     tab.click("Classmates")
     expect tab.is_visible("Pass this pattern to see how your classmates set up their looms.")
     expect not tab.received_text().contains(`"threading":`)

@@ -3,6 +3,7 @@ import test_tabs { css }
 import server/scenarios { TestClient }
 import ./feedback
 import ./helpers/accounts { id_of, invited, signed_in }
+import ./helpers/screens { table_rows }
 import ./helpers/steps { handing_in, plain_weave_id, published }
 import ./helpers/weaves {
   plain_weave, plain_weave_on, twill, twill_lean, twill_miss, twill_other_miss, twill_wasteful,
@@ -10,7 +11,6 @@ import ./helpers/weaves {
 import ./main { play }
 import ./patterns
 import ./people
-import ./scenes/reviewing { rows }
 
 with scenarios, test_tabs
 
@@ -80,7 +80,7 @@ test "the class table has each current apprentice's best attempt at each publish
 
     expect tab.texts(css("thead th"))
       == ["Apprentice", "Passed", "Extra credit", "Test pieces passed", "Twill", "Serge", "Denim"]
-    expect rows(tab, 7) == [
+    expect table_rows(tab, 7) == [
       "ann ann@example.com | 2 | 1 | 0 | 3 shafts after a pass | 4 shafts | –",
       "bo bo@example.com | 1 | 0 | 0 | 4 shafts | 2 attempts | –",
       "cy cy@example.com | 0 | 0 | 0 | – | – | –",
@@ -115,7 +115,7 @@ test "the class table marks just the results that came after a pass, and counts 
     }
 
     tab = admin.open_tab("/class")
-    expect rows(tab, 5) == [
+    expect table_rows(tab, 5) == [
       "ann ann@example.com | 1 | 1 | 0 | 2 shafts after a pass",
       "bo bo@example.com | 1 | 1 | 0 | 2 shafts",
       "cy cy@example.com | 1 | 0 | 0 | 4 shafts after a pass",

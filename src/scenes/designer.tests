@@ -4,15 +4,13 @@ import server/scenarios { TestClient, wait }
 import ../../share/cloth { Cloth }
 import ../../share/design { Design }
 import ../helpers/accounts { invited, signed_in }
+import ../helpers/screens { drawing, square, ticks }
 import ../helpers/steps { designs, handing_in, published }
 import ../helpers/weaves { twill, twill_lean }
 import ../main { play }
 import ../patterns
-import ./loom { drawing, ticks }
 
 with scenarios, test_tabs
-
-pub fn square(thread: Int, row: Int) -> Text { "Thread {thread} on top in row {row}" }
 
 // Opens the designer on a blank grid of three threads and two rows.
 fn small_grid(instructor: TestClient) -> BrowserTab {

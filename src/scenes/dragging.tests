@@ -2,9 +2,9 @@
 import test_tabs { BrowserTab, css }
 import server/scenarios
 import ../helpers/accounts { invited, signed_in }
+import ../helpers/screens { ticks }
 import ../helpers/steps { plain_weave_id }
 import ../main { play }
-import ./loom { ticks }
 
 with scenarios, test_tabs
 

@@ -10,17 +10,12 @@ import ../../share/setup { setup_of }
 import ../../share/terms { Terms }
 import ../attempts
 import ../helpers/accounts { invited, signed_in }
+import ../helpers/screens { raise, set_up_plain_miss, ticks }
 import ../helpers/steps { handing_in, move_to, published, starting }
 import ../helpers/weaves { four_shaft_terms, plain }
 import ../main { play }
-import ./loom { raise, thread, ticks }
 
 with scenarios, test_tabs
-
-pub fn set_up_the_miss(tab: BrowserTab) {
-  thread(tab, [1, 2, 1, 2])
-  raise(tab, 1, [1])
-}
 
 fn results(person: TestClient, pattern_id: Str) -> List<(Grade, Int)> {
   listed = person.send(Server.attempts.at_pattern(pattern_id))
@@ -32,7 +27,7 @@ test "Hand in waits for the server, and a lift that's mended meanwhile takes ano
     (ann, id) = (invited("ann"), published(signed_in("admin"), plain(four_shaft_terms)))
     tab = ann.open_tab("/patterns/{id}")
     for label in ["Start", "Start now"] { tab.click(label) }
-    set_up_the_miss(tab)
+    set_up_plain_miss(tab)
     tab.set_network(:offline)
     tab.click("Hand in")
     expect tab.is_disabled("Handing in…")
@@ -54,7 +49,7 @@ test "a hand-in that's refused after an outage is explained, and can be made aga
     (admin, ann) = (signed_in("admin"), invited("ann"))
     id = published(admin, plain())
     tab = ann.open_tab("/patterns/{id}")
-    set_up_the_miss(tab)
+    set_up_plain_miss(tab)
     tab.set_network(:offline)
     tab.click("Hand in")
     expect tab.is_disabled("Handing in…")
@@ -73,7 +68,7 @@ test "a hand-in that's refused after an outage is explained, and can be made aga
 test "a server that answers but can't save isn't asked for ever" {
   play(() => {
     tab = invited("ann").open_tab("/patterns/{published(signed_in("admin"), plain())}")
-    set_up_the_miss(tab)
+    set_up_plain_miss(tab)
     set_disk_fault(:full)
     tab.click("Hand in")
     wait(1m)
@@ -85,7 +80,7 @@ test "a press counts, however soon it follows the last" {
   play(() => {
     (ann, id) = (invited("ann"), published(signed_in("admin"), plain()))
     tab = ann.open_tab("/patterns/{id}")
-    set_up_the_miss(tab)
+    set_up_plain_miss(tab)
     for label in ["Hand in", "Raise shaft 2 in row 2", "Hand in"] { tab.press_in(label, "enter") }
     expect results(ann, id) == [(:no_match, 2), (:extra_credit, 0)]
   })
@@ -94,7 +89,7 @@ test "a press counts, however soon it follows the last" {
 test "the news of a pass isn't told again on coming back to the loom" {
   play(() => {
     tab = invited("ann").open_tab("/patterns/{published(signed_in("admin"), plain())}")
-    set_up_the_miss(tab)
+    set_up_plain_miss(tab)
     raise(tab, 2, [2])
     for label in ["Hand in", "See classmates' setups"] { tab.click(label) }
     tab.press_in("Loom", "enter")

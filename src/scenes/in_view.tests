@@ -4,12 +4,12 @@ import server/scenarios
 import ../../share/cloth { Cloth }
 import ../../share/design { Design }
 import ../helpers/accounts { invited, signed_in }
+import ../helpers/screens { thread }
 import ../helpers/steps { miss_plain_weave, plain_weave_id, published, starting }
 import ../helpers/weaves { trial_terms }
 import ../main { play }
 import ../patterns
 import ../samples
-import ./loom { thread }
 
 with scenarios, test_tabs
 

@@ -2,10 +2,10 @@
 import test_tabs { css }
 import server/scenarios { becomes_true }
 import ../helpers/accounts { invited, signed_in }
+import ../helpers/screens { table_rows }
 import ../helpers/steps { handing_in, published }
 import ../helpers/weaves { twill, twill_lean, twill_miss, twill_wasteful }
 import ../main { play }
-import ./reviewing { rows }
 
 with scenarios, test_tabs
 
@@ -26,19 +26,22 @@ test "an instructor can reach the first and the last of 3,000 attempts" {
     }
 
     tab = admin.open_tab("/attempts")
-    expect rows(tab, 4)[0] == "ann ann@example.com | Twill | 300 | Doesn't match"
+    expect table_rows(tab, 4)[0] == "ann ann@example.com | Twill | 300 | Doesn't match"
     page_size = tab.count(css("tbody tr"))
     tab.click("Next page")
 
     // Each round has ten attempts, but for the last, which has nine.
-    expect page_size == 25 and rows(tab, 3)[0] == "other-2 other-2@example.com | Twill | 298"
+    expect page_size == 25 and table_rows(tab, 3)[0] == "other-2 other-2@example.com | Twill | 298"
     tab.type(css("input[type=search]"), "cy")
-    expect becomes_true(5s, () => rows(tab, 4) == ["cy cy@example.com | Serge | 1 | Extra credit"])
+    expect becomes_true(
+      5s,
+      () => table_rows(tab, 4) == ["cy cy@example.com | Serge | 1 | Extra credit"],
+    )
 
     tab.visit("/patterns/{id}")
     expect tab.is_visible("Attempts (2700)")
     tab.visit("/class")
-    expect rows(tab, 6)
+    expect table_rows(tab, 6)
       == [
         "ann ann@example.com | 1 | 1 | 0 | 3 shafts after a pass | –",
         "bo bo@example.com | 1 | 0 | 0 | – | 4 shafts",

@@ -6,46 +6,13 @@ import ../../share/cloth { Cloth }
 import ../../share/design { Design }
 import ../attempts
 import ../helpers/accounts { invited, sign_in_by_form, signed_in }
+import ../helpers/screens { drawing, raise, set_up_twill_pass, thread, ticks }
 import ../helpers/steps { handing_in, move_to, plain_weave_id, published }
 import ../helpers/weaves { twill, twill_wasteful }
 import ../main { play }
 import ../patterns
 
 with scenarios, test_tabs
-
-pub fn thread(tab: BrowserTab, shafts: [Int]) {
-  for index, shaft in shafts { tab.click("Thread {index + 1} on shaft {shaft}") }
-}
-
-pub fn raise(tab: BrowserTab, shaft: Int, rows: [Int]) {
-  for row in rows { tab.click("Raise shaft {shaft} in row {row}") }
-}
-
-// The fewest shafts, numbered in an order of the apprentice's own, with shaft 3 left empty.
-pub fn solve(tab: BrowserTab) {
-  thread(tab, [4, 1, 2, 4])
-  raise(tab, 4, [1, 3])
-  raise(tab, 1, [1, 2])
-  raise(tab, 2, [2, 3])
-}
-
-// Reads a drawn grid back as rows of # and dots.
-pub fn drawing(tab: BrowserTab, selector: Str, across: Int) -> List<Text> {
-  read_grid(tab, "{selector} > .square", ".on", across)
-}
-
-// The same for a grid that can be ticked.
-pub fn ticks(tab: BrowserTab, selector: Str, across: Int) -> List<Text> {
-  read_grid(tab, "{selector} button", "[aria-pressed=true]", across)
-}
-
-fn read_grid(tab: BrowserTab, square: Str, if_on: Str, across: Int) -> List<Text> {
-  squares = List.filled_by(tab.count(css(square)), at => {
-    Text(if tab.count(css("{square}{if_on}:nth-child({at + 1})")) == 1 { "#" } else { "." })
-  })
-
-  squares.chunks(across).list().map(row => row.join(""))
-}
 
 fn outcome(tab: BrowserTab) -> List<Text> { tab.texts(css(".outcome :is(strong, small)")) }
 
@@ -82,7 +49,7 @@ test "the cloth is drawn as it's set up, with a mark on each crossing that diffe
 test "a mark sits on the crossing that it's about" {
   play(() => {
     tab = invited("ann").open_tab("/patterns/{published(signed_in("admin"), twill())}")
-    solve(tab)
+    set_up_twill_pass(tab)
     raise(tab, 2, [2])
     mark = tab.bounding_box(css(".mark"))
     under_mark =
@@ -95,7 +62,7 @@ test "a setup is handed in once, whatever the network does" {
   play(() => {
     (ann, id) = (invited("ann"), published(signed_in("admin"), twill()))
     tab = ann.open_tab("/patterns/{id}")
-    solve(tab)
+    set_up_twill_pass(tab)
     tab.set_network(each(:ok, :lost_request(1), :lost_reply(1), :repeat(5s)))
     tab.click("Hand in")
     wait(45s)
@@ -107,7 +74,7 @@ test "a setup is handed in once, whatever the network does" {
 test "unfinished work outlasts a reload, and Undo brings back a removed shaft" {
   play(() => {
     tab = invited("ann").open_tab("/patterns/{published(signed_in("admin"), twill())}")
-    solve(tab)
+    set_up_twill_pass(tab)
     tab.reload()
     tab.click("Remove a shaft")
     expect outcome(tab)[0] == "2 threads need a shaft"
@@ -142,7 +109,7 @@ test "an apprentice is told if the pattern is closed or redrawn just before they
     (admin, ann) = (signed_in("admin"), invited("ann"))
     id = published(admin, twill())
     tab = ann.open_tab("/patterns/{id}")
-    solve(tab)
+    set_up_twill_pass(tab)
     tab.set_network(:late_request(2s))
     tab.click("Hand in")
     if each(true, false) {
@@ -226,7 +193,7 @@ test "on a shared computer, the next apprentice doesn't find the last one's setu
     address: Text = "/patterns/{published(signed_in("admin"), twill())}"
     (_, _, tab) = (invited("ann"), invited("bo"), open_tab(address))
     sign_in_by_form(tab, "ann", "a-password")
-    solve(tab)
+    set_up_twill_pass(tab)
     expect tab.stored_keys(:local).any(key => key.contains("loom"))
     tab.click("Sign out")
     expect not tab.stored_keys(:local).any(key => key.contains("loom"))
@@ -242,7 +209,7 @@ test "a closed pattern is still there for practice, and takes attempts again onc
     id = published(admin, twill())
     move_to(admin, id, :closed)
     tab = invited("ann").open_tab("/patterns/{id}")
-    solve(tab)
+    set_up_twill_pass(tab)
     expect tab.is_visible("Closed, so this is only practice") and not tab.is_visible("Hand in")
     move_to(admin, id, :open)
     wait(5s)
@@ -254,7 +221,7 @@ test "a closed pattern is still there for practice, and takes attempts again onc
 test "the dialog for a plain pass leads back to the loom, and a miss is only a notice" {
   play(() => {
     tab = invited("ann").open_tab("/patterns/{published(signed_in("admin"), twill())}")
-    solve(tab)
+    set_up_twill_pass(tab)
     tab.click("Thread 4 on shaft 3")
     tab.click("Hand in")
     expect tab.is_visible("Handed in. It doesn't match yet, so keep going.")
@@ -338,7 +305,7 @@ test "each tick shows its shaft's number, and each pattern has a loom of its own
     admin = signed_in("admin")
     (id, other_id) = (published(admin, twill()), published(admin, twill("Serge")))
     tab = invited("ann").open_tab("/patterns/{id}")
-    solve(tab)
+    set_up_twill_pass(tab)
     expect tab.texts(css(".threading .on")) == ["1", "2", "4", "4"]
     expect tab.texts(css(".lift_plan .on")) == ["1", "4", "1", "2", "2", "4"]
     tab.visit("/patterns/{other_id}")
@@ -349,7 +316,7 @@ test "each tick shows its shaft's number, and each pattern has a loom of its own
 test "a loose thread is drawn as a gap in its own column" {
   play(() => {
     tab = invited("ann").open_tab("/patterns/{published(signed_in("admin"), twill())}")
-    solve(tab)
+    set_up_twill_pass(tab)
     tab.click("Thread 3 on shaft 2")
     tab.hover("Start over")  // so that no thread is picked out
     expect highlighted(tab, ".loom") == [2, 6, 10]
@@ -359,7 +326,7 @@ test "a loose thread is drawn as a gap in its own column" {
 test "threads, rows and shafts are numbered from 1, and an empty shaft's cord is idle" {
   play(() => {
     tab = invited("ann").open_tab("/patterns/{published(signed_in("admin"), twill())}")
-    solve(tab)
+    set_up_twill_pass(tab)
     tab.click("Add a shaft")
     for side in [".target", ".loom"] {
       expect tab.texts(css("{side} .over-cloth span")).join("") == "1234"

@@ -6,13 +6,12 @@ import ../../share/cloth { Cloth }
 import ../../share/design { Design }
 import ../../share/terms { Shafts, Terms }
 import ../helpers/accounts { invited, signed_in }
+import ../helpers/screens { drawing, square, ticks }
 import ../helpers/steps { designs, handing_in, move_to, published, starting }
 import ../helpers/weaves { four_shaft_terms, twill, twill_lean }
 import ../main { play }
 import ../patterns
 import ../sittings
-import ./designer { square }
-import ./loom { drawing, ticks }
 
 with scenarios, test_tabs
 

@@ -6,11 +6,11 @@ import ../../share/design { Stage }
 import ../../share/setup { Setup }
 import ../classmates
 import ../helpers/accounts { invited, signed_in }
+import ../helpers/screens { drawing, thread }
 import ../helpers/steps { handing_in, move_to, published, sat_trial, starting }
 import ../helpers/weaves { trial, trial_lean, trial_miss, trial_on_six, trial_terms, twill }
 import ../main { play }
 import ../patterns
-import ./loom { drawing, thread }
 
 with scenarios, test_tabs
 

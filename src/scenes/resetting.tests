@@ -5,11 +5,11 @@ import test_tabs { BrowserTab, TabStorageArea, css, open_tab }
 import server/scenarios { anonymous, becomes_true, checkpoint, wait }
 import ../account
 import ../helpers/accounts { invited, mailed_code, sign_in_by_form, signed_in }
+import ../helpers/screens { ticks }
 import ../helpers/steps { published, starting }
 import ../helpers/weaves { four_shaft_terms, plain, twill }
 import ../main { play }
 import ../reset
-import ./loom { ticks }
 
 with scenarios, test_tabs
 

@@ -4,21 +4,15 @@ import test_tabs { BrowserTab, css }
 import server/scenarios { TestClient, becomes_true, wait }
 import ../account
 import ../helpers/accounts { id_of, invited, signed_in }
+import ../helpers/screens { drawing, table_rows }
 import ../helpers/steps { handing_in, plain_weave_id, published }
 import ../helpers/weaves {
   plain_weave, plain_weave_on, twill, twill_lean, twill_miss, twill_wasteful,
 }
 import ../main { play }
 import ../patterns
-import ./loom { drawing }
 
 with scenarios, test_tabs
-
-// The cells of each row of the table, from left to right.
-pub fn rows(tab: BrowserTab, columns: Int) -> List<Text> {
-  cells = tab.texts(css("tbody :is(th, td):nth-child(-n + {columns})"))
-  cells.chunks(columns).list().map(row => row.join(" | "))
-}
 
 // Ann fails, passes and then earns extra credit at Twill. Between those, Bo fails at Serge.
 fn busy_morning(admin: TestClient, ann: TestClient) -> Text {
@@ -36,14 +30,14 @@ test "an instructor sees all attempts, newest first, with extra credit shown" {
     expect tab.is_visible("Nothing has been handed in yet.")
     id = busy_morning(admin, ann)
     expect becomes_true(5s, () => tab.count(css("tbody tr")) == 4)
-    expect rows(tab, 6) == [
+    expect table_rows(tab, 6) == [
       "ann ann@example.com | Twill | 3 | Extra credit | 0 | 3",
       "ann ann@example.com | Twill | 2 | Passed | 0 | 4",
       "bo bo@example.com | Serge | 1 | Doesn't match | 2 | 3",
       "ann ann@example.com | Twill | 1 | Doesn't match | 2 | 3",
     ]
     tab.visit("/patterns/{id}")
-    expect rows(tab, 3) == [
+    expect table_rows(tab, 3) == [
       "ann ann@example.com | 3 | Extra credit",
       "ann ann@example.com | 2 | Passed",
       "ann ann@example.com | 1 | Doesn't match",
@@ -79,11 +73,11 @@ test "an apprentice sees only their own attempts, and can't open another's by it
     own = ann.open_tab("/patterns/{id}")
     expect own.texts(css("h1 .badge")) == ["Extra credit"]
     own.click("Attempts (3)")
-    expect rows(own, 2)
+    expect table_rows(own, 2)
       == ["Attempt 3 | Extra credit", "Attempt 2 | Passed", "Attempt 1 | Doesn't match"]
 
     tab = signed_in("bo").open_tab("/attempts")
-    expect rows(tab, 3) == ["Serge | 1 | Doesn't match"]
+    expect table_rows(tab, 3) == ["Serge | 1 | Doesn't match"]
     tab.visit("/patterns/{id}/attempts/{id_of(admin, "ann")}/{each(1, 3, 9)}")
     expect tab.texts(css("h1")) == ["That attempt isn't one that you can open."]
   })
@@ -99,12 +93,12 @@ test "an instructor can tell namesakes apart, and one isn't sent the other's add
     }
 
     desk = admin.open_tab("/class")
-    expect rows(desk, 1) == ["Ann ann@example.com", "Ann bo@example.com"]
+    expect table_rows(desk, 1) == ["Ann ann@example.com", "Ann bo@example.com"]
     desk.visit(each("/attempts", "/patterns/{id}"))
-    expect rows(desk, 1) == ["Ann bo@example.com", "Ann ann@example.com"]
+    expect table_rows(desk, 1) == ["Ann bo@example.com", "Ann ann@example.com"]
     desk.click(css("button:not(th *)", text: "Apprentice"))
     desk.click(css("label", showing: "Ann (bo@example.com)"))
-    expect rows(desk, 1) == ["Ann bo@example.com"]
+    expect table_rows(desk, 1) == ["Ann bo@example.com"]
     desk.press("escape")
     desk.click(css("tbody a"))
     expect desk.texts(css("hgroup p"))[0] == "bo@example.com"

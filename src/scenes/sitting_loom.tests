@@ -7,11 +7,11 @@ import ../../share/design { Design, Stage }
 import ../../share/terms { Terms }
 import ../attempts
 import ../helpers/accounts { invited, signed_in }
+import ../helpers/screens { drawing, raise, thread }
 import ../helpers/steps { begin_trial, move_to, published, sat_trial, starting, wait_until }
 import ../helpers/weaves { trial, trial_on_six, trial_terms }
 import ../main { play }
 import ../patterns
-import ./loom { drawing, raise, thread }
 
 with scenarios, test_tabs
 

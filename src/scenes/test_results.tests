@@ -3,11 +3,11 @@ import test_tabs { css }
 import server/scenarios { becomes_true, move_clock }
 import ../../share/design { Stage }
 import ../helpers/accounts { id_of, invited, signed_in }
+import ../helpers/screens { table_rows }
 import ../helpers/steps { begin_trial, handing_in, move_to, published, sat_trial, wait_until }
 import ../helpers/weaves { trial, trial_lean, trial_miss, trial_on_six, twill, twill_wasteful }
 import ../main { play }
 import ../sittings
-import ./reviewing { rows }
 
 with scenarios, test_tabs
 
@@ -26,7 +26,7 @@ test "the class table counts test pieces in its totals and apart, and never says
     expect tab.texts(css("thead th")) == [
       "Apprentice", "Passed", "Extra credit", "Test pieces passed", "Trial (test piece)", "Twill",
     ]
-    expect rows(tab, 6) == [
+    expect table_rows(tab, 6) == [
       "ann ann@example.com | 1 | 1 | 1 | 4 shafts | –",
       "bo bo@example.com | 1 | 0 | 0 | 1 attempt | 4 shafts",
       "cy cy@example.com | 1 | 0 | 1 | 6 shafts | –",
