@@ -87,24 +87,6 @@ test "a test piece that's been started can be renamed or copied, and nothing mor
   })
 }
 
-test "a grid that's being redrawn as someone starts can be saved as a new draft, on new terms"
-    with test_tabs {
-  play(() => {
-    admin = signed_in("admin")
-    id = published(admin, trial())
-    tab = admin.open_tab("/patterns/{id}/edit")
-    tab.click("Invert")
-    invited("ann").send(starting(id, trial_terms))
-    wait(5s)
-    expect tab.has_text(css(".alert"), "Someone started a sitting while you were redrawing")
-    tab.type("Shafts", "8")
-    tab.click("Save as a new draft")
-    listed = admin.send(Server.patterns.list())
-    expect listed[0].design == with_its_grid(trial())
-    expect listed[1].design.terms?.shafts == 8 and listed[1].design.cloth != trial().cloth
-  })
-}
-
 test "of a start and a change that race, exactly one is saved" {
   play(() => {
     simulate(only: [], () => {

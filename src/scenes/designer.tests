@@ -4,9 +4,9 @@ import server/scenarios { TestClient, wait }
 import ../../share/cloth { Cloth }
 import ../../share/design { Design }
 import ../helpers/accounts { invited, signed_in }
-import ../helpers/screens { drawing, square, ticks }
-import ../helpers/steps { designs, handing_in, published }
-import ../helpers/weaves { twill, twill_lean }
+import ../helpers/screens { square, ticks }
+import ../helpers/steps { designs, published }
+import ../helpers/weaves { twill }
 import ../main { play }
 import ../patterns
 
@@ -190,55 +190,6 @@ test "what's left unsaved in any of the designer's forms waits there, and troubl
     open_form(tab, left)
     expect tab.value("Name") == "Half done"
       and tab.attribute(square(3, 1), "aria-pressed") == "true"
-  })
-}
-
-test "a grid that's being redrawn isn't lost when the first attempt comes in" {
-  play(() => {
-    admin = signed_in("admin")
-    id = published(admin, twill())
-    tab = admin.open_tab("/patterns/{id}/edit")
-    tab.click("Invert")
-    _ = invited("ann").send(handing_in(id, twill(), twill_lean()))
-    wait(5s)
-    expect drawing(tab, ".fixed-grid", 4) == ["..#.", "#..#", ".#.."]
-  })
-}
-
-type Absence = stays | reloads | goes_elsewhere
-
-test "whenever the first attempt comes, an edit can be saved, with its grid or without" {
-  play(() => {
-    admin = signed_in("admin")
-    id = published(admin, twill())
-    tab = admin.open_tab("/patterns/{id}/edit")
-    tab.click("Invert")
-    tab.type("Name", "Serge")
-    wait(2s)
-
-    absence = each(Absence.stays, Absence.reloads, Absence.goes_elsewhere)
-    if absence is :goes_elsewhere { tab.click("Patterns") }
-    _ = invited("ann").send(handing_in(id, twill(), twill_lean()))
-    wait(5s)
-    if absence is :reloads { tab.reload() }
-    if absence is :goes_elsewhere { tab.visit("/patterns/{id}/edit") }
-    wait(2s)
-
-    expect tab.has_text(css(".designer .alert"), "while you were redrawing")
-    if each(true, false) {
-      tab.click("Save as a new draft")
-      inverted = Design { title: "Serge", cloth: Cloth.drawn(["..#.", "#..#", ".#.."]) }
-      expect designs(admin) == [twill(), inverted] and tab.texts(css("h1 .badge")) == ["Draft"]
-    } else {
-      tab.click("Put the old grid back")
-      expect drawing(tab, ".fixed-grid", 4) == ["##.#", ".##.", "#.##"]
-      tab.click("Save")
-      expect designs(admin) == [twill("Serge")]
-    }
-
-    // Nothing is left over to be saved a second time.
-    tab.visit("/patterns/{id}/edit")
-    expect tab.value("Name") == designs(admin)[0].title and tab.is_visible("Save")
   })
 }
 

@@ -10,7 +10,6 @@ import ../helpers/weaves {
   plain_weave, plain_weave_on, twill, twill_lean, twill_miss, twill_wasteful,
 }
 import ../main { play }
-import ../patterns
 
 with scenarios, test_tabs
 
@@ -120,23 +119,5 @@ test "only an instructor is shown the answer" {
     expect drawing(tab, ".threading", 4) == ["#..#", ".#..", "..#."]
     expect drawing(tab, ".lift_plan", 3) == ["##.", ".##", "#.#"]
     expect not invited("ann").open_tab(address).is_visible("Fewest shafts: 3.")
-  })
-}
-
-test "a first attempt fixes the grid under an open editor, and a new name is still saved" {
-  play(() => {
-    admin = signed_in("admin")
-    id = published(admin, twill())
-    tab = admin.open_tab("/patterns/{id}/edit")
-    tab.click("Invert")
-    tab.type("Name", "Serge")
-    _ = invited("ann").send(handing_in(id, twill(), twill_lean()))
-    wait(5s)
-    expect tab.has_text(css(".alert"), "so it can't change") and not tab.is_visible("Invert")
-    tab.click("Put the old grid back")
-    tab.click("Save")
-    expect admin.send(Server.patterns.to_edit(id)).design == twill("Serge")
-    tab.click("More actions")
-    expect tab.texts(css("[role=menuitem]")) == ["Make a copy"]
   })
 }

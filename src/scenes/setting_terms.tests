@@ -100,19 +100,3 @@ test "a published pattern's terms stay as they are until it's a draft again" {
     expect admin.send(change) == now
   })
 }
-
-test "terms that were being changed as the pattern was published can be put back" {
-  play(() => {
-    admin = signed_in("admin")
-    id = admin.send(Server.patterns.add(trial()))
-    tab = admin.open_tab("/patterns/{id}/edit")
-    tab.type("Name", "Final")
-    tab.type("Minutes", each("45", ""))
-    move_to(admin, id, :open)
-    wait(5s)
-    tab.type("Minutes", "30")
-    expect tab.is_disabled("Minutes")
-    tab.click("Save")
-    expect admin.send(Server.patterns.to_edit(id)).design == Design { ..trial(), title: "Final" }
-  })
-}

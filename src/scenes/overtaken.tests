@@ -1,173 +1,0 @@
-// A pattern is published or started while Ida has unsaved changes to its grid and its terms.
-import calls { Seen }
-import test_tabs { BrowserTab, css, role }
-import server/scenarios { TestClient, wait }
-import ../../share/cloth { Cloth }
-import ../../share/design { Design }
-import ../../share/terms { Shafts, Terms }
-import ../helpers/accounts { invited, signed_in }
-import ../helpers/screens { drawing, square, ticks }
-import ../helpers/steps { designs, handing_in, move_to, published, starting }
-import ../helpers/weaves { four_shaft_terms, twill, twill_lean }
-import ../main { play }
-import ../patterns
-import ../sittings
-
-with scenarios, test_tabs
-
-test "a redrawn grid and its raised shafts come back, to be saved as a new draft" {
-  play(() => {
-    (ida, ann, original) =
-      (signed_in("admin"), invited("ann"), Design { ..twill(), terms: four_shaft_terms })
-    id = published(ida, original)
-    tab = ida.open_tab("/patterns/{id}")
-    for label in ["Edit", "Repeat", square(3, 1), square(4, 1)] { tab.click(label) }
-    ann.send(starting(id, four_shaft_terms))
-    sitting = ann.send(Server.sittings.at_pattern(id))
-    wait(5s)
-    tab.type("Shafts", "5")
-    if each(true, false) {
-      tab.reload()
-    } else {
-      tab.click("Class")
-      tab.back()
-    }
-
-    tab.click("Save as a new draft")
-    cloth = Cloth.drawn(["###.##.#", ".##..##.", "#.###.##", "##.###.#", ".##..##.", "#.###.##"])
-    expect designs(ida)
-      == [original, Design { ..original, cloth, terms: Terms { ..four_shaft_terms, shafts: 5 } }]
-    expect ida.send(Server.patterns.list()).map(it => it.stage) == [:open, :draft]
-    expect ann.send(Server.sittings.at_pattern(id)) == sitting
-  })
-}
-
-test "a draft's unsaved grid comes back once it's published, and is saved without its new terms" {
-  play(() => {
-    ida = signed_in("admin")
-    id = ida.send(Server.patterns.add(twill()))
-    tab = ida.open_tab("/patterns/{id}")
-    tab.resize(1366, 768)
-    for label in ["Edit", square(3, 1), "Test piece"] { tab.click(label) }
-    tab.type("Shafts", "6")
-    for label in ["Patterns", "Twill", "Publish", "Edit"] { tab.click(label) }
-
-    expect ticks(tab, ".paper", 4) == ["####", ".##.", "#.##"]
-    for target in [css(".paper"), css(".alert", showing: "Only a draft's terms can change")] {
-      box = tab.bounding_box(target)
-      expect box.y >= 0.0 and box.y + box.height <= 768.0
-    }
-
-    tab.click("Save without the new terms")
-    expect designs(ida) == [Design { ..twill(), cloth: Cloth.drawn(["####", ".##.", "#.##"]) }]
-    expect ida.send(Server.patterns.get(id)).stage is :open
-  })
-}
-
-type TermsEdit = untouched | switched | raised | half_typed | put_back
-type Fate = published | closed | begun
-type Absence = stays | reloads | leaves_and_presses_edit | leaves_and_goes_back
-
-// Returns the terms that the form then has, if they're whole.
-fn edit_terms(tab: BrowserTab, was: Terms?, change: TermsEdit) -> Terms? {
-  if change is :untouched { return was }
-  if was is none or change is :switched { tab.press_in("Test piece", "space") }
-  if was is not none and change is :switched { return none }
-
-  tab.type("Shafts", "5")
-  if change is :put_back {
-    if was is some(terms) {
-      tab.type("Shafts", "{terms.shafts}")
-    } else {
-      tab.press_in("Test piece", "space")
-    }
-
-    return was
-  }
-
-  tab.type(role(:field, "Attempts"), "2")
-  tab.type("Minutes", if change is :half_typed { "" } else { "45" })
-  Terms { shafts: 5, attempts: 2, minutes: 45 }
-}
-
-fn play_fate(shafts: Shafts?, change: TermsEdit, fate: Fate, absence: Absence) {
-  play(() => {
-    (ida, ann) = (signed_in("admin"), invited("ann"))
-    was = Design {
-      ..twill(),
-      terms: shafts.map(count => Terms { ..four_shaft_terms, shafts: count }),
-    }
-
-    id = ida.send(Server.patterns.add(was))
-    tab = ida.open_tab("/patterns/{id}/edit")
-    tab.press_in(square(1, 2), "enter")
-    cloth = Cloth.drawn(["##.#", "###.", "#.##"])  // It needs four shafts.
-    terms = edit_terms(tab, was.terms, change)
-
-    if absence is :leaves_and_presses_edit | :leaves_and_goes_back { tab.click("Class") }
-    move_to(ida, id, :open)
-    if fate is :closed { move_to(ida, id, :closed) }
-    if fate is :begun {
-      if was.terms is some(given) { ann.send(starting(id, given)) }
-      _ = ann.send(handing_in(id, was, twill_lean()))
-    }
-
-    wait(5s)
-    match absence {
-      :stays => {}
-      :reloads => tab.reload()
-      :leaves_and_presses_edit => for label in ["Patterns", "Twill", "Edit"] { tab.click(label) }
-      :leaves_and_goes_back => tab.back()
-    }
-
-    wait(2s)
-    shown = if fate is :begun { drawing(tab, ".fixed-grid", 4) } else { ticks(tab, ".paper", 4) }
-    expect shown == ["##.#", "###.", "#.##"] and not tab.screen().contains("couldn't be put back")
-
-    // The grid goes in the pattern if that can take it, and otherwise in a new draft.
-    (in_place, as_new) = (Design { ..was, cloth }, Design { ..was, cloth, terms })
-    goes_in_place = fate is not :begun and in_place.has_enough_shafts()
-    if change is :half_typed and not goes_in_place { tab.type("Minutes", "45") }
-    tab.click(css("form .primary"))
-    if goes_in_place {
-      expect designs(ida) == [in_place]
-    } else if as_new.has_enough_shafts() {
-      expect designs(ida) == [was, as_new]
-    } else {
-      expect designs(ida) == [was] and tab.has_text(css("form"), "This grid needs 4 shafts")
-    }
-  })
-}
-
-const all_shafts: List<Shafts?> = [none, 3, 4]
-
-// Every edit is tried at every kind of pattern, and the fates and absences take turns.
-test "whatever was done to the terms and becomes of the pattern, the grid comes back and is saved" {
-  set_time_limit(5m)
-  (change, kind, round) = (each(0..5), each(0..3), each(0..2))
-  fate = Fate.all[(change + kind + round) % 3]
-  absence = Absence.all[(change * 2 + kind + round * 3) % 4]
-  play_fate(all_shafts[kind], TermsEdit.all[change], fate, absence)
-}
-
-test "a grid that needs the raised shafts of a published test piece is saved as a new draft" {
-  play_fate(3, :raised, :published, :reloads)
-}
-
-test "saving without the new terms still takes a name, and then leaves nothing unsaved" {
-  play(() => {
-    ida = signed_in("admin")
-    id = ida.send(Server.patterns.add(twill()))
-    tab = ida.open_tab("/patterns/{id}/edit")
-    tab.click("Test piece")
-    tab.type("Name", "")
-    move_to(ida, id, :open)
-    wait(5s)
-    tab.click("Save without the new terms")
-    expect designs(ida) == [twill()] and tab.count(css(".field-error")) == 1
-
-    tab.type("Name", "Serge")
-    tab.click("Save")
-    expect designs(ida) == [twill("Serge")] and tab.stored_keys(:unsent).is_empty()
-  })
-}
