@@ -86,16 +86,16 @@ The compiler also checks which code can look inside a saved attempt or its feedb
 ## What's only tested
 - That no count, order or refusal gives a secret away. Tests play a scene with and without one, and compare the replies that an outsider gets. The secrets are a draft, an email address, a test piece's grid before the start, a classmate's sitting and attempts before the release, which classmates have passed and how, that one has missed, and, even for someone who has passed, a classmate's failed attempts, other passes and feedback. Timing isn't compared. The count of passes is no secret, so an apprentice who sees it change, or who is in a very small class, may work out who has passed. Someone who writes their own page can follow the server's clock and tell when something was saved, though not what or by whom.
 - That an attempt or a sitting is saved once, through races, lost replies, crashes and restarts.
-- That a sitting's loom gives no help, keeps to its shafts and counts down by the server's clock. Once someone has started, their browser has the grid, so only the page holds the help back. src/scenes/test_course.tests compares the server with a plain model of a test piece, over generated steps.
+- That a sitting's loom gives no help, keeps to its shafts and counts down by the server's clock. Once someone has started, their browser has the grid, so only the page holds the help back. src/scenes/test_piece_model.tests compares the server with a plain model of a test piece, over generated steps.
 - That the server starts on data from before test pieces, with the same results (test/old_data.py).
 - That a link only works while its invitation stands, that disabling or demoting someone withdraws theirs, and that raising an invitee's role makes it the raiser's. src/scenes/invitations.tests compares that with a plain model, through restarts, and races it.
 - That the cards count the same people as the class table, and agree with it as people pass, join, leave or change role. An open screen asks for the counts every 2 seconds, so they can be that far behind. The order of the cards, and that the choice is kept, are only tested too.
 - That a refusal at the limit names what would still be accepted.
-- That feedback reaches its apprentice, whether a result has a new note, the count of attempts beside a result, and whether a classmate's setup is "like yours". src/scenes/course.tests compares those with a plain list, over generated courses.
+- That feedback reaches its apprentice, whether a result has a new note, the count of attempts beside a result, and whether a classmate's setup is "like yours". src/scenes/course_model.tests compares those with a plain list, over generated courses.
 - Everything that the page draws, including its totals and the badge by a pattern's title, and what a hint advises.
 - That a drag sets just the squares that it crosses, that the designer's forms keep their unsaved work apart, that the loom's controls are in view, and that a wide class table says that it scrolls. Layout is only tested in Chromium.
 - That a loom keeps unfinished work and otherwise follows the last attempt, across two devices, and that a grid which is being redrawn outlasts the pattern's publishing, first sitting or first attempt, whatever was done to its terms.
-- That each press of Hand in is handed in once or explained, and that the loom keeps what's changed while one waits. src/scenes/handing_in.tests tries that over generated outages and steps. A hand-in that hasn't reached the server is lost if its tab is closed or reloaded, which a desktop browser asks about first.
+- That each press of Hand in is handed in once or explained, and that the loom keeps what's changed while one waits. src/scenes/hand_in_button.tests tries that over generated outages and steps. A hand-in that hasn't reached the server is lost if its tab is closed or reloaded, which a desktop browser asks about first.
 - That resetting a password keeps all the work that's on the device, and that signing out leaves nothing of an unsaved pattern. test/shared_computer.py searches Chromium's storage for that, as the developer tools would show it. It doesn't look at the browser's files on the disk.
 - That the grids and their marks show in a high-contrast theme. test/high_contrast.py reads the pixels that Chromium draws with forced colors emulated, light and dark.
 - That an instructor's valid changes are accepted, that visitors are refused, and accounts and roles.

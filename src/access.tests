@@ -310,7 +310,8 @@ fn set_up_users(name: Str) -> Customer {
 
   // The test needs an example of each stage, and of grids whose first square is ticked and isn't.
   // These work only once, so they come last, where it can have the others try them first. It
-  // can't do that for a release, which needs a closing first, so scenes/releasing.tests does.
+  // can't do that for a release, which needs a closing first, so scenes/test_piece_release.tests
+  // does.
   reversed = Design { title: name, cloth: Cloth.drawn([".#", "#."]) }
   move_to(admin, admin.send(Server.patterns.add(reversed)), :closed)
   admin.send(Server.people.invite("no-show", "no-show-{name}@example.com", :apprentice))

@@ -1,4 +1,4 @@
-import test_tabs { BrowserTab, css }
+import test_tabs { css }
 import server/backend { fake_user }
 import server/scenarios { TestClient, becomes_true, kill, start }
 import ../share/grading { judge }

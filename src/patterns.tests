@@ -1,7 +1,7 @@
 import test_tabs { css }
 import server/scenarios { TestClient, anonymous, becomes_true }
 import ../share/cloth { Cloth }
-import ../share/design { Title }
+import ../share/design
 import ./helpers/accounts { invited, signed_in }
 import ./helpers/steps { move_to, published }
 import ./helpers/weaves { twill, with_its_grid }

@@ -1,5 +1,5 @@
-import test_tabs { open_tab }
-import server/scenarios { TestClient, anonymous, checkpoint, kill, start, wait }
+import test_tabs
+import server/scenarios { anonymous, checkpoint, kill, start, wait }
 import ./account
 import ./helpers/accounts { accept, code_from, id_of, invited, mailed_code, signed_in }
 import ./main { play }

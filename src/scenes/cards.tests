@@ -1,10 +1,9 @@
 // The cards say how many of the class have passed. Ann, Bo, Cy and Di work on the classic weaves.
-import calls { Seen }
 import test_tabs { BrowserTab, css }
 import server/scenarios { TestClient, becomes_true, kill, start }
 import ../../share/design { Design, Stage }
 import ../../share/grading { Grade, leanest_setup }
-import ../../share/setup { Setup }
+import ../../share/setup
 import ../helpers/accounts { accept, code_from, id_of, invited, sign_in_by_form, signed_in }
 import ../helpers/steps { handing_in, move_to, published, sat_trial }
 import ../helpers/weaves { trial, trial_lean, trial_miss, twill }

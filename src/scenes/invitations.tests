@@ -1,7 +1,7 @@
 // Nobody gets an account without an invitation that still stands. This plays generated steps on the
 // server and on a plain model, which follows NOTES.md.
 import tasks
-import server/scenarios { anonymous, checkpoint, kill, start, wait }
+import server/scenarios { anonymous, kill, start }
 import ../account
 import ../helpers/accounts { accept, code_from, id_of, invited, signed_in }
 import ../main { play }

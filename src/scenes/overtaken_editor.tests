@@ -1,8 +1,7 @@
 // An editor is overtaken when its pattern is published, started or attempted while it has unsaved
 // changes to the grid or the terms.
-import calls { Seen }
 import test_tabs { BrowserTab, css, role }
-import server/scenarios { TestClient, wait }
+import server/scenarios { wait }
 import ../../share/cloth { Cloth }
 import ../../share/design { Design }
 import ../../share/terms { Shafts, Terms }

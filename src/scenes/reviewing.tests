@@ -1,7 +1,7 @@
 // Instructors and apprentices look back at attempts.
 import calls { Edit }
-import test_tabs { BrowserTab, css }
-import server/scenarios { TestClient, becomes_true, wait }
+import test_tabs { css }
+import server/scenarios { TestClient, becomes_true }
 import ../account
 import ../helpers/accounts { id_of, invited, signed_in }
 import ../helpers/screens { drawing, table_rows }

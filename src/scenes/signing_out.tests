@@ -1,7 +1,7 @@
 // An instructor signs out with patterns that aren't saved. test/shared_computer.py reads what a
 // real browser then holds.
 import test_server
-import test_tabs { BrowserTab, css, open_tab, role }
+import test_tabs { BrowserTab, open_tab, role }
 import server/scenarios { wait }
 import ../helpers/accounts { invited, sign_in_by_form }
 import ../helpers/steps { published }

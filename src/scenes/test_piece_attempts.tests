@@ -1,8 +1,7 @@
 // Apprentices hand in attempts at Trial, straight to the server.
-import calls { ExportCall, Seen }
 import tasks
 import server/scenarios { TestClient, kill, move_clock, start }
-import ../../share/grading { Grade, Verdict }
+import ../../share/grading { Grade }
 import ../../share/setup { Setup, setup_of }
 import ../attempts
 import ../helpers/accounts { invited, signed_in }

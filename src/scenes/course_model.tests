@@ -3,7 +3,7 @@
 import calls { Edit }
 import server/scenarios { TestClient, kill, start }
 import ../../share/grading { Grade }
-import ../../share/setup { Setup, setup_of }
+import ../../share/setup { Setup }
 import ../attempts
 import ../classmates
 import ../feedback

@@ -1,13 +1,15 @@
-import calls { Edit, ExportCall }
+// An apprentice starts Trial, which fixes its grid and its terms.
+import calls { Edit, Seen }
 import tasks
 import test_tabs { css }
-import server/scenarios { TestClient, checkpoint, kill, wait }
-import ../share/design { Design }
-import ./helpers/accounts { invited, signed_in }
-import ./helpers/steps { deadlines, move_to, published, starting }
-import ./helpers/weaves { trial, trial_terms, twill, with_its_grid }
-import ./main { play }
-import ./patterns
+import server/scenarios { kill, start, wait }
+import ../../share/design { Design }
+import ../../share/terms { Terms }
+import ../helpers/accounts { invited, signed_in }
+import ../helpers/steps { deadlines, move_to, published, starting }
+import ../helpers/weaves { trial, trial_terms, twill, with_its_grid }
+import ../main { play }
+import ../patterns
 
 with scenarios
 
@@ -42,7 +44,7 @@ test "a sitting is saved once, through crashes and starts from three devices at 
     ann.send(starting(id, trial_terms))
     first = deadlines(admin, id)
     kill()
-    scenarios.start([])
+    start([])
     wait(each(1m, 1h))
     signed_in("ann").send(starting(id, trial_terms))
     expect first.size == 1 and deadlines(admin, id) == first

@@ -1,10 +1,7 @@
-// Ann presses Hand in while the server is out of reach.
-import calls { Seen }
+// Ann presses Hand in, and the server may be slow or out of reach.
 import test_server
 import test_tabs { BrowserTab, css }
 import server/scenarios { TestClient, becomes_true, kill, set_disk_fault, start, wait }
-import ../../share/cloth { Cloth }
-import ../../share/design { Design }
 import ../../share/grading { Grade }
 import ../../share/setup { setup_of }
 import ../../share/terms { Terms }

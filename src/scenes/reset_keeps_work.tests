@@ -1,5 +1,4 @@
 // Someone resets their password in the browser that has their unfinished work.
-import calls { Seen }
 import test_server
 import test_tabs { BrowserTab, TabStorageArea, css, open_tab }
 import server/scenarios { anonymous, becomes_true, checkpoint, wait }

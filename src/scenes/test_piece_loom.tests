@@ -1,5 +1,5 @@
 // An apprentice sits Trial at the loom.
-import calls { Edit, Seen }
+import calls { Edit }
 import test_tabs { BrowserTab, css, role }
 import server/scenarios { becomes_true, kill, move_clock, start, wait }
 import ../../share/cloth { Cloth }
