@@ -55,6 +55,13 @@ class Person:
         return json.loads(body or "null")
 
 
+def signed_in(name):
+    """Ida is the admin."""
+    person = Person()
+    person.call("account/sign_in", email=f"{name}@example.com", password=PASSWORD)
+    return person
+
+
 def invitation(instructor, name):
     """Invites an apprentice, and returns the code in their link."""
     email = f"{name}@example.com"
@@ -63,10 +70,13 @@ def invitation(instructor, name):
 
 
 def invited(instructor, name):
-    person = Person()
-    person.call("reset/set_password", code=invitation(instructor, name), password=PASSWORD)
-    person.call("account/sign_in", email=f"{name}@example.com", password=PASSWORD)
-    return person
+    Person().call("reset/set_password", code=invitation(instructor, name), password=PASSWORD)
+    return signed_in(name)
+
+
+def move_to(instructor, pattern_id, stage):
+    seen = instructor.call("patterns/get", id=pattern_id)
+    instructor.call("patterns/set_stage", seen=seen, stage=stage)
 
 
 def published(instructor, title, rows, **more):
@@ -74,6 +84,5 @@ def published(instructor, title, rows, **more):
     cloth = {"columns": [[it == "#" for it in column] for column in zip(*rows)]}
     design = {"title": title, "brief": "", "dye": "indigo", "cloth": cloth} | more
     pattern_id = instructor.call("patterns/add", design=design)
-    seen = instructor.call("patterns/get", id=pattern_id)
-    instructor.call("patterns/set_stage", seen=seen, stage="open")
+    move_to(instructor, pattern_id, "open")
     return pattern_id

@@ -4,7 +4,7 @@ from itertools import product
 from statistics import median
 
 from chromium import browser
-from harness import PASSWORD, Person, invited, published, server
+from harness import invited, published, server, signed_in
 
 PLAIN = ["#.#.", ".#.#"]
 
@@ -78,8 +78,7 @@ def set_up_the_miss(tab):
 
 
 with server(), browser() as mill, browser() as office:
-    ida = Person()
-    ida.call("account/sign_in", email="ida@example.com", password=PASSWORD)
+    ida = signed_in("ida")
     invited(ida, "ann")
     plain = published(ida, "Plain", PLAIN)
     trial = published(ida, "Trial", PLAIN, terms={"shafts": 4, "attempts": 3, "minutes": 30})

@@ -3,7 +3,7 @@
 import time
 from itertools import product
 
-from harness import PASSWORD, Person, invited, server
+from harness import invited, move_to, server, signed_in
 
 SIDE = 16
 APPRENTICES = 10
@@ -11,15 +11,14 @@ ATTEMPTS_EACH = 300
 
 # Every column is different, so this takes all sixteen shafts.
 cloth = {"columns": [[row == thread for row in range(SIDE)] for thread in range(SIDE)]}
-ida = Person()
 
 with server():
-    ida.call("account/sign_in", email="ida@example.com", password=PASSWORD)
+    ida = signed_in("ida")
     apprentices = [invited(ida, f"apprentice-{at}") for at in range(APPRENTICES)]
 
     design = {"title": "🧵" * 60, "brief": "🧵" * 600, "dye": "woad", "cloth": cloth}
     pattern_id = ida.call("patterns/add", design=design)
-    ida.call("patterns/set_stage", seen=ida.call("patterns/get", id=pattern_id), stage="open")
+    move_to(ida, pattern_id, "open")
 
     # Each attempt moves the threads along by one shaft, so every sixteenth is right.
     for apprentice, number in product(apprentices, range(ATTEMPTS_EACH)):
@@ -49,7 +48,7 @@ with server():
     # The same pattern is then a test piece, on the widest terms. Each fifth attempt is right.
     terms = {"shafts": SIDE, "attempts": 5, "minutes": 180}
     piece_id = ida.call("patterns/add", design=design | {"terms": terms})
-    ida.call("patterns/set_stage", seen=ida.call("patterns/get", id=piece_id), stage="open")
+    move_to(ida, piece_id, "open")
     for apprentice in apprentices:
         apprentice.call("sittings/start", pattern_id=piece_id, seen=terms)
         for shift in [4, 3, 2, 1, 0]:
@@ -62,5 +61,5 @@ with server():
     assert len(sittings) == APPRENTICES and ida.call("sittings/all") == sittings, sittings
     for stage in ["closed", "released"]:
         assert apprentices[0].call("classmates/solutions", pattern_id=piece_id) is None
-        ida.call("patterns/set_stage", seen=ida.call("patterns/get", id=piece_id), stage=stage)
+        move_to(ida, piece_id, stage)
     assert len(apprentices[0].call("classmates/solutions", pattern_id=piece_id)) == APPRENTICES - 1

@@ -8,17 +8,10 @@ import os
 import zipfile
 from pathlib import Path
 
-from harness import PASSWORD, Person, server
+from harness import server, signed_in
 
 os.umask(0o077)
 zipfile.ZipFile(Path(__file__).with_name("saved_before_test_pieces.zip")).extractall()
-
-
-def signed_in(name):
-    person = Person()
-    person.call("account/sign_in", email=f"{name}@example.com", password=PASSWORD)
-    return person
-
 
 with server():
     ida = signed_in("ida")

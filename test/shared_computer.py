@@ -1,7 +1,7 @@
 #!/usr/bin/env python3
 """An instructor signs out, and the next person reads all that's left in Chromium's storage."""
 from chromium import browser
-from harness import PASSWORD, Person, invitation, published, server
+from harness import PASSWORD, invitation, published, server, signed_in
 
 # The name of each unsaved pattern has the first of these, and its grid has the second.
 SECRETS = ["Secret", "columns"]
@@ -84,8 +84,7 @@ WAYS = [
 ]
 
 with server():
-    ida = Person()
-    ida.call("account/sign_in", email="ida@example.com", password=PASSWORD)
+    ida = signed_in("ida")
     twill = published(ida, "Twill", ["##.#", ".##.", "#.##"])
     forms = ["/patterns/new", f"/patterns/{twill}/copy", f"/patterns/{twill}/edit"]
 
