@@ -1,4 +1,4 @@
-import test_tabs
+import test_tabs { BrowserTab, css }
 import server/scenarios { anonymous, checkpoint, kill, start, wait }
 import ./account
 import ./helpers/accounts { accept, code_from, id_of, invited, mailed_code, signed_in }
@@ -7,15 +7,21 @@ import ./people
 import ./reset
 import ./roles { Role }
 
+// Returns the code in their link.
+fn invite_by_form(office: BrowserTab, name: Str) -> Text {
+  since = checkpoint()
+  office.type("Their name", name)
+  office.type("Their email", "{name}@example.com")
+  office.click("Invite")
+  mailed_code(name, since)
+}
+
 test "an admin invites an instructor, demotes them, and disables them" with scenarios, test_tabs {
   play(() => {
-    (office, since) = (signed_in("admin").open_tab("/account"), checkpoint())
+    office = signed_in("admin").open_tab("/account")
     office.click("People")
-    office.type("Their name", "ann")
-    office.type("Their email", "ann@example.com")
     office.type("Their role", "instructor")
-    office.click("Invite")
-    anonymous().send(Server.reset.set_password(mailed_code("ann", since), "a-password"))
+    accept(invite_by_form(office, "ann"))
 
     ann = signed_in("ann")
     expect ann.send(Server.people.list()).size == 2
@@ -25,6 +31,21 @@ test "an admin invites an instructor, demotes them, and disables them" with scen
     office.click("Change ann@example.com")
     office.click("Disable")
     expect ann.send(Server.people.list()) fails e and e.kind is :signed_out
+  })
+}
+
+test "a withdrawn link stays dead when its address is invited again" with scenarios, test_tabs {
+  play(() => {
+    office = signed_in("admin").open_tab("/people")
+    first_code = invite_by_form(office, "cy")
+    expect office.texts(css(".list small"))[1..] == ["cy@example.com · apprentice, invited"]
+    for label in ["Change cy@example.com", "Withdraw the invitation"] { office.click(label) }
+    expect office.texts(css(".list small")) == ["admin@example.com · admin"]
+
+    second_code = invite_by_form(office, "cy")
+    expect accept(first_code) fails e and e.message == "This link has been used or has expired."
+    accept(second_code)
+    expect signed_in("cy").send(Server.account.my_name()) == "cy"
   })
 }
 

@@ -19,6 +19,11 @@ pub fn set_up_plain_miss(tab: BrowserTab) {
   raise(tab, 1, [1])
 }
 
+pub fn set_up_plain_pass(tab: BrowserTab) {
+  set_up_plain_miss(tab)
+  raise(tab, 2, [2])
+}
+
 // The fewest shafts, numbered in an order of the apprentice's own, with shaft 3 left empty.
 pub fn set_up_twill_pass(tab: BrowserTab) {
   thread(tab, [4, 1, 2, 4])

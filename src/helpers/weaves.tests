@@ -13,6 +13,9 @@ pub fn plain(terms: Terms? = none) -> Design {
   Design { title: "Plain", cloth: Cloth.drawn(["#.#.", ".#.#"]), terms }
 }
 
+// It's lean, on a loom of four shafts.
+pub fn plain_pass() -> Setup { setup_of("1212", ["#...", ".#.."]) }
+
 // ## Plain weave, the first of the classic weaves, which needs two
 
 pub fn plain_weave() -> Design { copy samples.all[0] }

@@ -5,8 +5,9 @@ import ../../share/design { Design, Stage }
 import ../../share/grading { Grade, leanest_setup }
 import ../../share/setup
 import ../helpers/accounts { accept, code_from, id_of, invited, sign_in_by_form, signed_in }
+import ../helpers/screens { drawing, table_rows }
 import ../helpers/steps { handing_in, move_to, published, sat_trial }
-import ../helpers/weaves { trial, trial_lean, trial_miss, twill }
+import ../helpers/weaves { plain, plain_pass, trial, trial_lean, trial_miss, twill }
 import ../main { play }
 import ../pass_counts
 import ../patterns
@@ -170,6 +171,27 @@ test "open cards follow passes and changes to the class, and are the same after 
     start([])
     tab.reload()
     expect tab.texts(css(".pattern-card")) == before
+  })
+}
+
+test "someone who is disabled leaves the counts and the class table, while their attempts stay" {
+  play(() => {
+    (admin, ann, bo) = (signed_in("admin"), invited("ann"), invited("bo"))
+    id = published(admin, plain())
+    for apprentice in [copy ann, bo] { _ = apprentice.send(handing_in(id, plain(), plain_pass())) }
+    admin.send(Server.people.set_disabled(id_of(admin, "bo"), true))
+
+    tab = ann.open_tab("/")
+    expect card(tab, "Plain") == ["1 of 1 has passed", "Extra credit", "2 shafts"]
+    for label in ["Plain", "Classmates"] { tab.click(label) }
+    expect tab.is_visible("bo's setup") and drawing(tab, ".lift_plan", 4) == ["#...", ".#.."]
+
+    desk = admin.open_tab("/")
+    expect card(desk, "Plain") == ["1 of 1 has passed", "1 with extra credit"]
+    desk.click("Class")
+    expect table_rows(desk, 1) == ["ann ann@example.com"]
+    desk.click("Attempts")
+    expect table_rows(desk, 1) == ["bo bo@example.com", "ann ann@example.com"]
   })
 }
 

@@ -1,15 +1,15 @@
 // Ann presses Hand in, and the server may be slow or out of reach.
 import test_server
 import test_tabs { BrowserTab, css }
-import server/scenarios { TestClient, becomes_true, kill, set_disk_fault, start, wait }
+import server/scenarios { TestClient, becomes_true, kill, move_clock, set_disk_fault, start, wait }
 import ../../share/grading { Grade }
 import ../../share/setup { setup_of }
 import ../../share/terms { Terms }
 import ../attempts
 import ../helpers/accounts { invited, signed_in }
-import ../helpers/screens { raise, set_up_plain_miss, ticks }
-import ../helpers/steps { handing_in, move_to, published, starting }
-import ../helpers/weaves { four_shaft_terms, plain }
+import ../helpers/screens { raise, set_up_plain_miss, set_up_plain_pass, ticks }
+import ../helpers/steps { deadlines, handing_in, move_to, published, starting, wait_until }
+import ../helpers/weaves { four_shaft_terms, plain, twill }
 import ../main { play }
 
 with scenarios, test_tabs
@@ -62,6 +62,31 @@ test "a hand-in that's refused after an outage is explained, and can be made aga
   })
 }
 
+test "a hand-in that's still waiting when the time is up is refused, and its setup stays" {
+  set_time_limit(2m)
+  play(() => {
+    (admin, ann) = (signed_in("admin"), invited("ann"))
+    terms = Terms { ..four_shaft_terms, minutes: 5 }
+    id = published(admin, plain(terms))
+    ann.send(starting(id, terms))
+    move_clock(4m)
+    (tab, deadline) = (ann.open_tab("/patterns/{id}"), deadlines(ann, id)[0])
+    set_up_plain_pass(tab)
+    tab.set_network(:offline)
+    wait_until(deadline - 10s)
+    tab.click("Hand in")
+    wait_until(deadline + 10s)
+    expect tab.is_visible("Your sitting has ended") and tab.is_disabled("Handing in…")
+
+    tab.set_network(:ok)
+    expect becomes_true(20s, () => tab.is_visible("Your time is up, so your sitting has ended."))
+    expect tab.is_disabled("Hand in") and results(ann, id).is_empty()
+    expect ticks(tab, ".threading", 4) == ["#.#.", ".#.#", "....", "...."]
+    expect ticks(tab, ".lift_plan", 4) == ["#...", ".#.."]
+    expect admin.open_tab("/class").texts(css("tbody td:last-child")) == ["Nothing handed in"]
+  })
+}
+
 test "a server that answers but can't save isn't asked for ever" {
   play(() => {
     tab = invited("ann").open_tab("/patterns/{published(signed_in("admin"), plain())}")
@@ -86,11 +111,30 @@ test "a press counts, however soon it follows the last" {
 test "the news of a pass isn't told again on coming back to the loom" {
   play(() => {
     tab = invited("ann").open_tab("/patterns/{published(signed_in("admin"), plain())}")
-    set_up_plain_miss(tab)
-    raise(tab, 2, [2])
+    set_up_plain_pass(tab)
     for label in ["Hand in", "See classmates' setups"] { tab.click(label) }
     tab.press_in("Loom", "enter")
     expect tab.count(css("dialog")) == 0 and tab.is_focused("Loom") and tab.is_disabled("Handed in")
+  })
+}
+
+test "a pass counts if Ann presses Patterns before the reply, and opens no dialog afterward" {
+  play(() => {
+    (admin, ann) = (signed_in("admin"), invited("ann"))
+    (id, _) = (published(admin, plain()), published(admin, twill()))
+    tab = ann.open_tab("/patterns/{id}")
+    set_up_plain_pass(tab)
+    tab.set_network(:late_reply(5s))
+    for label in ["Hand in", "Patterns"] { tab.click(label) }
+    expect tab.is_disabled("Handing in…")  // The link waits for the reply.
+    standings = css(".standing > :first-child")
+    expect becomes_true(20s, () => tab.texts(standings) == ["Extra credit", "Not handed in"])
+    expect results(ann, id) == [(:extra_credit, 0)]
+
+    tab.click("Twill")
+    expect tab.is_disabled("Hand in") and tab.count(css("dialog")) == 0
+    for label in ["Patterns", "Plain"] { tab.click(label) }
+    expect tab.is_disabled("Handed in") and tab.count(css("dialog")) == 0
   })
 }
 

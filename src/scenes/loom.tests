@@ -6,9 +6,9 @@ import ../../share/cloth { Cloth }
 import ../../share/design { Design }
 import ../attempts
 import ../helpers/accounts { invited, sign_in_by_form, signed_in }
-import ../helpers/screens { drawing, raise, set_up_twill_pass, thread, ticks }
+import ../helpers/screens { drawing, raise, set_up_plain_miss, set_up_twill_pass, thread, ticks }
 import ../helpers/steps { handing_in, move_to, plain_weave_id, published }
-import ../helpers/weaves { twill, twill_wasteful }
+import ../helpers/weaves { plain, twill, twill_wasteful }
 import ../main { play }
 import ../patterns
 
@@ -126,6 +126,25 @@ test "an apprentice is told if the pattern is closed or redrawn just before they
     }
 
     expect ann.send(Server.attempts.at_pattern(id)).is_empty()
+  })
+}
+
+test "a grid that's redrawn at the same size keeps the setup on the loom, but not its Undo" {
+  play(() => {
+    (ida, ann) = (invited("ida", :instructor), invited("ann"))
+    id = published(ida, plain())
+    tab = ann.open_tab("/patterns/{id}")
+    set_up_plain_miss(tab)
+    expect tab.is_enabled("Undo")
+    redrawn = Design { ..plain(), cloth: Cloth.drawn(["#.#.", "...."]) }
+    _ = ida.send(Server.patterns.update(id, Edit.of(plain(), redrawn)))
+
+    expect becomes_true(5s, () => outcome(tab)[0] == "Every crossing matches, on 2 shafts")
+    expect ticks(tab, ".threading", 4) == ["#.#.", ".#.#", "....", "...."]
+    expect ticks(tab, ".lift_plan", 4) == ["#...", "...."] and tab.is_disabled("Undo")
+    tab.click("Hand in")
+    expect ann.send(Server.attempts.at_pattern(id)).map(it => (it.number, it.verdict.grade))
+      == [(1, :extra_credit)]
   })
 }
 

@@ -155,6 +155,36 @@ test "a redrawn grid and its raised shafts come back, to be saved as a new draft
   })
 }
 
+test "putting the old grid back leaves the new terms overtaken, and the rest is saved without them" {
+  play(() => {
+    (ida, original) = (invited("ida", :instructor), Design { ..twill(), terms: four_shaft_terms })
+    id = ida.send(Server.patterns.add(original))
+    tab = ida.open_tab("/patterns/{id}/edit")
+    tab.click("Invert")
+    tab.type("Name", "Serge")
+    tab.type("Minutes", "45")
+    move_to(ida, id, :open)
+    invited("ann").send(starting(id, four_shaft_terms))
+    wait(5s)
+    (buttons, notices) = (css("form footer button"), css("form .alert"))
+    expect tab.texts(buttons) == ["Save as a new draft", "Put the old grid back", "Cancel"]
+    expect tab.texts(notices) == [
+      "Someone started a sitting while you were redrawing the grid, so it can't change. Yours is below, and can be saved as a new pattern.",
+    ]
+
+    tab.click("Put the old grid back")
+    expect tab.texts(notices) == [
+      "Only a draft's terms can change, and this pattern has been published. Your grid and the rest can be saved without the new terms.",
+      "Someone has started this test piece, so its grid and terms can't change. For a new version, make a copy.",
+    ]
+    expect tab.texts(buttons) == ["Save without the new terms", "Cancel"]
+
+    tab.click("Save without the new terms")
+    expect designs(ida) == [Design { ..original, title: "Serge" }]
+    expect ida.send(Server.patterns.get(id)).stage is :open
+  })
+}
+
 // ## By publishing
 
 test "terms that were being changed as the pattern was published can be put back" {

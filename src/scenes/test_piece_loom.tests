@@ -7,9 +7,9 @@ import ../../share/design { Design, Stage }
 import ../../share/terms { Terms }
 import ../attempts
 import ../helpers/accounts { invited, signed_in }
-import ../helpers/screens { drawing, raise, thread }
+import ../helpers/screens { drawing, raise, set_up_plain_miss, thread, ticks }
 import ../helpers/steps { begin_trial, move_to, published, sat_trial, starting, wait_until }
-import ../helpers/weaves { trial, trial_on_six, trial_terms }
+import ../helpers/weaves { four_shaft_terms, plain, trial, trial_on_six, trial_terms }
 import ../main { play }
 import ../patterns
 
@@ -142,6 +142,30 @@ test "a loom of two shafts begins with two, whatever was kept from before it was
     ann.send(starting(id, terms))
     tab.reload()
     expect tab.texts(css(".stepper span")) == ["2 shafts"] and tab.is_disabled("Add a shaft")
+  })
+}
+
+test "a practice setup carries into a sitting, unless its loom has more shafts than the terms give" {
+  play(() => {
+    (ida, ann) = (invited("ida", :instructor), invited("ann"))
+    id = published(ida, plain())
+    tab = ann.open_tab("/patterns/{id}")
+    set_up_plain_miss(tab)
+    terms = Terms { ..four_shaft_terms, shafts: each(4, 3) }
+    move_to(ida, id, :draft)
+    _ = ida.send(Server.patterns.update(id, Edit.of(plain(), plain(terms))))
+    move_to(ida, id, :open)
+    expect becomes_true(5s, () => tab.is_visible("Start"))
+    for label in ["Start", "Start now"] { tab.click(label) }
+
+    (threading, lifts) = (ticks(tab, ".threading", 4), ticks(tab, ".lift_plan", terms.shafts))
+    if terms.shafts == 4 {
+      expect threading == ["#.#.", ".#.#", "....", "...."] and lifts == ["#...", "...."]
+    } else {
+      expect threading == ["....", "....", "...."] and lifts == ["...", "..."]
+    }
+
+    expect tab.count(css(".mark")) == 0 and not tab.is_visible("Hint")
   })
 }
 

@@ -2,13 +2,16 @@
 import calls { Seen }
 import test_tabs { css, role }
 import server/scenarios { TestClient, anonymous, kill, start, wait }
-import ../../share/design { Stage }
+import ../../share/cloth { Cloth }
+import ../../share/design { Design, Stage }
 import ../../share/setup { Setup }
 import ../classmates
 import ../helpers/accounts { invited, signed_in }
 import ../helpers/screens { drawing, thread }
-import ../helpers/steps { handing_in, move_to, published, sat_trial, starting }
-import ../helpers/weaves { trial, trial_lean, trial_miss, trial_on_six, trial_terms, twill }
+import ../helpers/steps { designs, handing_in, move_to, published, sat_trial, starting }
+import ../helpers/weaves {
+  four_shaft_terms, plain, trial, trial_lean, trial_miss, trial_on_six, trial_terms, twill,
+}
 import ../main { play }
 import ../patterns
 
@@ -111,5 +114,22 @@ test "only a closed test piece can be released, and then it stays so, even after
     tab = admin.open_tab("/patterns/{id}")
     tab.click("More actions")
     expect tab.texts(css("[role=menuitem]")) == ["Make a copy", "Delete this pattern"]
+  })
+}
+
+test "a released test piece that nobody started keeps its terms, and can be redrawn and deleted" {
+  play(() => {
+    ida = invited("ida", :instructor)
+    id = published(ida, plain(four_shaft_terms))
+    for stage in [Stage.closed, Stage.released] { move_to(ida, id, stage) }
+    tab = ida.open_tab("/patterns/{id}/edit")
+    expect tab.is_disabled("Shafts")
+    for label in ["Invert", "Save"] { tab.click(label) }
+    expect designs(ida)
+      == [Design { ..plain(four_shaft_terms), cloth: Cloth.drawn([".#.#", "#.#."]) }]
+    expect tab.texts(css("h1 .badge")) == ["Test piece", "Released"]
+
+    for label in ["More actions", "Delete this pattern", "Delete"] { tab.click(label) }
+    expect designs(ida).is_empty() and tab.is_visible("There are no patterns yet.")
   })
 }

@@ -2,7 +2,6 @@
 import calls { Edit, ExportCall }
 import test_tabs { BrowserTab, css, role }
 import server/scenarios { wait }
-import ../../share/design
 import ../../share/terms { Terms }
 import ../helpers/accounts { invited, signed_in }
 import ../helpers/steps { move_to, published }
