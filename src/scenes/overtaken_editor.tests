@@ -45,6 +45,19 @@ fn Absence.end(self, tab: BrowserTab, pattern_id: Str) {
   wait(2s)
 }
 
+const without_terms = "Only a draft's terms can change, and this pattern has been published. Your grid and the rest can be saved without the new terms."
+const with_terms = "Only a draft's terms can change, and this pattern has been published. Your grid needs more shafts than its terms give, but it can be saved with yours as a new draft."
+const was_started = "Someone has started this test piece, so its grid and terms can't change. For a new version, make a copy."
+const while_redrawing = "Someone started a sitting while you were redrawing the grid, so it can't change. Yours is below, and can be saved as a new pattern."
+
+// What's locked, and then the notices and the buttons.
+fn editor_shows(tab: BrowserTab) -> List<Text> {
+  var shown = List<Text>()
+  if tab.count(css(".fixed-grid")) == 1 { shown.push("locked grid") }
+  if tab.is_disabled("Test piece") { shown.push("locked terms") }
+  shown + tab.texts(css("form :is(.alert, footer button)"))
+}
+
 // ## By the first attempt
 
 test "a grid that's being redrawn isn't lost when the first attempt comes in" {
@@ -166,18 +179,11 @@ test "putting the old grid back leaves the new terms overtaken, and the rest is 
     move_to(ida, id, :open)
     invited("ann").send(starting(id, four_shaft_terms))
     wait(5s)
-    (buttons, notices) = (css("form footer button"), css("form .alert"))
-    expect tab.texts(buttons) == ["Save as a new draft", "Put the old grid back", "Cancel"]
-    expect tab.texts(notices) == [
-      "Someone started a sitting while you were redrawing the grid, so it can't change. Yours is below, and can be saved as a new pattern.",
-    ]
-
+    expect editor_shows(tab)
+      == ["locked grid", while_redrawing, "Save as a new draft", "Put the old grid back", "Cancel"]
     tab.click("Put the old grid back")
-    expect tab.texts(notices) == [
-      "Only a draft's terms can change, and this pattern has been published. Your grid and the rest can be saved without the new terms.",
-      "Someone has started this test piece, so its grid and terms can't change. For a new version, make a copy.",
-    ]
-    expect tab.texts(buttons) == ["Save without the new terms", "Cancel"]
+    expect editor_shows(tab)
+      == ["locked grid", without_terms, was_started, "Save without the new terms", "Cancel"]
 
     tab.click("Save without the new terms")
     expect designs(ida) == [Design { ..original, title: "Serge" }]
@@ -325,4 +331,33 @@ test "whatever was done to the terms and becomes of the pattern, the grid comes 
 
 test "a grid that needs the raised shafts of a published test piece is saved as a new draft" {
   play_fate(3, :raised, :published, :reloads)
+}
+
+test "one editor goes through each of its states, with their locks, notices and buttons" {
+  play(() => {
+    (ida, terms) = (signed_in("admin"), Terms { ..four_shaft_terms, shafts: 3 })
+    id = ida.send(Server.patterns.add(Design { ..twill(), terms }))
+    tab = ida.open_tab("/patterns/{id}/edit")
+    tab.type("Shafts", "4")
+    expect editor_shows(tab) == ["Save", "Cancel"]
+
+    move_to(ida, id, :open)
+    wait(5s)
+    expect editor_shows(tab) == [without_terms, "Save without the new terms", "Cancel"]
+    tab.press_in(square(1, 2), "enter")  // It now needs four shafts.
+    expect editor_shows(tab) == [with_terms, "Save as a new draft", "Cancel"]
+    tab.type("Shafts", "3")
+    expect editor_shows(tab) == ["locked terms", "Save", "Cancel"]
+
+    invited("ann").send(starting(id, terms))
+    wait(5s)
+    expect editor_shows(tab)
+      == ["locked grid", while_redrawing, "Save as a new draft", "Put the old grid back", "Cancel"]
+    tab.type("Shafts", "4")
+    tab.click("Put the old grid back")
+    expect editor_shows(tab)
+      == ["locked grid", without_terms, was_started, "Save without the new terms", "Cancel"]
+    tab.type("Shafts", "3")
+    expect editor_shows(tab) == ["locked grid", "locked terms", was_started, "Save", "Cancel"]
+  })
 }
