@@ -8,15 +8,12 @@ import ../../share/grading { fewest_shafts }
 import ../../share/terms { Terms }
 import ../../src/patterns
 import ./cloth_editor { ClothEditor }
+import ./editor_state { EditorState }
 import ./layout { Field, Shell }
 import ./side_scroller { SideScroller }
 import ./sketching
 import ./squares { Picture }
 import ./swatch { Swatch }
-
-// Publishing fixes a pattern's terms, and the first attempt or sitting fixes its grid. A part that
-// was being changed just then is overtaken.
-type Part = editable | fixed | overtaken
 
 view NewPattern() at "/patterns/new" in Shell {
   live original = await Server.patterns.design_to_copy(none)  // This refuses an apprentice.
@@ -69,27 +66,9 @@ view EditPattern(id: Text) at "/patterns/{id}/edit" in Shell {
   live pattern = await Server.patterns.to_edit(id)
   var draft = Draft.of(@pattern.design)
 
-  live grid: Part = if not @pattern.is_begun {
-    :editable
-  } else if @draft.cloth.value() == @pattern.design.cloth {
-    :fixed
-  } else {
-    :overtaken
-  }
-
-  // An overtaken grid goes in a new draft, which can have any terms.
-  live terms: Part = if @pattern.stage is :draft or @grid is :overtaken {
-    :editable
-  } else if @draft.terms.is_on() == (@pattern.design.terms is not none)
-      and (@draft.terms.value() else none) == @pattern.design.terms {
-    :fixed
-  } else {
-    :overtaken
-  }
-
-  live needs_new_terms = @terms is :overtaken
-    and @draft.cloth.value() is some(cloth)
-    and not Design { ..@pattern.design, cloth }.has_enough_shafts()
+  live has_new_terms = @draft.terms.is_on() != (@pattern.design.terms is not none)
+    or (@draft.terms.value() else none) != @pattern.design.terms
+  live state = EditorState.of(@pattern, @draft.cloth.value(), has_new_terms: @has_new_terms)
 
   <title>"Edit {@pattern.design.title}"</title>
   <h1>"Edit the pattern"</h1>
@@ -97,7 +76,7 @@ view EditPattern(id: Text) at "/patterns/{id}/edit" in Shell {
     edits={edit @draft}
     key={id}
     on.submit={
-      if @grid is :overtaken or @needs_new_terms {
+      if @state.offer is :new_draft | :new_draft_or_old_grid {
         // allow(unchecked-edit): this saves a copy, and replaces nothing.
         new_id = await Server.patterns.add(form)
         form.reset()
@@ -109,33 +88,16 @@ view EditPattern(id: Text) at "/patterns/{id}/edit" in Shell {
     }
   >
     <drafts.Autosave name="pattern"/>
-    if @terms is :overtaken {
-      <p class="alert" role="status">
-        "Only a draft's terms can change, and this pattern has been published. "
-        if @needs_new_terms {
-          "Your grid needs more shafts than its terms give, but it can be saved with yours as a new draft."
-        } else {
-          "Your grid and the rest can be saved without the new terms."
-        }
-      </p>
-    }
-    <DesignFields
-      draft={edit @draft}
-      grid={@grid}
-      is_test_piece={@pattern.design.terms is not none}
-      are_terms_fixed={@terms is :fixed}
-    >
+    <Notice text={@state.terms_notice()}/>
+    <DesignFields draft={edit @draft} state={@state}>
+      view above_grid() {
+        <Notice text={@state.grid_notice(is_test_piece: @pattern.design.terms is not none)}/>
+      }
       <footer>
-        if @grid is :overtaken {
-          <button class="primary">"Save as a new draft"</button>
-          <button type="button" on.click={@draft.cloth.set(@pattern.design.cloth)}>
-            "Put the old grid back"
-          </button>
-        } else if @needs_new_terms {
-          <button class="primary">"Save as a new draft"</button>
-        } else if @terms is :overtaken {
+        match @state.offer {
+          :save => <button class="primary">"Save"</button>
           // A submit button would be stopped by a term that was left blank.
-          <button
+          :save_without_terms => <button
             type="button"
             class="primary"
             on.click={
@@ -145,8 +107,13 @@ view EditPattern(id: Text) at "/patterns/{id}/edit" in Shell {
           >
             "Save without the new terms"
           </button>
-        } else {
-          <button class="primary">"Save"</button>
+          :new_draft => <button class="primary">"Save as a new draft"</button>
+          :new_draft_or_old_grid => {
+            <button class="primary">"Save as a new draft"</button>
+            <button type="button" on.click={@draft.cloth.set(@pattern.design.cloth)}>
+              "Put the old grid back"
+            </button>
+          }
         }
         <button
           type="button"
@@ -162,12 +129,15 @@ view EditPattern(id: Text) at "/patterns/{id}/edit" in Shell {
   </form>
 }
 
+view Notice(text: Text?) {
+  if text is some(words) { <p class="alert" role="status">{words}</p> }
+}
+
 // `children` are the form's buttons.
 view DesignFields(
   edit draft: Draft<Design>,
-  grid: Part = :editable,
-  is_test_piece: Bool = false,
-  are_terms_fixed: Bool = false,
+  state: EditorState = :draft,
+  above_grid: view() = view() {},
   children: view(),
 ) {
   cloth = @draft.cloth.value() else return
@@ -175,17 +145,8 @@ view DesignFields(
 
   <div class="designer dye-{dye.name}">
     <div class="card stack full-bleed" form-part={edit @draft.cloth}>
-      if grid is not :editable {
-        <p class="alert" role="status">
-          if grid is :fixed and is_test_piece {
-            "Someone has started this test piece, so its grid and terms can't change. For a new version, make a copy."
-          } else if grid is :fixed {
-            "Attempts have been judged against this grid, so it can't change. For a new version, make a copy."
-          } else {
-            if is_test_piece { "Someone started a sitting" } else { "Someone handed in an attempt" }
-            " while you were redrawing the grid, so it can't change. Yours is below, and can be saved as a new pattern."
-          }
-        </p>
+      above_grid()
+      if state.is_grid_locked {
         <SideScroller class="paper">
           <Picture class="fixed-grid" sheet={:cloth} columns={cloth.columns} aria-label="Pattern"/>
         </SideScroller>
@@ -210,8 +171,8 @@ view DesignFields(
           for choice in Dye.all { <option value={choice.name}>{choice.label}</option> }
         </select>
       </label>
-      if are_terms_fixed {
-        <FixedTerms terms={@draft.terms.value() else none}/>
+      if state.are_terms_locked {
+        <LockedTerms terms={@draft.terms.value() else none}/>
       } else {
         <TermsFields terms={edit @draft.terms}/>
       }
@@ -233,7 +194,7 @@ view TermsFields(edit terms: Draft<Terms?>) {
 
 // These fields aren't tied to the draft. If unsaved work has changed a part that's tied to a
 // disabled field, Autosave puts none of that work back, not even the grid.
-view FixedTerms(terms: Terms?) {
+view LockedTerms(terms: Terms?) {
   <label><input type="checkbox" checked={terms is not none} disabled/> "Test piece"</label>
   if terms is some(given) {
     <div class="terms">
