@@ -14,7 +14,8 @@ import ./badges { GradeBadge, StageBadge, TestPieceBadge, size_text, terms_text 
 import ./chart { Chart }
 import ./classmates_panel { Classmates }
 import ./feedback_note { FeedbackNote }
-import ./hand_in { HandIn }
+import ./hand_in_button { HandInButton }
+import ./hand_in_news { HandInNews }
 import ./layout { Shell }
 import ./pattern_actions { PatternActions }
 import ./sitting_loom { SittingLoom }
@@ -109,13 +110,13 @@ view PatternScreen(id: Text, edit tab: Tab? = none) at "/patterns/{id}" in Shell
       >
         view buttons(setup) {
           if not @is_instructor {
-            <HandIn
+            <HandInButton
               pattern={@pattern}
               cloth={cloth}
               setup={setup}
               last_handed_in={@last_handed_in}
-              on.see_classmates={@tab = :classmates}
             />
+            <HandInNews pattern={@pattern} cloth={cloth} on.see_classmates={@tab = :classmates}/>
           }
         }
       </Workbench>

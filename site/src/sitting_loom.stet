@@ -6,7 +6,8 @@ import ../../share/setup { Setup }
 import ../../share/terms { Terms }
 import ../../src/patterns { Pattern }
 import ../../src/sittings { Sitting }
-import ./hand_in { HandIn }
+import ./hand_in_button { HandInButton }
+import ./hand_in_news { HandInNews }
 import ./workbench { Workbench }
 
 // What the server's clock said, and when that was heard.
@@ -79,13 +80,14 @@ pub view SittingLoom(
           "{loose.with_noun("thread needs", "threads need")} a shaft"
         </small>
       }
-      <HandIn
+      <HandInButton
         pattern={pattern}
         cloth={cloth}
         setup={setup}
         last_handed_in={last_handed_in}
-        has_ended={@has_ended}
+        has_sitting_ended={@has_ended}
       />
+      <HandInNews pattern={pattern} cloth={cloth}/>
     }
   </Workbench>
 }

@@ -8,7 +8,7 @@ import ../../share/cloth { Cloth }
 import ../../share/setup { Setup, max_shafts }
 import ../../share/terms { Terms }
 import ./chart { Chart, Highlight, threading_grid }
-import ./hand_in { is_handing_in }
+import ./hand_in
 import ./hints { hint_for }
 import ./loom_work
 import ./outcome { Outcome }
@@ -50,14 +50,14 @@ pub view Workbench(
   // Work that has been handed in is finished. If it were kept, it would hide a later attempt from
   // another device. While a setup is on its way, though, the last attempt may be about to change.
   fn forget_if_finished() {
-    if is_handing_in(pattern_id) { return }
+    if hand_in.is_on_its_way(pattern_id) { return }
     if last_handed_in is some(last) and @kept.value.setup == last { @kept.set(Unfinished {}) }
   }
 
   // This doesn't follow `kept`, which another tab may change while this one's attempt is out of
   // date.
   task follow_attempts {
-    restart on last_handed_in, is_handing_in(pattern_id)
+    restart on last_handed_in, hand_in.is_on_its_way(pattern_id)
 
     forget_if_finished()
   }
