@@ -1,26 +1,20 @@
 // The loom, where someone works out a setup and watches the cloth that it weaves.
 import icons { Icon }
-import json { Json }
-import storage
 import extra/undo
 import widgets/shortcuts
 import ../../share/cloth { Cloth }
 import ../../share/setup { Setup, max_shafts }
 import ../../share/terms { Terms }
 import ./chart { Chart, Highlight, threading_grid }
-import ./hand_in
 import ./hints { hint_for }
+import ./kept_setup { kept_setup }
 import ./loom_work
 import ./outcome { Outcome }
 import ./tick_grid { Tick, TickGrid }
 import ./undo_buttons { Step, UndoButtons }
 
-data Unfinished { setup: Setup? = none }
-Unfinished is Json
-
-// Work is kept on the device until its owner signs out, so the next person there can't read it.
-// With none kept, the loom begins as `last_handed_in`. `buttons` go beside the outcome.
-// Under `terms` the loom gives no help, and `status` takes the outcome's place.
+// `buttons` go beside the outcome. Under `terms` the loom gives no help, and `status` takes the
+// outcome's place.
 pub view Workbench(
   pattern_id: Text,
   pattern: Cloth,
@@ -34,11 +28,16 @@ pub view Workbench(
   var wants_hint = false
   var pointed = Highlight {}
 
-  live kept = storage.slot("loom {pattern_id}", Unfinished {}, on.outside_change: @history.clear())
   live most_shafts: Int = terms?.shafts else max_shafts
+  live kept = kept_setup(
+    pattern_id,
+    pattern,
+    @most_shafts,
+    last_handed_in,
+    on.outside_change: @history.clear(),
+  )
   live bare = loom_work.bare_loom(pattern, most_shafts: @most_shafts)
-  live setup =
-    first_that_fits(pattern, @most_shafts, [@kept.value.setup, last_handed_in]) else @bare
+  live setup = @kept.value else @bare
   live has_help = terms is none
   live hint = if @has_help { hint_for(@setup, pattern) } else { none }
   live highlight = if @wants_hint and @hint is some(hint) {
@@ -47,25 +46,9 @@ pub view Workbench(
     @pointed
   }
 
-  // Work that has been handed in is finished. If it were kept, it would hide a later attempt from
-  // another device. While a setup is on its way, though, the last attempt may be about to change.
-  fn forget_if_finished() {
-    if hand_in.is_on_its_way(pattern_id) { return }
-    if last_handed_in is some(last) and @kept.value.setup == last { @kept.set(Unfinished {}) }
-  }
-
-  // This doesn't follow `kept`, which another tab may change while this one's attempt is out of
-  // date.
-  task follow_attempts {
-    restart on last_handed_in, hand_in.is_on_its_way(pattern_id)
-
-    forget_if_finished()
-  }
-
   fn change_to(changed: Setup, is_new_step: Bool = true) {
     if is_new_step and changed != @setup { @history.record(@setup) }
-    @kept.set(Unfinished { setup: changed })
-    forget_if_finished()
+    @kept.set(changed)
     @wants_hint = false  // Each hint has to be asked for, or they'd do all the work.
   }
 
@@ -168,17 +151,6 @@ pub view Workbench(
       </div>
     </div>
   </div>
-}
-
-// A setup stops fitting if the instructor resizes the pattern, or gives its loom fewer shafts.
-fn first_that_fits(pattern: Cloth, most_shafts: Int, setups: [Setup?]) -> Setup? {
-  for choice in setups {
-    if choice is some(setup) and setup.fits(pattern) and setup.lifts.size <= most_shafts {
-      return setup
-    }
-  }
-
-  none
 }
 
 view ShaftStepper(setup: Setup, most: Int, on.change: Setup) {
