@@ -36,7 +36,8 @@ pub fn Design.has_enough_shafts(self) -> Bool {
 // A released test piece is closed for good.
 pub type Stage = draft | open | closed | released
 
-// Whether this is a test piece that's still being kept from the class.
+// Whether this is a test piece that hasn't been released. That's so before, during and after a
+// sitting.
 pub fn is_under_test(terms: Terms?, stage: Stage) -> Bool {
   terms is not none and stage is not :released
 }

@@ -216,9 +216,11 @@ pub fn may_see_classmates(db: State, user: User, pattern_id: Text) -> Bool {
     == (not awaits_release(db, pattern_id)
       and any number: Int { is_saved_pass(db, (pattern_id, user.id, number)) })
 
-  is_shut =
-    db.patterns.get(pattern_id) is some(saved) and is_under_test(saved.design.terms, saved.stage)
-  not is_shut and has_passed(db, user.id, pattern_id)
+  if db.patterns.get(pattern_id) is some(saved) and is_under_test(saved.design.terms, saved.stage) {
+    return false
+  }
+
+  has_passed(db, user.id, pattern_id)
 }
 
 // Anyone's passing attempt, for a user who has passed the same pattern, unless it awaits release.

@@ -7,6 +7,7 @@ import ./state { Attempt, AttemptKey, Feedback, State }
 
 pub spec fn teaches(user: User) -> Bool { user.role >= Role.instructor.rank() }
 
+// The claims' own wording of `is_under_test`, so that a slip in that function can't hide.
 pub spec fn awaits_release(db: State, id: Text) -> Bool {
   db.patterns.row(id) is some(row) and row.design.terms is not none and row.stage is not :released
 }

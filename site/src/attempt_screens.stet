@@ -1,7 +1,7 @@
 // The list of all attempts, and one attempt with its chart.
 import icons { Icon }
 import locale
-import ../../share/design { is_under_test }
+import ../../share/design
 import ../../src/account
 import ../../src/attempts { Detail }
 import ./attempt_table { AttemptTable }
@@ -47,7 +47,7 @@ view OneAttempt(
   live addresses = await Server.account.addresses()
   live summary = @attempt.summary
   live cloth = @attempt.design.cloth
-  live awaits_release = is_under_test(@attempt.design.terms, @attempt.stage)
+  live is_under_test = design.is_under_test(@attempt.design.terms, @attempt.stage)
 
   <title>"{@summary.apprentice}, attempt {number} at {@summary.pattern}"</title>
   <BackLink href="/patterns/{pattern_id}?tab=attempts">{@summary.pattern}</BackLink>
@@ -67,11 +67,11 @@ view OneAttempt(
   if not @is_instructor and @summary.feedback is some(note) { <FeedbackNote note={note}/> }
   <div class="card stack full-bleed dye-{@attempt.design.dye.name}">
     <Outcome
-      pattern={@cloth}
+      cloth={@cloth}
       setup={@attempt.setup}
-      tells_fewest={@is_instructor or not @awaits_release}
+      tells_fewest={@is_instructor or not @is_under_test}
     />
-    <Chart pattern={@cloth} setup={@attempt.setup}/>
+    <Chart cloth={@cloth} setup={@attempt.setup}/>
     if @is_instructor and @attempt.follows_a_pass {
       <p class="muted">
         "{@summary.apprentice} had already passed, so classmates' setups were open to them."

@@ -37,9 +37,9 @@ pub fn marks(setup: Setup, pattern: Cloth) -> List<Crossing> {
 
 // Pass `threading` and `lift_plan` to draw grids that can be ticked.
 pub view Chart(
-  pattern: Cloth,
+  cloth: Cloth,
   setup: Setup,
-  cloth_label: Str = "Woven cloth",
+  woven_label: Str = "Woven cloth",
   highlight: Highlight = Highlight {},
   has_marks: Bool = true,
   threading: view() = view() {
@@ -57,8 +57,8 @@ pub view Chart(
     />
   },
 ) {
-  live threads = pattern.thread_count()
-  live rows = pattern.row_count()
+  live threads = cloth.thread_count()
+  live rows = cloth.row_count()
   live shafts = setup.lifts.size
 
   <SideScroller class="chart">
@@ -70,18 +70,18 @@ pub view Chart(
         <div class="on-cloth">
           <Picture
             sheet={:cloth}
-            columns={pattern.columns}
-            aria-label="Pattern. {describe_rows("Thread", pattern.columns)}"
+            columns={cloth.columns}
+            aria-label="Pattern. {describe_rows("Thread", cloth.columns)}"
           />
           <Bands highlight={highlight}/>
         </div>
       </div>
       <div class="loom">
-        <h3>{cloth_label}</h3>
+        <h3>{woven_label}</h3>
         <Ruler class="over-cloth" count={@threads} current={highlight.threads.first()}/>
         <Ruler class="by-cloth" count={@rows} current={highlight.row} is_vertical={true}/>
         <div class="on-cloth">
-          <WovenCloth pattern={pattern} setup={setup} label={cloth_label} has_marks={has_marks}/>
+          <WovenCloth cloth={cloth} setup={setup} label={woven_label} has_marks={has_marks}/>
           <Bands highlight={highlight}/>
         </div>
         <Ruler class="by-threading" count={@shafts} is_vertical={true}/>
@@ -113,9 +113,9 @@ fn describe_threading(setup: Setup) -> Text {
   "Threading: {shafts.join(", ")}"
 }
 
-view WovenCloth(pattern: Cloth, setup: Setup, label: Str, has_marks: Bool) {
-  live columns = List.filled_by(pattern.thread_count(), thread => {
-    setup.woven(thread) else List.filled(pattern.row_count(), false)
+view WovenCloth(cloth: Cloth, setup: Setup, label: Str, has_marks: Bool) {
+  live columns = List.filled_by(cloth.thread_count(), thread => {
+    setup.woven(thread) else List.filled(cloth.row_count(), false)
   })
 
   <Picture sheet={:cloth} columns={@columns} aria-label={label}/>
@@ -125,7 +125,7 @@ view WovenCloth(pattern: Cloth, setup: Setup, label: Str, has_marks: Bool) {
     }
   }
   if not has_marks { return }
-  for mark in marks(setup, pattern) key (mark.thread, mark.row) {
+  for mark in marks(setup, cloth) key (mark.thread, mark.row) {
     <span
       class="mark"
       role="img"

@@ -6,14 +6,14 @@ import ../../src/classmates { Solution }
 import ./badges { GradeBadge }
 import ./chart { Chart }
 
-// `solutions` is none until this apprentice has passed, and while the pattern `awaits_release`.
-pub view Classmates(pattern: Cloth, solutions: List<Solution>?, awaits_release: Bool) {
+// `solutions` is none until this apprentice has passed, and while the pattern `is_under_test`.
+pub view Classmates(cloth: Cloth, solutions: List<Solution>?, is_under_test: Bool) {
   var chosen_id = ""
 
   if solutions is not some(listed) {
     <div class="empty">
       <Icon name={icons.lock}/>
-      if awaits_release {
+      if is_under_test {
         <p>"Classmates' setups open when this test piece is released, to those who passed it."</p>
       } else {
         <p>"Pass this pattern to see how your classmates set up their looms."</p>
@@ -57,7 +57,7 @@ pub view Classmates(pattern: Cloth, solutions: List<Solution>?, awaits_release: 
           }
         </p>
       </hgroup>
-      <Chart pattern={pattern} setup={chosen.setup}/>
+      <Chart cloth={cloth} setup={chosen.setup}/>
     </div>
   </div>
 }

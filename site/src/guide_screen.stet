@@ -39,7 +39,7 @@ view Guide() at "/guide" in Shell {
       </Step>
     </ol>
     <figure class="card stack full-bleed dye-indigo">
-      <Chart pattern={example} setup={one_thread_out} highlight={Highlight { threads: [5] }}/>
+      <Chart cloth={example} setup={one_thread_out} highlight={Highlight { threads: [5] }}/>
       <figcaption class="muted">
         "Thread 6 is on shaft 2, so two of its crossings are marked. In the pattern, its column is the same as thread 3's, so it belongs on shaft 3."
       </figcaption>

@@ -58,8 +58,8 @@ view MarkedDialog(cloth: Cloth, attempt: Graded, on.close) {
     <h2 class="with-badge" tabindex="-1" autofocus>
       "Your attempt" <GradeBadge grade={attempt.verdict.grade}/>
     </h2>
-    <Outcome pattern={cloth} setup={attempt.setup} tells_fewest={false}/>
-    <Chart pattern={cloth} setup={attempt.setup}/>
+    <Outcome cloth={cloth} setup={attempt.setup} tells_fewest={false}/>
+    <Chart cloth={cloth} setup={attempt.setup}/>
     <footer>
       <button class="primary" on.click={on.close()}>"Back to the loom"</button>
     </footer>

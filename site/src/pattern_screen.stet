@@ -2,7 +2,7 @@
 import icons { Icon }
 import widgets/tabs
 import ../../share/cloth { Cloth }
-import ../../share/design { is_under_test }
+import ../../share/design
 import ../../share/grading { fewest_shafts, leanest_setup }
 import ../../src/account
 import ../../src/attempts
@@ -43,7 +43,7 @@ view PatternScreen(id: Text, edit tab: Tab? = none) at "/patterns/{id}" in Shell
   live solutions = await Server.classmates.solutions(id)
   live known_sittings = await Server.sittings.at_pattern(id)
 
-  live awaits_release = is_under_test(@pattern.design.terms, @pattern.stage)
+  live is_under_test = design.is_under_test(@pattern.design.terms, @pattern.stage)
   live offered = tabs_for(@is_instructor)
   live usual: Tab = if @is_instructor and @listed.is_empty() { :answer } else { @offered[0] }
   live selected = @offered.first_where(it => it == @tab) else @usual
@@ -88,7 +88,7 @@ view PatternScreen(id: Text, edit tab: Tab? = none) at "/patterns/{id}" in Shell
   </tabs.Tabs>
   <tabs.Panel id="pattern" class="panel dye-{@pattern.design.dye.name}">
     match @selected {
-      :loom if @awaits_release and not @is_instructor => if (
+      :loom if @is_under_test and not @is_instructor => if (
         @pattern.design.terms,
         @known_sittings.first(),
       ) is (some(terms), some(sitting)) {
@@ -105,7 +105,7 @@ view PatternScreen(id: Text, edit tab: Tab? = none) at "/patterns/{id}" in Shell
       :loom => <Workbench
         key={cloth}
         pattern_id={id}
-        pattern={cloth}
+        cloth={cloth}
         last_handed_in={@last_handed_in}
       >
         view buttons(setup) {
@@ -127,11 +127,11 @@ view PatternScreen(id: Text, edit tab: Tab? = none) at "/patterns/{id}" in Shell
         has_pattern={false}
       />
       :classmates => <Classmates
-        pattern={cloth}
+        cloth={cloth}
         solutions={@solutions}
-        awaits_release={@awaits_release}
+        is_under_test={@is_under_test}
       />
-      :answer => <Answer pattern={cloth}/>
+      :answer => <Answer cloth={cloth}/>
     }
   </tabs.Panel>
 }
@@ -165,12 +165,12 @@ view Heading(pattern: Pattern, children: view()) {
   </div>
 }
 
-view Answer(pattern: Cloth) {
+view Answer(cloth: Cloth) {
   <div class="card stack full-bleed">
     <p>
-      <strong>"Fewest shafts: {fewest_shafts(pattern)}."</strong>
+      <strong>"Fewest shafts: {fewest_shafts(cloth)}."</strong>
       " This is one way to do it. Any setup that weaves the same cloth passes."
     </p>
-    <Chart pattern={pattern} setup={leanest_setup(pattern)}/>
+    <Chart cloth={cloth} setup={leanest_setup(cloth)}/>
   </div>
 }

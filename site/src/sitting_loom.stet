@@ -56,7 +56,7 @@ pub view SittingLoom(
     }
   }
 
-  <Workbench pattern_id={pattern.id} pattern={cloth} last_handed_in={last_handed_in} terms={terms}>
+  <Workbench pattern_id={pattern.id} cloth={cloth} last_handed_in={last_handed_in} terms={terms}>
     view status() {
       <div class="left">
         <Icon name={icons.timer}/>

@@ -17,7 +17,7 @@ import ./undo_buttons { Step, UndoButtons }
 // outcome's place.
 pub view Workbench(
   pattern_id: Text,
-  pattern: Cloth,
+  cloth: Cloth,
   last_handed_in: Setup?,
   terms: Terms? = none,
   status: view() = view() {},
@@ -29,17 +29,12 @@ pub view Workbench(
   var pointed = Highlight {}
 
   live most_shafts: Int = terms?.shafts else max_shafts
-  live kept = kept_setup(
-    pattern_id,
-    pattern,
-    @most_shafts,
-    last_handed_in,
-    on.outside_change: @history.clear(),
-  )
-  live bare = loom_work.bare_loom(pattern, most_shafts: @most_shafts)
+  live kept =
+    kept_setup(pattern_id, cloth, @most_shafts, last_handed_in, on.outside_change: @history.clear())
+  live bare = loom_work.bare_loom(cloth, most_shafts: @most_shafts)
   live setup = @kept.value else @bare
   live has_help = terms is none
-  live hint = if @has_help { hint_for(@setup, pattern) } else { none }
+  live hint = if @has_help { hint_for(@setup, cloth) } else { none }
   live highlight = if @wants_hint and @hint is some(hint) {
     Highlight { threads: hint.threads(), row: hint.row() }
   } else {
@@ -95,9 +90,9 @@ pub view Workbench(
       </div>
     </div>
     <Chart
-      pattern={pattern}
+      cloth={cloth}
       setup={@setup}
-      cloth_label="Your cloth"
+      woven_label="Your cloth"
       highlight={@highlight}
       has_marks={@has_help}
     >
@@ -127,10 +122,10 @@ pub view Workbench(
         if @wants_hint and @hint is some(hint) {
           <p class="alert warning hint" role="status">
             <Icon name={icons.lightbulb}/>
-            {hint.advice(pattern)}
+            {hint.advice(cloth)}
           </p>
         } else if @has_help {
-          <Outcome pattern={pattern} setup={@setup}/>
+          <Outcome cloth={cloth} setup={@setup}/>
         } else {
           status()
         }
