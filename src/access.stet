@@ -6,8 +6,7 @@ import server/members { Member }
 import server/private_rows { Private }
 import ../share/design { is_under_test }
 import ./promises {
-  awaits_release, has_a_pass, has_extra_credit, is_saved_pass, is_still_trying, may_know_count,
-  may_open, saved_attempt, teaches,
+  awaits_release, has_a_pass, is_saved_pass, may_know_count, may_open, saved_attempt, teaches,
 }
 import ./roles { Role }
 import ./state { Attempt, AttemptKey, Feedback, Pattern, Sitting, State, database }
@@ -45,7 +44,6 @@ fn may_see(user: User, saved: Pattern) -> Bool { saved.stage is not :draft or is
 
 // The patterns that this user may see, with their ids, oldest first.
 pub fn patterns(db: State, user: User) -> List<(Text, Pattern)> {
-  claim user.role >= Role.instructor.rank() or result.all(entry => entry.1.stage is not :draft)
   claim result
     == db.patterns.entries().filter(entry => entry.1.stage is not :draft or teaches(user))
 
@@ -151,88 +149,43 @@ pub fn attempts_at(db: State, user: User, pattern_id: Text) -> List<(AttemptKey,
 
 // ## Classmates
 
-// This is asked for each attempt that a classmate has made, so it reads only one pass.
-fn has_passed(db: State, apprentice_id: Text, pattern_id: Text) -> Bool {
-  claim result == has_a_pass(db, pattern_id, apprentice_id)
-
-  passes = db.attempts.all_with_key(it => it.passes, (pattern_id, apprentice_id)).limit(1).keys()
-  prove if passes.first() is some(key) { is_saved_pass(db, (pattern_id, apprentice_id, key.2)) }
-  not passes.is_empty()
-}
-
-// How many of these people have passed a published pattern. At a test piece that awaits release,
-// that would tell an apprentice of their classmates' sittings, so they get none.
-pub fn count_passed(db: State, user: User, pattern_id: Text, ids: [Text]) -> Int? {
-  claim (result is not none) == may_know_count(db, user, pattern_id)
-  claim result is none or result == ids.count(id => has_a_pass(db, pattern_id, id))
-
-  saved = try db.patterns.get(pattern_id)
-  if saved.stage is :draft { return none }
-  if is_under_test(saved.design.terms, saved.stage) and not is_instructor(user) { return none }
-  ids.count(id => has_passed(db, id, pattern_id))
-}
-
-// For an instructor, how many of these people have extra credit, and how many are still trying.
-pub fn break_down(db: State, user: User, pattern_id: Text, ids: [Text]) -> (Int, Int)? {
-  claim (result is not none) == teaches(user)
-  claim if result is some((extra_credit, still_trying)) {
-    extra_credit == ids.count(id => has_extra_credit(db, pattern_id, id))
-      and still_trying == ids.count(id => is_still_trying(db, pattern_id, id))
-  }
-
-  if not is_instructor(user) { return none }
-  (
-    ids.count(id => has_earned_extra_credit(db, user, id, pattern_id)),
-    ids.count(id => has_only_missed(db, id, pattern_id)),
-  )
-}
-
-fn has_only_missed(db: State, apprentice_id: Text, pattern_id: Text) -> Bool {
-  claim result == is_still_trying(db, pattern_id, apprentice_id)
-
-  tries = db.attempts.all().under((pattern_id, apprentice_id)).limit(1).keys()
-  prove if tries.first() is some(key) {
-    db.attempts.row((pattern_id, apprentice_id, key.2)) is not none
-  }
-
-  not tries.is_empty() and not has_passed(db, apprentice_id, pattern_id)
-}
-
-fn has_earned_extra_credit(db: State, user: User, apprentice_id: Text, pattern_id: Text) -> Bool {
-  claim if teaches(user) { result == has_extra_credit(db, pattern_id, apprentice_id) }
-
-  passes = db.attempts.all_with_key(it => it.passes, (pattern_id, apprentice_id)).keys()
-  prove every number: Int {
-    if is_saved_pass(db, (pattern_id, apprentice_id, number)) {
-      passes.has((pattern_id, apprentice_id, number))
-    }
-  }
-
-  passes.any(key => attempt(db, user, key)?.verdict.grade == :extra_credit)
-}
-
 pub fn may_see_classmates(db: State, user: User, pattern_id: Text) -> Bool {
-  claim result
-    == (not awaits_release(db, pattern_id)
-      and any number: Int { is_saved_pass(db, (pattern_id, user.id, number)) })
+  claim result == (not awaits_release(db, pattern_id) and has_a_pass(db, pattern_id, user.id))
 
   if db.patterns.get(pattern_id) is some(saved) and is_under_test(saved.design.terms, saved.stage) {
     return false
   }
 
-  has_passed(db, user.id, pattern_id)
+  db.has_passed(pattern_id, user.id)
 }
 
 // Anyone's passing attempt, for a user who has passed the same pattern, unless it awaits release.
 pub fn shared_pass(db: State, user: User, key: AttemptKey) -> Attempt? {
   claim (result is not none)
-    == (is_saved_pass(db, key)
-      and not awaits_release(db, key.0)
-      and any number: Int { is_saved_pass(db, (key.0, user.id, number)) })
+    == (is_saved_pass(db, key) and not awaits_release(db, key.0) and has_a_pass(db, key.0, user.id))
   claim result is none or result == saved_attempt(db, key)
 
   if not may_see_classmates(db, user, key.0) { return none }
   stored = try db.attempts.get(key)
   saved = try stored.read(private_rows.read_as(stored.owner))
   if saved.verdict.grade.is_pass() { saved } else { none }
+}
+
+// ## The counts on the cards
+
+// Whether this user may know how many have passed. At a test piece that awaits release, that would
+// tell an apprentice of their classmates' sittings.
+pub fn may_see_count(db: State, user: User, pattern_id: Text) -> Bool {
+  claim result == may_know_count(db, user, pattern_id)
+
+  saved = db.patterns.get(pattern_id) else return false
+  saved.stage is not :draft
+    and (is_instructor(user) or not is_under_test(saved.design.terms, saved.stage))
+}
+
+// Whether they may also know how many have extra credit, and how many are still trying.
+pub fn may_see_breakdown(user: User) -> Bool {
+  claim result == teaches(user)
+
+  is_instructor(user)
 }

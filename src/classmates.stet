@@ -4,7 +4,9 @@ import ../share/grading { Verdict }
 import ../share/setup { Setup }
 import ./access
 import ./account
-import ./promises { awaits_release, is_as_good, is_best_pass, is_saved_pass, saved_attempt }
+import ./promises {
+  awaits_release, has_a_pass, is_as_good, is_best_pass, is_saved_pass, saved_attempt,
+}
 import ./state { Attempt, AttemptKey, State }
 
 // `is_like_mine` says that it's one of the reader's own passes, apart from the shafts' numbers.
@@ -29,8 +31,7 @@ spec fn Solution.shows(self, db: State, key: AttemptKey) -> Bool {
 export query solutions(user: User, db: State, pattern_id: Text) -> List<Solution>? {
   claim succeeds
     and (result is not none)
-      == (not awaits_release(db, pattern_id)
-        and any number: Int { is_saved_pass(db, (pattern_id, user.id, number)) })
+      == (not awaits_release(db, pattern_id) and has_a_pass(db, pattern_id, user.id))
 
   // Nobody is sent a classmate's failed attempt, or any pass but their best.
   claim if succeeds and result is some(listed) {

@@ -9,6 +9,7 @@ import ../share/design { Design, Stage }
 import ../share/grading { Grade, Verdict, judge, shafts_used }
 import ../share/setup { Setup }
 import ../share/terms { Terms }
+import ./promises { has_a_pass, is_saved_pass }
 import ./roles { Role }
 
 pub type UserName = Text
@@ -78,6 +79,15 @@ pub State is store.Tables
 pub fn State.has_attempts(self, pattern_id: Text) -> Bool { @attempts.count_under(pattern_id) > 0 }
 
 pub fn State.has_sittings(self, pattern_id: Text) -> Bool { @sittings.count_under(pattern_id) > 0 }
+
+// This is asked for each attempt that a classmate has made, so it reads only one pass.
+pub fn State.has_passed(self, pattern_id: Text, apprentice_id: Text) -> Bool {
+  claim result == has_a_pass(self, pattern_id, apprentice_id)
+
+  passes = @attempts.all_with_key(it => it.passes, (pattern_id, apprentice_id)).limit(1).keys()
+  prove if passes.first() is some(key) { is_saved_pass(self, (pattern_id, apprentice_id, key.2)) }
+  not passes.is_empty()
+}
 
 // How many attempts an apprentice has made at a pattern.
 pub spec fn State.attempt_count(self, pattern_id: Text, apprentice_id: Text) -> Int {
