@@ -1,23 +1,16 @@
 // The grid that an instructor ticks, with its tools.
 import extra/data_table/cells { Cell }
-import extra/undo
-import widgets/shortcuts
 import ../../share/cloth { Cloth, max_side, min_side }
 import ./side_scroller { SideScroller }
 import ./sketching { Side, Tool }
 import ./squares { Ruler }
 import ./tick_grid { Tick, TickGrid }
-import ./undo_buttons { Step, UndoButtons }
+import ./undo_history { UndoButtons, undo_history }
 
 pub view ClothEditor(cloth: Cloth, on.change: Cloth) {
-  var history = undo.History<Cloth>.new()
-  var keys = shortcuts.Listener()
   var pointed: Cell? = none
 
-  fn change_to(changed: Cloth) {
-    if changed != cloth { @history.record(cloth) }
-    on.change(changed)
-  }
+  live history = undo_history(cloth, on.change: on.change(value))
 
   fn tick(ticked: Tick) {
     Tick { squares, is_on, begins_stroke } = ticked
@@ -26,29 +19,20 @@ pub view ClothEditor(cloth: Cloth, on.change: Cloth) {
       changed = sketching.ticked(changed, cell.column, cell.line, is_on)
     }
 
-    if begins_stroke { change_to(changed) } else { on.change(changed) }
+    @history.change_to(changed, is_new_step: begins_stroke)
   }
 
-  fn go(step: Step) {
-    var changed = copy cloth
-    if step is :undo { @history.undo(edit changed) } else { @history.redo(edit changed) }
-    on.change(changed)
-  }
-
-  <div
-    class="stack"
-    on.keydown={if @keys.press(event, undo_buttons.commands) is some(step) { go(step) }}
-  >
+  <div class="stack" on.keydown={@history.press(event)}>
     <div class="row tools">
       <SidePicker
         label="Threads"
         side={cloth.thread_count()}
-        on.pick={change_to(sketching.resized(cloth, value, cloth.row_count()))}
+        on.pick={@history.change_to(sketching.resized(cloth, value, cloth.row_count()))}
       />
       <SidePicker
         label="Rows"
         side={cloth.row_count()}
-        on.pick={change_to(sketching.resized(cloth, cloth.thread_count(), value))}
+        on.pick={@history.change_to(sketching.resized(cloth, cloth.thread_count(), value))}
       />
       <div class="row end buttons">
         for tool in Tool.all {
@@ -58,16 +42,12 @@ pub view ClothEditor(cloth: Cloth, on.change: Cloth) {
             class="ghost"
             data-tip={tool.tip}
             disabled={changed == cloth}
-            on.click={change_to(changed)}
+            on.click={@history.change_to(changed)}
           >
             {tool.label}
           </button>
         }
-        <UndoButtons
-          can_undo={@history.can_undo()}
-          can_redo={@history.can_redo()}
-          on.step={go(value)}
-        />
+        <UndoButtons history={@history}/>
       </div>
     </div>
     <SideScroller class="paper">

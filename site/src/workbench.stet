@@ -1,7 +1,5 @@
 // The loom, where someone works out a setup and watches the cloth that it weaves.
 import icons { Icon }
-import extra/undo
-import widgets/shortcuts
 import ../../share/cloth { Cloth }
 import ../../share/setup { Setup, max_shafts }
 import ../../share/terms { Terms }
@@ -11,7 +9,7 @@ import ./kept_setup { kept_setup }
 import ./loom_work
 import ./outcome { Outcome }
 import ./tick_grid { Tick, TickGrid }
-import ./undo_buttons { Step, UndoButtons }
+import ./undo_history { UndoButtons, undo_history }
 
 // `buttons` go beside the outcome. Under `terms` the loom gives no help, and `status` takes the
 // outcome's place.
@@ -23,8 +21,6 @@ pub view Workbench(
   status: view() = view() {},
   buttons: view(Setup),
 ) {
-  var history = undo.History<Setup>.new()
-  var keys = shortcuts.Listener()
   var wants_hint = false
   var pointed = Highlight {}
 
@@ -33,6 +29,7 @@ pub view Workbench(
     kept_setup(pattern_id, cloth, @most_shafts, last_handed_in, on.outside_change: @history.clear())
   live bare = loom_work.bare_loom(cloth, most_shafts: @most_shafts)
   live setup = @kept.value else @bare
+  live history = undo_history(@setup, on.change: keep(value))
   live has_help = terms is none
   live hint = if @has_help { hint_for(@setup, cloth) } else { none }
   live highlight = if @wants_hint and @hint is some(hint) {
@@ -41,8 +38,7 @@ pub view Workbench(
     @pointed
   }
 
-  fn change_to(changed: Setup, is_new_step: Bool = true) {
-    if is_new_step and changed != @setup { @history.record(@setup) }
+  fn keep(changed: Setup) {
     @kept.set(changed)
     @wants_hint = false  // Each hint has to be asked for, or they'd do all the work.
   }
@@ -53,7 +49,7 @@ pub view Workbench(
       changed = loom_work.threaded(changed, cell.column, cell.line, tick.is_on)
     }
 
-    change_to(changed, tick.begins_stroke)
+    @history.change_to(changed, is_new_step: tick.begins_stroke)
   }
 
   fn lift(tick: Tick) {
@@ -62,31 +58,21 @@ pub view Workbench(
       changed = loom_work.lifted(changed, cell.column, cell.line, tick.is_on)
     }
 
-    change_to(changed, tick.begins_stroke)
-  }
-
-  fn go(step: Step) {
-    var changed = copy @setup
-    if step is :undo { @history.undo(edit changed) } else { @history.redo(edit changed) }
-    change_to(changed, is_new_step: false)
+    @history.change_to(changed, is_new_step: tick.begins_stroke)
   }
 
   <div
     class="card stack full-bleed workbench"
     class.sitting={not @has_help}
-    on.keydown={if @keys.press(event, undo_buttons.commands) is some(step) { go(step) }}
+    on.keydown={@history.press(event)}
   >
     <div class="row">
-      <ShaftStepper setup={@setup} most={@most_shafts} on.change={change_to(value)}/>
+      <ShaftStepper setup={@setup} most={@most_shafts} on.change={@history.change_to(value)}/>
       <div class="row end tools">
-        <button class="ghost" disabled={@setup == @bare} on.click={change_to(@bare)}>
+        <button class="ghost" disabled={@setup == @bare} on.click={@history.change_to(@bare)}>
           "Start over"
         </button>
-        <UndoButtons
-          can_undo={@history.can_undo()}
-          can_redo={@history.can_redo()}
-          on.step={go(value)}
-        />
+        <UndoButtons history={@history}/>
       </div>
     </div>
     <Chart
