@@ -3,12 +3,13 @@ import icons { Icon }
 import locale
 import ../../share/design
 import ../../src/account
-import ../../src/attempts { Detail }
+import ../../src/attempts { Detail, Summary }
 import ./attempt_table { AttemptTable }
 import ./badges { GradeBadge }
 import ./chart { Chart }
 import ./feedback_note { FeedbackForm, FeedbackNote }
 import ./layout { BackLink, Shell }
+import ./links { attempt_address }
 import ./outcome { Outcome }
 
 view AllAttempts() at "/attempts" in Shell {
@@ -88,16 +89,18 @@ fn minutes_and_seconds(time: Duration) -> Text {
 
 // Links to the same apprentice's attempts before and after this one.
 view Neighbors(attempt: Detail) {
-  live number = attempt.summary.number
-  live base: Href =
-    "/patterns/{attempt.summary.pattern_id}/attempts/{attempt.summary.apprentice_id}"
+  Summary { pattern_id, apprentice_id, number, .. } = attempt.summary
 
   <div class="row">
-    if @number > 1 {
-      <a class="button" href="{@base}/{@number - 1}"><Icon name={icons.chevron_left}/>"Earlier"</a>
+    if number > 1 {
+      <a class="button" href={attempt_address(pattern_id, apprentice_id, number - 1)}>
+        <Icon name={icons.chevron_left}/>"Earlier"
+      </a>
     }
-    if @number < attempt.attempt_count {
-      <a class="button" href="{@base}/{@number + 1}">"Later"<Icon name={icons.chevron_right}/></a>
+    if number < attempt.attempt_count {
+      <a class="button" href={attempt_address(pattern_id, apprentice_id, number + 1)}>
+        "Later"<Icon name={icons.chevron_right}/>
+      </a>
     }
   </div>
 }

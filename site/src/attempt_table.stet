@@ -5,6 +5,7 @@ import widgets/relative_time { RelativeTime }
 import ../../share/grading { Grade }
 import ../../src/attempts { Summary }
 import ./badges { GradeBadge, NameAndAddress }
+import ./links { attempt_address }
 
 data Row {
   pattern_id: Text,
@@ -40,10 +41,6 @@ fn Row.new(attempt: Summary, email: Str) -> Row {
     handed_in,
     feedback: feedback?.text else "",
   }
-}
-
-fn Row.address(self) -> Href {
-  "/patterns/{@pattern_id}/attempts/{@apprentice_id}/{@number}"
 }
 
 fn columns_for(has_apprentice: Bool, has_pattern: Bool) -> List<Column> {
@@ -92,7 +89,10 @@ pub view AttemptTable(
     <data_table.Table table={@table} label="Attempts">
       view cell(row, field) {
         if field == @columns[0].field {
-          <a class="row-link name-cell" href={row.address()}>
+          <a
+            class="row-link name-cell"
+            href={attempt_address(row.pattern_id, row.apprentice_id, row.number)}
+          >
             match field {
               "apprentice" => <NameAndAddress name={row.name} email={row.email}/>
               "number" => "Attempt {row.number}"

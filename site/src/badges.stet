@@ -20,10 +20,25 @@ pub view TestPieceBadge() {
 }
 
 pub view GradeBadge(grade: Grade) {
+  <span class={classes_for(grade)}><GradeIcon grade={grade}/>{grade.label}</span>
+}
+
+// A link that looks like its grade's badge. `children` take the place of the grade's name.
+pub view GradeLink(grade: Grade, children: view(), ...a) {
+  <a class={classes_for(grade)} ...><GradeIcon grade={grade}/>children()</a>
+}
+
+table classes_for(grade: Grade) -> Literal {
+  :no_match     => "badge danger"
+  :passed       => "badge success"
+  :extra_credit => "badge warning gold"
+}
+
+view GradeIcon(grade: Grade) {
   match grade {
-    :no_match => <span class="badge danger"><Icon name={icons.x}/>{grade.label}</span>
-    :passed => <span class="badge success"><Icon name={icons.check}/>{grade.label}</span>
-    :extra_credit => <span class="badge warning gold"><Icon name={icons.star}/>{grade.label}</span>
+    :no_match => <Icon name={icons.x}/>
+    :passed => <Icon name={icons.check}/>
+    :extra_credit => <Icon name={icons.star}/>
   }
 }
 

@@ -1,13 +1,13 @@
 // The instructors' table of every apprentice against every published pattern.
 import fields
-import icons { Icon }
 import extra/data_table { Column }
 import ../../src/patterns { Pattern }
 import ../../src/people { Person }
 import ../../src/progress { Standing }
 import ../../src/sittings { Sitting }
-import ./badges { NameAndAddress }
+import ./badges { GradeBadge, GradeLink, NameAndAddress }
 import ./layout { Shell }
+import ./links { attempt_address }
 import ./side_scroller { SideScroller }
 import ./tally { Tally }
 
@@ -78,8 +78,8 @@ view ClassScreen() at "/class" in Shell {
       <p>"Each apprentice's best pass, or else their latest attempt. Choose one to open it."</p>
     </hgroup>
     <div class="row legend">
-      <span class="badge warning gold"><Icon name={icons.star}/>"Extra credit"</span>
-      <span class="badge success"><Icon name={icons.check}/>"Passed"</span>
+      <GradeBadge grade={:extra_credit}/>
+      <GradeBadge grade={:passed}/>
       <span class="badge">"Still trying"</span>
       <small>
         <span class="after-a-pass">"after a pass"</span>
@@ -117,23 +117,15 @@ view ClassScreen() at "/class" in Shell {
 }
 
 view StandingLink(standing: Standing) {
-  live address: Href =
-    "/patterns/{standing.pattern_id}/attempts/{standing.apprentice_id}/{standing.best_number}"
+  live address = attempt_address(standing.pattern_id, standing.apprentice_id, standing.best_number)
+  live grade = standing.verdict.grade
   live shafts = standing.verdict.shafts.with_noun("shaft", "shafts")
 
-  match standing.verdict.grade {
-    :extra_credit => <a
-      class="badge warning gold"
-      href={@address}
-      aria-label="Extra credit, {@shafts}"
-    >
-      <Icon name={icons.star}/>{@shafts}
-    </a>
-    :passed => <a class="badge success" href={@address} aria-label="Passed, {@shafts}">
-      <Icon name={icons.check}/>{@shafts}
-    </a>
-    :no_match => <a class="badge" href={@address}>
-      {standing.attempt_count.with_noun("attempt", "attempts")}
-    </a>
+  if @grade.is_pass() {
+    <GradeLink grade={@grade} href={@address} aria-label="{@grade.label}, {@shafts}">
+      {@shafts}
+    </GradeLink>
+  } else {
+    <a class="badge" href={@address}>{standing.attempt_count.with_noun("attempt", "attempts")}</a>
   }
 }
