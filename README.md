@@ -27,14 +27,14 @@ You need Stet, and Node 22.15 or later. Run these in this folder, and leave the 
 - **Grading is right.** A setup passes exactly when it's the pattern's size and every crossing matches, however its shafts are numbered. The fewest shafts is the number of distinct columns, and just the passes with that many earn extra credit. The wrong crossings are counted and listed correctly, and a hint never finds fault with a pass.
 - **The record can be trusted.** Only an apprentice hands in an attempt, in their own name, at an open pattern. It's saved as it was sent, with the grade that it earns, and is never changed or removed. Its pattern then keeps its grid, and can't be deleted or hidden. Only instructors change patterns or write feedback.
 - **A fair attempt is accepted.** An apprentice's finished setup for an open pattern's current grid is accepted, unless it repeats their last, or is past the limit on attempts or outside a test piece's sitting and terms.
-- **A test piece keeps to its terms.** Each attempt comes within its apprentice's one sitting, and within the terms, which can't change once anyone has started. Starting again doesn't restart the clock, and a release is for good.
-- **An apprentice is sent only the records that they may see.** They get no draft, no test piece's grid until they start or it's released, and nobody else's sitting or entry in the list of email addresses. They can list and open just their own attempts. They get each classmate's best pass exactly when they've passed that pattern and, if it's a test piece, it's released.
-- **Results and counts are right.** A result is the apprentice's pass with the fewest shafts, or else their latest attempt. Given a list of the class, the cards count it correctly. Only an instructor's count includes extra credit and misses, or covers a test piece before its release. That the list has the right people, and that the counts are made for the person who asked, is only tested.
+- **A test piece keeps to its terms.** Each attempt comes within its apprentice's one sitting, and within the terms, which can't change once anyone has started. Starting again doesn't restart the clock, and a released test piece is never reopened.
+- **An apprentice's own screens are sent only the records that they may see.** They get no draft, no test piece's grid until they start or it's released, and nobody else's sitting or entry in the list of email addresses. They can list and open just their own attempts. They get each classmate's best pass exactly when they've passed that pattern and, if it's a test piece, it's released.
+- **Results and counts are right.** A result is the apprentice's pass with the fewest shafts, or else their latest attempt. Given a list of the class, the cards count it correctly. Only instructors are told how many have extra credit or are still trying, or get a test piece's count before its release. That the list has the right people, and that the counts are made for the person who asked, is only tested.
 - **Asking to join without an invitation is always refused.**
 
 The compiler also checks which code can look inside a saved attempt or its feedback, and that the page signs out through just one function. The rules about saved data are checked again at every change. If a release with other checks saved the attempts, the server checks them all as it starts, and won't start if one is unsound.
 
-The proofs trust Stet's store, the server's clock, and that signing in found the right person and role. Those about replies assume that the saved data keeps its rules. They say nothing of a call that panics or times out, or of what the page draws.
+The proofs trust Stet's store, the server's clock, and that signing in found the right person and role. Those about replies assume that the saved data keeps its rules, and only cover which records today's replies show. None says anything of a call that panics or times out, or of what the page draws.
 
 ## What's only tested
 - **No count, order or refusal gives a secret away.** Tests play a scene with and without a secret, and compare what an outsider is sent. They don't compare timing.

@@ -1,5 +1,5 @@
-// Sending a setup to the server. That belongs to the page and not to a loom, since the loom goes at
-// a look at another tab.
+// Sending a setup to the server. This belongs to the page and not to a loom, so that it carries on
+// while the apprentice looks at another of the pattern's tabs.
 import calls { Seen }
 import ../../share/cloth { Cloth }
 import ../../share/grading { Verdict }
